@@ -1,0 +1,1 @@
+// Detects the onsets of bird calls in a field recorder's stream of samples.
