@@ -1,0 +1,104 @@
+// Turns a stream of samples into one reading of the band's level and spectral flux for each frame.
+//
+// A frame is 10 to 20 ms long, and a new one ends every half frame, which is called a hop.
+
+import math
+import ./spectrum { Analyzer, FrameSize }
+import ./tuning { Band, SampleRate }
+
+// Both numbers are amplitudes, where 1 is a tone at full scale.
+pub data Reading {
+  // The root of the sum of the bins' squared magnitudes.
+  level: F64,
+  // The same sum over each bin's rise since the last frame that doesn't overlap this one. A sudden
+  // note then shows nearly its whole amplitude, wherever it falls between two hops. The first two
+  // frames have nothing to compare with.
+  flux: F64?,
+}
+
+pub type FluxMeter {
+  analyzer: Analyzer,
+  frame: List<i16>,
+  // How many more samples will complete the frame.
+  pub readonly missing: Size,
+  current: List<F32>,
+  one_hop_ago: List<F32>,
+  two_hops_ago: List<F32>,
+  frames_until_flux: Size = 2,
+}
+  claim @frame.size == @analyzer.frame_size and 1 <= @missing <= @frame.size
+  claim @current.size == @analyzer.bin_count
+  claim @one_hop_ago.size == @current.size and @two_hops_ago.size == @current.size
+
+// A constant offset in the samples shows in bins 0 and 1, where it would pass for wind.
+const lowest_bin = 2
+
+pub fn FluxMeter.new(sample_rate: SampleRate, band: Band) -> FluxMeter {
+  require 2 * Int(band.high_hz) <= sample_rate
+
+  claim result.missing == 2 * result.hop()
+
+  size = frame_size_for(sample_rate)
+  first = max(nearest_bin(band.low_hz, size, sample_rate), lowest_bin)
+  analyzer = Analyzer(size, first, nearest_bin(band.high_hz, size, sample_rate))
+  zeros = List.filled(analyzer.bin_count, F32(0))
+  FluxMeter {
+    analyzer,
+    frame: List.filled(size, i16(0)),
+    missing: size,
+    current: zeros,
+    one_hop_ago: zeros,
+    two_hops_ago: zeros,
+  }
+}
+
+// Returns the number of samples from one reading to the next.
+pub fn FluxMeter.hop(self) -> Size { @analyzer.frame_size / 2 }
+
+// Adds samples to the frame, and returns a reading if they complete it.
+pub fn FluxMeter.add(edit self, samples: [i16]) -> Reading? {
+  require samples.size <= @missing
+
+  claim @hop() == old @hop()
+  claim (result is not none) == (samples.size == old @missing)
+  claim @missing == if result is none { old @missing - samples.size } else { @hop() }
+
+  start = @frame.size - @missing
+  @frame[start..start + samples.size].copy_from(samples)
+  if samples.size < @missing {
+    @missing -= samples.size
+    return none
+  }
+
+  @analyzer.measure(@frame, edit @current)
+  level = math.dot(@current, @current).sqrt()
+  flux = math.sum_of_pairs(@current, @two_hops_ago, squared_rise).sqrt()
+  swap(edit @two_hops_ago, edit @one_hop_ago)
+  swap(edit @one_hop_ago, edit @current)
+
+  hop = @frame.size / 2
+  @frame.copy_items(hop, 0, hop)
+  @missing = hop
+  if @frames_until_flux == 0 { return Reading { level, flux: F64(flux) } }
+
+  @frames_until_flux -= 1
+  Reading { level, flux: none }
+}
+
+fn squared_rise(now: F32, before: F32) -> F32 {
+  rise = if now > before { now - before } else { 0.0 }
+  rise * rise
+}
+
+// Returns the smallest power of two that holds 10 ms of samples.
+fn frame_size_for(sample_rate: SampleRate) -> FrameSize {
+  claim 100 * result >= sample_rate
+
+  var size: FrameSize = 16
+  while 100 * size < sample_rate { size *= 2 }
+  size
+}
+
+fn nearest_bin(hz: u32, frame_size: FrameSize, sample_rate: SampleRate) -> Size {
+  (2 * Int(hz) * frame_size + sample_rate) / (2 * sample_rate)
+}

@@ -1,0 +1,27 @@
+// What the ornithologist chooses for one species at one site.
+
+// In samples per second. The upper limit keeps a damaged file from asking for huge tables.
+pub type SampleRate = Int where 1_000 <= it <= 1_000_000
+
+// The frequencies to listen to. Both ends are rounded to the nearest bin, and bins are 50 to 100 Hz
+// apart. The two lowest bins are never used, since a microphone's DC offset lands in them.
+pub data Band { low_hz: u32, high_hz: u32 }
+  where low_hz <= high_hz, "a band's low_hz can't be above its high_hz",
+    high_hz >= 150, "a band has to reach 150 Hz"
+
+// `floor` and `ceiling` are amplitudes, where 1 is a tone at full scale.
+pub data Settings {
+  band: Band,
+  // Two onsets are never closer than this.
+  min_gap_ms: u32 = 500,
+  // Notes that start no further apart than this belong to one call.
+  trill_gap_ms: u32 = 200,
+  // The threshold never falls below this, however calm it is.
+  floor: F64 = 0.002,
+  // The threshold never rises above this, however windy it is.
+  ceiling: F64 = 0.25,
+  // Between those, the threshold is this many times the wind's level in the band.
+  margin: F64 = 2.5,
+}
+  where 0.0 <= floor <= ceiling and ceiling.is_finite(), "need 0 <= floor <= ceiling, both finite",
+    margin > 0.0 and margin.is_finite(), "margin has to be positive and finite"
