@@ -1,0 +1,42 @@
+// Groups the frames whose flux is high into calls, and decides which calls are reported.
+// Positions and gaps are in samples.
+
+// A call goes on while its notes exceed this share of the threshold. Otherwise a faint trill, with
+// some notes just over the threshold and some just under, would break into several calls.
+const sustain_share = 0.5
+
+pub type Calls {
+  pub readonly min_gap: Size,
+  pub readonly trill_gap: Size,
+  // The latest frame that began a call or kept it going.
+  pub readonly last_rise: Size? = none,
+  pub readonly last_onset: Size? = none,
+}
+  claim every method { @min_gap == old @min_gap and @trill_gap == old @trill_gap }
+
+pub fn Calls.new(min_gap: Size, trill_gap: Size) -> Calls { Calls { min_gap, trill_gap } }
+
+pub fn Calls.is_in_call(self, at: Size) -> Bool {
+  @last_rise is some(rise) and at - rise <= @trill_gap
+}
+
+// Takes the flux of the frame at `at`, and returns whether to report an onset there. A call that
+// begins within the minimum gap is never reported, since a later position wouldn't be its onset.
+pub fn Calls.hear(edit self, at: Size, flux: F64, threshold: F64) -> Bool {
+  spec is_after_trill = old (@last_rise is not some(rise) or at - rise > @trill_gap)
+  spec is_after_gap = old (@last_onset is not some(onset) or at - onset >= @min_gap)
+
+  claim result == (flux > threshold and is_after_trill and is_after_gap)
+  claim @last_onset == if result { some(at) } else { old @last_onset }
+
+  if @is_in_call(at) {
+    if flux > threshold * sustain_share { @last_rise = at }
+    return false
+  }
+
+  if not flux > threshold { return false }
+  @last_rise = at
+  if @last_onset is some(onset) and at - onset < @min_gap { return false }
+  @last_onset = at
+  true
+}

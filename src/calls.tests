@@ -1,0 +1,41 @@
+// Returns the onsets in a drawing with a character for each frame. A # is over the threshold, a +
+// is just under it, and a dot is far under it.
+fn onsets_in(drawing: Str, min_gap: Size, trill_gap: Size) -> List<Int> {
+  var calls = Calls(min_gap, trill_gap), onsets = List<Int>()
+  for at, mark in drawing.bytes {
+    flux = match mark {
+      '#' => 1.1
+      '+' => 0.9
+      else => 0.4
+    }
+
+    if calls.hear(at, flux, 1.0) { onsets.push(at) }
+  }
+
+  onsets
+}
+
+test "a trill is one call, though it outlasts the minimum gap" {
+  expect onsets_in(".#..#..#..#..#..#", 4, 3) == [1]
+}
+
+test "a pause that's longer than the trill gap begins a new call" {
+  expect onsets_in("#..#...#", 0, 3) == [0, 7]
+}
+
+test "a faint note keeps a call going, but doesn't begin one" {
+  expect onsets_in("+..#..+..+..#....+", 0, 3) == [3]
+}
+
+test "onsets can be exactly the minimum gap apart, and no closer" {
+  expect onsets_in("#....#...#", 5, 1) == [0, 5]
+}
+
+test "a call that begins within the minimum gap isn't reported late" {
+  expect onsets_in("#..######..#", 5, 1) == [0, 11]
+}
+
+test "a flux of zero isn't a call, even at a threshold of zero" {
+  var calls = Calls(0, 0)
+  expect not calls.hear(0, 0.0, 0.0)
+}
