@@ -35,8 +35,8 @@ export fn Detector.new(sample_rate: SampleRate, settings: Settings) -> Detector 
   trill_gap = max(samples_in(settings.trill_gap_ms, sample_rate), hop)
   Detector {
     sample_rate,
+    adaptive: Threshold(settings, F64(hop) / F64(sample_rate), meter.bin_count()),
     meter,
-    adaptive: Threshold(settings, F64(hop) / F64(sample_rate)),
     calls: Calls(samples_in(settings.min_gap_ms, sample_rate), trill_gap),
   }
 }

@@ -1,4 +1,4 @@
-import ./scenes { Scene }
+import ./scenes { Scene, Trill, gusts }
 import ./tuning { Band }
 
 const warbler = Settings { band: Band { low_hz: 3_000, high_hz: 5_000 } }
@@ -45,6 +45,65 @@ test "a call within the minimum gap of the last onset is left out" {
   for at in [0.1, 0.45, 0.8] { scene.add_note(at, 0.05, 4_000.0, 0.1) }
   expect_calls(scene, [0.1, 0.8])
   expect_calls(scene, [0.1, 0.45, 0.8], Settings { ..warbler, min_gap_ms: 300 })
+}
+
+test "a trill that outlasts the minimum gap is one call, and the next trill is another" {
+  var scene = Scene(16_000, 4.0)
+  scene.add_wind(1, _ => 0.003)
+  (notes, period) = each((100, 0.02), (40, 0.05), (11, 0.19))
+  note_length = period * each(0.35, 0.9)
+  amplitude = each(0.05, 0.5)
+  scene.add_trill(Trill { at: 0.3, notes, period, note_length, amplitude })
+  scene.add_trill(Trill { at: 3.5, notes: 2, period, note_length, amplitude })
+  expect_calls(scene, [0.3, 3.5])
+}
+
+test "a trill that swells out of the wind is one call" {
+  var scene = Scene(16_000, 2.5)
+  scene.add_wind(1, _ => 0.003)
+  for note in 0..40 {
+    time = 0.05 * F64(note)
+    scene.add_note(0.3 + time, 0.025, 4_000.0, 0.002 * F64(10).pow(time))
+  }
+
+  expect detect(scene).size == 1
+}
+
+test "gusts that would flood a fixed threshold aren't reported" {
+  var scene = Scene(16_000, 8.0)
+  period = each(0.8, 2.0)
+  scene.add_wind(each(1, 2), time => 0.002 + 0.06 * gusts(time, period))
+  expect_calls(scene, [])
+  expect detect(scene, Settings { ..warbler, floor: 0.004, ceiling: 0.004 }).size >= 4
+}
+
+test "a loud call is heard in a gust, and a faint one in the lull after it" {
+  var scene = Scene(16_000, 5.0)
+  scene.add_wind(1, time => 0.001 + if time < 2.0 { 0.04 * gusts(time, 2.0) } else { 0.0 })
+  scene.add_note(1.0, 0.08, 4_000.0, 0.3)
+  scene.add_note(4.5, 0.08, 4_000.0, 0.01)
+  expect_calls(scene, [1.0, 4.5])
+}
+
+test "a wind that's blowing when the stream begins isn't a call" {
+  var scene = Scene(16_000, 0.5)
+  scene.add_wind(each(0..5), _ => 0.05)
+  expect_calls(scene, [])
+}
+
+test "a wind that sets in all at once costs one onset, and later calls are still heard" {
+  var scene = Scene(16_000, 4.0)
+  scene.add_wind(1, time => if time < 0.5 { 0.0 } else { 0.03 })
+  scene.add_note(3.5, 0.08, 4_000.0, 0.3)
+  expect_calls(scene, [0.5, 3.5])
+}
+
+test "a call gets past a steady hum that would put the threshold over its ceiling" {
+  var scene = Scene(16_000, 1.0)
+  scene.add_note(0.0, 1.0, 3_300.0, 0.3)
+  scene.add_note(0.6, 0.08, 4_500.0, 0.2)
+  expect_calls(scene, [])
+  expect_calls(scene, [0.6], Settings { ..warbler, ceiling: 0.1 })
 }
 
 test "a band may reach half the sample rate, and no further" {

@@ -55,6 +55,8 @@ pub fn FluxMeter.new(sample_rate: SampleRate, band: Band) -> FluxMeter {
 // Returns the number of samples from one reading to the next.
 pub fn FluxMeter.hop(self) -> Size { @analyzer.frame_size / 2 }
 
+pub fn FluxMeter.bin_count(self) -> Size { @analyzer.bin_count }
+
 // Adds samples to the frame, and returns a reading if they complete it.
 pub fn FluxMeter.add(edit self, samples: [i16]) -> Reading? {
   require samples.size <= @missing

@@ -1,3 +1,4 @@
+import ./plain
 import ./scenes { Scene }
 
 const warbler = Band { low_hz: 3_000, high_hz: 5_000 }
@@ -51,4 +52,25 @@ test "a loud note outside the band has next to no flux" {
 test "a DC offset isn't heard, even in the lowest band" {
   readings = readings_of(List.filled(1_000, i16(9_000)), Band { low_hz: 0, high_hz: 150 })
   expect readings.all(reading => reading.level < 1e-6)
+}
+
+test "the readings agree with their definitions" {
+  var scene = Scene(16_000, 0.06)
+  scene.add_wind(1, time => time)
+  scene.add_note(0.02, 0.02, 4_000.0, 0.3)
+  samples = scene.samples()
+
+  // Frames have 256 samples, so the band is bins 48 to 80.
+  spectra = List.filled_by(6, hop => {
+    List.filled_by(33, i => plain.magnitude(samples[128 * hop..128 * hop + 256], 48 + i))
+  })
+
+  readings = readings_of(samples)
+  expect readings.size == spectra.size
+  for hop, reading in readings {
+    expect (reading.level - spectra[hop].sum(x => x * x).sqrt()).abs() < 1e-6
+    flux = reading.flux else continue
+    rises = List.filled_by(33, i => max(spectra[hop][i] - spectra[hop - 2][i], 0.0))
+    expect (flux - rises.sum(x => x * x).sqrt()).abs() < 1e-6
+  }
 }

@@ -1,6 +1,7 @@
 // Makes up the sounds of a hedge, for tests. Times are in seconds, and a full-scale amplitude is 1.
 
-import math { tau }
+import math { pi, tau }
+import random
 
 pub type Scene { rate: Int, sound: List<F64> }
 
@@ -20,6 +21,30 @@ pub fn Scene.add_note(edit self, at: F64, length: F64, hz: F64, amplitude: F64) 
     @sound[@index(at) + i] += amplitude * fade * (tau * hz * time).sin()
   }
 }
+
+// Adds notes of the same length at a steady pace, whose loudness varies by up to 3 dB either way.
+pub fn Scene.add_trill(edit self, trill: Trill) {
+  var rng = random.new(trill.notes)
+  for note in 0..trill.notes {
+    amplitude = trill.amplitude * F64(2).pow(rng.float() - 0.5)
+    @add_note(trill.at + F64(note) * trill.period, trill.note_length, 4_000.0, amplitude)
+  }
+}
+
+pub data Trill { at: F64, notes: Int, period: F64, note_length: F64, amplitude: F64 }
+
+// Adds a hiss with a rumble under it. `strength` gives the hiss's RMS amplitude at each time.
+pub fn Scene.add_wind(edit self, seed: Int, strength: fn(F64) -> F64) {
+  var rng = random.new(seed), rumble = 0.0
+  for i in 0..@sound.size {
+    hiss = rng.normal()
+    rumble = 0.95 * rumble + 0.5 * hiss
+    @sound[i] += strength(F64(i) / F64(@rate)) * (hiss + rumble)
+  }
+}
+
+// Returns a strength that swells from 0 to 1 and dies away again, once in each period.
+pub fn gusts(time: F64, period: F64) -> F64 { (pi * time / period).sin().powi(4) }
 
 // Returns what a recorder would deliver, which clips at full scale.
 pub fn Scene.samples(self) -> List<i16> {
