@@ -1,0 +1,2 @@
+max_width = 120
+use_small_heuristics = "Max"

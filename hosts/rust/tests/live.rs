@@ -1,0 +1,104 @@
+use hedge::demo::{self, SAMPLE_RATE};
+use std::alloc::{GlobalAlloc, Layout, System};
+use std::{cell::Cell, thread};
+use stet_onsets::{stet, Band, BandTooHigh, Detector, Settings};
+
+fn warbler() -> Settings {
+    Settings::with_defaults(Band { low_hz: 3_000, high_hz: 5_000 })
+}
+
+fn onsets_in_blocks(samples: &[i16], block_size: usize) -> Vec<usize> {
+    let mut detector = Detector::new(SAMPLE_RATE, &warbler()).unwrap();
+    let mut buffer = vec![0; detector.room_for(block_size).unwrap()];
+    let mut onsets = Vec::new();
+    for block in samples.chunks(block_size) {
+        let count = detector.feed(block, &mut buffer).unwrap();
+        onsets.extend(&buffer[..count]);
+    }
+    onsets
+}
+
+#[test]
+fn the_recorder_hears_two_whistles_and_one_trill() {
+    let mut detector = Detector::new(SAMPLE_RATE, &warbler()).unwrap();
+    let mut tenths = Vec::new();
+    let stream = demo::to_bytes(&demo::samples());
+    hedge::listen(&mut detector, &stream[..], |onset| tenths.push((onset + 2_400) / 4_800)).unwrap();
+    assert_eq!(tenths, [10, 40, 75]);
+    assert_eq!(detector.samples_delivered().unwrap(), 480_000);
+}
+
+#[test]
+fn detectors_on_several_threads_agree_whatever_their_block_size() {
+    let samples = &demo::samples();
+    let expected = onsets_in_blocks(samples, samples.len());
+    thread::scope(|scope| {
+        let runs = [1, 255, 256, 257, 48_000].map(|size| scope.spawn(move || onsets_in_blocks(samples, size)));
+        for run in runs {
+            assert_eq!(run.join().unwrap(), expected);
+        }
+    });
+}
+
+#[test]
+fn a_short_buffer_is_refused_and_the_detector_carries_on() {
+    let mut detector = Detector::new(SAMPLE_RATE, &warbler()).unwrap();
+    let error = detector.feed(&[0; 257], &mut [0; 1]).unwrap_err();
+    assert!(error.to_string().contains("room_for"), "{error}");
+    assert_eq!(detector.feed(&[0; 257], &mut [0; 2]).unwrap(), 0);
+    assert_eq!(detector.feed(&[], &mut []).unwrap(), 0);
+    assert_eq!(detector.samples_delivered().unwrap(), 257);
+}
+
+#[test]
+fn bad_settings_are_refused() {
+    for settings in [
+        Settings { floor: 0.6, ..warbler() },
+        Settings { floor: -0.1, ..warbler() },
+        Settings { floor: f64::NAN, ..warbler() },
+        Settings { ceiling: f64::INFINITY, ..warbler() },
+        Settings { margin: 0.0, ..warbler() },
+        Settings::with_defaults(Band { low_hz: 5_000, high_hz: 3_000 }),
+        Settings::with_defaults(Band { low_hz: 0, high_hz: 149 }),
+    ] {
+        assert!(matches!(Detector::new(SAMPLE_RATE, &settings), Err(stet::Error::Call(_))), "{settings:?}");
+    }
+    assert!(matches!(Detector::new(0, &warbler()), Err(stet::Error::Call(_))));
+    assert!(matches!(Detector::new(8_000, &warbler()), Err(stet::Error::Failed(BandTooHigh { .. }))));
+}
+
+/// The library's own code is proved to leave the heap alone. This counts the Rust that wraps it.
+struct CountingAllocator;
+
+thread_local!(static HEAP_CALLS: Cell<usize> = const { Cell::new(0) });
+
+unsafe impl GlobalAlloc for CountingAllocator {
+    unsafe fn alloc(&self, layout: Layout) -> *mut u8 {
+        HEAP_CALLS.set(HEAP_CALLS.get() + 1);
+        System.alloc(layout)
+    }
+
+    unsafe fn dealloc(&self, pointer: *mut u8, layout: Layout) {
+        HEAP_CALLS.set(HEAP_CALLS.get() + 1);
+        System.dealloc(pointer, layout)
+    }
+}
+
+#[global_allocator]
+static ALLOCATOR: CountingAllocator = CountingAllocator;
+
+#[test]
+fn feeding_leaves_the_heap_alone_even_on_a_new_thread() {
+    let samples = demo::samples();
+    let mut detector = Detector::new(SAMPLE_RATE, &warbler()).unwrap();
+    let mut onsets = vec![0; detector.room_for(samples.len()).unwrap()];
+    let audio_thread = thread::spawn(move || {
+        let before = HEAP_CALLS.get();
+        for size in [0, 1, 256, 1_000, samples.len()] {
+            detector.feed(&samples[..size], &mut onsets).unwrap();
+            detector.threshold().unwrap();
+        }
+        HEAP_CALLS.get() - before
+    });
+    assert_eq!(audio_thread.join().unwrap(), 0);
+}
