@@ -1,5 +1,102 @@
-// Detects the onsets of bird calls in a field recorder's stream of samples.
+// Detects the onsets of bird calls in a field recorder's stream, block by block.
+//
+// Nothing that this file exports or imports may say `waits`. In a crate with an async function,
+// the code around every call may allocate, which is why rescan.stet is a crate of its own.
 
-import ./src/detector
+import ./src/calls { Calls }
+import ./src/flux { FluxMeter }
+import ./src/threshold { Threshold }
+import ./src/tuning { SampleRate, Settings }
 
-pub type Detector = detector.Detector
+// The band reaches above half the sample rate, where a recording holds nothing.
+pub data BandTooHigh { high_hz: u32, sample_rate: SampleRate }
+
+BandTooHigh is Shown {
+  fn text(self) -> Text {
+    "the band reaches {@high_hz} Hz, which is over half the sample rate of {@sample_rate}"
+  }
+}
+
+// Listens to one stream of samples, in one band.
+pub type Detector {
+  pub readonly sample_rate: SampleRate,
+  meter: FluxMeter,
+  adaptive: Threshold,
+  calls: Calls,
+  delivered: Size = 0,
+}
+
+// Sets aside all the memory that the detector will ever use.
+export fn Detector.new(sample_rate: SampleRate, settings: Settings) -> Detector fails BandTooHigh {
+  high_hz = settings.band.high_hz
+  if 2 * Int(high_hz) > sample_rate { fail BandTooHigh { high_hz, sample_rate } }
+
+  meter = FluxMeter(sample_rate, settings.band)
+  hop = meter.hop()
+
+  // One note rises over a few frames in a row, and those are one call even with no trill gap.
+  trill_gap = max(samples_in(settings.trill_gap_ms, sample_rate), hop)
+  Detector {
+    sample_rate,
+    adaptive: Threshold(settings, F64(hop) / F64(sample_rate), meter.bin_count()),
+    meter,
+    calls: Calls(samples_in(settings.min_gap_ms, sample_rate), trill_gap),
+  }
+}
+
+// Takes the next block of the stream, which may have any length. Writes the onsets that it reveals
+// to the start of `onsets`, and returns how many there are. Each is a sample's index, counted from
+// the start of the stream. `onsets` has to have `room_for(block.size)` items or more.
+export fn Detector.feed(edit self, block: [i16], edit onsets: [Size]) -> Size {
+  require onsets.size >= @room_for(block.size), "onsets is shorter than room_for(block.len())"
+  require @delivered + block.size <= Size.largest(), "the stream is too long to count"
+
+  claim never allocates
+  claim never frees
+
+  var count = 0, at = 0
+  while at < block.size {
+    end = min(at + @meter.missing, block.size)
+    if @advance(block[at..end]) is some(onset) {
+      onsets[count] = onset
+      count += 1
+    }
+
+    at = end
+  }
+
+  count
+}
+
+// Returns how long a buffer `feed` needs for the onsets of any block of up to this many samples.
+export fn Detector.room_for(self, block_size: Size) -> Size { block_size.ceil_div(@meter.hop()) }
+
+// Returns how far before the start of its block an onset can be, in samples.
+export fn Detector.latency(self) -> Size { @meter.hop() }
+
+// Returns the number of samples that have been fed so far.
+export fn Detector.samples_delivered(self) -> Size { @delivered }
+
+// Returns the flux that a call would now have to exceed.
+export fn Detector.threshold(self) -> F64 { @adaptive.value }
+
+// Takes samples that reach no further than the end of the frame, and returns the onset if they
+// reveal one. It's placed at the middle of the frame.
+fn Detector.advance(edit self, samples: [i16]) -> Size? {
+  require samples.size <= @meter.missing, @delivered + samples.size <= Size.largest()
+
+  @delivered += samples.size
+  reading = try @meter.add(samples)
+  flux = reading.flux else {
+    @adaptive.catch_up(reading.level)
+    return none
+  }
+
+  middle = @delivered - @meter.hop()
+  is_onset = @calls.hear(middle, flux, @adaptive.value)
+  @adaptive.follow(reading.level, @calls.is_in_call(middle))
+  if is_onset { middle } else { none }
+}
+
+// Rounds up, so that a gap is never shorter than was asked.
+fn samples_in(ms: u32, sample_rate: SampleRate) -> Size { (Int(ms) * sample_rate).ceil_div(1000) }

@@ -3,7 +3,7 @@
 import math { pi, tau }
 import random
 
-pub type Scene { rate: Int, sound: List<F64> }
+pub type Scene { pub readonly rate: Int, sound: List<F64> }
 
 // Begins with silence.
 pub fn Scene.new(rate: Int, seconds: F64) -> Scene {

@@ -1,9 +1,13 @@
 #!/bin/sh
-# Builds the crate, and runs the Rust caller and its tests. It runs in the package's folder.
+# Builds the two crates, and runs the Rust caller and its tests. It runs in the package's folder.
 set -eu
 
-# Only a release passes blocks to the library without copying them.
-stet release --lib rust onsets.stet -o dist/rust
+stet release --lib rust onsets.stet -o dist/onsets
+stet release --lib rust rescan.stet -o dist/rescan
+
+# Only a lent call is sure to reach the library without touching the heap on the way.
+grep -qx 'lending of Detector.feed' dist/onsets/stet_interface.txt
+
 cargo test --offline --quiet --release --manifest-path hosts/rust/Cargo.toml
 
 hedge() { cargo run --offline --quiet --release --manifest-path hosts/rust/Cargo.toml -- "$@"; }
@@ -11,3 +15,6 @@ hedge() { cargo run --offline --quiet --release --manifest-path hosts/rust/Cargo
 live=$(hedge demo | hedge listen 48000 3000-5000)
 echo "$live"
 test "$(echo "$live" | wc -l)" -eq 3
+
+hedge demo dist/demo.wav
+test "$(hedge rescan dist/demo.wav 3000-5000)" = "$live"

@@ -22,6 +22,28 @@ pub fn to_bytes(samples: &[i16]) -> Vec<u8> {
     samples.iter().flat_map(|sample| sample.to_le_bytes()).collect()
 }
 
+/// Returns a mono WAV file of under 4 GB.
+pub fn to_wav(samples: &[i16]) -> Vec<u8> {
+    let (rate, size) = (SAMPLE_RATE as u32, 2 * samples.len() as u32);
+    let (pcm, channels, stride, bits) = (1u16, 1u16, 2u16, 16u16);
+    let parts: [&[u8]; 13] = [
+        b"RIFF",
+        &(36 + size).to_le_bytes(),
+        b"WAVEfmt ",
+        &16u32.to_le_bytes(),
+        &pcm.to_le_bytes(),
+        &channels.to_le_bytes(),
+        &rate.to_le_bytes(),
+        &(2 * rate).to_le_bytes(),
+        &stride.to_le_bytes(),
+        &bits.to_le_bytes(),
+        b"data",
+        &size.to_le_bytes(),
+        &to_bytes(samples),
+    ];
+    parts.concat()
+}
+
 fn birds(time: f64) -> f64 {
     let note = |start: f64, length: f64, hz: f64| {
         let fade = ((time - start).min(start + length - time) / 0.003).clamp(0.0, 1.0);

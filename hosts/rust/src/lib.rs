@@ -2,7 +2,7 @@
 pub mod demo;
 
 use std::{error::Error, io::Read};
-use stet_onsets::Detector;
+use stet_onsets::{Band, Detector, Settings};
 
 const BLOCK_SIZE: usize = 1024;
 
@@ -32,4 +32,11 @@ pub fn listen(
             return Ok(());
         }
     }
+}
+
+/// Each crate has its own copy of the type.
+pub fn for_rescan(settings: Settings) -> stet_rescan::Settings {
+    let Settings { band: Band { low_hz, high_hz }, min_gap_ms, trill_gap_ms, floor, ceiling, margin } = settings;
+    let band = stet_rescan::Band { low_hz, high_hz };
+    stet_rescan::Settings { band, min_gap_ms, trill_gap_ms, floor, ceiling, margin }
 }

@@ -1,5 +1,5 @@
-import ./scenes { Scene, Trill, gusts }
-import ./tuning { Band }
+import ./src/scenes { Scene, Trill, gusts }
+import ./src/tuning { Band }
 
 const warbler = Settings { band: Band { low_hz: 3_000, high_hz: 5_000 } }
 
