@@ -17,6 +17,16 @@ BandTooHigh is Shown {
   }
 }
 
+// Whether each onset comes after every earlier one, by at least the minimum gap.
+pub spec fn are_spaced(onsets: [Size], sample_rate: Int, min_gap_ms: Int) -> Bool {
+  every later in 0..onsets.size {
+    every earlier in 0..later {
+      distance = onsets[later] - onsets[earlier]
+      distance > 0 and 1000 * distance >= min_gap_ms * sample_rate
+    }
+  }
+}
+
 // Listens to one stream of samples, in one band.
 pub type Detector {
   pub readonly sample_rate: SampleRate,
@@ -24,10 +34,32 @@ pub type Detector {
   adaptive: Threshold,
   calls: Calls,
   delivered: Size = 0,
+  // Every onset that `feed` has returned.
+  pub readonly reported: ProofOnly<List<Size>> = proof_only([]),
 }
+  // The rules that callers rely on.
+  claim are_spaced(@reported, @sample_rate, @settings().min_gap_ms)
+  claim every onset in @reported { onset < @samples_delivered() }
+  claim @settings().floor <= @threshold() <= @settings().ceiling
+  claim every method {
+    identical(@settings(), old @settings()) and @sample_rate == old @sample_rate
+  }
+  // What keeps them true. The middle of the next frame is a hop or more past the last onset.
+  claim @calls.last_onset == @reported.last()
+  claim 1000 * @calls.min_gap >= @settings().min_gap_ms * @sample_rate
+  claim @delivered + @meter.missing >= (@calls.last_onset else 0) + 2 * @meter.hop()
+
+pub spec fn Detector.settings(self) -> Settings { @adaptive.settings }
 
 // Sets aside all the memory that the detector will ever use.
 export fn Detector.new(sample_rate: SampleRate, settings: Settings) -> Detector fails BandTooHigh {
+  claim fails == (2 * settings.band.high_hz > sample_rate)
+  claim if succeeds {
+    identical(result.settings(), settings) and result.sample_rate == sample_rate
+  }
+
+  claim if succeeds { result.samples_delivered() == 0 and result.reported == [] }
+
   high_hz = settings.band.high_hz
   if 2 * Int(high_hz) > sample_rate { fail BandTooHigh { high_hz, sample_rate } }
 
@@ -53,9 +85,23 @@ export fn Detector.feed(edit self, block: [i16], edit onsets: [Size]) -> Size {
 
   claim never allocates
   claim never frees
+  claim never panics
+  claim terminates
+
+  claim result <= onsets.size and @reported == old @reported + onsets[..result]
+  claim @samples_delivered() == old @samples_delivered() + block.size
+  claim every onset in onsets[..result] { onset > old @samples_delivered() - @latency() }
 
   var count = 0, at = 0
   while at < block.size {
+    invariant @delivered == old @delivered + at and @latency() == old @latency()
+    invariant count <= onsets.size and @reported == old @reported + onsets[..count]
+    invariant every onset in onsets[..count] { onset > old @delivered - @latency() }
+
+    // Each onset takes a frame, and frames end a hop apart.
+    invariant count * @latency() < at + @meter.missing
+    decreases block.size - at
+
     end = min(at + @meter.missing, block.size)
     if @advance(block[at..end]) is some(onset) {
       onsets[count] = onset
@@ -85,6 +131,21 @@ export fn Detector.threshold(self) -> F64 { @adaptive.value }
 fn Detector.advance(edit self, samples: [i16]) -> Size? {
   require samples.size <= @meter.missing, @delivered + samples.size <= Size.largest()
 
+  claim @delivered == old @delivered + samples.size and @latency() == old @latency()
+  claim @meter.missing
+    == if samples.size == old @meter.missing {
+      @latency()
+    } else {
+      old @meter.missing - samples.size
+    }
+
+  claim match result {
+    some(onset) => samples.size == old @meter.missing
+      and onset == @delivered - @latency()
+      and @reported == old @reported + [onset]
+    none => @reported == old @reported
+  }
+
   @delivered += samples.size
   reading = try @meter.add(samples)
   flux = reading.flux else {
@@ -95,7 +156,9 @@ fn Detector.advance(edit self, samples: [i16]) -> Size? {
   middle = @delivered - @meter.hop()
   is_onset = @calls.hear(middle, flux, @adaptive.value)
   @adaptive.follow(reading.level, @calls.is_in_call(middle))
-  if is_onset { middle } else { none }
+  if not is_onset { return none }
+  @reported = proof_only(@reported + [middle])
+  middle
 }
 
 // Rounds up, so that a gap is never shorter than was asked.
