@@ -3,6 +3,8 @@
 // Nothing that this file exports or imports may say `waits`. In a crate with an async function,
 // the code around every call may allocate, which is why rescan.stet is a crate of its own.
 
+must not panic
+
 import ./src/calls { Calls }
 import ./src/flux { FluxMeter }
 import ./src/threshold { Threshold }

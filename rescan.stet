@@ -1,9 +1,11 @@
 // The desk's job: runs the same detector over a whole recording, in any number of bands.
 
+must not panic
+
 import io
 import system
 import tasks
-import ./onsets { BandTooHigh, Detector }
+import ./onsets { BandTooHigh, Detector, are_spaced }
 import ./src/tuning { SampleRate, Settings }
 import ./src/wav { BadRecording }
 
@@ -35,6 +37,14 @@ const read_size = 1 << 17
 // have found with each of the settings. It gives way to other tasks about once a millisecond.
 export fn rescan(path: Str, channel: Size, settings: [Settings]) waits -> Report
     fails io.Error | BadRecording | NoSuchChannel | BandTooHigh {
+  claim if succeeds { result.onsets.size == settings.size }
+  claim if succeeds {
+    every i, found in result.onsets {
+      are_spaced(found, result.sample_rate, settings[i].min_gap_ms)
+        and every onset in found { onset < result.sample_count }
+    }
+  }
+
   file = io.open(system.any_path(path))
   layout = wav.read_layout(file)
   (sample_rate, channel_count) = (layout.format.sample_rate, layout.format.channel_count)
@@ -45,6 +55,9 @@ export fn rescan(path: Str, channel: Size, settings: [Settings]) waits -> Report
   var bytes = List.filled(read_size, u8(0)), samples = List.filled(read_size / stride, i16(0))
   var done = 0
   while done < layout.sample_count {
+    invariant passes.size == settings.size
+    invariant every i, pass in passes { pass.is_at(done, sample_rate, settings[i]) }
+
     count = min(samples.size, layout.sample_count - done)
     size = count * stride
     if file.read_at(layout.start + done * stride, edit bytes[..size]) < size {
@@ -67,8 +80,23 @@ export fn rescan(path: Str, channel: Size, settings: [Settings]) waits -> Report
 
 // A detector, and all that it has reported.
 type Pass { detector: Detector, onsets: List<Size> = [] }
+  claim @onsets == @detector.reported
+
+spec fn Pass.is_at(self, delivered: Int, sample_rate: Int, settings: Settings) -> Bool {
+  @detector.samples_delivered() == delivered
+    and @detector.sample_rate == sample_rate
+    and identical(@detector.settings(), settings)
+}
 
 fn Pass.feed(edit self, block: [i16]) {
+  require @detector.samples_delivered() + block.size <= Size.largest()
+
+  claim @is_at(
+    old @detector.samples_delivered() + block.size,
+    old @detector.sample_rate,
+    old @detector.settings(),
+  )
+
   var found = List.filled(@detector.room_for(block.size), Size(0))
   count = @detector.feed(block, edit found)
   @onsets.extend(found[..count])

@@ -1,5 +1,7 @@
 // Finds the samples in a WAV file, or in its form for files of over 4 GB, RF64.
 
+must not panic
+
 import io
 import ./tuning { SampleRate }
 
@@ -69,7 +71,7 @@ pub fn read_layout(file: io.File) -> Layout fails io.Error | BadRecording {
 
 // Returns none if no chunk begins at `at`. A chunk's name is always printable.
 fn chunk_at(file: io.File, at: Int, file_size: Size) -> Chunk? {
-  if at + 8 > file_size { return none }
+  if at > file_size - 8 { return none }
 
   header = try file.read_exact(at, 8)
   if not header[..4].all(byte => byte is ' '..='~') { return none }
