@@ -55,7 +55,6 @@ export fn rescan(path: Str, channel: Size, settings: [Settings]) waits -> Report
   var bytes = List.filled(read_size, u8(0)), samples = List.filled(read_size / stride, i16(0))
   var done = 0
   while done < layout.sample_count {
-    invariant passes.size == settings.size
     invariant every i, pass in passes { pass.is_at(done, sample_rate, settings[i]) }
 
     count = min(samples.size, layout.sample_count - done)

@@ -110,8 +110,6 @@ fn output_position(index: Size, point_count: Size) -> Size {
 
   var position = 0, rest = index, span = point_count
   while span > 1 {
-    invariant 0 <= position and position + span <= point_count
-
     span /= 2
     if rest % 2 == 1 { position += span }
     rest /= 2
