@@ -1,5 +1,6 @@
 use hedge::demo;
 use std::future::Future;
+use std::io::Write;
 use std::sync::Arc;
 use std::task::{Context, Wake, Waker};
 use std::{fs, pin::pin, thread};
@@ -47,6 +48,23 @@ fn a_failure_arrives_as_its_own_type() {
     let notes = save("notes.txt", b"two wrens and a robin");
     assert!(matches!(failure_of(&notes), RescanFailure::BadRecording(BadRecording::NotWav)));
     assert!(matches!(failure_of("no-such-file.wav"), RescanFailure::IoError(_)));
+}
+
+#[test]
+fn a_recording_that_outgrew_its_header_is_scanned_to_its_end() {
+    // Thirteen hours of silence make a sparse file of over 4 GB, and the birds come after that.
+    let silence = 13 * 3_600 * 48_000;
+    let path = save("thirteen-hours.wav", &demo::to_wav(&[]));
+    let mut file = fs::OpenOptions::new().append(true).open(&path).unwrap();
+    file.set_len(44 + 2 * silence as u64).unwrap();
+    file.write_all(&demo::to_bytes(&demo::samples())).unwrap();
+
+    let report = stet::block_on(rescan(&path, 0, &[band(3_000, 5_000)]));
+    fs::remove_file(&path).unwrap();
+    let report = report.unwrap();
+    assert_eq!((report.sample_count, report.has_wrong_length), (silence + 480_000, true));
+    let tenths: Vec<_> = report.onsets[0].iter().map(|onset| (onset + 2_400 - silence) / 4_800).collect();
+    assert_eq!(tenths, [10, 40, 75]);
 }
 
 struct Unheeded;
