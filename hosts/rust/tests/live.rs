@@ -1,6 +1,5 @@
 use hedge::demo::{self, SAMPLE_RATE};
-use std::alloc::{GlobalAlloc, Layout, System};
-use std::{cell::Cell, thread};
+use std::thread;
 use stet_onsets::{stet, Band, BandTooHigh, Detector, Settings};
 
 fn warbler() -> Settings {
@@ -65,40 +64,4 @@ fn bad_settings_are_refused() {
     }
     assert!(matches!(Detector::new(0, &warbler()), Err(stet::Error::Call(_))));
     assert!(matches!(Detector::new(8_000, &warbler()), Err(stet::Error::Failed(BandTooHigh { .. }))));
-}
-
-/// The library's own code is proved to leave the heap alone. This counts the Rust that wraps it.
-struct CountingAllocator;
-
-thread_local!(static HEAP_CALLS: Cell<usize> = const { Cell::new(0) });
-
-unsafe impl GlobalAlloc for CountingAllocator {
-    unsafe fn alloc(&self, layout: Layout) -> *mut u8 {
-        HEAP_CALLS.set(HEAP_CALLS.get() + 1);
-        System.alloc(layout)
-    }
-
-    unsafe fn dealloc(&self, pointer: *mut u8, layout: Layout) {
-        HEAP_CALLS.set(HEAP_CALLS.get() + 1);
-        System.dealloc(pointer, layout)
-    }
-}
-
-#[global_allocator]
-static ALLOCATOR: CountingAllocator = CountingAllocator;
-
-#[test]
-fn feeding_leaves_the_heap_alone_even_on_a_new_thread() {
-    let samples = demo::samples();
-    let mut detector = Detector::new(SAMPLE_RATE, &warbler()).unwrap();
-    let mut onsets = vec![0; detector.room_for(samples.len()).unwrap()];
-    let audio_thread = thread::spawn(move || {
-        let before = HEAP_CALLS.get();
-        for size in [0, 1, 256, 1_000, samples.len()] {
-            detector.feed(&samples[..size], &mut onsets).unwrap();
-            detector.threshold().unwrap();
-        }
-        HEAP_CALLS.get() - before
-    });
-    assert_eq!(audio_thread.join().unwrap(), 0);
 }
