@@ -76,3 +76,12 @@ test "on a failing disk, a rescan fails or is complete" {
     expect report == expected
   })
 }
+
+test "a file that shrinks during a rescan is a failure, and not a shorter recording" {
+  Fs.files["hedge.wav"] = wav_file(8_000, [1, 2, 3])
+  Disk.read_at_yielding.answer_next(:ok(0))  // The header has been read, and then the file ends.
+  expect rescan("hedge.wav", 0, [low]) fails io.Error { reason: :changed, .. }
+}
+
+expect "{NoSuchChannel { channel: 2, channel_count: 2 }}"
+  == "there's no channel 2, since the recording's last is 1"

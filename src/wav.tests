@@ -86,6 +86,10 @@ test "what can't be read is refused with the reason" {
   expect layout_in(riff([List.filled(64, u8(0))])) fails BadRecording.damaged_header
   expect layout_in(with_fields("short")) fails BadRecording.damaged_header
   expect layout_in(
+    with_fields(format_fields(48_000, tag: 0xFFFE))
+  ) fails BadRecording.damaged_header
+  expect layout_in(riff([chunk("ds64", "short")])) fails BadRecording.damaged_header
+  expect layout_in(
     with_fields(format_fields(48_000, channels: 0))
   ) fails BadRecording.damaged_header
   expect layout_in(with_fields(format_fields(48_000, bits: 24))) fails BadRecording.not_16_bit_pcm(
