@@ -3,12 +3,26 @@
 ## Open questions
 - **Where does a trill end?** The spec gives only a minimum gap, but a gap alone would count a long trill once per gap. So there's a second setting, `trill_gap_ms`, and a call lasts until the band has had no rise for that long. An unbroken chorus in the band is then one call too. Should a very long call be reported again?
 - **What do the recorders write?** The spec doesn't say. The detector takes one channel of 16-bit samples, and the rescan reads 16-bit PCM WAV files.
+- **How sudden is a call?** A single note that swells over 100 ms or more looks like a gust, and is missed unless it's far louder than the wind. Is a species with such calls a target?
 
 ## Rules that must always hold
 1. Onsets come in order, and none is at a sample that I haven't delivered yet.
 2. Two onsets are never closer than my minimum gap.
 3. The threshold never leaves my floor and ceiling.
 4. A block of any length is handled without allocating or freeing memory, and without a crash or a hang.
-5. A rapid trill is one call, and a call that stands clear of the wind and of other calls is reported.
+5. A rapid trill is one call, and a sudden call that stands clear of the wind and of other calls is reported.
 6. A gusty afternoon doesn't flood my card.
 7. The same samples and settings give the same onsets, however they're cut into blocks, live or from a file.
+
+## Other rules
+- A frame is the smallest power of two of samples that lasts 10 ms. An onset is put at the middle of the frame that reveals it, so onsets fall on multiples of 5 to 10 ms.
+- A band's ends are rounded to bins that are 50 to 100 Hz apart. The two lowest bins are never used.
+- Sample rates run from 1,000 to 1,000,000.
+- The first frame and a half of a stream only sets the threshold, so a call that's already sounding then isn't reported. Samples after the last whole frame aren't judged.
+- A call that begins within the minimum gap of the last onset is dropped, and not reported late. Being dropped doesn't restart the gap.
+- A call begins when the flux is over the threshold, and goes on while its notes are over half of it. A trill so faint that its notes sink under that for longer than the trill gap can be counted again.
+- The threshold meets a rising wind in about 0.1 s, and takes a second or more to come down. During a call it rises by at most 20 dB a second.
+- A noise that starts all at once in the band, such as a knock or a sudden blast of wind, is reported as a call.
+- While wind holds the flux over half the ceiling, a call that has begun doesn't end, so nothing more is reported.
+- If anything but whole chunks follows the samples that a WAV header states, or the file ends before them, the rescan goes to the end of the file and sets `has_wrong_length`.
+- A rescan fails if its file shrinks while it's read. Samples that are added meanwhile aren't scanned.
