@@ -1,3 +1,6 @@
+import sim
+import ./src/odd
+import ./src/plain
 import ./src/scenes { Scene, Trill, gusts }
 import ./src/tuning { Band }
 
@@ -137,4 +140,34 @@ test "the onsets don't depend on how the stream is cut" (sizes: List<u8>, scale:
   expect onsets == expected
   expect cut.threshold() == whole.threshold()
   expect cut.samples_delivered() == samples.size
+}
+
+// Feeds blocks of up to `longest` samples, and expects the plain detector's threshold after each.
+fn expect_plain_answers(samples: [i16], rate: SampleRate, settings: Settings, longest: Size) {
+  expected = plain.detect(samples, rate, settings)
+  var detector = Detector(rate, settings), onsets = List<Size>(), at = 0
+  while at < samples.size {
+    end = min(at + 1 + Sim.below(longest), samples.size)
+    onsets.append(detector.onsets_in(samples[at..end]))
+    threshold = expected.thresholds.get(end / detector.latency() - 2) else settings.floor
+    expect detector.threshold() == threshold
+    at = end
+  }
+
+  expect onsets == expected.onsets
+}
+
+test "a gusty hedge gets exactly the plain detector's answers" {
+  var scene = Scene(each(16_000, 48_000, 96_000), 1.2)
+  scene.add_wind(1, time => 0.002 + 0.02 * gusts(time, 0.8))
+  scene.add_note(0.1, 0.08, 4_000.0, 0.1)
+  scene.add_trill(Trill { at: 0.8, notes: 6, period: 0.05, note_length: 0.02, amplitude: 0.3 })
+  expect detect(scene).size == 2
+  expect_plain_answers(scene.samples(), scene.rate, warbler, 1_024)
+}
+
+test "any sound and settings get exactly the plain detector's answers" (length: u8) {
+  rate = sim.one_of([1_000, 3_000, 4_000, 8_000, 22_050, 48_000, 48_000, 96_000])
+  samples = odd.any_sound(rate * length / 1_000, rate / 15)
+  expect_plain_answers(samples, rate, odd.any_settings(rate), rate / 40)
 }

@@ -1,6 +1,8 @@
-// Slow, obvious versions of the library's sums, for tests to compare it with.
+// Slow, obvious versions of the library's sums, for tests to compare it with. `magnitudes` and
+// `detect` round just as the library has to, so their answers are compared to the last bit.
 
 import math { tau }
+import ./tuning { Settings }
 
 // Returns one bin's magnitude, by the definition of the Fourier transform under a Hann window.
 pub fn magnitude(frame: [i16], bin: Int) -> F64 {
@@ -14,4 +16,102 @@ pub fn magnitude(frame: [i16], bin: Int) -> F64 {
   }
 
   real.hypot(imaginary) * 4.0 / size / F64(1.5).sqrt()
+}
+
+// Returns the magnitudes of the bins `0..=frame.size / 2`, by a textbook FFT in single precision.
+// Even samples are its real parts, and odd ones its imaginary parts.
+pub fn magnitudes(frame: [i16]) -> List<F32> {
+  size = F64(frame.size)
+  scale = 4.0 / (size * F64(1.5).sqrt() * 32_768.0)
+  windowed = List.filled_by(frame.size, i => {
+    F32(frame[i]) * F32(scale * 0.5 * (1.0 - (tau * F64(i) / size).cos()))
+  })
+
+  count = frame.size / 2
+  points = fft(List.filled_by(count, i => (windowed[2 * i], windowed[2 * i + 1])))
+  List.filled_by(count + 1, bin => {
+    (a, b) = (points[bin % count], points[(count - bin) % count])
+    (cosine, sine) = turn(bin, frame.size)
+    x = a.0 + b.0 + (a.1 + b.1) * cosine - (b.0 - a.0) * sine
+    y = a.1 - b.1 + (a.1 + b.1) * sine + (b.0 - a.0) * cosine
+    0.5 * (x * x + y * y).sqrt()
+  })
+}
+
+fn fft(points: [(F32, F32)]) -> List<(F32, F32)> {
+  decreases points.size
+
+  if points.size <= 1 { return points.list() }
+
+  half = points.size / 2
+  var sums = List<(F32, F32)>(), differences = List<(F32, F32)>()
+  for i in 0..half {
+    (a, b) = (points[i], points[half + i])
+    (x, y) = (a.0 - b.0, a.1 - b.1)
+    (cosine, sine) = turn(i, points.size)
+    sums.push((a.0 + b.0, a.1 + b.1))
+    differences.push((x * cosine - y * sine, x * sine + y * cosine))
+  }
+
+  (even, odd) = (fft(sums), fft(differences))
+  List.filled_by(points.size, i => if i % 2 == 0 { even[i / 2] } else { odd[i / 2] })
+}
+
+fn turn(step: Int, steps: Int) -> (F32, F32) {
+  angle = -tau * F64(step) / F64(steps)
+  (F32(angle.cos()), F32(angle.sin()))
+}
+
+// The onsets in a stream, and the threshold after each of its frames.
+pub data Heard { onsets: List<Size> = [], thresholds: List<F64> = [] }
+
+// The whole detector, a frame at a time.
+pub fn detect(samples: [i16], rate: Int, settings: Settings) -> Heard {
+  var hop = 8
+  while 200 * hop < rate { hop *= 2 }
+
+  first = max((4 * Int(settings.band.low_hz) * hop + rate) / (2 * rate), 2)
+  last = (4 * Int(settings.band.high_hz) * hop + rate) / (2 * rate)
+  spectra = List.filled_by(max(samples.size / hop - 1, 0), n => {
+    magnitudes(samples[n * hop..(n + 2) * hop])[first..last + 1].list()
+  })
+
+  seconds = F64(hop) / F64(rate)
+  trill_gap = max((Int(settings.trill_gap_ms) * rate).ceil_div(1000), hop)
+  var heard = Heard {}, levels = List<F64>(), threshold = settings.floor, last_rise: Int? = none
+  for n, spectrum in spectra {
+    level = F64(math.dot(spectrum, spectrum).sqrt())
+    var next = max(threshold, settings.margin * level)
+    if n >= 2 {
+      rises = List.filled_by(spectrum.size, i => max(spectrum[i] - spectra[n - 2][i], 0.0))
+      flux = F64(math.dot(rises, rises).sqrt())
+      at = (n + 1) * hop
+      if last_rise is some(rise) and at - rise <= trill_gap {
+        if flux > threshold * 0.5 { last_rise = at }
+      } else if flux > threshold {
+        last_rise = at
+        if heard.onsets.all(onset => 1000 * (at - onset) >= Int(settings.min_gap_ms) * rate) {
+          heard.onsets.push(at)
+        }
+      }
+
+      levels.push(level)
+      var wind = level
+      for earlier in levels.last_items(16) {
+        wind = min(wind, (4.0 + 12.0 / F64(spectrum.size)) * earlier)
+      }
+
+      distance = settings.margin * wind - threshold
+      time_constant = if distance > 0.0 { 0.04 } else { 0.5 }
+      next = threshold + distance * (1.0 - (-seconds / time_constant).exp())
+      if last_rise is some(rise) and at - rise <= trill_gap {
+        next = min(next, max(threshold, 1.0 / 32_768.0) * F64(10).pow(20.0 * seconds / 20.0))
+      }
+    }
+
+    threshold = next.clamp(settings.floor, settings.ceiling)
+    heard.thresholds.push(threshold)
+  }
+
+  heard
 }

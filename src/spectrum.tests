@@ -1,4 +1,6 @@
 import random
+import sim
+import ./odd
 import ./plain
 
 fn magnitudes_of(frame: [i16], first: Size, last: Size) -> List<F32> {
@@ -34,4 +36,19 @@ test "a tone's magnitudes add up to its amplitude, on a bin or between two" {
 
   level = magnitudes_of(frame, 30, 50).sum(magnitude => magnitude * magnitude).sqrt()
   expect (level - 0.25).abs() < 0.001
+}
+
+test "the magnitudes are exactly a textbook FFT's, at every size of frame" {
+  size = 1 << each(4..15)
+  var rng = random.new(size)
+  frame = List.filled_by(size, _ => i16(rng.below(65_536) - 32_768))
+  expect magnitudes_of(frame, 0, size / 2) == plain.magnitudes(frame)
+}
+
+test "the magnitudes of any band and any sound are exactly a textbook FFT's" (shift: u8) {
+  size = 16 << Int(shift % 8)
+  frame = odd.any_sound(size, 4 * size)
+  last = Sim.below(size / 2 + 1)
+  first = Sim.below(last + 1)
+  expect magnitudes_of(frame, first, last) == plain.magnitudes(frame)[first..last + 1]
 }
