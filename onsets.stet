@@ -49,7 +49,7 @@ pub type Detector {
   // What keeps them true. The middle of the next frame is a hop or more past the last onset.
   claim @calls.last_onset == @reported.last()
   claim 1000 * @calls.min_gap >= @settings().min_gap_ms * @sample_rate
-  claim @delivered + @meter.missing >= (@calls.last_onset else 0) + 2 * @meter.hop()
+  claim @delivered + @meter.missing >= (@calls.last_onset else -@meter.hop()) + 2 * @meter.hop()
 
 pub spec fn Detector.settings(self) -> Settings { @adaptive.settings }
 
@@ -128,7 +128,7 @@ export fn Detector.samples_delivered(self) -> Size { @delivered }
 // Returns the flux that a call would now have to exceed.
 export fn Detector.threshold(self) -> F64 { @adaptive.value }
 
-// Takes samples that reach no further than the end of the frame, and returns the onset if they
+// Takes samples that reach no further than the end of the hop, and returns the onset if they
 // reveal one. It's placed at the middle of the frame.
 fn Detector.advance(edit self, samples: [i16]) -> Size? {
   require samples.size <= @meter.missing, @delivered + samples.size <= Size.largest()

@@ -18,16 +18,18 @@ pub data Reading {
 
 pub type FluxMeter {
   analyzer: Analyzer,
-  frame: List<i16>,
-  // How many more samples will complete the frame.
+  // The start of a hop that came in an earlier block. Any other hop is read where it lies.
+  partial: List<i16>,
+  // How many more samples will complete the hop.
   pub readonly missing: Size,
   current: List<F32>,
   one_hop_ago: List<F32>,
   two_hops_ago: List<F32>,
-  frames_until_flux: Size = 2,
+  // The first hop is only half a frame, and the next two frames have no flux.
+  pub readonly hops_until_flux: Size = 3,
 }
-  claim @frame.size == @analyzer.frame_size and 1 <= @missing <= @frame.size
-  claim @current.size == @analyzer.bin_count
+  claim @partial.size == @hop() and 1 <= @missing <= @hop()
+  claim @current.size == @analyzer.magnitude_count()
   claim @one_hop_ago.size == @current.size and @two_hops_ago.size == @current.size
 
 // A constant offset in the samples shows in bins 0 and 1, where it would pass for wind.
@@ -36,16 +38,16 @@ const lowest_bin = 2
 pub fn FluxMeter.new(sample_rate: SampleRate, band: Band) -> FluxMeter {
   require 2 * Int(band.high_hz) <= sample_rate
 
-  claim result.missing == 2 * result.hop()
+  claim result.missing == result.hop()
 
   size = frame_size_for(sample_rate)
   first = max(nearest_bin(band.low_hz, size, sample_rate), lowest_bin)
   analyzer = Analyzer(size, first, nearest_bin(band.high_hz, size, sample_rate))
-  zeros = List.filled(analyzer.bin_count, F32(0))
+  zeros = List.filled(analyzer.magnitude_count(), F32(0))
   FluxMeter {
     analyzer,
-    frame: List.filled(size, i16(0)),
-    missing: size,
+    partial: List.filled(size / 2, i16(0)),
+    missing: size / 2,
     current: zeros,
     one_hop_ago: zeros,
     two_hops_ago: zeros,
@@ -57,34 +59,41 @@ pub fn FluxMeter.hop(self) -> Size { @analyzer.frame_size / 2 }
 
 pub fn FluxMeter.bin_count(self) -> Size { @analyzer.bin_count }
 
-// Adds samples to the frame, and returns a reading if they complete it.
+// Adds samples to the hop, and returns a reading if they complete a frame.
 pub fn FluxMeter.add(edit self, samples: [i16]) -> Reading? {
   require samples.size <= @missing
 
-  claim @hop() == old @hop()
-  claim (result is not none) == (samples.size == old @missing)
-  claim @missing == if result is none { old @missing - samples.size } else { @hop() }
+  spec ends_hop = samples.size == old @missing
 
-  start = @frame.size - @missing
-  @frame[start..start + samples.size].copy_from(samples)
-  if samples.size < @missing {
-    @missing -= samples.size
-    return none
+  claim @hop() == old @hop()
+  claim (result is not none) == (ends_hop and old @hops_until_flux < 3)
+  claim @missing == if ends_hop { @hop() } else { old @missing - samples.size }
+
+  hop = @partial.size
+  if samples.size == hop {
+    @analyzer.measure(samples, edit @current)
+  } else {
+    start = hop - @missing
+    @partial[start..start + samples.size].copy_from(samples)
+    if samples.size < @missing {
+      @missing -= samples.size
+      return none
+    }
+
+    @missing = hop
+    @analyzer.measure(@partial, edit @current)
   }
 
-  @analyzer.measure(@frame, edit @current)
-  level = math.dot(@current, @current).sqrt()
-  flux = math.sum_of_pairs(@current, @two_hops_ago, squared_rise).sqrt()
+  (start, end) = (@analyzer.lead, @analyzer.lead + @analyzer.bin_count)
+  band = @current[start..end]
+  level = math.dot(band, band).sqrt()
+  flux = math.sum_of_pairs(band, @two_hops_ago[start..end], squared_rise).sqrt()
   swap(edit @two_hops_ago, edit @one_hop_ago)
   swap(edit @one_hop_ago, edit @current)
+  if @hops_until_flux == 0 { return Reading { level, flux: F64(flux) } }
 
-  hop = @frame.size / 2
-  @frame.copy_items(hop, 0, hop)
-  @missing = hop
-  if @frames_until_flux == 0 { return Reading { level, flux: F64(flux) } }
-
-  @frames_until_flux -= 1
-  Reading { level, flux: none }
+  @hops_until_flux -= 1
+  if @hops_until_flux < 2 { Reading { level, flux: none } } else { none }
 }
 
 fn squared_rise(now: F32, before: F32) -> F32 {

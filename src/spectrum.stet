@@ -1,33 +1,44 @@
-// Measures how loud each frequency of a band is, in one frame of samples.
+// Measures how loud each frequency of a band is, in each frame of a stream.
 //
 // A frame of n real samples is transformed as n / 2 complex numbers, and only the band's bins are
-// then untangled. Every stage of the FFT has the same shape (Pease's constant geometry), so one
-// vector loop does them all.
+// then untangled. Frames overlap by half, and a half is called a hop.
 
 import math { tau }
+import ./fft { Points, origin }
+import ./rows { Row, lanes, product, row_of }
 
 pub type FrameSize = Int where 16 <= it <= 16_384 and it.is_power_of_two()
 
-// Complex numbers, with their parts in separate lists so that loops over them are vectorized.
-type Points { real: List<F32>, imaginary: List<F32> } where real.size == imaginary.size
-
-// The two points of the FFT's output that make up one bin, and the turn that combines them.
-type Bin { at: Size, mirror_at: Size, cosine: F32, sine: F32 }
+// The hop of the smallest FFT. A shorter one is spread out with zeros, which makes its spectrum
+// repeat and changes nothing else.
+const square_hop = 256
 
 // The tables and scratch space for one size of frame and one band.
 pub type Analyzer {
   pub readonly frame_size: FrameSize,
   pub readonly bin_count: Size,
-  window: List<F32>,
-  stages: List<Points>,
-  bins: List<Bin>,
-  points: Points,
-  scratch: Points,
+  // Bins are measured in whole rows, so this many come before the band's first.
+  pub readonly lead: Size,
+  first_row: Size,
+  // The turns that combine the spectra of the even and odd samples, for each of the band's rows.
+  bin_turns: List<Points>,
+  // Which rows of a square's spectrum those read.
+  wanted: u8,
+  window: List<Points>,
+  last_hop: List<Points>,
+  spectrum: List<Points>,
+  // This is only for short frames, and the other two are only for long ones.
+  spread: List<i16>,
+  points: List<Points>,
+  stage_turns: List<Points>,
 }
-  claim @window.size == @frame_size and @bins.size == @bin_count
-  claim 2 * @points.real.size == @frame_size and 2 * @scratch.real.size == @frame_size
-  claim every turns in @stages { 4 * turns.real.size == @frame_size }
-  claim every bin in @bins { 2 * bin.at < @frame_size and 2 * bin.mirror_at < @frame_size }
+  claim @lead + @bin_count <= @magnitude_count()
+  claim 32 * @window.size == max(@frame_size, 2 * square_hop)
+  claim 2 * @last_hop.size == @window.size and @spectrum.size == @window.size
+  claim @first_row + @bin_turns.size <= @spectrum.size + 1
+  claim @frame_size >= 2 * square_hop or @spread.size == square_hop
+  claim @frame_size <= 2 * square_hop or @points.size == @window.size
+  claim @stage_turns.size == @points.size
 
 // Prepares to measure the bins `first..=last`. Bin k is the frequency of k cycles per frame.
 pub fn Analyzer.new(frame_size: FrameSize, first: Size, last: Size) -> Analyzer {
@@ -35,124 +46,170 @@ pub fn Analyzer.new(frame_size: FrameSize, first: Size, last: Size) -> Analyzer 
 
   claim result.frame_size == frame_size and result.bin_count == last - first + 1
 
-  point_count = frame_size / 2
-  bin_count = last - first + 1
-  zeros = List.filled(point_count, F32(0))
+  hop = frame_size / 2
+  row_count = max(hop, square_hop) / lanes
+  long_count = if hop > square_hop { row_count } else { 0 }
+  first_row = first / lanes
   Analyzer {
     frame_size,
-    bin_count,
-    window: hann_window(frame_size),
-    stages: stage_turns(point_count),
-    bins: List.filled_by(bin_count, i => Bin.new(first + i, point_count)),
-    points: Points { real: zeros, imaginary: zeros },
-    scratch: Points { real: zeros, imaginary: zeros },
+    bin_count: last - first + 1,
+    lead: first % lanes,
+    first_row,
+    bin_turns: List.filled_by(last / lanes - first_row + 1, i => {
+      fft.turns_from(lanes * (first_row + i), frame_size)
+    }),
+    wanted: rows_read_by(first, last),
+    window: List.filled_by(row_count, row => hann_window(frame_size, row)),
+    last_hop: List.filled(row_count / 2, origin),
+    spectrum: List.filled(row_count, origin),
+    spread: List.filled(if hop < square_hop { square_hop } else { 0 }, i16(0)),
+    points: List.filled(long_count, origin),
+    stage_turns: fft.stage_turns(long_count),
   }
 }
 
-// Writes each bin's magnitude. They're scaled so that, for a steady tone inside the band, the root
-// of the sum of their squares is the tone's amplitude as a fraction of full scale.
-pub fn Analyzer.measure(edit self, frame: [i16], edit magnitudes: [F32]) {
-  require frame.size == @frame_size, magnitudes.size == @bin_count
+// Returns how many magnitudes `measure` writes. The band's are `bin_count` of them, from `lead`.
+pub fn Analyzer.magnitude_count(self) -> Int { lanes * @bin_turns.size }
+
+// Measures the frame that's made of the last call's hop and this one. The magnitudes are scaled so
+// that, for a steady tone inside the band, the root of the sum of their squares is the tone's
+// amplitude as a fraction of full scale.
+pub simd fn Analyzer.measure(edit self, hop: [i16], edit magnitudes: [F32]) {
+  require 2 * hop.size == @frame_size, magnitudes.size == @magnitude_count()
 
   claim @frame_size == old @frame_size and @bin_count == old @bin_count
+  claim @lead == old @lead and @magnitude_count() == old @magnitude_count()
 
-  load(frame, @window, edit @points.real[..], edit @points.imaginary[..])
-  for turns in @stages {
-    butterflies(@points, turns, edit @scratch.real[..], edit @scratch.imaginary[..])
-    swap(edit @points, edit @scratch)
+  if hop.size > square_hop {
+    load(hop, @window, edit @last_hop[..], edit @points[..])
+    fft.transform(edit @points[..], @stage_turns, edit @spectrum[..])
+  } else {
+    if hop.size < square_hop { spread_out(hop, edit @spread[..]) }
+    whole = if hop.size < square_hop { @spread[..] } else { hop }
+    transform_square(whole, @window, @wanted, edit @last_hop[..], edit @spectrum[..])
   }
 
-  for i, bin in @bins { magnitudes[i] = bin.magnitude(@points) }
+  untangle(@spectrum, @first_row, @bin_turns, edit magnitudes)
 }
 
-// Returns a Hann window that also does the scaling that `measure` promises.
-fn hann_window(size: FrameSize) -> List<F32> {
+// Returns one row of a Hann window. It also does the scaling that `measure` promises, and undoes
+// that of `points_in`.
+fn hann_window(size: FrameSize, row: Size) -> Points {
   // A tone's bin gets a quarter of the frame's size, and each neighbor gets half as much.
-  scale = 4.0 / (F64(size) * F64(1.5).sqrt() * 32_768.0)
-  List.filled_by(size, i => F32(scale * 0.5 * (1.0 - (tau * F64(i) / F64(size)).cos())))
+  scale = 4.0 / (F64(size) * F64(1.5).sqrt() * 32_768.0 * 65_536.0)
+  spacing = max(2 * square_hop / size, 1)
+  var window = origin
+  for k in 0..lanes {
+    point = lanes * row + k
+    if point % spacing != 0 { continue }
+
+    at = F64(point / spacing) * 2.0
+    window.real[k] = F32(scale * 0.5 * (1.0 - (tau * at / F64(size)).cos()))
+    window.imaginary[k] = F32(scale * 0.5 * (1.0 - (tau * (at + 1.0) / F64(size)).cos()))
+  }
+
+  window
 }
 
-// Returns the twiddle factors for each stage of an FFT of `point_count` points.
-fn stage_turns(point_count: Size) -> List<Points> {
-  var stages = List<Points>(), run = 1
-  while run < point_count {
-    angles = List.filled_by(point_count / 2, i => -tau * F64(i - i % run) / F64(point_count))
-    stages.push(Points {
-      real: angles.map(angle => F32(angle.cos())),
-      imaginary: angles.map(angle => F32(angle.sin())),
+// A bin is made from the point with its own number, and from that point's mirror image.
+fn rows_read_by(first: Size, last: Size) -> u8 {
+  var wanted: u8 = 0
+  for bin in first..=last {
+    wanted |= u8(1) << (bin / lanes % 8)
+    wanted |= u8(1) << ((128 - bin % 128) / lanes % 8)
+  }
+
+  wanted
+}
+
+fn spread_out(hop: [i16], edit spread: [i16]) {
+  require hop.size >= 2, spread.size == square_hop
+
+  step = 2 * square_hop / hop.size
+  var from: Size = 0, to: Size = 0
+  while from + 1 < hop.size and to + 1 < square_hop {
+    (spread[to], spread[to + 1]) = (hop[from], hop[from + 1])
+    (from, to) = (from + 2, to + step)
+  }
+}
+
+inline fn transform_square(
+  hop: [i16],
+  window: [Points],
+  wanted: u8,
+  edit last_hop: [Points],
+  edit spectrum: [Points],
+) {
+  require hop.size == square_hop, window.size == 16, last_hop.size == 8, spectrum.size == 16
+
+  // Each row of the last hop is read before the one that replaces it.
+  fft.transform_square(i => {
+    if i >= 8 { last_hop[i - 8] = points_in(hop, i - 8) }
+    windowed(last_hop[i % 8], window[i])
+  }, wanted, edit spectrum)
+}
+
+simd fn load(hop: [i16], window: [Points], edit last_hop: [Points], edit points: [Points]) {
+  require hop.size == 32 * last_hop.size, window.size == 2 * last_hop.size
+  require points.size == window.size
+
+  half = last_hop.size
+  for i in 0..half {
+    points[i] = windowed(last_hop[i], window[i])
+    last_hop[i] = points_in(hop, i)
+    points[half + i] = windowed(last_hop[i], window[half + i])
+  }
+}
+
+// Even samples become real parts, and odd ones imaginary parts. Each is put in the top half of a
+// word, which needs no shuffle and multiplies it by 65,536.
+inline fn points_in(samples: [i16], row: Size) -> Points {
+  require 32 * (row + 1) <= samples.size
+
+  var pairs = [u32(0); lanes]
+  for k in 0..lanes {
+    at = 32 * row + 2 * k
+    pairs[k] = u32(u16.wrap(samples[at])) | (u32(u16.wrap(samples[at + 1])) << 16)
+  }
+
+  Points {
+    real: row_of(k => F32(i32.wrap(pairs[k] <<% 16))),
+    imaginary: row_of(k => F32(i32.wrap(pairs[k] & 0xffff_0000))),
+  }
+}
+
+inline fn windowed(points: Points, window: Points) -> Points {
+  Points {
+    real: product(points.real, window.real),
+    imaginary: product(points.imaginary, window.imaginary),
+  }
+}
+
+// Separates the spectra of the even and odd samples at each bin, and combines them.
+inline fn untangle(spectrum: [Points], first_row: Size, turns: [Points], edit magnitudes: [F32]) {
+  require spectrum.size > 0, first_row + turns.size <= spectrum.size + 1
+  require magnitudes.size == lanes * turns.size
+
+  // The spectrum repeats, so the row after its last is its first.
+  for i, turn in turns {
+    row = if first_row + i < spectrum.size { first_row + i } else { 0 }
+    a = spectrum[row]
+    (below, above) = (spectrum.size - 1 - row, if row > 0 { spectrum.size - row } else { 0 })
+    b_real = mirrored(spectrum[below].real, spectrum[above].real)
+    b_imaginary = mirrored(spectrum[below].imaginary, spectrum[above].imaginary)
+    measured = row_of(k => {
+      (odd_real, odd_imaginary) = (a.imaginary[k] + b_imaginary[k], b_real[k] - a.real[k])
+      (cosine, sine) = (turn.real[k], turn.imaginary[k])
+      x = a.real[k] + b_real[k] + odd_real * cosine - odd_imaginary * sine
+      y = a.imaginary[k] - b_imaginary[k] + odd_real * sine + odd_imaginary * cosine
+      0.5 * (x * x + y * y).sqrt()
     })
 
-    run *= 2
-  }
-
-  stages
-}
-
-fn Bin.new(number: Size, point_count: Size) -> Bin {
-  require number <= point_count, point_count > 0
-
-  claim result.at < point_count and result.mirror_at < point_count
-
-  angle = -tau * F64(number) / F64(2 * point_count)
-  Bin {
-    at: output_position(number % point_count, point_count),
-    mirror_at: output_position((point_count - number) % point_count, point_count),
-    cosine: F32(angle.cos()),
-    sine: F32(angle.sin()),
+    for k in 0..lanes { magnitudes[lanes * i + k] = measured[k] }
   }
 }
 
-// The FFT leaves each point at its index with the bits reversed.
-fn output_position(index: Size, point_count: Size) -> Size {
-  require point_count > 0
-
-  claim result < point_count
-
-  var position = 0, rest = index, span = point_count
-  while span > 1 {
-    span /= 2
-    if rest % 2 == 1 { position += span }
-    rest /= 2
-  }
-
-  position
-}
-
-// Windows the frame. Even samples become real parts, and odd ones imaginary parts.
-simd fn load(frame: [i16], window: [F32], edit real: [F32], edit imaginary: [F32]) {
-  require frame.size == 2 * real.size, window.size == frame.size, imaginary.size == real.size
-
-  for i in 0..real.size {
-    real[i] = F32(frame[2 * i]) * window[2 * i]
-    imaginary[i] = F32(frame[2 * i + 1]) * window[2 * i + 1]
-  }
-}
-
-// Does one stage of the FFT.
-simd fn butterflies(from: Points, turns: Points, edit real: [F32], edit imaginary: [F32]) {
-  require from.real.size == 2 * turns.real.size
-  require real.size == from.real.size, imaginary.size == real.size
-
-  half = turns.real.size
-  for i in 0..half {
-    (a_real, a_imaginary) = (from.real[i], from.imaginary[i])
-    (b_real, b_imaginary) = (from.real[half + i], from.imaginary[half + i])
-    (x, y) = (a_real - b_real, a_imaginary - b_imaginary)
-    real[2 * i] = a_real + b_real
-    real[2 * i + 1] = x * turns.real[i] - y * turns.imaginary[i]
-    imaginary[2 * i] = a_imaginary + b_imaginary
-    imaginary[2 * i + 1] = x * turns.imaginary[i] + y * turns.real[i]
-  }
-}
-
-// Separates the spectra of the even and odd samples at this bin, and combines them.
-fn Bin.magnitude(self, points: Points) -> F32 {
-  require @at < points.real.size, @mirror_at < points.real.size
-
-  (a_real, a_imaginary) = (points.real[@at], points.imaginary[@at])
-  (b_real, b_imaginary) = (points.real[@mirror_at], points.imaginary[@mirror_at])
-  (odd_real, odd_imaginary) = (a_imaginary + b_imaginary, b_real - a_real)
-  x = a_real + b_real + odd_real * @cosine - odd_imaginary * @sine
-  y = a_imaginary - b_imaginary + odd_real * @sine + odd_imaginary * @cosine
-  0.5 * (x * x + y * y).sqrt()
+// Counts down from the first lane of `above`.
+inline fn mirrored(below: Row, above: Row) -> Row {
+  row_of(k => if k == 0 { above[0] } else { below[lanes - k] })
 }

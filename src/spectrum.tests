@@ -5,9 +5,9 @@ import ./plain
 
 fn magnitudes_of(frame: [i16], first: Size, last: Size) -> List<F32> {
   var analyzer = Analyzer(frame.size, first, last)
-  var magnitudes = List.filled(analyzer.bin_count, F32(0))
-  analyzer.measure(frame, edit magnitudes)
-  magnitudes
+  var magnitudes = List.filled(analyzer.magnitude_count(), F32(0))
+  for hop in frame.chunks(frame.size / 2) { analyzer.measure(hop, edit magnitudes) }
+  magnitudes[analyzer.lead..][..analyzer.bin_count]
 }
 
 fn expect_plain_magnitudes(frame: [i16], first: Size, last: Size) {
