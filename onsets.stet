@@ -81,7 +81,7 @@ export fn Detector.new(sample_rate: SampleRate, settings: Settings) -> Detector 
 // Takes the next block of the stream, which may have any length. Writes the onsets that it reveals
 // to the start of `onsets`, and returns how many there are. Each is a sample's index, counted from
 // the start of the stream. `onsets` has to have `room_for(block.size)` items or more.
-export fn Detector.feed(edit self, block: [i16], edit onsets: [Size]) -> Size {
+export simd fn Detector.feed(edit self, block: [i16], edit onsets: [Size]) -> Size {
   require onsets.size >= @room_for(block.size), "onsets is shorter than room_for(block.len())"
   require @delivered + block.size <= Size.largest(), "the stream is too long to count"
 
@@ -105,6 +105,7 @@ export fn Detector.feed(edit self, block: [i16], edit onsets: [Size]) -> Size {
     decreases block.size - at
 
     end = min(at + @meter.missing, block.size)
+    prefetch_hop(block, end)
     if @advance(block[at..end]) is some(onset) {
       onsets[count] = onset
       count += 1
@@ -130,7 +131,7 @@ export fn Detector.threshold(self) -> F64 { @adaptive.value }
 
 // Takes samples that reach no further than the end of the hop, and returns the onset if they
 // reveal one. It's placed at the middle of the frame.
-fn Detector.advance(edit self, samples: [i16]) -> Size? {
+inline fn Detector.advance(edit self, samples: [i16]) -> Size? {
   require samples.size <= @meter.missing, @delivered + samples.size <= Size.largest()
 
   claim @delivered == old @delivered + samples.size and @latency() == old @latency()
@@ -161,6 +162,11 @@ fn Detector.advance(edit self, samples: [i16]) -> Size? {
   if not is_onset { return none }
   @reported = proof_only(@reported + [middle])
   middle
+}
+
+// Starts to bring the next 256 samples into the cache, while the hop before them is transformed.
+inline fn prefetch_hop(block: [i16], at: Size) {
+  for line in 0..8 { block.prefetch(at + 32 * line) }
 }
 
 // Rounds up, so that a gap is never shorter than was asked.

@@ -60,7 +60,7 @@ pub fn FluxMeter.hop(self) -> Size { @analyzer.frame_size / 2 }
 pub fn FluxMeter.bin_count(self) -> Size { @analyzer.bin_count }
 
 // Adds samples to the hop, and returns a reading if they complete a frame.
-pub fn FluxMeter.add(edit self, samples: [i16]) -> Reading? {
+pub inline fn FluxMeter.add(edit self, samples: [i16]) -> Reading? {
   require samples.size <= @missing
 
   spec ends_hop = samples.size == old @missing
@@ -70,9 +70,7 @@ pub fn FluxMeter.add(edit self, samples: [i16]) -> Reading? {
   claim @missing == if ends_hop { @hop() } else { old @missing - samples.size }
 
   hop = @partial.size
-  if samples.size == hop {
-    @analyzer.measure(samples, edit @current)
-  } else {
+  if samples.size < hop {
     start = hop - @missing
     @partial[start..start + samples.size].copy_from(samples)
     if samples.size < @missing {
@@ -81,13 +79,12 @@ pub fn FluxMeter.add(edit self, samples: [i16]) -> Reading? {
     }
 
     @missing = hop
-    @analyzer.measure(@partial, edit @current)
   }
 
+  @analyzer.measure(if samples.size < hop { @partial[..] } else { samples }, edit @current)
   (start, end) = (@analyzer.lead, @analyzer.lead + @analyzer.bin_count)
-  band = @current[start..end]
-  level = math.dot(band, band).sqrt()
-  flux = math.sum_of_pairs(band, @two_hops_ago[start..end], squared_rise).sqrt()
+  (squares, squared_rises) = band_sums(@current[start..end], @two_hops_ago[start..end])
+  (level, flux) = (squares.sqrt(), squared_rises.sqrt())
   swap(edit @two_hops_ago, edit @one_hop_ago)
   swap(edit @one_hop_ago, edit @current)
   if @hops_until_flux == 0 { return Reading { level, flux: F64(flux) } }
@@ -96,8 +93,36 @@ pub fn FluxMeter.add(edit self, samples: [i16]) -> Reading? {
   if @hops_until_flux < 2 { Reading { level, flux: none } } else { none }
 }
 
-fn squared_rise(now: F32, before: F32) -> F32 {
-  rise = if now > before { now - before } else { 0.0 }
+// Returns the sums of the bins' squares and of their squared rises, in `math.sum`'s order.
+inline fn band_sums(now: [F32], before: [F32]) -> (F32, F32) {
+  require before.size == now.size
+
+  if now.size < 16 or now.size >= 32 {
+    return (math.dot(now, now), math.sum_of_pairs(now, before, squared_rise))
+  }
+
+  // For these sizes it keeps four running sums, but doesn't put them in a vector.
+  var squares = [F32(0); 4], rises = [F32(0); 4]
+  for four in 0..7 {
+    at = 4 * four
+    if at + 4 > now.size { break }
+    for k in 0..4 { squares[k] += now[at + k] * now[at + k] }
+    for k in 0..4 { rises[k] += squared_rise(now[at + k], before[at + k]) }
+  }
+
+  var square = (squares[0] + squares[2]) + (squares[1] + squares[3])
+  var rise = (rises[0] + rises[2]) + (rises[1] + rises[3])
+  for i in now.size / 4 * 4..now.size {
+    square += now[i] * now[i]
+    rise += squared_rise(now[i], before[i])
+  }
+
+  (square, rise)
+}
+
+pub inline fn squared_rise(now: F32, before: F32) -> F32 {
+  change = now - before
+  rise = if change > 0.0 { change } else { 0.0 }
   rise * rise
 }
 

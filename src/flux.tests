@@ -1,3 +1,4 @@
+import random
 import ./plain
 import ./scenes { Scene }
 
@@ -73,4 +74,13 @@ test "the readings agree with their definitions" {
     rises = List.filled_by(33, i => max(spectra[hop][i] - spectra[hop - 2][i], 0.0))
     expect (flux - rises.sum(x => x * x).sqrt()).abs() < 1e-6
   }
+}
+
+test "a band's sums are exactly math's, for any number of bins" {
+  var rng = random.new(each(0..3))
+  size = each(0..70)
+  now = List.filled_by(size, _ => F32(rng.float()))
+  before = List.filled_by(size, _ => F32(rng.float()))
+  rises = List.filled_by(size, i => max(now[i] - before[i], 0.0))
+  expect band_sums(now, before) == (math.dot(now, now), math.dot(rises, rises))
 }

@@ -144,8 +144,11 @@ inline fn transform_square(
 
   // Each row of the last hop is read before the one that replaces it.
   fft.transform_square(i => {
-    if i >= 8 { last_hop[i - 8] = points_in(hop, i - 8) }
-    windowed(last_hop[i % 8], window[i])
+    if i < 8 { return windowed(last_hop[i], window[i]) }
+
+    points = points_in(hop, i - 8)
+    last_hop[i - 8] = points
+    windowed(points, window[i])
   }, wanted, edit spectrum)
 }
 

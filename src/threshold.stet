@@ -18,19 +18,79 @@ const creep_decibels_per_second = 20.0
 // The amplitude of one step of a sample. Creeping starts from here, since it couldn't from 0.
 const smallest_amplitude = 1.0 / 32_768.0
 
+// How fast a threshold moves in one hop.
+pub type Pace {
+  // The share of the distance to its target that it covers.
+  rise_share: F64,
+  fall_share: F64,
+  // The most that it's multiplied by during a call.
+  creep_factor: F64,
+}
+
+pub fn Pace.new(hop_seconds: F64) -> Pace {
+  Pace {
+    rise_share: 1.0 - (-hop_seconds / rise_seconds).exp(),
+    fall_share: 1.0 - (-hop_seconds / fall_seconds).exp(),
+    creep_factor: F64(10).pow(creep_decibels_per_second * hop_seconds / 20.0),
+  }
+}
+
+// Moves a value one hop's worth toward its target.
+pub inline fn Pace.step(self, value: F64, target: F64, is_in_call: Bool) -> F64 {
+  // The rise's share is the larger, so this picks it for a positive distance, with no branch.
+  distance = target - value
+  next = value + larger(distance * @rise_share, distance * @fall_share)
+  if is_in_call {
+    smaller(next, larger(value, smallest_amplitude) * @creep_factor)
+  } else {
+    next
+  }
+}
+
+// Tells the wind from the sounds that pause, in `n` bands side by side.
+pub type Wind<n> {
+  // The fewer bins a band has, the deeper its level dips by chance.
+  lull_multiples: [F64; n],
+  // Levels come in laps of `lull_hops`. Before `position` are this lap's. From there on, each is
+  // the lowest that the last lap had from that position to its end.
+  levels: [[F64; n]; lull_hops] = [[F64.infinity(); n]; lull_hops],
+  position: Size = 0,
+  lowest_of_lap: [F64; n] = [F64.infinity(); n],
+} where position < lull_hops
+
+pub fn Wind.new<n>(bin_counts: [Size; n]) -> Wind<n> {
+  var lull_multiples = [0.0; n]
+  for k in 0..n { lull_multiples[k] = 4.0 + 12.0 / F64(bin_counts[k]) }
+  Wind { lull_multiples }
+}
+
+// Takes each band's next level, and returns how much of it is wind.
+pub inline fn Wind.hear<n>(edit self, levels: [F64; n]) -> [F64; n] {
+  var lowest = each_smaller(@lowest_of_lap, levels)
+  @levels[@position] = levels
+  if @position + 1 < lull_hops {
+    @lowest_of_lap = lowest
+    @position += 1
+    lowest = each_smaller(lowest, @levels[@position])
+  } else {
+    for i in reverse 1..lull_hops { @levels[i - 1] = each_smaller(@levels[i - 1], @levels[i]) }
+    @lowest_of_lap = [F64.infinity(); n]
+    @position = 0
+  }
+
+  for k in 0..n {
+    lowest[k] = smaller(levels[k], @lull_multiples[k] * lowest[k])
+  }
+
+  lowest
+}
+
 pub type Threshold {
   pub readonly settings: Settings,
   pub readonly value: F64,
-  // The share of the distance to its target that the threshold covers in one hop.
-  rise_share: F64,
-  fall_share: F64,
-  // The most that it's multiplied by in one hop of a call.
-  creep_factor: F64,
-  lull_multiple: F64,
-  // A ring of the latest levels.
-  recent: [F64; lull_hops] = [F64.infinity(); lull_hops],
-  oldest: Size = 0,
-} where oldest < lull_hops
+  pace: Pace,
+  wind: Wind<1>,
+}
   claim @settings.floor <= @value <= @settings.ceiling
   claim every method { identical(@settings, old @settings) }
 
@@ -41,38 +101,38 @@ pub fn Threshold.new(settings: Settings, hop_seconds: F64, bin_count: Size) -> T
   Threshold {
     settings,
     value: settings.floor,
-    rise_share: 1.0 - (-hop_seconds / rise_seconds).exp(),
-    fall_share: 1.0 - (-hop_seconds / fall_seconds).exp(),
-    creep_factor: F64(10).pow(creep_decibels_per_second * hop_seconds / 20.0),
-    // The fewer bins a band has, the deeper its level dips by chance.
-    lull_multiple: 4.0 + 12.0 / F64(bin_count),
+    pace: Pace(hop_seconds),
+    wind: Wind.new([bin_count]),
   }
 }
 
 // Rises at once to suit a wind that was already blowing when the stream began.
 pub fn Threshold.catch_up(edit self, level: F64) {
-  @value = within_limits(max(@value, @settings.margin * level), @settings)
+  @value = within(larger(@value, @settings.margin * level), @settings.floor, @settings.ceiling)
 }
 
 // Moves one hop's worth toward the value that suits this level.
-pub fn Threshold.follow(edit self, level: F64, is_in_call: Bool) {
-  @recent[@oldest] = level
-  @oldest = (@oldest + 1) % lull_hops
-
-  var wind = level
-  for earlier in @recent { wind = min(wind, @lull_multiple * earlier) }
-
-  distance = @settings.margin * wind - @value
-  var next = @value + distance * if distance > 0.0 { @rise_share } else { @fall_share }
-  if is_in_call {
-    next = min(next, max(@value, smallest_amplitude) * @creep_factor)
-  }
-
-  @value = within_limits(next, @settings)
+pub inline fn Threshold.follow(edit self, level: F64, is_in_call: Bool) {
+  target = @settings.margin * @wind.hear([level])[0]
+  @value = within(@pace.step(@value, target, is_in_call), @settings.floor, @settings.ceiling)
 }
 
 // Unlike `clamp`, this stays within the limits even for a NaN.
-fn within_limits(value: F64, settings: Settings) -> F64 {
-  if value > settings.ceiling { return settings.ceiling }
-  if value > settings.floor { value } else { settings.floor }
+pub inline fn within(value: F64, floor: F64, ceiling: F64) -> F64 {
+  smaller(larger(value, floor), ceiling)
+}
+
+// These take one instruction, which `min` and `max` don't. Given a NaN, they return `b`.
+inline fn smaller(a: F64, b: F64) -> F64 {
+  if a < b { a } else { b }
+}
+
+pub inline fn larger(a: F64, b: F64) -> F64 {
+  if a > b { a } else { b }
+}
+
+inline fn each_smaller<n>(a: [F64; n], b: [F64; n]) -> [F64; n] {
+  var least = a
+  for k in 0..n { least[k] = smaller(a[k], b[k]) }
+  least
 }

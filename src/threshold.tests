@@ -63,3 +63,15 @@ test "no level takes it outside its limits" (settings: Settings, steps: List<(F6
     expect settings.floor <= threshold.value <= settings.ceiling
   }
 }
+
+test "the wind is the level, or a few times the lowest of the last 16" (levels: [[u8; 2]; 50]) {
+  bin_counts: [Size; 2] = [12, 3]
+  var wind = Wind(bin_counts)
+  for i, pair in levels {
+    heard = wind.hear([F64(pair[0]), F64(pair[1])])
+    for band, multiple in [5, 8] {
+      lowest = levels[..i + 1].last_items(16).map(earlier => Int(earlier[band])).min() else 0
+      expect heard[band] == F64(min(Int(pair[band]), multiple * lowest))
+    }
+  }
+}
