@@ -32,8 +32,20 @@ pub type FluxMeter {
   claim @current.size == @analyzer.magnitude_count()
   claim @one_hop_ago.size == @current.size and @two_hops_ago.size == @current.size
 
+pub data Bins { first: Size, last: Size } where first <= last
+
 // A constant offset in the samples shows in bins 0 and 1, where it would pass for wind.
 const lowest_bin = 2
+
+pub fn bins_of(band: Band, sample_rate: SampleRate) -> Bins {
+  require 2 * Int(band.high_hz) <= sample_rate
+
+  claim result.last <= frame_size_for(sample_rate) / 2
+
+  size = frame_size_for(sample_rate)
+  first = max(nearest_bin(band.low_hz, size, sample_rate), lowest_bin)
+  Bins { first, last: nearest_bin(band.high_hz, size, sample_rate) }
+}
 
 pub fn FluxMeter.new(sample_rate: SampleRate, band: Band) -> FluxMeter {
   require 2 * Int(band.high_hz) <= sample_rate
@@ -41,8 +53,8 @@ pub fn FluxMeter.new(sample_rate: SampleRate, band: Band) -> FluxMeter {
   claim result.missing == result.hop()
 
   size = frame_size_for(sample_rate)
-  first = max(nearest_bin(band.low_hz, size, sample_rate), lowest_bin)
-  analyzer = Analyzer(size, first, nearest_bin(band.high_hz, size, sample_rate))
+  bins = bins_of(band, sample_rate)
+  analyzer = Analyzer(size, bins.first, bins.last)
   zeros = List.filled(analyzer.magnitude_count(), F32(0))
   FluxMeter {
     analyzer,
@@ -127,7 +139,7 @@ pub inline fn squared_rise(now: F32, before: F32) -> F32 {
 }
 
 // Returns the smallest power of two that holds 10 ms of samples.
-fn frame_size_for(sample_rate: SampleRate) -> FrameSize {
+pub fn frame_size_for(sample_rate: SampleRate) -> FrameSize {
   claim 100 * result >= sample_rate
 
   var size: FrameSize = 16

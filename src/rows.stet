@@ -19,6 +19,19 @@ pub inline fn sum(a: Row, b: Row) -> Row { row_of(k => a[k] + b[k]) }
 pub inline fn difference(a: Row, b: Row) -> Row { row_of(k => a[k] - b[k]) }
 pub inline fn product(a: Row, b: Row) -> Row { row_of(k => a[k] * b[k]) }
 
+// Passes each column of a square of 16 rows to `put`. It takes row i from `row(i)`.
+pub inline fn transpose(row: fn(Lane) -> Row, put: fn(Lane, Row)) {
+  var halfway = [[zeros; 4]; 4]
+  for i in 0..4 {
+    halfway[i] = dealt(row(i), row(i + 4), row(i + 8), row(i + 12))
+  }
+
+  for i in 0..4 {
+    columns = flipped(halfway[0][i], halfway[1][i], halfway[2][i], halfway[3][i])
+    for j in 0..4 { put(i + 4 * j, columns[j]) }
+  }
+}
+
 // This is the first half of a transposition. Row i of the result has lanes i, i + 4, i + 8 and
 // i + 12 of `a`, then the same of `b`, and so on.
 pub inline fn dealt(a: Row, b: Row, c: Row, d: Row) -> [Row; 4] {

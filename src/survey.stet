@@ -1,0 +1,183 @@
+// Reads the level and flux of many bands from a stretch of a recording, with one FFT for each
+// frame. The readings are exactly a FluxMeter's.
+//
+// Sixteen frames' magnitudes are transposed, so that each frame has a lane. A band's sums for all
+// of them then take no longer than for one.
+
+import ./flux { Bins, squared_rise }
+import ./rows { Row, lanes, product, row_of, sum, transpose, zeros }
+import ./spectrum { Analyzer, FrameSize }
+
+// A row of readings is for one frame and a bank of this many bands. It has each band's level, and
+// then each band's flux.
+pub const bank_size = lanes / 2
+
+// Each band's `start` counts from the first magnitude that the analyzer writes.
+type Span { start: Size, count: Size }
+
+pub type Survey { analyzer: Analyzer, bands: List<Span> }
+  claim every band in @bands { band.start + band.count <= @analyzer.magnitude_count() }
+
+// One bin in 16 frames.
+type Column { magnitudes: Row, squared_rises: Row }
+
+// The squares of the level and of the flux in 16 frames, or some of their terms.
+type Sums { levels: Row, fluxes: Row }
+
+const no_sums = Sums { levels: zeros, fluxes: zeros }
+
+pub fn Survey.new(frame_size: FrameSize, bands: [Bins]) -> Survey {
+  require every bins in bands { bins.last <= frame_size / 2 }
+
+  claim result.hop() == frame_size / 2 and result.bank_count() == bands.size.ceil_div(bank_size)
+
+  first = bands.map(bins => bins.first).min() else 0
+  analyzer = Analyzer(frame_size, first, bands.map(bins => bins.last).max() else 0)
+  Survey {
+    bands: bands.map(bins => Span {
+      start: bins.first - first + analyzer.lead,
+      count: bins.last - bins.first + 1,
+    }),
+    analyzer,
+  }
+}
+
+pub fn Survey.hop(self) -> Size { @analyzer.frame_size / 2 }
+
+pub fn Survey.bank_count(self) -> Size { @bands.size.ceil_div(bank_size) }
+
+// Takes 16-bit little-endian samples, and writes the readings of up to `groups` groups of 16
+// frames. Frame i of bank b gets row `16 * groups * b + i`. The first two frames' fluxes mean
+// nothing, and nor do the rows for frames that the bytes don't reach.
+pub simd fn Survey.read(self, bytes: [u8], groups: Size, edit readings: [Row]) {
+  require readings.size == lanes * groups * @bank_count()
+
+  var analyzer = copy @analyzer
+  (hop_size, width) = (2 * @hop(), analyzer.magnitude_count())
+  var samples = List.filled(@hop(), i16(0)), magnitudes = List.filled(lanes * width, F32(0))
+  var columns = List.filled(width, Column { magnitudes: zeros, squared_rises: zeros })
+  if bytes.size < hop_size { return }
+
+  decode(bytes, 0, edit samples[..])
+  analyzer.measure(samples, edit magnitudes[..width])
+  var at = hop_size
+  for group in 0..groups {
+    if at + hop_size > bytes.size { return }
+
+    for frame in 0..lanes {
+      if at + hop_size > bytes.size { break }
+
+      decode(bytes, at, edit samples[..])
+      analyzer.measure(samples, edit magnitudes.chunk(frame, width))
+      at += hop_size
+    }
+
+    next_columns(magnitudes, edit columns[..])
+    for bank in 0..@bank_count() {
+      bands = @bands.chunk_up_to(bank, bank_size)
+      read_bank(columns, bands, edit readings.chunk(groups * bank + group, lanes))
+    }
+  }
+}
+
+inline fn decode(bytes: [u8], at: Size, edit samples: [i16]) {
+  require at + 2 * samples.size <= bytes.size
+
+  // Another core has just written the bytes, so they're asked for well ahead.
+  for line in 0..8 { bytes.prefetch(at + 4 * samples.size + 64 * line) }
+
+  hop = bytes[at..at + 2 * samples.size]
+  for i in 0..samples.size { samples[i] = i16.wrap(hop.load_le16(2 * i)) }
+}
+
+// Moves the columns on by 16 frames. `magnitudes` has each of those frames' bins in turn.
+simd fn next_columns(magnitudes: [F32], edit columns: [Column]) {
+  require magnitudes.size == lanes * columns.size
+
+  width = columns.size
+  for square in 0..width / lanes {
+    edit part = columns.chunk(square, lanes)
+    transpose(
+      frame => {
+        row = magnitudes[frame * width + lanes * square..][..lanes]
+        row_of(k => row[k])
+      },
+      (bin, now) => {
+        last = part[bin].magnitudes
+        before = row_of(k => if k < 2 { last[k + lanes - 2] } else { now[k - 2] })
+        part[bin] = Column {
+          magnitudes: now,
+          squared_rises: row_of(k => squared_rise(now[k], before[k])),
+        }
+      },
+    )
+  }
+}
+
+simd fn read_bank(columns: [Column], bands: [Span], edit readings: [Row]) {
+  require bands.size <= bank_size, readings.size == lanes
+
+  var totals = [zeros; lanes]
+  for i, band in bands {
+    sums = total(columns[band.start..band.start + band.count])
+    totals[i] = row_of(k => sums.levels[k].sqrt())
+    totals[bank_size + i] = row_of(k => sums.fluxes[k].sqrt())
+  }
+
+  transpose(i => totals[i], (frame, row) => { readings[frame] = row })
+}
+
+// Adds up the bins in `math.sum`'s order, which its page describes.
+inline fn total(bins: [Column]) -> Sums {
+  var sums = no_sums, done: Size = 0
+  if bins.size >= 16 {
+    var four = [no_sums; 4]
+    for i in 0..4 {
+      four[i] = total_of_every_fourth(bins.size / 4, n => bins[4 * n + i].terms())
+    }
+
+    sums = four[0].plus(four[2]).plus(four[1].plus(four[3]))
+    done = bins.size / 4 * 4
+  }
+
+  for bin in bins[done..] { sums = sums.plus(bin.terms()) }
+  sums
+}
+
+// Returns one of the last four running sums. Of the 32 that a long band starts with, it needs
+// eight.
+inline fn total_of_every_fourth(count: Size, terms: fn(Size) -> Sums) -> Sums {
+  require count > 0
+
+  if count < 8 {
+    var sums = terms(0)
+    for n in 1..count { sums = sums.plus(terms(n)) }
+    return sums
+  }
+
+  var running = [no_sums; 8], done: Size = 8
+  for i in 0..8 { running[i] = terms(i) }
+  while done + 8 <= count {
+    for i in 0..8 { running[i] = running[i].plus(terms(done + i)) }
+    done += 8
+  }
+
+  for fold in 0..3 {
+    width = 4 >> fold
+    for i in 0..width { running[i] = running[i].plus(running[width + i]) }
+    if done + width <= count {
+      for i in 0..width { running[i] = running[i].plus(terms(done + i)) }
+      done += width
+    }
+  }
+
+  running[0]
+}
+
+inline fn Column.terms(self) -> Sums {
+  Sums { levels: product(@magnitudes, @magnitudes), fluxes: @squared_rises }
+}
+
+inline fn Sums.plus(self, other: Sums) -> Sums {
+  Sums { levels: sum(@levels, other.levels), fluxes: sum(@fluxes, other.fluxes) }
+}
