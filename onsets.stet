@@ -5,10 +5,10 @@
 
 must not panic
 
-import ./src/calls { Calls }
+import ./src/calls { Calls, trill_gap_for }
 import ./src/flux { FluxMeter }
 import ./src/threshold { Threshold }
-import ./src/tuning { SampleRate, Settings }
+import ./src/tuning { Band, SampleRate, Settings, samples_in }
 
 // The band reaches above half the sample rate, where a recording holds nothing.
 pub data BandTooHigh { high_hz: u32, sample_rate: SampleRate }
@@ -17,6 +17,12 @@ BandTooHigh is Shown {
   fn text(self) -> Text {
     "the band reaches {@high_hz} Hz, which is over half the sample rate of {@sample_rate}"
   }
+}
+
+pub fn check_band(band: Band, sample_rate: SampleRate) fails BandTooHigh {
+  claim fails == (2 * band.high_hz > sample_rate)
+
+  if 2 * Int(band.high_hz) > sample_rate { fail BandTooHigh { high_hz: band.high_hz, sample_rate } }
 }
 
 // Whether each onset comes after every earlier one, by at least the minimum gap.
@@ -62,14 +68,10 @@ export fn Detector.new(sample_rate: SampleRate, settings: Settings) -> Detector 
 
   claim if succeeds { result.samples_delivered() == 0 and result.reported == [] }
 
-  high_hz = settings.band.high_hz
-  if 2 * Int(high_hz) > sample_rate { fail BandTooHigh { high_hz, sample_rate } }
-
+  check_band(settings.band, sample_rate)
   meter = FluxMeter(sample_rate, settings.band)
   hop = meter.hop()
-
-  // One note rises over a few frames in a row, and those are one call even with no trill gap.
-  trill_gap = max(samples_in(settings.trill_gap_ms, sample_rate), hop)
+  trill_gap = trill_gap_for(settings, sample_rate, hop)
   Detector {
     sample_rate,
     adaptive: Threshold(settings, F64(hop) / F64(sample_rate), meter.bin_count()),
@@ -168,6 +170,3 @@ inline fn Detector.advance(edit self, samples: [i16]) -> Size? {
 inline fn prefetch_hop(block: [i16], at: Size) {
   for line in 0..8 { block.prefetch(at + 32 * line) }
 }
-
-// Rounds up, so that a gap is never shorter than was asked.
-fn samples_in(ms: u32, sample_rate: SampleRate) -> Size { (Int(ms) * sample_rate).ceil_div(1000) }

@@ -2,7 +2,6 @@ import sim
 import ./src/odd
 import ./src/plain
 import ./src/scenes { Scene, Trill, gusts }
-import ./src/tuning { Band }
 
 const warbler = Settings { band: Band { low_hz: 3_000, high_hz: 5_000 } }
 
@@ -112,12 +111,6 @@ test "a call gets past a steady hum that would put the threshold over its ceilin
 test "a band may reach half the sample rate, and no further" {
   expect Detector(10_000, warbler) succeeds
   expect Detector(9_999, warbler) fails BandTooHigh { high_hz: 5_000, sample_rate: 9_999 }
-}
-
-test samples_in {
-  0, 48_000   => 0
-  500, 48_000 => 24_000
-  1, 44_100   => 45
 }
 
 test "the onsets don't depend on how the stream is cut" (sizes: List<u8>, scale: u8) {

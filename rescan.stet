@@ -5,7 +5,12 @@ must not panic
 import io
 import system
 import tasks
-import ./onsets { BandTooHigh, Detector, are_spaced }
+import ./onsets { BandTooHigh, are_spaced, check_band }
+import ./src/batch { Batch }
+import ./src/channel { Reader }
+import ./src/flux { bins_of, frame_size_for }
+import ./src/judge { Judge }
+import ./src/survey { Survey }
 import ./src/tuning { SampleRate, Settings }
 import ./src/wav { BadRecording }
 
@@ -30,9 +35,6 @@ NoSuchChannel is Shown {
   }
 }
 
-// How much of the file is in memory at a time. It holds a sample of even the most channels.
-const read_size = 1 << 17
-
 // Reads one channel of a 16-bit PCM WAV file once, and finds the onsets that a live detector would
 // have found with each of the settings. It gives way to other tasks about once a millisecond.
 export fn rescan(path: Str, channel: Size, settings: [Settings]) waits -> Report
@@ -50,61 +52,27 @@ export fn rescan(path: Str, channel: Size, settings: [Settings]) waits -> Report
   (sample_rate, channel_count) = (layout.format.sample_rate, layout.format.channel_count)
   if channel >= channel_count { fail NoSuchChannel { channel, channel_count } }
 
-  stride = 2 * channel_count
-  var passes = settings.map(each => Pass { detector: Detector(sample_rate, each) })
-  var bytes = List.filled(read_size, u8(0)), samples = List.filled(read_size / stride, i16(0))
-  var done = 0
-  while done < layout.sample_count {
-    invariant every i, pass in passes { pass.is_at(done, sample_rate, settings[i]) }
+  for each in settings { check_band(each.band, sample_rate) }
 
-    count = min(samples.size, layout.sample_count - done)
-    size = count * stride
-    if file.read_at(layout.start + done * stride, edit bytes[..size]) < size {
-      fail file.error(:changed)
+  survey =
+    Survey(frame_size_for(sample_rate), settings.map(each => bins_of(each.band, sample_rate)))
+  var judge = Judge(sample_rate, settings), reader = Reader(layout, channel), batch = Batch(survey)
+  var start: Size? = 0
+  while start is some(at) {
+    start = batch.begin(at, layout.sample_count)
+    while not batch.is_read() {
+      batch.read_some(file, edit reader)
+      if not tasks.yield_now() { fail file.error(:canceled) }
     }
 
-    decode(bytes[..size], channel, channel_count, edit samples[..count])
-    for edit pass in passes { pass.feed(samples[..count]) }
-    done += count
-    if not tasks.yield_now() { fail file.error(:canceled) }
+    batch.survey(survey)
+    judge.hear(batch)
   }
 
   Report {
     sample_rate,
-    sample_count: done,
+    sample_count: layout.sample_count,
     has_wrong_length: layout.has_wrong_length,
-    onsets: passes.map(pass => pass.onsets),
-  }
-}
-
-// A detector, and all that it has reported.
-type Pass { detector: Detector, onsets: List<Size> = [] }
-  claim @onsets == @detector.reported
-
-spec fn Pass.is_at(self, delivered: Int, sample_rate: Int, settings: Settings) -> Bool {
-  @detector.samples_delivered() == delivered
-    and @detector.sample_rate == sample_rate
-    and identical(@detector.settings(), settings)
-}
-
-fn Pass.feed(edit self, block: [i16]) {
-  require @detector.samples_delivered() + block.size <= Size.largest()
-
-  claim @is_at(
-    old @detector.samples_delivered() + block.size,
-    old @detector.sample_rate,
-    old @detector.settings(),
-  )
-
-  var found = List.filled(@detector.room_for(block.size), Size(0))
-  count = @detector.feed(block, edit found)
-  @onsets.extend(found[..count])
-}
-
-fn decode(bytes: [u8], channel: Size, channel_count: wav.ChannelCount, edit samples: [i16]) {
-  require channel < channel_count, bytes.size == samples.size * 2 * channel_count
-
-  for i in 0..samples.size {
-    samples[i] = i16.wrap(bytes.load_le16(2 * (i * channel_count + channel)))
+    onsets: judge.onsets(),
   }
 }

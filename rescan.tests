@@ -1,4 +1,8 @@
+import sim
 import system { FakeDisk }
+import ./onsets { Detector }
+import ./src/odd
+import ./src/plain
 import ./src/recordings { wav_file }
 import ./src/scenes { Scene }
 import ./src/tuning { Band }
@@ -85,3 +89,12 @@ test "a file that shrinks during a rescan is a failure, and not a shorter record
 
 expect "{NoSuchChannel { channel: 2, channel_count: 2 }}"
   == "there's no channel 2, since the recording's last is 1"
+
+test "any sound and settings get exactly the plain detector's onsets" (length: u8, count: u8) {
+  rate = sim.one_of([1_000, 4_000, 22_050, 48_000])
+  samples = odd.any_sound(rate * length / 500, rate / 15)
+  settings = List.filled_by(Int(count % 11), _ => odd.any_settings(rate))
+  Fs.files["odd.wav"] = wav_file(u32(rate), samples)
+  expect rescan("odd.wav", 0, settings).onsets
+    == settings.map(band => plain.detect(samples, rate, band).onsets)
+}

@@ -1,9 +1,16 @@
 // Groups the frames whose flux is high into calls, and decides which calls are reported.
 // Positions and gaps are in samples.
 
+import ./tuning { SampleRate, Settings, samples_in }
+
 // A call goes on while its notes exceed this share of the threshold. Otherwise a faint trill, with
 // some notes just over the threshold and some just under, would break into several calls.
-const sustain_share = 0.5
+pub const sustain_share = 0.5
+
+// One note rises over a few frames in a row, and those are one call even with no trill gap.
+pub fn trill_gap_for(settings: Settings, sample_rate: SampleRate, hop: Size) -> Size {
+  max(samples_in(settings.trill_gap_ms, sample_rate), hop)
+}
 
 pub type Calls {
   pub readonly min_gap: Size,

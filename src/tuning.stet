@@ -25,3 +25,8 @@ pub data Settings {
 }
   where 0.0 <= floor <= ceiling and ceiling.is_finite(), "need 0 <= floor <= ceiling, both finite",
     margin > 0.0 and margin.is_finite(), "margin has to be positive and finite"
+
+// Rounds up, so that a gap is never shorter than was asked.
+pub fn samples_in(ms: u32, sample_rate: SampleRate) -> Size {
+  (Int(ms) * sample_rate).ceil_div(1000)
+}
