@@ -3,6 +3,7 @@
 must not panic
 
 import io
+import parallel
 import system
 import tasks
 import ./onsets { BandTooHigh, are_spaced, check_band }
@@ -56,19 +57,31 @@ export fn rescan(path: Str, channel: Size, settings: [Settings]) waits -> Report
 
   survey =
     Survey(frame_size_for(sample_rate), settings.map(each => bins_of(each.band, sample_rate)))
-  var judge = Judge(sample_rate, settings), reader = Reader(layout, channel), batch = Batch(survey)
-  var start: Size? = 0
-  while start is some(at) {
-    start = batch.begin(at, layout.sample_count)
-    while not batch.is_read() {
-      batch.read_some(file, edit reader)
-      if not tasks.yield_now() { fail file.error(:canceled) }
-    }
+  var judge = Judge(sample_rate, settings), reader = Reader(layout, channel)
 
-    batch.survey(survey)
-    judge.hear(batch)
+  // While other cores survey one batch, this one judges the last batch and reads the next into it.
+  var surveyed = Batch(survey), unsurveyed = Batch(survey), start: Size? = 0
+  while start is some(at) {
+    _ = parallel.both_complete(
+      () => {
+        judge.hear(surveyed)
+        start = surveyed.begin(at, layout.sample_count)
+        surveyed.read_some(file, edit reader)
+      },
+      () => unsurveyed.survey(survey),
+    )
+
+    swap(edit surveyed, edit unsurveyed)
+    loop {
+      if not tasks.yield_now() { fail file.error(:canceled) }
+      if unsurveyed.is_read() { break }
+      unsurveyed.read_some(file, edit reader)
+    }
   }
 
+  judge.hear(surveyed)
+  unsurveyed.survey(survey)
+  judge.hear(unsurveyed)
   Report {
     sample_rate,
     sample_count: layout.sample_count,

@@ -1,3 +1,4 @@
+import random
 import sim
 import system { FakeDisk }
 import ./onsets { Detector }
@@ -82,8 +83,11 @@ test "on a failing disk, a rescan fails or is complete" {
 }
 
 test "a file that shrinks during a rescan is a failure, and not a shorter recording" {
-  Fs.files["hedge.wav"] = wav_file(8_000, [1, 2, 3])
-  Disk.read_at_yielding.answer_next(:ok(0))  // The header has been read, and then the file ends.
+  bytes = wav_file(8_000, List.filled(each(6, 300_000), i16(1)), channels: each(1, 2))
+
+  // Its size has been read, and then it loses all its samples, or just the last byte.
+  Disk.size.answer_next(:ok(bytes.size))
+  Fs.files["hedge.wav"] = bytes[..each(44, bytes.size - 1)]
   expect rescan("hedge.wav", 0, [low]) fails io.Error { reason: :changed, .. }
 }
 
@@ -97,4 +101,21 @@ test "any sound and settings get exactly the plain detector's onsets" (length: u
   Fs.files["odd.wav"] = wav_file(u32(rate), samples)
   expect rescan("odd.wav", 0, settings).onsets
     == settings.map(band => plain.detect(samples, rate, band).onsets)
+}
+
+test "nothing is lost or repeated where jobs and batches meet" {
+  // At this rate a hop is 8 samples, so a job advances by 496 of them, and a batch by 15,872.
+  size = each(24, 31, 32, 520, 528, 15_895, 15_896, 15_897, 15_904, 31_776, 50_000)
+  var rng = random.new(size)
+  samples = List.filled_by(size, _ => i16(rng.below(2_000) - 1_000))
+
+  // These settings make onsets of the noise itself, so that nearly every frame matters.
+  band = Band { low_hz: 250, high_hz: 250 }
+  eager = Settings { band, min_gap_ms: 0, trill_gap_ms: 0, margin: 0.2 }
+  channels = each(1, 3)
+  all = samples.flat_map(sample => List.filled(channels - 1, i16(0)) + [sample])
+  Fs.files["noise.wav"] = wav_file(1_000, all, channels: u16(channels))
+  expected = plain.detect(samples, 1_000, eager).onsets
+  expect expected.size >= size / 100
+  expect rescan("noise.wav", channels - 1, [eager]).onsets == [expected]
 }

@@ -4,6 +4,7 @@
 // and each batch, begins by measuring the last two frames of the one before it again.
 
 import io
+import parallel
 import ./channel { Reader }
 import ./rows { Row, lanes, zeros }
 import ./survey { Survey }
@@ -59,9 +60,9 @@ pub fn Batch.survey(edit self, survey: Survey) {
   job_rows = @bank_count * lanes * groups
   job_count = @job_count()
   edit readings = @readings[..]
-  for job in 0..job_count {
+  parallel.each_index(job_count, job => {
     survey.read(bytes[job * step..], groups, edit readings.chunk(job, job_rows))
-  }
+  })
 }
 
 // Passes `f` each job's readings for one bank, and the number of the first one's frame.

@@ -1,6 +1,7 @@
 // Reads one channel's samples from a recording.
 
 import io
+import system { Disk }
 import ./wav { Layout }
 
 // Where there are other channels, this many bytes are in memory at a time. It holds a sample of
@@ -44,8 +45,16 @@ pub fn Reader.read_some(edit self, file: io.File, first: Size, edit into: [u8]) 
   count
 }
 
+// Unlike `File.read_at`, this never suspends the task, so it can run beside a parallel loop.
 fn fill(file: io.File, at: Int, edit into: [u8]) {
-  if file.read_at(at, edit into) < into.size { fail file.error(:changed) }
+  var done: Size = 0
+  while done < into.size {
+    match Disk.read_at(file.handle, at + done, edit into[done..]) {
+      :ok(0) => fail file.error(:changed)
+      :ok(size) => done += size
+      :failed(reason) => fail file.error(reason)
+    }
+  }
 }
 
 fn pick(bytes: [u8], stride: Size, offset: Size, edit into: [u8]) {

@@ -3,6 +3,7 @@
 // A frame is 10 to 20 ms long, and a new one ends every half frame, which is called a hop.
 
 import math
+import ./fft { Points, origin }
 import ./spectrum { Analyzer, FrameSize }
 import ./tuning { Band, SampleRate }
 
@@ -18,6 +19,7 @@ pub data Reading {
 
 pub type FluxMeter {
   analyzer: Analyzer,
+  state: List<Points>,
   // The start of a hop that came in an earlier block. Any other hop is read where it lies.
   partial: List<i16>,
   // How many more samples will complete the hop.
@@ -29,7 +31,7 @@ pub type FluxMeter {
   pub readonly hops_until_flux: Size = 3,
 }
   claim @partial.size == @hop() and 1 <= @missing <= @hop()
-  claim @current.size == @analyzer.magnitude_count()
+  claim @state.size == @analyzer.state_size() and @current.size == @analyzer.magnitude_count()
   claim @one_hop_ago.size == @current.size and @two_hops_ago.size == @current.size
 
 pub data Bins { first: Size, last: Size } where first <= last
@@ -57,6 +59,7 @@ pub fn FluxMeter.new(sample_rate: SampleRate, band: Band) -> FluxMeter {
   analyzer = Analyzer(size, bins.first, bins.last)
   zeros = List.filled(analyzer.magnitude_count(), F32(0))
   FluxMeter {
+    state: List.filled(analyzer.state_size(), origin),
     analyzer,
     partial: List.filled(size / 2, i16(0)),
     missing: size / 2,
@@ -93,7 +96,11 @@ pub inline fn FluxMeter.add(edit self, samples: [i16]) -> Reading? {
     @missing = hop
   }
 
-  @analyzer.measure(if samples.size < hop { @partial[..] } else { samples }, edit @current)
+  @analyzer.measure(
+    if samples.size < hop { @partial[..] } else { samples },
+    edit @state,
+    edit @current,
+  )
   (start, end) = (@analyzer.lead, @analyzer.lead + @analyzer.bin_count)
   (squares, squared_rises) = band_sums(@current[start..end], @two_hops_ago[start..end])
   (level, flux) = (squares.sqrt(), squared_rises.sqrt())

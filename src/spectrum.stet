@@ -13,7 +13,7 @@ pub type FrameSize = Int where 16 <= it <= 16_384 and it.is_power_of_two()
 // repeat and changes nothing else.
 const square_hop = 256
 
-// The tables and scratch space for one size of frame and one band.
+// The tables for one size of frame and one band.
 pub type Analyzer {
   pub readonly frame_size: FrameSize,
   pub readonly bin_count: Size,
@@ -25,20 +25,13 @@ pub type Analyzer {
   // Which rows of a square's spectrum those read.
   wanted: u8,
   window: List<Points>,
-  last_hop: List<Points>,
-  spectrum: List<Points>,
-  // This is only for short frames, and the other two are only for long ones.
-  spread: List<i16>,
-  points: List<Points>,
+  // A square's own turns are a constant, so this is empty unless the frame is longer.
   stage_turns: List<Points>,
 }
   claim @lead + @bin_count <= @magnitude_count()
   claim 32 * @window.size == max(@frame_size, 2 * square_hop)
-  claim 2 * @last_hop.size == @window.size and @spectrum.size == @window.size
-  claim @first_row + @bin_turns.size <= @spectrum.size + 1
-  claim @frame_size >= 2 * square_hop or @spread.size == square_hop
-  claim @frame_size <= 2 * square_hop or @points.size == @window.size
-  claim @stage_turns.size == @points.size
+  claim @first_row + @bin_turns.size <= @window.size + 1
+  claim @stage_turns.size == if @frame_size > 2 * square_hop { @window.size } else { 0 }
 
 // Prepares to measure the bins `first..=last`. Bin k is the frequency of k cycles per frame.
 pub fn Analyzer.new(frame_size: FrameSize, first: Size, last: Size) -> Analyzer {
@@ -48,7 +41,6 @@ pub fn Analyzer.new(frame_size: FrameSize, first: Size, last: Size) -> Analyzer 
 
   hop = frame_size / 2
   row_count = max(hop, square_hop) / lanes
-  long_count = if hop > square_hop { row_count } else { 0 }
   first_row = first / lanes
   Analyzer {
     frame_size,
@@ -60,36 +52,35 @@ pub fn Analyzer.new(frame_size: FrameSize, first: Size, last: Size) -> Analyzer 
     }),
     wanted: rows_read_by(first, last),
     window: List.filled_by(row_count, row => hann_window(frame_size, row)),
-    last_hop: List.filled(row_count / 2, origin),
-    spectrum: List.filled(row_count, origin),
-    spread: List.filled(if hop < square_hop { square_hop } else { 0 }, i16(0)),
-    points: List.filled(long_count, origin),
-    stage_turns: fft.stage_turns(long_count),
+    stage_turns: fft.stage_turns(if hop > square_hop { row_count } else { 0 }),
   }
 }
 
 // Returns how many magnitudes `measure` writes. The band's are `bin_count` of them, from `lead`.
 pub fn Analyzer.magnitude_count(self) -> Int { lanes * @bin_turns.size }
 
-// Measures the frame that's made of the last call's hop and this one. The magnitudes are scaled so
-// that, for a steady tone inside the band, the root of the sum of their squares is the tone's
-// amplitude as a fraction of full scale.
-pub simd fn Analyzer.measure(edit self, hop: [i16], edit magnitudes: [F32]) {
+// Returns the size of the state that `measure` needs for each stream.
+pub fn Analyzer.state_size(self) -> Int { @window.size / 2 + @window.size + @stage_turns.size }
+
+// Measures the frame that's made of the last call's hop, which `state` keeps, and this one. The
+// magnitudes are scaled so that, for a steady tone inside the band, the root of the sum of their
+// squares is the tone's amplitude as a fraction of full scale.
+pub simd fn Analyzer.measure(self, hop: [i16], edit state: [Points], edit magnitudes: [F32]) {
   require 2 * hop.size == @frame_size, magnitudes.size == @magnitude_count()
+  require state.size == @state_size()
 
-  claim @frame_size == old @frame_size and @bin_count == old @bin_count
-  claim @lead == old @lead and @magnitude_count() == old @magnitude_count()
-
-  if hop.size > square_hop {
-    load(hop, @window, edit @last_hop[..], edit @points[..])
-    fft.transform(edit @points[..], @stage_turns, edit @spectrum[..])
+  // The state is the spectrum, the last hop and, for a long frame, the FFT's scratch space.
+  (a, b) = (@window.size, @window.size + @window.size / 2)
+  if hop.size == square_hop {
+    transform_square(hop, @window, @wanted, edit state[16..24], edit state[..16])
+  } else if hop.size > square_hop {
+    load(hop, @window, edit state[a..b], edit state[b..])
+    fft.transform(edit state[b..], @stage_turns, edit state[..b][..a])
   } else {
-    if hop.size < square_hop { spread_out(hop, edit @spread[..]) }
-    whole = if hop.size < square_hop { @spread[..] } else { hop }
-    transform_square(whole, @window, @wanted, edit @last_hop[..], edit @spectrum[..])
+    transform_short(hop, @window, @wanted, edit state[16..24], edit state[..16])
   }
 
-  untangle(@spectrum, @first_row, @bin_turns, edit magnitudes)
+  untangle(state[..a], @first_row, @bin_turns, edit magnitudes)
 }
 
 // Returns one row of a Hann window. It also does the scaling that `measure` promises, and undoes
@@ -122,15 +113,23 @@ fn rows_read_by(first: Size, last: Size) -> u8 {
   wanted
 }
 
-fn spread_out(hop: [i16], edit spread: [i16]) {
-  require hop.size >= 2, spread.size == square_hop
+simd fn transform_short(
+  hop: [i16],
+  window: [Points],
+  wanted: u8,
+  edit last_hop: [Points],
+  edit spectrum: [Points],
+) {
+  require hop.size >= 2, window.size == 16, last_hop.size == 8, spectrum.size == 16
 
   step = 2 * square_hop / hop.size
-  var from: Size = 0, to: Size = 0
+  var spread = [i16(0); square_hop], from: Size = 0, to: Size = 0
   while from + 1 < hop.size and to + 1 < square_hop {
     (spread[to], spread[to + 1]) = (hop[from], hop[from + 1])
     (from, to) = (from + 2, to + step)
   }
+
+  transform_square(spread, window, wanted, edit last_hop, edit spectrum)
 }
 
 inline fn transform_square(

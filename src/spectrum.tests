@@ -4,9 +4,10 @@ import ./odd
 import ./plain
 
 fn magnitudes_of(frame: [i16], first: Size, last: Size) -> List<F32> {
-  var analyzer = Analyzer(frame.size, first, last)
+  analyzer = Analyzer(frame.size, first, last)
+  var state = List.filled(analyzer.state_size(), origin)
   var magnitudes = List.filled(analyzer.magnitude_count(), F32(0))
-  for hop in frame.chunks(frame.size / 2) { analyzer.measure(hop, edit magnitudes) }
+  for hop in frame.chunks(frame.size / 2) { analyzer.measure(hop, edit state, edit magnitudes) }
   magnitudes[analyzer.lead..][..analyzer.bin_count]
 }
 

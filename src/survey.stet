@@ -4,6 +4,7 @@
 // Sixteen frames' magnitudes are transposed, so that each frame has a lane. A band's sums for all
 // of them then take no longer than for one.
 
+import ./fft { Points, origin }
 import ./flux { Bins, squared_rise }
 import ./rows { Row, lanes, product, row_of, sum, transpose, zeros }
 import ./spectrum { Analyzer, FrameSize }
@@ -20,6 +21,8 @@ pub type Survey { analyzer: Analyzer, bands: List<Span> }
 
 // One bin in 16 frames.
 type Column { magnitudes: Row, squared_rises: Row }
+
+const silence = Column { magnitudes: zeros, squared_rises: zeros }
 
 // The squares of the level and of the flux in 16 frames, or some of their terms.
 type Sums { levels: Row, fluxes: Row }
@@ -52,14 +55,56 @@ pub fn Survey.bank_count(self) -> Size { @bands.size.ceil_div(bank_size) }
 pub simd fn Survey.read(self, bytes: [u8], groups: Size, edit readings: [Row]) {
   require readings.size == lanes * groups * @bank_count()
 
-  var analyzer = copy @analyzer
-  (hop_size, width) = (2 * @hop(), analyzer.magnitude_count())
-  var samples = List.filled(@hop(), i16(0)), magnitudes = List.filled(lanes * width, F32(0))
-  var columns = List.filled(width, Column { magnitudes: zeros, squared_rises: zeros })
+  (hop, state_size, width) = (@hop(), @analyzer.state_size(), @analyzer.magnitude_count())
+
+  // Scratch space goes on the stack if it's small, since the cores would have to take turns at the
+  // heap, and would pass its blocks between their caches.
+  if hop <= 256 and state_size <= 24 and width <= 128 {
+    var samples = [i16(0); 256], state = [origin; 24]
+    var magnitudes = [F32(0); lanes * 128], columns = [silence; 128]
+    @read_with(
+      bytes,
+      groups,
+      edit readings,
+      edit samples[..hop],
+      edit state[..state_size],
+      edit magnitudes[..lanes * width],
+      edit columns[..width],
+    )
+  } else {
+    var samples = List.filled(hop, i16(0)), state = List.filled(state_size, origin)
+    var magnitudes = List.filled(lanes * width, F32(0)), columns = List.filled(width, silence)
+    @read_with(
+      bytes,
+      groups,
+      edit readings,
+      edit samples,
+      edit state,
+      edit magnitudes,
+      edit columns,
+    )
+  }
+}
+
+simd fn Survey.read_with(
+  self,
+  bytes: [u8],
+  groups: Size,
+  edit readings: [Row],
+  edit samples: [i16],
+  edit state: [Points],
+  edit magnitudes: [F32],
+  edit columns: [Column],
+) {
+  require readings.size == lanes * groups * @bank_count()
+  require samples.size == @hop(), state.size == @analyzer.state_size()
+  require columns.size == @analyzer.magnitude_count(), magnitudes.size == lanes * columns.size
+
+  (hop_size, width) = (2 * samples.size, columns.size)
   if bytes.size < hop_size { return }
 
-  decode(bytes, 0, edit samples[..])
-  analyzer.measure(samples, edit magnitudes[..width])
+  decode(bytes, 0, edit samples)
+  @analyzer.measure(samples, edit state, edit magnitudes[..width])
   var at = hop_size
   for group in 0..groups {
     if at + hop_size > bytes.size { return }
@@ -67,12 +112,12 @@ pub simd fn Survey.read(self, bytes: [u8], groups: Size, edit readings: [Row]) {
     for frame in 0..lanes {
       if at + hop_size > bytes.size { break }
 
-      decode(bytes, at, edit samples[..])
-      analyzer.measure(samples, edit magnitudes.chunk(frame, width))
+      decode(bytes, at, edit samples)
+      @analyzer.measure(samples, edit state, edit magnitudes.chunk(frame, width))
       at += hop_size
     }
 
-    next_columns(magnitudes, edit columns[..])
+    next_columns(magnitudes, edit columns)
     for bank in 0..@bank_count() {
       bands = @bands.chunk_up_to(bank, bank_size)
       read_bank(columns, bands, edit readings.chunk(groups * bank + group, lanes))
