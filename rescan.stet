@@ -57,15 +57,20 @@ export fn rescan(path: Str, channel: Size, settings: [Settings]) waits -> Report
 
   survey =
     Survey(frame_size_for(sample_rate), settings.map(each => bins_of(each.band, sample_rate)))
-  var judge = Judge(sample_rate, settings), reader = Reader(layout, channel)
+  size = layout.sample_count
+  var judge = Judge(sample_rate, settings, size), reader = Reader(layout, channel)
 
   // While other cores survey one batch, this one judges the last batch and reads the next into it.
-  var surveyed = Batch(survey), unsurveyed = Batch(survey), start: Size? = 0
+  var surveyed = Batch(survey, size), unsurveyed = Batch(survey, size), start: Size? = 0
   while start is some(at) {
+    invariant judge.suits(sample_rate, settings, size) and reader.layout == layout
+    invariant (start else 0) <= size
+    invariant surveyed.suits(survey, size) and unsurveyed.suits(survey, size)
+
     _ = parallel.both_complete(
       () => {
         judge.hear(surveyed)
-        start = surveyed.begin(at, layout.sample_count)
+        start = surveyed.move_to(at)
         surveyed.read_some(file, edit reader)
       },
       () => unsurveyed.survey(survey),
@@ -73,6 +78,8 @@ export fn rescan(path: Str, channel: Size, settings: [Settings]) waits -> Report
 
     swap(edit surveyed, edit unsurveyed)
     loop {
+      invariant unsurveyed.suits(survey, size) and reader.layout == layout
+
       if not tasks.yield_now() { fail file.error(:canceled) }
       if unsurveyed.is_read() { break }
       unsurveyed.read_some(file, edit reader)
@@ -84,8 +91,8 @@ export fn rescan(path: Str, channel: Size, settings: [Settings]) waits -> Report
   judge.hear(unsurveyed)
   Report {
     sample_rate,
-    sample_count: layout.sample_count,
+    sample_count: size,
     has_wrong_length: layout.has_wrong_length,
-    onsets: judge.onsets(),
+    onsets: judge.tallies.map(tally => tally.onsets),
   }
 }

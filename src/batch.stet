@@ -1,81 +1,106 @@
 // A part of a recording on its way through a rescan: first its samples, and then their readings.
 //
 // A batch is cut into jobs that are surveyed separately. A flux looks two frames back, so each job,
-// and each batch, begins by measuring the last two frames of the one before it again.
+// and each batch, begins with the last two frames of the one before it.
 
 import io
-import parallel
 import ./channel { Reader }
-import ./rows { Row, lanes, zeros }
-import ./survey { Survey }
+import ./rows { lanes, zeros }
+import ./survey { Readings, Survey, most_frames }
 
+// A parallel loop that has fewer items than this, or much less work, lets the other cores sleep
+// between batches, and then a rescan takes nearly twice as long.
 const jobs_per_batch = 32
 
-// A job has as many groups of 16 frames as fit in this many samples, from one to `most_groups`.
+// Where frames are long, a job has fewer of them, so that it has about this many samples.
 const samples_per_job = 1 << 14
-const most_groups = 4
 
 // The frames that a job repeats.
 pub const overlap = 2
 
 pub type Batch {
-  hop: Size,
-  groups: Size,
-  bank_count: Size,
-  first_frame: Size = 0,
-  frame_count: Size = 0,
-  sample_count: Size = 0,
+  pub readonly recording_size: Size,
+  pub readonly hop: Size,
+  pub readonly bank_count: Size,
+  // The number of samples from one job's start to the next's.
+  advance: Size,
+  // The batch is `size` samples of the recording, from `start`.
+  pub readonly start: Size = 0,
+  size: Size = 0,
   samples_read: Size = 0,
   bytes: List<u8> = [],
-  readings: List<Row> = [],
+  // Each job's readings for each bank.
+  pub readonly jobs: List<List<Readings>> = [],
+}
+  claim 1 <= @hop <= 8_192 and @hop <= @advance <= (most_frames - overlap) * @hop
+  claim @start + @size <= @recording_size
+  claim @samples_read <= @size and 2 * @size <= @bytes.size
+  claim every job in @jobs { job.size == @bank_count }
+  claim @jobs.is_empty() or (@jobs.size - 1) * @advance + (overlap + 2) * @hop <= @size
+  claim every method {
+    @recording_size == old @recording_size and @hop == old @hop and @bank_count == old @bank_count
+  }
+
+// The batch is empty until it's moved to a part of the recording.
+pub fn Batch.new(survey: Survey, recording_size: Size) -> Batch {
+  claim result.suits(survey, recording_size)
+
+  hop = survey.hop()
+  frames = (samples_per_job / hop).clamp(lanes, most_frames)
+  Batch { recording_size, hop, bank_count: survey.bank_count(), advance: (frames - overlap) * hop }
 }
 
-pub fn Batch.new(survey: Survey) -> Batch {
-  groups = (samples_per_job / (lanes * survey.hop())).clamp(1, most_groups)
-  Batch { hop: survey.hop(), groups, bank_count: survey.bank_count() }
+pub spec fn Batch.suits(self, survey: Survey, recording_size: Int) -> Bool {
+  @hop == survey.hop() and @bank_count == survey.bank_count() and @recording_size == recording_size
 }
 
-// Makes this the batch that starts at a frame, and returns where the next one starts, if any.
-pub fn Batch.begin(edit self, first_frame: Size, recording_size: Size) -> Size? {
-  @first_frame = first_frame
-  advance = jobs_per_batch * @job_advance()
-  remaining = recording_size - first_frame * @hop
-  @sample_count = min(remaining, (advance + overlap + 1) * @hop)
-  @frame_count = max(@sample_count / @hop - 1, 0)
-  @samples_read = 0
-  @bytes.grow_to(2 * @sample_count, 0)
-  @readings.grow_to(@job_count() * @bank_count * lanes * @groups, zeros)
-  if @sample_count < remaining { first_frame + advance } else { none }
+// Makes this the batch that starts at a sample, and returns where the next one starts, if any.
+pub fn Batch.move_to(edit self, start: Size) -> Size? {
+  require start <= @recording_size
+
+  claim if result is some(next) { start < next <= @recording_size }
+
+  // Two frames are three hops long, and a job needs one more to have anything new.
+  repeated = (overlap + 1) * @hop
+  size = min(@recording_size - start, jobs_per_batch * @advance + repeated)
+  new_size = size - repeated - @hop
+  job_count = if new_size < 0 { 0 } else { new_size / @advance + 1 }
+
+  (@start, @size, @samples_read) = (start, size, 0)
+  @bytes.grow_to(2 * size, 0)
+  @jobs.truncate(job_count)
+  while @jobs.size < job_count { @jobs.push(List.filled(@bank_count, [zeros; most_frames])) }
+  if start + size < @recording_size { start + jobs_per_batch * @advance } else { none }
 }
 
-pub fn Batch.is_read(self) -> Bool { @samples_read == @sample_count }
+pub fn Batch.is_read(self) -> Bool { @samples_read == @size }
 
 pub fn Batch.read_some(edit self, file: io.File, edit reader: Reader) {
-  first = @first_frame * @hop + @samples_read
-  @samples_read += reader.read_some(file, first, edit @bytes[2 * @samples_read..2 * @sample_count])
+  require reader.layout.sample_count == @recording_size
+
+  claim reader.layout == old reader.layout
+
+  edit unread = @bytes[2 * @samples_read..2 * @size]
+  @samples_read += reader.read_some(file, @start + @samples_read, edit unread)
 }
 
 pub fn Batch.survey(edit self, survey: Survey) {
-  (bytes, groups, step) = (@bytes[..2 * @sample_count], @groups, 2 * @hop * @job_advance())
-  job_rows = @bank_count * lanes * groups
-  job_count = @job_count()
-  edit readings = @readings[..]
-  parallel.each_index(job_count, job => {
-    survey.read(bytes[job * step..], groups, edit readings.chunk(job, job_rows))
+  require @bank_count == survey.bank_count()
+
+  (bytes, step, longest) = (@bytes[..2 * @size], 2 * @advance, 2 * @job_size())
+  @jobs.parallel_each((number, edit readings) => {
+    survey.read(bytes[number * step..].first_items(longest), edit readings)
   })
 }
 
-// Passes `f` each job's readings for one bank, and the number of the first one's frame.
-pub fn Batch.each_run(self, bank: Size, f: fn(Size, [Row])) {
-  for job in 0..@job_count() {
-    start = job * @job_advance()
-    f(
-      @first_frame + start,
-      @readings.chunk(job * @bank_count + bank, lanes * @groups).first_items(@frame_count - start),
-    )
-  }
+// Returns the index in the recording of a job's first sample, and how many frames the job has.
+pub fn Batch.frames_of(self, job: Size) -> (Size, Size) {
+  require job < @jobs.size
+
+  claim overlap < result.1 <= most_frames and result.0 + (result.1 + 1) * @hop <= @recording_size
+
+  offset = job * @advance
+  (@start + offset, min(@size - offset, @job_size()) / @hop - 1)
 }
 
-fn Batch.job_advance(self) -> Size { lanes * @groups - overlap }
-
-fn Batch.job_count(self) -> Size { max(@frame_count - overlap, 0).ceil_div(@job_advance()) }
+fn Batch.job_size(self) -> Int { @advance + (overlap + 1) * @hop }

@@ -8,14 +8,17 @@ import ./wav { Layout }
 // even the most channels.
 const piece_size = 1 << 17
 
-// One call reads about a millisecond's worth, so that a rescan can give way between calls.
-const most_per_call = 1 << 22
+// One call reads no more bytes than this, so that a rescan can give way between calls.
+const most_per_call = 1 << 21
 
-pub type Reader { layout: Layout, channel: Size, piece: List<u8> = [] }
+pub type Reader { pub readonly layout: Layout, channel: Size, piece: List<u8> = [] }
   where channel < layout.format.channel_count
+  claim every method { @layout == old @layout }
 
 pub fn Reader.new(layout: Layout, channel: Size) -> Reader {
   require channel < layout.format.channel_count
+
+  claim result.layout == layout
 
   Reader { layout, channel }
 }
@@ -23,6 +26,8 @@ pub fn Reader.new(layout: Layout, channel: Size) -> Reader {
 // Writes 16-bit little-endian samples to the start of `into`, beginning with sample `first`, and
 // returns how many. It fails if the file has become too short for them.
 pub fn Reader.read_some(edit self, file: io.File, first: Size, edit into: [u8]) -> Size {
+  require first + into.size / 2 <= @layout.sample_count
+
   claim if succeeds { min(into.size / 2, 1) <= result <= into.size / 2 }
 
   stride = 2 * @layout.format.channel_count
@@ -46,7 +51,7 @@ pub fn Reader.read_some(edit self, file: io.File, first: Size, edit into: [u8]) 
 }
 
 // Unlike `File.read_at`, this never suspends the task, so it can run beside a parallel loop.
-fn fill(file: io.File, at: Int, edit into: [u8]) {
+fn fill(file: io.File, at: Size, edit into: [u8]) {
   var done: Size = 0
   while done < into.size {
     match Disk.read_at(file.handle, at + done, edit into[done..]) {

@@ -13,6 +13,12 @@ import ./spectrum { Analyzer, FrameSize }
 // then each band's flux.
 pub const bank_size = lanes / 2
 
+// The most frames that are read at a time.
+pub const most_frames = 4 * lanes
+
+// One bank's rows of readings.
+pub type Readings = [Row; most_frames]
+
 // Each band's `start` counts from the first magnitude that the analyzer writes.
 type Span { start: Size, count: Size }
 
@@ -49,11 +55,10 @@ pub fn Survey.hop(self) -> Size { @analyzer.frame_size / 2 }
 
 pub fn Survey.bank_count(self) -> Size { @bands.size.ceil_div(bank_size) }
 
-// Takes 16-bit little-endian samples, and writes the readings of up to `groups` groups of 16
-// frames. Frame i of bank b gets row `16 * groups * b + i`. The first two frames' fluxes mean
-// nothing, and nor do the rows for frames that the bytes don't reach.
-pub simd fn Survey.read(self, bytes: [u8], groups: Size, edit readings: [Row]) {
-  require readings.size == lanes * groups * @bank_count()
+// Takes 16-bit little-endian samples, and writes each bank's readings of their first `most_frames`
+// frames. The first two fluxes mean nothing, and nor do the rows that the samples don't reach.
+pub simd fn Survey.read(self, bytes: [u8], edit readings: [Readings]) {
+  require readings.size == @bank_count()
 
   (hop, state_size, width) = (@hop(), @analyzer.state_size(), @analyzer.magnitude_count())
 
@@ -64,7 +69,6 @@ pub simd fn Survey.read(self, bytes: [u8], groups: Size, edit readings: [Row]) {
     var magnitudes = [F32(0); lanes * 128], columns = [silence; 128]
     @read_with(
       bytes,
-      groups,
       edit readings,
       edit samples[..hop],
       edit state[..state_size],
@@ -74,29 +78,20 @@ pub simd fn Survey.read(self, bytes: [u8], groups: Size, edit readings: [Row]) {
   } else {
     var samples = List.filled(hop, i16(0)), state = List.filled(state_size, origin)
     var magnitudes = List.filled(lanes * width, F32(0)), columns = List.filled(width, silence)
-    @read_with(
-      bytes,
-      groups,
-      edit readings,
-      edit samples,
-      edit state,
-      edit magnitudes,
-      edit columns,
-    )
+    @read_with(bytes, edit readings, edit samples, edit state, edit magnitudes, edit columns)
   }
 }
 
 simd fn Survey.read_with(
   self,
   bytes: [u8],
-  groups: Size,
-  edit readings: [Row],
+  edit readings: [Readings],
   edit samples: [i16],
   edit state: [Points],
   edit magnitudes: [F32],
   edit columns: [Column],
 ) {
-  require readings.size == lanes * groups * @bank_count()
+  require readings.size == @bank_count()
   require samples.size == @hop(), state.size == @analyzer.state_size()
   require columns.size == @analyzer.magnitude_count(), magnitudes.size == lanes * columns.size
 
@@ -106,7 +101,7 @@ simd fn Survey.read_with(
   decode(bytes, 0, edit samples)
   @analyzer.measure(samples, edit state, edit magnitudes[..width])
   var at = hop_size
-  for group in 0..groups {
+  for group in 0..most_frames / lanes {
     if at + hop_size > bytes.size { return }
 
     for frame in 0..lanes {
@@ -120,7 +115,7 @@ simd fn Survey.read_with(
     next_columns(magnitudes, edit columns)
     for bank in 0..@bank_count() {
       bands = @bands.chunk_up_to(bank, bank_size)
-      read_bank(columns, bands, edit readings.chunk(groups * bank + group, lanes))
+      read_bank(columns, bands, edit readings[bank].chunk(group, lanes))
     }
   }
 }
@@ -161,6 +156,7 @@ simd fn next_columns(magnitudes: [F32], edit columns: [Column]) {
 
 simd fn read_bank(columns: [Column], bands: [Span], edit readings: [Row]) {
   require bands.size <= bank_size, readings.size == lanes
+  proved require every band in bands { band.start + band.count <= columns.size }
 
   var totals = [zeros; lanes]
   for i, band in bands {
@@ -177,9 +173,7 @@ inline fn total(bins: [Column]) -> Sums {
   var sums = no_sums, done: Size = 0
   if bins.size >= 16 {
     var four = [no_sums; 4]
-    for i in 0..4 {
-      four[i] = total_of_every_fourth(bins.size / 4, n => bins[4 * n + i].terms())
-    }
+    for i in 0..4 { four[i] = total_of_every_fourth(bins, i) }
 
     sums = four[0].plus(four[2]).plus(four[1].plus(four[3]))
     done = bins.size / 4 * 4
@@ -191,19 +185,23 @@ inline fn total(bins: [Column]) -> Sums {
 
 // Returns one of the last four running sums. Of the 32 that a long band starts with, it needs
 // eight.
-inline fn total_of_every_fourth(count: Size, terms: fn(Size) -> Sums) -> Sums {
-  require count > 0
+inline fn total_of_every_fourth(bins: [Column], first: Size) -> Sums {
+  require bins.size >= 4, first < 4
 
+  count = bins.size / 4
   if count < 8 {
-    var sums = terms(0)
-    for n in 1..count { sums = sums.plus(terms(n)) }
+    var sums = bins[first].terms()
+    for n in 1..count { sums = sums.plus(bins[first + 4 * n].terms()) }
     return sums
   }
 
   var running = [no_sums; 8], done: Size = 8
-  for i in 0..8 { running[i] = terms(i) }
+  for i in 0..8 { running[i] = bins[first + 4 * i].terms() }
   while done + 8 <= count {
-    for i in 0..8 { running[i] = running[i].plus(terms(done + i)) }
+    for i in 0..8 {
+      running[i] = running[i].plus(bins[first + 4 * (done + i)].terms())
+    }
+
     done += 8
   }
 
@@ -211,7 +209,10 @@ inline fn total_of_every_fourth(count: Size, terms: fn(Size) -> Sums) -> Sums {
     width = 4 >> fold
     for i in 0..width { running[i] = running[i].plus(running[width + i]) }
     if done + width <= count {
-      for i in 0..width { running[i] = running[i].plus(terms(done + i)) }
+      for i in 0..width {
+        running[i] = running[i].plus(bins[first + 4 * (done + i)].terms())
+      }
+
       done += width
     }
   }

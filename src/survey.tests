@@ -4,17 +4,17 @@ import sim
 import ./odd
 import ./plain
 
-fn expect_plain_readings(samples: [i16], frame_size: FrameSize, bands: [Bins], groups: Size) {
+fn expect_plain_readings(samples: [i16], frame_size: FrameSize, bands: [Bins]) {
   survey = Survey(frame_size, bands)
-  var readings = List.filled(lanes * groups * survey.bank_count(), zeros)
-  survey.read(samples.flat_map(sample => u16.wrap(sample).le_bytes().list()), groups, edit readings)
+  var readings = List.filled(survey.bank_count(), [zeros; most_frames])
+  survey.read(samples.flat_map(sample => u16.wrap(sample).le_bytes().list()), edit readings)
 
   hop = frame_size / 2
-  frame_count = (samples.size / hop - 1).clamp(0, lanes * groups)
+  frame_count = (samples.size / hop - 1).clamp(0, most_frames)
   spectra = List.filled_by(frame_count, n => plain.magnitudes(samples[n * hop..][..frame_size]))
   for i, bins in bands {
     for n, spectrum in spectra {
-      row = readings[lanes * groups * (i / bank_size) + n]
+      row = readings[i / bank_size][n]
       now = spectrum[bins.first..bins.last + 1]
       expect row[i % bank_size] == math.dot(now, now).sqrt()
       if n < 2 { continue }
@@ -28,7 +28,7 @@ fn expect_plain_readings(samples: [i16], frame_size: FrameSize, bands: [Bins], g
 test "bands of every width get exactly the plain readings" {
   var rng = random.new(1)
   samples = List.filled_by(21 * 256, _ => i16(rng.below(65_536) - 32_768))
-  expect_plain_readings(samples, 512, List.filled_by(130, n => Bins { first: 5, last: 5 + n }), 2)
+  expect_plain_readings(samples, 512, List.filled_by(130, n => Bins { first: 5, last: 5 + n }))
 }
 
 test "any sound and bands get exactly the plain readings" (shift: u8, band_count: u8) {
@@ -38,5 +38,5 @@ test "any sound and bands get exactly the plain readings" (shift: u8, band_count
     Bins { first: Sim.below(last + 1), last }
   })
 
-  expect_plain_readings(odd.any_sound(Sim.below(40 * hop), 8 * hop), 2 * hop, bands, Sim.below(4))
+  expect_plain_readings(odd.any_sound(Sim.below(70 * hop), 8 * hop), 2 * hop, bands)
 }

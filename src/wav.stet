@@ -32,7 +32,7 @@ pub data Layout {
   // How many samples each channel has.
   sample_count: Size,
   has_wrong_length: Bool,
-}
+} where start + sample_count * 2 * format.channel_count <= Size.largest()
 
 const pcm_tag = 1
 const extensible_tag = 0xFFFE
