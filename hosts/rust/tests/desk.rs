@@ -2,7 +2,7 @@ use hedge::demo;
 use std::future::Future;
 use std::io::Write;
 use std::sync::Arc;
-use std::task::{Context, Wake, Waker};
+use std::task::{Context, Poll, Wake, Waker};
 use std::{fs, pin::pin, thread};
 use stet_rescan::{rescan, stet, BadRecording, Band, RescanFailure, Settings};
 
@@ -37,6 +37,36 @@ fn rescans_on_several_threads_find_the_live_onsets_and_the_bird_that_was_missed(
             });
         }
     });
+}
+
+#[test]
+fn many_batches_and_bands_get_the_live_onsets_on_any_number_of_cores() {
+    // A low margin and short gaps make onsets of the wind itself.
+    let bands: Vec<_> = (1..=11)
+        .map(|n| {
+            let band = stet_onsets::Band { low_hz: 700 * n, high_hz: 700 * n + 30 * n * n };
+            let usual = stet_onsets::Settings::with_defaults(band);
+            stet_onsets::Settings { min_gap_ms: 5 * n, trill_gap_ms: 0, margin: 0.7, floor: 0.0, ..usual }
+        })
+        .collect();
+    let samples = demo::samples().repeat(6);
+    let live: Vec<_> = bands
+        .iter()
+        .map(|settings| {
+            let mut detector = stet_onsets::Detector::new(demo::SAMPLE_RATE, settings).unwrap();
+            let mut onsets = Vec::new();
+            hedge::listen(&mut detector, &demo::to_bytes(&samples)[..], |onset| onsets.push(onset)).unwrap();
+            assert!(onsets.len() > 50, "{settings:?}");
+            onsets
+        })
+        .collect();
+
+    let path = save("a-minute.wav", &demo::to_wav(&samples));
+    let bands: Vec<_> = bands.into_iter().map(hedge::for_rescan).collect();
+    for threads in [1, 2, 64] {
+        let limits = stet::Limits::new().loop_threads(threads);
+        assert_eq!(stet::block_on(limits.over(rescan(&path, 0, &bands))).unwrap().onsets, live);
+    }
 }
 
 #[test]
@@ -75,7 +105,9 @@ impl Wake for Unheeded {
 
 #[test]
 fn a_long_rescan_gives_way_to_other_tasks_and_can_be_dropped() {
-    let path = save("five-minutes.wav", &demo::to_wav(&demo::samples().repeat(30)));
+    // Five minutes alone would take only a few polls, so an hour of silence follows them.
+    let path = save("an-hour.wav", &demo::to_wav(&demo::samples().repeat(30)));
+    fs::OpenOptions::new().append(true).open(&path).unwrap().set_len(44 + 2 * 65 * 60 * 48_000).unwrap();
     let bands = [band(3_000, 5_000)];
     let waker = Waker::from(Arc::new(Unheeded));
     let mut context = Context::from_waker(&waker);
@@ -85,5 +117,15 @@ fn a_long_rescan_gives_way_to_other_tasks_and_can_be_dropped() {
             assert!(abandoned.as_mut().poll(&mut context).is_pending());
         }
     }
-    assert_eq!(stet::block_on(rescan(&path, 0, &bands)).unwrap().onsets[0].len(), 90);
+
+    // This one is polled on a new thread each time, as an executor may do.
+    let mut moved = pin!(rescan(&path, 0, &bands));
+    let report = loop {
+        let poll = || moved.as_mut().poll(&mut Context::from_waker(&waker));
+        if let Poll::Ready(report) = thread::scope(|scope| scope.spawn(poll).join().unwrap()) {
+            break report;
+        }
+    };
+    fs::remove_file(&path).unwrap();
+    assert_eq!(report.unwrap().onsets[0].len(), 90);
 }
