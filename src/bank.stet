@@ -22,11 +22,16 @@ pub type Bank {
   frames_left: [Size; bank_size] = [0; bank_size],
 }
   claim every k in 0..bank_size { @floors[k] <= @thresholds[k] <= @ceilings[k] }
+  claim every method { identical(@floors, old @floors) and identical(@ceilings, old @ceilings) }
 
 // With fewer than eight settings, the spare lanes repeat the last.
 pub fn Bank.new(sample_rate: SampleRate, settings: [Settings]) -> Bank {
   require 1 <= settings.size <= bank_size
   require every each in settings { 2 * Int(each.band.high_hz) <= sample_rate }
+
+  claim every k, each in settings {
+    result.floors[k] == each.floor and result.ceilings[k] == each.ceiling
+  }
 
   hop = frame_size_for(sample_rate) / 2
   var floors = [0.0; bank_size], ceilings = [0.0; bank_size], margins = [0.0; bank_size]
