@@ -22,7 +22,9 @@ pub type Bank {
   frames_left: [Size; bank_size] = [0; bank_size],
 }
   claim every k in 0..bank_size { @floors[k] <= @thresholds[k] <= @ceilings[k] }
-  claim every method { identical(@floors, old @floors) and identical(@ceilings, old @ceilings) }
+  claim every method {
+    identical(@floors, old @floors) and identical(@ceilings, old @ceilings)
+  }
 
 // With fewer than eight settings, the spare lanes repeat the last.
 pub fn Bank.new(sample_rate: SampleRate, settings: [Settings]) -> Bank {

@@ -3,47 +3,117 @@
 // It's radix 2 with decimation in frequency, and rounds exactly as the textbook one does. A higher
 // radix or a fused multiply-add would change the last bits, and with them the odd onset.
 //
-// The early stages combine whole rows. The last four would combine a row's own lanes, so the rows
-// are transposed first, in the order that undoes the FFT's reversal of bits.
+// A square of 16 rows, which is a frame at 25,601 to 51,200 samples a second, just fits in the
+// registers, and has a version of its own.
 
 import math { tau }
-import ./rows { Lane, Row, dealt, difference, flipped, lanes, product, row_of, sum, zeros }
+import ./rows { Lane, Row, dealt, difference, flipped, lanes, product, row_of, sum, zeros, zipped }
 
 // Sixteen complex numbers.
 pub data Points { real: Row, imaginary: Row }
 
 pub const origin = Points { real: zeros, imaginary: zeros }
 
-// Returns the turns by `first..first + 16` steps clockwise, where `steps` make a circle.
-pub fn turns_from(first: Size, steps: Size) -> Points {
+// Returns turns of `count(k)` steps clockwise in each lane k, where `steps` make a circle.
+pub fn turns_by(steps: Size, count: fn(Lane) -> Int) -> Points {
   var turns = origin
   for k in 0..lanes {
-    angle = -tau * F64(first + k) / F64(steps)
+    angle = -tau * F64(count(k)) / F64(steps)
     (turns.real[k], turns.imaginary[k]) = (F32(angle.cos()), F32(angle.sin()))
   }
 
   turns
 }
 
-// Returns the twiddle factors for an FFT of this many rows. The stage that combines rows which are
-// `span` apart has those in `span..2 * span`.
-pub fn stage_turns(row_count: Size) -> List<Points> {
-  claim result.size == row_count
+// One stage of `transform`. It writes `run` sums and `run` differences in turn.
+pub data Stage { run: Size, turns: List<Points> } where run is 1 | 2 | 4 | 8 or run >= lanes
 
-  var turns = List.filled(row_count, origin), span = 1
-  while 2 * span <= row_count {
-    for i in 0..span { turns[span + i] = turns_from(lanes * i, 2 * lanes * span) }
-    span *= 2
+pub fn stages_for(row_count: u16) -> List<Stage> {
+  claim every stage in result { stage.turns.size == row_count / 2 }
+
+  point_count = lanes * Int(row_count)
+  var stages = List<Stage>(), run = 1
+  while run < point_count {
+    turns = List.filled_by(
+      row_count / 2,
+      row => turns_by(point_count, k => (lanes * row + k) / run * run),
+    )
+    stages.push(Stage { run, turns })
+    run *= 2
   }
 
-  turns
+  stages
 }
 
-const square_turns = stage_turns(16)
-const sixteenths = turns_from(0, 16)
+// Transforms any power of two of rows, from 2 up, and uses `points` as scratch. This is Stockham's
+// form, in which every stage combines the two halves and the result comes out in order.
+pub simd fn transform(edit points: [Points], stages: [Stage], edit spectrum: [Points]) {
+  require spectrum.size == points.size
+  proved require every stage in stages { 2 * stage.turns.size == points.size }
+
+  // The stages go back and forth, and the last has to write the spectrum.
+  if stages.size % 2 == 0 {
+    for i, row in points { spectrum[i] = row }
+  }
+
+  for number, stage in stages {
+    if (stages.size - number) % 2 == 1 {
+      do_stage(points, stage.run, stage.turns, edit spectrum)
+    } else {
+      do_stage(spectrum, stage.run, stage.turns, edit points)
+    }
+  }
+}
+
+simd fn do_stage(from: [Points], run: Size, turns: [Points], edit to: [Points]) {
+  require from.size == 2 * turns.size, to.size == from.size
+  require run is 1 | 2 | 4 | 8 or run >= lanes
+
+  match run {
+    1 => stage_within_rows(from, 1, turns, edit to)
+    2 => stage_within_rows(from, 2, turns, edit to)
+    4 => stage_within_rows(from, 4, turns, edit to)
+    8 => stage_within_rows(from, 8, turns, edit to)
+    else => {
+      rows = run / lanes
+      var start: Size = 0
+      while start + rows <= turns.size {
+        for i in start..start + rows {
+          (to[start + i], to[start + rows + i]) =
+            butterfly(from[i], from[turns.size + i], turns[start])
+        }
+
+        start += rows
+      }
+    }
+  }
+}
+
+inline fn stage_within_rows(from: [Points], run: Size, turns: [Points], edit to: [Points]) {
+  require from.size == 2 * turns.size, to.size == from.size, run is 1 | 2 | 4 | 8
+
+  for i, turn in turns {
+    (sums, differences) = butterfly(from[i], from[turns.size + i], turn)
+    real = zipped(sums.real, differences.real, run)
+    imaginary = zipped(sums.imaginary, differences.imaginary, run)
+    to[2 * i] = Points { real: real.0, imaginary: imaginary.0 }
+    to[2 * i + 1] = Points { real: real.1, imaginary: imaginary.1 }
+  }
+}
+
+// In a square, the stage that combines rows which are `span` apart has the turns in
+// `span..2 * span`.
+const square_turns = [origin] + [1, 2, 4, 8].flat_map(
+  span => List.filled_by(span, i => turns_by(32 * span, k => lanes * i + k))
+)
+
+const sixteenths = turns_by(16, k => k)
 
 // Transforms a square of 256 points, nearly all in registers. It takes row i from `point(i)`, and
 // writes row i of `spectrum` only if bit i % 8 of `wanted` is set.
+//
+// The early stages combine whole rows. The last four would combine a row's own lanes, so the rows
+// are transposed first, in the order that undoes the FFT's reversal of bits.
 pub inline fn transform_square(point: fn(Lane) -> Points, wanted: u8, edit spectrum: [Points]) {
   require spectrum.size == 16
 
@@ -63,47 +133,7 @@ pub inline fn transform_square(point: fn(Lane) -> Points, wanted: u8, edit spect
     deal(e, f, g, h, i, edit halfway)
   }
 
-  finish(halfway, wanted, (i, row) => { spectrum[i] = row })
-}
-
-// Transforms any power of two of rows, from 16 up. It uses `points` as scratch.
-pub simd fn transform(edit points: [Points], turns: [Points], edit spectrum: [Points]) {
-  require turns.size == points.size, spectrum.size == points.size
-
-  var span = points.size / 2
-  while span > 0 {
-    var start: Size = 0
-    while start + 2 * span <= points.size {
-      for i in 0..span {
-        (a, b) = (start + i, start + span + i)
-        (points[a], points[b]) = butterfly(points[a], points[b], turns[span + i])
-      }
-
-      start += 2 * span
-    }
-
-    span /= 2
-  }
-
-  // The rows of one square of the spectrum are `step` apart, both before and after.
-  step = points.size / 16
-  for square in 0..step {
-    first = with_bits_reversed(square, step)
-    var halfway = [origin; 16]
-    for i in 0..4 {
-      at = first + 4 * i * step
-      deal(
-        points[at],
-        points[at + step],
-        points[at + 2 * step],
-        points[at + 3 * step],
-        i,
-        edit halfway,
-      )
-    }
-
-    finish(halfway, 0xff, (i, row) => { spectrum[square + i * step] = row })
-  }
+  finish(halfway, wanted, edit spectrum)
 }
 
 // Begins to transpose one quarter of a square.
@@ -117,8 +147,10 @@ inline fn deal(a: Points, b: Points, c: Points, d: Points, quarter: Size, edit t
   }
 }
 
-// Completes the transposition, does the last four stages, and passes each wanted row to `put`.
-inline fn finish(halfway: [Points; 16], wanted: u8, put: fn(Lane, Points)) {
+// Completes the transposition, does the last four stages, and writes the wanted rows.
+inline fn finish(halfway: [Points; 16], wanted: u8, edit spectrum: [Points]) {
+  require spectrum.size == 16
+
   var points = [origin; 16]
   for i in 0..4 {
     (p, q, r, s) = (halfway[4 * i], halfway[4 * i + 2], halfway[4 * i + 1], halfway[4 * i + 3])
@@ -141,15 +173,11 @@ inline fn finish(halfway: [Points; 16], wanted: u8, put: fn(Lane, Points)) {
   for i in 0..4 {
     (a, b, c, d) = (points[4 * i], points[4 * i + 1], points[4 * i + 2], points[4 * i + 3])
     if (wanted >> i) & 1 != 0 {
-      (sums, differences) = even_butterfly(a.plus(c), b.plus(d), 0)
-      put(i, sums)
-      put(i + 8, differences)
+      (spectrum[i], spectrum[i + 8]) = even_butterfly(a.plus(c), b.plus(d), 0)
     }
 
     if (wanted >> (i + 4)) & 1 != 0 {
-      (sums, differences) = even_butterfly(a.minus(c), b.minus(d).turned(4), 0)
-      put(i + 4, sums)
-      put(i + 12, differences)
+      (spectrum[i + 4], spectrum[i + 12]) = even_butterfly(a.minus(c), b.minus(d).turned(4), 0)
     }
   }
 }
@@ -194,19 +222,4 @@ inline fn Points.times(self, other: Points) -> Points {
     real: difference(product(@real, other.real), product(@imaginary, other.imaginary)),
     imaginary: sum(product(@real, other.imaginary), product(@imaginary, other.real)),
   }
-}
-
-fn with_bits_reversed(index: Size, count: Size) -> Size {
-  require count > 0
-
-  claim result < count
-
-  var position = 0, rest = index, span = count
-  while span > 1 {
-    span /= 2
-    if rest % 2 == 1 { position += span }
-    rest /= 2
-  }
-
-  position
 }

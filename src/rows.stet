@@ -19,6 +19,20 @@ pub inline fn sum(a: Row, b: Row) -> Row { row_of(k => a[k] + b[k]) }
 pub inline fn difference(a: Row, b: Row) -> Row { row_of(k => a[k] - b[k]) }
 pub inline fn product(a: Row, b: Row) -> Row { row_of(k => a[k] * b[k]) }
 
+// Takes `run` lanes from each row in turn.
+pub inline fn zipped(a: Row, b: Row, run: Size) -> (Row, Row) {
+  require run is 1 | 2 | 4 | 8
+
+  var low = zeros, high = zeros
+  for k in 0..lanes {
+    from = k / (2 * run) * run + k % run
+    low[k] = if k / run % 2 == 0 { a[from] } else { b[from] }
+    high[k] = if k / run % 2 == 0 { a[8 + from] } else { b[8 + from] }
+  }
+
+  (low, high)
+}
+
 // Passes each column of a square of 16 rows to `put`. It takes row i from `row(i)`.
 pub inline fn transpose(row: fn(Lane) -> Row, put: fn(Lane, Row)) {
   var halfway = [[zeros; 4]; 4]

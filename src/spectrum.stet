@@ -11,6 +11,8 @@ pub type FrameSize = Int where 16 <= it <= 16_384 and it.is_power_of_two()
 
 // The hop of the smallest FFT. A shorter one is spread out with zeros, which makes its spectrum
 // repeat and changes nothing else.
+const shortest_hop = 32
+
 const square_hop = 256
 
 // The tables for one size of frame and one band.
@@ -25,13 +27,13 @@ pub type Analyzer {
   // Which rows of a square's spectrum those read.
   wanted: u8,
   window: List<Points>,
-  // A square's own turns are a constant, so this is empty unless the frame is longer.
-  stage_turns: List<Points>,
+  // A square's turns are a constant, so it has none here.
+  stages: List<fft.Stage>,
 }
   claim @lead + @bin_count <= @magnitude_count()
-  claim 32 * @window.size == max(@frame_size, 2 * square_hop)
+  claim 32 * @window.size == max(@frame_size, 2 * shortest_hop) and @window.size % 2 == 0
   claim @first_row + @bin_turns.size <= @window.size + 1
-  claim @stage_turns.size == if @frame_size > 2 * square_hop { @window.size } else { 0 }
+  claim every stage in @stages { 2 * stage.turns.size == @window.size }
 
 // Prepares to measure the bins `first..=last`. Bin k is the frequency of k cycles per frame.
 pub fn Analyzer.new(frame_size: FrameSize, first: Size, last: Size) -> Analyzer {
@@ -40,7 +42,7 @@ pub fn Analyzer.new(frame_size: FrameSize, first: Size, last: Size) -> Analyzer 
   claim result.frame_size == frame_size and result.bin_count == last - first + 1
 
   hop = frame_size / 2
-  row_count = max(hop, square_hop) / lanes
+  row_count = max(hop, shortest_hop) / lanes
   first_row = first / lanes
   Analyzer {
     frame_size,
@@ -48,11 +50,11 @@ pub fn Analyzer.new(frame_size: FrameSize, first: Size, last: Size) -> Analyzer 
     lead: first % lanes,
     first_row,
     bin_turns: List.filled_by(last / lanes - first_row + 1, i => {
-      fft.turns_from(lanes * (first_row + i), frame_size)
+      fft.turns_by(frame_size, k => lanes * (first_row + i) + k)
     }),
     wanted: rows_read_by(first, last),
     window: List.filled_by(row_count, row => hann_window(frame_size, row)),
-    stage_turns: fft.stage_turns(if hop > square_hop { row_count } else { 0 }),
+    stages: if hop == square_hop { [] } else { fft.stages_for(u16(row_count)) },
   }
 }
 
@@ -60,7 +62,9 @@ pub fn Analyzer.new(frame_size: FrameSize, first: Size, last: Size) -> Analyzer 
 pub fn Analyzer.magnitude_count(self) -> Int { lanes * @bin_turns.size }
 
 // Returns the size of the state that `measure` needs for each stream.
-pub fn Analyzer.state_size(self) -> Int { @window.size / 2 + @window.size + @stage_turns.size }
+pub fn Analyzer.state_size(self) -> Int {
+  if @frame_size == 2 * square_hop { 24 } else { 5 * @window.size / 2 }
+}
 
 // Measures the frame that's made of the last call's hop, which `state` keeps, and this one. The
 // magnitudes are scaled so that, for a steady tone inside the band, the root of the sum of their
@@ -69,15 +73,18 @@ pub simd fn Analyzer.measure(self, hop: [i16], edit state: [Points], edit magnit
   require 2 * hop.size == @frame_size, magnitudes.size == @magnitude_count()
   require state.size == @state_size()
 
-  // The state is the spectrum, the last hop and, for a long frame, the FFT's scratch space.
+  // The state is the spectrum, the last hop and, except for a square, the FFT's scratch space.
   (a, b) = (@window.size, @window.size + @window.size / 2)
   if hop.size == square_hop {
     transform_square(hop, @window, @wanted, edit state[16..24], edit state[..16])
-  } else if hop.size > square_hop {
-    load(hop, @window, edit state[a..b], edit state[b..])
-    fft.transform(edit state[b..], @stage_turns, edit state[..b][..a])
   } else {
-    transform_short(hop, @window, @wanted, edit state[16..24], edit state[..16])
+    if hop.size >= shortest_hop {
+      load(hop, @window, edit state[a..b], edit state[b..])
+    } else {
+      load(spread_out(hop), @window, edit state[a..b], edit state[b..])
+    }
+
+    fft.transform(edit state[b..], @stages, edit state[..b][..a])
   }
 
   untangle(state[..a], @first_row, @bin_turns, edit magnitudes)
@@ -88,7 +95,7 @@ pub simd fn Analyzer.measure(self, hop: [i16], edit state: [Points], edit magnit
 fn hann_window(size: FrameSize, row: Size) -> Points {
   // A tone's bin gets a quarter of the frame's size, and each neighbor gets half as much.
   scale = 4.0 / (F64(size) * F64(1.5).sqrt() * 32_768.0 * 65_536.0)
-  spacing = max(2 * square_hop / size, 1)
+  spacing = max(2 * shortest_hop / size, 1)
   var window = origin
   for k in 0..lanes {
     point = lanes * row + k
@@ -113,23 +120,21 @@ fn rows_read_by(first: Size, last: Size) -> u8 {
   wanted
 }
 
-simd fn transform_short(
-  hop: [i16],
-  window: [Points],
-  wanted: u8,
-  edit last_hop: [Points],
-  edit spectrum: [Points],
-) {
-  require hop.size >= 2, window.size == 16, last_hop.size == 8, spectrum.size == 16
+inline fn spread_out(hop: [i16]) -> [i16; shortest_hop] {
+  require hop.size is 8 | 16
 
-  step = 2 * square_hop / hop.size
-  var spread = [i16(0); square_hop], from: Size = 0, to: Size = 0
-  while from + 1 < hop.size and to + 1 < square_hop {
-    (spread[to], spread[to + 1]) = (hop[from], hop[from + 1])
-    (from, to) = (from + 2, to + step)
+  var spread = [i16(0); shortest_hop]
+  if hop.size == 8 {
+    for k in 0..shortest_hop {
+      spread[k] = if k % 8 < 2 { hop[k / 8 * 2 + k % 2] } else { 0 }
+    }
+  } else {
+    for k in 0..shortest_hop {
+      spread[k] = if k % 4 < 2 { hop[k / 4 * 2 + k % 2] } else { 0 }
+    }
   }
 
-  transform_square(spread, window, wanted, edit last_hop, edit spectrum)
+  spread
 }
 
 inline fn transform_square(
