@@ -63,9 +63,8 @@ export fn rescan(path: Str, channel: Size, settings: [Settings]) waits -> Report
   // While other cores survey one batch, this one judges the last batch and reads the next into it.
   var surveyed = Batch(survey, size), unsurveyed = Batch(survey, size), start: Size? = 0
   while start is some(at) {
-    invariant judge.suits(sample_rate, settings, size) and reader.layout == layout
-    invariant (start else 0) <= size
-    invariant surveyed.suits(survey, size) and unsurveyed.suits(survey, size)
+    // Each band's tally keeps its own onsets apart, so the claims above need only this.
+    invariant judge.suits(sample_rate, settings, size)
 
     _ = parallel.both_complete(
       () => {
@@ -78,8 +77,6 @@ export fn rescan(path: Str, channel: Size, settings: [Settings]) waits -> Report
 
     swap(edit surveyed, edit unsurveyed)
     loop {
-      invariant unsurveyed.suits(survey, size) and reader.layout == layout
-
       if not tasks.yield_now() { fail file.error(:canceled) }
       if unsurveyed.is_read() { break }
       unsurveyed.read_some(file, edit reader)

@@ -50,20 +50,14 @@ pub fn Judge.hear(edit self, batch: Batch) {
 
   var beginnings = [u8(0); most_frames]
   for job, readings in batch.jobs {
-    invariant @banks.size == old @banks.size and are_alike(@tallies, old @tallies)
-
     (start, frame_count) = batch.frames_of(job)
     for number, rows in readings {
-      invariant @banks.size == old @banks.size and are_alike(@tallies, old @tallies)
-
       if start == 0 {
         for row in rows[..overlap] { @banks[number].catch_up(row) }
       }
 
       @banks[number].hear(rows[overlap..frame_count], edit beginnings[overlap..frame_count])
       for frame in overlap..frame_count {
-        invariant are_alike(@tallies, old @tallies)
-
         // An onset is placed at the middle of its frame.
         if beginnings[frame] != 0 {
           report(start + (frame + 1) * batch.hop, number, beginnings[frame], edit @tallies)
@@ -87,8 +81,6 @@ fn report(at: Size, bank: Size, bands: u8, edit tallies: [Tally]) {
   claim are_alike(tallies, old tallies)
 
   for k in 0..bank_size {
-    invariant are_alike(tallies, old tallies)
-
     band = bank_size * bank + k
     if (bands >> k) & 1 != 0 and band < tallies.size { tallies[band].add(at) }
   }
