@@ -68,9 +68,23 @@ if report.has_wrong_length {
 println!("{:?}", report.onsets); // A list for each band.
 ```
 
-It takes a 16-bit PCM file, in WAV or RF64, and reads it once, 128 KB at a time. Each read blocks the thread, and other tasks run between reads. Dropping the future stops it. This crate has a `Detector` too, but calls to that one may allocate, so don't use it on the recorder.
+It takes a 16-bit PCM file, in WAV or RF64, and goes through it once, reading up to 2 MB at a time. Each read blocks the thread, and other tasks run between reads. Dropping the future stops it. It computes on every core, unless you set a limit with `stet::Limits::new().loop_threads(n).over(rescan(…))`. This crate has a `Detector` too, but calls to that one may allocate, so don't use it on the recorder.
 
-On one core of a Xeon server, an hour at 48 kHz takes about a second for each band. It hasn't been timed on a recorder's processor.
+## Speed
+These are for 48 kHz, on four cores of a Xeon server, with the file in the system's cache. It hasn't been timed on a recorder's processor.
+
+| Load | With AVX-512 | With AVX2 | Memory |
+|-|-|-|-|
+| A day live, in blocks of 256 to 1,024 samples, on one core | 4.5 s | 6.3 s | 9 KB for the detector |
+| A rescan of six hours in eight bands | 0.53 s, or 1.6 s on one core | 0.95 s | 6 MB for the whole process |
+
+The bands of a rescan share one FFT, so eight take little longer than one. Each call of `feed` checks every item of `onsets`, so don't make that much longer than `room_for` says. To repeat the timings, build the crates and run:
+
+    cargo build --release --manifest-path hosts/rust/Cargo.toml --example load
+    load=hosts/rust/target/release/examples/load
+    $load live 24
+    $load record dist/six-hours.wav 6
+    $load rescan dist/six-hours.wav
 
 ## What's proved
 For every stream, however it's cut into blocks, and for all settings:
@@ -80,12 +94,13 @@ For every stream, however it's cut into blocks, and for all settings:
 - `feed` never allocates or frees memory, never panics, and always returns.
 - An onset is never more than `latency()` samples before its block.
 
-If a rescan succeeds, each band's onsets are in order, at least that band's minimum gap apart, and before the report's `sample_count`. No file can make it panic.
+If a rescan succeeds, each band's onsets are in order, at least that band's minimum gap apart, and before the report's `sample_count`. Its thresholds stay between their floors and ceilings too, and no file can make it panic.
 
 ## What's only tested
 - That calls are found, that a trill is one call, and that gusts are ignored. The tests use made-up sounds, and the defaults haven't been tried on field recordings.
 - That the spectrum and the flux agree with a plain Fourier transform.
-- That the size of the blocks makes no difference, and that a rescan finds what a live detector does.
+- That the vector code gives the same onsets and thresholds, to the last bit, as the plain detector in src/plain.tests.
+- That the size of the blocks makes no difference, and that a rescan finds what a live detector does, on any number of cores. The two share their FFT, but have their own code for a band's sums and its calls.
 - Reading WAV files, including one of over 4 GB.
 - That the generated Rust around `feed` leaves the heap alone too. That's tested on Linux, for a crate that's built as above.
 
