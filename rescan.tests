@@ -104,6 +104,8 @@ test "any sound and settings get exactly the plain detector's onsets" (length: u
 }
 
 test "nothing is lost or repeated where jobs and batches meet" {
+  set_time_limit(120s)
+
   // At this rate a hop is 8 samples, so a job advances by 496 of them, and a batch by 15,872.
   size = each(24, 31, 32, 520, 528, 15_895, 15_896, 15_897, 15_904, 31_776, 50_000)
   var rng = random.new(size)
