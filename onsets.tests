@@ -24,7 +24,7 @@ fn expect_calls(scene: Scene, times: [F64], settings: Settings = warbler) {
 }
 
 test "each call is found where it begins, at any common sample rate" {
-  var scene = Scene(each(11_025, 16_000, 44_100, 48_000, 96_000), 1.0)
+  var scene = Scene(each(11_025, 16_000, 44_100, 48_000, 96_000, 192_000, 384_000), 1.0)
   for at in [0.1, 0.703] { scene.add_note(at, 0.08, 4_000.0, 0.1) }
   expect_calls(scene, [0.1, 0.703])
 }
@@ -163,4 +163,20 @@ test "any sound and settings get exactly the plain detector's answers" (length: 
   rate = sim.one_of([1_000, 3_000, 4_000, 8_000, 22_050, 48_000, 48_000, 96_000])
   samples = odd.any_sound(rate * length / 1_000, rate / 15)
   expect_plain_answers(samples, rate, odd.any_settings(rate), rate / 40)
+}
+
+test "every size of frame gets exactly the plain detector's answers" {
+  set_time_limit(120s)
+
+  rate = each(odd.rates)
+  samples = odd.crackle(24, flux.frame_size_for(rate) / 2)
+  for settings in odd.eager_settings(rate) {
+    expected = plain.detect(samples, rate, settings)
+    expect not expected.onsets.is_empty()
+
+    var detector = Detector(rate, settings), onsets = List<Size>()
+    for block in samples.chunks(rate / 77) { onsets.append(detector.onsets_in(block)) }
+    expect onsets == expected.onsets
+    expect detector.threshold() == expected.thresholds.last()
+  }
 }

@@ -121,3 +121,17 @@ test "nothing is lost or repeated where jobs and batches meet" {
   expect expected.size >= size / 100
   expect rescan("noise.wav", channels - 1, [eager]).onsets == [expected]
 }
+
+test "every size of frame gets exactly the plain detector's onsets" {
+  set_time_limit(120s)
+
+  // Where frames are long, these are five jobs.
+  rate = each(odd.rates)
+  samples = odd.crackle(64, frame_size_for(rate) / 2)
+  settings = odd.eager_settings(rate)
+  expected = settings.map(band => plain.detect(samples, rate, band).onsets)
+  expect expected.all(onsets => onsets.size >= 2)
+
+  Fs.files["crackle.wav"] = wav_file(u32(rate), samples)
+  expect rescan("crackle.wav", 0, settings).onsets == expected
+}

@@ -35,3 +35,32 @@ pub fn any_settings(rate: Int) -> Settings {
     margin: sim.one_of([1e-300, 0.5, 2.5, 2.5, F64.max_value()]),
   }
 }
+
+// A sample rate for each size of frame, with the ends of the range and of the square FFT's.
+pub const rates: List<Int> = [
+  1_000, 3_000, 4_000, 8_000, 25_600, 25_601, 51_200, 51_201, 192_000, 384_000, 500_000, 1_000_000,
+]
+
+// Returns a noise whose loudness leaps about from one hop to the next, so that it's full of onsets.
+pub fn crackle(hops: Size, hop: Size) -> List<i16> {
+  var rng = random.new(hop), sound = List<i16>()
+  for _ in 0..hops {
+    loudness = 1 << (6 + 3 * rng.below(4))
+    for _ in 0..hop { sound.push(i16(rng.below(2 * loudness) - loudness)) }
+  }
+
+  sound
+}
+
+// Returns settings that make onsets of a noise: in one bin, in a few kHz, and in the whole
+// spectrum.
+pub fn eager_settings(rate: Int) -> List<Settings> {
+  top = rate / 2
+  [(top / 2, top / 2), (max(top - 3_000, top / 2), top), (0, top)].map(((low, high)) => Settings {
+    band: Band { low_hz: u32(low), high_hz: u32(high) },
+    min_gap_ms: 0,
+    trill_gap_ms: 0,
+    floor: 0.0,
+    margin: 0.5,
+  })
+}

@@ -40,3 +40,10 @@ test "any sound and bands get exactly the plain readings" (shift: u8, band_count
 
   expect_plain_readings(odd.any_sound(Sim.below(70 * hop), 8 * hop), 2 * hop, bands)
 }
+
+test "every size of frame gets exactly the plain readings" {
+  hop = 1 << each(3..14)
+  bands =
+    [(2, 2), (hop / 2, hop), (2, hop), (hop, hop)].map(((first, last)) => Bins { first, last })
+  expect_plain_readings(odd.crackle(20, hop), 2 * hop, bands)
+}

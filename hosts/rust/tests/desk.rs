@@ -69,6 +69,59 @@ fn many_batches_and_bands_get_the_live_onsets_on_any_number_of_cores() {
     }
 }
 
+/// Returns a noise whose loudness leaps about every 5 ms, so that it's full of onsets.
+fn crackle(mut seed: u64, rate: usize, size: usize) -> Vec<i16> {
+    let mut shift = 0;
+    (0..size)
+        .map(|index| {
+            seed = seed.wrapping_mul(6364136223846793005).wrapping_add(1442695040888963407);
+            if index % (rate / 200) == 0 {
+                shift = 3 * (seed >> 40 & 3);
+            }
+            (seed >> 48) as i16 >> shift
+        })
+        .collect()
+}
+
+#[test]
+fn each_channel_gets_the_live_onsets_at_every_size_of_frame() {
+    for rate in [1_000, 3_000, 4_000, 8_000, 22_050, 44_100, 96_000, 192_000, 384_000, 500_000, 1_000_000] {
+        // That's over two batches, and at the higher rates each batch takes several reads.
+        let size = rate * if rate <= 96_000 { 35 } else { 9 };
+        let channels = [1, 2].map(|seed| crackle(seed, rate, size));
+        let bands = (1..=9).map(|n| {
+            let high_hz = rate as u32 / 2 * (n + 6) / 15;
+            let band = stet_onsets::Band { low_hz: high_hz * (9 - n) / 8, high_hz };
+            let usual = stet_onsets::Settings::with_defaults(band);
+            stet_onsets::Settings { min_gap_ms: 9 * n, trill_gap_ms: n, margin: 0.7, floor: 0.0, ..usual }
+        });
+        let live = channels.each_ref().map(|samples| {
+            let onsets_for = |settings| {
+                let mut detector = stet_onsets::Detector::new(rate as i64, &settings).unwrap();
+                let mut onsets = vec![0; detector.room_for(size).unwrap()];
+                let count = detector.feed(samples, &mut onsets).unwrap();
+                assert!(count > 10, "{rate} {settings:?}");
+                onsets[..count].to_vec()
+            };
+            bands.clone().map(onsets_for).collect::<Vec<_>>()
+        });
+
+        let bands: Vec<_> = bands.map(hedge::for_rescan).collect();
+        let stereo: Vec<_> = (0..2 * size).map(|index| channels[index % 2][index / 2]).collect();
+        for (samples, channel_count) in [(&channels[0], 1u16), (&stereo, 2)] {
+            let mut wav = demo::to_wav(samples);
+            wav[22..24].copy_from_slice(&channel_count.to_le_bytes());
+            wav[24..28].copy_from_slice(&(rate as u32).to_le_bytes());
+            let path = save("crackle.wav", &wav);
+            for channel in 0..channel_count.into() {
+                let report = stet::block_on(rescan(&path, channel, &bands)).unwrap();
+                assert_eq!(report.onsets, live[channel], "{rate}, channel {channel} of {channel_count}");
+            }
+            fs::remove_file(&path).unwrap();
+        }
+    }
+}
+
 #[test]
 fn a_failure_arrives_as_its_own_type() {
     let failure_of = |path: &str| match stet::block_on(rescan(path, 0, &[band(3_000, 5_000)])) {
