@@ -6,11 +6,19 @@
 // A square of 16 rows, which is a frame at 25,601 to 51,200 samples a second, just fits in the
 // registers, and has a version of its own.
 
+part proofs/fft
+
 import math { tau }
 import ./rows { Lane, Row, dealt, difference, flipped, lanes, product, row_of, sum, zeros, zipped }
 
 // Sixteen complex numbers.
 pub data Points { real: Row, imaginary: Row }
+
+pub data Point { real: F32, imaginary: F32 }
+
+pub inline fn Points.at(self, k: Lane) -> Point {
+  Point { real: @real[k], imaginary: @imaginary[k] }
+}
 
 pub const origin = Points { real: zeros, imaginary: zeros }
 
@@ -28,12 +36,22 @@ pub fn turns_by(steps: Size, count: fn(Lane) -> Int) -> Points {
 // One stage of `transform`. It writes `run` sums and `run` differences in turn.
 pub data Stage { run: Size, turns: List<Points> } where run is 1 | 2 | 4 | 8 or run >= lanes
 
+// Whether the stage's runs fill that many rows exactly.
+pub spec fn Stage.fits(self, row_count: Int) -> Bool {
+  2 * @turns.size == row_count and (@run < lanes or @turns.size % (@run / lanes) == 0)
+}
+
 pub fn stages_for(row_count: u16) -> List<Stage> {
-  claim every stage in result { stage.turns.size == row_count / 2 }
+  proved require row_count >= 2 and row_count.is_power_of_two()
+  claim every stage in result { stage.fits(row_count) }
 
   point_count = lanes * Int(row_count)
   var stages = List<Stage>(), run = 1
   while run < point_count {
+    invariant run.is_power_of_two()
+    invariant every stage in stages { stage.fits(row_count) }
+
+    proof if run >= lanes { smaller_power_divides(u16(run / lanes), row_count / 2) }
     turns = List.filled_by(
       row_count / 2,
       row => turns_by(point_count, k => (lanes * row + k) / run * run),
@@ -49,7 +67,9 @@ pub fn stages_for(row_count: u16) -> List<Stage> {
 // form, in which every stage combines the two halves and the result comes out in order.
 pub simd fn transform(edit points: [Points], stages: [Stage], edit spectrum: [Points]) {
   require spectrum.size == points.size
-  proved require every stage in stages { 2 * stage.turns.size == points.size }
+  proved require every stage in stages { stage.fits(points.size) }
+
+  claim identical(spectrum, transformed(old points, stages))
 
   // The stages go back and forth, and the last has to write the spectrum.
   if stages.size % 2 == 0 {
@@ -57,6 +77,11 @@ pub simd fn transform(edit points: [Points], stages: [Stage], edit spectrum: [Po
   }
 
   for number, stage in stages {
+    invariant identical(
+      if (stages.size - number) % 2 == 1 { points } else { spectrum },
+      transformed(old points, stages[..number]),
+    )
+
     if (stages.size - number) % 2 == 1 {
       do_stage(points, stage.run, stage.turns, edit spectrum)
     } else {
@@ -68,6 +93,9 @@ pub simd fn transform(edit points: [Points], stages: [Stage], edit spectrum: [Po
 simd fn do_stage(from: [Points], run: Size, turns: [Points], edit to: [Points]) {
   require from.size == 2 * turns.size, to.size == from.size
   require run is 1 | 2 | 4 | 8 or run >= lanes
+  proved require run < lanes or turns.size % (run / lanes) == 0
+
+  claim identical(to, staged(from, run, turns))
 
   match run {
     1 => stage_within_rows(from, 1, turns, edit to)
@@ -78,7 +106,21 @@ simd fn do_stage(from: [Points], run: Size, turns: [Points], edit to: [Points]) 
       rows = run / lanes
       var start: Size = 0
       while start + rows <= turns.size {
+        invariant start % rows == 0 and start <= turns.size
+        invariant every row in 0..2 * start {
+          identical(to[row], staged_row(from, run, turns, row))
+        }
+
         for i in start..start + rows {
+          invariant every row in 0..start + i {
+            identical(to[row], staged_row(from, run, turns, row))
+          }
+
+          invariant every row in 2 * start + rows..start + rows + i {
+            identical(to[row], staged_row(from, run, turns, row))
+          }
+
+          proof runs_of(start, rows, i)
           (to[start + i], to[start + rows + i]) =
             butterfly(from[i], from[turns.size + i], turns[start])
         }
@@ -92,13 +134,22 @@ simd fn do_stage(from: [Points], run: Size, turns: [Points], edit to: [Points]) 
 inline fn stage_within_rows(from: [Points], run: Size, turns: [Points], edit to: [Points]) {
   require from.size == 2 * turns.size, to.size == from.size, run is 1 | 2 | 4 | 8
 
+  claim identical(to, staged(from, run, turns))
+
   for i, turn in turns {
+    invariant every row in 0..2 * i { identical(to[row], staged_row(from, run, turns, row)) }
+
     (sums, differences) = butterfly(from[i], from[turns.size + i], turn)
-    real = zipped(sums.real, differences.real, run)
-    imaginary = zipped(sums.imaginary, differences.imaginary, run)
-    to[2 * i] = Points { real: real.0, imaginary: imaginary.0 }
-    to[2 * i + 1] = Points { real: real.1, imaginary: imaginary.1 }
+    (to[2 * i], to[2 * i + 1]) = zipped_points(sums, differences, run)
   }
+}
+
+inline fn zipped_points(a: Points, b: Points, run: Size) -> (Points, Points) {
+  require run is 1 | 2 | 4 | 8
+
+  real = zipped(a.real, b.real, run)
+  imaginary = zipped(a.imaginary, b.imaginary, run)
+  (Points { real: real.0, imaginary: imaginary.0 }, Points { real: real.1, imaginary: imaginary.1 })
 }
 
 // In a square, the stage that combines rows which are `span` apart has the turns in
@@ -109,31 +160,44 @@ const square_turns = [origin] + [1, 2, 4, 8].flat_map(
 
 const sixteenths = turns_by(16, k => k)
 
-// Transforms a square of 256 points, nearly all in registers. It takes row i from `point(i)`, and
-// writes row i of `spectrum` only if bit i % 8 of `wanted` is set.
+// Transforms a square of 256 points from its four quartets, nearly all in registers. It writes row
+// i of `spectrum` only if bit i % 8 of `wanted` is set.
 //
 // The early stages combine whole rows. The last four would combine a row's own lanes, so the rows
 // are transposed first, in the order that undoes the FFT's reversal of bits.
-pub inline fn transform_square(point: fn(Lane) -> Points, wanted: u8, edit spectrum: [Points]) {
+pub inline fn finish_square(quartets: [[Points; 4]; 4], wanted: u8, edit spectrum: [Points]) {
   require spectrum.size == 16
 
-  var points = [origin; 16], halfway = [origin; 16]
-  for i in 0..4 {
-    (a, c) = butterfly(point(i), point(i + 8), square_turns[8 + i])
-    (b, d) = butterfly(point(i + 4), point(i + 12), square_turns[12 + i])
-    (points[i], points[i + 4]) = butterfly(a, b, square_turns[4 + i])
-    (points[i + 8], points[i + 12]) = butterfly(c, d, square_turns[4 + i])
+  claim every row in 0..16 {
+    if is_wanted(row, wanted) { identical(spectrum[row], square_row(quartets, row)) }
   }
 
+  finish(nearly_finished(halfway_of(quartets)), wanted, edit spectrum)
+}
+
+// Does the first two stages for rows i, i + 4, i + 8 and i + 12.
+pub inline fn quartet(p: Points, q: Points, r: Points, s: Points, i: Size) -> [Points; 4] {
+  require i < 4
+
+  (a, c) = butterfly(p, r, square_turns[8 + i])
+  (b, d) = butterfly(q, s, square_turns[12 + i])
+  (e, f) = butterfly(a, b, square_turns[4 + i])
+  (g, h) = butterfly(c, d, square_turns[4 + i])
+  [e, f, g, h]
+}
+
+// Does the next two stages, and half of the transposition.
+inline fn halfway_of(quartets: [[Points; 4]; 4]) -> [Points; 16] {
+  var halfway = [origin; 16]
   for i in 0..4 {
-    (a, c) = butterfly(points[4 * i], points[4 * i + 2], square_turns[2])
-    (b, d) = butterfly(points[4 * i + 1], points[4 * i + 3], square_turns[3])
+    (a, c) = butterfly(quartets[0][i], quartets[2][i], square_turns[2])
+    (b, d) = butterfly(quartets[1][i], quartets[3][i], square_turns[3])
     (e, f) = butterfly(a, b, square_turns[1])
     (g, h) = butterfly(c, d, square_turns[1])
     deal(e, f, g, h, i, edit halfway)
   }
 
-  finish(halfway, wanted, edit spectrum)
+  halfway
 }
 
 // Begins to transpose one quarter of a square.
@@ -147,10 +211,8 @@ inline fn deal(a: Points, b: Points, c: Points, d: Points, quarter: Size, edit t
   }
 }
 
-// Completes the transposition, does the last four stages, and writes the wanted rows.
-inline fn finish(halfway: [Points; 16], wanted: u8, edit spectrum: [Points]) {
-  require spectrum.size == 16
-
+// Completes the transposition, and does two more stages.
+inline fn nearly_finished(halfway: [Points; 16]) -> [Points; 16] {
   var points = [origin; 16]
   for i in 0..4 {
     (p, q, r, s) = (halfway[4 * i], halfway[4 * i + 2], halfway[4 * i + 1], halfway[4 * i + 3])
@@ -170,15 +232,46 @@ inline fn finish(halfway: [Points; 16], wanted: u8, edit spectrum: [Points]) {
     (points[i + 4], points[i + 12]) = even_butterfly(c, d, 2 * i)
   }
 
+  points
+}
+
+// Whether `transform_square` writes a row.
+pub spec fn is_wanted(row: Lane, wanted: u8) -> Bool { (wanted >> (row % 8)) & 1 != 0 }
+
+// Does the last two stages for the wanted rows.
+inline fn finish(points: [Points; 16], wanted: u8, edit spectrum: [Points]) {
+  require spectrum.size == 16
+
+  claim every row in 0..8 {
+    if is_wanted(row, wanted) {
+      identical((spectrum[row], spectrum[row + 8]), last_pair(points, row))
+    }
+  }
+
   for i in 0..4 {
-    (a, b, c, d) = (points[4 * i], points[4 * i + 1], points[4 * i + 2], points[4 * i + 3])
-    if (wanted >> i) & 1 != 0 {
-      (spectrum[i], spectrum[i + 8]) = even_butterfly(a.plus(c), b.plus(d), 0)
+    invariant every row in 0..8 {
+      if row % 4 < i and is_wanted(row, wanted) {
+        identical((spectrum[row], spectrum[row + 8]), last_pair(points, row))
+      }
     }
 
+    if (wanted >> i) & 1 != 0 { (spectrum[i], spectrum[i + 8]) = last_pair(points, i) }
     if (wanted >> (i + 4)) & 1 != 0 {
-      (spectrum[i + 4], spectrum[i + 12]) = even_butterfly(a.minus(c), b.minus(d).turned(4), 0)
+      (spectrum[i + 4], spectrum[i + 12]) = last_pair(points, i + 4)
     }
+  }
+}
+
+// Returns a row of the spectrum's first half, and the same row of its second.
+inline fn last_pair(points: [Points; 16], row: Size) -> (Points, Points) {
+  require row < 8
+
+  at = 4 * (row % 4)
+  (a, b, c, d) = (points[at], points[at + 1], points[at + 2], points[at + 3])
+  if row < 4 {
+    even_butterfly(a.plus(c), b.plus(d), 0)
+  } else {
+    even_butterfly(a.minus(c), b.minus(d).turned(4), 0)
   }
 }
 

@@ -10,6 +10,8 @@ pub const zeros: Row = [0.0; lanes]
 
 // Returns the row that has `f(k)` in lane k.
 pub inline fn row_of(f: pure fn(Lane) -> F32) -> Row {
+  claim every k in 0..lanes { identical(result[k], f(k)) }
+
   var row = zeros
   for k in 0..lanes { row[k] = f(k) }
   row
