@@ -2,9 +2,9 @@
 //
 // A frame is 10 to 20 ms long, and a new one ends every half frame, which is called a hop.
 
-import math
 import ./fft { Points, origin }
 import ./spectrum { Analyzer, FrameSize }
+import ./sums { sum_of_pairs }
 import ./tuning { Band, SampleRate }
 
 // Both numbers are amplitudes, where 1 is a tone at full scale.
@@ -116,27 +116,7 @@ pub inline fn FluxMeter.add(edit self, samples: [i16]) -> Reading? {
 inline fn band_sums(now: [F32], before: [F32]) -> (F32, F32) {
   require before.size == now.size
 
-  if now.size < 16 or now.size >= 32 {
-    return (math.dot(now, now), math.sum_of_pairs(now, before, squared_rise))
-  }
-
-  // For these sizes it keeps four running sums, but doesn't put them in a vector.
-  var squares = [F32(0); 4], rises = [F32(0); 4]
-  for four in 0..7 {
-    at = 4 * four
-    if at + 4 > now.size { break }
-    for k in 0..4 { squares[k] += now[at + k] * now[at + k] }
-    for k in 0..4 { rises[k] += squared_rise(now[at + k], before[at + k]) }
-  }
-
-  var square = (squares[0] + squares[2]) + (squares[1] + squares[3])
-  var rise = (rises[0] + rises[2]) + (rises[1] + rises[3])
-  for i in now.size / 4 * 4..now.size {
-    square += now[i] * now[i]
-    rise += squared_rise(now[i], before[i])
-  }
-
-  (square, rise)
+  (sum_of_pairs(now, now, (a, b) => a * b), sum_of_pairs(now, before, squared_rise))
 }
 
 pub inline fn squared_rise(now: F32, before: F32) -> F32 {

@@ -1,3 +1,4 @@
+import math
 import random
 import ./plain
 import ./scenes { Scene }
@@ -78,7 +79,7 @@ test "the readings agree with their definitions" {
 
 test "a band's sums are exactly math's, for any number of bins" {
   var rng = random.new(each(0..3))
-  size = each(0..70)
+  size = each(0..140)
   now = List.filled_by(size, _ => F32(rng.float()))
   before = List.filled_by(size, _ => F32(rng.float()))
   rises = List.filled_by(size, i => max(now[i] - before[i], 0.0))

@@ -8,6 +8,7 @@ import ./fft { Points, origin }
 import ./flux { Bins, squared_rise }
 import ./rows { Row, lanes, product, row_of, sum, transpose, zeros }
 import ./spectrum { Analyzer, FrameSize }
+import ./sums { added, folded, ordered_sum, quarter, running }
 
 // A row of readings is for one frame and a bank of this many bands. It has each band's level, and
 // then each band's flux.
@@ -168,8 +169,18 @@ simd fn read_bank(columns: [Column], bands: [Span], edit readings: [Row]) {
   transpose(i => totals[i], (frame, row) => { readings[frame] = row })
 }
 
-// Adds up the bins in `math.sum`'s order, which its page describes.
+// Numbers the 32 sums: the levels', and then the fluxes'.
+type Item = Int where 0 <= it < 2 * lanes
+
+spec fn Sums.item(self, k: Item) -> F32 {
+  if k < lanes { @levels[k] } else { @fluxes[k - lanes] }
+}
+
+spec fn terms_of(bins: [Column], k: Item) -> [F32] { bins.map(bin => bin.terms().item(k)) }
+
 inline fn total(bins: [Column]) -> Sums {
+  claim every k: Item { identical(result.item(k), ordered_sum(terms_of(bins, k))) }
+
   var sums = no_sums, done: Size = 0
   if bins.size >= 16 {
     var four = [no_sums; 4]
@@ -179,7 +190,15 @@ inline fn total(bins: [Column]) -> Sums {
     done = bins.size / 4 * 4
   }
 
-  for bin in bins[done..] { sums = sums.plus(bin.terms()) }
+  spec start = sums
+  for i, bin in bins[done..] {
+    invariant every k: Item {
+      identical(sums.item(k), added(start.item(k), terms_of(bins, k), done, 1, i))
+    }
+
+    sums = sums.plus(bin.terms())
+  }
+
   sums
 }
 
@@ -188,36 +207,62 @@ inline fn total(bins: [Column]) -> Sums {
 inline fn total_of_every_fourth(bins: [Column], first: Size) -> Sums {
   require bins.size >= 4, first < 4
 
+  claim every k: Item { identical(result.item(k), quarter(terms_of(bins, k), first)) }
+
   count = bins.size / 4
   if count < 8 {
     var sums = bins[first].terms()
-    for n in 1..count { sums = sums.plus(bins[first + 4 * n].terms()) }
+    for n in 1..count {
+      invariant every k: Item {
+        identical(sums.item(k), running(terms_of(bins, k), first, 4, n))
+      }
+
+      sums = sums.plus(bins[first + 4 * n].terms())
+    }
+
     return sums
   }
 
-  var running = [no_sums; 8], done: Size = 8
-  for i in 0..8 { running[i] = bins[first + 4 * i].terms() }
-  while done + 8 <= count {
-    for i in 0..8 {
-      running[i] = running[i].plus(bins[first + 4 * (done + i)].terms())
-    }
-
-    done += 8
-  }
-
-  for fold in 0..3 {
-    width = 4 >> fold
-    for i in 0..width { running[i] = running[i].plus(running[width + i]) }
-    if done + width <= count {
-      for i in 0..width {
-        running[i] = running[i].plus(bins[first + 4 * (done + i)].terms())
+  var eight = [no_sums; 8]
+  for i in 0..8 { eight[i] = bins[first + 4 * i].terms() }
+  for round in 1..count / 8 {
+    invariant every i in 0..8 {
+      every k: Item {
+        identical(eight[i].item(k), running(terms_of(bins, k), first + 4 * i, 32, round))
       }
+    }
 
-      done += width
+    for i in 0..8 {
+      eight[i] = eight[i].plus(bins[first + 4 * (8 * round + i)].terms())
     }
   }
 
-  running[0]
+  fold(edit eight, 4, bins, first)
+  fold(edit eight, 2, bins, first)
+  fold(edit eight, 1, bins, first)
+  eight[0]
+}
+
+spec fn are_folded(sums: [Sums; 8], width: Int, bins: [Column], first: Int) -> Bool {
+  width <= 8 and every i in 0..width {
+    every k: Item {
+      identical(sums[i].item(k), folded(terms_of(bins, k), first + 4 * i, 4 * width))
+    }
+  }
+}
+
+inline fn fold(edit sums: [Sums; 8], width: Size, bins: [Column], first: Size) {
+  require width is 1 | 2 | 4, first < 4
+  proved require are_folded(sums, 2 * width, bins, first)
+
+  claim are_folded(sums, width, bins, first)
+
+  for i in 0..width { sums[i] = sums[i].plus(sums[width + i]) }
+
+  at = bins.size - bins.size % (8 * width)
+  if at + 4 * width <= bins.size {
+    for i in 0..width { sums[i] = sums[i].plus(bins[at + first + 4 * i].terms()) }
+  }
 }
 
 inline fn Column.terms(self) -> Sums {
@@ -225,5 +270,7 @@ inline fn Column.terms(self) -> Sums {
 }
 
 inline fn Sums.plus(self, other: Sums) -> Sums {
+  claim every k: Item { identical(result.item(k), @item(k) + other.item(k)) }
+
   Sums { levels: sum(@levels, other.levels), fluxes: sum(@fluxes, other.fluxes) }
 }
