@@ -47,8 +47,9 @@ pub spec fn Analyzer.first_bin(self) -> Int { lanes * @first_row + @lead }
 pub spec fn magnitude(earlier: [i16], later: [i16], bin: Int) -> F32 {
   opaque
 
+  if earlier.size != later.size or not 0 <= bin <= later.size <= 8_192 { return 0.0 }
+
   size = FrameSize.of(2 * later.size) else return 0.0
-  if earlier.size != later.size or not 0 <= bin <= later.size { return 0.0 }
 
   untangled_bin(
     spectrum_of(rows_in(earlier) + rows_in(later), size),
