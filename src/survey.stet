@@ -37,7 +37,7 @@ type Sums { levels: Row, fluxes: Row }
 const no_sums = Sums { levels: zeros, fluxes: zeros }
 
 pub fn Survey.new(frame_size: FrameSize, bands: [Bins]) -> Survey {
-  require every bins in bands { bins.last <= frame_size / 2 }
+  proved require every bins in bands { bins.last <= frame_size / 2 }
 
   claim result.hop() == frame_size / 2 and result.bank_count() == bands.size.ceil_div(bank_size)
 

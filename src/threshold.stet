@@ -1,5 +1,7 @@
 // The flux that a call has to exceed, which follows the wind's level in the band.
 
+part proofs/threshold
+
 import ./tuning { Settings }
 
 // The threshold rises quickly enough to stay ahead of a gust, and falls slowly enough to bridge the
@@ -47,25 +49,71 @@ pub inline fn Pace.step(self, value: F64, target: F64, is_in_call: Bool) -> F64 
   }
 }
 
+// How much of the last of a band's levels is wind.
+pub spec fn wind_in(levels: [F64], bin_count: Size) -> F64 {
+  opaque
+
+  smaller(levels.last() else 0.0, lull_multiple(bin_count) * lull_in(levels))
+}
+
+// The lull that limits the wind is the lowest of the last 16 levels, if none is a NaN.
+pub proof fn a_lull_is_the_lowest_level(levels: [F64]) {
+  require levels.size > 0, every level in levels { not level.is_nan() }
+
+  claim is_lowest(lull_in(levels), levels, max(levels.size - 16, 0), levels.size)
+
+  lap = (levels.size - 1) / lull_hops * lull_hops
+  both_find_the_lowest(levels, lap, levels.size)
+  if 0 <= levels.size - lull_hops < lap {
+    both_find_the_lowest(levels, levels.size - lull_hops, lap)
+  }
+}
+
+// The fewer bins a band has, the deeper its level dips by chance.
+fn lull_multiple(bin_count: Size) -> F64 { 4.0 + 12.0 / F64(bin_count) }
+
 // Tells the wind from the sounds that pause, in `n` bands side by side.
 pub type Wind<n> {
-  // The fewer bins a band has, the deeper its level dips by chance.
   lull_multiples: [F64; n],
   // Levels come in laps of `lull_hops`. Before `position` are this lap's. From there on, each is
   // the lowest that the last lap had from that position to its end.
   levels: [[F64; n]; lull_hops] = [[F64.infinity(); n]; lull_hops],
   position: Size = 0,
   lowest_of_lap: [F64; n] = [F64.infinity(); n],
+  pub readonly bin_counts: ProofOnly<[Size; n]>,
+  history: ProofOnly<List<[F64; n]>> = proof_only([]),
 } where position < lull_hops
+  claim @position == @history.size % lull_hops
+  claim every k in 0..n { @keeps_track_of(k) }
+
+// Every level that a band has had.
+pub spec fn Wind.levels_in<n>(self, band: Int) -> [F64] {
+  require 0 <= band < n
+
+  @history.map(levels => levels[band])
+}
 
 pub fn Wind.new<n>(bin_counts: [Size; n]) -> Wind<n> {
+  claim result.bin_counts == bin_counts and every k in 0..n { result.levels_in(k).is_empty() }
+
   var lull_multiples = [0.0; n]
-  for k in 0..n { lull_multiples[k] = 4.0 + 12.0 / F64(bin_counts[k]) }
-  Wind { lull_multiples }
+  for k in 0..n { lull_multiples[k] = lull_multiple(bin_counts[k]) }
+  Wind { lull_multiples, bin_counts: proof_only(bin_counts) }
 }
 
 // Takes each band's next level, and returns how much of it is wind.
 pub inline fn Wind.hear<n>(edit self, levels: [F64; n]) -> [F64; n] {
+  claim @bin_counts == old @bin_counts
+  claim every k in 0..n {
+    identical(@levels_in(k), (old self).levels_in(k) + [levels[k]])
+  }
+
+  claim every k in 0..n { identical(result[k], wind_in(@levels_in(k), @bin_counts[k])) }
+
+  spec before = self
+  @history = proof_only(@history + [levels])
+  spec lap = before.history.size - @position
+  prove every k in 0..n { identical(@levels_in(k), before.levels_in(k) + [levels[k]]) }
   var lowest = each_smaller(@lowest_of_lap, levels)
   @levels[@position] = levels
   if @position + 1 < lull_hops {
@@ -73,11 +121,28 @@ pub inline fn Wind.hear<n>(edit self, levels: [F64; n]) -> [F64; n] {
     @position += 1
     lowest = each_smaller(lowest, @levels[@position])
   } else {
-    for i in reverse 1..lull_hops { @levels[i - 1] = each_smaller(@levels[i - 1], @levels[i]) }
+    for i in reverse 1..lull_hops {
+      invariant every k in 0..n {
+        every j in 0..lull_hops {
+          identical(
+            @levels[j][k],
+            if j < i - 1 {
+              @levels_in(k)[lap + j]
+            } else {
+              lowest_until(@levels_in(k), lap + j, lap + lull_hops)
+            },
+          )
+        }
+      }
+
+      @levels[i - 1] = each_smaller(@levels[i - 1], @levels[i])
+    }
+
     @lowest_of_lap = [F64.infinity(); n]
     @position = 0
   }
 
+  prove every k in 0..n { identical(lowest[k], lull_in(@levels_in(k))) }
   for k in 0..n {
     lowest[k] = smaller(levels[k], @lull_multiples[k] * lowest[k])
   }
@@ -132,6 +197,8 @@ pub inline fn larger(a: F64, b: F64) -> F64 {
 }
 
 inline fn each_smaller<n>(a: [F64; n], b: [F64; n]) -> [F64; n] {
+  claim every k in 0..n { identical(result[k], smaller(a[k], b[k])) }
+
   var least = a
   for k in 0..n { least[k] = smaller(a[k], b[k]) }
   least
