@@ -7,6 +7,7 @@ must not panic
 
 import ./src/calls { Calls, trill_gap_for }
 import ./src/flux { FluxMeter }
+import ./src/model { Heard, Model }
 import ./src/threshold { Threshold }
 import ./src/tuning { Band, SampleRate, Settings, samples_in }
 
@@ -42,10 +43,14 @@ pub type Detector {
   adaptive: Threshold,
   calls: Calls,
   delivered: Size = 0,
+  pub readonly model: ProofOnly<Model>,
   // Every onset that `feed` has returned.
   pub readonly reported: ProofOnly<List<Size>> = proof_only([]),
 }
+  claim @model.sample_rate == @sample_rate and identical(@model.settings, @settings())
   // The rules that callers rely on.
+  claim @reported == @model.onsets_in(@stream())
+  claim identical(@threshold(), @heard().threshold)
   claim are_spaced(@reported, @sample_rate, @settings().min_gap_ms)
   claim every onset in @reported { onset < @samples_delivered() }
   claim @settings().floor <= @threshold() <= @settings().ceiling
@@ -56,6 +61,19 @@ pub type Detector {
   claim @calls.last_onset == @reported.last()
   claim 1000 * @calls.min_gap >= @settings().min_gap_ms * @sample_rate
   claim @delivered + @meter.missing >= (@calls.last_onset else -@meter.hop()) + 2 * @meter.hop()
+  claim @delivered == @stream().size
+  claim @meter.hop() == @model.hop() and @meter.bins == @model.bins()
+  claim identical(@adaptive.pace, @model.pace())
+    and @adaptive.wind.bin_counts[0] == @model.bin_count()
+  claim identical(@adaptive.wind.levels_in(0), @heard().levels)
+  claim @calls.last_rise == @heard().last_rise
+  claim @calls.min_gap == samples_in(@settings().min_gap_ms, @sample_rate)
+  claim @calls.trill_gap == trill_gap_for(@settings(), @sample_rate, @meter.hop())
+
+// Every sample that has been fed.
+pub spec fn Detector.stream(self) -> [i16] { @meter.stream }
+
+spec fn Detector.heard(self) -> Heard { @model.heard(@meter.readings()) }
 
 pub spec fn Detector.settings(self) -> Settings { @adaptive.settings }
 
@@ -66,7 +84,9 @@ export fn Detector.new(sample_rate: SampleRate, settings: Settings) -> Detector 
     identical(result.settings(), settings) and result.sample_rate == sample_rate
   }
 
-  claim if succeeds { result.samples_delivered() == 0 and result.reported == [] }
+  claim if succeeds {
+    result.samples_delivered() == 0 and result.stream() == [] and result.reported == []
+  }
 
   check_band(settings.band, sample_rate)
   meter = FluxMeter(sample_rate, settings.band)
@@ -77,6 +97,7 @@ export fn Detector.new(sample_rate: SampleRate, settings: Settings) -> Detector 
     adaptive: Threshold(settings, F64(hop) / F64(sample_rate), meter.bin_count()),
     meter,
     calls: Calls(samples_in(settings.min_gap_ms, sample_rate), trill_gap),
+    model: proof_only(Model { sample_rate, settings }),
   }
 }
 
@@ -94,11 +115,13 @@ export simd fn Detector.feed(edit self, block: [i16], edit onsets: [Size]) -> Si
 
   claim result <= onsets.size and @reported == old @reported + onsets[..result]
   claim @samples_delivered() == old @samples_delivered() + block.size
+  claim @stream() == old @stream() + block
   claim every onset in onsets[..result] { onset > old @samples_delivered() - @latency() }
 
   var count = 0, at = 0
   while at < block.size {
     invariant @delivered == old @delivered + at and @latency() == old @latency()
+    invariant @stream() == old @stream() + block[..at]
     invariant count <= onsets.size and @reported == old @reported + onsets[..count]
     invariant every onset in onsets[..count] { onset > old @delivered - @latency() }
 
@@ -137,6 +160,7 @@ inline fn Detector.advance(edit self, samples: [i16]) -> Size? {
   require samples.size <= @meter.missing, @delivered + samples.size <= Size.largest()
 
   claim @delivered == old @delivered + samples.size and @latency() == old @latency()
+  claim @stream() == old @stream() + samples
   claim @meter.missing
     == if samples.size == old @meter.missing {
       @latency()
@@ -151,8 +175,15 @@ inline fn Detector.advance(edit self, samples: [i16]) -> Size? {
     none => @reported == old @reported
   }
 
+  spec before = @heard()
   @delivered += samples.size
   reading = try @meter.add(samples)
+  prove @meter.readings().size * @model.hop() == @delivered - @model.hop()
+  prove identical(
+    @model.heard(@meter.readings()),
+    @model.next(before, reading, @delivered - @model.hop()),
+  )
+  proof unfold @model.next(before, reading, @delivered - @model.hop())
   flux = reading.flux else {
     @adaptive.catch_up(reading.level)
     return none

@@ -36,6 +36,14 @@ pub fn Calls.hear(edit self, at: Size, flux: F64, threshold: F64) -> Bool {
   claim result == (flux > threshold and is_after_trill and is_after_gap)
   claim @last_onset == if result { some(at) } else { old @last_onset }
 
+  // It takes only half as much to keep a call going as to begin one.
+  claim @last_rise
+    == if flux > (if is_after_trill { threshold } else { threshold * 0.5 }) {
+      some(at)
+    } else {
+      old @last_rise
+    }
+
   if @is_in_call(at) {
     if flux > threshold * sustain_share { @last_rise = at }
     return false

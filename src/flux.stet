@@ -242,10 +242,17 @@ pub inline fn squared_rise(now: F32, before: F32) -> F32 {
 
 // Returns the smallest power of two that holds 10 ms of samples.
 pub fn frame_size_for(sample_rate: SampleRate) -> FrameSize {
+  claim never panics
+  claim terminates
   claim 50 * result < sample_rate <= 100 * result
 
   var size: FrameSize = 16
-  while 100 * size < sample_rate { size *= 2 }
+  while 100 * size < sample_rate {
+    decreases sample_rate - size
+
+    size *= 2
+  }
+
   size
 }
 

@@ -153,15 +153,17 @@ pub inline fn Wind.hear<n>(edit self, levels: [F64; n]) -> [F64; n] {
 pub type Threshold {
   pub readonly settings: Settings,
   pub readonly value: F64,
-  pace: Pace,
-  wind: Wind<1>,
+  pub readonly pace: Pace,
+  pub readonly wind: Wind<1>,
 }
   claim @settings.floor <= @value <= @settings.ceiling
   claim every method { identical(@settings, old @settings) }
 
 // Begins at the floor.
 pub fn Threshold.new(settings: Settings, hop_seconds: F64, bin_count: Size) -> Threshold {
-  claim identical(result.settings, settings)
+  claim identical(result.settings, settings) and identical(result.value, settings.floor)
+  claim identical(result.pace, Pace(hop_seconds))
+  claim result.wind.bin_counts[0] == bin_count and result.wind.levels_in(0).is_empty()
 
   Threshold {
     settings,

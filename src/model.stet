@@ -1,0 +1,78 @@
+// What the detector reports, as a function of the samples and the settings alone. It has no blocks,
+// batches or vectors, and it never runs.
+
+import ./flux { Bins, Hop, Reading, bins_of, frame_size_for, readings_in }
+import ./threshold { Pace, larger, wind_in, within }
+import ./tuning { SampleRate, Settings }
+
+pub data Model { sample_rate: SampleRate, settings: Settings }
+  where 2 * settings.band.high_hz <= sample_rate
+
+// What has been made of a stream's first frames. Positions are in samples.
+pub spec data Heard {
+  threshold: F64,
+  // The level of each frame that had a flux.
+  levels: List<F64> = [],
+  // The latest frame that began a call or kept it going.
+  last_rise: Int? = none,
+  onsets: List<Int> = [],
+}
+
+pub spec fn Model.onsets_in(self, samples: [i16]) -> [Int] { @heard(@readings_in(samples)).onsets }
+
+pub spec fn Model.readings_in(self, samples: [i16]) -> [Reading] {
+  readings_in(samples, @hop(), @bins())
+}
+
+pub spec fn Model.heard(self, readings: [Reading]) -> Heard {
+  reading = readings.last() else return Heard { threshold: @settings.floor }
+  @next(@heard(readings[..readings.size - 1]), reading, readings.size * @hop())
+}
+
+// Takes one more frame, whose middle is at `at`.
+pub spec fn Model.next(self, heard: Heard, reading: Reading, at: Int) -> Heard {
+  opaque
+
+  Settings { floor, ceiling, margin, .. } = @settings
+  flux = reading.flux else return Heard {
+    ..heard,
+    threshold: within(larger(heard.threshold, margin * reading.level), floor, ceiling),
+  }
+
+  was_in_call = heard.last_rise is some(rise) and @is_within_trill(at - rise)
+  is_rise = flux > if was_in_call { heard.threshold * 0.5 } else { heard.threshold }
+  is_too_soon = heard.onsets.last() is some(onset) and @is_within_min_gap(at - onset)
+  levels = heard.levels + [reading.level]
+  target = margin * wind_in(levels, @bin_count())
+  Heard {
+    threshold: within(
+      @pace().step(heard.threshold, target, was_in_call or is_rise),
+      floor,
+      ceiling,
+    ),
+    levels,
+    last_rise: if is_rise { at } else { heard.last_rise },
+    onsets: if is_rise and not was_in_call and not is_too_soon {
+      heard.onsets + [at]
+    } else {
+      heard.onsets
+    },
+  }
+}
+
+// The trill gap is rounded up to a whole sample, and always reaches the next frame.
+pub spec fn Model.is_within_trill(self, distance: Int) -> Bool {
+  distance <= @hop() or 1000 * (distance - 1) < @settings.trill_gap_ms * @sample_rate
+}
+
+pub spec fn Model.is_within_min_gap(self, distance: Int) -> Bool {
+  1000 * distance < @settings.min_gap_ms * @sample_rate
+}
+
+pub spec fn Model.hop(self) -> Hop { frame_size_for(@sample_rate) / 2 }
+
+pub spec fn Model.bins(self) -> Bins { bins_of(@settings.band, @sample_rate) }
+
+pub spec fn Model.bin_count(self) -> Size { @bins().last - @bins().first + 1 }
+
+pub spec fn Model.pace(self) -> Pace { Pace(F64(@hop()) / F64(@sample_rate)) }
