@@ -25,6 +25,8 @@ pub spec fn Model.readings_in(self, samples: [i16]) -> [Reading] {
 }
 
 pub spec fn Model.heard(self, readings: [Reading]) -> Heard {
+  claim @settings.floor <= result.threshold <= @settings.ceiling
+
   reading = readings.last() else return Heard { threshold: @settings.floor }
   @next(@heard(readings[..readings.size - 1]), reading, readings.size * @hop())
 }
@@ -32,6 +34,8 @@ pub spec fn Model.heard(self, readings: [Reading]) -> Heard {
 // Takes one more frame, whose middle is at `at`.
 pub spec fn Model.next(self, heard: Heard, reading: Reading, at: Int) -> Heard {
   opaque
+
+  claim @settings.floor <= result.threshold <= @settings.ceiling
 
   Settings { floor, ceiling, margin, .. } = @settings
   flux = reading.flux else return Heard {

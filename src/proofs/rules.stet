@@ -1,0 +1,127 @@
+// The inductions behind proved.stet. Each is about the first `count` frames.
+
+part of proved
+
+spec fn after(model: Model, readings: [Reading], count: Int) -> Heard {
+  require 0 <= count <= readings.size
+
+  model.heard(readings[..count])
+}
+
+proof fn one_more_frame(model: Model, readings: [Reading], frame: Int) {
+  require 0 <= frame < readings.size
+
+  (before, now) = (after(model, readings, frame), after(model, readings, frame + 1))
+  at = middle_of(model, frame)
+  was_in_call = before.last_rise is some(rise) and model.is_within_trill(at - rise)
+  is_rise = if was_in_call {
+    is_note(model, readings, frame)
+  } else {
+    is_loud(model, readings, frame)
+  }
+
+  is_too_soon = before.onsets.last() is some(onset) and model.is_within_min_gap(at - onset)
+
+  claim now.last_rise == if is_rise { some(at) } else { before.last_rise }
+  claim now.onsets
+    == if is_rise and not was_in_call and not is_too_soon {
+      before.onsets + [at]
+    } else {
+      before.onsets
+    }
+
+  claim if is_loud(model, readings, frame) { is_note(model, readings, frame) }
+
+  prove identical(now, model.next(before, readings[frame], at))
+  unfold model.next(before, readings[frame], at)
+  half_is_less(before.threshold)
+}
+
+proof fn half_is_less(threshold: F64) {
+  require threshold >= 0.0
+
+  claim threshold * 0.5 <= threshold
+}
+
+// Later frames only add later onsets.
+proof fn onsets_stay(model: Model, readings: [Reading], count: Int, later: Int) {
+  require 0 <= count <= later <= readings.size
+  decreases later
+
+  (before, now) = (after(model, readings, count).onsets, after(model, readings, later).onsets)
+
+  claim before.is_prefix_of(now)
+  claim every i, onset in now { (onset < middle_of(model, count)) == (i < before.size) }
+  claim every onset in now { onset <= middle_of(model, later - 1) }
+
+  if later > 0 {
+    onsets_stay(model, readings, min(count, later - 1), later - 1)
+    one_more_frame(model, readings, later - 1)
+  }
+}
+
+proof fn trill_goes_on(model: Model, readings: [Reading], first: Int, last: Int) {
+  require 0 <= first <= last < readings.size, is_loud(model, readings, first)
+  require every frame in first + 1..=last { follows_a_note(model, readings, first, frame) }
+  decreases last
+
+  now = after(model, readings, last + 1)
+
+  claim now.onsets == after(model, readings, first + 1).onsets
+  claim now.last_rise is some(rise) and every note in first..=last {
+    if is_note(model, readings, note) { middle_of(model, note) <= rise }
+  }
+
+  one_more_frame(model, readings, last)
+  if last > first {
+    trill_goes_on(model, readings, first, last - 1)
+    prove follows_a_note(model, readings, first, last)
+  }
+}
+
+proof fn rises_are_notes(model: Model, readings: [Reading], count: Int) {
+  require 0 <= count <= readings.size
+
+  claim if after(model, readings, count).last_rise is some(rise) {
+    any note in 0..count {
+      rise == middle_of(model, note) and is_note(model, readings, note)
+    }
+  }
+
+  if count > 0 {
+    rises_are_notes(model, readings, count - 1)
+    one_more_frame(model, readings, count - 1)
+  }
+}
+
+proof fn onsets_are_loud(model: Model, readings: [Reading], count: Int) {
+  require 0 <= count <= readings.size
+
+  claim every onset in after(model, readings, count).onsets {
+    any frame in 0..count {
+      onset == middle_of(model, frame) and is_loud(model, readings, frame)
+    }
+  }
+
+  if count > 0 {
+    onsets_are_loud(model, readings, count - 1)
+    one_more_frame(model, readings, count - 1)
+  }
+}
+
+proof fn onsets_are_apart(model: Model, readings: [Reading], count: Int) {
+  require 0 <= count <= readings.size
+
+  onsets = after(model, readings, count).onsets
+  last_rise = after(model, readings, count).last_rise
+
+  claim every i in 1..onsets.size { not model.is_within_trill(onsets[i] - onsets[i - 1]) }
+  claim if onsets.last() is some(onset) {
+    last_rise is some(rise) and onset <= rise < middle_of(model, count)
+  }
+
+  if count > 0 {
+    onsets_are_apart(model, readings, count - 1)
+    one_more_frame(model, readings, count - 1)
+  }
+}
