@@ -1,11 +1,14 @@
 // The thresholds and calls of eight bands, side by side in the lanes of a vector. Each lane follows
 // the rules of a Threshold and a Calls, apart from the minimum gap.
 
+part proofs/bank
+
 import ./calls { sustain_share, trill_gap_for }
-import ./flux { bins_of, frame_size_for }
+import ./flux { Reading, bins_of, frame_size_for }
+import ./model { Heard, Model }
 import ./rows { Row }
 import ./survey { bank_size }
-import ./threshold { Pace, Wind, larger, within }
+import ./threshold { Pace, Wind, larger, wind_in, within }
 import ./tuning { SampleRate, Settings }
 
 type Each = [F64; bank_size]
@@ -20,11 +23,58 @@ pub type Bank {
   // How many frames a call lasts after a rise, and how many of those are left.
   call_lengths: [Size; bank_size],
   frames_left: [Size; bank_size] = [0; bank_size],
+  // One for each band that's in use.
+  pub readonly models: ProofOnly<List<Model>>,
+  // The readings of every frame so far.
+  pub readonly rows: ProofOnly<List<Row>> = proof_only([]),
 }
+  claim @models.size <= bank_size
+  claim every k, model in @models {
+    model.settings.floor <= @threshold(k) <= model.settings.ceiling
+  }
+  claim every k, model in @models {
+    identical(@threshold(k), model.heard(readings_in(@rows, k)).threshold)
+  }
+  claim every k, model in @models {
+    is_set_for(model, @floors[k], @ceilings[k], @margins[k], @call_lengths[k])
+      and identical(@pace, model.pace())
+      and @wind.bin_counts[k] == model.bin_count()
+  }
+  claim every k, model in @models {
+    heard = model.heard(readings_in(@rows, k))
+    identical(@wind.levels_in(k), heard.levels)
+      and counts_down(model, heard, @rows.size, @frames_left[k])
+  }
   claim every k in 0..bank_size { @floors[k] <= @thresholds[k] <= @ceilings[k] }
   claim every method {
-    identical(@floors, old @floors) and identical(@ceilings, old @ceilings)
+    identical(@floors, old @floors)
+      and identical(@ceilings, old @ceilings)
+      and identical(@models, old @models)
   }
+
+pub spec fn Bank.threshold(self, band: Int) -> F64 {
+  require 0 <= band < bank_size
+
+  @thresholds[band]
+}
+
+// One band's readings, from the rows of a stream's first frames.
+pub spec fn readings_in(rows: [Row], band: Int) -> [Reading] {
+  opaque
+
+  require 0 <= band < bank_size
+
+  claim result.size == rows.size
+  claim every frame, reading in result { identical(reading, reading_in(rows[frame], frame, band)) }
+
+  range_list(0, rows.size).map(frame => reading_in(rows[frame], frame, band))
+}
+
+pub spec fn reading_in(row: Row, frame: Int, band: Int) -> Reading {
+  require 0 <= band < bank_size
+
+  Reading { level: F64(row[band]), flux: if frame < 2 { none } else { F64(row[bank_size + band]) } }
+}
 
 // With fewer than eight settings, the spare lanes repeat the last.
 pub fn Bank.new(sample_rate: SampleRate, settings: [Settings]) -> Bank {
@@ -35,10 +85,22 @@ pub fn Bank.new(sample_rate: SampleRate, settings: [Settings]) -> Bank {
     result.floors[k] == each.floor and result.ceilings[k] == each.ceiling
   }
 
+  claim result.rows.is_empty() and result.models.size == settings.size
+  claim every k, model in result.models {
+    model.sample_rate == sample_rate and identical(model.settings, settings[k])
+  }
+
   hop = frame_size_for(sample_rate) / 2
   var floors = [0.0; bank_size], ceilings = [0.0; bank_size], margins = [0.0; bank_size]
   var call_lengths = [Size(0); bank_size], bin_counts = [Size(0); bank_size]
   for k in 0..bank_size {
+    invariant every j in 0..k { 0.0 <= floors[j] <= ceilings[j] }
+    invariant every j in 0..min(k, settings.size) {
+      model = Model { sample_rate, settings: settings[j] }
+      is_set_for(model, floors[j], ceilings[j], margins[j], call_lengths[j])
+        and bin_counts[j] == model.bin_count()
+    }
+
     each = settings[min(k, settings.size - 1)]
     (floors[k], ceilings[k], margins[k]) = (each.floor, each.ceiling, each.margin)
     call_lengths[k] = trill_gap_for(each, sample_rate, hop) / hop
@@ -54,11 +116,22 @@ pub fn Bank.new(sample_rate: SampleRate, settings: [Settings]) -> Bank {
     pace: Pace(F64(hop) / F64(sample_rate)),
     wind: Wind(bin_counts),
     call_lengths,
+    models: proof_only(
+      range_list(0, settings.size).map(k => Model { sample_rate, settings: settings[k] })
+    ),
   }
 }
 
 // Takes a reading that has no flux, from the start of the stream.
 pub fn Bank.catch_up(edit self, reading: Row) {
+  proved require @rows.size < 2
+
+  claim identical(@rows, old @rows + [reading])
+
+  prove every k, model in @models { catches_up(model, @rows, reading, k) } by {
+    catching_up(model, @rows, reading, k)
+  }
+
   var thresholds = @thresholds
   for k in 0..bank_size {
     raised = larger(thresholds[k], @margins[k] * F64(reading[k]))
@@ -66,14 +139,50 @@ pub fn Bank.catch_up(edit self, reading: Row) {
   }
 
   @thresholds = thresholds
+  @rows = proof_only(@rows + [reading])
 }
 
 // Takes the next frames' readings. For each, it writes a bit for every band in which a call begins.
 pub simd fn Bank.hear(edit self, readings: [Row], edit beginnings: [u8]) {
   require beginnings.size == readings.size
+  proved require @rows.size >= 2
+
+  spec first = old @rows.size
+
+  claim identical(@rows, old @rows + readings)
+  claim every frame, begun in beginnings {
+    every k, model in @models {
+      has_bit(begun, k) == model.begins_call(readings_in(@rows, k), first + frame)
+    }
+  }
+
+  @rows = proof_only(@rows + readings)
+  prove every k in 0..bank_size {
+    identical(readings_in(@rows, k)[..first], readings_in(old @rows, k))
+  }
 
   var thresholds = @thresholds, frames_left = @frames_left
   for frame, reading in readings {
+    invariant @wind.bin_counts == old @wind.bin_counts
+    invariant every k in 0..bank_size { @floors[k] <= thresholds[k] <= @ceilings[k] }
+    invariant every k, model in @models {
+      is_after(
+        model,
+        readings_in(@rows, k),
+        first + frame,
+        thresholds[k],
+        @wind.levels_in(k),
+        frames_left[k],
+      )
+    }
+
+    invariant every done in 0..frame {
+      every k, model in @models {
+        has_bit(beginnings[done], k) == model.begins_call(readings_in(@rows, k), first + done)
+      }
+    }
+
+    spec (were, had_left, earlier) = (thresholds, frames_left, @wind)
     var levels = [0.0; bank_size], fluxes = [0.0; bank_size]
     for k in 0..bank_size {
       (levels[k], fluxes[k]) = (F64(reading[k]), F64(reading[bank_size + k]))
@@ -82,6 +191,36 @@ pub simd fn Bank.hear(edit self, readings: [Row], edit beginnings: [u8]) {
     winds = @wind.hear(levels)
     var begun: u8 = 0
     for k in 0..bank_size {
+      invariant every j in k..bank_size {
+        identical(thresholds[j], were[j])
+          and frames_left[j] == had_left[j]
+          and not has_bit(begun, j)
+      }
+
+      invariant every j in 0..k { @floors[j] <= thresholds[j] <= @ceilings[j] }
+      invariant every j in 0..min(k, @models.size) {
+        is_after(
+          @models[j],
+          readings_in(@rows, j),
+          first + frame + 1,
+          thresholds[j],
+          @wind.levels_in(j),
+          frames_left[j],
+        ) and has_bit(begun, j) == @models[j].begins_call(readings_in(@rows, j), first + frame)
+      }
+
+      proof if k < @models.size {
+        one_more_frame(
+          @models[k],
+          readings_in(@rows, k),
+          first + frame,
+          fluxes[k],
+          were[k],
+          earlier.levels_in(k),
+          had_left[k],
+        )
+      }
+
       was_in_call = frames_left[k] > 0
       is_rise = fluxes[k] > thresholds[k] * if was_in_call { sustain_share } else { 1.0 }
       begun |= if is_rise & (not was_in_call) { u8(1) << k } else { 0 }
@@ -95,3 +234,5 @@ pub simd fn Bank.hear(edit self, readings: [Row], edit beginnings: [u8]) {
 
   (@thresholds, @frames_left) = (thresholds, frames_left)
 }
+
+pub spec fn has_bit(bits: u8, k: Int) -> Bool { 0 <= k < 8 and (bits >> k) & 1 != 0 }

@@ -64,6 +64,17 @@ pub spec fn Model.next(self, heard: Heard, reading: Reading, at: Int) -> Heard {
   }
 }
 
+// Whether a call begins in a frame, though the minimum gap may keep it from being reported.
+pub spec fn Model.begins_call(self, readings: [Reading], frame: Int) -> Bool {
+  opaque
+
+  require 0 <= frame < readings.size
+
+  before = @heard(readings[..frame])
+  was_in_call = before.last_rise is some(rise) and @is_within_trill((frame + 1) * @hop() - rise)
+  not was_in_call and readings[frame].flux is some(flux) and flux > before.threshold
+}
+
 // The trill gap is rounded up to a whole sample, and always reaches the next frame.
 pub spec fn Model.is_within_trill(self, distance: Int) -> Bool {
   distance <= @hop() or 1000 * (distance - 1) < @settings.trill_gap_ms * @sample_rate

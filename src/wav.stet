@@ -71,6 +71,8 @@ pub fn read_layout(file: io.File) -> Layout fails io.Error | BadRecording {
 
 // Returns none if no chunk begins at `at`. A chunk's name is always printable.
 fn chunk_at(file: io.File, at: Int, file_size: Size) -> Chunk? {
+  claim if succeeds and result is some(value) { value.start <= file_size }
+
   if at > file_size - 8 { return none }
 
   header = try file.read_exact(at, 8)

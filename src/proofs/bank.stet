@@ -1,0 +1,113 @@
+// Why a lane that counts frames down follows the model, which keeps the position of the last rise.
+
+part of bank
+
+spec fn call_length(model: Model) -> Int {
+  trill_gap_for(model.settings, model.sample_rate, model.hop()) / model.hop()
+}
+
+spec fn is_set_for(model: Model, floor: F64, ceiling: F64, margin: F64, length: Int) -> Bool {
+  identical(
+    (floor, ceiling, margin),
+    (model.settings.floor, model.settings.ceiling, model.settings.margin),
+  ) and length == call_length(model)
+}
+
+// Whether `left` is how much longer the call lasts, after `count` frames.
+spec fn counts_down(model: Model, heard: Heard, count: Int, left: Int) -> Bool {
+  rise = heard.last_rise else return left == 0
+  (since, passed) = (count * model.hop() - rise, (call_length(model) - left) * model.hop())
+  count > 2 and if left > 0 { since == passed >= 0 } else { left == 0 and since >= passed }
+}
+
+// Whether a lane is as it should be after `count` frames.
+spec fn is_after(
+  model: Model,
+  readings: [Reading],
+  count: Int,
+  threshold: F64,
+  levels: [F64],
+  left: Int,
+) -> Bool {
+  opaque
+
+  require 0 <= count <= readings.size
+
+  heard = model.heard(readings[..count])
+  identical(threshold, heard.threshold)
+    and identical(levels, heard.levels)
+    and counts_down(model, heard, count, left)
+}
+
+proof fn one_more_frame(
+  model: Model,
+  readings: [Reading],
+  frame: Int,
+  flux: F64,
+  threshold: F64,
+  levels: [F64],
+  left: Int,
+) {
+  require 2 <= frame < readings.size, identical(readings[frame].flux, some(flux))
+  require is_after(model, readings, frame, threshold, levels, left)
+
+  settings = model.settings
+  is_rise = flux > threshold * if left > 0 { sustain_share } else { 1.0 }
+  more_levels = levels + [readings[frame].level]
+  target = settings.margin * wind_in(more_levels, model.bin_count())
+
+  claim model.begins_call(readings, frame) == (is_rise and left == 0)
+  claim is_after(
+    model,
+    readings,
+    frame + 1,
+    within(
+      model.pace().step(threshold, target, left > 0 or is_rise),
+      settings.floor,
+      settings.ceiling,
+    ),
+    more_levels,
+    if is_rise { call_length(model) } else { max(left - 1, 0) },
+  )
+
+  heard = model.heard(readings[..frame])
+  at = (frame + 1) * model.hop()
+  unfold is_after(model, readings, frame, threshold, levels, left)
+  unfold model.begins_call(readings, frame)
+  lasts_while_frames_are_left(model, heard, frame, left)
+  prove identical(model.heard(readings[..frame + 1]), model.next(heard, readings[frame], at))
+  unfold model.next(heard, readings[frame], at)
+}
+
+proof fn lasts_while_frames_are_left(model: Model, heard: Heard, count: Int, left: Int) {
+  require counts_down(model, heard, count, left)
+
+  claim (left > 0)
+    == (heard.last_rise is some(rise) and model.is_within_trill((count + 1) * model.hop() - rise))
+  claim call_length(model) >= 1
+}
+
+spec fn catches_up(model: Model, rows: [Row], row: Row, k: Int) -> Bool {
+  require 0 <= k < bank_size
+
+  before = model.heard(readings_in(rows, k))
+  raised = larger(before.threshold, model.settings.margin * F64(row[k]))
+  identical(model.heard(readings_in(rows + [row], k)), Heard {
+    ..before,
+    threshold: within(raised, model.settings.floor, model.settings.ceiling),
+  })
+}
+
+proof fn catching_up(model: Model, rows: [Row], row: Row, k: Int) {
+  require 0 <= k < bank_size, rows.size < 2
+
+  claim catches_up(model, rows, row, k)
+
+  prove identical(readings_in(rows + [row], k)[..rows.size], readings_in(rows, k))
+
+  unfold model.next(
+    model.heard(readings_in(rows, k)),
+    reading_in(row, rows.size, k),
+    (rows.size + 1) * model.hop(),
+  )
+}
