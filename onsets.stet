@@ -7,7 +7,7 @@ must not panic
 
 import ./src/calls { Calls, trill_gap_for }
 import ./src/flux { FluxMeter }
-import ./src/model { Heard, Model }
+import ./src/model { Heard, Model, are_spaced }
 import ./src/threshold { Threshold }
 import ./src/tuning { Band, SampleRate, Settings, samples_in }
 
@@ -24,16 +24,6 @@ pub fn check_band(band: Band, sample_rate: SampleRate) fails BandTooHigh {
   claim fails == (2 * band.high_hz > sample_rate)
 
   if 2 * Int(band.high_hz) > sample_rate { fail BandTooHigh { high_hz: band.high_hz, sample_rate } }
-}
-
-// Whether each onset comes after every earlier one, by at least the minimum gap.
-pub spec fn are_spaced(onsets: [Size], sample_rate: Int, min_gap_ms: Int) -> Bool {
-  every later in 0..onsets.size {
-    every earlier in 0..later {
-      distance = onsets[later] - onsets[earlier]
-      distance > 0 and 1000 * distance >= min_gap_ms * sample_rate
-    }
-  }
 }
 
 // Listens to one stream of samples, in one band.

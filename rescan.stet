@@ -6,11 +6,12 @@ import io
 import parallel
 import system
 import tasks
-import ./onsets { BandTooHigh, are_spaced, check_band }
+import ./onsets { BandTooHigh, check_band }
 import ./src/batch { Batch }
 import ./src/channel { Reader }
 import ./src/flux { bins_of, frame_size_for }
 import ./src/judge { Judge }
+import ./src/model { are_spaced }
 import ./src/survey { Survey }
 import ./src/tuning { SampleRate, Settings }
 import ./src/wav { BadRecording }
@@ -63,8 +64,10 @@ export fn rescan(path: Str, channel: Size, settings: [Settings]) waits -> Report
   // While other cores survey one batch, this one judges the last batch and reads the next into it.
   var surveyed = Batch(survey, size), unsurveyed = Batch(survey, size), start: Size? = 0
   while start is some(at) {
-    // Each band's tally keeps its own onsets apart, so the claims above need only this.
     invariant judge.suits(sample_rate, settings, size)
+    invariant judge.position == surveyed.position_before(0)
+    invariant surveyed.position_after() == unsurveyed.position_before(0)
+      and unsurveyed.leads_to(start)
 
     _ = parallel.both_complete(
       () => {
@@ -90,6 +93,6 @@ export fn rescan(path: Str, channel: Size, settings: [Settings]) waits -> Report
     sample_rate,
     sample_count: size,
     has_wrong_length: layout.has_wrong_length,
-    onsets: judge.tallies.map(tally => tally.onsets),
+    onsets: judge.onsets(),
   }
 }

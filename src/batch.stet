@@ -37,6 +37,7 @@ pub type Batch {
   claim @samples_read <= @size and 2 * @size <= @bytes.size
   claim every job in @jobs { job.size == @bank_count }
   claim @jobs.is_empty() or (@jobs.size - 1) * @advance + (overlap + 2) * @hop <= @size
+  claim @advance % @hop == 0 and @size < @jobs.size * @advance + (overlap + 2) * @hop
   claim every method {
     @recording_size == old @recording_size and @hop == old @hop and @bank_count == old @bank_count
   }
@@ -44,6 +45,7 @@ pub type Batch {
 // The batch is empty until it's moved to a part of the recording.
 pub fn Batch.new(survey: Survey, recording_size: Size) -> Batch {
   claim result.suits(survey, recording_size)
+  claim result.position_before(0) == 0 and result.position_after() == 0 and result.leads_to(0)
 
   hop = survey.hop()
   frames = (samples_per_job / hop).clamp(lanes, most_frames)
@@ -54,11 +56,34 @@ pub spec fn Batch.suits(self, survey: Survey, recording_size: Int) -> Bool {
   @hop == survey.hop() and @bank_count == survey.bank_count() and @recording_size == recording_size
 }
 
+// The middle of the last frame that comes before a job's new ones, or 0 if there's none.
+pub spec fn Batch.position_before(self, job: Int) -> Int {
+  if job > 0 and job >= @jobs.size { return @start + (@size / @hop - 1) * @hop }
+
+  position_before(@start + job * @advance, @hop)
+}
+
+pub spec fn Batch.position_after(self) -> Int { @position_before(@jobs.size) }
+
+spec fn position_before(start: Int, hop: Int) -> Int {
+  if start == 0 { 0 } else { start + overlap * hop }
+}
+
+// Whether a batch that starts at `next` carries on from this one, or else no frame with a flux is
+// left.
+pub spec fn Batch.leads_to(self, next: Size?) -> Bool {
+  match next {
+    some(start) => start <= @recording_size and @position_after() == position_before(start, @hop)
+    none => @recording_size < max(@position_after(), overlap * @hop) + 2 * @hop
+  }
+}
+
 // Makes this the batch that starts at a sample, and returns where the next one starts, if any.
 pub fn Batch.move_to(edit self, start: Size) -> Size? {
   require start <= @recording_size
 
   claim if result is some(next) { start < next <= @recording_size }
+  claim @position_before(0) == position_before(start, @hop) and @leads_to(result)
 
   // Two frames are three hops long, and a job needs one more to have anything new.
   repeated = (overlap + 1) * @hop
@@ -73,12 +98,19 @@ pub fn Batch.move_to(edit self, start: Size) -> Size? {
   if start + size < @recording_size { start + jobs_per_batch * @advance } else { none }
 }
 
+pub spec fn Batch.is_placed_like(self, other: Batch) -> Bool {
+  @start == other.start
+    and @size == other.size
+    and @advance == other.advance
+    and @jobs.size == other.jobs.size
+}
+
 pub fn Batch.is_read(self) -> Bool { @samples_read == @size }
 
 pub fn Batch.read_some(edit self, file: io.File, edit reader: Reader) {
   require reader.layout.sample_count == @recording_size
 
-  claim reader.layout == old reader.layout
+  claim reader.layout == old reader.layout and @is_placed_like(old self)
 
   edit unread = @bytes[2 * @samples_read..2 * @size]
   @samples_read += reader.read_some(file, @start + @samples_read, edit unread)
@@ -86,6 +118,8 @@ pub fn Batch.read_some(edit self, file: io.File, edit reader: Reader) {
 
 pub fn Batch.survey(edit self, survey: Survey) {
   require @bank_count == survey.bank_count()
+
+  claim @is_placed_like(old self)
 
   (bytes, step, longest) = (@bytes[..2 * @size], 2 * @advance, 2 * @job_size())
   @jobs.parallel_each((number, edit readings) => {
@@ -98,9 +132,19 @@ pub fn Batch.frames_of(self, job: Size) -> (Size, Size) {
   require job < @jobs.size
 
   claim overlap < result.1 <= most_frames and result.0 + (result.1 + 1) * @hop <= @recording_size
+  claim @position_before(job) == position_before(result.0, @hop)
+  claim @position_before(job + 1) == result.0 + result.1 * @hop
 
   offset = job * @advance
+  proof whole_hops(@size, job, @advance, @hop)
   (@start + offset, min(@size - offset, @job_size()) / @hop - 1)
 }
 
 fn Batch.job_size(self) -> Int { @advance + (overlap + 1) * @hop }
+
+proof fn whole_hops(size: Int, job: Int, advance: Int, hop: Int) {
+  require hop > 0, advance % hop == 0, size >= job * advance, job >= 0, advance > 0
+
+  claim (size - job * advance) / hop * hop == size / hop * hop - job * advance
+  claim (advance + (overlap + 1) * hop) / hop * hop == advance + (overlap + 1) * hop
+}

@@ -1,30 +1,148 @@
 // Finds every band's onsets in a recording's readings.
 
-import ./bank { Bank }
+part proofs/judge
+
+import ./bank { Bank, has_bit, readings_in }
 import ./batch { Batch, overlap }
+import ./flux { Reading, frame_size_for }
+import ./model { Model, are_spaced }
+import ./rows { Row }
 import ./survey { bank_size, most_frames }
 import ./tuning { SampleRate, Settings, samples_in }
 
-pub type Judge { banks: List<Bank>, pub readonly tallies: List<Tally> }
+pub type Judge {
+  panels: List<Panel>,
+  pub readonly band_count: Size,
+  pub readonly hop: ProofOnly<Size>,
+  pub readonly recording_size: ProofOnly<Size>,
+  // The middle of the last frame that has been heard, or 0.
+  pub readonly position: ProofOnly<Size> = proof_only(0),
+}
+  claim @panels.size == @band_count.ceil_div(bank_size)
+  claim every number, panel in @panels {
+    panel.tallies.size == min(@band_count - bank_size * number, bank_size)
+      and panel.is_at(@position, @hop, @recording_size)
+  }
+
+// A bank, and what has been reported in each of its bands.
+type Panel { bank: Bank, tallies: List<Tally> }
+  claim @tallies.size == @bank.models.size
+  claim every k, model in @bank.models {
+    @tallies[k].min_gap == samples_in(model.settings.min_gap_ms, model.sample_rate)
+      and @tallies[k].onsets == model.heard(readings_in(@bank.rows, k)).onsets
+  }
 
 // The onsets that are reported in one band.
-pub type Tally {
-  pub readonly min_gap: Size,
-  pub readonly recording_size: Size,
-  pub readonly onsets: List<Size> = [],
-}
+type Tally { min_gap: Size, recording_size: Size, onsets: List<Size> = [] }
   claim every onset in @onsets { onset < @recording_size }
   claim every later in 0..@onsets.size {
     every earlier in 0..later { @onsets[later] - @onsets[earlier] >= max(@min_gap, 1) }
   }
 
+pub spec fn Judge.model(self, band: Int) -> Model {
+  require 0 <= band < @band_count
+
+  @panels[band / bank_size].bank.models[band % bank_size]
+}
+
+// What a band has heard so far.
+pub spec fn Judge.readings(self, band: Int) -> [Reading] {
+  require 0 <= band < @band_count
+
+  readings_in(@panels[band / bank_size].bank.rows, band % bank_size)
+}
+
+pub spec fn Judge.threshold(self, band: Int) -> F64 {
+  require 0 <= band < @band_count
+
+  @panels[band / bank_size].bank.threshold(band % bank_size)
+}
+
+// Whether each band has its own settings, and a threshold within their limits.
+pub spec fn Judge.suits(
+  self,
+  sample_rate: SampleRate,
+  settings: [Settings],
+  recording_size: Int,
+) -> Bool {
+  @band_count == settings.size
+    and @hop == frame_size_for(sample_rate) / 2
+    and @recording_size == recording_size
+    and every band, each in settings {
+      @model(band).sample_rate == sample_rate
+        and identical(@model(band).settings, each)
+        and each.floor <= @threshold(band) <= each.ceiling
+    }
+}
+
 pub fn Judge.new(sample_rate: SampleRate, settings: [Settings], recording_size: Size) -> Judge {
   require every each in settings { 2 * Int(each.band.high_hz) <= sample_rate }
 
+  claim result.suits(sample_rate, settings, recording_size) and result.position == 0
+
   Judge {
-    banks: List.filled_by(settings.size.ceil_div(bank_size), i => {
-      Bank(sample_rate, settings.chunk_up_to(i, bank_size))
+    panels: List.filled_by(settings.size.ceil_div(bank_size), i => {
+      Panel(sample_rate, settings.chunk_up_to(i, bank_size), recording_size)
     }),
+    band_count: settings.size,
+    hop: proof_only(frame_size_for(sample_rate) / 2),
+    recording_size: proof_only(recording_size),
+  }
+}
+
+// Takes the recording's next batch, once it has been surveyed.
+pub fn Judge.hear(edit self, batch: Batch) {
+  proved require batch.bank_count == @band_count.ceil_div(bank_size)
+  proved require batch.hop == @hop and batch.recording_size == @recording_size
+  proved require batch.position_before(0) == @position
+
+  claim @band_count == old @band_count
+    and @hop == old @hop
+    and @recording_size == old @recording_size
+  claim every band in 0..@band_count { identical(@model(band), (old self).model(band)) }
+  claim @position == batch.position_after()
+
+  for number, edit panel in @panels {
+    invariant every i, each in @panels {
+      identical(each.bank.models, (old @panels)[i].bank.models)
+        and each.is_at(
+          if i < number { batch.position_after() } else { @position },
+          @hop,
+          @recording_size,
+        )
+    }
+
+    panel.hear(batch, number)
+  }
+
+  @position = proof_only(Size(batch.position_after()))
+}
+
+// Returns each band's onsets so far.
+pub fn Judge.onsets(self) -> List<List<Size>> {
+  claim result.size == @band_count
+  claim every band, found in result {
+    model = @model(band)
+    found == model.heard(@readings(band)).onsets
+      and are_spaced(found, model.sample_rate, model.settings.min_gap_ms)
+      and every onset in found { onset < @recording_size }
+  }
+
+  List.filled_by(@band_count, band => @panels[band / bank_size].tallies[band % bank_size].onsets)
+}
+
+fn Panel.new(sample_rate: SampleRate, settings: [Settings], recording_size: Size) -> Panel {
+  require 1 <= settings.size <= bank_size
+  require every each in settings { 2 * Int(each.band.high_hz) <= sample_rate }
+
+  claim result.is_at(0, frame_size_for(sample_rate) / 2, recording_size)
+  claim result.tallies.size == settings.size
+  claim every k, model in result.bank.models {
+    model.sample_rate == sample_rate and identical(model.settings, settings[k])
+  }
+
+  Panel {
+    bank: Bank(sample_rate, settings),
     tallies: settings.map(each => Tally {
       min_gap: samples_in(each.min_gap_ms, sample_rate),
       recording_size,
@@ -32,57 +150,108 @@ pub fn Judge.new(sample_rate: SampleRate, settings: [Settings], recording_size: 
   }
 }
 
-pub spec fn Judge.suits(self, sample_rate: Int, settings: [Settings], recording_size: Int) -> Bool {
-  @banks.size == settings.size.ceil_div(bank_size)
-    and @tallies.size == settings.size
-    and every i, tally in @tallies {
-      1000 * tally.min_gap >= settings[i].min_gap_ms * sample_rate
-        and tally.recording_size == recording_size
-    }
-}
+// `number` is this panel's place among the batch's banks.
+fn Panel.hear(edit self, batch: Batch, number: Size) {
+  proved require number < batch.bank_count
+  proved require @is_at(batch.position_before(0), batch.hop, batch.recording_size)
 
-// Takes the recording's next batch, once it has been surveyed.
-pub fn Judge.hear(edit self, batch: Batch) {
-  proved require @banks.size == batch.bank_count
-  proved require every tally in @tallies { tally.recording_size == batch.recording_size }
+  claim identical(@bank.models, old @bank.models)
+  claim @is_at(batch.position_after(), batch.hop, batch.recording_size)
 
-  claim @banks.size == old @banks.size and are_alike(@tallies, old @tallies)
-
-  var beginnings = [u8(0); most_frames]
   for job, readings in batch.jobs {
-    (start, frame_count) = batch.frames_of(job)
-    for number, rows in readings {
-      if start == 0 {
-        for row in rows[..overlap] { @banks[number].catch_up(row) }
-      }
+    invariant identical(@bank.models, old @bank.models)
+    invariant @is_at(batch.position_before(job), batch.hop, batch.recording_size)
 
-      @banks[number].hear(rows[overlap..frame_count], edit beginnings[overlap..frame_count])
-      for frame in overlap..frame_count {
-        // An onset is placed at the middle of its frame.
-        if beginnings[frame] != 0 {
-          report(start + (frame + 1) * batch.hop, number, beginnings[frame], edit @tallies)
-        }
-      }
+    (start, frame_count) = batch.frames_of(job)
+    rows = readings[number]
+    if start == 0 {
+      @catch_up(rows[0])
+      @catch_up(rows[1])
+    }
+
+    @hear_frames(
+      rows[overlap..frame_count],
+      start + overlap * batch.hop,
+      batch.hop,
+      proof_only(batch.recording_size),
+    )
+  }
+}
+
+fn Panel.catch_up(edit self, row: Row) {
+  proved require @bank.rows.size < overlap
+
+  claim identical(@bank.models, old @bank.models) and are_alike(@tallies, old @tallies)
+  claim identical(@bank.rows, old @bank.rows + [row])
+
+  @bank.catch_up(row)
+  prove every k, model in @bank.models {
+    @tallies[k].onsets == model.heard(readings_in(@bank.rows, k)).onsets
+  } by {
+    prove identical(
+      readings_in(@bank.rows, k)[..old @bank.rows.size],
+      readings_in(old @bank.rows, k),
+    )
+    one_more_frame(model, readings_in(@bank.rows, k), old @bank.rows.size)
+    unfold model.begins_call(readings_in(@bank.rows, k), old @bank.rows.size)
+  }
+}
+
+// Takes the frames after the one whose middle is at `position`.
+fn Panel.hear_frames(
+  edit self,
+  rows: [Row],
+  position: Size,
+  hop: Size,
+  recording_size: ProofOnly<Size>,
+) {
+  require rows.size <= most_frames
+  proved require @is_at(position, hop, recording_size) and @bank.rows.size >= overlap
+  proved require position + rows.size * hop < recording_size
+
+  claim identical(@bank.models, old @bank.models) and are_alike(@tallies, old @tallies)
+  claim identical(@bank.rows, old @bank.rows + rows)
+
+  spec first = @bank.rows.size
+  var beginnings = [u8(0); most_frames]
+  @bank.hear(rows, edit beginnings[..rows.size])
+  prove every k in 0..bank_size {
+    identical(readings_in(@bank.rows, k)[..first], readings_in(old @bank.rows, k))
+  }
+
+  for frame in 0..rows.size {
+    invariant are_alike(@tallies, old @tallies)
+    invariant every k, model in @bank.models {
+      @tallies[k].onsets == model.heard(readings_in(@bank.rows, k)[..first + frame]).onsets
+    }
+
+    // An onset is placed at the middle of its frame.
+    spec before = @tallies
+    if beginnings[frame] != 0 {
+      report(position + (frame + 1) * hop, beginnings[frame], edit @tallies)
+    }
+
+    prove every k, model in @bank.models {
+      @tallies[k].onsets == model.heard(readings_in(@bank.rows, k)[..first + frame + 1]).onsets
+    } by {
+      one_more_frame(model, readings_in(@bank.rows, k), first + frame)
     }
   }
 }
 
-// Whether the tallies differ only in their onsets.
-pub spec fn are_alike(now: [Tally], before: [Tally]) -> Bool {
-  now.size == before.size and every i, tally in now {
-    tally.min_gap == before[i].min_gap and tally.recording_size == before[i].recording_size
-  }
-}
-
-// Reports a call in each of a bank's bands whose bit is set.
-fn report(at: Size, bank: Size, bands: u8, edit tallies: [Tally]) {
+// Reports a call in each band whose bit is set.
+fn report(at: Size, bands: u8, edit tallies: [Tally]) {
+  require tallies.size <= bank_size
   proved require every tally in tallies { at < tally.recording_size }
 
   claim are_alike(tallies, old tallies)
+  claim every k, tally in old tallies {
+    tallies[k].onsets
+      == if has_bit(bands, k) { with_call(tally.onsets, at, tally.min_gap) } else { tally.onsets }
+  }
 
-  for k in 0..bank_size {
-    band = bank_size * bank + k
-    if (bands >> k) & 1 != 0 and band < tallies.size { tallies[band].add(at) }
+  for k, edit tally in tallies {
+    if (bands >> k) & 1 != 0 { tally.add(at) }
   }
 }
 
@@ -91,6 +260,7 @@ fn Tally.add(edit self, at: Size) {
   proved require at < @recording_size
 
   claim @min_gap == old @min_gap and @recording_size == old @recording_size
+  claim @onsets == with_call(old @onsets, at, @min_gap)
 
   if @onsets.last() is some(last) and at - last < max(@min_gap, 1) { return }
   @onsets.push(at)

@@ -26,6 +26,7 @@ pub spec fn Model.readings_in(self, samples: [i16]) -> [Reading] {
 
 pub spec fn Model.heard(self, readings: [Reading]) -> Heard {
   claim @settings.floor <= result.threshold <= @settings.ceiling
+  claim every onset in result.onsets { onset <= readings.size * @hop() }
 
   reading = readings.last() else return Heard { threshold: @settings.floor }
   @next(@heard(readings[..readings.size - 1]), reading, readings.size * @hop())
@@ -36,6 +37,7 @@ pub spec fn Model.next(self, heard: Heard, reading: Reading, at: Int) -> Heard {
   opaque
 
   claim @settings.floor <= result.threshold <= @settings.ceiling
+  claim result.onsets == heard.onsets or result.onsets == heard.onsets + [at]
 
   Settings { floor, ceiling, margin, .. } = @settings
   flux = reading.flux else return Heard {
@@ -91,3 +93,13 @@ pub spec fn Model.bins(self) -> Bins { bins_of(@settings.band, @sample_rate) }
 pub spec fn Model.bin_count(self) -> Size { @bins().last - @bins().first + 1 }
 
 pub spec fn Model.pace(self) -> Pace { Pace(F64(@hop()) / F64(@sample_rate)) }
+
+// Whether each onset comes after every earlier one, by at least the minimum gap.
+pub spec fn are_spaced(onsets: [Size], sample_rate: Int, min_gap_ms: Int) -> Bool {
+  every later in 0..onsets.size {
+    every earlier in 0..later {
+      distance = onsets[later] - onsets[earlier]
+      distance > 0 and 1000 * distance >= min_gap_ms * sample_rate
+    }
+  }
+}
