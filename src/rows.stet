@@ -35,22 +35,38 @@ pub inline fn zipped(a: Row, b: Row, run: Size) -> (Row, Row) {
   (low, high)
 }
 
-// Passes each column of a square of 16 rows to `put`. It takes row i from `row(i)`.
-pub inline fn transpose(row: fn(Lane) -> Row, put: fn(Lane, Row)) {
-  var halfway = [[zeros; 4]; 4]
+// Returns the columns of a square of 16 rows. It takes row i from `row(i)`.
+pub inline fn transposed(row: pure fn(Lane) -> Row) -> [Row; lanes] {
+  claim every i in 0..lanes {
+    every k in 0..lanes { identical(result[i][k], row(k)[i]) }
+  }
+
+  var halfway = [[zeros; 4]; 4], columns = [zeros; lanes]
   for i in 0..4 {
     halfway[i] = dealt(row(i), row(i + 4), row(i + 8), row(i + 12))
   }
 
   for i in 0..4 {
-    columns = flipped(halfway[0][i], halfway[1][i], halfway[2][i], halfway[3][i])
-    for j in 0..4 { put(i + 4 * j, columns[j]) }
+    invariant every done in 0..lanes {
+      every k in 0..lanes {
+        if done % 4 < i { identical(columns[done][k], row(k)[done]) }
+      }
+    }
+
+    four = flipped(halfway[0][i], halfway[1][i], halfway[2][i], halfway[3][i])
+    for j in 0..4 { columns[i + 4 * j] = four[j] }
   }
+
+  columns
 }
 
 // This is the first half of a transposition. Row i of the result has lanes i, i + 4, i + 8 and
 // i + 12 of `a`, then the same of `b`, and so on.
 pub inline fn dealt(a: Row, b: Row, c: Row, d: Row) -> [Row; 4] {
+  claim every i in 0..4 {
+    every k in 0..lanes { identical(result[i][k], [a, b, c, d][k / 4][k % 4 * 4 + i]) }
+  }
+
   (ab_even, ab_odd) = unzipped(a, b)
   (cd_even, cd_odd) = unzipped(c, d)
   (first, third) = unzipped(ab_even, cd_even)
@@ -60,6 +76,10 @@ pub inline fn dealt(a: Row, b: Row, c: Row, d: Row) -> [Row; 4] {
 
 // This is the second half. It transposes each square of four rows by four lanes.
 pub inline fn flipped(a: Row, b: Row, c: Row, d: Row) -> [Row; 4] {
+  claim every i in 0..4 {
+    every k in 0..lanes { identical(result[i][k], [a, b, c, d][k % 4][k / 4 * 4 + i]) }
+  }
+
   (ac_low, ac_high) = zipped_fours(a, c)
   (bd_low, bd_high) = zipped_fours(b, d)
   (first, second) = zipped_fours(ac_low, bd_low)

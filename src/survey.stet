@@ -4,10 +4,12 @@
 // Sixteen frames' magnitudes are transposed, so that each frame has a lane. A band's sums for all
 // of them then take no longer than for one.
 
+part proofs/survey
+
 import ./fft { Points, origin }
-import ./flux { Bins, squared_rise }
-import ./rows { Row, lanes, product, row_of, sum, transpose, zeros }
-import ./spectrum { Analyzer, FrameSize }
+import ./flux { Bins, Hop, Reading, band_at, flux_of, hop_at, level_of, reading_at, squared_rise }
+import ./rows { Row, lanes, product, row_of, sum, transposed, zeros }
+import ./spectrum { Analyzer, FrameSize, magnitude }
 import ./sums { added, folded, ordered_sum, quarter, running }
 
 // A row of readings is for one frame and a bank of this many bands. It has each band's level, and
@@ -23,8 +25,53 @@ pub type Readings = [Row; most_frames]
 // Each band's `start` counts from the first magnitude that the analyzer writes.
 type Span { start: Size, count: Size }
 
-pub type Survey { analyzer: Analyzer, bands: List<Span> }
+pub type Survey { analyzer: Analyzer, bands: List<Span>, pub readonly bins: ProofOnly<List<Bins>> }
   claim every band in @bands { band.start + band.count <= @analyzer.magnitude_count() }
+  claim @bins.size == @bands.size and every i, band in @bands { @is_span_of(band, @bins[i]) }
+
+// The 16-bit little-endian samples that some bytes hold.
+pub spec fn decoded(bytes: [u8]) -> [i16] {
+  opaque
+
+  claim result.size == bytes.size / 2
+  claim every i, sample in result { sample == i16.wrap(bytes.load_le16(2 * i)) }
+
+  range_list(0, bytes.size / 2).map(i => i16.wrap(bytes.load_le16(2 * i)))
+}
+
+// Whether a row has a band's reading of the frame whose middle is `middle` samples in.
+pub spec fn has_reading(
+  row: Row,
+  band: Int,
+  samples: [i16],
+  middle: Int,
+  hop: Hop,
+  bins: Bins,
+) -> Bool {
+  opaque
+
+  k = band % bank_size
+  reading = reading_at(samples, middle, hop, bins)
+  k >= 0
+    and identical(F64(row[k]), reading.level)
+    and if reading.flux is some(flux) { identical(F64(row[bank_size + k]), flux) } else { true }
+}
+
+// Whether each band has its readings of the first `count` frames of some samples.
+pub spec fn Survey.has_read(self, readings: [Readings], samples: [i16], count: Int) -> Bool {
+  readings.size == @bank_count() and every band, bins in @bins {
+    every frame in 0..min(count, most_frames) {
+      has_reading(
+        readings[band / bank_size][frame],
+        band,
+        samples,
+        (frame + 1) * @hop(),
+        @hop(),
+        bins,
+      )
+    }
+  }
+}
 
 // One bin in 16 frames.
 type Column { magnitudes: Row, squared_rises: Row }
@@ -40,6 +87,7 @@ pub fn Survey.new(frame_size: FrameSize, bands: [Bins]) -> Survey {
   proved require every bins in bands { bins.last <= frame_size / 2 }
 
   claim result.hop() == frame_size / 2 and result.bank_count() == bands.size.ceil_div(bank_size)
+  claim result.bins == bands
 
   first = bands.map(bins => bins.first).min() else 0
   analyzer = Analyzer(frame_size, first, bands.map(bins => bins.last).max() else 0)
@@ -49,10 +97,11 @@ pub fn Survey.new(frame_size: FrameSize, bands: [Bins]) -> Survey {
       count: bins.last - bins.first + 1,
     }),
     analyzer,
+    bins: proof_only(bands),
   }
 }
 
-pub fn Survey.hop(self) -> Size { @analyzer.frame_size / 2 }
+pub fn Survey.hop(self) -> Hop { @analyzer.frame_size / 2 }
 
 pub fn Survey.bank_count(self) -> Size { @bands.size.ceil_div(bank_size) }
 
@@ -60,6 +109,8 @@ pub fn Survey.bank_count(self) -> Size { @bands.size.ceil_div(bank_size) }
 // frames. The first two fluxes mean nothing, and nor do the rows that the samples don't reach.
 pub simd fn Survey.read(self, bytes: [u8], edit readings: [Readings]) {
   require readings.size == @bank_count()
+
+  claim @has_read(readings, decoded(bytes), bytes.size / 2 / @hop() - 1)
 
   (hop, state_size, width) = (@hop(), @analyzer.state_size(), @analyzer.magnitude_count())
 
@@ -96,33 +147,137 @@ simd fn Survey.read_with(
   require samples.size == @hop(), state.size == @analyzer.state_size()
   require columns.size == @analyzer.magnitude_count(), magnitudes.size == lanes * columns.size
 
+  spec sound = decoded(bytes)
+  spec count = bytes.size / 2 / @hop() - 1
+
+  claim @has_read(readings, sound, count)
+
   (hop_size, width) = (2 * samples.size, columns.size)
   if bytes.size < hop_size { return }
 
   decode(bytes, 0, edit samples)
   @analyzer.measure(samples, edit state, edit magnitudes[..width])
-  var at = hop_size
   for group in 0..most_frames / lanes {
-    if at + hop_size > bytes.size { return }
+    invariant lanes * group >= count
+      or @analyzer.remembers(state, hop_at(sound, lanes * group * @hop(), @hop()))
+    invariant group == 0 or @has_columns(columns, sound, lanes * (group - 1), count)
+    invariant @has_read(readings, sound, min(lanes * group, count))
 
-    for frame in 0..lanes {
-      if at + hop_size > bytes.size { break }
+    if (lanes * group + 2) * hop_size > bytes.size { return }
 
-      decode(bytes, at, edit samples)
-      @analyzer.measure(samples, edit state, edit magnitudes.chunk(frame, width))
-      at += hop_size
+    @measure_group(bytes, lanes * group, width, edit samples, edit state, edit magnitudes)
+    spec before = columns
+    next_columns(magnitudes, edit columns)
+    prove @has_columns(columns, sound, lanes * group, count)
+    prove @has_rises(columns, sound, lanes * group, count)
+    @read_group(columns, group, proof_only(sound), proof_only(count), edit readings)
+  }
+}
+
+// Measures the 16 frames from `first`, or as many of them as there are.
+inline fn Survey.measure_group(
+  self,
+  bytes: [u8],
+  first: Size,
+  width: Size,
+  edit samples: [i16],
+  edit state: [Points],
+  edit magnitudes: [F32],
+) {
+  require first < most_frames, samples.size == @hop(), state.size == @analyzer.state_size()
+  require width == @analyzer.magnitude_count(), magnitudes.size == lanes * width
+
+  spec sound = decoded(bytes)
+  spec count = bytes.size / 2 / @hop() - 1
+
+  proved require first < count and @analyzer.remembers(state, hop_at(sound, first * @hop(), @hop()))
+
+  claim first + lanes >= count
+    or @analyzer.remembers(state, hop_at(sound, (first + lanes) * @hop(), @hop()))
+  claim every frame in 0..min(lanes, count - first) {
+    @has_magnitudes(magnitudes.chunk(frame, width), sound, first + frame)
+  }
+
+  hop_size = 2 * samples.size
+  for frame in 0..lanes {
+    invariant first + frame <= count
+      and @analyzer.remembers(state, hop_at(sound, (first + frame) * @hop(), @hop()))
+    invariant every done in 0..frame {
+      @has_magnitudes(magnitudes.chunk(done, width), sound, first + done)
     }
 
-    next_columns(magnitudes, edit columns)
-    for bank in 0..@bank_count() {
-      bands = @bands.chunk_up_to(bank, bank_size)
-      read_bank(columns, bands, edit readings[bank].chunk(group, lanes))
+    at = (first + frame + 1) * hop_size
+    if at + hop_size > bytes.size { break }
+
+    decode(bytes, at, edit samples)
+    prove samples == hop_at(sound, (first + frame + 1) * @hop(), @hop())
+    @analyzer.measure(samples, edit state, edit magnitudes.chunk(frame, width))
+    prove @has_magnitudes(magnitudes.chunk(frame, width), sound, first + frame)
+  }
+}
+
+// Writes every bank's readings of a group of 16 frames.
+inline fn Survey.read_group(
+  self,
+  columns: [Column],
+  group: Size,
+  sound: ProofOnly<List<i16>>,
+  count: ProofOnly<Int>,
+  edit readings: [Readings],
+) {
+  require group < most_frames / lanes, readings.size == @bank_count()
+  proved require @has_columns(columns, sound, lanes * group, count)
+    and @has_rises(columns, sound, lanes * group, count)
+  proved require @has_read(readings, sound, lanes * group)
+
+  claim @has_read(readings, sound, min(lanes * (group + 1), count))
+
+  for bank in 0..@bank_count() {
+    invariant every band, bins in @bins {
+      every frame in 0..if band / bank_size < bank {
+        min(lanes * (group + 1), count)
+      } else {
+        lanes * group
+      } {
+        has_reading(
+          readings[band / bank_size][frame],
+          band,
+          sound,
+          (frame + 1) * @hop(),
+          @hop(),
+          bins,
+        )
+      }
+    }
+
+    bands = @bands.chunk_up_to(bank, bank_size)
+    read_bank(columns, bands, edit readings[bank].chunk(group, lanes))
+    prove every band, bins in @bins {
+      every frame in lanes * group..min(lanes * (group + 1), count) {
+        if band / bank_size == bank {
+          has_reading(readings[bank][frame], band, sound, (frame + 1) * @hop(), @hop(), bins)
+        }
+      }
+    } by {
+      sums_are_readings(
+        self,
+        columns,
+        sound,
+        lanes * group,
+        count,
+        band,
+        frame - lanes * group,
+        readings[bank][frame],
+      )
     }
   }
 }
 
 inline fn decode(bytes: [u8], at: Size, edit samples: [i16]) {
   require at + 2 * samples.size <= bytes.size
+  proved require at % 2 == 0
+
+  claim samples == decoded(bytes)[at / 2..at / 2 + samples.size]
 
   // Another core has just written the bytes, so they're asked for well ahead.
   for line in 0..8 { bytes.prefetch(at + 4 * samples.size + 64 * line) }
@@ -134,50 +289,70 @@ inline fn decode(bytes: [u8], at: Size, edit samples: [i16]) {
 // Moves the columns on by 16 frames. `magnitudes` has each of those frames' bins in turn.
 simd fn next_columns(magnitudes: [F32], edit columns: [Column]) {
   require magnitudes.size == lanes * columns.size
+  proved require columns.size % lanes == 0
+
+  claim never panics
+  claim every bin, column in columns {
+    follows(column, (old columns)[bin], magnitudes, bin, columns.size)
+  }
 
   width = columns.size
   for square in 0..width / lanes {
-    edit part = columns.chunk(square, lanes)
-    transpose(
-      frame => {
-        row = magnitudes[frame * width + lanes * square..][..lanes]
-        row_of(k => row[k])
-      },
-      (bin, now) => {
-        last = part[bin].magnitudes
-        before = row_of(k => if k < 2 { last[k + lanes - 2] } else { now[k - 2] })
-        part[bin] = Column {
-          magnitudes: now,
-          squared_rises: row_of(k => squared_rise(now[k], before[k])),
-        }
-      },
-    )
+    invariant every bin, column in columns {
+      if bin < lanes * square {
+        follows(column, (old columns)[bin], magnitudes, bin, width)
+      } else {
+        identical(column, (old columns)[bin])
+      }
+    }
+
+    bins = transposed(frame => {
+      row = magnitudes[frame * width + lanes * square..][..lanes]
+      row_of(k => row[k])
+    })
+
+    for bin, edit column in columns.chunk(square, lanes) { column = column.next(bins[bin]) }
   }
+}
+
+inline fn Column.next(self, now: Row) -> Column {
+  before = row_of(k => if k < 2 { @magnitudes[k + lanes - 2] } else { now[k - 2] })
+  Column { magnitudes: now, squared_rises: row_of(k => squared_rise(now[k], before[k])) }
 }
 
 simd fn read_bank(columns: [Column], bands: [Span], edit readings: [Row]) {
   require bands.size <= bank_size, readings.size == lanes
   proved require every band in bands { band.start + band.count <= columns.size }
 
+  claim every i, band in bands {
+    every frame in 0..lanes {
+      has_sums(readings[frame], i, columns[band.start..band.start + band.count], frame)
+    }
+  }
+
   var totals = [zeros; lanes]
   for i, band in bands {
+    invariant every j, done in bands[..i] {
+      every k in 0..lanes {
+        bins = columns[done.start..done.start + done.count]
+        identical(totals[j][k], ordered_sum(terms_of(bins, k)).sqrt())
+          and identical(totals[bank_size + j][k], ordered_sum(terms_of(bins, lanes + k)).sqrt())
+      }
+    }
+
     sums = total(columns[band.start..band.start + band.count])
+    prove every k in 0..lanes {
+      identical(sums.levels[k], sums.item(k)) and identical(sums.fluxes[k], sums.item(lanes + k))
+    }
+
     totals[i] = row_of(k => sums.levels[k].sqrt())
     totals[bank_size + i] = row_of(k => sums.fluxes[k].sqrt())
   }
 
-  transpose(i => totals[i], (frame, row) => { readings[frame] = row })
+  for frame, row in transposed(i => totals[i]) { readings[frame] = row }
 }
 
-// Numbers the 32 sums: the levels', and then the fluxes'.
-type Item = Int where 0 <= it < 2 * lanes
-
-spec fn Sums.item(self, k: Item) -> F32 {
-  if k < lanes { @levels[k] } else { @fluxes[k - lanes] }
-}
-
-spec fn terms_of(bins: [Column], k: Item) -> [F32] { bins.map(bin => bin.terms().item(k)) }
-
+// Adds up the bins in `ordered_sum`'s order.
 inline fn total(bins: [Column]) -> Sums {
   claim every k: Item { identical(result.item(k), ordered_sum(terms_of(bins, k))) }
 
@@ -241,14 +416,6 @@ inline fn total_of_every_fourth(bins: [Column], first: Size) -> Sums {
   fold(edit eight, 2, bins, first)
   fold(edit eight, 1, bins, first)
   eight[0]
-}
-
-spec fn are_folded(sums: [Sums; 8], width: Int, bins: [Column], first: Int) -> Bool {
-  width <= 8 and every i in 0..width {
-    every k: Item {
-      identical(sums[i].item(k), folded(terms_of(bins, k), first + 4 * i, 4 * width))
-    }
-  }
 }
 
 inline fn fold(edit sums: [Sums; 8], width: Size, bins: [Column], first: Size) {
