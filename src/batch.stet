@@ -3,10 +3,13 @@
 // A batch is cut into jobs that are surveyed separately. A flux looks two frames back, so each job,
 // and each batch, begins with the last two frames of the one before it.
 
+part proofs/batch
+
 import io
-import ./channel { Reader }
-import ./rows { lanes, zeros }
-import ./survey { Readings, Survey, most_frames }
+import ./channel { Reader, has_read_from, is_channel }
+import ./flux { Bins, Hop, band_at, hop_at, reading_at }
+import ./rows { Row, lanes, zeros }
+import ./survey { Readings, Survey, bank_size, decoded, has_reading, most_frames }
 
 // A parallel loop that has fewer items than this, or much less work, lets the other cores sleep
 // between batches, and then a rescan takes nearly twice as long.
@@ -20,7 +23,7 @@ pub const overlap = 2
 
 pub type Batch {
   pub readonly recording_size: Size,
-  pub readonly hop: Size,
+  pub readonly hop: Hop,
   pub readonly bank_count: Size,
   // The number of samples from one job's start to the next's.
   advance: Size,
@@ -32,7 +35,7 @@ pub type Batch {
   // Each job's readings for each bank.
   pub readonly jobs: List<List<Readings>> = [],
 }
-  claim 1 <= @hop <= 8_192 and @hop <= @advance <= (most_frames - overlap) * @hop
+  claim @hop <= @advance <= (most_frames - overlap) * @hop
   claim @start + @size <= @recording_size
   claim @samples_read <= @size and 2 * @size <= @bytes.size
   claim every job in @jobs { job.size == @bank_count }
@@ -45,6 +48,11 @@ pub type Batch {
 // The batch is empty until it's moved to a part of the recording.
 pub fn Batch.new(survey: Survey, recording_size: Size) -> Batch {
   claim result.suits(survey, recording_size)
+  claim result.jobs.is_empty() and result.is_read()
+  claim every recording: List<i16> {
+    result.holds(recording) == (recording.size == recording_size)
+  }
+
   claim result.position_before(0) == 0 and result.position_after() == 0 and result.leads_to(0)
 
   hop = survey.hop()
@@ -78,12 +86,48 @@ pub spec fn Batch.leads_to(self, next: Size?) -> Bool {
   }
 }
 
+// Whether the samples that have been read are the recording's.
+pub spec fn Batch.holds(self, recording: [i16]) -> Bool {
+  recording.size == @recording_size
+    and decoded(@bytes[..2 * @samples_read]) == recording[@start..@start + @samples_read]
+}
+
+// Whether each job has the readings of its new frames, in each of these bands.
+pub spec fn Batch.has_readings_of(self, recording: [i16], bands: [Bins]) -> Bool {
+  bands.size <= bank_size * @bank_count and every job in 0..@jobs.size {
+    every band, bins in bands { @job_has_readings(job, band, recording, bins) }
+  }
+}
+
+pub spec fn Batch.job_has_readings(
+  self,
+  job: Size,
+  band: Int,
+  recording: [i16],
+  bins: Bins,
+) -> Bool {
+  require job < @jobs.size, 0 <= band < bank_size * @bank_count
+
+  (start, count) = @frames_of(job)
+  every frame in (if start == 0 { 0 } else { overlap })..count {
+    has_reading(
+      @jobs[job][band / bank_size][frame],
+      band,
+      recording,
+      start + (frame + 1) * @hop,
+      @hop,
+      bins,
+    )
+  }
+}
+
 // Makes this the batch that starts at a sample, and returns where the next one starts, if any.
 pub fn Batch.move_to(edit self, start: Size) -> Size? {
   require start <= @recording_size
 
   claim if result is some(next) { start < next <= @recording_size }
   claim @position_before(0) == position_before(start, @hop) and @leads_to(result)
+  claim every recording: List<i16> { @holds(recording) == (recording.size == @recording_size) }
 
   // Two frames are three hops long, and a job needs one more to have anything new.
   repeated = (overlap + 1) * @hop
@@ -110,7 +154,18 @@ pub fn Batch.is_read(self) -> Bool { @samples_read == @size }
 pub fn Batch.read_some(edit self, file: io.File, edit reader: Reader) {
   require reader.layout.sample_count == @recording_size
 
-  claim reader.layout == old reader.layout and @is_placed_like(old self)
+  claim reader.layout == old reader.layout and reader.channel == old reader.channel
+  claim @is_placed_like(old self)
+  claim every contents: List<u8> {
+    every recording: List<i16> {
+      if succeeds
+          and has_read_from(contents)
+          and is_channel(recording, contents, reader.layout, reader.channel)
+          and (old self).holds(recording) {
+        @holds(recording)
+      }
+    }
+  }
 
   edit unread = @bytes[2 * @samples_read..2 * @size]
   @samples_read += reader.read_some(file, @start + @samples_read, edit unread)
@@ -118,13 +173,30 @@ pub fn Batch.read_some(edit self, file: io.File, edit reader: Reader) {
 
 pub fn Batch.survey(edit self, survey: Survey) {
   require @bank_count == survey.bank_count()
+  proved require @hop == survey.hop() and @is_read()
 
   claim @is_placed_like(old self)
+  claim every recording: List<i16> {
+    if (old self).holds(recording) { @has_readings_of(recording, survey.bins) }
+  }
 
   (bytes, step, longest) = (@bytes[..2 * @size], 2 * @advance, 2 * @job_size())
   @jobs.parallel_each((number, edit readings) => {
+    invariant @jobs.size == old @jobs.size and every job in @jobs { job.size == @bank_count }
+    invariant every job in 0..number { (old self).has_surveyed(survey, job, @jobs[job]) }
+
     survey.read(bytes[number * step..].first_items(longest), edit readings)
   })
+
+  prove every recording: List<i16> {
+    every job in 0..@jobs.size {
+      every band, bins in survey.bins {
+        if (old self).holds(recording) { @job_has_readings(job, band, recording, bins) }
+      }
+    }
+  } by {
+    job_reads_the_recording(self, survey, job, band, recording)
+  }
 }
 
 // Returns the index in the recording of a job's first sample, and how many frames the job has.
@@ -141,10 +213,3 @@ pub fn Batch.frames_of(self, job: Size) -> (Size, Size) {
 }
 
 fn Batch.job_size(self) -> Int { @advance + (overlap + 1) * @hop }
-
-proof fn whole_hops(size: Int, job: Int, advance: Int, hop: Int) {
-  require hop > 0, advance % hop == 0, size >= job * advance, job >= 0, advance > 0
-
-  claim (size - job * advance) / hop * hop == size / hop * hop - job * advance
-  claim (advance + (overlap + 1) * hop) / hop * hop == advance + (overlap + 1) * hop
-}

@@ -2,6 +2,7 @@
 
 import io
 import system { Disk }
+import ./survey { decoded }
 import ./wav { Layout }
 
 // Where there are other channels, this many bytes are in memory at a time. It holds a sample of
@@ -11,14 +12,34 @@ const piece_size = 1 << 17
 // One call reads no more bytes than this, so that a rescan can give way between calls.
 const most_per_call = 1 << 21
 
-pub type Reader { pub readonly layout: Layout, channel: Size, piece: List<u8> = [] }
+// Whether every read so far has agreed with `contents`, as it does unless the file is being
+// changed.
+pub spec fn has_read_from(contents: [u8]) -> Bool {
+  every Disk.read_at(_, at, into) returned outcome {
+    if outcome is :ok(size) { is_part_of(contents, at, into[..size.clamp(0, into.size)]) }
+  }
+}
+
+spec fn is_part_of(contents: [u8], at: Int, part: [u8]) -> Bool {
+  every i, byte in part { contents.get(at + i) == byte }
+}
+
+// Whether `samples` is one channel of a file, in which the channels take turns.
+pub spec fn is_channel(samples: [i16], contents: [u8], layout: Layout, channel: Int) -> Bool {
+  samples.size == layout.sample_count and every i, sample in samples {
+    at = layout.start + 2 * (i * layout.format.channel_count + channel)
+    at >= 0 and at + 2 <= contents.size and sample == i16.wrap(contents.load_le16(at))
+  }
+}
+
+pub type Reader { pub readonly layout: Layout, pub readonly channel: Size, piece: List<u8> = [] }
   where channel < layout.format.channel_count
-  claim every method { @layout == old @layout }
+  claim every method { @layout == old @layout and @channel == old @channel }
 
 pub fn Reader.new(layout: Layout, channel: Size) -> Reader {
   require channel < layout.format.channel_count
 
-  claim result.layout == layout
+  claim result.layout == layout and result.channel == channel
 
   Reader { layout, channel }
 }
@@ -29,6 +50,13 @@ pub fn Reader.read_some(edit self, file: io.File, first: Size, edit into: [u8]) 
   require first + into.size / 2 <= @layout.sample_count
 
   claim if succeeds { min(into.size / 2, 1) <= result <= into.size / 2 }
+  claim every contents: List<u8> {
+    every samples: List<i16> {
+      if succeeds and has_read_from(contents) and is_channel(samples, contents, @layout, @channel) {
+        decoded(into[..2 * result]) == samples[first..first + result]
+      }
+    }
+  }
 
   stride = 2 * @layout.format.channel_count
   count = min(into.size / 2, most_per_call / stride)
@@ -39,21 +67,47 @@ pub fn Reader.read_some(edit self, file: io.File, first: Size, edit into: [u8]) 
 
   var done: Size = 0
   while done < count {
+    invariant done <= count
+    invariant every contents: List<u8> {
+      if has_read_from(contents) { @has_picked(into, contents, first, done) }
+    }
+
     end = min(done + piece_size / stride, count)
     size = (end - done) * stride
     @piece.grow_to(size, 0)
     fill(file, @layout.start + (first + done) * stride, edit @piece[..size])
     pick(@piece[..size], stride, 2 * @channel, edit into[2 * done..2 * end])
+    prove every contents: List<u8> {
+      if has_read_from(contents) { @has_picked(into, contents, first, end) }
+    }
+
     done = end
   }
 
   count
 }
 
+// Whether `into` begins with `count` samples of the channel, from sample `first`.
+spec fn Reader.has_picked(self, into: [u8], contents: [u8], first: Int, count: Int) -> Bool {
+  2 * count <= into.size and every i in 0..count {
+    at = @layout.start + 2 * ((first + i) * @layout.format.channel_count + @channel)
+    contents.get(at) == into[2 * i] and contents.get(at + 1) == into[2 * i + 1]
+  }
+}
+
 // Unlike `File.read_at`, this never suspends the task, so it can run beside a parallel loop.
 fn fill(file: io.File, at: Size, edit into: [u8]) {
+  claim every contents: List<u8> {
+    if succeeds and has_read_from(contents) { is_part_of(contents, at, into) }
+  }
+
   var done: Size = 0
   while done < into.size {
+    invariant done <= into.size
+    invariant every contents: List<u8> {
+      if has_read_from(contents) { is_part_of(contents, at, into[..done]) }
+    }
+
     match Disk.read_at(file.handle, at + done, edit into[done..]) {
       :ok(0) => fail file.error(:changed)
       :ok(size) => done += size
@@ -65,5 +119,16 @@ fn fill(file: io.File, at: Size, edit into: [u8]) {
 fn pick(bytes: [u8], stride: Size, offset: Size, edit into: [u8]) {
   require offset + 2 <= stride, bytes.size == into.size / 2 * stride
 
-  for i in 0..into.size / 2 { into.store_le16(2 * i, bytes.load_le16(i * stride + offset)) }
+  claim every i in 0..into.size / 2 {
+    into[2 * i] == bytes[i * stride + offset] and into[2 * i + 1] == bytes[i * stride + offset + 1]
+  }
+
+  for i in 0..into.size / 2 {
+    invariant every done in 0..i {
+      into[2 * done] == bytes[done * stride + offset]
+        and into[2 * done + 1] == bytes[done * stride + offset + 1]
+    }
+
+    into.store_le16(2 * i, bytes.load_le16(i * stride + offset))
+  }
 }
