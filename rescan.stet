@@ -11,7 +11,7 @@ import ./src/batch { Batch }
 import ./src/channel { Reader }
 import ./src/flux { bins_of, frame_size_for }
 import ./src/judge { Judge }
-import ./src/model { are_spaced }
+import ./src/model { Model, are_spaced }
 import ./src/survey { Survey }
 import ./src/tuning { SampleRate, Settings }
 import ./src/wav { BadRecording }
@@ -49,6 +49,23 @@ export fn rescan(path: Str, channel: Size, settings: [Settings]) waits -> Report
     }
   }
 
+  // Whatever the file holds, each band gets exactly the onsets of the chosen channel.
+  claim never uses files except [files.read]
+  claim if succeeds {
+    any scan(_, _, reader) returned _ {
+      reader.channel == channel
+        and wav.read_layout returned reader.layout
+        and result.sample_rate == reader.layout.format.sample_rate
+        and result.sample_count == reader.layout.sample_count
+        and result.has_wrong_length == reader.layout.has_wrong_length
+        and every samples: List<i16> {
+          if reader.is_reading(samples) {
+            are_onsets_of(result.onsets, samples, result.sample_rate, settings)
+          }
+        }
+    }
+  }
+
   file = io.open(system.any_path(path))
   layout = wav.read_layout(file)
   (sample_rate, channel_count) = (layout.format.sample_rate, layout.format.channel_count)
@@ -56,18 +73,71 @@ export fn rescan(path: Str, channel: Size, settings: [Settings]) waits -> Report
 
   for each in settings { check_band(each.band, sample_rate) }
 
+  var reader = Reader(layout, channel)
+  Report {
+    sample_rate,
+    sample_count: layout.sample_count,
+    has_wrong_length: layout.has_wrong_length,
+    onsets: scan(file, settings, edit reader),
+  }
+}
+
+// Whether each band has the onsets that a live detector is proved to report for these samples.
+pub spec fn are_onsets_of(
+  onsets: [List<Size>],
+  samples: [i16],
+  sample_rate: SampleRate,
+  settings: [Settings],
+) -> Bool {
+  onsets.size == settings.size and every i, each in settings {
+    2 * each.band.high_hz <= sample_rate
+      and onsets[i] == Model { sample_rate, settings: each }.onsets_in(samples)
+  }
+}
+
+fn scan(file: io.File, settings: [Settings], edit reader: Reader) -> List<List<Size>> {
+  spec layout = old reader.layout
+
+  require every each in settings {
+    2 * Int(each.band.high_hz) <= reader.layout.format.sample_rate
+  }
+
+  claim reader.layout == layout and reader.channel == old reader.channel
+  claim if succeeds { result.size == settings.size }
+  claim if succeeds {
+    every i, found in result {
+      are_spaced(found, layout.format.sample_rate, settings[i].min_gap_ms)
+        and every onset in found { onset < layout.sample_count }
+    }
+  }
+
+  claim every samples: List<i16> {
+    if succeeds and reader.is_reading(samples) {
+      are_onsets_of(result, samples, layout.format.sample_rate, settings)
+    }
+  }
+
+  (sample_rate, size) = (reader.layout.format.sample_rate, reader.layout.sample_count)
   survey =
     Survey(frame_size_for(sample_rate), settings.map(each => bins_of(each.band, sample_rate)))
-  size = layout.sample_count
-  var judge = Judge(sample_rate, settings, size), reader = Reader(layout, channel)
+  var judge = Judge(sample_rate, settings, size)
 
   // While other cores survey one batch, this one judges the last batch and reads the next into it.
   var surveyed = Batch(survey, size), unsurveyed = Batch(survey, size), start: Size? = 0
   while start is some(at) {
-    invariant judge.suits(sample_rate, settings, size)
+    invariant reader.layout == layout and reader.channel == old reader.channel
+    invariant judge.suits(sample_rate, settings, size) and judge.bins() == survey.bins
+    invariant surveyed.suits(survey, size) and unsurveyed.suits(survey, size)
     invariant judge.position == surveyed.position_before(0)
     invariant surveyed.position_after() == unsurveyed.position_before(0)
-      and unsurveyed.leads_to(start)
+    invariant unsurveyed.leads_to(start) and unsurveyed.is_read()
+    invariant every samples: List<i16> {
+      if reader.is_reading(samples) {
+        judge.has_heard(samples)
+          and surveyed.has_readings_of(samples, survey.bins)
+          and unsurveyed.holds(samples)
+      }
+    }
 
     _ = parallel.both_complete(
       () => {
@@ -79,20 +149,38 @@ export fn rescan(path: Str, channel: Size, settings: [Settings]) waits -> Report
     )
 
     swap(edit surveyed, edit unsurveyed)
-    loop {
-      if not tasks.yield_now() { fail file.error(:canceled) }
-      if unsurveyed.is_read() { break }
-      unsurveyed.read_some(file, edit reader)
-    }
+    read_the_rest(file, edit reader, edit unsurveyed)
   }
 
   judge.hear(surveyed)
   unsurveyed.survey(survey)
   judge.hear(unsurveyed)
-  Report {
-    sample_rate,
-    sample_count: size,
-    has_wrong_length: layout.has_wrong_length,
-    onsets: judge.onsets(),
+  judge.onsets()
+}
+
+// It gives way to other tasks at least once, and after each read.
+fn read_the_rest(file: io.File, edit reader: Reader, edit batch: Batch) {
+  require reader.layout.sample_count == batch.recording_size
+
+  claim reader.layout == old reader.layout and reader.channel == old reader.channel
+  claim batch.is_placed_like(old batch) and if succeeds { batch.is_read() }
+  claim every samples: List<i16> {
+    if succeeds and reader.is_reading(samples) {
+      (old reader).is_reading(samples) and if (old batch).holds(samples) { batch.holds(samples) }
+    }
+  }
+
+  loop {
+    invariant reader.layout == old reader.layout and reader.channel == old reader.channel
+    invariant batch.is_placed_like(old batch)
+    invariant every samples: List<i16> {
+      if reader.is_reading(samples) {
+        (old reader).is_reading(samples) and if (old batch).holds(samples) { batch.holds(samples) }
+      }
+    }
+
+    if not tasks.yield_now() { fail file.error(:canceled) }
+    if batch.is_read() { return }
+    batch.read_some(file, edit reader)
   }
 }

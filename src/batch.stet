@@ -6,7 +6,7 @@
 part proofs/batch
 
 import io
-import ./channel { Reader, has_read_from, is_channel }
+import ./channel { Reader }
 import ./flux { Bins, Hop, band_at, hop_at, reading_at }
 import ./rows { Row, lanes, zeros }
 import ./survey { Readings, Survey, bank_size, decoded, has_reading, most_frames }
@@ -143,7 +143,10 @@ pub fn Batch.move_to(edit self, start: Size) -> Size? {
 }
 
 pub spec fn Batch.is_placed_like(self, other: Batch) -> Bool {
-  @start == other.start
+  @hop == other.hop
+    and @bank_count == other.bank_count
+    and @recording_size == other.recording_size
+    and @start == other.start
     and @size == other.size
     and @advance == other.advance
     and @jobs.size == other.jobs.size
@@ -156,14 +159,9 @@ pub fn Batch.read_some(edit self, file: io.File, edit reader: Reader) {
 
   claim reader.layout == old reader.layout and reader.channel == old reader.channel
   claim @is_placed_like(old self)
-  claim every contents: List<u8> {
-    every recording: List<i16> {
-      if succeeds
-          and has_read_from(contents)
-          and is_channel(recording, contents, reader.layout, reader.channel)
-          and (old self).holds(recording) {
-        @holds(recording)
-      }
+  claim every recording: List<i16> {
+    if succeeds and reader.is_reading(recording) {
+      (old reader).is_reading(recording) and if (old self).holds(recording) { @holds(recording) }
     }
   }
 

@@ -14,7 +14,7 @@ const most_per_call = 1 << 21
 
 // Whether every read so far has agreed with `contents`, as it does unless the file is being
 // changed.
-pub spec fn has_read_from(contents: [u8]) -> Bool {
+spec fn has_read_from(contents: [u8]) -> Bool {
   every Disk.read_at(_, at, into) returned outcome {
     if outcome is :ok(size) { is_part_of(contents, at, into[..size.clamp(0, into.size)]) }
   }
@@ -32,14 +32,34 @@ pub spec fn is_channel(samples: [i16], contents: [u8], layout: Layout, channel: 
   }
 }
 
-pub type Reader { pub readonly layout: Layout, pub readonly channel: Size, piece: List<u8> = [] }
-  where channel < layout.format.channel_count
+// Some bytes that were read, and their position in the file.
+spec data Read { at: Int, bytes: List<u8> }
+
+pub type Reader {
+  pub readonly layout: Layout,
+  pub readonly channel: Size,
+  piece: List<u8> = [],
+  // A proof can't follow the disk's calls through a parallel loop, so this notes what they gave.
+  reads: ProofOnly<List<Read>> = proof_only([]),
+} where channel < layout.format.channel_count
   claim every method { @layout == old @layout and @channel == old @channel }
+
+// Whether `samples` is the reader's channel, in a file that agrees with all that it has read.
+pub spec fn Reader.is_reading(self, samples: [i16]) -> Bool {
+  any contents: List<u8> {
+    @agrees_with(contents) and is_channel(samples, contents, @layout, @channel)
+  }
+}
+
+spec fn Reader.agrees_with(self, contents: [u8]) -> Bool {
+  every each in @reads { is_part_of(contents, each.at, each.bytes) }
+}
 
 pub fn Reader.new(layout: Layout, channel: Size) -> Reader {
   require channel < layout.format.channel_count
 
   claim result.layout == layout and result.channel == channel
+  claim every contents: List<u8> { result.agrees_with(contents) }
 
   Reader { layout, channel }
 }
@@ -50,18 +70,30 @@ pub fn Reader.read_some(edit self, file: io.File, first: Size, edit into: [u8]) 
   require first + into.size / 2 <= @layout.sample_count
 
   claim if succeeds { min(into.size / 2, 1) <= result <= into.size / 2 }
+  claim every samples: List<i16> {
+    if succeeds and @is_reading(samples) {
+      (old self).is_reading(samples)
+        and decoded(into[..2 * result]) == samples[first..first + result]
+    }
+  }
+
+  // It notes nothing but what the disk gave it.
   claim every contents: List<u8> {
-    every samples: List<i16> {
-      if succeeds and has_read_from(contents) and is_channel(samples, contents, @layout, @channel) {
-        decoded(into[..2 * result]) == samples[first..first + result]
-      }
+    if succeeds and has_read_from(contents) and (old self).agrees_with(contents) {
+      @agrees_with(contents)
     }
   }
 
   stride = 2 * @layout.format.channel_count
   count = min(into.size / 2, most_per_call / stride)
   if stride == 2 {
-    fill(file, @layout.start + 2 * first, edit into[..2 * count])
+    fill(file, @layout.start + 2 * first, edit into[..2 * count], edit @reads)
+    prove every contents: List<u8> {
+      if @agrees_with(contents) {
+        (old self).agrees_with(contents) and @has_picked(into, contents, first, count)
+      }
+    }
+
     return count
   }
 
@@ -69,16 +101,29 @@ pub fn Reader.read_some(edit self, file: io.File, first: Size, edit into: [u8]) 
   while done < count {
     invariant done <= count
     invariant every contents: List<u8> {
-      if has_read_from(contents) { @has_picked(into, contents, first, done) }
+      if @agrees_with(contents) {
+        (old self).agrees_with(contents) and @has_picked(into, contents, first, done)
+      }
+    }
+
+    invariant every contents: List<u8> {
+      if has_read_from(contents) and (old self).agrees_with(contents) { @agrees_with(contents) }
     }
 
     end = min(done + piece_size / stride, count)
     size = (end - done) * stride
     @piece.grow_to(size, 0)
-    fill(file, @layout.start + (first + done) * stride, edit @piece[..size])
+    spec before = self
+    fill(file, @layout.start + (first + done) * stride, edit @piece[..size], edit @reads)
+    prove every contents: List<u8> {
+      @agrees_with(contents)
+        == (before.agrees_with(contents)
+          and is_part_of(contents, @layout.start + (first + done) * stride, @piece[..size]))
+    }
+
     pick(@piece[..size], stride, 2 * @channel, edit into[2 * done..2 * end])
     prove every contents: List<u8> {
-      if has_read_from(contents) { @has_picked(into, contents, first, end) }
+      if @agrees_with(contents) { @has_picked(into, contents, first, end) }
     }
 
     done = end
@@ -96,7 +141,8 @@ spec fn Reader.has_picked(self, into: [u8], contents: [u8], first: Int, count: I
 }
 
 // Unlike `File.read_at`, this never suspends the task, so it can run beside a parallel loop.
-fn fill(file: io.File, at: Size, edit into: [u8]) {
+fn fill(file: io.File, at: Size, edit into: [u8], edit reads: ProofOnly<List<Read>>) {
+  claim if succeeds { reads == old reads + [Read { at, bytes: into }] }
   claim every contents: List<u8> {
     if succeeds and has_read_from(contents) { is_part_of(contents, at, into) }
   }
@@ -114,6 +160,8 @@ fn fill(file: io.File, at: Size, edit into: [u8]) {
       :failed(reason) => fail file.error(reason)
     }
   }
+
+  reads = proof_only(reads + [Read { at, bytes: into }])
 }
 
 fn pick(bytes: [u8], stride: Size, offset: Size, edit into: [u8]) {

@@ -4,10 +4,10 @@ part proofs/judge
 
 import ./bank { Bank, has_bit, readings_in }
 import ./batch { Batch, overlap }
-import ./flux { Reading, frame_size_for }
+import ./flux { Bins, Reading, frame_size_for }
 import ./model { Model, are_spaced }
 import ./rows { Row }
-import ./survey { bank_size, most_frames }
+import ./survey { bank_size, has_reading, most_frames }
 import ./tuning { SampleRate, Settings, samples_in }
 
 pub type Judge {
@@ -18,6 +18,7 @@ pub type Judge {
   // The middle of the last frame that has been heard, or 0.
   pub readonly position: ProofOnly<Size> = proof_only(0),
 }
+  claim @position == 0 or @position + @hop <= @recording_size
   claim @panels.size == @band_count.ceil_div(bank_size)
   claim every number, panel in @panels {
     panel.tallies.size == min(@band_count - bank_size * number, bank_size)
@@ -45,11 +46,14 @@ pub spec fn Judge.model(self, band: Int) -> Model {
   @panels[band / bank_size].bank.models[band % bank_size]
 }
 
-// What a band has heard so far.
-pub spec fn Judge.readings(self, band: Int) -> [Reading] {
-  require 0 <= band < @band_count
+pub spec fn Judge.bins(self) -> [Bins] {
+  range_list(0, @band_count).map(band => @model(band).bins())
+}
 
-  readings_in(@panels[band / bank_size].bank.rows, band % bank_size)
+// Whether each band's readings so far are those of a recording.
+pub spec fn Judge.has_heard(self, recording: [i16]) -> Bool {
+  recording.size == @recording_size
+    and every number, panel in @panels { panel.has_heard(number, recording) }
 }
 
 pub spec fn Judge.threshold(self, band: Int) -> F64 {
@@ -79,6 +83,9 @@ pub fn Judge.new(sample_rate: SampleRate, settings: [Settings], recording_size: 
   require every each in settings { 2 * Int(each.band.high_hz) <= sample_rate }
 
   claim result.suits(sample_rate, settings, recording_size) and result.position == 0
+  claim every recording: List<i16> {
+    result.has_heard(recording) == (recording.size == recording_size)
+  }
 
   Judge {
     panels: List.filled_by(settings.size.ceil_div(bank_size), i => {
@@ -100,8 +107,14 @@ pub fn Judge.hear(edit self, batch: Batch) {
     and @hop == old @hop
     and @recording_size == old @recording_size
   claim every band in 0..@band_count { identical(@model(band), (old self).model(band)) }
-  claim @position == batch.position_after()
+  claim @position == batch.position_after() and @bins() == (old self).bins()
+  claim every recording: List<i16> {
+    if (old self).has_heard(recording) and batch.has_readings_of(recording, @bins()) {
+      @has_heard(recording)
+    }
+  }
 
+  spec bins = @bins()
   for number, edit panel in @panels {
     invariant every i, each in @panels {
       identical(each.bank.models, (old @panels)[i].bank.models)
@@ -112,20 +125,38 @@ pub fn Judge.hear(edit self, batch: Batch) {
         )
     }
 
+    invariant every i in number..@panels.size { identical(@panels[i], (old @panels)[i]) }
+    invariant every recording: List<i16> {
+      every i in 0..number {
+        if (old self).has_heard(recording) and batch.has_readings_of(recording, bins) {
+          @panels[i].has_heard(i, recording)
+        }
+      }
+    }
+
+    prove every k, model in panel.bank.models { bins[bank_size * number + k] == model.bins() }
     panel.hear(batch, number)
   }
 
   @position = proof_only(Size(batch.position_after()))
 }
 
-// Returns each band's onsets so far.
+// Returns each band's onsets, once no frame with a flux is left.
 pub fn Judge.onsets(self) -> List<List<Size>> {
+  proved require @recording_size < max(@position, overlap * @hop) + 2 * @hop
+
   claim result.size == @band_count
   claim every band, found in result {
-    model = @model(band)
-    found == model.heard(@readings(band)).onsets
-      and are_spaced(found, model.sample_rate, model.settings.min_gap_ms)
+    are_spaced(found, @model(band).sample_rate, @model(band).settings.min_gap_ms)
       and every onset in found { onset < @recording_size }
+  }
+
+  claim every recording: List<i16> {
+    every band, found in result {
+      if @has_heard(recording) { found == @model(band).onsets_in(recording) }
+    }
+  } by {
+    has_heard_it_all(@panels[band / bank_size], band / bank_size, band % bank_size, recording)
   }
 
   List.filled_by(@band_count, band => @panels[band / bank_size].tallies[band % bank_size].onsets)
@@ -157,11 +188,24 @@ fn Panel.hear(edit self, batch: Batch, number: Size) {
 
   claim identical(@bank.models, old @bank.models)
   claim @is_at(batch.position_after(), batch.hop, batch.recording_size)
+  claim every recording: List<i16> {
+    if (old self).has_heard(number, recording)
+        and (old self).is_served_by(batch, number, recording) {
+      @has_heard(number, recording)
+    }
+  }
 
   for job, readings in batch.jobs {
     invariant identical(@bank.models, old @bank.models)
     invariant @is_at(batch.position_before(job), batch.hop, batch.recording_size)
+    invariant every recording: List<i16> {
+      if (old self).has_heard(number, recording)
+          and (old self).is_served_by(batch, number, recording) {
+        @has_heard(number, recording)
+      }
+    }
 
+    spec before = self
     (start, frame_count) = batch.frames_of(job)
     rows = readings[number]
     if start == 0 {
@@ -175,6 +219,18 @@ fn Panel.hear(edit self, batch: Batch, number: Size) {
       batch.hop,
       proof_only(batch.recording_size),
     )
+
+    prove identical(
+      @bank.rows,
+      before.bank.rows + rows[if start == 0 { 0 } else { overlap }..frame_count],
+    )
+    prove every recording: List<i16> {
+      if before.has_heard(number, recording) and before.is_served_by(batch, number, recording) {
+        @has_heard(number, recording)
+      }
+    } by {
+      hears_a_job(before, self, batch, job, number, recording)
+    }
   }
 }
 

@@ -9,6 +9,112 @@ spec fn Panel.is_at(self, position: Int, hop: Int, recording_size: Int) -> Bool 
     and every tally in @tallies { tally.recording_size == recording_size }
 }
 
+// `number` is the panel's place among the judge's.
+spec fn Panel.has_heard(self, number: Int, recording: [i16]) -> Bool {
+  every k, model in @bank.models {
+    every frame, row in @bank.rows {
+      has_reading(
+        row,
+        bank_size * number + k,
+        recording,
+        (frame + 1) * model.hop(),
+        model.hop(),
+        model.bins(),
+      )
+    }
+  }
+}
+
+// Whether a batch has a recording's readings in this panel's bands.
+spec fn Panel.is_served_by(self, batch: Batch, number: Int, recording: [i16]) -> Bool {
+  0 <= number < batch.bank_count and every job in 0..batch.jobs.size {
+    every k, model in @bank.models {
+      batch.job_has_readings(job, bank_size * number + k, recording, model.bins())
+    }
+  }
+}
+
+proof fn hears_a_job(
+  before: Panel,
+  now: Panel,
+  batch: Batch,
+  job: Size,
+  number: Int,
+  recording: [i16],
+) {
+  require job < batch.jobs.size,
+    before.is_served_by(batch, number, recording),
+    before.has_heard(number, recording)
+  require before.is_at(batch.position_before(job), batch.hop, batch.recording_size)
+
+  (start, count) = (batch.frames_of(job).0, batch.frames_of(job).1)
+  first = if start == 0 { 0 } else { overlap }
+
+  require identical(now.bank.models, before.bank.models)
+  require identical(now.bank.rows, before.bank.rows + batch.jobs[job][number][first..count])
+
+  claim now.has_heard(number, recording)
+
+  prove every k, model in now.bank.models {
+    every frame, row in now.bank.rows {
+      has_reading(
+        row,
+        bank_size * number + k,
+        recording,
+        (frame + 1) * model.hop(),
+        model.hop(),
+        model.bins(),
+      )
+    }
+  } by {
+    if frame >= before.bank.rows.size {
+      in_job = frame - before.bank.rows.size + first
+      prove batch.job_has_readings(job, bank_size * number + k, recording, model.bins())
+      prove (frame + 1) * model.hop() == start + (in_job + 1) * batch.hop
+      prove identical(row, batch.jobs[job][(bank_size * number + k) / bank_size][in_job])
+    }
+  }
+}
+
+// Either the panel has heard every frame, or none of them has a flux.
+proof fn has_heard_it_all(panel: Panel, number: Int, k: Int, recording: [i16]) {
+  require number >= 0, 0 <= k < panel.tallies.size, panel.has_heard(number, recording)
+
+  model = panel.bank.models[k]
+  (count, hop) = (panel.bank.rows.size, model.hop())
+
+  require count == 0 or (count + 1) * hop <= recording.size
+  require recording.size < max(count * hop, overlap * hop) + 2 * hop
+
+  claim panel.tallies[k].onsets == model.onsets_in(recording)
+
+  all = model.readings_in(recording)
+  prove count <= all.size <= max(count, overlap)
+  prove every frame in 0..count {
+    identical(readings_in(panel.bank.rows, k)[frame], all[frame])
+  } by {
+    unfold has_reading(
+      panel.bank.rows[frame],
+      bank_size * number + k,
+      recording,
+      (frame + 1) * hop,
+      hop,
+      model.bins(),
+    )
+  }
+
+  prove identical(readings_in(panel.bank.rows, k), all[..count])
+  prove every frame in count..all.size {
+    model.heard(all[..frame + 1]).onsets == model.heard(all[..frame]).onsets
+  } by {
+    one_more_frame(model, all, frame)
+    unfold model.begins_call(all, frame)
+  }
+
+  prove identical(all[..all.size], all)
+  cases all.size - count
+}
+
 // Whether the tallies differ only in their onsets.
 spec fn are_alike(now: [Tally], before: [Tally]) -> Bool {
   now.size == before.size and every i, tally in now {
