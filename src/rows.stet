@@ -35,21 +35,21 @@ pub inline fn zipped(a: Row, b: Row, run: Size) -> (Row, Row) {
   (low, high)
 }
 
-// Returns the columns of a square of 16 rows. It takes row i from `row(i)`.
-pub inline fn transposed(row: pure fn(Lane) -> Row) -> [Row; lanes] {
+// Returns the columns of a square of 16 rows.
+pub inline fn transposed(rows: [Row; lanes]) -> [Row; lanes] {
   claim every i in 0..lanes {
-    every k in 0..lanes { identical(result[i][k], row(k)[i]) }
+    every k in 0..lanes { identical(result[i][k], rows[k][i]) }
   }
 
   var halfway = [[zeros; 4]; 4], columns = [zeros; lanes]
   for i in 0..4 {
-    halfway[i] = dealt(row(i), row(i + 4), row(i + 8), row(i + 12))
+    halfway[i] = dealt(rows[i], rows[i + 4], rows[i + 8], rows[i + 12])
   }
 
   for i in 0..4 {
     invariant every done in 0..lanes {
       every k in 0..lanes {
-        if done % 4 < i { identical(columns[done][k], row(k)[done]) }
+        if done % 4 < i { identical(columns[done][k], rows[k][done]) }
       }
     }
 

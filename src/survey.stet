@@ -291,7 +291,6 @@ simd fn next_columns(magnitudes: [F32], edit columns: [Column]) {
   require magnitudes.size == lanes * columns.size
   proved require columns.size % lanes == 0
 
-  claim never panics
   claim every bin, column in columns {
     follows(column, (old columns)[bin], magnitudes, bin, columns.size)
   }
@@ -306,11 +305,19 @@ simd fn next_columns(magnitudes: [F32], edit columns: [Column]) {
       }
     }
 
-    bins = transposed(frame => {
-      row = magnitudes[frame * width + lanes * square..][..lanes]
-      row_of(k => row[k])
-    })
+    var frames = [zeros; lanes]
+    for frame in 0..lanes {
+      invariant every done in 0..frame {
+        every k in 0..lanes {
+          identical(frames[done][k], magnitudes[done * width + lanes * square + k])
+        }
+      }
 
+      row = magnitudes[frame * width + lanes * square..][..lanes]
+      frames[frame] = row_of(k => row[k])
+    }
+
+    bins = transposed(frames)
     for bin, edit column in columns.chunk(square, lanes) { column = column.next(bins[bin]) }
   }
 }
@@ -349,7 +356,7 @@ simd fn read_bank(columns: [Column], bands: [Span], edit readings: [Row]) {
     totals[bank_size + i] = row_of(k => sums.fluxes[k].sqrt())
   }
 
-  for frame, row in transposed(i => totals[i]) { readings[frame] = row }
+  for frame, row in transposed(totals) { readings[frame] = row }
 }
 
 // Adds up the bins in `ordered_sum`'s order.
