@@ -34,6 +34,8 @@ pub data Layout {
   has_wrong_length: Bool,
 } where start + sample_count * 2 * format.channel_count <= Size.largest()
 
+pub spec fn Layout.end(self) -> Int { @start + 2 * @format.channel_count * @sample_count }
+
 const pcm_tag = 1
 const extensible_tag = 0xFFFE
 
@@ -45,6 +47,11 @@ type Chunk { name: List<u8>, start: Size, size: u32 }
 
 // Walks the file's chunks as far as its samples.
 pub fn read_layout(file: io.File) -> Layout fails io.Error | BadRecording {
+  // Whatever the header says, the samples are inside the file.
+  claim every contents: List<u8> {
+    if succeeds and io.holds(file.name, contents) { result.end() <= contents.size }
+  }
+
   file_size = file.size()
   top = file.read_exact(0, 12) else fail BadRecording.not_wav
   if not (top.starts_with("RIFF") or top.starts_with("RF64")) or not top.ends_with("WAVE") {
@@ -114,6 +121,19 @@ fn layout_of(
   stated_size: u64,
 ) -> Layout {
   require start <= file_size
+
+  claim if succeeds {
+    result.start == start and result.format == format and result.end() <= file_size
+  }
+
+  // No stated sample that's in the file is left out, and any other length is warned of.
+  claim if succeeds {
+    result.end() + 2 * format.channel_count > min(start + stated_size, file_size)
+  }
+
+  claim if succeeds {
+    result.has_wrong_length or result.end() == start + stated_size
+  }
 
   var size = file_size - start
   if stated_size < u64(size)
