@@ -180,3 +180,24 @@ test "every size of frame gets exactly the plain detector's answers" {
     expect detector.threshold() == expected.thresholds.last()
   }
 }
+
+test "gusts are ignored and a trill is one call, in other bands and at other rates" {
+  set_time_limit(120s)
+
+  (rate, low_hz) =
+    each((8_000, 500), (11_025, 3_000), (48_000, 1_000), (48_000, 8_000), (250_000, 40_000))
+  band = Band { low_hz: u32(low_hz), high_hz: u32(low_hz + 2_000) }
+  var scene = Scene(rate, 6.0)
+  scene.add_wind(rate, time => 0.002 + 0.06 * gusts(time, 1.5))
+  expect_calls(scene, [], Settings { band })
+  expect detect(scene, Settings { band, floor: 0.002, ceiling: 0.002, trill_gap_ms: 0 }).size >= 4
+
+  for note in 0..20 {
+    scene.add_note(3.0 + 0.06 * F64(note), 0.03, F64(low_hz + 1_000), 0.3)
+  }
+
+  expect_calls(scene, [3.0], Settings { band })
+}
+
+expect "{BandTooHigh { high_hz: 5_000, sample_rate: 8_000 }}"
+  == "the band reaches 5000 Hz, which is over half the sample rate of 8000"

@@ -40,6 +40,34 @@ fn detectors_on_several_threads_agree_whatever_their_block_size() {
 }
 
 #[test]
+fn two_hours_of_uneven_gusts_cost_no_clips() {
+    let mut seed = 1u64;
+    let mut random = || {
+        seed = seed.wrapping_mul(6364136223846793005).wrapping_add(1442695040888963407);
+        (seed >> 11) as f64 / (1u64 << 53) as f64
+    };
+    let fixed = Settings { floor: 0.004, ceiling: 0.004, ..warbler() };
+    let mut detectors = [warbler(), fixed].map(|settings| (Detector::new(SAMPLE_RATE, &settings).unwrap(), 0));
+    let (mut rumble, mut onsets) = (0.0, vec![0; 2_000]);
+    while detectors[0].0.samples_delivered().unwrap() < 2 * 3_600 * SAMPLE_RATE as usize {
+        // A gust lasts one to eight seconds, and is up to 30 dB over the calm.
+        let (size, peak) = ((1.0 + 7.0 * random()) * SAMPLE_RATE as f64, 0.12 * random());
+        let gust: Vec<_> = (0..size as usize)
+            .map(|index| {
+                let (part, hiss) = (index as f64 / size, 2.0 * random() - 1.0);
+                rumble = 0.95 * rumble + 0.5 * hiss;
+                ((0.004 + peak * (4.0 * part * (1.0 - part)).powi(4)) * (hiss + rumble) * 32_768.0) as i16
+            })
+            .collect();
+        for (detector, count) in &mut detectors {
+            *count += detector.feed(&gust, &mut onsets).unwrap();
+        }
+    }
+    assert_eq!(detectors[0].1, 0);
+    assert!(detectors[1].1 > 1_000, "a fixed threshold reported only {}", detectors[1].1);
+}
+
+#[test]
 fn a_short_buffer_is_refused_and_the_detector_carries_on() {
     let mut detector = Detector::new(SAMPLE_RATE, &warbler()).unwrap();
     let error = detector.feed(&[0; 257], &mut [0; 1]).unwrap_err();
