@@ -161,8 +161,12 @@ inline fn Analyzer.transform(self, hop: [i16], edit state: [Points]) {
     @wanted,
   )
 
+  spec rows = @last_hop_in(state) + rows_in(hop)
+  proof unfold spectrum_of(rows, @frame_size)
+
   (a, b) = (@window.size, @window.size + @window.size / 2)
   if hop.size == square_hop {
+    prove identical(state[16..24] + rows_in(hop), rows) and a == 16
     transform_square(hop, @window, @wanted, edit state[16..24], edit state[..16])
   } else {
     if hop.size >= shortest_hop {
@@ -171,7 +175,7 @@ inline fn Analyzer.transform(self, hop: [i16], edit state: [Points]) {
       load(spread_out(hop), @window, edit state[a..b], edit state[b..])
     }
 
-    prove identical(state[b..], windowed_rows(@last_hop_in(old state) + rows_in(hop), @window))
+    prove identical(state[b..], windowed_rows(rows, @window))
     fft.transform(edit state[b..], @stages, edit state[..b][..a])
   }
 }
