@@ -33,6 +33,7 @@ pub type Detector {
   adaptive: Threshold,
   calls: Calls,
   delivered: Size = 0,
+  // Says what it has to report. proved.stet has the rules that follow from that.
   pub readonly model: ProofOnly<Model>,
   // Every onset that `feed` has returned.
   pub readonly reported: ProofOnly<List<Size>> = proof_only([]),
@@ -51,6 +52,7 @@ pub type Detector {
   claim @calls.last_onset == @reported.last()
   claim 1000 * @calls.min_gap >= @settings().min_gap_ms * @sample_rate
   claim @delivered + @meter.missing >= (@calls.last_onset else -@meter.hop()) + 2 * @meter.hop()
+  // Its parts are set up as the model is, and have got as far.
   claim @delivered == @stream().size
   claim @meter.hop() == @model.hop() and @meter.bins == @model.bins()
   claim identical(@adaptive.pace, @model.pace())
@@ -111,6 +113,8 @@ export simd fn Detector.feed(edit self, block: [i16], edit onsets: [Size]) -> Si
   var count = 0, at = 0
   while at < block.size {
     invariant @delivered == old @delivered + at and @latency() == old @latency()
+
+    // The samples before `at` have been taken, and all that they revealed has been written.
     invariant @stream() == old @stream() + block[..at]
     invariant count <= onsets.size and @reported == old @reported + onsets[..count]
     invariant every onset in onsets[..count] { onset > old @delivered - @latency() }
@@ -168,11 +172,9 @@ inline fn Detector.advance(edit self, samples: [i16]) -> Size? {
   spec before = @heard()
   @delivered += samples.size
   reading = try @meter.add(samples)
+  spec after = @model.next(before, reading, @delivered - @model.hop())
   prove @meter.readings().size * @model.hop() == @delivered - @model.hop()
-  prove identical(
-    @model.heard(@meter.readings()),
-    @model.next(before, reading, @delivered - @model.hop()),
-  )
+  prove identical(@model.heard(@meter.readings()), after)
   proof unfold @model.next(before, reading, @delivered - @model.hop())
   flux = reading.flux else {
     @adaptive.catch_up(reading.level)
@@ -180,8 +182,14 @@ inline fn Detector.advance(edit self, samples: [i16]) -> Size? {
   }
 
   middle = @delivered - @meter.hop()
+  spec was_in_call = before.last_rise is some(rise) and @model.is_within_trill(middle - rise)
+  prove @calls.is_in_call(middle) == was_in_call
   is_onset = @calls.hear(middle, flux, @adaptive.value)
+  prove @calls.last_rise == after.last_rise
+  prove @calls.is_in_call(middle) == (was_in_call or flux > before.threshold)
   @adaptive.follow(reading.level, @calls.is_in_call(middle))
+  prove identical(@adaptive.wind.levels_in(0), after.levels)
+  prove identical(@adaptive.value, after.threshold)
   if not is_onset { return none }
   @reported = proof_only(@reported + [middle])
   middle

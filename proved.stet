@@ -1,5 +1,5 @@
-// What follows from src/model.stet. A Detector is proved to report the model's onsets, so these are
-// its rules too.
+// What follows from src/model.stet. A Detector and a rescan are both proved to report the model's
+// onsets, so these rules hold for both.
 
 part src/proofs/rules
 
@@ -26,7 +26,6 @@ pub proof fn a_trill_is_one_call(model: Model, readings: [Reading], first: Int, 
   }
 
   trill_goes_on(model, readings, first, last)
-  onsets_stay(model, readings, first + 1, first + 1)
   onsets_stay(model, readings, last + 1, readings.size)
 }
 

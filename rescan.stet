@@ -49,7 +49,8 @@ export fn rescan(path: Str, channel: Size, settings: [Settings]) waits -> Report
     }
   }
 
-  // Whatever the file holds, each band gets exactly the onsets of the chosen channel.
+  // Each band gets exactly the onsets of the chosen channel, if the file doesn't change meanwhile.
+  // That `layout` is what the header means is only tested.
   claim never uses files except [files.read]
   claim if succeeds {
     any scan(_, _, reader) returned _ {
@@ -95,6 +96,7 @@ pub spec fn are_onsets_of(
   }
 }
 
+// Returns each band's onsets in the reader's channel.
 fn scan(file: io.File, settings: [Settings], edit reader: Reader) -> List<List<Size>> {
   spec layout = old reader.layout
 
@@ -128,9 +130,13 @@ fn scan(file: io.File, settings: [Settings], edit reader: Reader) -> List<List<S
     invariant reader.layout == layout and reader.channel == old reader.channel
     invariant judge.suits(sample_rate, settings, size) and judge.bins() == survey.bins
     invariant surveyed.suits(survey, size) and unsurveyed.suits(survey, size)
+
+    // Each batch carries on from where the one before it ends.
     invariant judge.position == surveyed.position_before(0)
     invariant surveyed.position_after() == unsurveyed.position_before(0)
     invariant unsurveyed.leads_to(start) and unsurveyed.is_read()
+
+    // What has been heard, surveyed and read is all of the same recording.
     invariant every samples: List<i16> {
       if reader.is_reading(samples) {
         judge.has_heard(samples)
@@ -171,14 +177,6 @@ fn read_the_rest(file: io.File, edit reader: Reader, edit batch: Batch) {
   }
 
   loop {
-    invariant reader.layout == old reader.layout and reader.channel == old reader.channel
-    invariant batch.is_placed_like(old batch)
-    invariant every samples: List<i16> {
-      if reader.is_reading(samples) {
-        (old reader).is_reading(samples) and if (old batch).holds(samples) { batch.holds(samples) }
-      }
-    }
-
     if not tasks.yield_now() { fail file.error(:canceled) }
     if batch.is_read() { return }
     batch.read_some(file, edit reader)

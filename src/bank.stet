@@ -29,12 +29,14 @@ pub type Bank {
   pub readonly rows: ProofOnly<List<Row>> = proof_only([]),
 }
   claim @models.size <= bank_size
+  // Each band's threshold is within that band's own limits, and is the one that it has live.
   claim every k, model in @models {
     model.settings.floor <= @threshold(k) <= model.settings.ceiling
   }
   claim every k, model in @models {
     identical(@threshold(k), model.heard(readings_in(@rows, k)).threshold)
   }
+  // What keeps that true.
   claim every k, model in @models {
     is_set_for(model, @floors[k], @ceilings[k], @margins[k], @call_lengths[k])
       and identical(@pace, model.pace())
@@ -163,7 +165,6 @@ pub simd fn Bank.hear(edit self, readings: [Row], edit beginnings: [u8]) {
 
   var thresholds = @thresholds, frames_left = @frames_left
   for frame, reading in readings {
-    invariant @wind.bin_counts == old @wind.bin_counts
     invariant every k in 0..bank_size { @floors[k] <= thresholds[k] <= @ceilings[k] }
     invariant every k, model in @models {
       is_after(

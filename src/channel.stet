@@ -25,7 +25,7 @@ spec fn is_part_of(contents: [u8], at: Int, part: [u8]) -> Bool {
 }
 
 // Whether `samples` is one channel of a file, in which the channels take turns.
-pub spec fn is_channel(samples: [i16], contents: [u8], layout: Layout, channel: Int) -> Bool {
+spec fn is_channel(samples: [i16], contents: [u8], layout: Layout, channel: Int) -> Bool {
   samples.size == layout.sample_count and every i, sample in samples {
     at = layout.start + 2 * (i * layout.format.channel_count + channel)
     at >= 0 and at + 2 <= contents.size and sample == i16.wrap(contents.load_le16(at))
@@ -88,26 +88,15 @@ pub fn Reader.read_some(edit self, file: io.File, first: Size, edit into: [u8]) 
   count = min(into.size / 2, most_per_call / stride)
   if stride == 2 {
     fill(file, @layout.start + 2 * first, edit into[..2 * count], edit @reads)
-    prove every contents: List<u8> {
-      if @agrees_with(contents) {
-        (old self).agrees_with(contents) and @has_picked(into, contents, first, count)
-      }
-    }
-
     return count
   }
 
   var done: Size = 0
   while done < count {
-    invariant done <= count
     invariant every contents: List<u8> {
       if @agrees_with(contents) {
         (old self).agrees_with(contents) and @has_picked(into, contents, first, done)
       }
-    }
-
-    invariant every contents: List<u8> {
-      if has_read_from(contents) and (old self).agrees_with(contents) { @agrees_with(contents) }
     }
 
     end = min(done + piece_size / stride, count)
@@ -149,11 +138,6 @@ fn fill(file: io.File, at: Size, edit into: [u8], edit reads: ProofOnly<List<Rea
 
   var done: Size = 0
   while done < into.size {
-    invariant done <= into.size
-    invariant every contents: List<u8> {
-      if has_read_from(contents) { is_part_of(contents, at, into[..done]) }
-    }
-
     match Disk.read_at(file.handle, at + done, edit into[done..]) {
       :ok(0) => fail file.error(:changed)
       :ok(size) => done += size

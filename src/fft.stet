@@ -49,7 +49,6 @@ pub fn stages_for(row_count: u16) -> List<Stage> {
   var stages = List<Stage>(), run = 1
   while run < point_count {
     invariant run.is_power_of_two()
-    invariant every stage in stages { stage.fits(row_count) }
 
     proof if run >= lanes { smaller_power_divides(u16(run / lanes), row_count / 2) }
     turns = List.filled_by(
@@ -106,11 +105,6 @@ simd fn do_stage(from: [Points], run: Size, turns: [Points], edit to: [Points]) 
       rows = run / lanes
       var start: Size = 0
       while start + rows <= turns.size {
-        invariant start % rows == 0 and start <= turns.size
-        invariant every row in 0..2 * start {
-          identical(to[row], staged_row(from, run, turns, row))
-        }
-
         for i in start..start + rows {
           invariant every row in 0..start + i {
             identical(to[row], staged_row(from, run, turns, row))

@@ -116,15 +116,6 @@ pub fn Judge.hear(edit self, batch: Batch) {
 
   spec bins = @bins()
   for number, edit panel in @panels {
-    invariant every i, each in @panels {
-      identical(each.bank.models, (old @panels)[i].bank.models)
-        and each.is_at(
-          if i < number { batch.position_after() } else { @position },
-          @hop,
-          @recording_size,
-        )
-    }
-
     invariant every i in number..@panels.size { identical(@panels[i], (old @panels)[i]) }
     invariant every recording: List<i16> {
       every i in 0..number {
@@ -196,14 +187,7 @@ fn Panel.hear(edit self, batch: Batch, number: Size) {
   }
 
   for job, readings in batch.jobs {
-    invariant identical(@bank.models, old @bank.models)
     invariant @is_at(batch.position_before(job), batch.hop, batch.recording_size)
-    invariant every recording: List<i16> {
-      if (old self).has_heard(number, recording)
-          and (old self).is_served_by(batch, number, recording) {
-        @has_heard(number, recording)
-      }
-    }
 
     spec before = self
     (start, frame_count) = batch.frames_of(job)
@@ -220,10 +204,6 @@ fn Panel.hear(edit self, batch: Batch, number: Size) {
       proof_only(batch.recording_size),
     )
 
-    prove identical(
-      @bank.rows,
-      before.bank.rows + rows[if start == 0 { 0 } else { overlap }..frame_count],
-    )
     prove every recording: List<i16> {
       if before.has_heard(number, recording) and before.is_served_by(batch, number, recording) {
         @has_heard(number, recording)
@@ -282,7 +262,6 @@ fn Panel.hear_frames(
     }
 
     // An onset is placed at the middle of its frame.
-    spec before = @tallies
     if beginnings[frame] != 0 {
       report(position + (frame + 1) * hop, beginnings[frame], edit @tallies)
     }

@@ -1,5 +1,7 @@
 // What the detector reports, as a function of the samples and the settings alone. It has no blocks,
-// batches or vectors, and it never runs.
+// batches or vectors, and it never runs. A Detector and a rescan are both proved to match it.
+//
+// It shares the arithmetic of the FFT and of `Pace.step` with them, and only tests check that.
 
 import ./flux { Bins, Hop, Reading, bins_of, frame_size_for, readings_in }
 import ./threshold { Pace, larger, wind_in, within }

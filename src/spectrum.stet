@@ -205,8 +205,6 @@ fn rows_read_by(first: Size, last: Size) -> u8 {
 
   var wanted: u8 = 0
   for bin in first..last + 1 {
-    invariant every done in first..bin { reads_wanted_rows(done, wanted) }
-
     wanted |= u8(1) << (bin / lanes % 8)
     wanted |= u8(1) << ((128 - bin % 128) / lanes % 8)
   }

@@ -169,7 +169,6 @@ simd fn Survey.read_with(
     spec before = columns
     next_columns(magnitudes, edit columns)
     prove @has_columns(columns, sound, lanes * group, count)
-    prove @has_rises(columns, sound, lanes * group, count)
     @read_group(columns, group, proof_only(sound), proof_only(count), edit readings)
   }
 }
@@ -210,7 +209,6 @@ inline fn Survey.measure_group(
     if at + hop_size > bytes.size { break }
 
     decode(bytes, at, edit samples)
-    prove samples == hop_at(sound, (first + frame + 1) * @hop(), @hop())
     @analyzer.measure(samples, edit state, edit magnitudes.chunk(frame, width))
     prove @has_magnitudes(magnitudes.chunk(frame, width), sound, first + frame)
   }
@@ -297,14 +295,6 @@ simd fn next_columns(magnitudes: [F32], edit columns: [Column]) {
 
   width = columns.size
   for square in 0..width / lanes {
-    invariant every bin, column in columns {
-      if bin < lanes * square {
-        follows(column, (old columns)[bin], magnitudes, bin, width)
-      } else {
-        identical(column, (old columns)[bin])
-      }
-    }
-
     var frames = [zeros; lanes]
     for frame in 0..lanes {
       invariant every done in 0..frame {
@@ -348,9 +338,6 @@ simd fn read_bank(columns: [Column], bands: [Span], edit readings: [Row]) {
     }
 
     sums = total(columns[band.start..band.start + band.count])
-    prove every k in 0..lanes {
-      identical(sums.levels[k], sums.item(k)) and identical(sums.fluxes[k], sums.item(lanes + k))
-    }
 
     totals[i] = row_of(k => sums.levels[k].sqrt())
     totals[bank_size + i] = row_of(k => sums.fluxes[k].sqrt())

@@ -70,18 +70,6 @@ proof fn part_reads_alike(
   require has_reading(row, band, part, middle, hop, bins)
 
   claim has_reading(row, band, recording, start + middle, hop, bins)
-
-  prove every at in 0..=size - hop { hop_at(part, at, hop) == hop_at(recording, start + at, hop) }
-  prove identical(band_at(part, middle, hop, bins), band_at(recording, start + middle, hop, bins))
-  if middle >= 3 * hop {
-    prove identical(
-      band_at(part, middle - 2 * hop, hop, bins),
-      band_at(recording, start + middle - 2 * hop, hop, bins),
-    )
-  }
-
-  unfold has_reading(row, band, part, middle, hop, bins)
-  unfold has_reading(row, band, recording, start + middle, hop, bins)
 }
 
 proof fn whole_hops(size: Int, job: Int, advance: Int, hop: Int) {

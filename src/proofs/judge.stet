@@ -71,7 +71,6 @@ proof fn hears_a_job(
       in_job = frame - before.bank.rows.size + first
       prove batch.job_has_readings(job, bank_size * number + k, recording, model.bins())
       prove (frame + 1) * model.hop() == start + (in_job + 1) * batch.hop
-      prove identical(row, batch.jobs[job][(bank_size * number + k) / bank_size][in_job])
     }
   }
 }
@@ -139,8 +138,4 @@ proof fn one_more_frame(model: Model, readings: [Reading], frame: Int) {
     } else {
       before.onsets
     }
-
-  prove identical(model.heard(readings[..frame + 1]), model.next(before, readings[frame], at))
-  unfold model.next(before, readings[frame], at)
-  unfold model.begins_call(readings, frame)
 }

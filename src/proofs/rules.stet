@@ -33,7 +33,6 @@ proof fn one_more_frame(model: Model, readings: [Reading], frame: Int) {
   claim if is_loud(model, readings, frame) { is_note(model, readings, frame) }
 
   prove identical(now, model.next(before, readings[frame], at))
-  unfold model.next(before, readings[frame], at)
   half_is_less(before.threshold)
 }
 
@@ -56,7 +55,6 @@ proof fn onsets_stay(model: Model, readings: [Reading], count: Int, later: Int) 
 
   if later > 0 {
     onsets_stay(model, readings, min(count, later - 1), later - 1)
-    one_more_frame(model, readings, later - 1)
   }
 }
 
@@ -73,10 +71,7 @@ proof fn trill_goes_on(model: Model, readings: [Reading], first: Int, last: Int)
   }
 
   one_more_frame(model, readings, last)
-  if last > first {
-    trill_goes_on(model, readings, first, last - 1)
-    prove follows_a_note(model, readings, first, last)
-  }
+  if last > first { trill_goes_on(model, readings, first, last - 1) }
 }
 
 proof fn rises_are_notes(model: Model, readings: [Reading], count: Int) {
@@ -103,10 +98,7 @@ proof fn onsets_are_loud(model: Model, readings: [Reading], count: Int) {
     }
   }
 
-  if count > 0 {
-    onsets_are_loud(model, readings, count - 1)
-    one_more_frame(model, readings, count - 1)
-  }
+  if count > 0 { onsets_are_loud(model, readings, count - 1) }
 }
 
 proof fn onsets_are_apart(model: Model, readings: [Reading], count: Int) {
