@@ -87,21 +87,35 @@ The bands of a rescan share one FFT, so eight take little longer than one. Each 
     $load rescan dist/six-hours.wav
 
 ## What's proved
-For every stream, however it's cut into blocks, and for all settings:
+For every stream, however it's cut into blocks, and for all settings and sample rates:
 - Each onset is after the one before it, and before the number of samples delivered so far.
 - No two onsets are closer than the minimum gap.
 - The threshold is always between its floor and its ceiling.
 - `feed` never allocates or frees memory, never panics, and always returns.
 - An onset is never more than `latency()` samples before its block.
+- The cut of the blocks makes no difference to the onsets or the threshold. They're exactly those of the model in src/model.stet, which sees only the samples and the settings.
 
-If a rescan succeeds, each band's onsets are in order, at least that band's minimum gap apart, and before the report's `sample_count`. Its thresholds stay between their floors and ceilings too, and no file can make it panic.
+If a rescan succeeds, on any number of cores:
+- Each band has exactly the onsets that a live detector would report for the chosen channel, with that band's settings. This assumes that the file doesn't change while it's read.
+- Even if it does change, each band's onsets are in order, at least that band's minimum gap apart, and before the report's `sample_count`.
+
+Each band's threshold in a rescan stays between that band's own floor and ceiling. A rescan writes no file, and no file can make it panic. Whatever a WAV header says, the samples that are scanned are inside the file.
+
+These hold both live and in a rescan, and are stated in proved.stet. A *note* here is a frame whose flux is over half the threshold.
+- A trill is one call. After a frame whose flux is over the threshold, nothing more is reported for as long as notes keep coming within the trill gap.
+- A frame whose flux is over the threshold is reported, unless there was a note within the trill gap before it, or an onset within the minimum gap.
+- Nothing is reported unless its flux is over the threshold.
+- Whatever the sound, onsets are more than the trill gap apart.
 
 ## What's only tested
-- That calls are found, that a trill is one call, and that gusts are ignored. The tests use made-up sounds, and the defaults haven't been tried on field recordings.
+The proofs speak of flux and thresholds, and not of birds or wind. The model also uses the code's own arithmetic for the FFT, for a bin's rise and for how far the threshold moves, so a slip there would be in both. That leaves these to tests:
+- That a real call's flux gets over the threshold, that a trill's notes stay over half of it, and that the threshold keeps ahead of gusts. The tests use made-up sounds, including two hours of gusts, and the defaults haven't been tried on field recordings.
 - That the spectrum and the flux agree with a plain Fourier transform.
-- That the vector code gives the same onsets and thresholds, to the last bit, as the plain detector in src/plain.tests.
-- That the size of the blocks makes no difference, and that a rescan finds what a live detector does, on any number of cores. The two share their FFT, but have their own code for a band's sums and its calls.
-- Reading WAV files, including one of over 4 GB.
+- That the onsets and thresholds are, to the last bit, those of the plain detector in src/plain.tests, which shares no code with the library. That's tried at every size of frame, from 1,000 to 1,000,000 samples a second.
+- That a WAV header is understood: its rate, its channels, and where its samples begin and end. That includes a file of over 4 GB.
+- That a rescan of a good file does succeed, and gives way to other tasks.
 - That the generated Rust around `feed` leaves the heap alone too. That's tested on Linux, for a crate that's built as above.
+
+The prover can't follow the disk's calls through a parallel loop, so the proof of a rescan goes by the reader's own record of what it read. Each read is proved to record just what the disk returned.
 
 Settings and the buffer's length are checked at run time, as they're passed in. NOTES.md has the finer rules and the open questions.
