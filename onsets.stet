@@ -114,8 +114,10 @@ export simd fn Detector.feed(edit self, block: [i16], edit onsets: [Size]) -> Si
   while at < block.size {
     invariant @delivered == old @delivered + at and @latency() == old @latency()
 
-    // The samples before `at` have been taken, and all that they revealed has been written.
+    // The samples before `at` have been taken.
     invariant @stream() == old @stream() + block[..at]
+
+    // All that they revealed has been written.
     invariant count <= onsets.size and @reported == old @reported + onsets[..count]
     invariant every onset in onsets[..count] { onset > old @delivered - @latency() }
 

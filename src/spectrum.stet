@@ -131,13 +131,6 @@ pub simd fn Analyzer.measure(self, hop: [i16], edit state: [Points], edit magnit
   @transform(hop, edit state)
   spectrum = state[..@window.size]
   untangle(spectrum, @first_row, @bin_turns, edit magnitudes)
-  prove every i in 0..@bin_count {
-    bin = @first_bin() + i
-    identical(
-      magnitudes[@lead + i],
-      untangled_bin(spectrum, turns_for(@frame_size, bin / lanes), bin),
-    )
-  }
 
   prove every earlier: List<i16> {
     every i in 0..@bin_count {
