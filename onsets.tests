@@ -1,3 +1,4 @@
+import math { pi }
 import sim
 import ./src/odd
 import ./src/plain
@@ -66,6 +67,17 @@ test "a trill that swells out of the wind is one call" {
   for note in 0..40 {
     time = 0.05 * F64(note)
     scene.add_note(0.3 + time, 0.025, 4_000.0, 0.002 * F64(10).pow(time))
+  }
+
+  expect detect(scene).size == 1
+}
+
+test "a long trill is one call, though it grows louder and softer as the bird turns its head" {
+  var scene = Scene(16_000, 12.0)
+  scene.add_wind(1, _ => 0.001)
+  for note in 0..500 {
+    time = 1.0 + 0.02 * F64(note)
+    scene.add_note(time, 0.01, 4_000.0, 0.1 * F64(2).pow((pi * time).sin()))
   }
 
   expect detect(scene).size == 1
