@@ -1,4 +1,5 @@
 import math { pi }
+import random
 import sim
 import ./src/odd
 import ./src/plain
@@ -81,6 +82,29 @@ test "a long trill is one call, though it grows louder and softer as the bird tu
   }
 
   expect detect(scene).size == 1
+}
+
+test "long trills of many kinds are each one call, whatever their pace, swell and echo" {
+  set_time_limit(120s)
+
+  var rng = random.new(each(0..100))
+  period = 0.02 * F64(9.5).pow(rng.float())
+  length = period * (0.3 + 0.6 * rng.float())
+  (amplitude, glide_hz) = (0.02 + 0.18 * rng.float(), -1_500.0 * rng.float())
+  (swing_decibels, half_swing_seconds) = (8.0 * rng.float(), 0.5 + 1.5 * rng.float())
+  var scene = Scene(12_000, 10.0), time = 0.3
+  while time < 9.5 {
+    decibels = swing_decibels * (pi * time / half_swing_seconds).sin() + 2.0 * rng.float()
+    scene.add_note(time, length, 4_750.0, amplitude * F64(10).pow(decibels / 20.0), glide_hz)
+    time += period
+  }
+
+  for _ in 0..rng.below(6) {
+    scene.add_echo(0.005 + 0.15 * rng.float(), 0.3 * rng.float())
+  }
+
+  scene.add_wind(1, _ => 0.002)
+  expect_calls(scene, [0.3])
 }
 
 test "gusts that would flood a fixed threshold aren't reported" {

@@ -14,11 +14,20 @@ pub fn Scene.new(rate: Int, seconds: F64) -> Scene {
 pub fn Scene.index(self, time: F64) -> Int { rounded(time * F64(@rate)) }
 
 // Adds a whistle that fades in and out over 3 ms.
-pub fn Scene.add_note(edit self, at: F64, length: F64, hz: F64, amplitude: F64) {
+// Its pitch moves by `glide_hz` from its start to its end.
+pub fn Scene.add_note(
+  edit self,
+  at: F64,
+  length: F64,
+  hz: F64,
+  amplitude: F64,
+  glide_hz: F64 = 0.0,
+) {
   for i in 0..@index(length) {
     time = F64(i) / F64(@rate)
     fade = min(min(time, length - time) / 0.003, 1.0)
-    @sound[@index(at) + i] += amplitude * fade * (tau * hz * time).sin()
+    mean_hz = hz + glide_hz * time / length / 2.0
+    @sound[@index(at) + i] += amplitude * fade * (tau * mean_hz * time).sin()
   }
 }
 
@@ -32,6 +41,12 @@ pub fn Scene.add_trill(edit self, trill: Trill) {
 }
 
 pub data Trill { at: F64, notes: Int, period: F64, note_length: F64, amplitude: F64 }
+
+// Repeats all the sound so far, a little later and softer.
+pub fn Scene.add_echo(edit self, delay: F64, share: F64) {
+  lag = @index(delay)
+  for i in reverse lag..@sound.size { @sound[i] += share * @sound[i - lag] }
+}
 
 // Adds a hiss with a rumble under it. `strength` gives the hiss's RMS amplitude at each time.
 pub fn Scene.add_wind(edit self, seed: Int, strength: fn(F64) -> F64) {
