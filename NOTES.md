@@ -20,7 +20,7 @@
 - Sample rates run from 1,000 to 1,000,000.
 - The first frame and a half of a stream only sets the threshold, so a call that's already sounding then isn't reported. Samples after the last whole frame aren't judged.
 - A call that begins within the minimum gap of the last onset is dropped, and not reported late. Being dropped doesn't restart the gap.
-- A call begins when the flux is over the threshold, and goes on while its notes are over half of it. A trill so faint that its notes sink under that for longer than the trill gap can be counted again.
+- A call begins when the flux is over the threshold, and goes on while its notes are over half of it. If the threshold has risen during the call, a note only has to be over half of the lowest that it has been, and half of the wind's limit. That limit is 4 to 16 times the band's lowest level in the last 16 frames, and is higher in a narrower band. A trill whose notes sink under that for longer than the trill gap can be counted again.
 - The threshold meets a rising wind in about 0.1 s, and takes a second or more to come down. During a call it rises by at most 20 dB a second.
 - A noise that starts all at once in the band, such as a knock or a sudden blast of wind, is reported as a call.
 - While wind holds the flux over half the ceiling, a call that has begun doesn't end, so nothing more is reported.

@@ -101,7 +101,7 @@ If a rescan succeeds, on any number of cores:
 
 Each band's threshold in a rescan stays between that band's own floor and ceiling. A rescan writes no file, and no file can make it panic. Whatever a WAV header says, the samples that are scanned are inside the file.
 
-These hold both live and in a rescan, and are stated in proved.stet. A *note* here is a frame whose flux is over half the threshold.
+These hold both live and in a rescan, and are stated in proved.stet. A *note* here is a frame whose flux is enough to keep a call going, as NOTES.md describes.
 - A trill is one call. After a frame whose flux is over the threshold, nothing more is reported for as long as notes keep coming within the trill gap.
 - A frame whose flux is over the threshold is reported, unless there was a note within the trill gap before it, or an onset within the minimum gap.
 - Nothing is reported unless its flux is over the threshold.
@@ -109,7 +109,7 @@ These hold both live and in a rescan, and are stated in proved.stet. A *note* he
 
 ## What's only tested
 The proofs speak of flux and thresholds, and not of birds or wind. The model also uses the code's own arithmetic for the FFT, for a bin's rise and for how far the threshold moves, so a slip there would be in both. That leaves these to tests:
-- That a real call's flux gets over the threshold, that a trill's notes stay over half of it, and that the threshold keeps ahead of gusts. The tests use made-up sounds, including two hours of gusts, and the defaults haven't been tried on field recordings.
+- That a real call's flux gets over the threshold, that a trill's notes keep its call going, and that the threshold keeps ahead of gusts. The tests use made-up sounds, including two hours of gusts, and the defaults haven't been tried on field recordings.
 - That the spectrum and the flux agree with a plain Fourier transform.
 - That the onsets and thresholds are, to the last bit, those of the plain detector in src/plain.tests, which shares no code with the library. That's tried at every size of frame, from 1,000 to 1,000,000 samples a second.
 - That a WAV header is understood: its rate, its channels, and where its samples begin and end. That includes a file of over 4 GB.

@@ -59,6 +59,7 @@ pub type Detector {
     and @adaptive.wind.bin_counts[0] == @model.bin_count()
   claim identical(@adaptive.wind.levels_in(0), @heard().levels)
   claim @calls.last_rise == @heard().last_rise
+  claim identical(@calls.lowest_threshold, @heard().lowest_threshold)
   claim @calls.min_gap == samples_in(@settings().min_gap_ms, @sample_rate)
   claim @calls.trill_gap == trill_gap_for(@settings(), @sample_rate, @meter.hop())
 
@@ -186,10 +187,11 @@ inline fn Detector.advance(edit self, samples: [i16]) -> Size? {
   middle = @delivered - @meter.hop()
   spec was_in_call = before.last_rise is some(rise) and @model.is_within_trill(middle - rise)
   prove @calls.is_in_call(middle) == was_in_call
-  is_onset = @calls.hear(middle, flux, @adaptive.value)
+  wind_limit = @adaptive.gauge_wind(reading.level)
+  is_onset = @calls.hear(middle, flux, @adaptive.value, wind_limit)
   prove @calls.last_rise == after.last_rise
   prove @calls.is_in_call(middle) == (was_in_call or flux > before.threshold)
-  @adaptive.follow(reading.level, @calls.is_in_call(middle))
+  @adaptive.follow(reading.level, wind_limit, @calls.is_in_call(middle))
   prove identical(@adaptive.wind.levels_in(0), after.levels)
   prove identical(@adaptive.value, after.threshold)
   if not is_onset { return none }

@@ -6,6 +6,7 @@ part src/proofs/rules
 import ./onsets { Detector }
 import ./src/flux { Reading }
 import ./src/model { Heard, Model }
+import ./src/threshold { larger, smaller, wind_limit_in }
 
 // How a stream is cut into blocks makes no difference.
 pub proof fn blocks_make_no_difference(a: Detector, b: Detector) {
@@ -15,8 +16,8 @@ pub proof fn blocks_make_no_difference(a: Detector, b: Detector) {
   claim a.reported == b.reported and identical(a.threshold(), b.threshold())
 }
 
-// After a frame that's over the threshold, nothing more is reported for as long as notes over half
-// of it keep coming within the trill gap.
+// After a frame that's over the threshold, nothing more is reported for as long as notes keep
+// coming within the trill gap.
 pub proof fn a_trill_is_one_call(model: Model, readings: [Reading], first: Int, last: Int) {
   require 0 <= first <= last < readings.size, is_loud(model, readings, first)
   require every frame in first + 1..=last { follows_a_note(model, readings, first, frame) }
@@ -79,7 +80,8 @@ pub spec fn is_loud(model: Model, readings: [Reading], frame: Int) -> Bool {
 pub spec fn is_note(model: Model, readings: [Reading], frame: Int) -> Bool {
   require 0 <= frame < readings.size
 
-  readings[frame].flux is some(flux) and flux > model.heard(readings[..frame]).threshold * 0.5
+  (before, at) = (model.heard(readings[..frame]), middle_of(model, frame))
+  readings[frame].flux is some(flux) and flux > model.note_flux(before, readings[frame].level, at)
 }
 
 // Whether there's a note within the trill gap before a frame, at `first` or later.

@@ -3,12 +3,12 @@
 
 part proofs/bank
 
-import ./calls { sustain_share, trill_gap_for }
+import ./calls { note_flux, trill_gap_for }
 import ./flux { Reading, bins_of, frame_size_for }
 import ./model { Heard, Model }
 import ./rows { Row }
 import ./survey { bank_size }
-import ./threshold { Pace, Wind, larger, wind_in, within }
+import ./threshold { Pace, Wind, larger, smaller, wind_limit_in, within }
 import ./tuning { SampleRate, Settings }
 
 type Each = [F64; bank_size]
@@ -23,6 +23,7 @@ pub type Bank {
   // How many frames a call lasts after a rise, and how many of those are left.
   call_lengths: [Size; bank_size],
   frames_left: [Size; bank_size] = [0; bank_size],
+  lowest_thresholds: Each = [0.0; bank_size],
   // One for each band that's in use.
   pub readonly models: ProofOnly<List<Model>>,
   // The readings of every frame so far.
@@ -45,6 +46,7 @@ pub type Bank {
   claim every k, model in @models {
     heard = model.heard(readings_in(@rows, k))
     identical(@wind.levels_in(k), heard.levels)
+      and identical(@lowest_thresholds[k], heard.lowest_threshold)
       and counts_down(model, heard, @rows.size, @frames_left[k])
   }
   claim every k in 0..bank_size { @floors[k] <= @thresholds[k] <= @ceilings[k] }
@@ -163,7 +165,7 @@ pub simd fn Bank.hear(edit self, readings: [Row], edit beginnings: [u8]) {
     identical(readings_in(@rows, k)[..first], readings_in(old @rows, k))
   }
 
-  var thresholds = @thresholds, frames_left = @frames_left
+  var thresholds = @thresholds, lowest = @lowest_thresholds, frames_left = @frames_left
   for frame, reading in readings {
     invariant every k in 0..bank_size { @floors[k] <= thresholds[k] <= @ceilings[k] }
     invariant every k, model in @models {
@@ -172,6 +174,7 @@ pub simd fn Bank.hear(edit self, readings: [Row], edit beginnings: [u8]) {
         readings_in(@rows, k),
         first + frame,
         thresholds[k],
+        lowest[k],
         @wind.levels_in(k),
         frames_left[k],
       )
@@ -183,17 +186,18 @@ pub simd fn Bank.hear(edit self, readings: [Row], edit beginnings: [u8]) {
       }
     }
 
-    spec (were, had_left, earlier) = (thresholds, frames_left, @wind)
+    spec (were, were_lowest, had_left, earlier) = (thresholds, lowest, frames_left, @wind)
     var levels = [0.0; bank_size], fluxes = [0.0; bank_size]
     for k in 0..bank_size {
       (levels[k], fluxes[k]) = (F64(reading[k]), F64(reading[bank_size + k]))
     }
 
-    winds = @wind.hear(levels)
+    wind_limits = @wind.hear(levels)
     var begun: u8 = 0
     for k in 0..bank_size {
       invariant every j in k..bank_size {
         identical(thresholds[j], were[j])
+          and identical(lowest[j], were_lowest[j])
           and frames_left[j] == had_left[j]
           and not has_bit(begun, j)
       }
@@ -205,6 +209,7 @@ pub simd fn Bank.hear(edit self, readings: [Row], edit beginnings: [u8]) {
           readings_in(@rows, j),
           first + frame + 1,
           thresholds[j],
+          lowest[j],
           @wind.levels_in(j),
           frames_left[j],
         ) and has_bit(begun, j) == @models[j].begins_call(readings_in(@rows, j), first + frame)
@@ -217,23 +222,32 @@ pub simd fn Bank.hear(edit self, readings: [Row], edit beginnings: [u8]) {
           first + frame,
           fluxes[k],
           were[k],
+          were_lowest[k],
           earlier.levels_in(k),
           had_left[k],
         )
       }
 
       was_in_call = frames_left[k] > 0
-      is_rise = fluxes[k] > thresholds[k] * if was_in_call { sustain_share } else { 1.0 }
+      lowest[k] = if was_in_call { smaller(lowest[k], thresholds[k]) } else { thresholds[k] }
+      is_rise = fluxes[k]
+        > if was_in_call {
+          note_flux(thresholds[k], lowest[k], wind_limits[k])
+        } else {
+          thresholds[k]
+        }
+
       begun |= if is_rise & (not was_in_call) { u8(1) << k } else { 0 }
       frames_left[k] = if is_rise { @call_lengths[k] } else { max(frames_left[k] - 1, 0) }
-      next = @pace.step(thresholds[k], @margins[k] * winds[k], was_in_call | is_rise)
+      target = @margins[k] * smaller(levels[k], wind_limits[k])
+      next = @pace.step(thresholds[k], target, was_in_call | is_rise)
       thresholds[k] = within(next, @floors[k], @ceilings[k])
     }
 
     beginnings[frame] = begun
   }
 
-  (@thresholds, @frames_left) = (thresholds, frames_left)
+  (@thresholds, @lowest_thresholds, @frames_left) = (thresholds, lowest, frames_left)
 }
 
 pub spec fn has_bit(bits: u8, k: Int) -> Bool { 0 <= k < 8 and (bits >> k) & 1 != 0 }

@@ -1,11 +1,17 @@
 // Groups the frames whose flux is high into calls, and decides which calls are reported.
 // Positions and gaps are in samples.
 
+import ./threshold { larger, smaller }
 import ./tuning { SampleRate, Settings, samples_in }
 
-// A call goes on while its notes exceed this share of the threshold. Otherwise a faint trill, with
-// some notes just over the threshold and some just under, would break into several calls.
-pub const sustain_share = 0.5
+// Returns the flux that keeps a call going. It's only half of what began the call, or a faint trill
+// with some notes just over the threshold and some just under would break into several calls.
+//
+// A long trill raises the threshold itself, so this goes by the lowest one that the call has had.
+// Wind that has risen since then is kept out by its limit, which follows a softer trill at once.
+pub inline fn note_flux(threshold: F64, lowest_threshold: F64, wind_limit: F64) -> F64 {
+  smaller(larger(lowest_threshold, wind_limit), threshold) * 0.5
+}
 
 // One note rises over a few frames in a row, and those are one call even with no trill gap.
 pub fn trill_gap_for(settings: Settings, sample_rate: SampleRate, hop: Size) -> Size {
@@ -18,6 +24,8 @@ pub type Calls {
   // The latest frame that began a call or kept it going.
   pub readonly last_rise: Size? = none,
   pub readonly last_onset: Size? = none,
+  // The lowest that the threshold has been during the call, or outside a call the latest.
+  pub readonly lowest_threshold: F64 = 0.0,
 }
   claim every method { @min_gap == old @min_gap and @trill_gap == old @trill_gap }
 
@@ -29,26 +37,38 @@ pub fn Calls.is_in_call(self, at: Size) -> Bool {
 
 // Takes the flux of the frame at `at`, and returns whether to report an onset there. A call that
 // begins within the minimum gap is never reported, since a later position wouldn't be its onset.
-pub fn Calls.hear(edit self, at: Size, flux: F64, threshold: F64) -> Bool {
+pub fn Calls.hear(edit self, at: Size, flux: F64, threshold: F64, wind_limit: F64) -> Bool {
   spec is_after_trill = old (@last_rise is not some(rise) or at - rise > @trill_gap)
   spec is_after_gap = old (@last_onset is not some(onset) or at - onset >= @min_gap)
 
   claim result == (flux > threshold and is_after_trill and is_after_gap)
   claim @last_onset == if result { some(at) } else { old @last_onset }
 
-  // It takes only half as much to keep a call going as to begin one.
+  claim identical(
+    @lowest_threshold,
+    if is_after_trill { threshold } else { smaller(old @lowest_threshold, threshold) },
+  )
+
+  // It takes less to keep a call going than to begin one.
   claim @last_rise
-    == if flux > (if is_after_trill { threshold } else { threshold * 0.5 }) {
-      some(at)
-    } else {
-      old @last_rise
-    }
+    == if flux
+        > (if is_after_trill {
+          threshold
+        } else {
+          note_flux(threshold, @lowest_threshold, wind_limit)
+        }) {
+          some(at)
+        } else {
+          old @last_rise
+        }
 
   if @is_in_call(at) {
-    if flux > threshold * sustain_share { @last_rise = at }
+    @lowest_threshold = smaller(@lowest_threshold, threshold)
+    if flux > note_flux(threshold, @lowest_threshold, wind_limit) { @last_rise = at }
     return false
   }
 
+  @lowest_threshold = threshold
   if not flux > threshold { return false }
   @last_rise = at
   if @last_onset is some(onset) and at - onset < @min_gap { return false }

@@ -4,7 +4,7 @@
 // It shares the arithmetic of the FFT and of `Pace.step` with them, and only tests check that.
 
 import ./flux { Bins, Hop, Reading, bins_of, frame_size_for, readings_in }
-import ./threshold { Pace, larger, wind_in, within }
+import ./threshold { Pace, larger, smaller, wind_limit_in, within }
 import ./tuning { SampleRate, Settings }
 
 pub data Model { sample_rate: SampleRate, settings: Settings }
@@ -17,6 +17,8 @@ pub spec data Heard {
   levels: List<F64> = [],
   // The latest frame that began a call or kept it going.
   last_rise: Int? = none,
+  // The lowest that the threshold has been during the call, or outside a call the latest.
+  lowest_threshold: F64 = 0.0,
   onsets: List<Int> = [],
 }
 
@@ -47,11 +49,11 @@ pub spec fn Model.next(self, heard: Heard, reading: Reading, at: Int) -> Heard {
     threshold: within(larger(heard.threshold, margin * reading.level), floor, ceiling),
   }
 
-  was_in_call = heard.last_rise is some(rise) and @is_within_trill(at - rise)
-  is_rise = flux > if was_in_call { heard.threshold * 0.5 } else { heard.threshold }
+  was_in_call = @is_in_call(heard, at)
+  is_rise = flux > if was_in_call { @note_flux(heard, reading.level, at) } else { heard.threshold }
   is_too_soon = heard.onsets.last() is some(onset) and @is_within_min_gap(at - onset)
   levels = heard.levels + [reading.level]
-  target = margin * wind_in(levels, @bin_count())
+  target = margin * smaller(reading.level, wind_limit_in(levels, @bin_count()))
   Heard {
     threshold: within(
       @pace().step(heard.threshold, target, was_in_call or is_rise),
@@ -60,12 +62,31 @@ pub spec fn Model.next(self, heard: Heard, reading: Reading, at: Int) -> Heard {
     ),
     levels,
     last_rise: if is_rise { at } else { heard.last_rise },
+    lowest_threshold: @lowest_threshold(heard, at),
     onsets: if is_rise and not was_in_call and not is_too_soon {
       heard.onsets + [at]
     } else {
       heard.onsets
     },
   }
+}
+
+// The flux that a frame with this level has to exceed to be a note, which keeps a call going.
+pub spec fn Model.note_flux(self, heard: Heard, level: F64, at: Int) -> F64 {
+  wind_limit = wind_limit_in(heard.levels + [level], @bin_count())
+  smaller(larger(@lowest_threshold(heard, at), wind_limit), heard.threshold) * 0.5
+}
+
+pub spec fn Model.lowest_threshold(self, heard: Heard, at: Int) -> F64 {
+  if @is_in_call(heard, at) {
+    smaller(heard.lowest_threshold, heard.threshold)
+  } else {
+    heard.threshold
+  }
+}
+
+pub spec fn Model.is_in_call(self, heard: Heard, at: Int) -> Bool {
+  heard.last_rise is some(rise) and @is_within_trill(at - rise)
 }
 
 // Whether a call begins in a frame, though the minimum gap may keep it from being reported.
@@ -75,7 +96,7 @@ pub spec fn Model.begins_call(self, readings: [Reading], frame: Int) -> Bool {
   require 0 <= frame < readings.size
 
   before = @heard(readings[..frame])
-  was_in_call = before.last_rise is some(rise) and @is_within_trill((frame + 1) * @hop() - rise)
+  was_in_call = @is_in_call(before, (frame + 1) * @hop())
   not was_in_call and readings[frame].flux is some(flux) and flux > before.threshold
 }
 

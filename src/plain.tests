@@ -79,29 +79,28 @@ pub fn detect(samples: [i16], rate: Int, settings: Settings) -> Heard {
   seconds = F64(hop) / F64(rate)
   trill_gap = max((Int(settings.trill_gap_ms) * rate).ceil_div(1000), hop)
   var heard = Heard {}, levels = List<F64>(), threshold = settings.floor, last_rise: Int? = none
+  var lowest_threshold = 0.0
   for n, spectrum in spectra {
     level = F64(math.dot(spectrum, spectrum).sqrt())
     var next = max(threshold, settings.margin * level)
     if n >= 2 {
       rises = List.filled_by(spectrum.size, i => max(spectrum[i] - spectra[n - 2][i], 0.0))
       flux = F64(math.dot(rises, rises).sqrt())
+      levels.push(level)
+      lull = levels.last_items(16).min() else level
+      wind_limit = (4.0 + 12.0 / F64(spectrum.size)) * lull
       at = (n + 1) * hop
       if last_rise is some(rise) and at - rise <= trill_gap {
-        if flux > threshold * 0.5 { last_rise = at }
+        lowest_threshold = min(lowest_threshold, threshold)
+        if flux > wind_limit.clamp(lowest_threshold, threshold) * 0.5 { last_rise = at }
       } else if flux > threshold {
-        last_rise = at
+        (last_rise, lowest_threshold) = (at, threshold)
         if heard.onsets.all(onset => 1000 * (at - onset) >= Int(settings.min_gap_ms) * rate) {
           heard.onsets.push(at)
         }
       }
 
-      levels.push(level)
-      var wind = level
-      for earlier in levels.last_items(16) {
-        wind = min(wind, (4.0 + 12.0 / F64(spectrum.size)) * earlier)
-      }
-
-      distance = settings.margin * wind - threshold
+      distance = settings.margin * min(level, wind_limit) - threshold
       time_constant = if distance > 0.0 { 0.04 } else { 0.5 }
       next = threshold + distance * (1.0 - (-seconds / time_constant).exp())
       if last_rise is some(rise) and at - rise <= trill_gap {

@@ -49,11 +49,11 @@ pub inline fn Pace.step(self, value: F64, target: F64, is_in_call: Bool) -> F64 
   }
 }
 
-// How much of the last of a band's levels is wind.
-pub spec fn wind_in(levels: [F64], bin_count: Size) -> F64 {
+// The most of the last of a band's levels that can be wind.
+pub spec fn wind_limit_in(levels: [F64], bin_count: Size) -> F64 {
   opaque
 
-  smaller(levels.last() else 0.0, lull_multiple(bin_count) * lull_in(levels))
+  lull_multiple(bin_count) * lull_in(levels)
 }
 
 // The lull that limits the wind is the lowest of the last 16 levels, if none is a NaN.
@@ -101,14 +101,16 @@ pub fn Wind.new<n>(bin_counts: [Size; n]) -> Wind<n> {
   Wind { lull_multiples, bin_counts: proof_only(bin_counts) }
 }
 
-// Takes each band's next level, and returns how much of it is wind.
+// Takes each band's next level, and returns the most of it that can be wind.
 pub inline fn Wind.hear<n>(edit self, levels: [F64; n]) -> [F64; n] {
   claim @bin_counts == old @bin_counts
   claim every k in 0..n {
     identical(@levels_in(k), (old self).levels_in(k) + [levels[k]])
   }
 
-  claim every k in 0..n { identical(result[k], wind_in(@levels_in(k), @bin_counts[k])) }
+  claim every k in 0..n {
+    identical(result[k], wind_limit_in(@levels_in(k), @bin_counts[k]))
+  }
 
   spec before = self
   @history = proof_only(@history + [levels])
@@ -143,10 +145,7 @@ pub inline fn Wind.hear<n>(edit self, levels: [F64; n]) -> [F64; n] {
   }
 
   prove every k in 0..n { identical(lowest[k], lull_in(@levels_in(k))) }
-  for k in 0..n {
-    lowest[k] = smaller(levels[k], @lull_multiples[k] * lowest[k])
-  }
-
+  for k in 0..n { lowest[k] = @lull_multiples[k] * lowest[k] }
   lowest
 }
 
@@ -178,9 +177,12 @@ pub fn Threshold.catch_up(edit self, level: F64) {
   @value = within(larger(@value, @settings.margin * level), @settings.floor, @settings.ceiling)
 }
 
-// Moves one hop's worth toward the value that suits this level.
-pub inline fn Threshold.follow(edit self, level: F64, is_in_call: Bool) {
-  target = @settings.margin * @wind.hear([level])[0]
+// Takes the next level, and returns the most of it that can be wind.
+pub inline fn Threshold.gauge_wind(edit self, level: F64) -> F64 { @wind.hear([level])[0] }
+
+// Moves one hop's worth toward the value that suits the wind in this level.
+pub inline fn Threshold.follow(edit self, level: F64, wind_limit: F64, is_in_call: Bool) {
+  target = @settings.margin * smaller(level, wind_limit)
   @value = within(@pace.step(@value, target, is_in_call), @settings.floor, @settings.ceiling)
 }
 
@@ -190,7 +192,7 @@ pub inline fn within(value: F64, floor: F64, ceiling: F64) -> F64 {
 }
 
 // These take one instruction, which `min` and `max` don't. Given a NaN, they return `b`.
-inline fn smaller(a: F64, b: F64) -> F64 {
+pub inline fn smaller(a: F64, b: F64) -> F64 {
   if a < b { a } else { b }
 }
 

@@ -4,7 +4,7 @@ const usual = Settings { band: Band { low_hz: 3_000, high_hz: 5_000 }, margin: 2
 
 // Follows a steady level for a number of hops of 10 ms.
 fn Threshold.hear(edit self, level: F64, hops: Int, is_in_call: Bool = false) {
-  for _ in 0..hops { @follow(level, is_in_call) }
+  for _ in 0..hops { @follow(level, @gauge_wind(level), is_in_call) }
 }
 
 test "it settles at the margin times the wind's level, within its limits" {
@@ -59,19 +59,19 @@ test "it starts where a wind that's already blowing puts it" {
 test "no level takes it outside its limits" (settings: Settings, steps: List<(F64, Bool)>) {
   var threshold = Threshold(settings, 0.01, 20)
   for (level, is_in_call) in steps {
-    threshold.follow(level, is_in_call)
+    threshold.hear(level, 1, is_in_call)
     expect settings.floor <= threshold.value <= settings.ceiling
   }
 }
 
-test "the wind is the level, or a few times the lowest of the last 16" (levels: [[u8; 2]; 50]) {
+test "the wind's limit is a few times the lowest of the last 16 levels" (levels: [[u8; 2]; 50]) {
   bin_counts: [Size; 2] = [12, 3]
   var wind = Wind(bin_counts)
   for i, pair in levels {
     heard = wind.hear([F64(pair[0]), F64(pair[1])])
     for band, multiple in [5, 8] {
       lowest = levels[..i + 1].last_items(16).map(earlier => Int(earlier[band])).min() else 0
-      expect heard[band] == F64(min(Int(pair[band]), multiple * lowest))
+      expect heard[band] == F64(multiple * lowest)
     }
   }
 }

@@ -26,6 +26,7 @@ spec fn is_after(
   readings: [Reading],
   count: Int,
   threshold: F64,
+  lowest: F64,
   levels: [F64],
   left: Int,
 ) -> Bool {
@@ -35,6 +36,7 @@ spec fn is_after(
 
   heard = model.heard(readings[..count])
   identical(threshold, heard.threshold)
+    and identical(lowest, heard.lowest_threshold)
     and identical(levels, heard.levels)
     and counts_down(model, heard, count, left)
 }
@@ -45,16 +47,19 @@ proof fn one_more_frame(
   frame: Int,
   flux: F64,
   threshold: F64,
+  lowest: F64,
   levels: [F64],
   left: Int,
 ) {
   require 2 <= frame < readings.size, identical(readings[frame].flux, some(flux))
-  require is_after(model, readings, frame, threshold, levels, left)
+  require is_after(model, readings, frame, threshold, lowest, levels, left)
 
   settings = model.settings
-  is_rise = flux > threshold * if left > 0 { sustain_share } else { 1.0 }
   more_levels = levels + [readings[frame].level]
-  target = settings.margin * wind_in(more_levels, model.bin_count())
+  wind_limit = wind_limit_in(more_levels, model.bin_count())
+  next_lowest = if left > 0 { smaller(lowest, threshold) } else { threshold }
+  is_rise = flux > if left > 0 { note_flux(threshold, next_lowest, wind_limit) } else { threshold }
+  target = settings.margin * smaller(readings[frame].level, wind_limit)
 
   claim model.begins_call(readings, frame) == (is_rise and left == 0)
   claim is_after(
@@ -66,13 +71,14 @@ proof fn one_more_frame(
       settings.floor,
       settings.ceiling,
     ),
+    next_lowest,
     more_levels,
     if is_rise { call_length(model) } else { max(left - 1, 0) },
   )
 
   heard = model.heard(readings[..frame])
   at = (frame + 1) * model.hop()
-  unfold is_after(model, readings, frame, threshold, levels, left)
+  unfold is_after(model, readings, frame, threshold, lowest, levels, left)
   unfold model.begins_call(readings, frame)
   lasts_while_frames_are_left(model, heard, frame, left)
   prove identical(model.heard(readings[..frame + 1]), model.next(heard, readings[frame], at))
