@@ -136,6 +136,13 @@ test "a wind that sets in all at once costs one onset, and later calls are still
   expect_calls(scene, [0.5, 3.5])
 }
 
+test "a margin of 1 still hears loud calls in a steady wind" {
+  var scene = Scene(16_000, 5.0)
+  scene.add_wind(1, _ => 0.01)
+  for at in [1.0, 2.0, 3.0, 4.0] { scene.add_note(at, 0.08, 4_000.0, 0.3) }
+  expect_calls(scene, [1.0, 2.0, 3.0, 4.0], Settings { ..warbler, margin: 1.0 })
+}
+
 test "a call gets past a steady hum that would put the threshold over its ceiling" {
   var scene = Scene(16_000, 1.0)
   scene.add_note(0.0, 1.0, 3_300.0, 0.3)
