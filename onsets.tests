@@ -143,6 +143,30 @@ test "a margin of 1 still hears loud calls in a steady wind" {
   expect_calls(scene, [1.0, 2.0, 3.0, 4.0], Settings { ..warbler, margin: 1.0 })
 }
 
+test "a wind that's too weak to begin a call never hides a loud one" {
+  set_time_limit(120s)
+
+  var rng = random.new(each(0..200))
+  (low_hz, width) = (rng.between(0, 2) * rng.below(1_500), rng.between(1_000, 4_000))
+  band = Band { low_hz: u32(low_hz), high_hz: u32(low_hz + width) }
+  strength = 0.002 + 0.01 * rng.float()
+  var scene = Scene(16_000, 5.0)
+  scene.add_wind(rng.below(1_000), _ => strength)
+
+  // Either the margin or the ceiling holds the threshold near the wind.
+  closeness = 0.8 * F64(3).pow(rng.float())
+  settings = if rng.chance(0.5) {
+    Settings { band, margin: closeness }
+  } else {
+    Settings { band, ceiling: closeness * strength }
+  }
+
+  if not detect(scene, settings).is_empty() { return }
+
+  for at in [1.0, 2.0, 3.0, 4.0] { scene.add_note(at, 0.05, F64(low_hz + width / 2), 0.5) }
+  expect_calls(scene, [1.0, 2.0, 3.0, 4.0], settings)
+}
+
 test "a call gets past a steady hum that would put the threshold over its ceiling" {
   var scene = Scene(16_000, 1.0)
   scene.add_note(0.0, 1.0, 3_300.0, 0.3)
