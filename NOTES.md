@@ -20,9 +20,10 @@
 - Sample rates run from 1,000 to 1,000,000.
 - The first frame and a half of a stream only sets the threshold, so a call that's already sounding then isn't reported. Samples after the last whole frame aren't judged.
 - A call that begins within the minimum gap of the last onset is dropped, and not reported late. Being dropped doesn't restart the gap.
-- A call begins when the flux is over the threshold, and goes on while its notes are over half of it. If the threshold has risen during the call, a note only has to be over half of the lowest that it has been, and half of the wind's limit. That limit is 4 to 16 times the band's lowest level in the last 16 frames, and is higher in a narrower band. A trill whose notes sink under that for longer than the trill gap can be counted again.
+- A call begins when the flux is over the threshold, and goes on while notes keep coming. A note's flux is over the threshold, or else over both half of the lowest threshold that the call has had and half of the wind's limit. A trill whose notes sink under that for longer than the trill gap can be counted again.
+- The wind's limit is 4 to 16 times the band's lowest level in the last 16 frames, and is higher in a narrower band. Any more of a level isn't taken for wind.
 - The threshold meets a rising wind in about 0.1 s, and takes a second or more to come down. During a call it rises by at most 20 dB a second.
 - A noise that starts all at once in the band, such as a knock or a sudden blast of wind, is reported as a call.
-- While wind holds the flux over half the ceiling, a call that has begun doesn't end, so nothing more is reported.
+- While wind keeps taking the flux over the threshold, as it can with a low ceiling or a margin under 1, a call that has begun doesn't end, so nothing more is reported.
 - If anything but whole chunks follows the samples that a WAV header states, or the file ends before them, the rescan goes to the end of the file and sets `has_wrong_length`.
 - A rescan fails if its file shrinks while it's read. Samples that are added meanwhile aren't scanned.

@@ -50,7 +50,7 @@ An onset can be up to `latency()` samples before the block that reveals it, so k
 | `band` | | The frequencies to listen to. Its top has to be from 150 Hz to half the sample rate. |
 | `min_gap_ms` | 500 | Two onsets are never closer than this. |
 | `trill_gap_ms` | 200 | Notes that start no further apart than this are one call. |
-| `margin` | 2.5 | The threshold is this many times the wind's level in the band. Lower it to hear fainter calls. Raise it to about 4 if gusts get through, as they can in a band that's under 300 Hz wide or that takes in the wind's rumble. |
+| `margin` | 2.5 | The threshold is this many times the wind's level in the band. Lower it to hear fainter calls, but not until the wind itself is reported, since that hides calls. Raise it to about 4 if gusts get through, as they can in a band that's under 300 Hz wide or that takes in the wind's rumble. |
 | `floor`, `ceiling` | 0.002, 0.5 | The threshold's limits, as amplitudes where 1 is a tone at full scale. |
 
 ## At the desk

@@ -6,7 +6,6 @@ part src/proofs/rules
 import ./onsets { Detector }
 import ./src/flux { Reading }
 import ./src/model { Heard, Model }
-import ./src/threshold { larger, smaller, wind_limit_in }
 
 // How a stream is cut into blocks makes no difference.
 pub proof fn blocks_make_no_difference(a: Detector, b: Detector) {

@@ -8,9 +8,10 @@ import ./tuning { SampleRate, Settings, samples_in }
 // with some notes just over the threshold and some just under would break into several calls.
 //
 // A long trill raises the threshold itself, so this goes by the lowest one that the call has had.
-// Wind that has risen since then is kept out by its limit, which follows a softer trill at once.
+// The wind's limit keeps out wind that has risen since then, or that's close under a low threshold.
+// Unlike the threshold, it follows a softer trill at once.
 pub inline fn note_flux(threshold: F64, lowest_threshold: F64, wind_limit: F64) -> F64 {
-  smaller(larger(lowest_threshold, wind_limit), threshold) * 0.5
+  smaller(larger(lowest_threshold, wind_limit) * 0.5, threshold)
 }
 
 // One note rises over a few frames in a row, and those are one call even with no trill gap.

@@ -74,7 +74,7 @@ pub spec fn Model.next(self, heard: Heard, reading: Reading, at: Int) -> Heard {
 // The flux that a frame with this level has to exceed to be a note, which keeps a call going.
 pub spec fn Model.note_flux(self, heard: Heard, level: F64, at: Int) -> F64 {
   wind_limit = wind_limit_in(heard.levels + [level], @bin_count())
-  smaller(larger(@lowest_threshold(heard, at), wind_limit), heard.threshold) * 0.5
+  smaller(larger(@lowest_threshold(heard, at), wind_limit) * 0.5, heard.threshold)
 }
 
 pub spec fn Model.lowest_threshold(self, heard: Heard, at: Int) -> F64 {

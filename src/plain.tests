@@ -92,7 +92,7 @@ pub fn detect(samples: [i16], rate: Int, settings: Settings) -> Heard {
       at = (n + 1) * hop
       if last_rise is some(rise) and at - rise <= trill_gap {
         lowest_threshold = min(lowest_threshold, threshold)
-        if flux > wind_limit.clamp(lowest_threshold, threshold) * 0.5 { last_rise = at }
+        if flux > threshold or 2.0 * flux > max(lowest_threshold, wind_limit) { last_rise = at }
       } else if flux > threshold {
         (last_rise, lowest_threshold) = (at, threshold)
         if heard.onsets.all(onset => 1000 * (at - onset) >= Int(settings.min_gap_ms) * rate) {

@@ -33,17 +33,6 @@ proof fn one_more_frame(model: Model, readings: [Reading], frame: Int) {
   claim if is_loud(model, readings, frame) { is_note(model, readings, frame) }
 
   prove identical(now, model.next(before, readings[frame], at))
-  wind_limit = wind_limit_in(before.levels + [readings[frame].level], model.bin_count())
-  half_is_less(
-    smaller(larger(model.lowest_threshold(before, at), wind_limit), before.threshold),
-    before.threshold,
-  )
-}
-
-proof fn half_is_less(value: F64, threshold: F64) {
-  require threshold >= 0.0, value <= threshold
-
-  claim value * 0.5 <= threshold
 }
 
 // Later frames only add later onsets.
