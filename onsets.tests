@@ -44,6 +44,19 @@ test "one note is one onset, even with no gaps set" {
   expect_calls(scene, [0.1], Settings { ..warbler, min_gap_ms: 0, trill_gap_ms: 0 })
 }
 
+test "the end of a short note isn't an onset" {
+  var scene = Scene(48_000, 0.5)
+  scene.add_note(0.1, 0.05, 4_000.0, 0.3)
+  expect_calls(scene, [0.1], Settings { ..warbler, min_gap_ms: 0, trill_gap_ms: 0 })
+}
+
+test "the end of a trill's long last note isn't an onset" {
+  var scene = Scene(48_000, 1.5)
+  scene.add_trill(Trill { at: 0.1, notes: 10, period: 0.06, note_length: 0.03, amplitude: 0.3 })
+  scene.add_note(0.7, 0.22, 4_000.0, 0.3)
+  expect_calls(scene, [0.1])
+}
+
 test "a call within the minimum gap of the last onset is left out" {
   var scene = Scene(16_000, 1.0)
   for at in [0.1, 0.45, 0.8] { scene.add_note(at, 0.05, 4_000.0, 0.1) }
