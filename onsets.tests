@@ -57,6 +57,21 @@ test "the end of a trill's long last note isn't an onset" {
   expect_calls(scene, [0.1])
 }
 
+test "a note of any length is one onset, whatever the trill gap" {
+  set_time_limit(120s)
+
+  var scene = Scene(each(16_000, 48_000), 0.7)
+  scene.add_wind(1, _ => 0.001)
+  scene.add_note(0.1, F64(each(2..110)) * 0.005, 4_000.0, each(0.05, 0.7))
+  for trill_gap_ms in [0, 20, 50, 200, 500] {
+    expect_calls(scene, [0.1], Settings {
+      ..warbler,
+      min_gap_ms: 0,
+      trill_gap_ms: u32(trill_gap_ms),
+    })
+  }
+}
+
 test "a call within the minimum gap of the last onset is left out" {
   var scene = Scene(16_000, 1.0)
   for at in [0.1, 0.45, 0.8] { scene.add_note(at, 0.05, 4_000.0, 0.1) }
