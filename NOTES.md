@@ -20,7 +20,8 @@
 - Sample rates run from 1,000 to 1,000,000.
 - The first frame and a half of a stream only sets the threshold, so a call that's already sounding then isn't reported. Samples after the last whole frame aren't judged.
 - A call that begins within the minimum gap of the last onset is dropped, and not reported late. Being dropped doesn't restart the gap.
-- A call begins when the flux is over the threshold, and goes on while notes keep coming. A note's flux is over the threshold, or else over both half of the lowest threshold that the call has had and half of the wind's limit. A trill whose notes sink under that for longer than the trill gap can be counted again.
+- A call begins when the flux is over the threshold and the band is 5% louder than in the frame before, so the end of a note isn't a call. While the threshold is at its ceiling, the flux alone decides.
+- A call goes on while notes keep coming. A note's flux is over the threshold, or else over both half of the lowest threshold that the call has had and half of the wind's limit. A trill whose notes sink under that for longer than the trill gap can be counted again.
 - The wind's limit is 4 to 16 times the band's lowest level in the last 16 frames, and is higher in a narrower band. Any more of a level isn't taken for wind.
 - The threshold meets a rising wind in about 0.1 s, and takes a second or more to come down. During a call it rises by at most 20 dB a second.
 - A noise that starts all at once in the band, such as a knock or a sudden blast of wind, is reported as a call.

@@ -101,10 +101,10 @@ If a rescan succeeds, on any number of cores:
 
 Each band's threshold in a rescan stays between that band's own floor and ceiling. A rescan writes no file, and no file can make it panic. Whatever a WAV header says, the samples that are scanned are inside the file.
 
-These hold both live and in a rescan, and are stated in proved.stet. A *note* here is a frame whose flux is enough to keep a call going, as NOTES.md describes.
-- A trill is one call. After a frame whose flux is over the threshold, nothing more is reported for as long as notes keep coming within the trill gap.
-- A frame whose flux is over the threshold is reported, unless there was a note within the trill gap before it, or an onset within the minimum gap.
-- Nothing is reported unless its flux is over the threshold.
+These hold both live and in a rescan, and are stated in proved.stet. A *loud* frame is one that could begin a call: its flux is over the threshold, and its level is rising. A *note* is a frame whose flux is enough to keep a call going. NOTES.md defines both.
+- A trill is one call. After a loud frame, nothing more is reported for as long as notes keep coming within the trill gap.
+- A loud frame is reported, unless there was a note within the trill gap before it, or an onset within the minimum gap.
+- Nothing but a loud frame is reported.
 - Whatever the sound, onsets are more than the trill gap apart.
 
 ## What's only tested

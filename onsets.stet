@@ -5,7 +5,7 @@
 
 must not panic
 
-import ./src/calls { Calls, trill_gap_for }
+import ./src/calls { Calls, is_swelling, trill_gap_for }
 import ./src/flux { FluxMeter }
 import ./src/model { Heard, Model, are_spaced }
 import ./src/threshold { Threshold }
@@ -185,14 +185,16 @@ inline fn Detector.advance(edit self, samples: [i16]) -> Size? {
   }
 
   middle = @delivered - @meter.hop()
-  spec was_in_call = before.last_rise is some(rise) and @model.is_within_trill(middle - rise)
+  spec was_in_call = @model.is_in_call(before, middle)
   prove @calls.is_in_call(middle) == was_in_call
+  last_level = @adaptive.wind.latest_levels[0]
+  may_begin = is_swelling(reading.level, last_level, @adaptive.value, @adaptive.settings.ceiling)
   wind_limit = @adaptive.gauge_wind(reading.level)
-  is_onset = @calls.hear(middle, flux, @adaptive.value, wind_limit)
+  prove identical(@adaptive.wind.levels_in(0), before.levels + [reading.level])
+  is_onset = @calls.hear(middle, flux, @adaptive.value, wind_limit, may_begin)
   prove @calls.last_rise == after.last_rise
-  prove @calls.is_in_call(middle) == (was_in_call or flux > before.threshold)
+  prove @calls.is_in_call(middle) == (was_in_call or @model.is_loud(before, reading))
   @adaptive.follow(reading.level, wind_limit, @calls.is_in_call(middle))
-  prove identical(@adaptive.wind.levels_in(0), after.levels)
   prove identical(@adaptive.value, after.threshold)
   if not is_onset { return none }
   @reported = proof_only(@reported + [middle])

@@ -203,6 +203,14 @@ test "a call gets past a steady hum that would put the threshold over its ceilin
   expect_calls(scene, [0.6], Settings { ..warbler, ceiling: 0.1 })
 }
 
+test "a low ceiling lets in faint calls beside a loud hum, though its level wavers" {
+  var scene = Scene(16_000, 2.0)
+  scene.add_wind(each(0..20), _ => 0.005)
+  scene.add_note(0.0, 2.0, 3_300.0, 0.8)
+  for at in [0.3, 0.9, 1.5] { scene.add_note(at, 0.08, 4_500.0, 0.03) }
+  expect_calls(scene, [0.3, 0.9, 1.5], Settings { ..warbler, ceiling: 0.02 })
+}
+
 test "a band may reach half the sample rate, and no further" {
   expect Detector(10_000, warbler) succeeds
   expect Detector(9_999, warbler) fails BandTooHigh { high_hz: 5_000, sample_rate: 9_999 }

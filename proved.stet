@@ -15,7 +15,7 @@ pub proof fn blocks_make_no_difference(a: Detector, b: Detector) {
   claim a.reported == b.reported and identical(a.threshold(), b.threshold())
 }
 
-// After a frame that's over the threshold, nothing more is reported for as long as notes keep
+// After a loud frame, nothing more is reported for as long as notes keep
 // coming within the trill gap.
 pub proof fn a_trill_is_one_call(model: Model, readings: [Reading], first: Int, last: Int) {
   require 0 <= first <= last < readings.size, is_loud(model, readings, first)
@@ -29,7 +29,7 @@ pub proof fn a_trill_is_one_call(model: Model, readings: [Reading], first: Int, 
   onsets_stay(model, readings, last + 1, readings.size)
 }
 
-// A frame that's over the threshold is reported, unless there was a note within the trill gap
+// A loud frame is reported, unless there was a note within the trill gap
 // before it, or an onset within the minimum gap.
 pub proof fn a_clear_call_is_reported(model: Model, readings: [Reading], frame: Int) {
   onsets = model.heard(readings).onsets
@@ -69,11 +69,12 @@ pub proof fn no_sound_floods_the_card(model: Model, readings: [Reading]) {
 
 pub spec fn middle_of(model: Model, frame: Int) -> Int { (frame + 1) * model.hop() }
 
-// Whether a frame's flux is over the threshold that the frames before it left.
+// Whether a frame's flux is over the threshold that the frames before it left, and its level
+// is rising.
 pub spec fn is_loud(model: Model, readings: [Reading], frame: Int) -> Bool {
   require 0 <= frame < readings.size
 
-  readings[frame].flux is some(flux) and flux > model.heard(readings[..frame]).threshold
+  model.is_loud(model.heard(readings[..frame]), readings[frame])
 }
 
 pub spec fn is_note(model: Model, readings: [Reading], frame: Int) -> Bool {

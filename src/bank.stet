@@ -3,7 +3,7 @@
 
 part proofs/bank
 
-import ./calls { note_flux, trill_gap_for }
+import ./calls { is_swelling, note_flux, trill_gap_for }
 import ./flux { Reading, bins_of, frame_size_for }
 import ./model { Heard, Model }
 import ./rows { Row }
@@ -192,6 +192,7 @@ pub simd fn Bank.hear(edit self, readings: [Row], edit beginnings: [u8]) {
       (levels[k], fluxes[k]) = (F64(reading[k]), F64(reading[bank_size + k]))
     }
 
+    last_levels = @wind.latest_levels
     wind_limits = @wind.hear(levels)
     var begun: u8 = 0
     for k in 0..bank_size {
@@ -230,13 +231,10 @@ pub simd fn Bank.hear(edit self, readings: [Row], edit beginnings: [u8]) {
 
       was_in_call = frames_left[k] > 0
       lowest[k] = if was_in_call { smaller(lowest[k], thresholds[k]) } else { thresholds[k] }
-      is_rise = fluxes[k]
-        > if was_in_call {
-          note_flux(thresholds[k], lowest[k], wind_limits[k])
-        } else {
-          thresholds[k]
-        }
-
+      is_note = fluxes[k] > note_flux(thresholds[k], lowest[k], wind_limits[k])
+      is_loud = (fluxes[k] > thresholds[k])
+        & is_swelling(levels[k], last_levels[k], thresholds[k], @ceilings[k])
+      is_rise = if was_in_call { is_note } else { is_loud }
       begun |= if is_rise & (not was_in_call) { u8(1) << k } else { 0 }
       frames_left[k] = if is_rise { @call_lengths[k] } else { max(frames_left[k] - 1, 0) }
       target = @margins[k] * smaller(levels[k], wind_limits[k])

@@ -14,6 +14,13 @@ pub inline fn note_flux(threshold: F64, lowest_threshold: F64, wind_limit: F64) 
   smaller(larger(lowest_threshold, wind_limit) * 0.5, threshold)
 }
 
+// Whether a frame is enough louder than the last to begin a call. A note that stops suddenly spills
+// into the bins beside it, which gives it a flux while its level is steady or falling. A threshold
+// at its ceiling may be under a hum, to which a call adds little, so then any frame will do.
+pub inline fn is_swelling(level: F64, last_level: F64, threshold: F64, ceiling: F64) -> Bool {
+  (level >= 1.05 * last_level) | (threshold >= ceiling)
+}
+
 // One note rises over a few frames in a row, and those are one call even with no trill gap.
 pub fn trill_gap_for(settings: Settings, sample_rate: SampleRate, hop: Size) -> Size {
   max(samples_in(settings.trill_gap_ms, sample_rate), hop)
@@ -38,11 +45,20 @@ pub fn Calls.is_in_call(self, at: Size) -> Bool {
 
 // Takes the flux of the frame at `at`, and returns whether to report an onset there. A call that
 // begins within the minimum gap is never reported, since a later position wouldn't be its onset.
-pub fn Calls.hear(edit self, at: Size, flux: F64, threshold: F64, wind_limit: F64) -> Bool {
+pub fn Calls.hear(
+  edit self,
+  at: Size,
+  flux: F64,
+  threshold: F64,
+  wind_limit: F64,
+  may_begin: Bool,
+) -> Bool {
   spec is_after_trill = old (@last_rise is not some(rise) or at - rise > @trill_gap)
   spec is_after_gap = old (@last_onset is not some(onset) or at - onset >= @min_gap)
+  spec is_loud = flux > threshold and may_begin
+  spec is_note = flux > note_flux(threshold, smaller(old @lowest_threshold, threshold), wind_limit)
 
-  claim result == (flux > threshold and is_after_trill and is_after_gap)
+  claim result == (is_loud and is_after_trill and is_after_gap)
   claim @last_onset == if result { some(at) } else { old @last_onset }
 
   claim identical(
@@ -52,16 +68,7 @@ pub fn Calls.hear(edit self, at: Size, flux: F64, threshold: F64, wind_limit: F6
 
   // It takes less to keep a call going than to begin one.
   claim @last_rise
-    == if flux
-        > (if is_after_trill {
-          threshold
-        } else {
-          note_flux(threshold, @lowest_threshold, wind_limit)
-        }) {
-          some(at)
-        } else {
-          old @last_rise
-        }
+    == if (if is_after_trill { is_loud } else { is_note }) { some(at) } else { old @last_rise }
 
   if @is_in_call(at) {
     @lowest_threshold = smaller(@lowest_threshold, threshold)
@@ -70,7 +77,7 @@ pub fn Calls.hear(edit self, at: Size, flux: F64, threshold: F64, wind_limit: F6
   }
 
   @lowest_threshold = threshold
-  if not flux > threshold { return false }
+  if not (flux > threshold and may_begin) { return false }
   @last_rise = at
   if @last_onset is some(onset) and at - onset < @min_gap { return false }
   @last_onset = at

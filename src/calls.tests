@@ -9,7 +9,7 @@ fn onsets_in(drawing: Str, min_gap: Size, trill_gap: Size) -> List<Int> {
       else => 0.4
     }
 
-    if calls.hear(at, flux, 1.0, 1.0) { onsets.push(at) }
+    if calls.hear(at, flux, 1.0, 1.0, true) { onsets.push(at) }
   }
 
   onsets
@@ -37,5 +37,5 @@ test "a call that begins within the minimum gap isn't reported late" {
 
 test "a flux of zero isn't a call, even at a threshold of zero" {
   var calls = Calls(0, 0)
-  expect not calls.hear(0, 0.0, 0.0, 0.0)
+  expect not calls.hear(0, 0.0, 0.0, 0.0, true)
 }

@@ -50,7 +50,12 @@ pub spec fn Model.next(self, heard: Heard, reading: Reading, at: Int) -> Heard {
   }
 
   was_in_call = @is_in_call(heard, at)
-  is_rise = flux > if was_in_call { @note_flux(heard, reading.level, at) } else { heard.threshold }
+  is_rise = if was_in_call {
+    flux > @note_flux(heard, reading.level, at)
+  } else {
+    @is_loud(heard, reading)
+  }
+
   is_too_soon = heard.onsets.last() is some(onset) and @is_within_min_gap(at - onset)
   levels = heard.levels + [reading.level]
   target = margin * smaller(reading.level, wind_limit_in(levels, @bin_count()))
@@ -69,6 +74,15 @@ pub spec fn Model.next(self, heard: Heard, reading: Reading, at: Int) -> Heard {
       heard.onsets
     },
   }
+}
+
+// Whether a frame could begin a call. It has to be 5% louder than the last, unless the threshold is
+// at its ceiling.
+pub spec fn Model.is_loud(self, heard: Heard, reading: Reading) -> Bool {
+  is_louder = reading.level >= 1.05 * (heard.levels.last() else 0.0)
+  reading.flux is some(flux)
+    and flux > heard.threshold
+    and (is_louder or heard.threshold >= @settings.ceiling)
 }
 
 // The flux that a frame with this level has to exceed to be a note, which keeps a call going.
@@ -97,7 +111,7 @@ pub spec fn Model.begins_call(self, readings: [Reading], frame: Int) -> Bool {
 
   before = @heard(readings[..frame])
   was_in_call = @is_in_call(before, (frame + 1) * @hop())
-  not was_in_call and readings[frame].flux is some(flux) and flux > before.threshold
+  not was_in_call and @is_loud(before, readings[frame])
 }
 
 // The trill gap is rounded up to a whole sample, and always reaches the next frame.

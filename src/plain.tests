@@ -86,6 +86,7 @@ pub fn detect(samples: [i16], rate: Int, settings: Settings) -> Heard {
     if n >= 2 {
       rises = List.filled_by(spectrum.size, i => max(spectrum[i] - spectra[n - 2][i], 0.0))
       flux = F64(math.dot(rises, rises).sqrt())
+      is_steady = levels.last() is some(last_level) and level < 1.05 * last_level
       levels.push(level)
       lull = levels.last_items(16).min() else level
       wind_limit = (4.0 + 12.0 / F64(spectrum.size)) * lull
@@ -93,7 +94,7 @@ pub fn detect(samples: [i16], rate: Int, settings: Settings) -> Heard {
       if last_rise is some(rise) and at - rise <= trill_gap {
         lowest_threshold = min(lowest_threshold, threshold)
         if flux > threshold or 2.0 * flux > max(lowest_threshold, wind_limit) { last_rise = at }
-      } else if flux > threshold {
+      } else if flux > threshold and (not is_steady or threshold == settings.ceiling) {
         (last_rise, lowest_threshold) = (at, threshold)
         if heard.onsets.all(onset => 1000 * (at - onset) >= Int(settings.min_gap_ms) * rate) {
           heard.onsets.push(at)

@@ -80,11 +80,13 @@ pub type Wind<n> {
   levels: [[F64; n]; lull_hops] = [[F64.infinity(); n]; lull_hops],
   position: Size = 0,
   lowest_of_lap: [F64; n] = [F64.infinity(); n],
+  pub readonly latest_levels: [F64; n] = [0.0; n],
   pub readonly bin_counts: ProofOnly<[Size; n]>,
   history: ProofOnly<List<[F64; n]>> = proof_only([]),
 } where position < lull_hops
   claim @position == @history.size % lull_hops
   claim every k in 0..n { @keeps_track_of(k) }
+  claim every k in 0..n { identical(@latest_levels[k], @levels_in(k).last() else 0.0) }
 
 // Every level that a band has had.
 pub spec fn Wind.levels_in<n>(self, band: Int) -> [F64] {
@@ -116,6 +118,7 @@ pub inline fn Wind.hear<n>(edit self, levels: [F64; n]) -> [F64; n] {
   @history = proof_only(@history + [levels])
   spec lap = before.history.size - @position
   prove every k in 0..n { identical(@levels_in(k), before.levels_in(k) + [levels[k]]) }
+  @latest_levels = levels
   var lowest = each_smaller(@lowest_of_lap, levels)
   @levels[@position] = levels
   if @position + 1 < lull_hops {

@@ -58,7 +58,9 @@ proof fn one_more_frame(
   more_levels = levels + [readings[frame].level]
   wind_limit = wind_limit_in(more_levels, model.bin_count())
   next_lowest = if left > 0 { smaller(lowest, threshold) } else { threshold }
-  is_rise = flux > if left > 0 { note_flux(threshold, next_lowest, wind_limit) } else { threshold }
+  is_loud = flux > threshold
+    and is_swelling(readings[frame].level, levels.last() else 0.0, threshold, settings.ceiling)
+  is_rise = if left > 0 { flux > note_flux(threshold, next_lowest, wind_limit) } else { is_loud }
   target = settings.margin * smaller(readings[frame].level, wind_limit)
 
   claim model.begins_call(readings, frame) == (is_rise and left == 0)
