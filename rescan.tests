@@ -52,6 +52,13 @@ test "a recording that was cut off is scanned as far as it goes, and says so" {
   expect report.onsets[0].size == 1
 }
 
+test "a second recording that was added to the file is scanned too, with a warning" {
+  Fs.files["both.wav"] = wav_file(8_000, List.filled(8_000, i16(0))) + wav_file(8_000, two_birds())
+  report = rescan("both.wav", 0, [high])
+  expect report.has_wrong_length
+  expect report.onsets[0].count(onset => onset > 16_000) == 3
+}
+
 test "a recording may have no samples, and a rescan no bands" {
   Fs.files["empty.wav"] = wav_file(8_000, [])
   expect rescan("empty.wav", 0, [low]).onsets == [[]]
