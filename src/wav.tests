@@ -40,6 +40,26 @@ test "other chunks are passed over, before the samples and after them" {
   expect layout_in(bytes) == mono(56, samples.size / 2)
 }
 
+type Trailer = notes | more_samples | recording | large_recording
+
+test "no sound after the samples is passed over as if it were notes" (trailers: List<Trailer>) {
+  var bytes = wav_file(48_000, [1, 2, 3])
+  for trailer in trailers {
+    bytes += match trailer {
+      :notes => chunk("guan", "odd")
+      :more_samples => chunk("data", "1234")
+      :recording => wav_file(48_000, [4, 5])
+      :large_recording => concat(["RF64", wav_file(48_000, [4, 5])[4..]])
+    }
+  }
+
+  if trailers.all(trailer => trailer is :notes) {
+    expect layout_in(bytes) == mono(44, 3)
+  } else {
+    expect layout_in(bytes) == mono(44, (bytes.size - 44) / 2, has_wrong_length: true)
+  }
+}
+
 test "an extensible format is read by the tag inside it" {
   fields = concat([format_fields(48_000, tag: 0xFFFE), [22, 0, 16, 0, 4, 0, 0, 0]])
   rest_of_guid = List.filled(14, u8(0))
