@@ -111,8 +111,8 @@ fn parse_format(fields: [u8]) -> Format {
 }
 
 // A recorder whose battery dies leaves a size in the header that's zero, stale or too large. So the
-// size is only believed if nothing but whole chunks follows the samples. Otherwise they're taken to
-// run to the end of the file.
+// size is only believed if nothing but whole chunks of metadata follows the samples. Otherwise
+// they're taken to run to the end of the file.
 fn layout_of(
   file: io.File,
   file_size: Size,
@@ -137,7 +137,7 @@ fn layout_of(
 
   var size = file_size - start
   if stated_size < u64(size)
-      and has_only_chunks(file, start + Int(stated_size).round_up(2), file_size) {
+      and has_only_metadata(file, start + Int(stated_size).round_up(2), file_size) {
     size = Int(stated_size)
   }
 
@@ -146,9 +146,13 @@ fn layout_of(
   Layout { format, start, sample_count: size / stride, has_wrong_length }
 }
 
-fn has_only_chunks(file: io.File, from: Int, file_size: Size) -> Bool {
+fn has_only_metadata(file: io.File, from: Int, file_size: Size) -> Bool {
   var at = from
-  while chunk_at(file, at, file_size) is some(chunk) { at = chunk.end() }
+  while chunk_at(file, at, file_size) is some(chunk) {
+    // These hold more sound, as when two recordings have been joined.
+    if chunk.name == "data" or chunk.name == "RIFF" or chunk.name == "RF64" { return false }
+    at = chunk.end()
+  }
 
   // Some recorders leave out the last byte of padding.
   file_size <= at <= file_size + 1
