@@ -119,6 +119,12 @@ test "what can't be read is refused with the reason" {
   expect layout_in(with_fields(format_fields(0))) fails BadRecording.unsupported_sample_rate(0)
 }
 
+test "16-bit samples that are four bytes apart aren't read as if they were packed" {
+  var fields = format_fields(48_000, bits: 32)
+  fields.store_le16(14, 16)
+  expect layout_in(with_fields(fields)) fails BadRecording.damaged_header
+}
+
 test "whatever the header says, the samples are inside the file" (changes: List<(u8, u8)>) {
   var bytes = wav_file(48_000, [1, 2, 3, 4])
   for (at, byte) in changes.first_items(3) { bytes[Int(at) % bytes.size] = byte }
