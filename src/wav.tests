@@ -125,6 +125,20 @@ test "16-bit samples that are four bytes apart aren't read as if they were packe
   expect layout_in(with_fields(fields)) fails BadRecording.damaged_header
 }
 
+test "one wrong field never puts the channels out of step" {
+  (channels, wrong) = (each(1..=4), each(0..=16))
+  var fields = format_fields(48_000, channels: u16(channels))
+
+  // The channel count, the byte rate and the block size each say how far apart the samples are.
+  at = each(2, 8, 12)
+  fields.store_le16(at, u16(wrong))
+  if at == 2 and wrong != channels {
+    expect layout_in(with_fields(fields)) fails BadRecording.damaged_header
+  } else {
+    expect layout_in(with_fields(fields)).format.channel_count == channels
+  }
+}
+
 test "whatever the header says, the samples are inside the file" (changes: List<(u8, u8)>) {
   var bytes = wav_file(48_000, [1, 2, 3, 4])
   for (at, byte) in changes.first_items(3) { bytes[Int(at) % bytes.size] = byte }
