@@ -27,4 +27,5 @@
 - A noise that starts all at once in the band, such as a knock or a sudden blast of wind, is reported as a call.
 - While wind keeps taking the flux over the threshold, as it can with a low ceiling or a margin under 1, a call that has begun doesn't end, so nothing more is reported.
 - If anything but whole chunks of metadata follows the samples that a WAV header states, such as a second recording, or the file ends before them, the rescan goes to the end of the file and sets `has_wrong_length`. All of it is taken for samples in the first header's format, so a later header or tag can give a false onset.
+- A WAV header is refused as damaged if its block size and byte rate agree on a spacing of the samples that doesn't fit its channels.
 - A rescan fails if its file shrinks while it's read. Samples that are added meanwhile aren't scanned.

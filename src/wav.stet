@@ -104,10 +104,18 @@ fn parse_format(fields: [u8]) -> Format {
   if tag != pcm_tag or bits != 16 { fail BadRecording.not_16_bit_pcm(tag, bits) }
 
   rate = fields.load_le32(4)
-  Format {
+  format = Format {
     sample_rate: SampleRate.of(rate) else fail BadRecording.unsupported_sample_rate(rate),
     channel_count: ChannelCount.of(fields.load_le16(2)) else fail BadRecording.damaged_header,
   }
+
+  // The block size and the byte rate also say how far apart the samples are. Writers get one of
+  // them wrong or leave them at 0, but if they agree on another spacing, we'd read out of step.
+  (block_size, byte_rate) = (Int(fields.load_le16(12)), Int(fields.load_le32(8)))
+  is_confirmed = block_size > 0 and byte_rate == block_size * format.sample_rate
+  if is_confirmed and block_size != 2 * format.channel_count { fail BadRecording.damaged_header }
+
+  format
 }
 
 // A recorder whose battery dies leaves a size in the header that's zero, stale or too large. So the
