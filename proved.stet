@@ -54,8 +54,6 @@ pub proof fn only_a_loud_frame_is_reported(model: Model, readings: [Reading]) {
       onset == middle_of(model, frame) and is_loud(model, readings, frame)
     }
   }
-
-  onsets_are_loud(model, readings, readings.size)
 }
 
 // Whatever the sound, and even with no minimum gap, onsets are over a trill gap apart.

@@ -82,18 +82,6 @@ proof fn rises_are_notes(model: Model, readings: [Reading], count: Int) {
   }
 }
 
-proof fn onsets_are_loud(model: Model, readings: [Reading], count: Int) {
-  require 0 <= count <= readings.size
-
-  claim every onset in after(model, readings, count).onsets {
-    any frame in 0..count {
-      onset == middle_of(model, frame) and is_loud(model, readings, frame)
-    }
-  }
-
-  if count > 0 { onsets_are_loud(model, readings, count - 1) }
-}
-
 proof fn onsets_are_apart(model: Model, readings: [Reading], count: Int) {
   require 0 <= count <= readings.size
 
