@@ -143,6 +143,12 @@ test "gusts that would flood a fixed threshold aren't reported" {
   expect detect(scene, Settings { ..warbler, floor: 0.004, ceiling: 0.004 }).size >= 4
 }
 
+test "a gale that makes the recorder clip isn't reported" {
+  var scene = Scene(16_000, 8.0)
+  scene.add_wind(1, time => 0.005 + gusts(time, 4.0))
+  expect_calls(scene, [], Settings { band: Band { low_hz: 300, high_hz: 1_500 } })
+}
+
 test "a loud call is heard in a gust, and a faint one in the lull after it" {
   var scene = Scene(16_000, 5.0)
   scene.add_wind(1, time => 0.001 + if time < 2.0 { 0.04 * gusts(time, 2.0) } else { 0.0 })
