@@ -149,6 +149,18 @@ test "a gale that makes the recorder clip isn't reported" {
   expect_calls(scene, [], Settings { band: Band { low_hz: 300, high_hz: 1_500 } })
 }
 
+test "the default ceiling lets in no gust, however strong, in any band" {
+  set_time_limit(120s)
+
+  var scene = Scene(each(16_000, 48_000), 6.0)
+  strength = each(0.1, 0.3, 1.0, 3.0, 10.0)
+  scene.add_wind(1, time => strength * (0.01 + gusts(time, 3.0)))
+  for (low_hz, high_hz) in [(0, 1_000), (0, 8_000), (300, 1_500), (1_000, 3_000), (3_000, 8_000)] {
+    usual = Settings { band: Band { low_hz: u32(low_hz), high_hz: u32(high_hz) } }
+    expect detect(scene, usual) == detect(scene, Settings { ..usual, ceiling: 1_000.0 })
+  }
+}
+
 test "a loud call is heard in a gust, and a faint one in the lull after it" {
   var scene = Scene(16_000, 5.0)
   scene.add_wind(1, time => 0.001 + if time < 2.0 { 0.04 * gusts(time, 2.0) } else { 0.0 })
