@@ -25,7 +25,7 @@
 - The wind's limit is 4 to 16 times the band's lowest level in the last 16 frames, and is higher in a narrower band. Any more of a level isn't taken for wind.
 - The threshold meets a rising wind in about 0.1 s, and takes a second or more to come down. During a call it rises by at most 20 dB a second.
 - A noise that starts all at once in the band, such as a knock or a sudden blast of wind, is reported as a call.
-- While wind keeps taking the flux over the threshold, as it can with a low ceiling or a margin under 1, a call that has begun doesn't end, so nothing more is reported.
+- Wind that takes the flux over the threshold is reported as calls, as can happen with a low ceiling or a margin near 1. If it does so without a pause, that's one endless call, and nothing more is reported.
 - If anything but whole chunks of metadata follows the samples that a WAV header states, such as a second recording, or the file ends before them, the rescan goes to the end of the file and sets `has_wrong_length`. All of it is taken for samples in the first header's format, so a later header or tag can give a false onset.
 - A WAV header is refused as damaged if its block size and byte rate agree on a spacing of the samples that doesn't fit its channels.
 - A rescan fails if its file shrinks while it's read. Samples that are added meanwhile aren't scanned.

@@ -51,7 +51,7 @@ An onset can be up to `latency()` samples before the block that reveals it, so k
 | `min_gap_ms` | 500 | Two onsets are never closer than this. |
 | `trill_gap_ms` | 200 | Notes that start no further apart than this are one call. |
 | `margin` | 2.5 | The threshold is this many times the wind's level in the band. Lower it to hear fainter calls, but not until the wind itself is reported, since that hides calls. Raise it to about 4 if gusts get through, as they can in a band that's under 300 Hz wide or that takes in the wind's rumble. |
-| `floor`, `ceiling` | 0.002, 0.5 | The threshold's limits, as amplitudes where 1 is a tone at full scale. |
+| `floor`, `ceiling` | 0.002, 1 | The threshold's limits, as amplitudes where 1 is a tone at full scale. A lower ceiling lets in calls beside a loud hum, but also any wind that's over it. |
 
 ## At the desk
 Add `stet_rescan = { path = "dist/rescan" }`. The future runs on any executor, or on `stet_rescan::stet::block_on`.

@@ -19,7 +19,7 @@ pub data Settings {
   // The threshold never falls below this, however calm it is.
   floor: F64 = 0.002,
   // The threshold never rises above this, however windy it is.
-  ceiling: F64 = 0.5,
+  ceiling: F64 = 1.0,
   // Between those, the threshold is this many times the wind's level in the band.
   margin: F64 = 2.5,
 }

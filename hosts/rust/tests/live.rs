@@ -80,7 +80,7 @@ fn a_short_buffer_is_refused_and_the_detector_carries_on() {
 #[test]
 fn bad_settings_are_refused() {
     for settings in [
-        Settings { floor: 0.6, ..warbler() },
+        Settings { floor: 1.1, ..warbler() },
         Settings { floor: -0.1, ..warbler() },
         Settings { floor: f64::NAN, ..warbler() },
         Settings { ceiling: f64::INFINITY, ..warbler() },
