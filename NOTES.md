@@ -1,7 +1,9 @@
 # Notes
 
 ## Open questions
-- **Where does a trill end?** The spec gives only a minimum gap, but a gap alone would count a long trill once per gap. So there's a second setting, `trill_gap_ms`, and a call lasts until the band has had no rise for that long. An unbroken chorus in the band is then one call too. Should a very long call be reported again?
+- **Where does a trill end?** The spec gives only a minimum gap, but a gap alone would count a long trill once per gap. So there's a second setting, `trill_gap_ms`, and a call lasts until the band has had no rise for that long. An unbroken chorus in the band is then one call too, and hides even a much louder bird. Should a very long call be reported again, or a far louder note within one?
+- **Which is worse, a trill counted again or a call missed?** A long trill that echoes and swells looks much like wind that rises during a call. The rule leans toward one call. So about 1 in 200 such trills is still counted again, and a wind that rises during a call can keep it going. That hides later calls, mainly with a trill gap of 500 ms or more, in a band that takes in the wind's rumble or is only a bin or two wide.
+- **What processor do the recorders have?** The crates have only been built and run on x86-64.
 - **What do the recorders write?** The spec doesn't say. The detector takes one channel of 16-bit samples, and the rescan reads 16-bit PCM WAV files.
 - **How sudden is a call?** A single note that swells over 100 ms or more looks like a gust, and is missed unless it's far louder than the wind. Is a species with such calls a target?
 

@@ -108,8 +108,8 @@ These hold both live and in a rescan, and are stated in proved.stet. A *loud* fr
 - Whatever the sound, onsets are more than the trill gap apart.
 
 ## What's only tested
-The proofs speak of flux and thresholds, and not of birds or wind. The model also uses the code's own arithmetic for the FFT, for a bin's rise and for how far the threshold moves, so a slip there would be in both. That leaves these to tests:
-- That a real call's flux gets over the threshold, that a trill's notes keep its call going, and that the threshold keeps ahead of gusts. The tests use made-up sounds, including two hours of gusts, and the defaults haven't been tried on field recordings.
+The proofs speak of flux and thresholds, and not of birds or wind. The model also uses the code's own arithmetic for the FFT, for a bin's rise, for the wind's limit and for how far the threshold moves, so a slip there would be in both. That leaves these to tests:
+- That a real call's flux gets over the threshold, that a trill's notes keep its call going, that wind doesn't, that a note's end isn't a call, and that the threshold keeps ahead of gusts. The tests use made-up sounds, including two hours of gusts and a hundred long trills, and the defaults haven't been tried on field recordings.
 - That the spectrum and the flux agree with a plain Fourier transform.
 - That the onsets and thresholds are, to the last bit, those of the plain detector in src/plain.tests, which shares no code with the library. That's tried at every size of frame, from 1,000 to 1,000,000 samples a second.
 - That a WAV header is understood: its rate, its channels, and where its samples begin and end. That includes a file of over 4 GB.

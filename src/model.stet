@@ -1,7 +1,8 @@
 // What the detector reports, as a function of the samples and the settings alone. It has no blocks,
 // batches or vectors, and it never runs. A Detector and a rescan are both proved to match it.
 //
-// It shares the arithmetic of the FFT and of `Pace.step` with them, and only tests check that.
+// It shares the arithmetic of the FFT, of the wind's limit and of `Pace.step` with them, and only
+// tests check that.
 
 import ./flux { Bins, Hop, Reading, bins_of, frame_size_for, readings_in }
 import ./threshold { Pace, larger, smaller, wind_limit_in, within }
