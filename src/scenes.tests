@@ -58,6 +58,12 @@ pub fn Scene.add_wind(edit self, seed: Int, strength: fn(F64) -> F64) {
   }
 }
 
+// Adds white noise with this RMS amplitude.
+pub fn Scene.add_hiss(edit self, seed: Int, strength: F64) {
+  var rng = random.new(seed)
+  for edit value in @sound { value += strength * rng.normal() }
+}
+
 // Returns a strength that swells from 0 to 1 and dies away again, once in each period.
 pub fn gusts(time: F64, period: F64) -> F64 { (pi * time / period).sin().powi(4) }
 

@@ -1,0 +1,77 @@
+// A loud bird over a fainter sound that goes on and on. Each scene is heard live and from a file.
+
+import system { FakeDisk }
+import ./onsets { Detector }
+import ./rescan { rescan }
+import ./src/recordings { wav_file }
+import ./src/scenes { Scene }
+import ./src/tuning { Band, Settings }
+
+const warbler = Settings { band: Band { low_hz: 3_000, high_hz: 5_000 } }
+const no_min_gap = Settings { ..warbler, min_gap_ms: 0 }
+
+with Fs, Disk, FileInfo, FileControl = FakeDisk.new()
+
+// Returns the times of the onsets, and expects a rescan to find the same ones.
+fn detect(scene: Scene, settings: Settings) -> List<F64> {
+  samples = scene.samples()
+  var detector = Detector(scene.rate, settings)
+  var onsets = List.filled(detector.room_for(samples.size), Size(0))
+  onsets.truncate(detector.feed(samples, edit onsets))
+  Fs.files["scene.wav"] = wav_file(u32(scene.rate), samples)
+  expect rescan("scene.wav", 0, [settings]).onsets == [onsets]
+  onsets.map(onset => F64(onset) / F64(scene.rate))
+}
+
+// Expects an onset within 20 ms of each time, and no others.
+fn expect_calls(scene: Scene, times: [F64], settings: Settings = warbler) {
+  found = detect(scene, settings)
+  expect found.size == times.size
+  for i, time in times { expect (found[i] - time).abs() <= 0.02 }
+}
+
+fn quiet_hedge(rate: Int = 16_000, seconds: F64 = 20.0) -> Scene {
+  var scene = Scene(rate, seconds)
+  scene.add_hiss(1, 0.001)
+  scene
+}
+
+// The cricket chirps from 0.5 s to 19.5 s.
+fn hedge_with_cricket(chirps_per_second: Int = 8) -> Scene {
+  var scene = quiet_hedge()
+  for chirp in 0..19 * chirps_per_second {
+    scene.add_note(0.5 + F64(chirp) / F64(chirps_per_second), 0.02, 4_700.0, 0.01)
+  }
+
+  scene
+}
+
+fn add_calls(edit scene: Scene, times: [F64], amplitude: F64 = 0.3) {
+  for at in times { scene.add_note(at, 0.15, 3_600.0, amplitude) }
+}
+
+test "a faint cricket doesn't hide a loud bird" {
+  var scene = hedge_with_cricket(each(8, 25))
+  add_calls(edit scene, [2.0, 8.0, 14.0], each(0.3, 0.12))
+  expect_calls(scene, [0.5, 2.0, 8.0, 14.0])
+}
+
+test "a loud trill over a cricket is one call" {
+  var scene = hedge_with_cricket()
+  for note in 0..20 { scene.add_note(2.0 + 0.06 * F64(note), 0.03, 4_000.0, 0.3) }
+  add_calls(edit scene, [6.0])
+  expect_calls(scene, [0.5, 2.0, 6.0], each(warbler, no_min_gap))
+}
+
+test "a loud call within the minimum gap of a cricket's onset is dropped" {
+  var scene = hedge_with_cricket()
+  add_calls(edit scene, [0.9, 3.0])
+  expect_calls(scene, [0.5, 3.0])
+  expect_calls(scene, [0.5, 0.9, 3.0], no_min_gap)
+}
+
+test "a loud call within the trill gap of a cricket's onset is dropped" {
+  var scene = hedge_with_cricket()
+  add_calls(edit scene, [0.6, 3.0])
+  expect_calls(scene, [0.5, 3.0], no_min_gap)
+}
