@@ -75,3 +75,16 @@ test "a loud call within the trill gap of a cricket's onset is dropped" {
   add_calls(edit scene, [0.6, 3.0])
   expect_calls(scene, [0.5, 3.0], no_min_gap)
 }
+
+test "a wind that rises during a call doesn't hide the calls after it" {
+  set_time_limit(120s)
+
+  var scene = Scene(16_000, 64.0)
+  scene.add_rumble(each(1..=4), time => if time < 1.05 { 0.005 } else { 0.05 })
+  times = List.filled_by(21, call => 1.0 + 3.0 * F64(call))
+  for at in times { scene.add_note(at, 0.15, 700.0, 0.7) }
+  expect_calls(scene, times, Settings {
+    band: Band { low_hz: 100, high_hz: 1_500 },
+    trill_gap_ms: 500,
+  })
+}

@@ -64,6 +64,24 @@ pub fn Scene.add_hiss(edit self, seed: Int, strength: F64) {
   for edit value in @sound { value += strength * rng.normal() }
 }
 
+// Adds a noise that falls off steeply above 80 Hz, if the rate is 16,000. `strength` gives its RMS
+// amplitude at each time.
+pub fn Scene.add_rumble(edit self, seed: Int, strength: fn(F64) -> F64) {
+  var rng = random.new(seed), stages = [0.0; 4]
+  rumble = List.filled_by(@sound.size, _ => {
+    var value = rng.normal()
+    for edit stage in stages {
+      stage = 0.97 * stage + 0.03 * value
+      value = stage
+    }
+
+    value
+  })
+
+  rms = (math.dot(rumble, rumble) / F64(rumble.size)).sqrt()
+  for i, value in rumble { @sound[i] += strength(F64(i) / F64(@rate)) * value / rms }
+}
+
 // Returns a strength that swells from 0 to 1 and dies away again, once in each period.
 pub fn gusts(time: F64, period: F64) -> F64 { (pi * time / period).sin().powi(4) }
 
