@@ -1,10 +1,11 @@
 // A loud bird over a fainter sound that goes on and on. Each scene is heard live and from a file.
 
+import random
 import system { FakeDisk }
 import ./onsets { Detector }
 import ./rescan { rescan }
 import ./src/recordings { wav_file }
-import ./src/scenes { Scene }
+import ./src/scenes { Scene, gusts }
 import ./src/tuning { Band, Settings }
 
 const warbler = Settings { band: Band { low_hz: 3_000, high_hz: 5_000 } }
@@ -87,4 +88,46 @@ test "a wind that rises during a call doesn't hide the calls after it" {
     band: Band { low_hz: 100, high_hz: 1_500 },
     trill_gap_ms: 500,
   })
+}
+
+// These have hops of 10, 8, 5.8, 5, 5.8 and 5.3 ms.
+const rates: List<Int> = [12_801, 16_000, 22_050, 25_600, 44_100, 48_000]
+
+fn pick(edit rng: random.Rng, choices: [Int]) -> Int { choices[rng.below(choices.size)] }
+
+test "no faint sound hides a sudden call that's ten times as loud" {
+  set_time_limit(120s)
+
+  var rng = random.new(each(0..150))
+  trill_gap_ms = pick(edit rng, [50, 200, 200, 500, 800])
+  trill_gap = F64(trill_gap_ms) / 1_000.0
+  reach = max(1.0, 2.0 * trill_gap)
+  at = 0.5 + reach + rng.float()
+  var scene = Scene(pick(edit rng, rates), at + 0.2)
+
+  // An earlier loud call ends as late as it may. The faint sound is a choppy wind or a trill.
+  scene.add_note(at - reach - 0.05, 0.05, 4_000.0, 0.8)
+  strength = 0.005 + 0.02 * rng.float()
+  if rng.chance(0.3) {
+    period = 0.02 + 0.03 * rng.float()
+    scene.add_wind(rng.below(1_000), time => 0.1 * strength * gusts(time, period))
+  } else {
+    period = 0.02 + (trill_gap - 0.04) * rng.float()
+    (length, hz) = (period * (0.3 + 0.6 * rng.float()), 3_200.0 + 1_600.0 * rng.float())
+    var time = 0.21
+    while time + length < at + 0.2 {
+      scene.add_note(time, length, hz, strength)
+      time += period
+    }
+
+    scene.add_note(time, at + 0.199 - time, hz, strength)
+  }
+
+  (hz, attack) = (3_200.0 + 1_600.0 * rng.float(), 0.001 + 0.019 * rng.float())
+  scene.add_note(at, 0.1, hz, 10.0 * scene.peak(at - reach + 0.001, at), attack: attack)
+  settings = Settings { ..warbler, trill_gap_ms: u32(trill_gap_ms), min_gap_ms: 100 }
+  earlier = detect(scene, settings).filter(time => time < at - 0.02)
+  if earlier.all(time => time < at - max(trill_gap, 0.1) - 0.02) {
+    expect_calls(scene, earlier + [at], settings)
+  }
 }

@@ -13,7 +13,7 @@ pub fn Scene.new(rate: Int, seconds: F64) -> Scene {
 // Returns the index of the sample at a time.
 pub fn Scene.index(self, time: F64) -> Int { rounded(time * F64(@rate)) }
 
-// Adds a whistle that fades in and out over 3 ms.
+// Adds a whistle that fades in over `attack`, and out over 3 ms.
 // Its pitch moves by `glide_hz` from its start to its end.
 pub fn Scene.add_note(
   edit self,
@@ -22,10 +22,11 @@ pub fn Scene.add_note(
   hz: F64,
   amplitude: F64,
   glide_hz: F64 = 0.0,
+  attack: F64 = 0.003,
 ) {
   for i in 0..@index(length) {
     time = F64(i) / F64(@rate)
-    fade = min(min(time, length - time) / 0.003, 1.0)
+    fade = min(min(time / attack, (length - time) / 0.003), 1.0)
     mean_hz = hz + glide_hz * time / length / 2.0
     @sound[@index(at) + i] += amplitude * fade * (tau * mean_hz * time).sin()
   }
@@ -84,6 +85,11 @@ pub fn Scene.add_rumble(edit self, seed: Int, strength: fn(F64) -> F64) {
 
 // Returns a strength that swells from 0 to 1 and dies away again, once in each period.
 pub fn gusts(time: F64, period: F64) -> F64 { (pi * time / period).sin().powi(4) }
+
+// Returns the highest amplitude between two times.
+pub fn Scene.peak(self, from: F64, to: F64) -> F64 {
+  @sound[@index(from)..@index(to)].map(value => value.abs()).max() else 0.0
+}
 
 // Returns what a recorder would deliver, which clips at full scale.
 pub fn Scene.samples(self) -> List<i16> {
