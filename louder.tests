@@ -131,3 +131,83 @@ test "no faint sound hides a sudden call that's ten times as loud" {
     expect_calls(scene, earlier + [at], settings)
   }
 }
+
+test "a call that's only twice as loud as a cricket is part of its trill" {
+  var scene = hedge_with_cricket()
+  add_calls(edit scene, [2.0, 8.0, 14.0], 0.02)
+  expect_calls(scene, [0.5])
+}
+
+test "a trill that gains a decibel with each note is one call" {
+  var scene = quiet_hedge()
+  for note in 0..35 {
+    scene.add_note(1.0 + 0.06 * F64(note), 0.03, 4_000.0, 0.01 * F64(10).pow(F64(note) / 20.0))
+  }
+
+  expect_calls(scene, [1.0])
+}
+
+test "a slow trill is one call, if the trill gap is long enough" {
+  var scene = quiet_hedge()
+  for note in 0..10 { scene.add_note(1.0 + 1.2 * F64(note), 0.03, 4_000.0, 0.3) }
+  expect_calls(scene, [1.0], Settings { ..warbler, trill_gap_ms: 1_500 })
+}
+
+test "no note begins a call if it's under three times as loud as one in the trill gap before it" {
+  set_time_limit(120s)
+
+  var rng = random.new(each(0..150))
+  trill_gap_ms = pick(edit rng, [100, 200, 200, 500, 1_500])
+  trill_gap = F64(trill_gap_ms) / 1_000.0
+  var scene = quiet_hedge(pick(edit rng, rates), 0.5 + 6.0 * trill_gap)
+
+  // A cricket keeps the call going between the notes, which come as close together as 30 ms.
+  for chirp in 0..6 * trill_gap_ms / 50 {
+    scene.add_note(0.2 + 0.05 * F64(chirp), 0.02, 4_700.0, 0.01)
+  }
+
+  var time = 0.25 + trill_gap * rng.float()
+  for note in 1..=4 {
+    attack = 0.003 + 0.007 * rng.float()
+    scene.add_note(time, 0.025, 3_600.0, 0.01 * F64(2.95).powi(note), attack: attack)
+    time += [0.03, trill_gap + 0.015, 0.03 + (trill_gap - 0.03) * rng.float()][rng.below(3)]
+  }
+
+  expect_calls(scene, [0.2], Settings { ..no_min_gap, trill_gap_ms: u32(trill_gap_ms) })
+}
+
+test "one note is one onset, however it swells" {
+  set_time_limit(120s)
+
+  var rng = random.new(each(0..300))
+  var scene = quiet_hedge(pick(edit rng, rates), 0.7)
+  (amplitude, seconds) = (0.03 * F64(30).pow(rng.float()), 0.003 * F64(30).pow(rng.float()))
+  (at, shape) = (0.2 + 0.01 * rng.float(), rng.below(4))
+  scene.add_swell(at, 0.3, time => {
+    part = min(time / seconds, 1.0)
+    amplitude * match shape {
+      0 => part
+      1 => part * part
+      2 => F64(1_000).pow(part - 1.0)
+      else => if time < min(seconds, 0.02) { 0.3 } else { 1.0 }
+    }
+  })
+
+  // A step that's held is a note of its own, unless the trill gap bridges it.
+  trill_gap_ms = if shape == 3 { 15 } else { 0 }
+  expect detect(scene, Settings { ..no_min_gap, trill_gap_ms: u32(trill_gap_ms) }).size == 1
+}
+
+test "gusts over a cricket cost no clips" {
+  set_time_limit(120s)
+
+  // With this ceiling, the cricket keeps its call going however strong the wind is.
+  var scene = hedge_with_cricket()
+  period = each(0.5, 0.8, 2.0)
+  scene.add_wind(each(1, 2), time => {
+    if 1.0 < time < 1.0 + 8.0 * period { 0.2 * gusts(time - 1.0, period) } else { 0.0 }
+  })
+
+  band = each(warbler.band, Band { low_hz: 4_650, high_hz: 4_750 })
+  expect_calls(scene, [0.5], Settings { band, min_gap_ms: 0, ceiling: 0.004 })
+}

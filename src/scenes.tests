@@ -32,6 +32,16 @@ pub fn Scene.add_note(
   }
 }
 
+// Adds a whistle at 4,000 Hz, which has `amplitude` at each time since its start, and fades out
+// over 3 ms.
+pub fn Scene.add_swell(edit self, at: F64, length: F64, amplitude: fn(F64) -> F64) {
+  for i in 0..@index(length) {
+    time = F64(i) / F64(@rate)
+    fade = min((length - time) / 0.003, 1.0)
+    @sound[@index(at) + i] += amplitude(time) * fade * (tau * 4_000.0 * time).sin()
+  }
+}
+
 // Adds notes of the same length at a steady pace, whose loudness varies by up to 3 dB either way.
 pub fn Scene.add_trill(edit self, trill: Trill) {
   var rng = random.new(trill.notes)
