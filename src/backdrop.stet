@@ -1,0 +1,80 @@
+// Remembers how loud a band has been lately, to tell when a note is far louder than all of that.
+//
+// A sudden note takes a few frames to reach its full strength, so it's compared with the frames
+// before those. That's its backdrop, which reaches back at least a trill gap further.
+
+import ./flux { Hop }
+import ./threshold { larger }
+import ./tuning { SampleRate, samples_in }
+
+// A sudden note rises for up to 20 ms, and the frames blur that a little.
+const rise_ms = 24
+
+// A hop is at least 5 ms.
+const most_rise_hops = 5
+
+pub type RiseHops = Int where 1 <= it <= most_rise_hops
+
+// Ten times the amplitude has to count, and three times mustn't. This leaves room on both sides,
+// since a level is too low for a short note, and for one at the edge of the band.
+const far_louder = 5.0
+
+// This is well under `far_louder`, so that a note that swells at about that pace is one rise.
+const still_rising = 2.0
+
+// How a frame's level compares with the ones before it, in `n` bands side by side.
+pub data Growth<n> {
+  // It's far louder than every frame of its backdrop.
+  is_far_louder: [Bool; n],
+  // It's still well over the latest of them.
+  is_rising: [Bool; n],
+}
+
+// A trill gap can last for days, so the backdrop is kept as just the peaks of three laps: two whole
+// ones, which cover a trill gap between them, and the one that's under way.
+pub type Backdrop<n> {
+  pub readonly rise_hops: RiseHops,
+  pub readonly lap_hops: [Size; n],
+  // The levels that may not be in the backdrop yet, with the latest first.
+  recent: [[F64; n]; most_rise_hops] = [[0.0; n]; most_rise_hops],
+  positions: [Size; n] = [0; n],
+  this_lap: [F64; n] = [0.0; n],
+  last_lap: [F64; n] = [0.0; n],
+  lap_before: [F64; n] = [0.0; n],
+}
+
+pub fn rise_hops_for(sample_rate: SampleRate, hop: Hop) -> RiseHops {
+  require sample_rate <= 200 * hop
+
+  samples_in(rise_ms, sample_rate).ceil_div(hop)
+}
+
+// `trill_gap` is in samples. The spare hops take in a sound that only just reaches into it.
+pub fn lap_hops_for(trill_gap: Size, hop: Hop) -> Size { trill_gap / (2 * hop) + 2 }
+
+pub fn Backdrop.new<n>(rise_hops: RiseHops, lap_hops: [Size; n]) -> Backdrop<n> {
+  Backdrop { rise_hops, lap_hops }
+}
+
+// Takes each band's next level.
+pub inline fn Backdrop.hear<n>(edit self, levels: [F64; n]) -> Growth<n> {
+  earlier = @recent[@rise_hops - 1]
+  for i in reverse 1..most_rise_hops { @recent[i] = @recent[i - 1] }
+  @recent[0] = levels
+
+  var is_far_louder = [false; n], is_rising = [false; n]
+  for k in 0..n {
+    this_lap = larger(earlier[k], @this_lap[k])
+    peak = larger(this_lap, larger(@last_lap[k], @lap_before[k]))
+    is_far_louder[k] = levels[k] * (1.0 / far_louder) > peak
+    is_rising[k] = levels[k] * (1.0 / still_rising) > earlier[k]
+
+    ends_lap = @positions[k] + 1 >= @lap_hops[k]
+    @lap_before[k] = if ends_lap { @last_lap[k] } else { @lap_before[k] }
+    @last_lap[k] = if ends_lap { this_lap } else { @last_lap[k] }
+    @this_lap[k] = if ends_lap { 0.0 } else { this_lap }
+    @positions[k] = if ends_lap { 0 } else { @positions[k] + 1 }
+  }
+
+  Growth { is_far_louder, is_rising }
+}
