@@ -12,18 +12,24 @@
 2. Two onsets are never closer than my minimum gap.
 3. The threshold never leaves my floor and ceiling.
 4. A block of any length is handled without allocating or freeing memory, and without a crash or a hang.
-5. A rapid trill is one call, and a sudden call that stands clear of the wind and of other calls is reported.
+5. A trill that keeps its loudness, or changes it gradually, is one call, and a sudden call that stands clear of the wind and of other calls is reported.
 6. A gusty afternoon doesn't flood my card.
 7. The same samples and settings give the same onsets, however they're cut into blocks, live or from a file.
+8. A faint sound that goes on and on never hides a sudden call ten times as loud, unless an onset has just been reported.
+9. Onsets are more than a trill gap apart, whatever the sound, and one note is one onset even with both gaps at 0.
 
 ## Other rules
 - A frame is the smallest power of two of samples that lasts 10 ms. An onset is put at the middle of the frame that reveals it, so onsets fall on multiples of 5 to 10 ms.
 - A band's ends are rounded to bins that are 50 to 100 Hz apart. The two lowest bins are never used.
 - Sample rates run from 1,000 to 1,000,000.
 - The first frame and a half of a stream only sets the threshold, so a call that's already sounding then isn't reported. Samples after the last whole frame aren't judged.
-- A call that begins within the minimum gap of the last onset is dropped, and not reported late. Being dropped doesn't restart the gap.
+- A call that begins within the minimum gap or the trill gap of the last onset is dropped, and not reported late. Being dropped doesn't restart the gap.
 - A call begins when the flux is over the threshold and the band is 5% louder than in the frame before, so the end of a note isn't a call. While the threshold is at its ceiling, the flux alone decides.
 - A call goes on while notes keep coming. A note's flux is over the threshold, or else over both half of the lowest threshold that the call has had and half of the wind's limit. A trill whose notes sink under that for longer than the trill gap can be counted again.
+- While a call goes on, a frame that could begin one does so only if it's *far louder*: its level is over five times that of every frame in its backdrop. So a sudden note ten times as loud begins a call, and one under three times as loud doesn't.
+- A frame's *backdrop* ends 22 ms before it, to the nearest hop, which leaves out a sudden note's own rise. From there it goes back at least a trill gap, and at most one and a half and six hops. A hop is half a frame.
+- The note that begins a call begins no other while it's still rising, which is for as long as each frame is over twice as loud as the one 22 ms before it.
+- A far louder note doesn't reset the call's lowest threshold, so a faint trill that goes on under it isn't counted again.
 - The wind's limit is 4 to 16 times the band's lowest level in the last 16 frames, and is higher in a narrower band. Any more of a level isn't taken for wind.
 - The threshold meets a rising wind in about 0.1 s, and takes a second or more to come down. During a call it rises by at most 20 dB a second.
 - A noise that starts all at once in the band, such as a knock or a sudden blast of wind, is reported as a call.

@@ -127,9 +127,7 @@ test "no faint sound hides a sudden call that's ten times as loud" {
   scene.add_note(at, 0.1, hz, 10.0 * scene.peak(at - reach + 0.001, at), attack: attack)
   settings = Settings { ..warbler, trill_gap_ms: u32(trill_gap_ms), min_gap_ms: 100 }
   earlier = detect(scene, settings).filter(time => time < at - 0.02)
-  if earlier.all(time => time < at - max(trill_gap, 0.1) - 0.02) {
-    expect_calls(scene, earlier + [at], settings)
-  }
+  expect_calls(scene, earlier + [at], settings)
 }
 
 test "a call that's only twice as loud as a cricket is part of its trill" {
@@ -174,6 +172,16 @@ test "no note begins a call if it's under three times as loud as one in the tril
   }
 
   expect_calls(scene, [0.2], Settings { ..no_min_gap, trill_gap_ms: u32(trill_gap_ms) })
+}
+
+test "two notes 30 ms apart aren't one far louder note, wherever they fall among the hops" {
+  var scene = quiet_hedge(each(rates), 1.0)
+  for chirp in 0..14 { scene.add_note(0.2 + 0.05 * F64(chirp), 0.02, 4_700.0, 0.01) }
+
+  at = 0.6 + 0.001 * F64(each(0..10))
+  scene.add_note(at, 0.025, 3_600.0, 0.0295, attack: 0.01)
+  scene.add_note(at + 0.03, 0.025, 3_600.0, 0.087)
+  expect_calls(scene, [0.2], no_min_gap)
 }
 
 test "one note is one onset, however it swells" {

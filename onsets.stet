@@ -5,11 +5,12 @@
 
 must not panic
 
-import ./src/calls { Calls, is_swelling, trill_gap_for }
+import ./src/backdrop { Backdrop, lap_hops_for, rise_hops_for }
+import ./src/calls { Calls, is_swelling, min_gap_for, trill_gap_for }
 import ./src/flux { FluxMeter }
 import ./src/model { Heard, Model, are_spaced }
 import ./src/threshold { Threshold }
-import ./src/tuning { Band, SampleRate, Settings, samples_in }
+import ./src/tuning { Band, SampleRate, Settings }
 
 // The band reaches above half the sample rate, where a recording holds nothing.
 pub data BandTooHigh { high_hz: u32, sample_rate: SampleRate }
@@ -31,6 +32,7 @@ pub type Detector {
   pub readonly sample_rate: SampleRate,
   meter: FluxMeter,
   adaptive: Threshold,
+  backdrop: Backdrop<1>,
   calls: Calls,
   delivered: Size = 0,
   // Says what it has to report. proved.stet has the rules that follow from that.
@@ -60,7 +62,7 @@ pub type Detector {
   claim identical(@adaptive.wind.levels_in(0), @heard().levels)
   claim @calls.last_rise == @heard().last_rise
   claim identical(@calls.lowest_threshold, @heard().lowest_threshold)
-  claim @calls.min_gap == samples_in(@settings().min_gap_ms, @sample_rate)
+  claim @calls.min_gap == min_gap_for(@settings(), @sample_rate, @meter.hop())
   claim @calls.trill_gap == trill_gap_for(@settings(), @sample_rate, @meter.hop())
 
 // Every sample that has been fed.
@@ -89,7 +91,8 @@ export fn Detector.new(sample_rate: SampleRate, settings: Settings) -> Detector 
     sample_rate,
     adaptive: Threshold(settings, F64(hop) / F64(sample_rate), meter.bin_count()),
     meter,
-    calls: Calls(samples_in(settings.min_gap_ms, sample_rate), trill_gap),
+    backdrop: Backdrop(rise_hops_for(sample_rate, hop), [lap_hops_for(trill_gap, hop)]),
+    calls: Calls(min_gap_for(settings, sample_rate, hop), trill_gap),
     model: proof_only(Model { sample_rate, settings }),
   }
 }
@@ -191,7 +194,8 @@ inline fn Detector.advance(edit self, samples: [i16]) -> Size? {
   may_begin = is_swelling(reading.level, last_level, @adaptive.value, @adaptive.settings.ceiling)
   wind_limit = @adaptive.gauge_wind(reading.level)
   prove identical(@adaptive.wind.levels_in(0), before.levels + [reading.level])
-  is_onset = @calls.hear(middle, flux, @adaptive.value, wind_limit, may_begin)
+  growth = @backdrop.hear([reading.level])
+  is_onset = @calls.hear(middle, flux, @adaptive.value, wind_limit, may_begin, growth)
   prove @calls.last_rise == after.last_rise
   prove @calls.is_in_call(middle) == (was_in_call or @model.is_loud(before, reading))
   @adaptive.follow(reading.level, wind_limit, @calls.is_in_call(middle))

@@ -5,13 +5,15 @@
 
 import ./flux { Hop }
 import ./threshold { larger }
-import ./tuning { SampleRate, samples_in }
+import ./tuning { SampleRate }
 
-// A sudden note rises for up to 20 ms, and the frames blur that a little.
-const rise_ms = 24
+// A sudden note rises for up to 20 ms, and the frames blur that a little. With any longer, two
+// quick notes would pass for one that's far louder, so this goes to the nearest hop and not the
+// next.
+const rise_ms = 22
 
 // A hop is at least 5 ms.
-const most_rise_hops = 5
+const most_rise_hops = 4
 
 pub type RiseHops = Int where 1 <= it <= most_rise_hops
 
@@ -21,6 +23,28 @@ const far_louder = 5.0
 
 // This is well under `far_louder`, so that a note that swells at about that pace is one rise.
 const still_rising = 2.0
+
+// Whether the last of a band's levels is over five times each one in its backdrop. That ends a rise
+// before it, and is two laps long, and as much more as has passed of this lap.
+pub spec fn is_far_louder_in(levels: [F64], rise_hops: Int, lap_hops: Int) -> Bool {
+  opaque
+
+  require levels.size > 0, rise_hops >= 0, lap_hops > 0
+
+  now = levels.size - 1
+  latest = now - rise_hops
+  levels[now] * 0.2 > 0.0 and every i, level in levels {
+    if latest - 2 * lap_hops - now % lap_hops <= i <= latest { not (level >= levels[now] * 0.2) }
+  }
+}
+
+// Whether the last of a band's levels is over twice what it was a rise before.
+pub spec fn is_rising_in(levels: [F64], rise_hops: Int) -> Bool {
+  require levels.size > 0
+
+  now = levels.size - 1
+  levels[now] * 0.5 > (levels.get(now - rise_hops) else 0.0)
+}
 
 // How a frame's level compares with the ones before it, in `n` bands side by side.
 pub data Growth<n> {
@@ -44,9 +68,9 @@ pub type Backdrop<n> {
 }
 
 pub fn rise_hops_for(sample_rate: SampleRate, hop: Hop) -> RiseHops {
-  require sample_rate <= 200 * hop
+  require 100 * hop < sample_rate <= 200 * hop
 
-  samples_in(rise_ms, sample_rate).ceil_div(hop)
+  (rise_ms * sample_rate + 500 * hop) / (1000 * hop)
 }
 
 // `trill_gap` is in samples. The spare hops take in a sound that only just reaches into it.

@@ -36,5 +36,5 @@ test "a level is rising if it's over twice what it was a rise ago" (levels: [[u8
   }
 }
 
-expect rise_hops_for(12_801, 128) == 3 and rise_hops_for(16_000, 128) == 3
-expect rise_hops_for(25_600, 128) == 5 and rise_hops_for(48_000, 256) == 5
+expect rise_hops_for(12_801, 128) == 2 and rise_hops_for(16_000, 128) == 3
+expect rise_hops_for(25_600, 128) == 4 and rise_hops_for(48_000, 256) == 4

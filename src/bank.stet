@@ -3,6 +3,7 @@
 
 part proofs/bank
 
+import ./backdrop { Backdrop, lap_hops_for, rise_hops_for }
 import ./calls { is_swelling, note_flux, trill_gap_for }
 import ./flux { Reading, bins_of, frame_size_for }
 import ./model { Heard, Model }
@@ -20,10 +21,12 @@ pub type Bank {
   thresholds: Each,
   pace: Pace,
   wind: Wind<bank_size>,
+  backdrop: Backdrop<bank_size>,
   // How many frames a call lasts after a rise, and how many of those are left.
   call_lengths: [Size; bank_size],
   frames_left: [Size; bank_size] = [0; bank_size],
   lowest_thresholds: Each = [0.0; bank_size],
+  are_opening: [Bool; bank_size] = [false; bank_size],
   // One for each band that's in use.
   pub readonly models: ProofOnly<List<Model>>,
   // The readings of every frame so far.
@@ -97,6 +100,7 @@ pub fn Bank.new(sample_rate: SampleRate, settings: [Settings]) -> Bank {
   hop = frame_size_for(sample_rate) / 2
   var floors = [0.0; bank_size], ceilings = [0.0; bank_size], margins = [0.0; bank_size]
   var call_lengths = [Size(0); bank_size], bin_counts = [Size(0); bank_size]
+  var lap_hops = [Size(0); bank_size]
   for k in 0..bank_size {
     invariant every j in 0..k { 0.0 <= floors[j] <= ceilings[j] }
     invariant every j in 0..min(k, settings.size) {
@@ -107,7 +111,8 @@ pub fn Bank.new(sample_rate: SampleRate, settings: [Settings]) -> Bank {
 
     each = settings[min(k, settings.size - 1)]
     (floors[k], ceilings[k], margins[k]) = (each.floor, each.ceiling, each.margin)
-    call_lengths[k] = trill_gap_for(each, sample_rate, hop) / hop
+    trill_gap = trill_gap_for(each, sample_rate, hop)
+    (call_lengths[k], lap_hops[k]) = (trill_gap / hop, lap_hops_for(trill_gap, hop))
     bins = bins_of(each.band, sample_rate)
     bin_counts[k] = bins.last - bins.first + 1
   }
@@ -119,6 +124,7 @@ pub fn Bank.new(sample_rate: SampleRate, settings: [Settings]) -> Bank {
     thresholds: floors,
     pace: Pace(F64(hop) / F64(sample_rate)),
     wind: Wind(bin_counts),
+    backdrop: Backdrop(rise_hops_for(sample_rate, hop), lap_hops),
     call_lengths,
     models: proof_only(
       range_list(0, settings.size).map(k => Model { sample_rate, settings: settings[k] })
@@ -166,6 +172,7 @@ pub simd fn Bank.hear(edit self, readings: [Row], edit beginnings: [u8]) {
   }
 
   var thresholds = @thresholds, lowest = @lowest_thresholds, frames_left = @frames_left
+  var are_opening = @are_opening
   for frame, reading in readings {
     invariant every k in 0..bank_size { @floors[k] <= thresholds[k] <= @ceilings[k] }
     invariant every k, model in @models {
@@ -194,6 +201,7 @@ pub simd fn Bank.hear(edit self, readings: [Row], edit beginnings: [u8]) {
 
     last_levels = @wind.latest_levels
     wind_limits = @wind.hear(levels)
+    growth = @backdrop.hear(levels)
     var begun: u8 = 0
     for k in 0..bank_size {
       invariant every j in k..bank_size {
@@ -235,7 +243,9 @@ pub simd fn Bank.hear(edit self, readings: [Row], edit beginnings: [u8]) {
       is_loud = (fluxes[k] > thresholds[k])
         & is_swelling(levels[k], last_levels[k], thresholds[k], @ceilings[k])
       is_rise = if was_in_call { is_note } else { is_loud }
-      begun |= if is_rise & (not was_in_call) { u8(1) << k } else { 0 }
+      begins = is_loud & ((not was_in_call) | (growth.is_far_louder[k] & (not are_opening[k])))
+      begun |= if begins { u8(1) << k } else { 0 }
+      are_opening[k] = begins | (are_opening[k] & growth.is_rising[k])
       frames_left[k] = if is_rise { @call_lengths[k] } else { max(frames_left[k] - 1, 0) }
       target = @margins[k] * smaller(levels[k], wind_limits[k])
       next = @pace.step(thresholds[k], target, was_in_call | is_rise)
@@ -246,6 +256,7 @@ pub simd fn Bank.hear(edit self, readings: [Row], edit beginnings: [u8]) {
   }
 
   (@thresholds, @lowest_thresholds, @frames_left) = (thresholds, lowest, frames_left)
+  @are_opening = are_opening
 }
 
 pub spec fn has_bit(bits: u8, k: Int) -> Bool { 0 <= k < 8 and (bits >> k) & 1 != 0 }

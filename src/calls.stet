@@ -1,6 +1,7 @@
 // Groups the frames whose flux is high into calls, and decides which calls are reported.
 // Positions and gaps are in samples.
 
+import ./backdrop { Growth }
 import ./threshold { larger, smaller }
 import ./tuning { SampleRate, Settings, samples_in }
 
@@ -26,6 +27,11 @@ pub fn trill_gap_for(settings: Settings, sample_rate: SampleRate, hop: Size) -> 
   max(samples_in(settings.trill_gap_ms, sample_rate), hop)
 }
 
+// A call can begin while another goes on, so it takes this to keep onsets over a trill gap apart.
+pub fn min_gap_for(settings: Settings, sample_rate: SampleRate, hop: Size) -> Size {
+  max(samples_in(settings.min_gap_ms, sample_rate), trill_gap_for(settings, sample_rate, hop) + 1)
+}
+
 pub type Calls {
   pub readonly min_gap: Size,
   pub readonly trill_gap: Size,
@@ -33,7 +39,10 @@ pub type Calls {
   pub readonly last_rise: Size? = none,
   pub readonly last_onset: Size? = none,
   // The lowest that the threshold has been during the call, or outside a call the latest.
+  // A far louder note doesn't reset it, or the faint trill under that could be counted again.
   pub readonly lowest_threshold: F64 = 0.0,
+  // The note that began the latest call is still rising, so it mustn't begin another.
+  pub readonly is_opening: Bool = false,
 }
   claim every method { @min_gap == old @min_gap and @trill_gap == old @trill_gap }
 
@@ -52,13 +61,16 @@ pub fn Calls.hear(
   threshold: F64,
   wind_limit: F64,
   may_begin: Bool,
+  growth: Growth<1>,
 ) -> Bool {
   spec is_after_trill = old (@last_rise is not some(rise) or at - rise > @trill_gap)
   spec is_after_gap = old (@last_onset is not some(onset) or at - onset >= @min_gap)
   spec is_loud = flux > threshold and may_begin
   spec is_note = flux > note_flux(threshold, smaller(old @lowest_threshold, threshold), wind_limit)
+  spec is_new = is_loud and (is_after_trill or (growth.is_far_louder[0] and not old @is_opening))
 
-  claim result == (is_loud and is_after_trill and is_after_gap)
+  claim result == (is_new and is_after_gap)
+  claim @is_opening == (is_new or (old @is_opening and growth.is_rising[0]))
   claim @last_onset == if result { some(at) } else { old @last_onset }
 
   claim identical(
@@ -70,14 +82,19 @@ pub fn Calls.hear(
   claim @last_rise
     == if (if is_after_trill { is_loud } else { is_note }) { some(at) } else { old @last_rise }
 
-  if @is_in_call(at) {
+  was_in_call = @is_in_call(at)
+  begins = flux > threshold
+    and may_begin
+    and (not was_in_call or (growth.is_far_louder[0] and not @is_opening))
+  @is_opening = begins or (@is_opening and growth.is_rising[0])
+  if was_in_call {
     @lowest_threshold = smaller(@lowest_threshold, threshold)
     if flux > note_flux(threshold, @lowest_threshold, wind_limit) { @last_rise = at }
-    return false
+  } else {
+    @lowest_threshold = threshold
   }
 
-  @lowest_threshold = threshold
-  if not (flux > threshold and may_begin) { return false }
+  if not begins { return false }
   @last_rise = at
   if @last_onset is some(onset) and at - onset < @min_gap { return false }
   @last_onset = at

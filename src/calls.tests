@@ -1,15 +1,16 @@
 // Returns the onsets in a drawing with a character for each frame. A # is over the threshold, a +
-// is just under it, and a dot is far under it.
+// is just under it, and a dot is far under it. A ^ is a # that's rising, and a ! is far louder too.
 fn onsets_in(drawing: Str, min_gap: Size, trill_gap: Size) -> List<Int> {
   var calls = Calls(min_gap, trill_gap), onsets = List<Int>()
   for at, mark in drawing.bytes {
     flux = match mark {
-      '#' => 1.1
+      '#' | '^' | '!' => 1.1
       '+' => 0.9
       else => 0.4
     }
 
-    if calls.hear(at, flux, 1.0, 1.0, true) { onsets.push(at) }
+    growth = Growth { is_far_louder: [mark == '!'], is_rising: [mark is '^' | '!'] }
+    if calls.hear(at, flux, 1.0, 1.0, true, growth) { onsets.push(at) }
   }
 
   onsets
@@ -35,7 +36,19 @@ test "a call that begins within the minimum gap isn't reported late" {
   expect onsets_in("#..######..#", 5, 1) == [0, 11]
 }
 
+test "a far louder note begins a call while another goes on" {
+  expect onsets_in("#..#.!..#..#..!", 4, 3) == [0, 5, 14]
+}
+
+test "a call's first note begins no other call while it rises" {
+  expect onsets_in("#^!!^!#!!!!!", 2, 1) == [0, 7]
+}
+
+test "a far louder note within the minimum gap isn't reported late, and doesn't restart the gap" {
+  expect onsets_in("#..#!!!#!", 5, 3) == [0, 8]
+}
+
 test "a flux of zero isn't a call, even at a threshold of zero" {
   var calls = Calls(0, 0)
-  expect not calls.hear(0, 0.0, 0.0, 0.0, true)
+  expect not calls.hear(0, 0.0, 0.0, 0.0, true, Growth { is_far_louder: [true], is_rising: [true] })
 }

@@ -4,11 +4,12 @@ part proofs/judge
 
 import ./bank { Bank, has_bit, readings_in }
 import ./batch { Batch, overlap }
+import ./calls { min_gap_for }
 import ./flux { Bins, Reading, frame_size_for }
 import ./model { Model, are_spaced }
 import ./rows { Row }
 import ./survey { bank_size, has_reading, most_frames }
-import ./tuning { SampleRate, Settings, samples_in }
+import ./tuning { SampleRate, Settings }
 
 pub type Judge {
   panels: List<Panel>,
@@ -29,7 +30,7 @@ pub type Judge {
 type Panel { bank: Bank, tallies: List<Tally> }
   claim @tallies.size == @bank.models.size
   claim every k, model in @bank.models {
-    @tallies[k].min_gap == samples_in(model.settings.min_gap_ms, model.sample_rate)
+    @tallies[k].min_gap == min_gap_for(model.settings, model.sample_rate, model.hop())
       and @tallies[k].onsets == model.heard(readings_in(@bank.rows, k)).onsets
   }
 
@@ -166,7 +167,7 @@ fn Panel.new(sample_rate: SampleRate, settings: [Settings], recording_size: Size
   Panel {
     bank: Bank(sample_rate, settings),
     tallies: settings.map(each => Tally {
-      min_gap: samples_in(each.min_gap_ms, sample_rate),
+      min_gap: min_gap_for(each, sample_rate, frame_size_for(sample_rate) / 2),
       recording_size,
     }),
   }

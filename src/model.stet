@@ -4,6 +4,7 @@
 // It shares the arithmetic of the FFT, of the wind's limit and of `Pace.step` with them, and only
 // tests check that.
 
+import ./backdrop { is_far_louder_in, is_rising_in }
 import ./flux { Bins, Hop, Reading, bins_of, frame_size_for, readings_in }
 import ./threshold { Pace, larger, smaller, wind_limit_in, within }
 import ./tuning { SampleRate, Settings }
@@ -20,6 +21,8 @@ pub spec data Heard {
   last_rise: Int? = none,
   // The lowest that the threshold has been during the call, or outside a call the latest.
   lowest_threshold: F64 = 0.0,
+  // The note that began the latest call is still rising.
+  is_opening: Bool = false,
   onsets: List<Int> = [],
 }
 
@@ -57,7 +60,9 @@ pub spec fn Model.next(self, heard: Heard, reading: Reading, at: Int) -> Heard {
     @is_loud(heard, reading)
   }
 
-  is_too_soon = heard.onsets.last() is some(onset) and @is_within_min_gap(at - onset)
+  begins = @begins(heard, reading, at)
+  is_too_soon = heard.onsets.last() is some(onset)
+    and (@is_within_min_gap(at - onset) or @is_within_trill(at - onset))
   levels = heard.levels + [reading.level]
   target = margin * smaller(reading.level, wind_limit_in(levels, @bin_count()))
   Heard {
@@ -69,12 +74,17 @@ pub spec fn Model.next(self, heard: Heard, reading: Reading, at: Int) -> Heard {
     levels,
     last_rise: if is_rise { at } else { heard.last_rise },
     lowest_threshold: @lowest_threshold(heard, at),
-    onsets: if is_rise and not was_in_call and not is_too_soon {
-      heard.onsets + [at]
-    } else {
-      heard.onsets
-    },
+    is_opening: begins or (heard.is_opening and is_rising_in(levels, @rise_hops())),
+    onsets: if begins and not is_too_soon { heard.onsets + [at] } else { heard.onsets },
   }
+}
+
+// Whether a frame begins a call. While one goes on, it has to be far louder, and not just more of
+// the rise that began that one.
+pub spec fn Model.begins(self, heard: Heard, reading: Reading, at: Int) -> Bool {
+  is_far_louder = is_far_louder_in(heard.levels + [reading.level], @rise_hops(), @lap_hops())
+  @is_loud(heard, reading)
+    and (not @is_in_call(heard, at) or (is_far_louder and not heard.is_opening))
 }
 
 // Whether a frame could begin a call. It has to be 5% louder than the last, unless the threshold is
@@ -104,15 +114,13 @@ pub spec fn Model.is_in_call(self, heard: Heard, at: Int) -> Bool {
   heard.last_rise is some(rise) and @is_within_trill(at - rise)
 }
 
-// Whether a call begins in a frame, though the minimum gap may keep it from being reported.
+// Whether a call begins in a frame, though either gap may keep it from being reported.
 pub spec fn Model.begins_call(self, readings: [Reading], frame: Int) -> Bool {
   opaque
 
   require 0 <= frame < readings.size
 
-  before = @heard(readings[..frame])
-  was_in_call = @is_in_call(before, (frame + 1) * @hop())
-  not was_in_call and @is_loud(before, readings[frame])
+  @begins(@heard(readings[..frame]), readings[frame], (frame + 1) * @hop())
 }
 
 // The trill gap is rounded up to a whole sample, and always reaches the next frame.
@@ -125,6 +133,14 @@ pub spec fn Model.is_within_min_gap(self, distance: Int) -> Bool {
 }
 
 pub spec fn Model.hop(self) -> Hop { frame_size_for(@sample_rate) / 2 }
+
+// A sudden note's rise is taken to last 22 ms, to the nearest hop.
+pub spec fn Model.rise_hops(self) -> Int { (44 * @sample_rate + 1000 * @hop()) / (2000 * @hop()) }
+
+// A lap is half of the trill gap, and two hops more.
+pub spec fn Model.lap_hops(self) -> Int {
+  (@settings.trill_gap_ms * @sample_rate).ceil_div(1000) / (2 * @hop()) + 2
+}
 
 pub spec fn Model.bins(self) -> Bins { bins_of(@settings.band, @sample_rate) }
 

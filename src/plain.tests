@@ -78,8 +78,9 @@ pub fn detect(samples: [i16], rate: Int, settings: Settings) -> Heard {
 
   seconds = F64(hop) / F64(rate)
   trill_gap = max((Int(settings.trill_gap_ms) * rate).ceil_div(1000), hop)
+  (rise_hops, lap_hops) = ((44 * rate / (1000 * hop) + 1) / 2, trill_gap / hop / 2 + 2)
   var heard = Heard {}, levels = List<F64>(), threshold = settings.floor, last_rise: Int? = none
-  var lowest_threshold = 0.0
+  var lowest_threshold = 0.0, is_opening = false
   for n, spectrum in spectra {
     level = F64(math.dot(spectrum, spectrum).sqrt())
     var next = max(threshold, settings.margin * level)
@@ -91,15 +92,27 @@ pub fn detect(samples: [i16], rate: Int, settings: Settings) -> Heard {
       lull = levels.last_items(16).min() else level
       wind_limit = (4.0 + 12.0 / F64(spectrum.size)) * lull
       at = (n + 1) * hop
+
+      // The backdrop ends a rise ago, and goes back two laps and the part that's passed of this
+      // one.
+      backdrop = levels[..max(levels.size - rise_hops, 0)].last_items(
+        2 * lap_hops + (levels.size - 1) % lap_hops + 1
+      )
+      var begins = flux > threshold and (not is_steady or threshold == settings.ceiling)
       if last_rise is some(rise) and at - rise <= trill_gap {
+        begins = begins and not is_opening and 0.2 * level > (backdrop.max() else 0.0)
         lowest_threshold = min(lowest_threshold, threshold)
         if flux > threshold or 2.0 * flux > max(lowest_threshold, wind_limit) { last_rise = at }
-      } else if flux > threshold and (not is_steady or threshold == settings.ceiling) {
+      } else if begins {
         (last_rise, lowest_threshold) = (at, threshold)
-        if heard.onsets.all(onset => 1000 * (at - onset) >= Int(settings.min_gap_ms) * rate) {
-          heard.onsets.push(at)
-        }
       }
+
+      is_opening = begins or (is_opening and level > 2.0 * (backdrop.last() else 0.0))
+      is_too_soon = heard.onsets.any(onset => {
+        1000 * (at - onset) < Int(settings.min_gap_ms) * rate or at - onset <= trill_gap
+      })
+
+      if begins and not is_too_soon { heard.onsets.push(at) }
 
       distance = settings.margin * min(level, wind_limit) - threshold
       time_constant = if distance > 0.0 { 0.04 } else { 0.5 }

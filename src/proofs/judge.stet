@@ -130,7 +130,7 @@ proof fn one_more_frame(model: Model, readings: [Reading], frame: Int) {
 
   before = model.heard(readings[..frame])
   at = (frame + 1) * model.hop()
-  min_gap = samples_in(model.settings.min_gap_ms, model.sample_rate)
+  min_gap = min_gap_for(model.settings, model.sample_rate, model.hop())
 
   claim model.heard(readings[..frame + 1]).onsets
     == if model.begins_call(readings, frame) {
