@@ -60,7 +60,9 @@ pub type Detector {
   claim identical(@adaptive.pace, @model.pace())
     and @adaptive.wind.bin_counts[0] == @model.bin_count()
   claim identical(@adaptive.wind.levels_in(0), @heard().levels)
-  claim @calls.last_rise == @heard().last_rise
+  claim @backdrop.rise_hops == @model.rise_hops() and @backdrop.lap_hops[0] == @model.lap_hops()
+  claim identical(@backdrop.levels_in(0), @heard().levels)
+  claim @calls.last_rise == @heard().last_rise and @calls.is_opening == @heard().is_opening
   claim identical(@calls.lowest_threshold, @heard().lowest_threshold)
   claim @calls.min_gap == min_gap_for(@settings(), @sample_rate, @meter.hop())
   claim @calls.trill_gap == trill_gap_for(@settings(), @sample_rate, @meter.hop())
@@ -195,8 +197,9 @@ inline fn Detector.advance(edit self, samples: [i16]) -> Size? {
   wind_limit = @adaptive.gauge_wind(reading.level)
   prove identical(@adaptive.wind.levels_in(0), before.levels + [reading.level])
   growth = @backdrop.hear([reading.level])
+  prove identical(@backdrop.levels_in(0), before.levels + [reading.level])
   is_onset = @calls.hear(middle, flux, @adaptive.value, wind_limit, may_begin, growth)
-  prove @calls.last_rise == after.last_rise
+  prove @calls.last_rise == after.last_rise and @calls.is_opening == after.is_opening
   prove @calls.is_in_call(middle) == (was_in_call or @model.is_loud(before, reading))
   @adaptive.follow(reading.level, wind_limit, @calls.is_in_call(middle))
   prove identical(@adaptive.value, after.threshold)

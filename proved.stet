@@ -4,6 +4,7 @@
 part src/proofs/rules
 
 import ./onsets { Detector }
+import ./src/backdrop { is_far_louder_in, is_rising_in }
 import ./src/flux { Reading }
 import ./src/model { Heard, Model }
 
@@ -16,13 +17,17 @@ pub proof fn blocks_make_no_difference(a: Detector, b: Detector) {
 }
 
 // After a loud frame, nothing more is reported for as long as notes keep
-// coming within the trill gap.
+// coming within the trill gap, apart from a far louder note.
 pub proof fn a_trill_is_one_call(model: Model, readings: [Reading], first: Int, last: Int) {
   require 0 <= first <= last < readings.size, is_loud(model, readings, first)
   require every frame in first + 1..=last { follows_a_note(model, readings, first, frame) }
 
   claim every onset in model.heard(readings).onsets {
-    not middle_of(model, first) < onset <= middle_of(model, last)
+    if middle_of(model, first) < onset <= middle_of(model, last) {
+      any frame in first + 1..=last {
+        onset == middle_of(model, frame) and leaps_out(model, readings, frame)
+      }
+    }
   }
 
   trill_goes_on(model, readings, first, last)
@@ -42,6 +47,29 @@ pub proof fn a_clear_call_is_reported(model: Model, readings: [Reading], frame: 
   claim onsets.has(at)
 
   rises_are_notes(model, readings, frame)
+  onsets_are_apart(model, readings, frame)
+  onsets_stay(model, readings, frame, readings.size)
+  one_more_frame(model, readings, frame)
+  onsets_stay(model, readings, frame + 1, readings.size)
+}
+
+// A loud frame that's over five times as loud as the second before its rise is reported, whatever
+// call goes on. Only a recent onset stops it, or a call that began earlier in the same rise.
+pub proof fn no_faint_sound_hides_a_call(model: Model, readings: [Reading], frame: Int) {
+  onsets = model.heard(readings).onsets
+  at = middle_of(model, frame)
+
+  require 0 <= frame < readings.size, is_loud(model, readings, frame)
+  require is_far_louder(model, readings, frame, max(900, 2 * model.settings.trill_gap_ms - 100))
+  require not is_in_first_rise(model, readings, frame)
+  require every onset in onsets {
+    onset >= at or not (model.is_within_min_gap(at - onset) or model.is_within_trill(at - onset))
+  }
+
+  claim onsets.has(at)
+
+  backdrop_is_bounded(model, readings, frame)
+  opens_while_rising(model, readings, frame)
   onsets_stay(model, readings, frame, readings.size)
   one_more_frame(model, readings, frame)
   onsets_stay(model, readings, frame + 1, readings.size)
@@ -73,6 +101,47 @@ pub spec fn is_loud(model: Model, readings: [Reading], frame: Int) -> Bool {
   require 0 <= frame < readings.size
 
   model.is_loud(model.heard(readings[..frame]), readings[frame])
+}
+
+// Whether a frame is the start of a note that's far louder than the trill gap before it.
+pub spec fn leaps_out(model: Model, readings: [Reading], frame: Int) -> Bool {
+  require 0 <= frame < readings.size
+
+  is_loud(model, readings, frame)
+    and is_far_louder(model, readings, frame, model.settings.trill_gap_ms)
+    and not is_in_first_rise(model, readings, frame)
+}
+
+// Whether a frame's level is over five times each one in the `span_ms` before its own rise.
+pub spec fn is_far_louder(model: Model, readings: [Reading], frame: Int, span_ms: Int) -> Bool {
+  require 0 <= frame < readings.size
+
+  (levels, fifth) = (model.heard(readings[..frame]).levels, readings[frame].level * 0.2)
+  fifth > 0.0 and every i, level in levels {
+    hops_before_rise = levels.size - model.rise_hops() - i
+    if 0 <= hops_before_rise
+        and 1000 * hops_before_rise * model.hop() <= span_ms * model.sample_rate {
+      not (level >= fifth)
+    }
+  }
+}
+
+// Whether a call began before this frame, and every frame between the two has gone on rising.
+pub spec fn is_in_first_rise(model: Model, readings: [Reading], frame: Int) -> Bool {
+  require frame <= readings.size
+
+  any start in 0..frame {
+    model.begins_call(readings, start)
+      and every later in start + 1..frame { keeps_rising(model, readings, later) }
+  }
+}
+
+// Only a stream's first frames have no flux, and they don't count.
+pub spec fn keeps_rising(model: Model, readings: [Reading], frame: Int) -> Bool {
+  require 0 <= frame < readings.size
+
+  levels = model.heard(readings[..frame]).levels + [readings[frame].level]
+  readings[frame].flux is none or is_rising_in(levels, model.rise_hops())
 }
 
 pub spec fn is_note(model: Model, readings: [Reading], frame: Int) -> Bool {

@@ -3,6 +3,8 @@
 // A sudden note takes a few frames to reach its full strength, so it's compared with the frames
 // before those. That's its backdrop, which reaches back at least a trill gap further.
 
+part proofs/backdrop
+
 import ./flux { Hop }
 import ./threshold { larger }
 import ./tuning { SampleRate }
@@ -65,6 +67,15 @@ pub type Backdrop<n> {
   this_lap: [F64; n] = [0.0; n],
   last_lap: [F64; n] = [0.0; n],
   lap_before: [F64; n] = [0.0; n],
+  history: ProofOnly<List<[F64; n]>> = proof_only([]),
+}
+  claim every k in 0..n { @lap_hops[k] > 0 and @keeps_track_of(k) }
+
+// Every level that a band has had.
+pub spec fn Backdrop.levels_in<n>(self, band: Int) -> [F64] {
+  require 0 <= band < n
+
+  @history.map(levels => levels[band])
 }
 
 pub fn rise_hops_for(sample_rate: SampleRate, hop: Hop) -> RiseHops {
@@ -77,17 +88,49 @@ pub fn rise_hops_for(sample_rate: SampleRate, hop: Hop) -> RiseHops {
 pub fn lap_hops_for(trill_gap: Size, hop: Hop) -> Size { trill_gap / (2 * hop) + 2 }
 
 pub fn Backdrop.new<n>(rise_hops: RiseHops, lap_hops: [Size; n]) -> Backdrop<n> {
+  proved require every hops in lap_hops { hops > 0 }
+
+  claim result.rise_hops == rise_hops and result.lap_hops == lap_hops
+  claim every k in 0..n { result.levels_in(k).is_empty() }
+
   Backdrop { rise_hops, lap_hops }
 }
 
 // Takes each band's next level.
 pub inline fn Backdrop.hear<n>(edit self, levels: [F64; n]) -> Growth<n> {
+  claim @rise_hops == old @rise_hops and @lap_hops == old @lap_hops
+  claim every k in 0..n {
+    identical(@levels_in(k), (old self).levels_in(k) + [levels[k]])
+  }
+
+  claim every k in 0..n {
+    result.is_far_louder[k] == is_far_louder_in(@levels_in(k), @rise_hops, @lap_hops[k])
+      and result.is_rising[k] == is_rising_in(@levels_in(k), @rise_hops)
+  }
+
+  spec before = self
+  @history = proof_only(@history + [levels])
+  prove every k in 0..n { identical(@levels_in(k), before.levels_in(k) + [levels[k]]) }
   earlier = @recent[@rise_hops - 1]
   for i in reverse 1..most_rise_hops { @recent[i] = @recent[i - 1] }
   @recent[0] = levels
 
   var is_far_louder = [false; n], is_rising = [false; n]
   for k in 0..n {
+    invariant every j in k..n { identical(@laps_of(j), before.laps_of(j)) }
+    invariant every j in 0..k {
+      @laps_of(j).are_of(@levels_in(j), @rise_hops, @lap_hops[j])
+        and is_far_louder[j] == is_far_louder_in(@levels_in(j), @rise_hops, @lap_hops[j])
+        and is_rising[j] == is_rising_in(@levels_in(j), @rise_hops)
+    }
+
+    proof one_more_level(
+      before.laps_of(k),
+      before.levels_in(k),
+      levels[k],
+      @rise_hops,
+      @lap_hops[k],
+    )
     this_lap = larger(earlier[k], @this_lap[k])
     peak = larger(this_lap, larger(@last_lap[k], @lap_before[k]))
     is_far_louder[k] = levels[k] * (1.0 / far_louder) > peak

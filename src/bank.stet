@@ -3,7 +3,7 @@
 
 part proofs/bank
 
-import ./backdrop { Backdrop, lap_hops_for, rise_hops_for }
+import ./backdrop { Backdrop, is_far_louder_in, is_rising_in, lap_hops_for, rise_hops_for }
 import ./calls { is_swelling, note_flux, trill_gap_for }
 import ./flux { Reading, bins_of, frame_size_for }
 import ./model { Heard, Model }
@@ -45,11 +45,15 @@ pub type Bank {
     is_set_for(model, @floors[k], @ceilings[k], @margins[k], @call_lengths[k])
       and identical(@pace, model.pace())
       and @wind.bin_counts[k] == model.bin_count()
+      and @backdrop.rise_hops == model.rise_hops()
+      and @backdrop.lap_hops[k] == model.lap_hops()
   }
   claim every k, model in @models {
     heard = model.heard(readings_in(@rows, k))
     identical(@wind.levels_in(k), heard.levels)
+      and identical(@backdrop.levels_in(k), heard.levels)
       and identical(@lowest_thresholds[k], heard.lowest_threshold)
+      and @are_opening[k] == heard.is_opening
       and counts_down(model, heard, @rows.size, @frames_left[k])
   }
   claim every k in 0..bank_size { @floors[k] <= @thresholds[k] <= @ceilings[k] }
@@ -102,11 +106,12 @@ pub fn Bank.new(sample_rate: SampleRate, settings: [Settings]) -> Bank {
   var call_lengths = [Size(0); bank_size], bin_counts = [Size(0); bank_size]
   var lap_hops = [Size(0); bank_size]
   for k in 0..bank_size {
-    invariant every j in 0..k { 0.0 <= floors[j] <= ceilings[j] }
+    invariant every j in 0..k { 0.0 <= floors[j] <= ceilings[j] and lap_hops[j] > 0 }
     invariant every j in 0..min(k, settings.size) {
       model = Model { sample_rate, settings: settings[j] }
       is_set_for(model, floors[j], ceilings[j], margins[j], call_lengths[j])
         and bin_counts[j] == model.bin_count()
+        and lap_hops[j] == model.lap_hops()
     }
 
     each = settings[min(k, settings.size - 1)]
@@ -117,6 +122,7 @@ pub fn Bank.new(sample_rate: SampleRate, settings: [Settings]) -> Bank {
     bin_counts[k] = bins.last - bins.first + 1
   }
 
+  proof rises_match(Model { sample_rate, settings: settings[0] })
   Bank {
     floors,
     ceilings,
@@ -184,8 +190,13 @@ pub simd fn Bank.hear(edit self, readings: [Row], edit beginnings: [u8]) {
         lowest[k],
         @wind.levels_in(k),
         frames_left[k],
+        are_opening[k],
       )
     }
+
+    invariant @backdrop.rise_hops == old @backdrop.rise_hops
+      and @backdrop.lap_hops == old @backdrop.lap_hops
+    invariant every k in 0..@models.size { identical(@backdrop.levels_in(k), @wind.levels_in(k)) }
 
     invariant every done in 0..frame {
       every k, model in @models {
@@ -194,6 +205,7 @@ pub simd fn Bank.hear(edit self, readings: [Row], edit beginnings: [u8]) {
     }
 
     spec (were, were_lowest, had_left, earlier) = (thresholds, lowest, frames_left, @wind)
+    spec were_opening = are_opening
     var levels = [0.0; bank_size], fluxes = [0.0; bank_size]
     for k in 0..bank_size {
       (levels[k], fluxes[k]) = (F64(reading[k]), F64(reading[bank_size + k]))
@@ -208,6 +220,7 @@ pub simd fn Bank.hear(edit self, readings: [Row], edit beginnings: [u8]) {
         identical(thresholds[j], were[j])
           and identical(lowest[j], were_lowest[j])
           and frames_left[j] == had_left[j]
+          and are_opening[j] == were_opening[j]
           and not has_bit(begun, j)
       }
 
@@ -221,6 +234,7 @@ pub simd fn Bank.hear(edit self, readings: [Row], edit beginnings: [u8]) {
           lowest[j],
           @wind.levels_in(j),
           frames_left[j],
+          are_opening[j],
         ) and has_bit(begun, j) == @models[j].begins_call(readings_in(@rows, j), first + frame)
       }
 
@@ -234,6 +248,7 @@ pub simd fn Bank.hear(edit self, readings: [Row], edit beginnings: [u8]) {
           were_lowest[k],
           earlier.levels_in(k),
           had_left[k],
+          were_opening[k],
         )
       }
 

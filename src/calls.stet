@@ -2,6 +2,7 @@
 // Positions and gaps are in samples.
 
 import ./backdrop { Growth }
+import ./flux { Hop }
 import ./threshold { larger, smaller }
 import ./tuning { SampleRate, Settings, samples_in }
 
@@ -28,7 +29,7 @@ pub fn trill_gap_for(settings: Settings, sample_rate: SampleRate, hop: Size) -> 
 }
 
 // A call can begin while another goes on, so it takes this to keep onsets over a trill gap apart.
-pub fn min_gap_for(settings: Settings, sample_rate: SampleRate, hop: Size) -> Size {
+pub fn min_gap_for(settings: Settings, sample_rate: SampleRate, hop: Hop) -> Size {
   max(samples_in(settings.min_gap_ms, sample_rate), trill_gap_for(settings, sample_rate, hop) + 1)
 }
 

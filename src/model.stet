@@ -135,10 +135,16 @@ pub spec fn Model.is_within_min_gap(self, distance: Int) -> Bool {
 pub spec fn Model.hop(self) -> Hop { frame_size_for(@sample_rate) / 2 }
 
 // A sudden note's rise is taken to last 22 ms, to the nearest hop.
-pub spec fn Model.rise_hops(self) -> Int { (44 * @sample_rate + 1000 * @hop()) / (2000 * @hop()) }
+pub spec fn Model.rise_hops(self) -> Int {
+  claim 2 <= result <= 4
+
+  (44 * @sample_rate + 1000 * @hop()) / (2000 * @hop())
+}
 
 // A lap is half of the trill gap, and two hops more.
 pub spec fn Model.lap_hops(self) -> Int {
+  claim result >= 2
+
   (@settings.trill_gap_ms * @sample_rate).ceil_div(1000) / (2 * @hop()) + 2
 }
 

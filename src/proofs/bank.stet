@@ -13,6 +13,12 @@ spec fn is_set_for(model: Model, floor: F64, ceiling: F64, margin: F64, length: 
   ) and length == call_length(model)
 }
 
+proof fn rises_match(model: Model) {
+  claim rise_hops_for(model.sample_rate, model.hop()) == model.rise_hops()
+
+  cases model.rise_hops()
+}
+
 // Whether `left` is how much longer the call lasts, after `count` frames.
 spec fn counts_down(model: Model, heard: Heard, count: Int, left: Int) -> Bool {
   rise = heard.last_rise else return left == 0
@@ -29,6 +35,7 @@ spec fn is_after(
   lowest: F64,
   levels: [F64],
   left: Int,
+  is_opening: Bool,
 ) -> Bool {
   opaque
 
@@ -39,6 +46,7 @@ spec fn is_after(
     and identical(lowest, heard.lowest_threshold)
     and identical(levels, heard.levels)
     and counts_down(model, heard, count, left)
+    and is_opening == heard.is_opening
 }
 
 proof fn one_more_frame(
@@ -50,9 +58,10 @@ proof fn one_more_frame(
   lowest: F64,
   levels: [F64],
   left: Int,
+  is_opening: Bool,
 ) {
   require 2 <= frame < readings.size, identical(readings[frame].flux, some(flux))
-  require is_after(model, readings, frame, threshold, lowest, levels, left)
+  require is_after(model, readings, frame, threshold, lowest, levels, left, is_opening)
 
   settings = model.settings
   more_levels = levels + [readings[frame].level]
@@ -61,9 +70,11 @@ proof fn one_more_frame(
   is_loud = flux > threshold
     and is_swelling(readings[frame].level, levels.last() else 0.0, threshold, settings.ceiling)
   is_rise = if left > 0 { flux > note_flux(threshold, next_lowest, wind_limit) } else { is_loud }
+  is_far_louder = is_far_louder_in(more_levels, model.rise_hops(), model.lap_hops())
+  begins = is_loud and (left == 0 or (is_far_louder and not is_opening))
   target = settings.margin * smaller(readings[frame].level, wind_limit)
 
-  claim model.begins_call(readings, frame) == (is_rise and left == 0)
+  claim model.begins_call(readings, frame) == begins
   claim is_after(
     model,
     readings,
@@ -76,11 +87,12 @@ proof fn one_more_frame(
     next_lowest,
     more_levels,
     if is_rise { call_length(model) } else { max(left - 1, 0) },
+    begins or (is_opening and is_rising_in(more_levels, model.rise_hops())),
   )
 
   heard = model.heard(readings[..frame])
   at = (frame + 1) * model.hop()
-  unfold is_after(model, readings, frame, threshold, lowest, levels, left)
+  unfold is_after(model, readings, frame, threshold, lowest, levels, left, is_opening)
   unfold model.begins_call(readings, frame)
   lasts_while_frames_are_left(model, heard, frame, left)
   prove identical(model.heard(readings[..frame + 1]), model.next(heard, readings[frame], at))

@@ -8,6 +8,13 @@ spec fn after(model: Model, readings: [Reading], count: Int) -> Heard {
   model.heard(readings[..count])
 }
 
+spec fn tops_its_backdrop(model: Model, readings: [Reading], frame: Int) -> Bool {
+  require 0 <= frame < readings.size
+
+  levels = after(model, readings, frame).levels + [readings[frame].level]
+  is_far_louder_in(levels, model.rise_hops(), model.lap_hops())
+}
+
 proof fn one_more_frame(model: Model, readings: [Reading], frame: Int) {
   require 0 <= frame < readings.size
 
@@ -20,19 +27,57 @@ proof fn one_more_frame(model: Model, readings: [Reading], frame: Int) {
     is_loud(model, readings, frame)
   }
 
-  is_too_soon = before.onsets.last() is some(onset) and model.is_within_min_gap(at - onset)
+  begins = is_loud(model, readings, frame)
+    and (not was_in_call or (tops_its_backdrop(model, readings, frame) and not before.is_opening))
+  is_too_soon = before.onsets.last() is some(onset)
+    and (model.is_within_min_gap(at - onset) or model.is_within_trill(at - onset))
 
   claim now.last_rise == if is_rise { some(at) } else { before.last_rise }
-  claim now.onsets
-    == if is_rise and not was_in_call and not is_too_soon {
-      before.onsets + [at]
-    } else {
-      before.onsets
-    }
-
+  claim now.onsets == if begins and not is_too_soon { before.onsets + [at] } else { before.onsets }
+  claim model.begins_call(readings, frame) == begins
+  claim now.is_opening == (begins or (before.is_opening and keeps_rising(model, readings, frame)))
   claim if is_loud(model, readings, frame) { is_note(model, readings, frame) }
 
   prove identical(now, model.next(before, readings[frame], at))
+}
+
+// A backdrop is at least a trill gap long, and with its rise is under a second or two trill gaps.
+proof fn backdrop_is_bounded(model: Model, readings: [Reading], frame: Int) {
+  require 0 <= frame < readings.size
+
+  gap_ms = Int(model.settings.trill_gap_ms)
+  longest_ms = max(900, 2 * gap_ms - 100)
+
+  claim if tops_its_backdrop(model, readings, frame) {
+    is_far_louder(model, readings, frame, gap_ms)
+  }
+
+  claim if is_far_louder(model, readings, frame, longest_ms) {
+    tops_its_backdrop(model, readings, frame)
+  }
+
+  (hop, rate, lap_hops) = (model.hop(), model.sample_rate, model.lap_hops())
+  levels = after(model, readings, frame).levels
+  prove every hops: Int {
+    if 1000 * hops * hop <= gap_ms * rate { hops <= 2 * lap_hops }
+  }
+
+  prove every hops: Int {
+    if hops < 3 * lap_hops { 1000 * hops * hop <= longest_ms * rate }
+  }
+
+  unfold is_far_louder_in(levels + [readings[frame].level], model.rise_hops(), lap_hops)
+}
+
+proof fn opens_while_rising(model: Model, readings: [Reading], count: Int) {
+  require 0 <= count <= readings.size
+
+  claim after(model, readings, count).is_opening == is_in_first_rise(model, readings, count)
+
+  if count > 0 {
+    opens_while_rising(model, readings, count - 1)
+    one_more_frame(model, readings, count - 1)
+  }
 }
 
 // Later frames only add later onsets.
@@ -58,12 +103,19 @@ proof fn trill_goes_on(model: Model, readings: [Reading], first: Int, last: Int)
 
   now = after(model, readings, last + 1)
 
-  claim now.onsets == after(model, readings, first + 1).onsets
+  claim every onset in now.onsets {
+    onset <= middle_of(model, first) or any frame in first + 1..=last {
+      onset == middle_of(model, frame) and leaps_out(model, readings, frame)
+    }
+  }
+
   claim now.last_rise is some(rise) and every note in first..=last {
     if is_note(model, readings, note) { middle_of(model, note) <= rise }
   }
 
   one_more_frame(model, readings, last)
+  backdrop_is_bounded(model, readings, last)
+  opens_while_rising(model, readings, last)
   if last > first { trill_goes_on(model, readings, first, last - 1) }
 }
 
