@@ -89,8 +89,6 @@ pub proof fn no_sound_floods_the_card(model: Model, readings: [Reading]) {
   onsets = model.heard(readings).onsets
 
   claim every i in 1..onsets.size { not model.is_within_trill(onsets[i] - onsets[i - 1]) }
-
-  onsets_are_apart(model, readings, readings.size)
 }
 
 pub spec fn middle_of(model: Model, frame: Int) -> Int { (frame + 1) * model.hop() }

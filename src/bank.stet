@@ -194,10 +194,9 @@ pub simd fn Bank.hear(edit self, readings: [Row], edit beginnings: [u8]) {
       )
     }
 
-    invariant @backdrop.rise_hops == old @backdrop.rise_hops
-      and @backdrop.lap_hops == old @backdrop.lap_hops
     invariant every k in 0..@models.size { identical(@backdrop.levels_in(k), @wind.levels_in(k)) }
 
+    // The frames so far have their bits.
     invariant every done in 0..frame {
       every k, model in @models {
         has_bit(beginnings[done], k) == model.begins_call(readings_in(@rows, k), first + done)
@@ -224,7 +223,6 @@ pub simd fn Bank.hear(edit self, readings: [Row], edit beginnings: [u8]) {
           and not has_bit(begun, j)
       }
 
-      invariant every j in 0..k { @floors[j] <= thresholds[j] <= @ceilings[j] }
       invariant every j in 0..min(k, @models.size) {
         is_after(
           @models[j],

@@ -62,14 +62,8 @@ proof fn one_more_level(laps: Laps, levels: [F64], level: F64, rise_hops: Int, l
   claim is_far_louder_in(all, rise_hops, lap_hops) == (level * 0.2 > peak)
   claim next.are_of(all, rise_hops, lap_hops)
 
-  unfold laps.are_of(levels, rise_hops, lap_hops)
+  // The three laps join up into the backdrop.
   end = all.size - rise_hops
   lap = end - 1 - laps.position
-  prove is_peak(this_lap, all, lap, end)
-  prove is_peak(laps.last_lap, all, lap - lap_hops, lap)
-  prove is_peak(laps.lap_before, all, lap - 2 * lap_hops, lap - lap_hops)
   prove is_peak(peak, all, lap - 2 * lap_hops, end)
-  prove next.position == all.size % lap_hops
-  unfold is_far_louder_in(all, rise_hops, lap_hops)
-  unfold next.are_of(all, rise_hops, lap_hops)
 }

@@ -15,8 +15,6 @@ spec fn is_set_for(model: Model, floor: F64, ceiling: F64, margin: F64, length: 
 
 proof fn rises_match(model: Model) {
   claim rise_hops_for(model.sample_rate, model.hop()) == model.rise_hops()
-
-  cases model.rise_hops()
 }
 
 // Whether `left` is how much longer the call lasts, after `count` frames.
