@@ -219,3 +219,20 @@ test "gusts over a cricket cost no clips" {
   band = each(warbler.band, Band { low_hz: 4_650, high_hz: 4_750 })
   expect_calls(scene, [0.5], Settings { band, min_gap_ms: 0, ceiling: 0.004 })
 }
+
+test "a song that leaps far louder is two calls" {
+  var scene = quiet_hedge(seconds: 3.0)
+  for note in 0..30 {
+    scene.add_note(0.5 + 0.06 * F64(note), 0.03, 4_000.0, if note < 15 { 0.02 } else { 0.3 })
+  }
+
+  expect_calls(scene, [0.5, 1.4])
+}
+
+test "a slow chirper hides calls, until the floor is raised above it" {
+  var scene = hedge_with_cricket(3)
+  times = [2.0, 6.0, 10.0, 14.0]
+  add_calls(edit scene, times)
+  expect detect(scene, warbler).all(found => times.all(at => (found - at).abs() > 0.02))
+  expect_calls(scene, times, Settings { ..warbler, floor: 0.02 })
+}

@@ -286,6 +286,23 @@ test "any sound and settings get exactly the plain detector's answers" (length: 
   expect_plain_answers(samples, rate, odd.any_settings(rate), rate / 40)
 }
 
+test "a sound that keeps leaping gets exactly the plain detector's answers, over many laps" {
+  set_time_limit(120s)
+
+  rate = each(1_000, 3_000, 6_000)
+  var rng = random.new(each(0..5)), scene = Scene(rate, 10.0)
+  scene.add_hiss(1, 0.001)
+  for note in 0..330 {
+    amplitude = 0.005 * F64(150).pow(rng.float().powi(6))
+    scene.add_note(0.03 * F64(note), 0.02, 400.0, amplitude)
+  }
+
+  band = Band { low_hz: 200, high_hz: 500 }
+  settings = Settings { band, min_gap_ms: 0, trill_gap_ms: u32(each(50, 90, 200)) }
+  expect detect(scene, settings).size >= 3
+  expect_plain_answers(scene.samples(), rate, settings, 1_024)
+}
+
 test "every size of frame gets exactly the plain detector's answers" {
   set_time_limit(120s)
 
