@@ -1,11 +1,7 @@
 # Notes
 
 ## Open questions
-- **Where does a trill end?** The spec gives only a minimum gap, but a gap alone would count a long trill once per gap. So there's a second setting, `trill_gap_ms`, and a call lasts until the band has had no rise for that long. An unbroken chorus in the band is then one call too, and hides even a much louder bird. Should a very long call be reported again, or a far louder note within one?
-- **Which is worse, a trill counted again or a call missed?** A long trill that echoes and swells looks much like wind that rises during a call. The rule leans toward one call. So about 1 in 200 such trills is still counted again, and a wind that rises during a call can keep it going. That hides later calls, mainly with a trill gap of 500 ms or more, in a band that takes in the wind's rumble or is only a bin or two wide.
-- **What processor do the recorders have?** The crates have only been built and run on x86-64.
-- **What do the recorders write?** The spec doesn't say. The detector takes one channel of 16-bit samples, and the rescan reads 16-bit PCM WAV files.
-- **How sudden is a call?** A single note that swells over 100 ms or more looks like a gust, and is missed unless it's far louder than the wind. Is a species with such calls a target?
+- **Do clicks or very quick notes matter?** Loudness is a frame's level, and a frame is 10 to 20 ms long. So a note that's under about 10 ms long counts as softer than it is: such a click can be hidden at ten times the amplitude, and a longer note at under three times a click's can begin a call. And two notes that start under 30 ms apart can count as one sudden note, which begins a call if it's far louder than what came before both.
 
 ## Rules that must always hold
 1. Onsets come in order, and none is at a sample that I haven't delivered yet.
@@ -27,13 +23,13 @@
 - A call begins when the flux is over the threshold and the band is 5% louder than in the frame before, so the end of a note isn't a call. While the threshold is at its ceiling, the flux alone decides.
 - A call goes on while notes keep coming. A note's flux is over the threshold, or else over both half of the lowest threshold that the call has had and half of the wind's limit. A trill whose notes sink under that for longer than the trill gap can be counted again.
 - While a call goes on, a frame that could begin one does so only if it's *far louder*: its level is over five times that of every frame in its backdrop. So a sudden note ten times as loud begins a call, and one under three times as loud doesn't.
-- A frame's *backdrop* ends 22 ms before it, to the nearest hop, which leaves out a sudden note's own rise. From there it goes back at least a trill gap, and at most one and a half and six hops. A hop is half a frame.
+- A frame's *backdrop* ends 22 ms before it, to the nearest hop, which leaves out a sudden note's own rise. From there it goes back at least a trill gap, and at most one and a half trill gaps plus five hops. A hop is half a frame.
 - The note that begins a call begins no other while it's still rising, which is for as long as each frame is over twice as loud as the one 22 ms before it.
 - A far louder note doesn't reset the call's lowest threshold, so a faint trill that goes on under it isn't counted again.
 - The wind's limit is 4 to 16 times the band's lowest level in the last 16 frames, and is higher in a narrower band. Any more of a level isn't taken for wind.
 - The threshold meets a rising wind in about 0.1 s, and takes a second or more to come down. During a call it rises by at most 20 dB a second.
 - A noise that starts all at once in the band, such as a knock or a sudden blast of wind, is reported as a call.
-- Wind that takes the flux over the threshold is reported as calls, as can happen with a low ceiling or a margin near 1. If it does so without a pause, that's one endless call, and nothing more is reported.
+- Wind that takes the flux over the threshold is reported as calls, as can happen with a low ceiling or a margin near 1. If it does so without a pause, that's one endless call, and only a far louder note is reported.
 - If anything but whole chunks of metadata follows the samples that a WAV header states, such as a second recording, or the file ends before them, the rescan goes to the end of the file and sets `has_wrong_length`. All of it is taken for samples in the first header's format, so a later header or tag can give a false onset.
 - A WAV header is refused as damaged if its block size and byte rate agree on a spacing of the samples that doesn't fit its channels.
 - A rescan fails if its file shrinks while it's read. Samples that are added meanwhile aren't scanned.

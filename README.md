@@ -1,6 +1,6 @@
 # onsets
 
-Finds where bird calls begin in a field recorder's stream, for Rust programs. It measures how fast the spectrum rises in one band (the spectral flux), keeps its threshold above the wind, and counts a trill as one call.
+Finds where bird calls begin in a field recorder's stream, for Rust programs. It measures how fast the spectrum rises in one band (the spectral flux), keeps its threshold above the wind, and counts a trill as one call. A sudden note that's far louder begins a new call, so a faint cricket doesn't hide a bird.
 
 It builds as two crates. `stet_onsets` is for the recorder, and `stet_rescan` is for the desk.
 
@@ -49,7 +49,7 @@ An onset can be up to `latency()` samples before the block that reveals it, so k
 |-|-|-|
 | `band` | | The frequencies to listen to. Its top has to be from 150 Hz to half the sample rate. |
 | `min_gap_ms` | 500 | Two onsets are never closer than this. |
-| `trill_gap_ms` | 200 | Notes that start no further apart than this are one call. |
+| `trill_gap_ms` | 200 | Notes that start no further apart than this are one call, unless one is far louder. Onsets are always further apart than this. |
 | `margin` | 2.5 | The threshold is this many times the wind's level in the band. Lower it to hear fainter calls, but not until the wind itself is reported, since that hides calls. Raise it to about 4 if gusts get through, as they can in a band that's under 300 Hz wide or that takes in the wind's rumble. |
 | `floor`, `ceiling` | 0.002, 1 | The threshold's limits, as amplitudes where 1 is a tone at full scale. A lower ceiling lets in calls beside a loud hum, but also any wind that's over it. |
 
@@ -69,6 +69,16 @@ println!("{:?}", report.onsets); // A list for each band.
 ```
 
 It takes a 16-bit PCM file, in WAV or RF64, and goes through it once, reading up to 2 MB at a time. Each read blocks the thread, and other tasks run between reads. Dropping the future stops it. It computes on every core, unless you set a limit with `stet::Limits::new().loop_threads(n).over(rescan(…))`. This crate has a `Detector` too, but calls to that one may allocate, so don't use it on the recorder.
+
+## Limits
+- A call is never reported again just for lasting long.
+- Where a trill and a rising wind can't be told apart, the detector leans toward one call. So a call that isn't far louder than either can be hidden. Ten times the amplitude is far louder, and three times isn't.
+- A song that leaps far louder from one note to the next counts as two calls.
+- A chirper that's slower than the trill gap makes an onset of its own in each minimum gap, and so hides calls. Raise `floor` above it: for 3 chirps a second at 0.01, use 0.02.
+- Calls that swell over 100 ms or more aren't a target. They look like gusts, and are usually missed.
+- Very rough wind or a low margin gives false clips.
+- A cut-off tag after a file's samples can give a false onset at the end, with `has_wrong_length` set.
+- Samples are 16-bit PCM, and only x86-64 has been tried.
 
 ## Speed
 These are for 48 kHz, on four cores of a Xeon server, with the file in the system's cache. It hasn't been timed on a recorder's processor.
@@ -101,8 +111,9 @@ If a rescan succeeds, on any number of cores:
 
 Each band's threshold in a rescan stays between that band's own floor and ceiling. A rescan writes no file, and no file can make it panic. Whatever a WAV header says, the samples that are scanned are inside the file.
 
-These hold both live and in a rescan, and are stated in proved.stet. A *loud* frame is one that could begin a call: its flux is over the threshold, and its level is rising. A *note* is a frame whose flux is enough to keep a call going. NOTES.md defines both.
-- A trill is one call. After a loud frame, nothing more is reported for as long as notes keep coming within the trill gap.
+These hold both live and in a rescan, and are stated in proved.stet. A *loud* frame is one that could begin a call: its flux is over the threshold, and its level is rising. A *note* is a frame whose flux is enough to keep a call going. A frame's *rise* is the 22 ms before it, to the nearest half frame. NOTES.md has the details.
+- A trill is one call. After a loud frame, nothing more is reported for as long as notes keep coming within the trill gap. The only exception is a loud frame whose level is over five times each one in the trill gap before its rise, and never while the note that began a call is still rising.
+- No faint sound hides a loud frame whose level is over five times each one in the second before it, or in two trill gaps if that's longer, leaving out its rise. It's reported, unless there was an onset within the minimum gap or the trill gap, or a note that has already begun a call is still rising.
 - A loud frame is reported, unless there was a note within the trill gap before it, or an onset within the minimum gap.
 - Nothing but a loud frame is reported.
 - Whatever the sound, onsets are more than the trill gap apart.
@@ -110,6 +121,7 @@ These hold both live and in a rescan, and are stated in proved.stet. A *loud* fr
 ## What's only tested
 The proofs speak of flux and thresholds, and not of birds or wind. The model also uses the code's own arithmetic for the FFT, for a bin's rise, for the wind's limit and for how far the threshold moves, so a slip there would be in both. That leaves these to tests:
 - That a real call's flux gets over the threshold, that a trill's notes keep its call going, that wind doesn't, that a note's end isn't a call, and that the threshold keeps ahead of gusts. The tests use made-up sounds, including two hours of gusts and a hundred long trills, and the defaults haven't been tried on field recordings.
+- That a sudden note of ten times the amplitude has five times the level, that one of under three times doesn't, and that neither a gust nor the rest of one note's rise begins a call that way. That's tried over made-up crickets and winds.
 - That the spectrum and the flux agree with a plain Fourier transform.
 - That the onsets and thresholds are, to the last bit, those of the plain detector in src/plain.tests, which shares no code with the library. That's tried at every size of frame, from 1,000 to 1,000,000 samples a second.
 - That a WAV header is understood: its rate, its channels, and where its samples begin and end. That includes a file of over 4 GB.
@@ -118,4 +130,4 @@ The proofs speak of flux and thresholds, and not of birds or wind. The model als
 
 The prover can't follow the disk's calls through a parallel loop, so the proof of a rescan goes by the reader's own record of what it read. Each read is proved to record just what the disk returned.
 
-Settings and the buffer's length are checked at run time, as they're passed in. NOTES.md has the finer rules and the open questions.
+Settings and the buffer's length are checked at run time, as they're passed in. NOTES.md has the finer rules and an open question.

@@ -9,9 +9,8 @@ import ./flux { Hop }
 import ./threshold { larger }
 import ./tuning { SampleRate }
 
-// A sudden note rises for up to 20 ms, and the frames blur that a little. With any longer, two
-// quick notes would pass for one that's far louder, so this goes to the nearest hop and not the
-// next.
+// A sudden note rises for up to 20 ms, and the frames blur that a little. It's rounded to the
+// nearest hop, since if it were much longer, two quick notes would pass for one that's far louder.
 const rise_ms = 22
 
 // A hop is at least 5 ms.

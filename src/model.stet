@@ -20,6 +20,7 @@ pub spec data Heard {
   // The latest frame that began a call or kept it going.
   last_rise: Int? = none,
   // The lowest that the threshold has been during the call, or outside a call the latest.
+  // A far louder note doesn't reset it.
   lowest_threshold: F64 = 0.0,
   // The note that began the latest call is still rising.
   is_opening: Bool = false,

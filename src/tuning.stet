@@ -14,7 +14,7 @@ pub data Settings {
   band: Band,
   // Two onsets are never closer than this.
   min_gap_ms: u32 = 500,
-  // Notes that start no further apart than this belong to one call.
+  // Notes that start no further apart than this belong to one call, unless one is far louder.
   trill_gap_ms: u32 = 200,
   // The threshold never falls below this, however calm it is.
   floor: F64 = 0.002,
