@@ -1,41 +1,11 @@
 // A loud bird over a fainter sound that goes on and on. Each scene is heard live and from a file.
 
 import random
-import system { FakeDisk }
-import ./onsets { Detector }
-import ./rescan { rescan }
-import ./src/recordings { wav_file }
+import ./listening { detect, expect_calls, pick, quiet_hedge, rates, warbler }
 import ./src/scenes { Scene, gusts }
 import ./src/tuning { Band, Settings }
 
-const warbler = Settings { band: Band { low_hz: 3_000, high_hz: 5_000 } }
 const no_min_gap = Settings { ..warbler, min_gap_ms: 0 }
-
-with Fs, Disk, FileInfo, FileControl = FakeDisk.new()
-
-// Returns the times of the onsets, and expects a rescan to find the same ones.
-fn detect(scene: Scene, settings: Settings) -> List<F64> {
-  samples = scene.samples()
-  var detector = Detector(scene.rate, settings)
-  var onsets = List.filled(detector.room_for(samples.size), Size(0))
-  onsets.truncate(detector.feed(samples, edit onsets))
-  Fs.files["scene.wav"] = wav_file(u32(scene.rate), samples)
-  expect rescan("scene.wav", 0, [settings]).onsets == [onsets]
-  onsets.map(onset => F64(onset) / F64(scene.rate))
-}
-
-// Expects an onset within 20 ms of each time, and no others.
-fn expect_calls(scene: Scene, times: [F64], settings: Settings = warbler) {
-  found = detect(scene, settings)
-  expect found.size == times.size
-  for i, time in times { expect (found[i] - time).abs() <= 0.02 }
-}
-
-fn quiet_hedge(rate: Int = 16_000, seconds: F64 = 20.0) -> Scene {
-  var scene = Scene(rate, seconds)
-  scene.add_hiss(1, 0.001)
-  scene
-}
 
 // The cricket chirps from 0.5 s to 19.5 s.
 fn hedge_with_cricket(chirps_per_second: Int = 8) -> Scene {
@@ -89,11 +59,6 @@ test "a wind that rises during a call doesn't hide the calls after it" {
     trill_gap_ms: 500,
   })
 }
-
-// These have hops of 10, 8, 5.8, 5, 5.8 and 5.3 ms.
-const rates: List<Int> = [12_801, 16_000, 22_050, 25_600, 44_100, 48_000]
-
-fn pick(edit rng: random.Rng, choices: [Int]) -> Int { choices[rng.below(choices.size)] }
 
 test "no faint sound hides a sudden call that's ten times as loud" {
   set_time_limit(120s)
