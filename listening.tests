@@ -34,7 +34,7 @@ pub fn expect_calls(scene: Scene, times: [F64], settings: Settings = warbler) {
 
 pub fn quiet_hedge(rate: Int = 16_000, seconds: F64 = 20.0) -> Scene {
   var scene = Scene(rate, seconds)
-  scene.add_hiss(1, 0.001)
+  scene.add_hiss(1, _ => 0.001)
   scene
 }
 

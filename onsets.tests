@@ -291,7 +291,7 @@ test "a sound that keeps leaping gets exactly the plain detector's answers, over
 
   rate = each(1_000, 3_000, 6_000)
   var rng = random.new(each(0..5)), scene = Scene(rate, 10.0)
-  scene.add_hiss(1, 0.001)
+  scene.add_hiss(1, _ => 0.001)
   for note in 0..330 {
     amplitude = 0.005 * F64(150).pow(rng.float().powi(6))
     scene.add_note(0.03 * F64(note), 0.02, 400.0, amplitude)

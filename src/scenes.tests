@@ -32,13 +32,18 @@ pub fn Scene.add_note(
   }
 }
 
-// Adds a whistle at 4,000 Hz, which has `amplitude` at each time since its start, and fades out
-// over 3 ms.
-pub fn Scene.add_swell(edit self, at: F64, length: F64, amplitude: fn(F64) -> F64) {
+// Adds a whistle that has `amplitude` at each time since its start, and fades out over 3 ms.
+pub fn Scene.add_swell(
+  edit self,
+  at: F64,
+  length: F64,
+  amplitude: fn(F64) -> F64,
+  hz: F64 = 4_000.0,
+) {
   for i in 0..@index(length) {
     time = F64(i) / F64(@rate)
     fade = min((length - time) / 0.003, 1.0)
-    @sound[@index(at) + i] += amplitude(time) * fade * (tau * 4_000.0 * time).sin()
+    @sound[@index(at) + i] += amplitude(time) * fade * (tau * hz * time).sin()
   }
 }
 
@@ -69,10 +74,10 @@ pub fn Scene.add_wind(edit self, seed: Int, strength: fn(F64) -> F64) {
   }
 }
 
-// Adds white noise with this RMS amplitude.
-pub fn Scene.add_hiss(edit self, seed: Int, strength: F64) {
+// Adds white noise. `strength` gives its RMS amplitude at each time.
+pub fn Scene.add_hiss(edit self, seed: Int, strength: fn(F64) -> F64) {
   var rng = random.new(seed)
-  for edit value in @sound { value += strength * rng.normal() }
+  for i in 0..@sound.size { @sound[i] += strength(F64(i) / F64(@rate)) * rng.normal() }
 }
 
 // Adds a noise that falls off steeply above 80 Hz, if the rate is 16,000. `strength` gives its RMS
