@@ -1,8 +1,11 @@
 // The call that comes after a held one. Each scene is heard live and from a file.
 
-import ./listening { expect_calls, quiet_hedge, warbler }
-import ./src/scenes { Scene }
-import ./src/tuning { Settings }
+import math { tau }
+import random
+import ./listening { detect, expect_calls, pick, quiet_hedge, rates, warbler }
+import ./onsets { Detector }
+import ./src/scenes { Scene, gusts }
+import ./src/tuning { Band, Settings }
 
 const no_gaps = Settings { ..warbler, min_gap_ms: 0, trill_gap_ms: 0 }
 
@@ -87,4 +90,127 @@ test "a loud bird is heard during a long faint whistle" {
   add_whistles(edit scene, [1.0], length: 15.0, amplitude: 0.01)
   add_second_bird(edit scene, 8.0, 0.3)
   expect_calls(scene, [1.0, 8.0])
+}
+
+// Returns the amplitude that a second bird needs at a time, to within 5%.
+fn amplitude_needed(scene: Scene, at: F64, settings: Settings) -> F64 {
+  (samples, start) = (scene.samples(), scene.index(at))
+  var detector = Detector(scene.rate, settings)
+  var onsets = List.filled(detector.room_for(start), Size(0)), amplitude = 0.001
+  _ = detector.feed(samples[..start], edit onsets)
+  loop {
+    var bird = Scene(scene.rate, 0.16), trial = copy detector
+    add_second_bird(edit bird, 0.0, amplitude)
+    call = bird.samples()
+    block = List.filled_by(scene.index(0.04), i => samples[start + i] + call[i])
+    if trial.feed(block, edit onsets) > 0 { return amplitude }
+    amplitude *= 1.05
+  }
+}
+
+test "no held call hides one that has twice the amplitude that it would have needed" {
+  set_time_limit(120s)
+
+  var rng = random.new(each(0..200))
+  trill_gap_ms = pick(edit rng, [0, 50, 200, 200, 500, 1_500])
+  settings = Settings {
+    ..warbler,
+    min_gap_ms: 100,
+    trill_gap_ms: u32(trill_gap_ms),
+    floor: if rng.chance(0.5) { 0.002 } else { 0.0 },
+  }
+
+  // It stops at once, or it's over when its echo has sunk under the hiss.
+  (at, length) = (3.0, min(0.05 + 4.0 * rng.float(), 3.0))
+  (amplitude, attack) = (0.03 * F64(20).pow(rng.float()), min(0.001 + 0.03 * rng.float(), 0.02))
+  half_life = if rng.chance(0.5) { 0.0001 } else { 0.01 + 0.1 * rng.float() }
+  over = at + length + half_life * (amplitude / 0.0002).log2()
+  next = over + F64(trill_gap_ms) / 1_000.0 + 0.1 + rng.float().powi(4)
+
+  // The wind is steady, or a gust dies down as the held call begins.
+  var scene = Scene(pick(edit rng, rates), next + 0.2)
+  gust = if rng.chance(0.3) { 0.003 } else { 0.0 }
+  scene.add_hiss(1, time => 0.001 + gust * ((at - time) / 0.3).clamp(0.0, 1.0))
+
+  // A note or a whole trill may come just before it, so that a gap drops it.
+  for note in 0..pick(edit rng, [0, 0, 1, 40]) {
+    scene.add_note(at - 0.07 * F64(note + 1), 0.03, 4_000.0, 0.5 * amplitude)
+  }
+
+  needed = amplitude_needed(scene, next, settings)
+  (waver, waver_hz) = (0.2 * rng.float(), 3.0 + 20.0 * rng.float())
+  scene.add_swell(at, over - at + 0.003, time => {
+    fade = min(time / attack, 1.0) * F64(0.5).pow(max(time - length, 0.0) / half_life)
+    amplitude * fade * (1.0 + waver * (tau * waver_hz * time).sin())
+  })
+
+  add_second_bird(edit scene, next, 2.0 * needed)
+  expect detect(scene, settings).any(time => (time - next).abs() <= 0.025)
+}
+
+test "a warbling or a harsh call doesn't hide the next" {
+  var scene = Scene(each(16_000, 48_000), 6.0)
+  times = evenly(3, 1.4)
+  if each(true, false) {
+    scene.add_hiss(1, time => if times.any(at => 0.0 <= time - at < 1.0) { 0.1 } else { 0.001 })
+  } else {
+    scene.add_hiss(1, _ => 0.001)
+    for at in times { scene.add_warble(at, 1.0, 0.1) }
+  }
+
+  add_second_bird(edit scene, 5.2, 0.01)
+  expect_calls(scene, times + [5.2])
+}
+
+test "whistles over a cricket are each heard, and the cricket isn't counted again" {
+  var scene = quiet_hedge(seconds: 12.0)
+  chirps_per_second = each(8, 25)
+  for chirp in 0..11 * chirps_per_second {
+    scene.add_note(0.3 + F64(chirp) / F64(chirps_per_second), 0.02, 4_700.0, 0.01)
+  }
+
+  length = each(0.5, 1.5, 3.0)
+  times = evenly(3, length + each(0.4, 0.75))
+  add_whistles(edit scene, times, length, amplitude: each(0.1, 0.5))
+  expect_calls(scene, [0.3] + times)
+}
+
+// Each gust swells over 100 ms or more, out of a calm.
+fn clips_in_rough_gusts(low_hz: u32, high_hz: u32, trill_gap_ms: u32) -> Int {
+  settings = Settings { band: Band { low_hz, high_hz }, min_gap_ms: 0, trill_gap_ms }
+  [0.4, 0.5, 0.7, 1.0].sum(period => {
+    var scene = Scene(16_000, 20.0)
+    scene.add_wind(1, time => 0.001 + 0.06 * gusts(time, period))
+    var sharper = Scene(16_000, 20.0)
+    sharper.add_wind(2, time => {
+      phase = time % (2.0 * period)
+      0.001 + 0.03 * (min(phase - 0.5 * period, 1.5 * period - phase) / 0.1).clamp(0.0, 1.0)
+    })
+
+    detect(scene, settings).size + detect(sharper, settings).size
+  })
+}
+
+// These are the counts with a threshold that only ever comes down slowly.
+test "rough gusts cost no more clips than if no call were ever held" {
+  set_time_limit(120s)
+
+  (low_hz, high_hz, trill_gap_ms, clips) = each(
+    (3_000, 5_000, 200, 129),
+    (3_000, 5_000, 0, 50),
+    (100, 1_500, 200, 129),
+    (3_800, 4_000, 200, 106),
+  )
+
+  expect clips_in_rough_gusts(u32(low_hz), u32(high_hz), u32(trill_gap_ms)) <= clips
+}
+
+test "a choppy wind that goes on under whistles costs no clips after them" {
+  var scene = Scene(16_000, 12.0)
+  period = each(0.3, 0.5, 0.8)
+  scene.add_wind(each(1, 2), time => 0.002 + 0.01 * gusts(time + 0.5 * period, period))
+  length = each(0.5, 3.0)
+  times = evenly(3, length + 0.7)
+  add_whistles(edit scene, times, length, amplitude: 0.3)
+  expect_calls(scene, times)
 }

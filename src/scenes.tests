@@ -47,6 +47,16 @@ pub fn Scene.add_swell(
   }
 }
 
+// Adds a whistle whose pitch swings from 3,700 to 4,300 Hz and back, 20 times a second.
+pub fn Scene.add_warble(edit self, at: F64, length: F64, amplitude: F64) {
+  for i in 0..@index(length) {
+    time = F64(i) / F64(@rate)
+    fade = min(min(time, length - time) / 0.003, 1.0)
+    phase = tau * 4_000.0 * time + 15.0 * (tau * 20.0 * time).sin()
+    @sound[@index(at) + i] += amplitude * fade * phase.sin()
+  }
+}
+
 // Adds notes of the same length at a steady pace, whose loudness varies by up to 3 dB either way.
 pub fn Scene.add_trill(edit self, trill: Trill) {
   var rng = random.new(trill.notes)
