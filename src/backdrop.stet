@@ -53,6 +53,10 @@ pub data Growth<n> {
   is_far_louder: [Bool; n],
   // It's still well over the latest of them.
   is_rising: [Bool; n],
+  // The level a rise ago.
+  earlier_levels: [F64; n] = [0.0; n],
+  // The highest level in the later part of the backdrop, which is at least half a trill gap long.
+  recent_peaks: [F64; n] = [0.0; n],
 }
 
 // A trill gap can last for days, so the backdrop is kept as just the peaks of three laps: two whole
@@ -114,7 +118,7 @@ pub inline fn Backdrop.hear<n>(edit self, levels: [F64; n]) -> Growth<n> {
   for i in reverse 1..most_rise_hops { @recent[i] = @recent[i - 1] }
   @recent[0] = levels
 
-  var is_far_louder = [false; n], is_rising = [false; n]
+  var is_far_louder = [false; n], is_rising = [false; n], recent_peaks = [0.0; n]
   for k in 0..n {
     invariant every j in k..n { identical(@laps_of(j), before.laps_of(j)) }
     invariant every j in 0..k {
@@ -131,7 +135,8 @@ pub inline fn Backdrop.hear<n>(edit self, levels: [F64; n]) -> Growth<n> {
       @lap_hops[k],
     )
     this_lap = larger(earlier[k], @this_lap[k])
-    peak = larger(this_lap, larger(@last_lap[k], @lap_before[k]))
+    recent_peaks[k] = larger(this_lap, @last_lap[k])
+    peak = larger(recent_peaks[k], @lap_before[k])
     is_far_louder[k] = levels[k] * (1.0 / far_louder) > peak
     is_rising[k] = levels[k] * (1.0 / still_rising) > earlier[k]
 
@@ -142,5 +147,5 @@ pub inline fn Backdrop.hear<n>(edit self, levels: [F64; n]) -> Growth<n> {
     @positions[k] = if ends_lap { 0 } else { @positions[k] + 1 }
   }
 
-  Growth { is_far_louder, is_rising }
+  Growth { is_far_louder, is_rising, earlier_levels: earlier, recent_peaks }
 }

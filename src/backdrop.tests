@@ -36,5 +36,16 @@ test "a level is rising if it's over twice what it was a rise ago" (levels: [[u8
   }
 }
 
+test "the recent peak ends a rise ago, and goes back one whole lap" (levels: [u8; 30]) {
+  lap_hops: [Size; 1] = [4]
+  var backdrop = Backdrop(3, lap_hops)
+  for i, level in levels {
+    growth = backdrop.hear([F64(level)])
+    recent = levels[..max(i - 2, 0)].last_items(4 + i % 4 + 1)
+    expect growth.earlier_levels[0] == F64(recent.last() else 0)
+    expect growth.recent_peaks[0] == F64(recent.max() else 0)
+  }
+}
+
 expect rise_hops_for(12_801, 128) == 2 and rise_hops_for(16_000, 128) == 3
 expect rise_hops_for(25_600, 128) == 4 and rise_hops_for(48_000, 256) == 4
