@@ -132,19 +132,24 @@ test "no held call hides one that has twice the amplitude that it would have nee
   gust = if rng.chance(0.3) { 0.003 } else { 0.0 }
   scene.add_hiss(1, time => 0.001 + gust * ((at - time) / 0.3).clamp(0.0, 1.0))
 
+  needed_in_gust = if gust > 0.0 { amplitude_needed(scene, at - 0.5, settings) } else { 0.0 }
+
   // A note or a whole trill may come just before it, so that a gap drops it.
   for note in 0..pick(edit rng, [0, 0, 1, 40]) {
     scene.add_note(at - 0.07 * F64(note + 1), 0.03, 4_000.0, 0.5 * amplitude)
   }
 
   needed = amplitude_needed(scene, next, settings)
-  (waver, waver_hz) = (0.2 * rng.float(), 3.0 + 20.0 * rng.float())
+  (depth, waver_hz) = (0.2 * rng.float(), 3.0 + 20.0 * rng.float())
+  waver = if gust > 0.0 { each(0.0, depth) } else { depth }
   scene.add_swell(at, over - at + 0.003, time => {
     fade = min(time / attack, 1.0) * F64(0.5).pow(max(time - length, 0.0) / half_life)
     amplitude * fade * (1.0 + waver * (tau * waver_hz * time).sin())
   })
 
-  add_second_bird(edit scene, next, 2.0 * needed)
+  // A slight waver has the same flux as a gust that goes on under the call, so it can pass for one.
+  may_seem_gusty = gust > 0.0 and waver > 0.0
+  add_second_bird(edit scene, next, 2.0 * if may_seem_gusty { needed_in_gust } else { needed })
   expect detect(scene, settings).any(time => (time - next).abs() <= 0.025)
 }
 

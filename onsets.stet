@@ -8,6 +8,7 @@ must not panic
 import ./src/backdrop { Backdrop, lap_hops_for, rise_hops_for }
 import ./src/calls { Calls, is_swelling, min_gap_for, trill_gap_for }
 import ./src/flux { FluxMeter }
+import ./src/hold { Hold, HoldLimits, Sound, hold_frames_for, swell_multiple_for }
 import ./src/model { Heard, Model, are_spaced }
 import ./src/threshold { Threshold }
 import ./src/tuning { Band, SampleRate, Settings }
@@ -34,6 +35,8 @@ pub type Detector {
   adaptive: Threshold,
   backdrop: Backdrop<1>,
   calls: Calls,
+  hold: Hold = Hold {},
+  hold_limits: HoldLimits,
   delivered: Size = 0,
   // Says what it has to report. proved.stet has the rules that follow from that.
   pub readonly model: ProofOnly<Model>,
@@ -92,6 +95,12 @@ export fn Detector.new(sample_rate: SampleRate, settings: Settings) -> Detector 
   Detector {
     sample_rate,
     adaptive: Threshold(settings, F64(hop) / F64(sample_rate), meter.bin_count()),
+    hold_limits: HoldLimits {
+      frames: hold_frames_for(sample_rate, trill_gap, hop),
+      swell_multiple: swell_multiple_for(meter.bin_count()),
+      margin: settings.margin,
+      floor: settings.floor,
+    },
     meter,
     backdrop: Backdrop(rise_hops_for(sample_rate, hop), [lap_hops_for(trill_gap, hop)]),
     calls: Calls(min_gap_for(settings, sample_rate, hop), trill_gap),
@@ -201,7 +210,17 @@ inline fn Detector.advance(edit self, samples: [i16]) -> Size? {
   is_onset = @calls.hear(middle, flux, @adaptive.value, wind_limit, may_begin, growth)
   prove @calls.last_rise == after.last_rise and @calls.is_opening == after.is_opening
   prove @calls.is_in_call(middle) == (was_in_call or @model.is_loud(before, reading))
-  @adaptive.follow(reading.level, wind_limit, @calls.is_in_call(middle))
+  sound = Sound {
+    level: reading.level,
+    flux,
+    earlier_level: growth.earlier_levels[0],
+    recent_peak: growth.recent_peaks[0],
+    is_loud: flux > @adaptive.value and may_begin,
+    has_cut_in: @calls.has_cut_in and @calls.is_in_call(middle),
+  }
+
+  most = @hold.hear(sound, @adaptive.value, @hold_limits, @adaptive.pace)
+  @adaptive.follow(reading.level, wind_limit, @calls.is_in_call(middle), most)
   prove identical(@adaptive.value, after.threshold)
   if not is_onset { return none }
   @reported = proof_only(@reported + [middle])

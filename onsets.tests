@@ -303,6 +303,22 @@ test "a sound that keeps leaping gets exactly the plain detector's answers, over
   expect_plain_answers(scene.samples(), rate, settings, 1_024)
 }
 
+test "held calls of all lengths get exactly the plain detector's answers" {
+  set_time_limit(120s)
+
+  var rng = random.new(each(0..10)), scene = Scene(each(1_000, 3_000), 30.0), time = 0.5
+  scene.add_hiss(1, at => 0.001 + 0.01 * gusts(at, 7.0))
+  for chirp in 0..100 { scene.add_note(10.0 + 0.1 * F64(chirp), 0.03, 450.0, 0.03) }
+  while time < 22.0 {
+    length = 0.05 * F64(140).pow(rng.float())
+    scene.add_note(time, length, 250.0, 0.03 * F64(25).pow(rng.float()))
+    time += length * rng.float() + 1.5 * rng.float()
+  }
+
+  settings = Settings { band: Band { low_hz: 150, high_hz: 500 }, trill_gap_ms: u32(each(0, 200)) }
+  expect_plain_answers(scene.samples(), scene.rate, settings, 256)
+}
+
 test "every size of frame gets exactly the plain detector's answers" {
   set_time_limit(120s)
 

@@ -43,8 +43,30 @@ pub spec fn is_far_louder_in(levels: [F64], rise_hops: Int, lap_hops: Int) -> Bo
 pub spec fn is_rising_in(levels: [F64], rise_hops: Int) -> Bool {
   require levels.size > 0
 
-  now = levels.size - 1
-  levels[now] * 0.5 > (levels.get(now - rise_hops) else 0.0)
+  levels[levels.size - 1] * 0.5 > earlier_level_in(levels, rise_hops)
+}
+
+// The level a rise before the last.
+pub spec fn earlier_level_in(levels: [F64], rise_hops: Int) -> F64 {
+  levels.get(levels.size - 1 - rise_hops) else 0.0
+}
+
+// The highest level in the last one's backdrop, leaving out the earliest lap.
+pub spec fn recent_peak_in(levels: [F64], rise_hops: Int, lap_hops: Int) -> F64 {
+  opaque
+
+  require levels.size > 0, lap_hops > 0
+
+  end = levels.size - rise_hops
+  highest_in(levels, end - 1 - lap_hops - (levels.size - 1) % lap_hops, end)
+}
+
+spec fn highest_in(levels: [F64], from: Int, to: Int) -> F64 {
+  decreases to - from
+
+  if to <= from { return 0.0 }
+
+  larger(levels.get(to - 1) else 0.0, highest_in(levels, from, to - 1))
 }
 
 // How a frame's level compares with the ones before it, in `n` bands side by side.

@@ -1,11 +1,12 @@
 // The thresholds and calls of eight bands, side by side in the lanes of a vector. Each lane follows
-// the rules of a Threshold and a Calls, apart from the minimum gap.
+// the rules of a Threshold, a Calls and a Hold, apart from the minimum gap.
 
 part proofs/bank
 
 import ./backdrop { Backdrop, is_far_louder_in, is_rising_in, lap_hops_for, rise_hops_for }
 import ./calls { is_swelling, note_flux, trill_gap_for }
 import ./flux { Reading, bins_of, frame_size_for }
+import ./hold { Hold, HoldLimits, Sound, hold_frames_for, swell_multiple_for }
 import ./model { Heard, Model }
 import ./rows { Row }
 import ./survey { bank_size }
@@ -27,6 +28,10 @@ pub type Bank {
   frames_left: [Size; bank_size] = [0; bank_size],
   lowest_thresholds: Each = [0.0; bank_size],
   are_opening: [Bool; bank_size] = [false; bank_size],
+  have_cut_in: [Bool; bank_size] = [false; bank_size],
+  holds: Holds = Holds {},
+  hold_frames: [Size; bank_size],
+  swell_multiples: Each,
   // One for each band that's in use.
   pub readonly models: ProofOnly<List<Model>>,
   // The readings of every frame so far.
@@ -62,6 +67,43 @@ pub type Bank {
       and identical(@ceilings, old @ceilings)
       and identical(@models, old @models)
   }
+
+// A Hold for each band, with each field in a vector.
+data Holds {
+  frames_left: [Size; bank_size] = [0; bank_size],
+  leaps: Each = [0.0; bank_size],
+  earlier_thresholds: Each = [0.0; bank_size],
+  wind_thresholds: Each = [0.0; bank_size],
+}
+
+inline fn Holds.get(self, k: Size) -> Hold {
+  require k < bank_size
+
+  Hold {
+    frames_left: @frames_left[k],
+    leap: @leaps[k],
+    earlier_threshold: @earlier_thresholds[k],
+    wind_threshold: @wind_thresholds[k],
+  }
+}
+
+inline fn Holds.set(edit self, k: Size, hold: Hold) {
+  require k < bank_size
+
+  (@frames_left[k], @leaps[k]) = (hold.frames_left, hold.leap)
+  (@earlier_thresholds[k], @wind_thresholds[k]) = (hold.earlier_threshold, hold.wind_threshold)
+}
+
+inline fn Bank.hold_limits(self, k: Size) -> HoldLimits {
+  require k < bank_size
+
+  HoldLimits {
+    frames: @hold_frames[k],
+    swell_multiple: @swell_multiples[k],
+    margin: @margins[k],
+    floor: @floors[k],
+  }
+}
 
 pub spec fn Bank.threshold(self, band: Int) -> F64 {
   require 0 <= band < bank_size
@@ -104,7 +146,8 @@ pub fn Bank.new(sample_rate: SampleRate, settings: [Settings]) -> Bank {
   hop = frame_size_for(sample_rate) / 2
   var floors = [0.0; bank_size], ceilings = [0.0; bank_size], margins = [0.0; bank_size]
   var call_lengths = [Size(0); bank_size], bin_counts = [Size(0); bank_size]
-  var lap_hops = [Size(0); bank_size]
+  var lap_hops = [Size(0); bank_size], hold_frames = [Size(0); bank_size]
+  var swell_multiples = [0.0; bank_size]
   for k in 0..bank_size {
     invariant every j in 0..k { 0.0 <= floors[j] <= ceilings[j] and lap_hops[j] > 0 }
     invariant every j in 0..min(k, settings.size) {
@@ -120,6 +163,8 @@ pub fn Bank.new(sample_rate: SampleRate, settings: [Settings]) -> Bank {
     (call_lengths[k], lap_hops[k]) = (trill_gap / hop, lap_hops_for(trill_gap, hop))
     bins = bins_of(each.band, sample_rate)
     bin_counts[k] = bins.last - bins.first + 1
+    hold_frames[k] = hold_frames_for(sample_rate, trill_gap, hop)
+    swell_multiples[k] = swell_multiple_for(bin_counts[k])
   }
 
   proof rises_match(Model { sample_rate, settings: settings[0] })
@@ -132,6 +177,8 @@ pub fn Bank.new(sample_rate: SampleRate, settings: [Settings]) -> Bank {
     wind: Wind(bin_counts),
     backdrop: Backdrop(rise_hops_for(sample_rate, hop), lap_hops),
     call_lengths,
+    hold_frames,
+    swell_multiples,
     models: proof_only(
       range_list(0, settings.size).map(k => Model { sample_rate, settings: settings[k] })
     ),
@@ -178,7 +225,7 @@ pub simd fn Bank.hear(edit self, readings: [Row], edit beginnings: [u8]) {
   }
 
   var thresholds = @thresholds, lowest = @lowest_thresholds, frames_left = @frames_left
-  var are_opening = @are_opening
+  var are_opening = @are_opening, have_cut_in = @have_cut_in, holds = @holds
   for frame, reading in readings {
     invariant every k in 0..bank_size { @floors[k] <= thresholds[k] <= @ceilings[k] }
     invariant every k, model in @models {
@@ -260,8 +307,21 @@ pub simd fn Bank.hear(edit self, readings: [Row], edit beginnings: [u8]) {
       begun |= if begins { u8(1) << k } else { 0 }
       are_opening[k] = begins | (are_opening[k] & growth.is_rising[k])
       frames_left[k] = if is_rise { @call_lengths[k] } else { max(frames_left[k] - 1, 0) }
+      have_cut_in[k] = if begins { was_in_call } else { have_cut_in[k] }
+      sound = Sound {
+        level: levels[k],
+        flux: fluxes[k],
+        earlier_level: growth.earlier_levels[k],
+        recent_peak: growth.recent_peaks[k],
+        is_loud,
+        has_cut_in: have_cut_in[k] & was_in_call,
+      }
+
+      var hold = holds.get(k)
+      most = hold.hear(sound, thresholds[k], @hold_limits(k), @pace)
+      holds.set(k, hold)
       target = @margins[k] * smaller(levels[k], wind_limits[k])
-      next = @pace.step(thresholds[k], target, was_in_call | is_rise)
+      next = smaller(most, @pace.step(thresholds[k], target, was_in_call | is_rise))
       thresholds[k] = within(next, @floors[k], @ceilings[k])
     }
 
@@ -269,7 +329,7 @@ pub simd fn Bank.hear(edit self, readings: [Row], edit beginnings: [u8]) {
   }
 
   (@thresholds, @lowest_thresholds, @frames_left) = (thresholds, lowest, frames_left)
-  @are_opening = are_opening
+  (@are_opening, @have_cut_in, @holds) = (are_opening, have_cut_in, holds)
 }
 
 pub spec fn has_bit(bits: u8, k: Int) -> Bool { 0 <= k < 8 and (bits >> k) & 1 != 0 }

@@ -44,6 +44,8 @@ pub type Calls {
   pub readonly lowest_threshold: F64 = 0.0,
   // The note that began the latest call is still rising, so it mustn't begin another.
   pub readonly is_opening: Bool = false,
+  // The latest call began while another went on.
+  pub readonly has_cut_in: Bool = false,
 }
   claim every method { @min_gap == old @min_gap and @trill_gap == old @trill_gap }
 
@@ -72,6 +74,7 @@ pub fn Calls.hear(
 
   claim result == (is_new and is_after_gap)
   claim @is_opening == (is_new or (old @is_opening and growth.is_rising[0]))
+  claim @has_cut_in == if is_new { not is_after_trill } else { old @has_cut_in }
   claim @last_onset == if result { some(at) } else { old @last_onset }
 
   claim identical(
@@ -96,7 +99,7 @@ pub fn Calls.hear(
   }
 
   if not begins { return false }
-  @last_rise = at
+  (@last_rise, @has_cut_in) = (at, was_in_call)
   if @last_onset is some(onset) and at - onset < @min_gap { return false }
   @last_onset = at
   true

@@ -4,8 +4,9 @@
 // It shares the arithmetic of the FFT, of the wind's limit and of `Pace.step` with them, and only
 // tests check that.
 
-import ./backdrop { is_far_louder_in, is_rising_in }
+import ./backdrop { earlier_level_in, is_far_louder_in, is_rising_in, recent_peak_in }
 import ./flux { Bins, Hop, Reading, bins_of, frame_size_for, readings_in }
+import ./hold { Hold, Sound }
 import ./threshold { Pace, larger, smaller, wind_limit_in, within }
 import ./tuning { SampleRate, Settings }
 
@@ -24,6 +25,10 @@ pub spec data Heard {
   lowest_threshold: F64 = 0.0,
   // The note that began the latest call is still rising.
   is_opening: Bool = false,
+  // The latest call began while another went on.
+  has_cut_in: Bool = false,
+  // A sudden sound that may be a held call, and isn't over.
+  hold: Hold? = none,
   onsets: List<Int> = [],
 }
 
@@ -66,18 +71,66 @@ pub spec fn Model.next(self, heard: Heard, reading: Reading, at: Int) -> Heard {
     and (@is_within_min_gap(at - onset) or @is_within_trill(at - onset))
   levels = heard.levels + [reading.level]
   target = margin * smaller(reading.level, wind_limit_in(levels, @bin_count()))
+  stepped = @pace().step(heard.threshold, target, was_in_call or is_rise)
+  has_cut_in = if begins { was_in_call } else { heard.has_cut_in }
+  (hold, most) = @held(heard.hold, heard.threshold, Sound {
+    level: reading.level,
+    flux,
+    earlier_level: earlier_level_in(levels, @rise_hops()),
+    recent_peak: recent_peak_in(levels, @rise_hops(), @lap_hops()),
+    is_loud: @is_loud(heard, reading),
+    has_cut_in: has_cut_in and was_in_call,
+  })
+
   Heard {
-    threshold: within(
-      @pace().step(heard.threshold, target, was_in_call or is_rise),
-      floor,
-      ceiling,
-    ),
+    threshold: within(smaller(most, stepped), floor, ceiling),
     levels,
     last_rise: if is_rise { at } else { heard.last_rise },
     lowest_threshold: @lowest_threshold(heard, at),
     is_opening: begins or (heard.is_opening and is_rising_in(levels, @rise_hops())),
+    has_cut_in,
+    hold,
     onsets: if begins and not is_too_soon { heard.onsets + [at] } else { heard.onsets },
   }
+}
+
+// Returns the hold that a frame leaves, and the most that the next threshold can be.
+pub spec fn Model.held(self, before: Hold?, threshold: F64, sound: Sound) -> (Hold?, F64) {
+  opaque
+
+  Sound { level, earlier_level, .. } = sound
+  no_hold: (Hold?, F64) = (none, F64.infinity())
+  renewed = Hold {
+    frames_left: @hold_frames(),
+    leap: level - earlier_level,
+    earlier_threshold: before?.earlier_threshold else threshold,
+    wind_threshold: before?.wind_threshold else threshold,
+  }
+
+  is_sudden = sound.is_loud and level > 3.0 * earlier_level
+  hold = (if is_sudden { some(renewed) } else { before }) else return no_hold
+  rough_level = smaller(level, 3.0 * sound.flux)
+  if smaller(rough_level, earlier_level) > @swell_multiple() * hold.leap { return no_hold }
+
+  Settings { floor, margin, .. } = @settings
+  wind_target = if margin * rough_level > 3.0 * hold.earlier_threshold {
+    0.0
+  } else {
+    smaller(margin * rough_level, hold.earlier_threshold)
+  }
+
+  wind_threshold = larger(@pace().step(hold.wind_threshold, wind_target, false), floor)
+  over_peak = margin * larger(level, sound.recent_peak)
+  is_over = over_peak <= 1.75 * wind_threshold or hold.frames_left <= 1
+  most = larger(over_peak, wind_threshold)
+  (
+    if is_over {
+      none
+    } else {
+      Hold { ..hold, frames_left: hold.frames_left - 1, wind_threshold }
+    },
+    if sound.has_cut_in and rough_level < level { smaller(most, threshold) } else { most },
+  )
 }
 
 // Whether a frame begins a call. While one goes on, it has to be far louder, and not just more of
@@ -148,6 +201,16 @@ pub spec fn Model.lap_hops(self) -> Int {
 
   (@settings.trill_gap_ms * @sample_rate).ceil_div(1000) / (2 * @hop()) + 2
 }
+
+// A hold lasts for 5 s and a trill gap, each rounded down to whole hops.
+pub spec fn Model.hold_frames(self) -> Size {
+  claim result > 0
+
+  trill_gap = max((@settings.trill_gap_ms * @sample_rate).ceil_div(1000), @hop())
+  5 * @sample_rate / @hop() + trill_gap / @hop()
+}
+
+pub spec fn Model.swell_multiple(self) -> F64 { 2.0 / (1.0 + 4.0 / F64(@bin_count())) }
 
 pub spec fn Model.bins(self) -> Bins { bins_of(@settings.band, @sample_rate) }
 

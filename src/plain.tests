@@ -65,6 +65,9 @@ fn turn(step: Int, steps: Int) -> (F32, F32) {
 // The onsets in a stream, and the threshold after each of its frames.
 pub data Heard { onsets: List<Size> = [], thresholds: List<F64> = [] }
 
+// A sudden sound that may be a held call.
+data Held { frame: Int, leap: F64, earlier_threshold: F64, wind_threshold: F64 }
+
 // The whole detector, a frame at a time.
 pub fn detect(samples: [i16], rate: Int, settings: Settings) -> Heard {
   var hop = 8
@@ -80,7 +83,7 @@ pub fn detect(samples: [i16], rate: Int, settings: Settings) -> Heard {
   trill_gap = max((Int(settings.trill_gap_ms) * rate).ceil_div(1000), hop)
   (rise_hops, lap_hops) = ((44 * rate / (1000 * hop) + 1) / 2, trill_gap / hop / 2 + 2)
   var heard = Heard {}, levels = List<F64>(), threshold = settings.floor, last_rise: Int? = none
-  var lowest_threshold = 0.0, is_opening = false
+  var lowest_threshold = 0.0, is_opening = false, has_cut_in = false, held: Held? = none
   for n, spectrum in spectra {
     level = F64(math.dot(spectrum, spectrum).sqrt())
     var next = max(threshold, settings.margin * level)
@@ -98,27 +101,53 @@ pub fn detect(samples: [i16], rate: Int, settings: Settings) -> Heard {
       backdrop = levels[..max(levels.size - rise_hops, 0)].last_items(
         2 * lap_hops + (levels.size - 1) % lap_hops + 1
       )
-      var begins = flux > threshold and (not is_steady or threshold == settings.ceiling)
+      is_loud = flux > threshold and (not is_steady or threshold == settings.ceiling)
+      var begins = is_loud
       if last_rise is some(rise) and at - rise <= trill_gap {
         begins = begins and not is_opening and 0.2 * level > (backdrop.max() else 0.0)
+        if begins { has_cut_in = true }
         lowest_threshold = min(lowest_threshold, threshold)
         if flux > threshold or 2.0 * flux > max(lowest_threshold, wind_limit) { last_rise = at }
-      } else if begins {
-        (last_rise, lowest_threshold) = (at, threshold)
+      } else {
+        has_cut_in = false
+        if begins { (last_rise, lowest_threshold) = (at, threshold) }
       }
 
-      is_opening = begins or (is_opening and level > 2.0 * (backdrop.last() else 0.0))
+      earlier = backdrop.last() else 0.0
+      is_opening = begins or (is_opening and level > 2.0 * earlier)
       is_too_soon = heard.onsets.any(onset => {
         1000 * (at - onset) < Int(settings.min_gap_ms) * rate or at - onset <= trill_gap
       })
 
       if begins and not is_too_soon { heard.onsets.push(at) }
 
-      distance = settings.margin * min(level, wind_limit) - threshold
-      time_constant = if distance > 0.0 { 0.04 } else { 0.5 }
-      next = threshold + distance * (1.0 - (-seconds / time_constant).exp())
+      next = moved(threshold, settings.margin * min(level, wind_limit), seconds)
       if last_rise is some(rise) and at - rise <= trill_gap {
         next = min(next, max(threshold, 1.0 / 32_768.0) * F64(10).pow(20.0 * seconds / 20.0))
+      }
+
+      if held is some(call) and n - call.frame >= 5 * rate / hop + trill_gap / hop { held = none }
+      if is_loud and level > 3.0 * earlier {
+        held = Held {
+          frame: n,
+          leap: level - earlier,
+          earlier_threshold: held?.earlier_threshold else threshold,
+          wind_threshold: held?.wind_threshold else threshold,
+        }
+      }
+
+      rough = min(level, 3.0 * flux)
+      if held.take() is some(call)
+          and min(rough, earlier) <= 2.0 / (1.0 + 4.0 / F64(spectrum.size)) * call.leap {
+        var target = settings.margin * rough
+        if target > 3.0 * call.earlier_threshold { target = 0.0 }
+        target = min(target, call.earlier_threshold)
+        wind_threshold = max(moved(call.wind_threshold, target, seconds), settings.floor)
+        recent = backdrop.last_items(lap_hops + (levels.size - 1) % lap_hops + 1)
+        over_peak = settings.margin * max(level, recent.max() else 0.0)
+        next = min(next, max(over_peak, wind_threshold))
+        if has_cut_in and rough < level { next = min(next, threshold) }
+        if over_peak > 1.75 * wind_threshold { held = Held { ..call, wind_threshold } }
       }
     }
 
@@ -127,4 +156,9 @@ pub fn detect(samples: [i16], rate: Int, settings: Settings) -> Heard {
   }
 
   heard
+}
+
+fn moved(threshold: F64, target: F64, seconds: F64) -> F64 {
+  time_constant = if target > threshold { 0.04 } else { 0.5 }
+  threshold + (target - threshold) * (1.0 - (-seconds / time_constant).exp())
 }

@@ -183,10 +183,17 @@ pub fn Threshold.catch_up(edit self, level: F64) {
 // Takes the next level, and returns the most of it that can be wind.
 pub inline fn Threshold.gauge_wind(edit self, level: F64) -> F64 { @wind.hear([level])[0] }
 
-// Moves one hop's worth toward the value that suits the wind in this level.
-pub inline fn Threshold.follow(edit self, level: F64, wind_limit: F64, is_in_call: Bool) {
+// Moves one hop's worth toward the value that suits the wind in this level, or down to `most`.
+pub inline fn Threshold.follow(
+  edit self,
+  level: F64,
+  wind_limit: F64,
+  is_in_call: Bool,
+  most: F64,
+) {
   target = @settings.margin * smaller(level, wind_limit)
-  @value = within(@pace.step(@value, target, is_in_call), @settings.floor, @settings.ceiling)
+  next = smaller(most, @pace.step(@value, target, is_in_call))
+  @value = within(next, @settings.floor, @settings.ceiling)
 }
 
 // Unlike `clamp`, this stays within the limits even for a NaN.

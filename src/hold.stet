@@ -1,0 +1,98 @@
+// Takes back what a held call adds to the threshold, once that call is over.
+//
+// The threshold rises over a held note as it does over a gust, which keeps the note from being
+// reported twice. It mustn't come down as slowly, though. A call is told from a gust by its start:
+// it leaps to nearly its whole level at once, and a gust goes on swelling.
+
+import ./flux { Hop }
+import ./threshold { Pace, larger, smaller }
+import ./tuning { SampleRate }
+
+// A loud frame starts a hold if it's over this many times the level a rise before.
+const sudden = 3.0
+
+// A call is held for up to 3 s, and this leaves time for its echo.
+const hold_seconds = 5
+
+// Wind keeps changing, so its flux is about half of its level. A steady tone adds to the level
+// alone, so no more of a level than this many times the flux is taken for wind.
+const level_per_flux = 3.0
+
+// Flux that asks for this many times the earlier threshold is the call's own, as in a warble.
+const far_rougher = 3.0
+
+// This is under 2, so that a call of twice the amplitude gets through once a hold has ended.
+const nearly_back = 1.75
+
+// What a hold goes by in one band.
+pub data HoldLimits { frames: Size, swell_multiple: F64, margin: F64, floor: F64 }
+
+// `trill_gap` is in samples. It's added since a call's end takes that long to leave the recent
+// peak.
+pub fn hold_frames_for(sample_rate: SampleRate, trill_gap: Size, hop: Hop) -> Size {
+  hold_seconds * sample_rate / hop + trill_gap / hop
+}
+
+// How many times its leap a sound can swell to, and still be a call. The fewer bins a band has, the
+// further a wind leaps by chance.
+pub fn swell_multiple_for(bin_count: Size) -> F64 { 2.0 / (1.0 + 4.0 / F64(bin_count)) }
+
+// What a hold needs to know of a frame.
+pub data Sound {
+  level: F64,
+  flux: F64,
+  // These two are from the backdrop.
+  earlier_level: F64,
+  recent_peak: F64,
+  // The frame could begin a call.
+  is_loud: Bool,
+  // A call goes on, in which a far louder note has begun another.
+  has_cut_in: Bool,
+}
+
+pub data Hold {
+  // If this is 0, there's no hold, and the other fields mean nothing.
+  frames_left: Size = 0,
+  // How far the level rose in the latest sudden rise.
+  leap: F64 = 0.0,
+  // The threshold when the hold began.
+  earlier_threshold: F64 = 0.0,
+  // The threshold that the wind under the call would give. It stays at the earlier one for as
+  // long as that wind can be heard to go on, and otherwise sinks.
+  wind_threshold: F64 = 0.0,
+}
+
+// Takes the next frame and the threshold that it met, and returns the most that the next one can
+// be.
+pub inline fn Hold.hear(
+  edit self,
+  sound: Sound,
+  threshold: F64,
+  limits: HoldLimits,
+  pace: Pace,
+) -> F64 {
+  @earlier_threshold = if @frames_left > 0 { @earlier_threshold } else { threshold }
+  @wind_threshold = if @frames_left > 0 { @wind_threshold } else { threshold }
+  is_sudden = sound.is_loud & (sound.level > sudden * sound.earlier_level)
+  @leap = if is_sudden { sound.level - sound.earlier_level } else { @leap }
+  frames_left = if is_sudden { limits.frames } else { @frames_left }
+
+  // Going by the earlier level too lets a call step up to another note.
+  rough_level = smaller(sound.level, level_per_flux * sound.flux)
+  has_swelled = smaller(rough_level, sound.earlier_level) > limits.swell_multiple * @leap
+  is_held = (frames_left > 0) & (not has_swelled)
+
+  over_rough = limits.margin * rough_level
+  is_own_flux = over_rough > far_rougher * @earlier_threshold
+  wind_target = if is_own_flux { 0.0 } else { smaller(over_rough, @earlier_threshold) }
+  @wind_threshold = larger(pace.step(@wind_threshold, wind_target, false), limits.floor)
+  over_peak = limits.margin * larger(sound.level, sound.recent_peak)
+  is_over = over_peak <= nearly_back * @wind_threshold
+  @frames_left = if is_held & (not is_over) { frames_left - 1 } else { 0 }
+
+  // If a whistle raised the threshold over a faint trill, that would be counted again after it.
+  most = larger(over_peak, @wind_threshold)
+  stands_still = sound.has_cut_in & (rough_level < sound.level)
+  most_held = if stands_still { smaller(most, threshold) } else { most }
+  if is_held { most_held } else { F64.infinity() }
+}
