@@ -219,7 +219,12 @@ inline fn Detector.advance(edit self, samples: [i16]) -> Size? {
     has_cut_in: @calls.has_cut_in and @calls.is_in_call(middle),
   }
 
-  most = @hold.hear(sound, @adaptive.value, @hold_limits, @adaptive.pace)
+  most = if @hold.frames_left > 0 or sound.is_loud {
+    @hold.hear(sound, @adaptive.value, @hold_limits, @adaptive.pace)
+  } else {
+    F64.infinity()
+  }
+
   @adaptive.follow(reading.level, wind_limit, @calls.is_in_call(middle), most)
   prove identical(@adaptive.value, after.threshold)
   if not is_onset { return none }
