@@ -10,7 +10,7 @@ import ./src/calls { Calls, is_swelling, min_gap_for, trill_gap_for }
 import ./src/flux { FluxMeter }
 import ./src/hold { Hold, HoldLimits, Sound, hold_frames_for, swell_multiple_for }
 import ./src/model { Heard, Model, are_spaced }
-import ./src/threshold { Threshold }
+import ./src/threshold { Threshold, wind_limit_in }
 import ./src/tuning { Band, SampleRate, Settings }
 
 // The band reaches above half the sample rate, where a recording holds nothing.
@@ -66,6 +66,8 @@ pub type Detector {
   claim @backdrop.rise_hops == @model.rise_hops() and @backdrop.lap_hops[0] == @model.lap_hops()
   claim identical(@backdrop.levels_in(0), @heard().levels)
   claim @calls.last_rise == @heard().last_rise and @calls.is_opening == @heard().is_opening
+  claim @calls.has_cut_in == @heard().has_cut_in
+  claim @hold_limits.are_for(@model) and identical(@hold.if_any(), @heard().hold)
   claim identical(@calls.lowest_threshold, @heard().lowest_threshold)
   claim @calls.min_gap == min_gap_for(@settings(), @sample_rate, @meter.hop())
   claim @calls.trill_gap == trill_gap_for(@settings(), @sample_rate, @meter.hop())
@@ -209,6 +211,8 @@ inline fn Detector.advance(edit self, samples: [i16]) -> Size? {
   prove identical(@backdrop.levels_in(0), before.levels + [reading.level])
   is_onset = @calls.hear(middle, flux, @adaptive.value, wind_limit, may_begin, growth)
   prove @calls.last_rise == after.last_rise and @calls.is_opening == after.is_opening
+  prove after.onsets == if is_onset { @reported + [middle] } else { @reported }
+  prove @calls.has_cut_in == after.has_cut_in
   prove @calls.is_in_call(middle) == (was_in_call or @model.is_loud(before, reading))
   sound = Sound {
     level: reading.level,
@@ -219,12 +223,17 @@ inline fn Detector.advance(edit self, samples: [i16]) -> Size? {
     has_cut_in: @calls.has_cut_in and @calls.is_in_call(middle),
   }
 
+  prove identical(sound, @model.sound_of(before, reading, flux, middle))
+  proof unfold @model.held(before.hold, before.threshold, sound)
   most = if @hold.frames_left > 0 or sound.is_loud {
     @hold.hear(sound, @adaptive.value, @hold_limits, @adaptive.pace)
   } else {
     F64.infinity()
   }
 
+  prove identical((@hold.if_any(), most), @model.held(before.hold, before.threshold, sound))
+  prove identical(@adaptive.value, before.threshold)
+  prove identical(wind_limit, wind_limit_in(before.levels + [reading.level], @model.bin_count()))
   @adaptive.follow(reading.level, wind_limit, @calls.is_in_call(middle), most)
   prove identical(@adaptive.value, after.threshold)
   if not is_onset { return none }

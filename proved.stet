@@ -4,9 +4,10 @@
 part src/proofs/rules
 
 import ./onsets { Detector }
-import ./src/backdrop { is_far_louder_in, is_rising_in }
+import ./src/backdrop { earlier_level_in, is_far_louder_in, is_rising_in }
 import ./src/flux { Reading }
 import ./src/model { Heard, Model }
+import ./src/threshold { smaller, wind_limit_in, within }
 
 // How a stream is cut into blocks makes no difference.
 pub proof fn blocks_make_no_difference(a: Detector, b: Detector) {
@@ -91,6 +92,37 @@ pub proof fn no_sound_floods_the_card(model: Model, readings: [Reading]) {
   claim every i in 1..onsets.size { not model.is_within_trill(onsets[i] - onsets[i - 1]) }
 }
 
+// Unless there has been a sudden frame in the last 5 s and a trill gap, the threshold moves at the
+// wind's pace. So gusts that never leap get no help from what's done for held calls.
+pub proof fn only_a_sudden_call_hurries_the_threshold(model: Model, samples: [i16], frame: Int) {
+  readings = model.readings_in(samples)
+
+  require 2 <= frame < readings.size
+  require every recent in 0..=frame {
+    frame - recent >= model.hold_frames() or not is_sudden(model, readings, recent)
+  }
+
+  (before, level) = (model.heard(readings[..frame]), readings[frame].level)
+  wind = smaller(level, wind_limit_in(before.levels + [level], model.bin_count()))
+  is_in_call = model.is_in_call(before, middle_of(model, frame)) or is_loud(model, readings, frame)
+  stepped = model.pace().step(before.threshold, model.settings.margin * wind, is_in_call)
+
+  claim identical(
+    model.heard(readings[..frame + 1]).threshold,
+    within(stepped, model.settings.floor, model.settings.ceiling),
+  )
+
+  holds_follow_sudden_frames(model, readings, frame)
+  (at, flux) = (middle_of(model, frame), readings[frame].flux else 0.0)
+  prove identical(after(model, readings, frame + 1), model.next(before, readings[frame], at))
+  unfold model.next(before, readings[frame], at)
+  unfold model.held(
+    before.hold,
+    before.threshold,
+    model.sound_of(before, readings[frame], flux, at),
+  )
+}
+
 pub spec fn middle_of(model: Model, frame: Int) -> Int { (frame + 1) * model.hop() }
 
 // Whether a frame's flux is over the threshold that the frames before it left, and its level
@@ -99,6 +131,15 @@ pub spec fn is_loud(model: Model, readings: [Reading], frame: Int) -> Bool {
   require 0 <= frame < readings.size
 
   model.is_loud(model.heard(readings[..frame]), readings[frame])
+}
+
+// Whether a frame is loud, and over three times the level a rise before it.
+pub spec fn is_sudden(model: Model, readings: [Reading], frame: Int) -> Bool {
+  require 0 <= frame < readings.size
+
+  levels = model.heard(readings[..frame]).levels + [readings[frame].level]
+  is_loud(model, readings, frame)
+    and readings[frame].level > 3.0 * earlier_level_in(levels, model.rise_hops())
 }
 
 // Whether a frame is the start of a note that's far louder than the trill gap before it.

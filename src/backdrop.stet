@@ -64,6 +64,8 @@ pub spec fn recent_peak_in(levels: [F64], rise_hops: Int, lap_hops: Int) -> F64 
 spec fn highest_in(levels: [F64], from: Int, to: Int) -> F64 {
   decreases to - from
 
+  claim is_peak(result, levels, from, to)
+
   if to <= from { return 0.0 }
 
   larger(levels.get(to - 1) else 0.0, highest_in(levels, from, to - 1))
@@ -131,6 +133,8 @@ pub inline fn Backdrop.hear<n>(edit self, levels: [F64; n]) -> Growth<n> {
   claim every k in 0..n {
     result.is_far_louder[k] == is_far_louder_in(@levels_in(k), @rise_hops, @lap_hops[k])
       and result.is_rising[k] == is_rising_in(@levels_in(k), @rise_hops)
+      and identical(result.earlier_levels[k], earlier_level_in(@levels_in(k), @rise_hops))
+      and identical(result.recent_peaks[k], recent_peak_in(@levels_in(k), @rise_hops, @lap_hops[k]))
   }
 
   spec before = self
@@ -147,6 +151,7 @@ pub inline fn Backdrop.hear<n>(edit self, levels: [F64; n]) -> Growth<n> {
       @laps_of(j).are_of(@levels_in(j), @rise_hops, @lap_hops[j])
         and is_far_louder[j] == is_far_louder_in(@levels_in(j), @rise_hops, @lap_hops[j])
         and is_rising[j] == is_rising_in(@levels_in(j), @rise_hops)
+        and identical(recent_peaks[j], recent_peak_in(@levels_in(j), @rise_hops, @lap_hops[j]))
     }
 
     proof one_more_level(

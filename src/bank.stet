@@ -3,7 +3,10 @@
 
 part proofs/bank
 
-import ./backdrop { Backdrop, is_far_louder_in, is_rising_in, lap_hops_for, rise_hops_for }
+import ./backdrop {
+  Backdrop, earlier_level_in, is_far_louder_in, is_rising_in, lap_hops_for, recent_peak_in,
+  rise_hops_for,
+}
 import ./calls { is_swelling, note_flux, trill_gap_for }
 import ./flux { Reading, bins_of, frame_size_for }
 import ./hold { Hold, HoldLimits, Sound, hold_frames_for, swell_multiple_for }
@@ -52,6 +55,8 @@ pub type Bank {
       and @wind.bin_counts[k] == model.bin_count()
       and @backdrop.rise_hops == model.rise_hops()
       and @backdrop.lap_hops[k] == model.lap_hops()
+      and @hold_frames[k] == model.hold_frames()
+      and identical(@swell_multiples[k], model.swell_multiple())
   }
   claim every k, model in @models {
     heard = model.heard(readings_in(@rows, k))
@@ -59,6 +64,8 @@ pub type Bank {
       and identical(@backdrop.levels_in(k), heard.levels)
       and identical(@lowest_thresholds[k], heard.lowest_threshold)
       and @are_opening[k] == heard.is_opening
+      and @have_cut_in[k] == heard.has_cut_in
+      and identical(@holds.get(k).if_any(), heard.hold)
       and counts_down(model, heard, @rows.size, @frames_left[k])
   }
   claim every k in 0..bank_size { @floors[k] <= @thresholds[k] <= @ceilings[k] }
@@ -92,17 +99,6 @@ inline fn Holds.set(edit self, k: Size, hold: Hold) {
 
   (@frames_left[k], @leaps[k]) = (hold.frames_left, hold.leap)
   (@earlier_thresholds[k], @wind_thresholds[k]) = (hold.earlier_threshold, hold.wind_threshold)
-}
-
-inline fn Bank.hold_limits(self, k: Size) -> HoldLimits {
-  require k < bank_size
-
-  HoldLimits {
-    frames: @hold_frames[k],
-    swell_multiple: @swell_multiples[k],
-    margin: @margins[k],
-    floor: @floors[k],
-  }
 }
 
 pub spec fn Bank.threshold(self, band: Int) -> F64 {
@@ -155,6 +151,8 @@ pub fn Bank.new(sample_rate: SampleRate, settings: [Settings]) -> Bank {
       is_set_for(model, floors[j], ceilings[j], margins[j], call_lengths[j])
         and bin_counts[j] == model.bin_count()
         and lap_hops[j] == model.lap_hops()
+        and hold_frames[j] == model.hold_frames()
+        and identical(swell_multiples[j], model.swell_multiple())
     }
 
     each = settings[min(k, settings.size - 1)]
@@ -238,6 +236,8 @@ pub simd fn Bank.hear(edit self, readings: [Row], edit beginnings: [u8]) {
         @wind.levels_in(k),
         frames_left[k],
         are_opening[k],
+        have_cut_in[k],
+        holds.get(k),
       )
     }
 
@@ -251,7 +251,7 @@ pub simd fn Bank.hear(edit self, readings: [Row], edit beginnings: [u8]) {
     }
 
     spec (were, were_lowest, had_left, earlier) = (thresholds, lowest, frames_left, @wind)
-    spec were_opening = are_opening
+    spec (were_opening, had_cut_in, were_held) = (are_opening, have_cut_in, holds)
     var levels = [0.0; bank_size], fluxes = [0.0; bank_size]
     for k in 0..bank_size {
       (levels[k], fluxes[k]) = (F64(reading[k]), F64(reading[bank_size + k]))
@@ -267,6 +267,8 @@ pub simd fn Bank.hear(edit self, readings: [Row], edit beginnings: [u8]) {
           and identical(lowest[j], were_lowest[j])
           and frames_left[j] == had_left[j]
           and are_opening[j] == were_opening[j]
+          and have_cut_in[j] == had_cut_in[j]
+          and identical(holds.get(j), were_held.get(j))
           and not has_bit(begun, j)
       }
 
@@ -280,21 +282,9 @@ pub simd fn Bank.hear(edit self, readings: [Row], edit beginnings: [u8]) {
           @wind.levels_in(j),
           frames_left[j],
           are_opening[j],
+          have_cut_in[j],
+          holds.get(j),
         ) and has_bit(begun, j) == @models[j].begins_call(readings_in(@rows, j), first + frame)
-      }
-
-      proof if k < @models.size {
-        one_more_frame(
-          @models[k],
-          readings_in(@rows, k),
-          first + frame,
-          fluxes[k],
-          were[k],
-          were_lowest[k],
-          earlier.levels_in(k),
-          had_left[k],
-          were_opening[k],
-        )
       }
 
       was_in_call = frames_left[k] > 0
@@ -317,9 +307,34 @@ pub simd fn Bank.hear(edit self, readings: [Row], edit beginnings: [u8]) {
         has_cut_in: have_cut_in[k] & was_in_call,
       }
 
+      limits = HoldLimits {
+        frames: @hold_frames[k],
+        swell_multiple: @swell_multiples[k],
+        margin: @margins[k],
+        floor: @floors[k],
+      }
+
       var hold = holds.get(k)
-      most = hold.hear(sound, thresholds[k], @hold_limits(k), @pace)
+      most = hold.hear(sound, thresholds[k], limits, @pace)
       holds.set(k, hold)
+      proof if k < @models.size {
+        one_more_frame(
+          @models[k],
+          readings_in(@rows, k),
+          first + frame,
+          fluxes[k],
+          were[k],
+          were_lowest[k],
+          earlier.levels_in(k),
+          had_left[k],
+          were_opening[k],
+          had_cut_in[k],
+          were_held.get(k),
+          hold,
+          most,
+        )
+      }
+
       target = @margins[k] * smaller(levels[k], wind_limits[k])
       next = smaller(most, @pace.step(thresholds[k], target, was_in_call | is_rise))
       thresholds[k] = within(next, @floors[k], @ceilings[k])

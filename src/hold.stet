@@ -5,6 +5,7 @@
 // it leaps to nearly its whole level at once, and a gust goes on swelling.
 
 import ./flux { Hop }
+import ./model { Model }
 import ./threshold { Pace, larger, smaller }
 import ./tuning { SampleRate }
 
@@ -37,6 +38,15 @@ pub fn hold_frames_for(sample_rate: SampleRate, trill_gap: Size, hop: Hop) -> Si
 // further a wind leaps by chance.
 pub fn swell_multiple_for(bin_count: Size) -> F64 { 2.0 / (1.0 + 4.0 / F64(bin_count)) }
 
+pub spec fn HoldLimits.are_for(self, model: Model) -> Bool {
+  identical(self, HoldLimits {
+    frames: model.hold_frames(),
+    swell_multiple: model.swell_multiple(),
+    margin: model.settings.margin,
+    floor: model.settings.floor,
+  })
+}
+
 // What a hold needs to know of a frame.
 pub data Sound {
   level: F64,
@@ -62,6 +72,10 @@ pub data Hold {
   wind_threshold: F64 = 0.0,
 }
 
+pub spec fn Hold.if_any(self) -> Hold? {
+  if @frames_left > 0 { self } else { none }
+}
+
 // Takes the next frame and the threshold that it met, and returns the most that the next one can
 // be.
 pub inline fn Hold.hear(
@@ -71,6 +85,14 @@ pub inline fn Hold.hear(
   limits: HoldLimits,
   pace: Pace,
 ) -> F64 {
+  claim every model: Model {
+    if limits.are_for(model) and identical(pace, model.pace()) {
+      identical((@if_any(), result), model.held((old self).if_any(), threshold, sound))
+    }
+  } by {
+    unfold model.held((old self).if_any(), threshold, sound)
+  }
+
   @earlier_threshold = if @frames_left > 0 { @earlier_threshold } else { threshold }
   @wind_threshold = if @frames_left > 0 { @wind_threshold } else { threshold }
   is_sudden = sound.is_loud & (sound.level > sudden * sound.earlier_level)

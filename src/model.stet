@@ -72,25 +72,28 @@ pub spec fn Model.next(self, heard: Heard, reading: Reading, at: Int) -> Heard {
   levels = heard.levels + [reading.level]
   target = margin * smaller(reading.level, wind_limit_in(levels, @bin_count()))
   stepped = @pace().step(heard.threshold, target, was_in_call or is_rise)
-  has_cut_in = if begins { was_in_call } else { heard.has_cut_in }
-  (hold, most) = @held(heard.hold, heard.threshold, Sound {
-    level: reading.level,
-    flux,
-    earlier_level: earlier_level_in(levels, @rise_hops()),
-    recent_peak: recent_peak_in(levels, @rise_hops(), @lap_hops()),
-    is_loud: @is_loud(heard, reading),
-    has_cut_in: has_cut_in and was_in_call,
-  })
-
+  (hold, most) = @held(heard.hold, heard.threshold, @sound_of(heard, reading, flux, at))
   Heard {
     threshold: within(smaller(most, stepped), floor, ceiling),
     levels,
     last_rise: if is_rise { at } else { heard.last_rise },
     lowest_threshold: @lowest_threshold(heard, at),
     is_opening: begins or (heard.is_opening and is_rising_in(levels, @rise_hops())),
-    has_cut_in,
+    has_cut_in: if begins { was_in_call } else { heard.has_cut_in },
     hold,
     onsets: if begins and not is_too_soon { heard.onsets + [at] } else { heard.onsets },
+  }
+}
+
+pub spec fn Model.sound_of(self, heard: Heard, reading: Reading, flux: F64, at: Int) -> Sound {
+  levels = heard.levels + [reading.level]
+  Sound {
+    level: reading.level,
+    flux,
+    earlier_level: earlier_level_in(levels, @rise_hops()),
+    recent_peak: recent_peak_in(levels, @rise_hops(), @lap_hops()),
+    is_loud: @is_loud(heard, reading),
+    has_cut_in: @is_in_call(heard, at) and (heard.has_cut_in or @begins(heard, reading, at)),
   }
 }
 

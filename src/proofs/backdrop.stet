@@ -40,7 +40,7 @@ spec fn Laps.are_of(self, levels: [F64], rise_hops: Int, lap_hops: Int) -> Bool 
 
 // Whether it's the highest of 0 and the levels in `from..to`, apart from any NaN.
 spec fn is_peak(peak: F64, levels: [F64], from: Int, to: Int) -> Bool {
-  peak >= 0.0
+  (peak > 0.0 or identical(peak, 0.0))
     and (every i, level in levels {
       if from <= i < to { not (level > peak) }
     })
@@ -52,7 +52,8 @@ proof fn one_more_level(laps: Laps, levels: [F64], level: F64, rise_hops: Int, l
 
   all = levels + [level]
   this_lap = larger(levels.get(levels.size - rise_hops) else 0.0, laps.this_lap)
-  peak = larger(this_lap, larger(laps.last_lap, laps.lap_before))
+  recent_peak = larger(this_lap, laps.last_lap)
+  peak = larger(recent_peak, laps.lap_before)
   next = if laps.position + 1 >= lap_hops {
     Laps { position: 0, this_lap: 0.0, last_lap: this_lap, lap_before: laps.last_lap }
   } else {
@@ -60,10 +61,13 @@ proof fn one_more_level(laps: Laps, levels: [F64], level: F64, rise_hops: Int, l
   }
 
   claim is_far_louder_in(all, rise_hops, lap_hops) == (level * 0.2 > peak)
+  claim identical(recent_peak, recent_peak_in(all, rise_hops, lap_hops))
   claim next.are_of(all, rise_hops, lap_hops)
 
   // The three laps join up into the backdrop.
   end = all.size - rise_hops
   lap = end - 1 - laps.position
+  prove is_peak(recent_peak, all, lap - lap_hops, end)
+  unfold recent_peak_in(all, rise_hops, lap_hops)
   prove is_peak(peak, all, lap - 2 * lap_hops, end)
 }

@@ -34,6 +34,8 @@ spec fn is_after(
   levels: [F64],
   left: Int,
   is_opening: Bool,
+  has_cut_in: Bool,
+  hold: Hold,
 ) -> Bool {
   opaque
 
@@ -45,6 +47,8 @@ spec fn is_after(
     and identical(levels, heard.levels)
     and counts_down(model, heard, count, left)
     and is_opening == heard.is_opening
+    and has_cut_in == heard.has_cut_in
+    and identical(hold.if_any(), heard.hold)
 }
 
 proof fn one_more_frame(
@@ -57,9 +61,15 @@ proof fn one_more_frame(
   levels: [F64],
   left: Int,
   is_opening: Bool,
+  has_cut_in: Bool,
+  hold: Hold,
+  next_hold: Hold,
+  most: F64,
 ) {
   require 2 <= frame < readings.size, identical(readings[frame].flux, some(flux))
-  require is_after(model, readings, frame, threshold, lowest, levels, left, is_opening)
+  require is_after(
+    model, readings, frame, threshold, lowest, levels, left, is_opening, has_cut_in, hold,
+  )
 
   settings = model.settings
   more_levels = levels + [readings[frame].level]
@@ -71,6 +81,16 @@ proof fn one_more_frame(
   is_far_louder = is_far_louder_in(more_levels, model.rise_hops(), model.lap_hops())
   begins = is_loud and (left == 0 or (is_far_louder and not is_opening))
   target = settings.margin * smaller(readings[frame].level, wind_limit)
+  sound = Sound {
+    level: readings[frame].level,
+    flux,
+    earlier_level: earlier_level_in(more_levels, model.rise_hops()),
+    recent_peak: recent_peak_in(more_levels, model.rise_hops(), model.lap_hops()),
+    is_loud,
+    has_cut_in: left > 0 and (begins or has_cut_in),
+  }
+
+  require identical((next_hold.if_any(), most), model.held(hold.if_any(), threshold, sound))
 
   claim model.begins_call(readings, frame) == begins
   claim is_after(
@@ -78,7 +98,7 @@ proof fn one_more_frame(
     readings,
     frame + 1,
     within(
-      model.pace().step(threshold, target, left > 0 or is_rise),
+      smaller(most, model.pace().step(threshold, target, left > 0 or is_rise)),
       settings.floor,
       settings.ceiling,
     ),
@@ -86,13 +106,18 @@ proof fn one_more_frame(
     more_levels,
     if is_rise { call_length(model) } else { max(left - 1, 0) },
     begins or (is_opening and is_rising_in(more_levels, model.rise_hops())),
+    if begins { left > 0 } else { has_cut_in },
+    next_hold,
   )
 
   heard = model.heard(readings[..frame])
   at = (frame + 1) * model.hop()
-  unfold is_after(model, readings, frame, threshold, lowest, levels, left, is_opening)
+  unfold is_after(
+    model, readings, frame, threshold, lowest, levels, left, is_opening, has_cut_in, hold,
+  )
   unfold model.begins_call(readings, frame)
   lasts_while_frames_are_left(model, heard, frame, left)
+  prove identical(sound, model.sound_of(heard, readings[frame], flux, at))
   prove identical(model.heard(readings[..frame + 1]), model.next(heard, readings[frame], at))
   unfold model.next(heard, readings[frame], at)
 }

@@ -150,3 +150,23 @@ proof fn onsets_are_apart(model: Model, readings: [Reading], count: Int) {
     one_more_frame(model, readings, count - 1)
   }
 }
+
+proof fn holds_follow_sudden_frames(model: Model, readings: [Reading], count: Int) {
+  require 0 <= count <= readings.size
+  require every frame, reading in readings { (reading.flux is none) == (frame < 2) }
+
+  claim if after(model, readings, count).hold is some(hold) {
+    count > 2 and hold.frames_left > 0 and any start in 0..count {
+      is_sudden(model, readings, start) and count - start + hold.frames_left <= model.hold_frames()
+    }
+  }
+
+  if count > 0 {
+    holds_follow_sudden_frames(model, readings, count - 1)
+    (before, reading) = (after(model, readings, count - 1), readings[count - 1])
+    (at, flux) = (middle_of(model, count - 1), reading.flux else 0.0)
+    prove identical(after(model, readings, count), model.next(before, reading, at))
+    unfold model.next(before, reading, at)
+    unfold model.held(before.hold, before.threshold, model.sound_of(before, reading, flux, at))
+  }
+}
