@@ -113,14 +113,9 @@ pub proof fn only_a_sudden_call_hurries_the_threshold(model: Model, samples: [i1
   )
 
   holds_follow_sudden_frames(model, readings, frame)
-  (at, flux) = (middle_of(model, frame), readings[frame].flux else 0.0)
+  at = middle_of(model, frame)
   prove identical(after(model, readings, frame + 1), model.next(before, readings[frame], at))
   unfold model.next(before, readings[frame], at)
-  unfold model.held(
-    before.hold,
-    before.threshold,
-    model.sound_of(before, readings[frame], flux, at),
-  )
 }
 
 pub spec fn middle_of(model: Model, frame: Int) -> Int { (frame + 1) * model.hop() }

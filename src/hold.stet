@@ -89,8 +89,6 @@ pub inline fn Hold.hear(
     if limits.are_for(model) and identical(pace, model.pace()) {
       identical((@if_any(), result), model.held((old self).if_any(), threshold, sound))
     }
-  } by {
-    unfold model.held((old self).if_any(), threshold, sound)
   }
 
   @earlier_threshold = if @frames_left > 0 { @earlier_threshold } else { threshold }

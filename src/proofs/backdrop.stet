@@ -68,6 +68,5 @@ proof fn one_more_level(laps: Laps, levels: [F64], level: F64, rise_hops: Int, l
   end = all.size - rise_hops
   lap = end - 1 - laps.position
   prove is_peak(recent_peak, all, lap - lap_hops, end)
-  unfold recent_peak_in(all, rise_hops, lap_hops)
   prove is_peak(peak, all, lap - 2 * lap_hops, end)
 }

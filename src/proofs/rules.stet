@@ -164,9 +164,8 @@ proof fn holds_follow_sudden_frames(model: Model, readings: [Reading], count: In
   if count > 0 {
     holds_follow_sudden_frames(model, readings, count - 1)
     (before, reading) = (after(model, readings, count - 1), readings[count - 1])
-    (at, flux) = (middle_of(model, count - 1), reading.flux else 0.0)
+    at = middle_of(model, count - 1)
     prove identical(after(model, readings, count), model.next(before, reading, at))
     unfold model.next(before, reading, at)
-    unfold model.held(before.hold, before.threshold, model.sound_of(before, reading, flux, at))
   }
 }
