@@ -167,6 +167,29 @@ test "a warbling or a harsh call doesn't hide the next" {
   expect_calls(scene, times + [5.2])
 }
 
+test "two whistles that overlap hide nothing once both are over" {
+  var scene = quiet_hedge(seconds: 5.0)
+  add_whistles(edit scene, [1.0], length: 2.0, amplitude: 0.05)
+  (length, amplitude) = (each(0.5, 2.0), each(0.02, 0.05, 0.1, 0.12, 0.14, 0.2, 0.6))
+  scene.add_note(2.0, length, 4_300.0, amplitude, attack: each(0.003, 0.02))
+  next = max(3.0, 2.0 + length) + 0.3
+  add_second_bird(edit scene, next, 0.01)
+  expect detect(scene, warbler).any(time => (time - next).abs() <= 0.02)
+}
+
+test "a whistle in a narrow band doesn't hide the next" {
+  var scene = quiet_hedge(each(rates), 5.0)
+  add_whistles(edit scene, evenly(4, 0.9))
+  band = Band { low_hz: 3_800, high_hz: u32(each(3_800, 3_900, 4_200)) }
+  expect_calls(scene, evenly(4, 0.9), Settings { band })
+}
+
+test "a whistle that lasts about as long as a hold, or longer, is one onset" {
+  var scene = quiet_hedge(seconds: 8.0)
+  add_whistles(edit scene, [1.0], length: 4.7 + 0.05 * F64(each(0..14)), amplitude: each(0.01, 0.5))
+  expect_calls(scene, [1.0], each(warbler, no_gaps))
+}
+
 test "whistles over a cricket are each heard, and the cricket isn't counted again" {
   var scene = quiet_hedge(seconds: 12.0)
   chirps_per_second = each(8, 25)

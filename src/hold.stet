@@ -12,6 +12,9 @@ import ./tuning { SampleRate }
 // A loud frame starts a hold if it's over this many times the level a rise before.
 const sudden = 3.0
 
+// The rest of a sudden rise is as rough as wind, so it's given this long.
+const settling_frames = 3
+
 // A call is held for up to 3 s, and this leaves time for its echo.
 const hold_seconds = 5
 
@@ -28,8 +31,7 @@ const nearly_back = 1.75
 // What a hold goes by in one band.
 pub data HoldLimits { frames: Size, swell_multiple: F64, margin: F64, floor: F64 }
 
-// `trill_gap` is in samples. It's added since a call's end takes that long to leave the recent
-// peak.
+// `trill_gap` is in samples. A call's end can take that long to leave the recent peak.
 pub fn hold_frames_for(sample_rate: SampleRate, trill_gap: Size, hop: Hop) -> Size {
   hold_seconds * sample_rate / hop + trill_gap / hop
 }
@@ -63,7 +65,7 @@ pub data Sound {
 pub data Hold {
   // If this is 0, there's no hold, and the other fields mean nothing.
   frames_left: Size = 0,
-  // How far the level rose in the latest sudden rise.
+  // How far the level rose at the latest sudden frame, or in a greater leap since.
   leap: F64 = 0.0,
   // The threshold when the hold began.
   earlier_threshold: F64 = 0.0,
@@ -76,8 +78,7 @@ pub spec fn Hold.if_any(self) -> Hold? {
   if @frames_left > 0 { self } else { none }
 }
 
-// Takes the next frame and the threshold that it met, and returns the most that the next one can
-// be.
+// Takes a frame and the threshold that it met, and returns the most that the next one can be.
 pub inline fn Hold.hear(
   edit self,
   sound: Sound,
@@ -93,13 +94,18 @@ pub inline fn Hold.hear(
 
   @earlier_threshold = if @frames_left > 0 { @earlier_threshold } else { threshold }
   @wind_threshold = if @frames_left > 0 { @wind_threshold } else { threshold }
-  is_sudden = sound.is_loud & (sound.level > sudden * sound.earlier_level)
-  @leap = if is_sudden { sound.level - sound.earlier_level } else { @leap }
+  leaps = sound.level > sudden * sound.earlier_level
+  is_sudden = sound.is_loud & leaps
+
+  // A second bird can leap over the first without being loud, and that's no swell.
+  rise = sound.level - sound.earlier_level
+  @leap = if is_sudden | (leaps & (rise > @leap)) { rise } else { @leap }
   frames_left = if is_sudden { limits.frames } else { @frames_left }
 
   // Going by the earlier level too lets a call step up to another note.
   rough_level = smaller(sound.level, level_per_flux * sound.flux)
-  has_swelled = smaller(rough_level, sound.earlier_level) > limits.swell_multiple * @leap
+  has_swelled = (limits.frames - frames_left >= settling_frames)
+    & (smaller(rough_level, sound.earlier_level) > limits.swell_multiple * @leap)
   is_held = (frames_left > 0) & (not has_swelled)
 
   over_rough = limits.margin * rough_level

@@ -41,6 +41,7 @@ test "a noise that swells past its leap ends the hold, and a steady tone doesn't
   (flux, goes_on) = each((20.0, false), (0.5, true))
   var hold = Hold {}
   _ = hold.hear_steady(20.0, 1.0, is_loud: true)
+  for _ in 1..settling_frames { _ = hold.hear_steady(20.0, 20.0) }
   sound = Sound {
     level: 40.0,
     flux,

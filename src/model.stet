@@ -110,10 +110,14 @@ pub spec fn Model.held(self, before: Hold?, threshold: F64, sound: Sound) -> (Ho
     wind_threshold: before?.wind_threshold else threshold,
   }
 
-  is_sudden = sound.is_loud and level > 3.0 * earlier_level
-  hold = (if is_sudden { some(renewed) } else { before }) else return no_hold
+  leaps = level > 3.0 * earlier_level
+  hold = (if sound.is_loud and leaps { some(renewed) } else { before }) else return no_hold
   rough_level = smaller(level, 3.0 * sound.flux)
-  if smaller(rough_level, earlier_level) > @swell_multiple() * hold.leap { return no_hold }
+  leap = if leaps { larger(level - earlier_level, hold.leap) } else { hold.leap }
+  has_settled = @hold_frames() - hold.frames_left >= 3
+  if has_settled and smaller(rough_level, earlier_level) > @swell_multiple() * leap {
+    return no_hold
+  }
 
   Settings { floor, margin, .. } = @settings
   wind_target = if margin * rough_level > 3.0 * hold.earlier_threshold {
@@ -130,7 +134,7 @@ pub spec fn Model.held(self, before: Hold?, threshold: F64, sound: Sound) -> (Ho
     if is_over {
       none
     } else {
-      Hold { ..hold, frames_left: hold.frames_left - 1, wind_threshold }
+      Hold { ..hold, frames_left: hold.frames_left - 1, leap, wind_threshold }
     },
     if sound.has_cut_in and rough_level < level { smaller(most, threshold) } else { most },
   )

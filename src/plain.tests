@@ -136,9 +136,13 @@ pub fn detect(samples: [i16], rate: Int, settings: Settings) -> Heard {
         }
       }
 
-      rough = min(level, 3.0 * flux)
+      if level > 3.0 * earlier {
+        held = held.map(call => Held { ..call, leap: max(call.leap, level - earlier) })
+      }
+
+      (rough, swell_multiple) = (min(level, 3.0 * flux), 2.0 / (1.0 + 4.0 / F64(spectrum.size)))
       if held.take() is some(call)
-          and min(rough, earlier) <= 2.0 / (1.0 + 4.0 / F64(spectrum.size)) * call.leap {
+          and (n - call.frame < 3 or min(rough, earlier) <= swell_multiple * call.leap) {
         var target = settings.margin * rough
         if target > 3.0 * call.earlier_threshold { target = 0.0 }
         target = min(target, call.earlier_threshold)
