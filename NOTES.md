@@ -1,7 +1,9 @@
 # Notes
 
 ## Open questions
-- **Do clicks or very quick notes matter?** Loudness is a frame's level, and a frame is 10 to 20 ms long. So a note that's under about 10 ms long counts as softer than it is: such a click can be hidden at ten times the amplitude, and a longer note at under three times a click's can begin a call. And two notes that start under 30 ms apart can count as one sudden note, which begins a call if it's far louder than what came before both.
+- **Is a blast of wind that starts as suddenly as a call worth a clip?** In one band it can't be told from a harsh call, so it's taken for one, and no longer hides the next blast. Made-up winds that were rough enough to give false clips already gave about 1% more on average, and a tenth more at worst. Smooth gusts gave none. A held call also used to hide the false clips just after it, and doesn't now.
+- **Is the wait after a whistle short enough over a cricket?** There the next call has to be far louder than its backdrop, which can hold the whistle for longer than a trill gap and 100 ms: up to about 360 ms with the defaults.
+- **Does a whistle's end matter under a very low ceiling?** At its ceiling the flux alone decides, so that calls are heard beside a hum. The abrupt end of a whistle of 0.5 is then an onset with a ceiling of 0.01, though not with 0.05.
 
 ## Rules that must always hold
 1. Onsets come in order, and none is at a sample that I haven't delivered yet.
@@ -13,6 +15,7 @@
 7. The same samples and settings give the same onsets, however they're cut into blocks, live or from a file.
 8. A faint sound that goes on and on never hides a sudden call ten times as loud, unless an onset has just been reported.
 9. Onsets are more than a trill gap apart, whatever the sound, and one note is one onset even with both gaps at 0.
+10. A call of up to 3 s doesn't hide the next one, once it's over and both gaps have passed.
 
 ## Other rules
 - A frame is the smallest power of two of samples that lasts 10 ms. An onset is put at the middle of the frame that reveals it, so onsets fall on multiples of 5 to 10 ms.
@@ -27,7 +30,11 @@
 - The note that begins a call begins no other while it's still rising, which is for as long as each frame is over twice as loud as the one 22 ms before it.
 - A far louder note doesn't reset the call's lowest threshold, so a faint trill that goes on under it isn't counted again.
 - The wind's limit is 4 to 16 times the band's lowest level in the last 16 frames, and is higher in a narrower band. Any more of a level isn't taken for wind.
-- The threshold meets a rising wind in about 0.1 s, and takes a second or more to come down. During a call it rises by at most 20 dB a second.
+- The threshold meets a rising wind in about 0.1 s, and takes a second or more to come down, except in a hold. During a call it rises by at most 20 dB a second.
+- A frame that could begin a call is *sudden* if its level is over three times the one 22 ms before it. It starts or renews a *hold*, for 5 s and a trill gap. In a hold, the threshold is at most the margin times the band's recent peak, which goes back between half a trill gap and a whole one, and a few hops more.
+- A hold brings the threshold no lower than it was before the call, for as long as the flux shows that wind going on. Otherwise that limit sinks at the usual pace. The hold is over once the recent peak asks for under 1.75 times the limit.
+- A noise that swells on past its sudden rise is a gust, and ends the hold. It may reach about 1.7 times that rise in a band of 2 kHz, and less in a narrower one. A steady tone may swell to any level.
+- In a hold, the steady frames of a far louder note don't raise the threshold while the call that it cut into goes on, so a cricket isn't counted again after a whistle.
 - A noise that starts all at once in the band, such as a knock or a sudden blast of wind, is reported as a call.
 - Wind that takes the flux over the threshold is reported as calls, as can happen with a low ceiling or a margin near 1. If it does so without a pause, that's one endless call, and only a far louder note is reported.
 - If anything but whole chunks of metadata follows the samples that a WAV header states, such as a second recording, or the file ends before them, the rescan goes to the end of the file and sets `has_wrong_length`. All of it is taken for samples in the first header's format, so a later header or tag can give a false onset.

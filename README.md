@@ -1,6 +1,6 @@
 # onsets
 
-Finds where bird calls begin in a field recorder's stream, for Rust programs. It measures how fast the spectrum rises in one band (the spectral flux), keeps its threshold above the wind, and counts a trill as one call. A sudden note that's far louder begins a new call, so a faint cricket doesn't hide a bird.
+Finds where bird calls begin in a field recorder's stream, for Rust programs. It measures how fast the spectrum rises in one band (the spectral flux), keeps its threshold above the wind, and counts a trill as one call. A sudden note that's far louder begins a new call, so a faint cricket doesn't hide a bird. A held whistle is one call, and doesn't hide the next.
 
 It builds as two crates. `stet_onsets` is for the recorder, and `stet_rescan` is for the desk.
 
@@ -73,10 +73,17 @@ It takes a 16-bit PCM file, in WAV or RF64, and goes through it once, reading up
 ## Limits
 - A call is never reported again just for lasting long.
 - Where a trill and a rising wind can't be told apart, the detector leans toward one call. So a call that isn't far louder than either can be hidden. Ten times the amplitude is far louder, and three times isn't.
+- A call that starts within 20 ms and is held for up to 3 s hides nothing from a trill gap and 100 ms after it's over. The next one then needs at most twice its usual amplitude. A sound that lasts over 5 s with its echo, or that swells slowly, can hide calls for a second or more after it.
+- So can a harsh call in a narrow band, and now and then in a wide one, since it's much like a gust. If a gust dies down during a call that wavers or glides, the next call may need as much as it did in the gust.
+- Over a cricket, a whistle can hide the next call for up to one and a half trill gaps and 70 ms. One that isn't far louder than the cricket can make it count again.
+- With a ceiling far under a whistle's amplitude, such as a fiftieth, the whistle's end can be an onset.
+- A note under 10 ms long counts as softer than it is.
+- Two notes that start under 30 ms apart can count as one sudden note.
+- A note that rises in steps can be missed at an unusual sample rate, or count twice with a trill gap of 0.
 - A song that leaps far louder from one note to the next counts as two calls.
 - A chirper that's slower than the trill gap makes an onset of its own in each minimum gap, and so hides calls. Raise `floor` above it: for 3 chirps a second at 0.01, use 0.02.
 - Calls that swell over 100 ms or more aren't a target. They look like gusts, and are usually missed.
-- Very rough wind or a low margin gives false clips.
+- Very rough wind or a low margin gives false clips. A blast that starts as suddenly as a call counts as one.
 - A cut-off tag after a file's samples can give a false onset at the end, with `has_wrong_length` set.
 - Samples are 16-bit PCM, and only x86-64 has been tried.
 
@@ -117,11 +124,13 @@ These hold both live and in a rescan, and are stated in proved.stet. A *loud* fr
 - A loud frame is reported, unless there was a note within the trill gap before it, or an onset within the minimum gap.
 - Nothing but a loud frame is reported.
 - Whatever the sound, onsets are more than the trill gap apart.
+- The threshold moves at the wind's pace, unless in the last 5 s and a trill gap a loud frame had over three times the level before its rise.
 
 ## What's only tested
 The proofs speak of flux and thresholds, and not of birds or wind. The model also uses the code's own arithmetic for the FFT, for a bin's rise, for the wind's limit and for how far the threshold moves, so a slip there would be in both. That leaves these to tests:
 - That a real call's flux gets over the threshold, that a trill's notes keep its call going, that wind doesn't, that a note's end isn't a call, and that the threshold keeps ahead of gusts. The tests use made-up sounds, including two hours of gusts and a hundred long trills, and the defaults haven't been tried on field recordings.
 - That a sudden note of ten times the amplitude has five times the level, that one of under three times doesn't, and that neither a gust nor the rest of one note's rise begins a call that way. That's tried over made-up crickets and winds.
+- That a held call is one onset and doesn't hide the next, and that gusts aren't taken for held calls. That's tried on a few hundred made-up calls, and on rough gusts in three bands.
 - That the spectrum and the flux agree with a plain Fourier transform.
 - That the onsets and thresholds are, to the last bit, those of the plain detector in src/plain.tests, which shares no code with the library. That's tried at every size of frame, from 1,000 to 1,000,000 samples a second.
 - That a WAV header is understood: its rate, its channels, and where its samples begin and end. That includes a file of over 4 GB.
@@ -130,4 +139,4 @@ The proofs speak of flux and thresholds, and not of birds or wind. The model als
 
 The prover can't follow the disk's calls through a parallel loop, so the proof of a rescan goes by the reader's own record of what it read. Each read is proved to record just what the disk returned.
 
-Settings and the buffer's length are checked at run time, as they're passed in. NOTES.md has the finer rules and an open question.
+Settings and the buffer's length are checked at run time, as they're passed in. NOTES.md has the finer rules and the open questions.
