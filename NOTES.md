@@ -1,10 +1,5 @@
 # Notes
 
-## Open questions
-- **Is a blast of wind that starts as suddenly as a call worth a clip?** In one band it can't be told from a harsh call, so it's taken for one, and no longer hides the next blast. Made-up winds that were rough enough to give false clips already gave about 1% more on average, and a tenth more at worst. Smooth gusts gave none. A held call also used to hide the false clips just after it, and doesn't now.
-- **Is the wait after a whistle short enough over a cricket?** There the next call has to be far louder than its backdrop, which can hold the whistle for longer than a trill gap and 100 ms: up to about 360 ms with the defaults.
-- **Does a whistle's end matter under a very low ceiling?** At its ceiling the flux alone decides, so that calls are heard beside a hum. The abrupt end of a whistle of 0.5 is then an onset with a ceiling of 0.01, though not with 0.05.
-
 ## Rules that must always hold
 1. Onsets come in order, and none is at a sample that I haven't delivered yet.
 2. Two onsets are never closer than my minimum gap.
@@ -16,6 +11,10 @@
 8. A faint sound that goes on and on never hides a sudden call ten times as loud, unless an onset has just been reported.
 9. Onsets are more than a trill gap apart, whatever the sound, and one note is one onset even with both gaps at 0.
 10. A call of up to 3 s doesn't hide the next one, once it's over and both gaps have passed.
+11. Every onset is in exactly one clip. Clips are never empty, never overlap, never exceed my longest clip, and lie within the audio that I've delivered and was told to keep.
+12. The same samples and settings give the same clips, however they're cut into blocks, live or from a file.
+13. Getting clips from a block never allocates or frees memory.
+14. Each clip is given once, in order, and never changes. It comes no later than the block that takes the stream a lead-in, a trill gap and 100 ms past its end.
 
 ## Other rules
 - A frame is the smallest power of two of samples that lasts 10 ms. An onset is put at the middle of the frame that reveals it, so onsets fall on multiples of 5 to 10 ms.
@@ -40,3 +39,12 @@
 - If anything but whole chunks of metadata follows the samples that a WAV header states, such as a second recording, or the file ends before them, the rescan goes to the end of the file and sets `has_wrong_length`. All of it is taken for samples in the first header's format, so a later header or tag can give a false onset.
 - A WAV header is refused as damaged if its block size and byte rate agree on a spacing of the samples that doesn't fit its channels.
 - A rescan fails if its file shrinks while it's read. Samples that are added meanwhile aren't scanned.
+
+## Rules for clips
+- A call *sounds* for as long as the band's level stays over its *bar*, and over a quarter of its own recent level, which sinks by 60 dB a second. It sounds again from the top of a later note that's over its bar, and either over that quarter or over the wind's limit. It ends where it last sounded, once a trill gap and 70 ms pass with no such note.
+- A call's bar is twice the highest level of the trill gap before it, and at least the floor. Until the call has had five times that level, the wind's limit at its start will do, if that's lower.
+- When a call begins, an earlier one goes on under it if it's still sounding, or if it sounded within the trill gap and the new one is far louder. It then lasts at least as long as the new one. Otherwise it's over. Only the latest two calls are followed.
+- A frame stands for the hop after its middle, so a call ends on a multiple of 5 to 10 ms, and lasts at least that long.
+- A call that a gap drops counts as more of the last onset's call if it begins before the end that that span has so far.
+- A clip's strength counts any call that sounds in it, even one that has no span or has outlasted its span.
+- Kept clips may touch. Only their starts and ends matter, and the missed onsets keep the order that they were given in.

@@ -75,6 +75,7 @@ It takes a 16-bit PCM file, in WAV or RF64, and goes through it once, reading up
 - Where a trill and a rising wind can't be told apart, the detector leans toward one call. So a call that isn't far louder than either can be hidden. Ten times the amplitude is far louder, and three times isn't.
 - A call that starts within 20 ms and is held for up to 3 s hides nothing from a trill gap and 100 ms after it's over. The next one then needs at most twice its usual amplitude. A sound that lasts over 5 s with its echo, or that swells slowly, can hide calls for a second or more after it.
 - So can a harsh call in a narrow band, and now and then in a wide one, since it's much like a gust. If a gust dies down during a call that wavers or glides, the next call may need as much as it did in the gust.
+- Two whistles that overlap can hide the next call.
 - Over a cricket, a whistle can hide the next call for up to one and a half trill gaps and 70 ms. One that isn't far louder than the cricket can make it count again.
 - With a ceiling far under a whistle's amplitude, such as a fiftieth, the whistle's end can be an onset.
 - A note under 10 ms long counts as softer than it is.
@@ -139,4 +140,4 @@ The proofs speak of flux and thresholds, and not of birds or wind. The model als
 
 The prover can't follow the disk's calls through a parallel loop, so the proof of a rescan goes by the reader's own record of what it read. Each read is proved to record just what the disk returned.
 
-Settings and the buffer's length are checked at run time, as they're passed in. NOTES.md has the finer rules and the open questions.
+Settings and the buffer's length are checked at run time, as they're passed in. NOTES.md has the finer rules.
