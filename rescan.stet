@@ -9,6 +9,7 @@ import tasks
 import ./onsets { BandTooHigh, check_band }
 import ./src/batch { Batch }
 import ./src/channel { Reader }
+import ./src/clips { Clip, are_in_order }
 import ./src/flux { bins_of, frame_size_for }
 import ./src/judge { Judge }
 import ./src/model { Model, are_spaced }
@@ -181,4 +182,43 @@ fn read_the_rest(file: io.File, edit reader: Reader, edit batch: Batch) {
     if batch.is_read() { return }
     batch.read_some(file, edit reader)
   }
+}
+
+// Each case has the index of the first clip that's wrong.
+pub type BadKeptClip = empty(Size) | out_of_order(Size)
+
+BadKeptClip is Shown {
+  fn text(self) -> Text {
+    match self {
+      :empty(index) => "kept clip {index} doesn't end after it starts"
+      :out_of_order(index) => "kept clip {index} starts before the one before it ends"
+    }
+  }
+}
+
+// Returns the onsets that are in none of the kept clips, which is what the live pass missed. Only
+// each clip's start and end matter.
+export fn missed_onsets(onsets: [Size], kept: [Clip]) -> List<Size> fails BadKeptClip {
+  claim succeeds == are_in_order(kept)
+  claim if succeeds {
+    result == onsets.filter(onset => not kept.any(clip => clip.has(onset)))
+  }
+
+  for index, clip in kept {
+    invariant are_in_order(kept[..index])
+
+    if clip.end <= clip.start { fail :empty(index) }
+    if index > 0 and clip.start < kept[index - 1].end { fail :out_of_order(index) }
+  }
+
+  onsets.filter(onset => not is_kept(onset, kept))
+}
+
+fn is_kept(sample: Size, kept: [Clip]) -> Bool {
+  proved require are_in_order(kept)
+
+  claim result == kept.any(clip => clip.has(sample))
+
+  next = kept.partition_point(clip => clip.end <= sample)
+  next < kept.size and kept[next].start <= sample
 }

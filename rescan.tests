@@ -142,3 +142,23 @@ test "every size of frame gets exactly the plain detector's onsets" {
   Fs.files["crackle.wav"] = wav_file(u32(rate), samples)
   expect rescan("crackle.wav", 0, settings).onsets == expected
 }
+
+fn clips_at(spans: [(Size, Size)]) -> List<Clip> {
+  spans.map(((start, end)) => Clip { start, end })
+}
+
+test "the missed onsets are those in no kept clip" {
+  onsets: List<Size> = [99, 100, 200, 249, 250, 399, 400]
+  expect missed_onsets(onsets, clips_at([(100, 200), (200, 250), (300, 400)])) == [99, 250, 400]
+  expect missed_onsets(onsets, []) == onsets
+  expect missed_onsets([], clips_at([(100, 200)])) == []
+}
+
+test "kept clips that are empty, out of order or overlapping are refused" {
+  expect missed_onsets([], clips_at([(100, 200), (199, 250)])) fails :out_of_order(1)
+  expect missed_onsets([], clips_at([(300, 400), (100, 200)])) fails :out_of_order(1)
+  expect missed_onsets([], clips_at([(100, 200), (300, each(300, 299))])) fails :empty(1)
+}
+
+expect "{BadKeptClip.empty(0)}" == "kept clip 0 doesn't end after it starts"
+expect "{BadKeptClip.out_of_order(2)}" == "kept clip 2 starts before the one before it ends"
