@@ -1,5 +1,8 @@
 // The stretches of a stream that are worth keeping.
 
+import ./flux { Hop, frame_size_for }
+import ./tuning { ClipSettings, SampleRate, Settings, samples_in }
+
 // Positions are in samples, counted from the start of the stream.
 pub data Clip {
   start: Size,
@@ -19,4 +22,41 @@ pub spec fn are_in_order(clips: [Clip]) -> Bool {
   every later, clip in clips {
     clip.start < clip.end and every earlier in 0..later { clips[earlier].end <= clip.start }
   }
+}
+
+// A whistle hides the start of the next one for up to about this long after the trill gap, so a
+// call waits that much longer for another note. With a hop more, it has to stay under 100 ms.
+const spare_pause_ms = 70
+
+// One band's settings, in samples.
+pub data Lengths {
+  hop: Hop,
+  lead_in: Size,
+  tail: Size,
+  longest: Size,
+  trill_gap: Size,
+  // A call is over once it hasn't sounded for longer than this.
+  pause: Size,
+} where lead_in + tail < longest, trill_gap <= pause
+
+pub fn Lengths.new(sample_rate: SampleRate, settings: Settings, clips: ClipSettings) -> Lengths {
+  Lengths {
+    hop: frame_size_for(sample_rate) / 2,
+    lead_in: Int(clips.lead_in_ms) * sample_rate / 1000,
+    tail: Int(clips.tail_ms) * sample_rate / 1000,
+    longest: Int(clips.longest_ms) * sample_rate / 1000,
+    trill_gap: samples_in(settings.trill_gap_ms, sample_rate),
+    pause: (Int(settings.trill_gap_ms) + spare_pause_ms) * sample_rate / 1000,
+  }
+}
+
+// How long after a clip's end another note, or another onset's lead-in, can still add to it.
+pub fn Lengths.wait(self) -> Size { max(@lead_in, @pause) }
+
+// Returns where an onset's span starts.
+pub fn Lengths.span_start(self, onset: Size) -> Size { max(onset - @lead_in, 0) }
+
+// Returns where an onset's span ends if its call ends here, and the stream goes on.
+pub fn Lengths.span_end(self, onset: Size, call_end: Size) -> Int {
+  min(call_end + @tail, @span_start(onset) + @longest)
 }

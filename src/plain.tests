@@ -2,6 +2,7 @@
 // `detect` round just as the library has to, so their answers are compared to the last bit.
 
 import math { tau }
+import ./clips { Clip }
 import ./tuning { Settings }
 
 // Returns one bin's magnitude, by the definition of the Fourier transform under a Hann window.
@@ -165,4 +166,42 @@ pub fn detect(samples: [i16], rate: Int, settings: Settings) -> Heard {
 fn moved(threshold: F64, target: F64, seconds: F64) -> F64 {
   time_constant = if target > threshold { 0.04 } else { 0.5 }
   threshold + (target - threshold) * (1.0 - (-seconds / time_constant).exp())
+}
+
+// A call that has an onset. Both are positions in samples.
+pub data Call { onset: Size, end: Size }
+
+// Returns the clips of a whole stream, from its spans and stretches. `levels` has one for each hop,
+// which is 0 where no call sounds, and the last of them lasts to the stream's end.
+pub fn cut(
+  calls: [Call],
+  levels: [F64],
+  hop: Int,
+  size: Int,
+  lead_in: Int,
+  tail: Int,
+  longest: Int,
+) -> List<Clip> {
+  var stretches = List<(Int, Int)>()
+  for call in calls {
+    start = max(call.onset - lead_in, 0)
+    end = min(min(call.end + tail, size), start + longest)
+    if stretches.last() is some((first, last)) and start <= last {
+      stretches[stretches.size - 1] = (first, max(last, end))
+    } else {
+      stretches.push((start, end))
+    }
+  }
+
+  var clips = List<Clip>()
+  for (first, last) in stretches {
+    for start in first..last by longest {
+      end = min(start + longest, last)
+      heard = levels[min(start / hop, levels.size - 1)..min(end.ceil_div(hop), levels.size)]
+      onset_count = calls.count(call => start <= call.onset < end)
+      clips.push(Clip { start, end, onset_count, strength: heard.max() else 0.0 })
+    }
+  }
+
+  clips
 }

@@ -30,3 +30,15 @@ pub data Settings {
 pub fn samples_in(ms: u32, sample_rate: SampleRate) -> Size {
   (Int(ms) * sample_rate).ceil_div(1000)
 }
+
+// How much audio to keep around each call. Each length is rounded down to whole samples.
+pub data ClipSettings {
+  // This much is kept before an onset.
+  lead_in_ms: u32 = 250,
+  // This much is kept after a call's end.
+  tail_ms: u32 = 500,
+  // No clip is longer than this, and no more is kept for one onset.
+  longest_ms: u32 = 10_000,
+}
+  where Int(longest_ms) > Int(lead_in_ms) + Int(tail_ms),
+    "longest_ms has to be more than lead_in_ms and tail_ms together"
