@@ -20,7 +20,7 @@ pub type RiseHops = Int where 1 <= it <= most_rise_hops
 
 // Ten times the amplitude has to count, and three times mustn't. This leaves room on both sides,
 // since a level is too low for a short note, and for one at the edge of the band.
-const far_louder = 5.0
+pub const far_louder = 5.0
 
 // This is well under `far_louder`, so that a note that swells at about that pace is one rise.
 const still_rising = 2.0
@@ -121,6 +121,13 @@ pub fn Backdrop.new<n>(rise_hops: RiseHops, lap_hops: [Size; n]) -> Backdrop<n> 
   claim every k in 0..n { result.levels_in(k).is_empty() }
 
   Backdrop { rise_hops, lap_hops }
+}
+
+// Returns the highest level of at least the trill gap before the latest level's rise.
+pub fn Backdrop.peak<n>(self, band: Size) -> F64 {
+  require band < n
+
+  larger(larger(@this_lap[band], @last_lap[band]), @lap_before[band])
 }
 
 // Takes each band's next level.

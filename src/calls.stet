@@ -20,8 +20,10 @@ pub inline fn note_flux(threshold: F64, lowest_threshold: F64, wind_limit: F64) 
 // into the bins beside it, which gives it a flux while its level is steady or falling. A threshold
 // at its ceiling may be under a hum, to which a call adds little, so then any frame will do.
 pub inline fn is_swelling(level: F64, last_level: F64, threshold: F64, ceiling: F64) -> Bool {
-  (level >= 1.05 * last_level) | (threshold >= ceiling)
+  is_louder(level, last_level) | (threshold >= ceiling)
 }
+
+pub inline fn is_louder(level: F64, last_level: F64) -> Bool { level >= 1.05 * last_level }
 
 // One note rises over a few frames in a row, and those are one call even with no trill gap.
 pub fn trill_gap_for(settings: Settings, sample_rate: SampleRate, hop: Size) -> Size {
