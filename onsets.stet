@@ -6,7 +6,7 @@
 must not panic
 
 import ./src/backdrop { Backdrop, lap_hops_for, rise_hops_for }
-import ./src/calls { Calls, is_swelling, min_gap_for, trill_gap_for }
+import ./src/calls { Calls, Frame, is_swelling, min_gap_for, trill_gap_for }
 import ./src/flux { FluxMeter }
 import ./src/hold { Hold, HoldLimits, Sound, hold_frames_for, swell_multiple_for }
 import ./src/model { Heard, Model, are_spaced }
@@ -144,8 +144,8 @@ export simd fn Detector.feed(edit self, block: [i16], edit onsets: [Size]) -> Si
 
     end = min(at + @meter.missing, block.size)
     prefetch_hop(block, end)
-    if @advance(block[at..end]) is some(onset) {
-      onsets[count] = onset
+    if @advance(block[at..end]) is some(frame) and frame.beginning is :onset {
+      onsets[count] = @delivered - @latency()
       count += 1
     }
 
@@ -167,9 +167,9 @@ export fn Detector.samples_delivered(self) -> Size { @delivered }
 // Returns the flux that a call would now have to exceed.
 export fn Detector.threshold(self) -> F64 { @adaptive.value }
 
-// Takes samples that reach no further than the end of the hop, and returns the onset if they
-// reveal one. It's placed at the middle of the frame.
-inline fn Detector.advance(edit self, samples: [i16]) -> Size? {
+// Takes samples that reach no further than the end of the hop, and returns the frame that they
+// complete, if it has a flux. An onset is placed at the middle of its frame.
+inline fn Detector.advance(edit self, samples: [i16]) -> Frame? {
   require samples.size <= @meter.missing, @delivered + samples.size <= Size.largest()
 
   claim @delivered == old @delivered + samples.size and @latency() == old @latency()
@@ -181,12 +181,14 @@ inline fn Detector.advance(edit self, samples: [i16]) -> Size? {
       old @meter.missing - samples.size
     }
 
-  claim match result {
-    some(onset) => samples.size == old @meter.missing
-      and onset == @delivered - @latency()
-      and @reported == old @reported + [onset]
-    none => @reported == old @reported
-  }
+  claim (result is not none)
+    == (samples.size == old @meter.missing and @delivered >= 4 * @latency())
+  claim @reported
+    == if result?.beginning == :onset {
+      old @reported + [@delivered - @latency()]
+    } else {
+      old @reported
+    }
 
   spec before = @heard()
   @delivered += samples.size
@@ -209,7 +211,8 @@ inline fn Detector.advance(edit self, samples: [i16]) -> Size? {
   prove identical(@adaptive.wind.levels_in(0), before.levels + [reading.level])
   growth = @backdrop.hear([reading.level])
   prove identical(@backdrop.levels_in(0), before.levels + [reading.level])
-  is_onset = @calls.hear(middle, flux, @adaptive.value, wind_limit, may_begin, growth)
+  beginning = @calls.hear(middle, flux, @adaptive.value, wind_limit, may_begin, growth)
+  is_onset = beginning is :onset
   prove @calls.last_rise == after.last_rise and @calls.is_opening == after.is_opening
   prove after.onsets == if is_onset { @reported + [middle] } else { @reported }
   prove @calls.has_cut_in == after.has_cut_in
@@ -236,9 +239,8 @@ inline fn Detector.advance(edit self, samples: [i16]) -> Size? {
   prove identical(wind_limit, wind_limit_in(before.levels + [reading.level], @model.bin_count()))
   @adaptive.follow(reading.level, wind_limit, @calls.is_in_call(middle), most)
   prove identical(@adaptive.value, after.threshold)
-  if not is_onset { return none }
-  @reported = proof_only(@reported + [middle])
-  middle
+  if is_onset { @reported = proof_only(@reported + [middle]) }
+  Frame { level: reading.level, beginning }
 }
 
 // Starts to bring the next 256 samples into the cache, while the hop before them is transformed.

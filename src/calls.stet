@@ -35,6 +35,12 @@ pub fn min_gap_for(settings: Settings, sample_rate: SampleRate, hop: Hop) -> Siz
   max(samples_in(settings.min_gap_ms, sample_rate), trill_gap_for(settings, sample_rate, hop) + 1)
 }
 
+// Whether a call begins in a frame, and if so, whether a gap drops it.
+pub type Beginning = nothing | dropped | onset
+
+// What the detector made of a frame that has a flux.
+pub data Frame { level: F64, beginning: Beginning }
+
 pub type Calls {
   pub readonly min_gap: Size,
   pub readonly trill_gap: Size,
@@ -57,8 +63,8 @@ pub fn Calls.is_in_call(self, at: Size) -> Bool {
   @last_rise is some(rise) and at - rise <= @trill_gap
 }
 
-// Takes the flux of the frame at `at`, and returns whether to report an onset there. A call that
-// begins within the minimum gap is never reported, since a later position wouldn't be its onset.
+// Takes the flux of the frame at `at`, and returns what begins there. A call that begins within the
+// minimum gap is never reported, since a later position wouldn't be its onset.
 pub fn Calls.hear(
   edit self,
   at: Size,
@@ -67,17 +73,17 @@ pub fn Calls.hear(
   wind_limit: F64,
   may_begin: Bool,
   growth: Growth<1>,
-) -> Bool {
+) -> Beginning {
   spec is_after_trill = old (@last_rise is not some(rise) or at - rise > @trill_gap)
   spec is_after_gap = old (@last_onset is not some(onset) or at - onset >= @min_gap)
   spec is_loud = flux > threshold and may_begin
   spec is_note = flux > note_flux(threshold, smaller(old @lowest_threshold, threshold), wind_limit)
   spec is_new = is_loud and (is_after_trill or (growth.is_far_louder[0] and not old @is_opening))
 
-  claim result == (is_new and is_after_gap)
+  claim result == if not is_new { :nothing } else if is_after_gap { :onset } else { :dropped }
   claim @is_opening == (is_new or (old @is_opening and growth.is_rising[0]))
   claim @has_cut_in == if is_new { not is_after_trill } else { old @has_cut_in }
-  claim @last_onset == if result { some(at) } else { old @last_onset }
+  claim @last_onset == if result is :onset { some(at) } else { old @last_onset }
 
   claim identical(
     @lowest_threshold,
@@ -100,9 +106,9 @@ pub fn Calls.hear(
     @lowest_threshold = threshold
   }
 
-  if not begins { return false }
+  if not begins { return :nothing }
   (@last_rise, @has_cut_in) = (at, was_in_call)
-  if @last_onset is some(onset) and at - onset < @min_gap { return false }
+  if @last_onset is some(onset) and at - onset < @min_gap { return :dropped }
   @last_onset = at
-  true
+  :onset
 }

@@ -10,7 +10,7 @@ fn onsets_in(drawing: Str, min_gap: Size, trill_gap: Size) -> List<Int> {
     }
 
     growth = Growth { is_far_louder: [mark == '!'], is_rising: [mark is '^' | '!'] }
-    if calls.hear(at, flux, 1.0, 1.0, true, growth) { onsets.push(at) }
+    if calls.hear(at, flux, 1.0, 1.0, true, growth) is :onset { onsets.push(at) }
   }
 
   onsets
@@ -50,5 +50,6 @@ test "a far louder note within the minimum gap isn't reported late, and doesn't 
 
 test "a flux of zero isn't a call, even at a threshold of zero" {
   var calls = Calls(0, 0)
-  expect not calls.hear(0, 0.0, 0.0, 0.0, true, Growth { is_far_louder: [true], is_rising: [true] })
+  growth = Growth { is_far_louder: [true], is_rising: [true] }
+  expect calls.hear(0, 0.0, 0.0, 0.0, true, growth) == :nothing
 }

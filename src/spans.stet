@@ -2,19 +2,13 @@
 // and a frame stands for the hop after its middle.
 
 import ./backdrop { Backdrop, lap_hops_for, rise_hops_for }
-import ./calls { is_louder, trill_gap_for }
+import ./calls { Frame, is_louder, trill_gap_for }
 import ./clips { Lengths }
 import ./cutter { Step }
 import ./flux { bins_of, frame_size_for }
 import ./sounding { Loudness, Sounding, sink_factor_for }
 import ./threshold { Wind, larger }
 import ./tuning { ClipSettings, SampleRate, Settings }
-
-// Whether a call begins in a frame, and if so, whether a gap drops it.
-pub type Beginning = nothing | dropped | onset
-
-// What the detector made of a frame that has a flux.
-pub data Frame { level: F64, beginning: Beginning }
 
 data Call {
   // The onset whose span it adds to, if any.

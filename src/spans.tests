@@ -1,3 +1,4 @@
+import ./calls { Beginning }
 import ./tuning { Band }
 
 // A hop is 8 samples and 5 ms, so the trill gap is 4 frames, and a call can pause for 18.
