@@ -2,11 +2,12 @@
 
 import random
 import system { FakeDisk }
-import ./onsets { Detector }
+import ./onsets { Clipper, Detector }
 import ./rescan { rescan }
+import ./src/clips { Clip }
 import ./src/recordings { wav_file }
 import ./src/scenes { Scene }
-import ./src/tuning { Band, Settings }
+import ./src/tuning { Band, ClipSettings, Settings }
 
 pub const warbler = Settings { band: Band { low_hz: 3_000, high_hz: 5_000 } }
 
@@ -30,6 +31,69 @@ pub fn expect_calls(scene: Scene, times: [F64], settings: Settings = warbler) {
   found = detect(scene, settings)
   expect found.size == times.size
   for i, time in times { expect (found[i] - time).abs() <= 0.02 }
+}
+
+const no_clip = Clip { start: 0, end: 0 }
+
+pub fn pending_in(clipper: Clipper) -> List<Clip> {
+  var clips = List.filled(clipper.room_for_clips(1), no_clip)
+  clips.truncate(clipper.pending(edit clips))
+  clips
+}
+
+// Feeds blocks of one size, and returns the onsets and all the clips. It expects each clip to come
+// in time, and to lie in the audio that's kept.
+pub fn clip_live(
+  samples: [i16],
+  rate: Int,
+  settings: Settings,
+  lengths: ClipSettings,
+  block_size: Size,
+) -> (List<Size>, List<Clip>) {
+  var clipper = Clipper(rate, settings, lengths), all_onsets = List<Size>(), given = List<Clip>()
+  var onsets = List.filled(clipper.room_for(block_size), Size(0))
+  var clips = List.filled(clipper.room_for_clips(block_size), no_clip)
+  wait_ms = Int(lengths.lead_in_ms) + Int(settings.trill_gap_ms) + 100
+  for block in samples.chunks(block_size) {
+    start = clipper.samples_delivered()
+    found = clipper.feed(block, edit onsets, edit clips)
+    for clip in clips[..found.clip_count] {
+      expect start - clipper.samples_to_keep() <= clip.start and clip.end <= start + block.size
+      expect 1_000 * (start - clip.end) < wait_ms * rate
+    }
+
+    all_onsets.extend(onsets[..found.onset_count])
+    given.extend(clips[..found.clip_count])
+  }
+
+  (all_onsets, given + pending_in(clipper))
+}
+
+// Returns a scene's clips, and expects the same ones however it's heard.
+pub fn clips_in(
+  scene: Scene,
+  lengths: ClipSettings = ClipSettings {},
+  settings: Settings = warbler,
+) -> List<Clip> {
+  samples = scene.samples()
+  heard = clip_live(samples, scene.rate, settings, lengths, max(samples.size, 1))
+  for block_size in [1, 1_024] {
+    expect clip_live(samples, scene.rate, settings, lengths, block_size) == heard
+  }
+
+  heard.1
+}
+
+// Expects just these clips. Each has its times, which have to be within 50 ms, its number of onsets
+// and its strength, which has to be within 15%.
+pub fn expect_clips(clips: [Clip], rate: Int, expected: [(F64, F64, Int, F64)]) {
+  expect clips.size == expected.size
+  for i, (start, end, onset_count, strength) in expected {
+    expect (F64(clips[i].start) / F64(rate) - start).abs() <= 0.05
+    expect (F64(clips[i].end) / F64(rate) - end).abs() <= 0.05
+    expect clips[i].onset_count == onset_count
+    expect (clips[i].strength - strength).abs() <= 0.15 * strength
+  }
 }
 
 pub fn quiet_hedge(rate: Int = 16_000, seconds: F64 = 20.0) -> Scene {

@@ -3,15 +3,20 @@
 // Nothing that this file exports or imports may say `waits`. In a crate with an async function,
 // the code around every call may allocate, which is why rescan.stet is a crate of its own.
 
+part src/clipper
+
 must not panic
 
 import ./src/backdrop { Backdrop, lap_hops_for, rise_hops_for }
 import ./src/calls { Calls, Frame, is_swelling, min_gap_for, trill_gap_for }
+import ./src/clipping { Clipping }
+import ./src/clips { Clip }
+import ./src/cutter { most_per_frame }
 import ./src/flux { FluxMeter }
 import ./src/hold { Hold, HoldLimits, Sound, hold_frames_for, swell_multiple_for }
 import ./src/model { Heard, Model, are_spaced }
 import ./src/threshold { Threshold, wind_limit_in }
-import ./src/tuning { Band, SampleRate, Settings }
+import ./src/tuning { Band, ClipSettings, SampleRate, Settings }
 
 // The band reaches above half the sample rate, where a recording holds nothing.
 pub data BandTooHigh { high_hz: u32, sample_rate: SampleRate }

@@ -28,15 +28,18 @@ pub spec fn are_in_order(clips: [Clip]) -> Bool {
 // call waits that much longer for another note. With a hop more, it has to stay under 100 ms.
 const spare_pause_ms = 70
 
+// No setting is longer than this, in samples.
+type Length = Int where 0 <= it <= 1 << 42
+
 // One band's settings, in samples.
 pub data Lengths {
   hop: Hop,
-  lead_in: Size,
-  tail: Size,
-  longest: Size,
-  trill_gap: Size,
+  lead_in: Length,
+  tail: Length,
+  longest: Length,
+  trill_gap: Length,
   // A call is over once it hasn't sounded for longer than this.
-  pause: Size,
+  pause: Length,
 } where lead_in + tail < longest, trill_gap <= pause
 
 pub fn Lengths.new(sample_rate: SampleRate, settings: Settings, clips: ClipSettings) -> Lengths {

@@ -1,0 +1,102 @@
+// Which clips are kept around clear calls.
+
+import ./listening { clip_live, clips_in, detect, expect_clips, pending_in, quiet_hedge, warbler }
+import ./onsets { Clipper }
+import ./src/clips { Clip }
+import ./src/scenes { Scene }
+import ./src/tuning { ClipSettings, Settings }
+
+const rate = 48_000
+const usual = ClipSettings {}
+
+// Each note has its start, its end and its amplitude.
+fn hedge_with(notes: [(F64, F64, F64)], seconds: F64 = 20.0) -> Scene {
+  var scene = quiet_hedge(rate, seconds)
+  for (start, end, amplitude) in notes { scene.add_note(start, end - start, 3_800.0, amplitude) }
+  scene
+}
+
+test "a note, a whistle and a trill each get a clip of their own length, even in gusts" {
+  var scene = Scene(rate, 20.0)
+  gust = each(0.0, 0.004)
+  scene.add_hiss(1, time => 0.001 + gust * time.sin().powi(2))
+  scene.add_note(1.0, 0.15, 3_800.0, 0.1)
+  scene.add_note(4.0, 3.0, 3_800.0, 0.3)
+  for note in 0..20 { scene.add_note(10.0 + 0.06 * F64(note), 0.03, 3_800.0, 0.05) }
+  expected = [(0.75, 1.65, 1, 0.1), (3.75, 7.5, 1, 0.3), (9.75, 11.67, 1, 0.05)]
+  expect_clips(clips_in(scene), rate, expected)
+}
+
+test "close calls share a clip, unless there's no lead-in and no tail" {
+  scene = hedge_with([(1.0, 1.15, 0.1), (1.8, 1.95, 0.1), (3.0, 3.15, 0.1)])
+  expect_clips(clips_in(scene), rate, [(0.75, 2.45, 2, 0.1), (2.75, 3.65, 1, 0.1)])
+
+  bare = clips_in(scene, ClipSettings { lead_in_ms: 0, tail_ms: 0 })
+  expect_clips(bare, rate, [(1.0, 1.15, 1, 0.1), (1.8, 1.95, 1, 0.1), (3.0, 3.15, 1, 0.1)])
+  expect bare.map(clip => F64(clip.start) / F64(rate)) == detect(scene, warbler)
+}
+
+test "a long stretch is divided into clips of the longest length" {
+  scene = hedge_with(List.filled_by(10, i => (1.0 + F64(i), 1.5 + F64(i), 0.1)))
+  clips = clips_in(scene, ClipSettings { longest_ms: 4_000 })
+  expect_clips(clips, rate, [(0.75, 4.75, 4, 0.1), (4.75, 8.75, 4, 0.1), (8.75, 11.0, 2, 0.1)])
+  for i in 0..2 {
+    expect clips[i].end - clips[i].start == 192_000 and clips[i + 1].start == clips[i].end
+  }
+}
+
+test "a call that's divided gives its strength to both clips" {
+  scene = hedge_with([(1.0, 3.0, 0.1), (3.5, 5.5, 0.3)])
+  clips = clips_in(scene, ClipSettings { longest_ms: 4_000 })
+  expect_clips(clips, rate, [(0.75, 4.75, 2, 0.3), (4.75, 6.0, 0, 0.3)])
+}
+
+test "a dropped call lengthens the span that it begins in, and otherwise isn't kept" {
+  var scene = hedge_with([(1.0, 1.1, 0.1), (1.4, 3.4, 0.3)])
+  expect_clips(clips_in(scene), rate, [(0.75, 3.9, 1, 0.3)])
+
+  scene.add_note(4.5, 0.15, 3_800.0, 0.1)
+  clips = clips_in(scene, usual, Settings { ..warbler, min_gap_ms: 5_000 })
+  expect_clips(clips, rate, [(0.75, 3.9, 1, 0.3)])
+}
+
+test "a call that lasts too long is cut at the longest clip" {
+  clips = clips_in(hedge_with([(1.0, 16.0, 0.1)]))
+  expect_clips(clips, rate, [(0.75, 10.75, 1, 0.1)])
+  expect clips[0].end - clips[0].start == 480_000
+}
+
+test "a loud call over a cricket ends when it does" {
+  var scene = hedge_with([(15.0, 15.15, 0.3)])
+  for chirp in 0..19 * 8 { scene.add_note(1.0 + F64(chirp) / 8.0, 0.02, 4_700.0, 0.01) }
+  expect_clips(clips_in(scene), rate, [(0.75, 10.75, 1, 0.01), (14.75, 15.65, 1, 0.3)])
+}
+
+test "clips stay inside the stream, and the last one comes by asking" {
+  scene = hedge_with([(0.1, 0.25, 0.1), (1.5, 2.0, 0.1)], seconds: 2.0)
+  expected = clips_in(scene)
+  expect_clips(expected, rate, [(0.0, 0.75, 1, 0.1), (1.25, 2.0, 1, 0.1)])
+  expect expected[0].start == 0 and expected[1].end == 96_000
+
+  var clipper = Clipper(rate, warbler, usual), given = List<Clip>()
+  var onsets = List.filled(clipper.room_for(480), Size(0))
+  var clips = List.filled(clipper.room_for_clips(480), Clip { start: 0, end: 0 })
+  expect pending_in(clipper) == []
+  for block in scene.samples().chunks(480) {
+    found = clipper.feed(block, edit onsets, edit clips)
+    given.extend(clips[..found.clip_count])
+    expect pending_in(clipper).all(clip => clip.end <= clipper.samples_delivered())
+    if clipper.samples_delivered() >= scene.index(1.35) { expect given == expected[..1] }
+  }
+
+  expect pending_in(clipper) == expected[1..]
+}
+
+test "an empty stream has no clips" { expect clips_in(Scene(rate, 0.0)) == [] }
+
+test "the longest clip may be just a millisecond more than the lead-in and the tail" {
+  scene = hedge_with([(1.0, 2.0, 0.1)])
+  clips = clips_in(scene, ClipSettings { longest_ms: 751 })
+  (onsets, _) = clip_live(scene.samples(), rate, warbler, usual, 1_024)
+  expect clips.map(clip => (clip.start, clip.end - clip.start)) == [(onsets[0] - 12_000, 36_048)]
+}
