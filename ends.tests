@@ -1,0 +1,157 @@
+// Where a call ends. With no lead-in and no tail, a clip is just its call.
+
+import math { tau }
+import random
+import ./listening { clips_in, detect, expect_clips, pick, quiet_hedge, rates, warbler }
+import ./src/scenes { Scene, Trill, gusts }
+import ./src/tuning { Band, ClipSettings, Settings }
+
+const bare = ClipSettings { lead_in_ms: 0, tail_ms: 0 }
+
+// Adds a note, a held whistle, a warble or a trill of up to 3 s, and returns when it stops.
+fn add_any_call(edit scene: Scene, edit rng: random.Rng, at: F64, amplitude: F64) -> F64 {
+  length = 0.03 * F64(100).pow(rng.float())
+  match rng.below(4) {
+    0 => scene.add_note(
+      at,
+      length,
+      3_600.0,
+      amplitude,
+      600.0 * rng.float(),
+      0.02 * rng.float() + 0.001,
+    )
+    1 => {
+      (depth, waver_hz) = (0.5 * rng.float(), 3.0 + 20.0 * rng.float())
+      scene.add_swell(at, length, time => {
+        amplitude * min(time / 0.003, 1.0) * (1.0 + depth * (tau * waver_hz * time).sin())
+      })
+    }
+    2 => scene.add_warble(at, length, amplitude)
+    else => {
+      period = 0.03 + 0.16 * rng.float()
+      (notes, note_length) = (2 + rng.below(14), period * (0.35 + 0.55 * rng.float()))
+      scene.add_trill(Trill { at, notes, period, note_length, amplitude })
+      return at + F64(notes - 1) * period + note_length
+    }
+  }
+
+  at + length
+}
+
+fn expect_spans(scene: Scene, expected: [(F64, F64)], lengths: ClipSettings, settings: Settings) {
+  rate = F64(scene.rate)
+  found =
+    clips_in(scene, lengths, settings).map(clip => (F64(clip.start) / rate, F64(clip.end) / rate))
+  expect found.size == expected.size
+  for i, (start, end) in expected {
+    expect (found[i].0 - start).abs() <= 0.05 and (found[i].1 - end).abs() <= 0.05
+  }
+}
+
+test "a clear call ends within 50 ms of its sound, though a gust rises or falls meanwhile" {
+  set_time_limit(120s)
+
+  var rng = random.new(each(0..150))
+  var scene = Scene(pick(edit rng, rates), 5.0)
+  (gust, period, phase) = (0.004 * F64(rng.below(2)), 2.0 + 6.0 * rng.float(), 8.0 * rng.float())
+  scene.add_hiss(rng.below(1_000), time => 0.001 + gust * gusts(time + phase, period))
+  at = 1.0 + 0.01 * rng.float()
+  end = add_any_call(edit scene, edit rng, at, 0.05 * F64(10).pow(rng.float()))
+  settings = Settings {
+    ..warbler,
+    trill_gap_ms: u32(pick(edit rng, [200, 200, 500])),
+    floor: if rng.chance(0.5) { 0.002 } else { 0.0 },
+  }
+
+  expect_spans(scene, [(at, end)], bare, settings)
+}
+
+test "any loud call over a faint cricket ends when it does" {
+  set_time_limit(120s)
+
+  var rng = random.new(each(0..100))
+  var scene = quiet_hedge(pick(edit rng, rates), 9.0)
+  period = 0.03 + 0.15 * rng.float()
+  var time = 0.2
+  while time < 8.9 {
+    scene.add_note(time, 0.02, 4_700.0, 0.01)
+    time += period
+  }
+
+  at = 4.0 + rng.float()
+  end = add_any_call(edit scene, edit rng, at, 0.1 * F64(5).pow(rng.float()))
+
+  // The detector can count the cricket again after a warble, and that onset has a span too.
+  again = detect(scene, warbler).filter(onset => onset > end)
+  expected =
+    [(0.2, 3.7), (at, end)] + again.map(onset => (onset, min(onset + 3.5, time - period + 0.02)))
+  expect_spans(scene, expected, ClipSettings { ..bare, longest_ms: 3_500 }, warbler)
+}
+
+test "a cricket or a faint whistle has its whole span, though a loud call comes and goes" {
+  var scene = quiet_hedge(each(rates), 6.0)
+  if each(true, false) {
+    for chirp in 0..33 { scene.add_note(1.0 + F64(chirp) / 8.0, 0.02, 4_700.0, 0.01) }
+  } else {
+    scene.add_note(1.0, 4.02, 4_700.0, 0.01)
+  }
+
+  scene.add_note(2.06, each(0.15, 1.0), 3_800.0, 0.3, attack: each(0.003, 0.02))
+  expect_clips(clips_in(scene, bare), scene.rate, [(1.0, 5.02, 2, 0.3)])
+}
+
+test "a cricket that's too faint to be a call doesn't lengthen one" {
+  var scene = quiet_hedge(seconds: 4.0)
+  for chirp in 0..30 { scene.add_note(0.1 + F64(chirp) / 8.0, 0.02, 4_700.0, 0.01) }
+  scene.add_note(2.0, 0.15, 3_800.0, each(0.03, 0.3))
+  expect_spans(scene, [(2.0, 2.15)], bare, Settings { ..warbler, floor: 0.015 })
+}
+
+test "a trill lasts until its last note, though it grows far softer" {
+  var scene = quiet_hedge(each(rates), 4.0)
+  (is_sudden, loudest) = (each(true, false), 0.3)
+  for note in 0..30 {
+    softening = if is_sudden { F64(min(note, 1)) } else { F64(note) / 29.0 }
+    scene.add_note(1.0 + 0.06 * F64(note), 0.03, 4_000.0, loudest / F64(30).pow(softening))
+  }
+
+  expect_clips(clips_in(scene, bare), scene.rate, [(1.0, 2.77, 1, loudest)])
+}
+
+test "a whistle that the one before it hides is still kept" {
+  var scene = quiet_hedge(each(rates), 6.0)
+  pause = 0.02 * F64(each(1..=15))
+  for note in 0..5 {
+    scene.add_note(1.0 + (0.5 + pause) * F64(note), 0.5, 3_800.0, 0.1)
+  }
+
+  expect_spans(scene, [(0.75, 4.0 + 4.0 * pause)], ClipSettings {}, warbler)
+}
+
+test "a dropped call just outside a span isn't kept, however it falls among the hops" {
+  var scene = quiet_hedge(each(rates), 2.0)
+  scene.add_note(1.0, 0.1, 3_800.0, 0.1)
+  at = 1.34 + 0.002 * F64(each(0..5))
+  scene.add_note(at, 0.3, 3_800.0, each(0.01, 0.1, 0.9), attack: each(0.003, 0.02))
+  expect_clips(clips_in(scene, bare), scene.rate, [(1.0, 1.1, 1, 0.1)])
+}
+
+test "a call that dies away in an echo is kept until that's faint" {
+  var scene = quiet_hedge(seconds: 4.0)
+  half_life = each(0.03, 0.1, 0.3)
+  scene.add_swell(1.0, 3.0, time => {
+    0.1 * min(time / 0.003, 1.0) * F64(0.5).pow(max(time - 0.5, 0.0) / half_life)
+  })
+
+  [clip] = clips_in(scene, bare)[..] else panic("not one clip")
+  halvings = (F64(clip.end) / F64(scene.rate) - 1.5) / half_life
+  expect 2.0 <= halvings <= 7.0
+}
+
+test "a whistle in a narrow band ends when it does" {
+  var scene = Scene(each(rates), 3.0)
+  scene.add_hiss(each(0..10), _ => 0.01)
+  scene.add_note(1.0, 0.5, 3_800.0, 0.2)
+  band = Band { low_hz: 3_800, high_hz: u32(each(3_800, 3_900, 4_200)) }
+  expect_spans(scene, [(1.0, 1.5)], bare, Settings { band, margin: 4.0 })
+}
