@@ -3,7 +3,7 @@
 import random
 import system { FakeDisk }
 import ./onsets { Clipper, Detector }
-import ./rescan { rescan }
+import ./rescan { rescan, rescan_with_clips }
 import ./src/clips { Clip }
 import ./src/recordings { wav_file }
 import ./src/scenes { Scene }
@@ -79,6 +79,13 @@ pub fn clips_in(
   heard = clip_live(samples, scene.rate, settings, lengths, max(samples.size, 1))
   for block_size in [1, 1_024] {
     expect clip_live(samples, scene.rate, settings, lengths, block_size) == heard
+  }
+
+  var disk = FakeDisk.new()
+  disk.files["scene.wav"] = wav_file(u32(scene.rate), samples)
+  with Fs, Disk, FileInfo, FileControl = take disk {
+    found = rescan_with_clips("scene.wav", 0, [settings], [lengths])
+    expect found.report.onsets == [heard.0] and found.clips == [heard.1]
   }
 
   heard.1

@@ -14,7 +14,7 @@ import ./src/flux { bins_of, frame_size_for }
 import ./src/judge { Judge }
 import ./src/model { Model, are_spaced }
 import ./src/survey { Survey }
-import ./src/tuning { SampleRate, Settings }
+import ./src/tuning { ClipSettings, SampleRate, Settings }
 import ./src/wav { BadRecording }
 
 // What a rescan found.
@@ -27,6 +27,13 @@ pub data Report {
   has_wrong_length: Bool,
   // A list of onsets for each of the settings, in the same order.
   onsets: List<List<Size>>,
+}
+
+// What a rescan with clips found.
+pub data ClipReport {
+  report: Report,
+  // A list of clips for each of the settings, in the same order.
+  clips: List<List<Clip>>,
 }
 
 // Channels are numbered from 0.
@@ -54,7 +61,7 @@ export fn rescan(path: Str, channel: Size, settings: [Settings]) waits -> Report
   // That `layout` is what the header means is only tested.
   claim never uses files except [files.read]
   claim if succeeds {
-    any scan(_, _, reader) returned _ {
+    any scan(_, _, _, reader) returned _ {
       reader.channel == channel
         and wav.read_layout returned reader.layout
         and result.sample_rate == reader.layout.format.sample_rate
@@ -68,6 +75,33 @@ export fn rescan(path: Str, channel: Size, settings: [Settings]) waits -> Report
     }
   }
 
+  scan_file(path, channel, settings, []).report
+}
+
+// Does what `rescan` does, and also finds the clips that a live Clipper would have given in each
+// band, with those that are pending at the end. `clips` has an item for each of the settings.
+export fn rescan_with_clips(
+  path: Str,
+  channel: Size,
+  settings: [Settings],
+  clips: [ClipSettings],
+) waits -> ClipReport fails io.Error | BadRecording | NoSuchChannel | BandTooHigh {
+  require clips.size == settings.size, "each band needs its own clip settings"
+
+  claim never uses files except [files.read]
+
+  scan_file(path, channel, settings, clips)
+}
+
+// `clips` is empty if none are wanted.
+inline fn scan_file(
+  path: Str,
+  channel: Size,
+  settings: [Settings],
+  clips: [ClipSettings],
+) -> ClipReport {
+  require clips.is_empty() or clips.size == settings.size
+
   file = io.open(system.any_path(path))
   layout = wav.read_layout(file)
   (sample_rate, channel_count) = (layout.format.sample_rate, layout.format.channel_count)
@@ -76,12 +110,15 @@ export fn rescan(path: Str, channel: Size, settings: [Settings]) waits -> Report
   for each in settings { check_band(each.band, sample_rate) }
 
   var reader = Reader(layout, channel)
-  Report {
+  (onsets, found_clips) = scan(file, settings, clips, edit reader)
+  report = Report {
     sample_rate,
     sample_count: layout.sample_count,
     has_wrong_length: layout.has_wrong_length,
-    onsets: scan(file, settings, edit reader),
+    onsets,
   }
+
+  ClipReport { report, clips: found_clips }
 }
 
 // Whether each band has the onsets that a live detector is proved to report for these samples.
@@ -97,18 +134,24 @@ pub spec fn are_onsets_of(
   }
 }
 
-// Returns each band's onsets in the reader's channel.
-fn scan(file: io.File, settings: [Settings], edit reader: Reader) -> List<List<Size>> {
+// Returns each band's onsets in the reader's channel, and its clips if `clips` isn't empty.
+fn scan(
+  file: io.File,
+  settings: [Settings],
+  clips: [ClipSettings],
+  edit reader: Reader,
+) -> (List<List<Size>>, List<List<Clip>>) {
   spec layout = old reader.layout
 
+  require clips.is_empty() or clips.size == settings.size
   require every each in settings {
     2 * Int(each.band.high_hz) <= reader.layout.format.sample_rate
   }
 
   claim reader.layout == layout and reader.channel == old reader.channel
-  claim if succeeds { result.size == settings.size }
+  claim if succeeds { result.0.size == settings.size }
   claim if succeeds {
-    every i, found in result {
+    every i, found in result.0 {
       are_spaced(found, layout.format.sample_rate, settings[i].min_gap_ms)
         and every onset in found { onset < layout.sample_count }
     }
@@ -116,14 +159,14 @@ fn scan(file: io.File, settings: [Settings], edit reader: Reader) -> List<List<S
 
   claim every samples: List<i16> {
     if succeeds and reader.is_reading(samples) {
-      are_onsets_of(result, samples, layout.format.sample_rate, settings)
+      are_onsets_of(result.0, samples, layout.format.sample_rate, settings)
     }
   }
 
   (sample_rate, size) = (reader.layout.format.sample_rate, reader.layout.sample_count)
   survey =
     Survey(frame_size_for(sample_rate), settings.map(each => bins_of(each.band, sample_rate)))
-  var judge = Judge(sample_rate, settings, size)
+  var judge = Judge(sample_rate, settings, clips, size)
 
   // While other cores survey one batch, this one judges the last batch and reads the next into it.
   var surveyed = Batch(survey, size), unsurveyed = Batch(survey, size), start: Size? = 0
@@ -162,7 +205,7 @@ fn scan(file: io.File, settings: [Settings], edit reader: Reader) -> List<List<S
   judge.hear(surveyed)
   unsurveyed.survey(survey)
   judge.hear(unsurveyed)
-  judge.onsets()
+  (judge.onsets(), judge.clips(size))
 }
 
 // It gives way to other tasks at least once, and after each read.

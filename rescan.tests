@@ -1,6 +1,7 @@
 import random
 import sim
 import system { FakeDisk }
+import ./listening { clip_live }
 import ./onsets { Detector }
 import ./src/odd
 import ./src/plain
@@ -127,6 +128,10 @@ test "nothing is lost or repeated where jobs and batches meet" {
   expected = plain.detect(samples, 1_000, eager).onsets
   expect expected.size >= size / 100
   expect rescan("noise.wav", channels - 1, [eager]).onsets == [expected]
+
+  lengths = ClipSettings { lead_in_ms: 10, tail_ms: 5, longest_ms: 50 }
+  (_, clips) = clip_live(samples, 1_000, eager, lengths, 100)
+  expect rescan_with_clips("noise.wav", channels - 1, [eager], [lengths]).clips == [clips]
 }
 
 test "every size of frame gets exactly the plain detector's onsets" {
@@ -141,6 +146,26 @@ test "every size of frame gets exactly the plain detector's onsets" {
 
   Fs.files["crackle.wav"] = wav_file(u32(rate), samples)
   expect rescan("crackle.wav", 0, settings).onsets == expected
+}
+
+test "any sound and settings get the live clips, with each onset in one" (length: u8, count: u8) {
+  rate = sim.one_of([1_000, 4_000, 22_050, 48_000])
+  samples = odd.any_sound(rate * length / 250, rate / 15)
+  settings = List.filled_by(Int(count % 11), _ => odd.any_settings(rate))
+  lengths = settings.map(_ => odd.any_clip_settings())
+  Fs.files["odd.wav"] = wav_file(u32(rate), samples)
+  ClipReport { report, clips } = rescan_with_clips("odd.wav", 0, settings, lengths)
+  expect report == rescan("odd.wav", 0, settings) and clips.size == settings.size
+  for i, onsets in report.onsets {
+    block_size = 1 + Sim.below(rate / 20)
+    expect clip_live(samples, rate, settings[i], lengths[i], block_size) == (onsets, clips[i])
+    expect missed_onsets(onsets, clips[i]) == []
+    for clip in clips[i] {
+      expect clip.onset_count == onsets.count(onset => clip.has(onset))
+      expect 1_000 * (clip.end - clip.start) <= Int(lengths[i].longest_ms) * rate
+      expect clip.end <= samples.size
+    }
+  }
 }
 
 fn clips_at(spans: [(Size, Size)]) -> List<Clip> {

@@ -1,19 +1,23 @@
-// Finds every band's onsets in a recording's readings.
+// Finds every band's onsets in a recording's readings, and its clips if they're wanted.
 
 part proofs/judge
 
 import ./bank { Bank, has_bit, readings_in }
 import ./batch { Batch, overlap }
-import ./calls { min_gap_for }
+import ./calls { Beginning, Frame, min_gap_for }
+import ./clipping { Collector }
+import ./clips { Clip }
 import ./flux { Bins, Reading, frame_size_for }
 import ./model { Model, are_spaced }
 import ./rows { Row }
 import ./survey { bank_size, has_reading, most_frames }
-import ./tuning { SampleRate, Settings }
+import ./tuning { ClipSettings, SampleRate, Settings }
 
 pub type Judge {
   panels: List<Panel>,
   pub readonly band_count: Size,
+  // How many bands get clips, which is all or none.
+  pub readonly clipped_count: Size,
   pub readonly hop: ProofOnly<Size>,
   pub readonly recording_size: ProofOnly<Size>,
   // The middle of the last frame that has been heard, or 0.
@@ -26,8 +30,9 @@ pub type Judge {
       and panel.is_at(@position, @hop, @recording_size)
   }
 
-// A bank, and what has been reported in each of its bands.
-type Panel { bank: Bank, tallies: List<Tally> }
+// A bank, and what has been reported in each of its bands. It has no collectors unless clips are
+// wanted.
+type Panel { bank: Bank, tallies: List<Tally>, collectors: List<Collector> }
   claim @tallies.size == @bank.models.size
   claim every k, model in @bank.models {
     @tallies[k].min_gap == min_gap_for(model.settings, model.sample_rate, model.hop())
@@ -80,8 +85,15 @@ pub spec fn Judge.suits(
     }
 }
 
-pub fn Judge.new(sample_rate: SampleRate, settings: [Settings], recording_size: Size) -> Judge {
+// `clips` has an item for each band, or none if no clips are wanted.
+pub fn Judge.new(
+  sample_rate: SampleRate,
+  settings: [Settings],
+  clips: [ClipSettings],
+  recording_size: Size,
+) -> Judge {
   require every each in settings { 2 * Int(each.band.high_hz) <= sample_rate }
+  require clips.is_empty() or clips.size == settings.size
 
   claim result.suits(sample_rate, settings, recording_size) and result.position == 0
   claim every recording: List<i16> {
@@ -90,9 +102,11 @@ pub fn Judge.new(sample_rate: SampleRate, settings: [Settings], recording_size: 
 
   Judge {
     panels: List.filled_by(settings.size.ceil_div(bank_size), i => {
-      Panel(sample_rate, settings.chunk_up_to(i, bank_size), recording_size)
+      own_clips = if clips.is_empty() { clips } else { clips.chunk_up_to(i, bank_size) }
+      Panel(sample_rate, settings.chunk_up_to(i, bank_size), own_clips, recording_size)
     }),
     band_count: settings.size,
+    clipped_count: clips.size,
     hop: proof_only(frame_size_for(sample_rate) / 2),
     recording_size: proof_only(recording_size),
   }
@@ -154,8 +168,20 @@ pub fn Judge.onsets(self) -> List<List<Size>> {
   List.filled_by(@band_count, band => @panels[band / bank_size].tallies[band % bank_size].onsets)
 }
 
-fn Panel.new(sample_rate: SampleRate, settings: [Settings], recording_size: Size) -> Panel {
-  require 1 <= settings.size <= bank_size
+// Returns each band's clips, once no frame with a flux is left.
+pub fn Judge.clips(self, recording_size: Size) -> List<List<Clip>> {
+  List.filled_by(@clipped_count, band => {
+    @panels[band / bank_size].collectors[band % bank_size].all_clips(recording_size)
+  })
+}
+
+fn Panel.new(
+  sample_rate: SampleRate,
+  settings: [Settings],
+  clips: [ClipSettings],
+  recording_size: Size,
+) -> Panel {
+  require 1 <= settings.size <= bank_size, clips.size <= settings.size
   require every each in settings { 2 * Int(each.band.high_hz) <= sample_rate }
 
   claim result.is_at(0, frame_size_for(sample_rate) / 2, recording_size)
@@ -170,6 +196,7 @@ fn Panel.new(sample_rate: SampleRate, settings: [Settings], recording_size: Size
       min_gap: min_gap_for(each, sample_rate, frame_size_for(sample_rate) / 2),
       recording_size,
     }),
+    collectors: List.filled_by(clips.size, k => Collector(sample_rate, settings[k], clips[k])),
   }
 }
 
@@ -263,9 +290,9 @@ fn Panel.hear_frames(
     }
 
     // An onset is placed at the middle of its frame.
-    if beginnings[frame] != 0 {
-      report(position + (frame + 1) * hop, beginnings[frame], edit @tallies)
-    }
+    at = position + (frame + 1) * hop
+    if beginnings[frame] != 0 { report(at, beginnings[frame], edit @tallies) }
+    collect(at, rows[frame], beginnings[frame], @tallies, edit @collectors)
 
     prove every k, model in @bank.models {
       @tallies[k].onsets == model.heard(readings_in(@bank.rows, k)[..first + frame + 1]).onsets
@@ -288,6 +315,23 @@ fn report(at: Size, bands: u8, edit tallies: [Tally]) {
 
   for k, edit tally in tallies {
     if (bands >> k) & 1 != 0 { tally.add(at) }
+  }
+}
+
+// Passes a frame on to each band's collector, once its calls have been reported.
+inline fn collect(at: Size, row: Row, bands: u8, tallies: [Tally], edit collectors: [Collector]) {
+  require collectors.size <= tallies.size <= bank_size
+
+  for k, edit collector in collectors {
+    beginning: Beginning = if (bands >> k) & 1 == 0 {
+      :nothing
+    } else if tallies[k].onsets.last() == at {
+      :onset
+    } else {
+      :dropped
+    }
+
+    collector.hear(Frame { level: F64(row[k]), beginning })
   }
 }
 

@@ -3,7 +3,7 @@
 
 import random
 import sim
-import ./tuning { Band, Settings }
+import ./tuning { Band, ClipSettings, Settings }
 
 // Returns stretches of different kinds of sound, of up to `longest` samples each.
 pub fn any_sound(size: Size, longest: Size) -> List<i16> {
@@ -33,6 +33,17 @@ pub fn any_settings(rate: Int) -> Settings {
     floor,
     ceiling: sim.one_of([floor, 0.5, 0.5, F64.max_value()]),
     margin: sim.one_of([1e-300, 0.5, 2.5, 2.5, F64.max_value()]),
+  }
+}
+
+pub fn any_clip_settings() -> ClipSettings {
+  lead_in_ms = sim.one_of([0, 1, 32, Sim.below(300), 100_000])
+  tail_ms = sim.one_of([0, 1, 32, Sim.below(300), 1_000_000_000])
+  spare_ms = sim.one_of([1, 1 + Sim.below(300), 10_000, 4_294_967_295 - lead_in_ms - tail_ms])
+  ClipSettings {
+    lead_in_ms: u32(lead_in_ms),
+    tail_ms: u32(tail_ms),
+    longest_ms: u32(lead_in_ms + tail_ms + spare_ms),
   }
 }
 
