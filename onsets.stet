@@ -9,10 +9,10 @@ must not panic
 
 import ./src/backdrop { Backdrop, lap_hops_for, rise_hops_for }
 import ./src/calls { Calls, Frame, is_swelling, min_gap_for, trill_gap_for }
-import ./src/clipping { Clipping }
-import ./src/clips { Clip }
+import ./src/clipping { Clipping, after_hearing, clipping_of, clips_in }
+import ./src/clips { Clip, are_clips_for }
 import ./src/cutter { most_per_frame }
-import ./src/flux { FluxMeter }
+import ./src/flux { FluxMeter, Reading, reading_at }
 import ./src/hold { Hold, HoldLimits, Sound, hold_frames_for, swell_multiple_for }
 import ./src/model { Heard, Model, are_spaced }
 import ./src/threshold { Threshold, wind_limit_in }
@@ -81,6 +81,10 @@ pub type Detector {
 pub spec fn Detector.stream(self) -> [i16] { @meter.stream }
 
 spec fn Detector.heard(self) -> Heard { @model.heard(@meter.readings()) }
+
+spec fn Detector.latest_reading(self) -> Reading {
+  reading_at(@stream(), @delivered - @latency(), @latency(), @meter.bins)
+}
 
 pub spec fn Detector.settings(self) -> Settings { @adaptive.settings }
 
@@ -188,6 +192,16 @@ inline fn Detector.advance(edit self, samples: [i16]) -> Frame? {
 
   claim (result is not none)
     == (samples.size == old @meter.missing and @delivered >= 4 * @latency())
+  claim if result is some(frame) {
+    identical(@meter.readings(), old @meter.readings() + [@latest_reading()])
+      and identical(
+        frame,
+        @model.frame_of((old self).heard(), @latest_reading(), @delivered - @latency()),
+      )
+  } else {
+    @meter.readings().size < 3 or identical(@meter.readings(), old @meter.readings())
+  }
+
   claim @reported
     == if result?.beginning == :onset {
       old @reported + [@delivered - @latency()]

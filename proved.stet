@@ -3,11 +3,14 @@
 
 part src/proofs/rules
 
-import ./onsets { Detector }
+import ./onsets { Clipper, Detector }
 import ./src/backdrop { earlier_level_in, is_far_louder_in, is_rising_in }
+import ./src/clipping { clipping_of, clips_in }
+import ./src/clips { are_clips_for }
 import ./src/flux { Reading }
 import ./src/model { Heard, Model }
 import ./src/threshold { smaller, wind_limit_in, within }
+import ./src/tuning { ClipSettings }
 
 // How a stream is cut into blocks makes no difference.
 pub proof fn blocks_make_no_difference(a: Detector, b: Detector) {
@@ -15,6 +18,31 @@ pub proof fn blocks_make_no_difference(a: Detector, b: Detector) {
   require a.stream() == b.stream()
 
   claim a.reported == b.reported and identical(a.threshold(), b.threshold())
+}
+
+// Nor does it make any to which clips have been given so far.
+pub proof fn blocks_make_no_difference_to_clips(a: Clipper, b: Clipper) {
+  require identical(a.detector.model, b.detector.model), a.clip_settings == b.clip_settings
+  require a.detector.stream() == b.detector.stream()
+
+  claim identical(a.given(), b.given())
+}
+
+// Every onset is in exactly one clip, which counts it. No clip is empty, overlaps another, is
+// longer than the longest or goes past the stream's end.
+pub proof fn every_onset_is_in_one_clip(model: Model, clips: ClipSettings, samples: [i16]) {
+  require samples.size <= Size.largest()
+
+  longest = clips.longest_ms * model.sample_rate / 1000
+
+  claim are_clips_for(
+    clips_in(model, clips, samples),
+    model.onsets_in(samples),
+    samples.size,
+    longest,
+  )
+
+  clips_count_the_onsets(model, clips, model.readings_in(samples))
 }
 
 // After a loud frame, nothing more is reported for as long as notes keep

@@ -9,6 +9,7 @@ import tasks
 import ./onsets { BandTooHigh, check_band }
 import ./src/batch { Batch }
 import ./src/channel { Reader }
+import ./src/clipping { clips_in }
 import ./src/clips { Clip, are_in_order }
 import ./src/flux { bins_of, frame_size_for }
 import ./src/judge { Judge }
@@ -88,7 +89,24 @@ export fn rescan_with_clips(
 ) waits -> ClipReport fails io.Error | BadRecording | NoSuchChannel | BandTooHigh {
   require clips.size == settings.size, "each band needs its own clip settings"
 
+  claim if succeeds {
+    result.report.onsets.size == settings.size and result.clips.size == settings.size
+  }
+
   claim never uses files except [files.read]
+  claim if succeeds {
+    any scan(_, _, _, reader) returned _ {
+      reader.channel == channel
+        and wav.read_layout returned reader.layout
+        and result.report.sample_rate == reader.layout.format.sample_rate
+        and every samples: List<i16> {
+          if reader.is_reading(samples) {
+            are_onsets_of(result.report.onsets, samples, result.report.sample_rate, settings)
+              and are_clips_of(result.clips, samples, result.report.sample_rate, settings, clips)
+          }
+        }
+    }
+  }
 
   scan_file(path, channel, settings, clips)
 }
@@ -134,6 +152,23 @@ pub spec fn are_onsets_of(
   }
 }
 
+// Whether each band has the clips that a live Clipper is proved to give for these samples.
+pub spec fn are_clips_of(
+  found: [List<Clip>],
+  samples: [i16],
+  sample_rate: SampleRate,
+  settings: [Settings],
+  clips: [ClipSettings],
+) -> Bool {
+  found.size == clips.size <= settings.size and every i, lengths in clips {
+    2 * settings[i].band.high_hz <= sample_rate
+      and identical(
+        found[i],
+        clips_in(Model { sample_rate, settings: settings[i] }, lengths, samples),
+      )
+  }
+}
+
 // Returns each band's onsets in the reader's channel, and its clips if `clips` isn't empty.
 fn scan(
   file: io.File,
@@ -149,7 +184,10 @@ fn scan(
   }
 
   claim reader.layout == layout and reader.channel == old reader.channel
-  claim if succeeds { result.0.size == settings.size }
+  claim if succeeds {
+    result.0.size == settings.size and result.1.size == clips.size
+  }
+
   claim if succeeds {
     every i, found in result.0 {
       are_spaced(found, layout.format.sample_rate, settings[i].min_gap_ms)
@@ -160,6 +198,7 @@ fn scan(
   claim every samples: List<i16> {
     if succeeds and reader.is_reading(samples) {
       are_onsets_of(result.0, samples, layout.format.sample_rate, settings)
+        and are_clips_of(result.1, samples, layout.format.sample_rate, settings, clips)
     }
   }
 
@@ -173,6 +212,7 @@ fn scan(
   while start is some(at) {
     invariant reader.layout == layout and reader.channel == old reader.channel
     invariant judge.suits(sample_rate, settings, size) and judge.bins() == survey.bins
+    invariant judge.clip_settings == clips
     invariant surveyed.suits(survey, size) and unsurveyed.suits(survey, size)
 
     // Each batch carries on from where the one before it ends.

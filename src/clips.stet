@@ -24,6 +24,20 @@ pub spec fn are_in_order(clips: [Clip]) -> Bool {
   }
 }
 
+// Whether each of a stream's onsets is in exactly one clip, which counts it, and each clip is
+// inside the stream and no longer than `longest`.
+pub spec fn are_clips_for(clips: [Clip], onsets: [Size], stream_size: Int, longest: Int) -> Bool {
+  are_in_order(clips)
+    and (every onset in onsets {
+      any clip in clips { clip.has(onset) }
+    })
+    and every clip in clips {
+      clip.end <= stream_size
+        and clip.end - clip.start <= longest
+        and clip.onset_count == onsets.count(onset => clip.has(onset))
+    }
+}
+
 // A whistle hides the start of the next one for up to about this long after the trill gap, so a
 // call waits that much longer for another note. With a hop more, it has to stay under 100 ms.
 const spare_pause_ms = 70

@@ -1,7 +1,7 @@
 // Joins spans into stretches and divides those into clips, a frame at a time. Positions are in
 // samples, and a frame stands for the hop after its middle.
 
-import ./clips { Clip, Lengths }
+import ./clips { Clip, Lengths, are_clips_for, are_in_order }
 import ./flux { Hop }
 import ./threshold { larger }
 
@@ -22,11 +22,20 @@ pub type Cutter {
   // How far the spans reach. That may be past the stream's end.
   pub readonly end: Int = 0,
   levels: Levels,
-  draft: Draft,
+  pub readonly draft: Draft,
 }
+  claim @levels.hop == @lengths.hop and @levels.reach() >= @lengths.wait() + @lengths.hop
+  claim @draft.longest == @lengths.longest and @draft.is_open()
+  // Everything that's certain to be kept is in the draft, and one span is all that can be left.
+  claim @draft.clip.end == min(@end, @position()) and @end <= @draft.clip.end + @lengths.longest
+  claim @draft.clip.start == @draft.clip.end or @position() <= @end + @lengths.wait()
+  claim @draft.clip.onset_count <= @position()
 
 // `position` is the middle of the first frame.
 pub fn Cutter.new(lengths: Lengths, position: Size) -> Cutter {
+  claim result.lengths == lengths and result.position() == position and result.end == 0
+  claim result.draft.given.is_empty() and result.draft.onsets.is_empty()
+
   hop = lengths.hop
   Cutter {
     lengths,
@@ -40,12 +49,30 @@ pub fn Cutter.position(self) -> Size { @levels.position }
 
 // Takes the next frame. Earlier spans can only grow while their last clip waits for more.
 pub inline fn Cutter.hear(edit self, step: Step) {
+  require @position() + @lengths.hop <= Size.largest()
   proved require step.spans_end == @end
     or (step.spans_end > @end and @position() <= @end + @lengths.wait())
+  proved require step.spans_end <= min(@end, @position()) + @lengths.longest
 
-  at = @position()
+  spec middle = old @position()
+
+  claim @lengths == old @lengths and @position() == middle + @lengths.hop
+  claim @end
+    == if step.is_onset {
+      max(step.spans_end, @lengths.span_end(middle, @position()))
+    } else {
+      step.spans_end
+    }
+
+  claim @draft.onsets
+    == if step.is_onset { old @draft.onsets + [middle] } else { old @draft.onsets }
+  claim identical(@draft.given, old @draft.given + @draft.finished())
+  claim @draft.has_finished_since(middle - @lengths.wait())
+
+  (at, next) = (@position(), @position() + @lengths.hop)
   @levels.push(step.level)
-  (@end, @draft.count) = (step.spans_end, 0)
+  @draft.forget_finished()
+  @end = step.spans_end
   if step.is_onset {
     start = @lengths.span_start(at)
     if start > @end {
@@ -53,41 +80,90 @@ pub inline fn Cutter.hear(edit self, step: Step) {
       @draft.restart_at(start)
     }
 
-    @end = max(@end, @lengths.span_end(at, @position()))
+    @end = max(@end, @lengths.span_end(at, next))
     @draft.extend_to(at, @levels)
-    @draft.clip.onset_count += 1
+    @draft.count_onset()
   }
 
-  @draft.extend_to(min(@end, @position()), @levels)
-  if @position() > @end + @lengths.wait() { @draft.restart_at(@end) }
+  @draft.extend_to(min(@end, next), @levels)
+  if next > @end + @lengths.wait() { @draft.restart_at(@end) }
 }
 
-// Returns the clips that the latest frame finished.
-pub fn Cutter.finished(self) -> [Clip] { @draft.finished[..@draft.count] }
+// Returns the draft as it would be if the stream ended before the next frame. Its finished clips
+// are those that were still to come.
+pub fn Cutter.ended_at(self, stream_size: Size) -> Draft {
+  proved require stream_size >= @position() or @end == 0
 
-// Writes the clips that aren't finished, as they'd be if the stream ended before the next frame,
-// and returns how many there are.
-pub fn Cutter.write_rest(self, stream_size: Size, edit clips: [Clip]) -> Size {
-  require clips.size >= most_per_frame
+  claim never panics
+  claim terminates
+  claim identical(result.given, @draft.given + result.finished())
+  claim are_clips_for(result.given, @draft.onsets, stream_size, @lengths.longest)
+  claim result.has_finished_since(@position() - @lengths.wait())
 
-  var rest = Draft { ..@draft, count: 0 }
+  var rest = @draft
+  rest.forget_finished()
   rest.extend_to(min(@end, stream_size), @levels)
   rest.restart_at(rest.clip.end)
-  clips[..rest.count].copy_from(rest.finished[..rest.count])
-  rest.count
+  rest
 }
 
 // The clip that's being made, as far as it's certain, and those that have just been finished.
-type Draft {
-  longest: Size,
+pub type Draft {
+  pub readonly longest: Size,
   clip: Clip = Clip { start: 0, end: 0 },
-  finished: [Clip; most_per_frame] = [Clip { start: 0, end: 0 }; most_per_frame],
+  done: [Clip; most_per_frame] = [Clip { start: 0, end: 0 }; most_per_frame],
   count: Size = 0,
+  // Every clip that has been finished, and those before the latest few.
+  pub readonly given: ProofOnly<List<Clip>> = proof_only([]),
+  earlier: ProofOnly<List<Clip>> = proof_only([]),
+  pub readonly onsets: ProofOnly<List<Size>> = proof_only([]),
+}
+  claim @count <= most_per_frame and identical(@given, @earlier + @done[..@count])
+  claim @longest > 0 and 0 <= @clip.end - @clip.start <= @longest
+  claim are_in_order(@given)
+  claim every clip in @given {
+    clip.end <= @clip.start
+      and clip.end - clip.start <= @longest
+      and clip.onset_count == @onsets.count(onset => clip.has(onset))
+  }
+  claim every onset in @onsets {
+    onset >= @clip.start or any clip in @given { clip.has(onset) }
+  }
+  claim @clip.onset_count == @onsets.count(onset => onset >= @clip.start)
+
+pub fn Draft.finished(self) -> [Clip] { @done[..@count] }
+
+// Whether no clip that has just been finished ends before this.
+pub spec fn Draft.has_finished_since(self, position: Int) -> Bool {
+  every clip in @finished() { clip.end >= position }
+}
+
+// Whether the clip has room for more, and no onset lies beyond it.
+spec fn Draft.is_open(self) -> Bool {
+  @clip.end - @clip.start < @longest and every onset in @onsets { onset < @clip.end }
+}
+
+inline fn Draft.forget_finished(edit self) { (@count, @earlier) = (0, @given) }
+
+// Counts an onset at the sample after the clip, which has to be kept next.
+inline fn Draft.count_onset(edit self) {
+  require @clip.onset_count < Size.largest()
+
+  @clip.onset_count += 1
+  @onsets = proof_only(@onsets + [@clip.end])
 }
 
 // Keeps the samples up to `end`, and finishes each clip that reaches the longest length.
 inline fn Draft.extend_to(edit self, end: Size, levels: Levels) {
+  proved require @clip.end <= end and @clip.end - @clip.start < @longest
+  proved require every onset in @onsets { onset <= @clip.end and onset < end }
+  proved require end == @clip.end or levels.position - @clip.end <= levels.reach()
+  proved require end - @clip.start < (most_per_frame + 1 - @count) * @longest
+
+  claim @follows(old self) and @is_open() and @clip.end == end
+
   while @clip.end < end {
+    invariant @follows(old self) and @clip.end <= end and @clip.end - @clip.start < @longest
     decreases end - @clip.end
 
     to = min(end, @clip.start + @longest)
@@ -97,11 +173,33 @@ inline fn Draft.extend_to(edit self, end: Size, levels: Levels) {
   }
 }
 
+// Whether the draft has only grown longer since then.
+spec fn Draft.follows(self, before: Draft) -> Bool {
+  @longest == before.longest
+    and @onsets == before.onsets
+    and identical(@earlier, before.earlier)
+    and @clip.end >= before.clip.end
+    and @clip.onset_count <= before.clip.onset_count
+    and @count >= before.count
+    and @clip.start == before.clip.start + (@count - before.count) * @longest
+    and every i in 0..@count {
+      if i < before.count {
+        @done[i].end == before.done[i].end
+      } else {
+        @done[i].end > before.clip.end
+      }
+    }
+}
+
 // Finishes the clip, unless it's empty, and begins an empty one.
 inline fn Draft.restart_at(edit self, start: Size) {
+  proved require @clip.start == @clip.end or @count < most_per_frame
+  proved require start >= @clip.end and every onset in @onsets { onset < @clip.end }
+
   if @clip.start < @clip.end {
-    @finished[@count] = @clip
+    @done[@count] = @clip
     @count += 1
+    @given = proof_only(@given + [@clip])
   }
 
   @clip = Clip { start, end: start }
@@ -117,8 +215,14 @@ type Levels {
   ring: List<F32>,
   latest: Size = 0,
 }
+  claim @latest < @ring.size
+
+// How far back from `position` the levels go.
+spec fn Levels.reach(self) -> Int { @ring.size * @hop }
 
 inline fn Levels.push(edit self, level: F64) {
+  require @position + @hop <= Size.largest()
+
   @latest = if @latest + 1 < @ring.size { @latest + 1 } else { 0 }
   @ring[@latest] = F32(level)
   @position += @hop
@@ -127,6 +231,8 @@ inline fn Levels.push(edit self, level: F64) {
 // Returns the highest level from one sample to just before another. Samples after the latest frame
 // have its level.
 fn Levels.highest(self, from: Size, to: Size) -> F64 {
+  proved require @position - from <= @reach()
+
   var highest = 0.0
   for age in max(@position - to, 0) / @hop..=max(@position - 1 - from, 0) / @hop {
     slot = if age <= @latest { @latest - age } else { @latest - age + @ring.size }

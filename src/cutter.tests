@@ -15,7 +15,7 @@ fn clips_in(drawing: Str, lead_in: Size, tail: Size, longest: Size) -> List<Clip
     level = F64(mark.to_digit(10) else if mark == '.' { 0 } else { 1 })
     spans_end = if mark == '#' { lengths.span_end(onset, at + 10) } else { cutter.end }
     cutter.hear(Step { level, spans_end, is_onset: mark.is_letter() })
-    clips.extend(cutter.finished())
+    clips.extend(cutter.draft.finished())
     if mark.is_letter() { onset = at }
   }
 
@@ -23,9 +23,7 @@ fn clips_in(drawing: Str, lead_in: Size, tail: Size, longest: Size) -> List<Clip
 }
 
 fn rest_of(cutter: Cutter, stream_size: Size) -> List<Clip> {
-  var clips = List.filled(most_per_frame, Clip { start: 0, end: 0 })
-  clips.truncate(cutter.write_rest(stream_size, edit clips))
-  clips
+  cutter.ended_at(stream_size).finished().list()
 }
 
 fn clip(start: Size, end: Size, onset_count: Size, strength: F64 = 1.0) -> Clip {
@@ -79,7 +77,7 @@ test "any spans give exactly the plain clips, wherever the stream ends" (frame_c
     if is_onset { calls.push(plain.Call { onset: at, end: at + hop }) }
     levels.push(F64(Sim.below(2) * Sim.below(100)))
     cutter.hear(Step { level: levels[frame], spans_end, is_onset })
-    given.extend(cutter.finished())
+    given.extend(cutter.draft.finished())
 
     size = at + hop + Sim.below(hop)
     expect given + rest_of(cutter, size)

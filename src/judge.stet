@@ -4,8 +4,8 @@ part proofs/judge
 
 import ./bank { Bank, has_bit, readings_in }
 import ./batch { Batch, overlap }
-import ./calls { Beginning, Frame, min_gap_for }
-import ./clipping { Collector }
+import ./calls { Frame, min_gap_for }
+import ./clipping { Collector, after_hearing, clipping_of, clips_in }
 import ./clips { Clip }
 import ./flux { Bins, Reading, frame_size_for }
 import ./model { Model, are_spaced }
@@ -18,6 +18,7 @@ pub type Judge {
   pub readonly band_count: Size,
   // How many bands get clips, which is all or none.
   pub readonly clipped_count: Size,
+  pub readonly clip_settings: ProofOnly<List<ClipSettings>>,
   pub readonly hop: ProofOnly<Size>,
   pub readonly recording_size: ProofOnly<Size>,
   // The middle of the last frame that has been heard, or 0.
@@ -29,14 +30,27 @@ pub type Judge {
     panel.tallies.size == min(@band_count - bank_size * number, bank_size)
       and panel.is_at(@position, @hop, @recording_size)
   }
+  claim @clipped_count == @clip_settings.size and @clipped_count <= @band_count
+  claim every band, clips in @clip_settings {
+    @panels[band / bank_size].clip_settings.get(band % bank_size) == clips
+  }
 
 // A bank, and what has been reported in each of its bands. It has no collectors unless clips are
 // wanted.
-type Panel { bank: Bank, tallies: List<Tally>, collectors: List<Collector> }
+type Panel {
+  bank: Bank,
+  tallies: List<Tally>,
+  collectors: List<Collector>,
+  clip_settings: ProofOnly<List<ClipSettings>>,
+}
   claim @tallies.size == @bank.models.size
   claim every k, model in @bank.models {
     @tallies[k].min_gap == min_gap_for(model.settings, model.sample_rate, model.hop())
       and @tallies[k].onsets == model.heard(readings_in(@bank.rows, k)).onsets
+  }
+  claim @collectors.size == @clip_settings.size <= @tallies.size
+  claim every k, clips in @clip_settings {
+    @collectors[k].has_heard(@bank.models[k], clips, readings_in(@bank.rows, k))
   }
 
 // The onsets that are reported in one band.
@@ -96,6 +110,7 @@ pub fn Judge.new(
   require clips.is_empty() or clips.size == settings.size
 
   claim result.suits(sample_rate, settings, recording_size) and result.position == 0
+  claim result.clip_settings == clips
   claim every recording: List<i16> {
     result.has_heard(recording) == (recording.size == recording_size)
   }
@@ -107,6 +122,7 @@ pub fn Judge.new(
     }),
     band_count: settings.size,
     clipped_count: clips.size,
+    clip_settings: proof_only(clips),
     hop: proof_only(frame_size_for(sample_rate) / 2),
     recording_size: proof_only(recording_size),
   }
@@ -121,6 +137,7 @@ pub fn Judge.hear(edit self, batch: Batch) {
   claim @band_count == old @band_count
     and @hop == old @hop
     and @recording_size == old @recording_size
+    and @clip_settings == old @clip_settings
   claim every band in 0..@band_count { identical(@model(band), (old self).model(band)) }
   claim @position == batch.position_after() and @bins() == (old self).bins()
   claim every recording: List<i16> {
@@ -170,6 +187,20 @@ pub fn Judge.onsets(self) -> List<List<Size>> {
 
 // Returns each band's clips, once no frame with a flux is left.
 pub fn Judge.clips(self, recording_size: Size) -> List<List<Clip>> {
+  proved require recording_size == @recording_size
+  proved require @recording_size < max(@position, overlap * @hop) + 2 * @hop
+
+  claim result.size == @clip_settings.size
+  claim every recording: List<i16> {
+    every band, found in result {
+      if @has_heard(recording) {
+        identical(found, clips_in(@model(band), @clip_settings[band], recording))
+      }
+    }
+  } by {
+    has_heard_it_all(@panels[band / bank_size], band / bank_size, band % bank_size, recording)
+  }
+
   List.filled_by(@clipped_count, band => {
     @panels[band / bank_size].collectors[band % bank_size].all_clips(recording_size)
   })
@@ -185,7 +216,7 @@ fn Panel.new(
   require every each in settings { 2 * Int(each.band.high_hz) <= sample_rate }
 
   claim result.is_at(0, frame_size_for(sample_rate) / 2, recording_size)
-  claim result.tallies.size == settings.size
+  claim result.tallies.size == settings.size and result.clip_settings == clips
   claim every k, model in result.bank.models {
     model.sample_rate == sample_rate and identical(model.settings, settings[k])
   }
@@ -197,6 +228,7 @@ fn Panel.new(
       recording_size,
     }),
     collectors: List.filled_by(clips.size, k => Collector(sample_rate, settings[k], clips[k])),
+    clip_settings: proof_only(clips),
   }
 }
 
@@ -205,7 +237,7 @@ fn Panel.hear(edit self, batch: Batch, number: Size) {
   proved require number < batch.bank_count
   proved require @is_at(batch.position_before(0), batch.hop, batch.recording_size)
 
-  claim identical(@bank.models, old @bank.models)
+  claim identical(@bank.models, old @bank.models) and @clip_settings == old @clip_settings
   claim @is_at(batch.position_after(), batch.hop, batch.recording_size)
   claim every recording: List<i16> {
     if (old self).has_heard(number, recording)
@@ -259,6 +291,18 @@ fn Panel.catch_up(edit self, row: Row) {
     one_more_frame(model, readings_in(@bank.rows, k), old @bank.rows.size)
     unfold model.begins_call(readings_in(@bank.rows, k), old @bank.rows.size)
   }
+
+  prove every k, clips in @clip_settings {
+    @collectors[k].has_heard(@bank.models[k], clips, readings_in(@bank.rows, k))
+  } by {
+    starts_with_a_flux(
+      @collectors[k],
+      @bank.models[k],
+      clips,
+      readings_in(old @bank.rows, k),
+      readings_in(@bank.rows, k),
+    )
+  }
 }
 
 // Takes the frames after the one whose middle is at `position`.
@@ -271,7 +315,7 @@ fn Panel.hear_frames(
 ) {
   require rows.size <= most_frames
   proved require @is_at(position, hop, recording_size) and @bank.rows.size >= overlap
-  proved require position + rows.size * hop < recording_size
+  proved require position + (rows.size + 1) * hop <= recording_size
 
   claim identical(@bank.models, old @bank.models) and are_alike(@tallies, old @tallies)
   claim identical(@bank.rows, old @bank.rows + rows)
@@ -289,15 +333,49 @@ fn Panel.hear_frames(
       @tallies[k].onsets == model.heard(readings_in(@bank.rows, k)[..first + frame]).onsets
     }
 
+    invariant @collectors.size == old @collectors.size
+    invariant every k, clips in @clip_settings {
+      @collectors[k].has_heard(@bank.models[k], clips, readings_in(@bank.rows, k)[..first + frame])
+    }
+
     // An onset is placed at the middle of its frame.
     at = position + (frame + 1) * hop
     if beginnings[frame] != 0 { report(at, beginnings[frame], edit @tallies) }
-    collect(at, rows[frame], beginnings[frame], @tallies, edit @collectors)
 
     prove every k, model in @bank.models {
       @tallies[k].onsets == model.heard(readings_in(@bank.rows, k)[..first + frame + 1]).onsets
     } by {
       one_more_frame(model, readings_in(@bank.rows, k), first + frame)
+    }
+
+    spec collected = @collectors
+    prove every k, collector in collected { collector.clipping.has_room() } by {
+      prove at == (first + frame + 1) * hop and at + hop <= recording_size
+      has_room_for_a_frame(
+        collector,
+        @bank.models[k],
+        @clip_settings[k],
+        readings_in(@bank.rows, k)[..first + frame],
+      )
+    }
+
+    collect(at, rows[frame], beginnings[frame], @tallies, edit @collectors)
+    prove every k, clips in @clip_settings {
+      @collectors[k].has_heard(
+        @bank.models[k],
+        clips,
+        readings_in(@bank.rows, k)[..first + frame + 1],
+      )
+    } by {
+      collects_a_frame(
+        @bank.models[k],
+        clips,
+        readings_in(@bank.rows, k),
+        first + frame,
+        frame_in(at, rows[frame], beginnings[frame], k, @tallies[k]),
+        collected[k],
+        @collectors[k],
+      )
     }
   }
 }
@@ -321,18 +399,25 @@ fn report(at: Size, bands: u8, edit tallies: [Tally]) {
 // Passes a frame on to each band's collector, once its calls have been reported.
 inline fn collect(at: Size, row: Row, bands: u8, tallies: [Tally], edit collectors: [Collector]) {
   require collectors.size <= tallies.size <= bank_size
+  proved require every collector in collectors { collector.clipping.has_room() }
 
-  for k, edit collector in collectors {
-    beginning: Beginning = if (bands >> k) & 1 == 0 {
-      :nothing
-    } else if tallies[k].onsets.last() == at {
-      :onset
-    } else {
-      :dropped
-    }
-
-    collector.hear(Frame { level: F64(row[k]), beginning })
+  claim every k, before in old collectors {
+    identical(
+      collectors[k].clipping,
+      after_hearing(before.clipping, frame_in(at, row, bands, k, tallies[k])),
+    )
   }
+
+  for k, edit collector in collectors { collector.hear(frame_in(at, row, bands, k, tallies[k])) }
+}
+
+inline fn frame_in(at: Size, row: Row, bands: u8, k: Size, tally: Tally) -> Frame {
+  require k < bank_size
+
+  level = F64(row[k])
+  if (bands >> k) & 1 == 0 { return Frame { level, beginning: :nothing } }
+
+  Frame { level, beginning: if tally.onsets.last() == at { :onset } else { :dropped } }
 }
 
 // As in Calls, a call that begins within the minimum gap is never reported.

@@ -5,6 +5,7 @@
 // tests check that.
 
 import ./backdrop { earlier_level_in, is_far_louder_in, is_rising_in, recent_peak_in }
+import ./calls { Frame }
 import ./flux { Bins, Hop, Reading, bins_of, frame_size_for, readings_in }
 import ./hold { Hold, Sound }
 import ./threshold { Pace, larger, smaller, wind_limit_in, within }
@@ -67,8 +68,6 @@ pub spec fn Model.next(self, heard: Heard, reading: Reading, at: Int) -> Heard {
   }
 
   begins = @begins(heard, reading, at)
-  is_too_soon = heard.onsets.last() is some(onset)
-    and (@is_within_min_gap(at - onset) or @is_within_trill(at - onset))
   levels = heard.levels + [reading.level]
   target = margin * smaller(reading.level, wind_limit_in(levels, @bin_count()))
   stepped = @pace().step(heard.threshold, target, was_in_call or is_rise)
@@ -81,8 +80,21 @@ pub spec fn Model.next(self, heard: Heard, reading: Reading, at: Int) -> Heard {
     is_opening: begins or (heard.is_opening and is_rising_in(levels, @rise_hops())),
     has_cut_in: if begins { was_in_call } else { heard.has_cut_in },
     hold,
-    onsets: if begins and not is_too_soon { heard.onsets + [at] } else { heard.onsets },
+    onsets: if begins and not @is_too_soon(heard, at) { heard.onsets + [at] } else { heard.onsets },
   }
+}
+
+// Whether either gap drops a call that begins here.
+pub spec fn Model.is_too_soon(self, heard: Heard, at: Int) -> Bool {
+  heard.onsets.last() is some(onset)
+    and (@is_within_min_gap(at - onset) or @is_within_trill(at - onset))
+}
+
+// What the clips go by in one more frame.
+pub spec fn Model.frame_of(self, heard: Heard, reading: Reading, at: Int) -> Frame {
+  if not @begins(heard, reading, at) { return Frame { level: reading.level, beginning: :nothing } }
+
+  Frame { level: reading.level, beginning: if @is_too_soon(heard, at) { :dropped } else { :onset } }
 }
 
 pub spec fn Model.sound_of(self, heard: Heard, reading: Reading, flux: F64, at: Int) -> Sound {

@@ -32,11 +32,32 @@ pub type Spans {
   reach: Reach = Reach {},
 }
 
+// How far any span reaches so far.
+pub spec fn Spans.end(self) -> Int { @reach.end }
+
+// Whether all that has been heard is before this position, and is in the spans.
+pub spec fn Spans.is_before(self, at: Int) -> Bool {
+  0 <= @reach.last_end <= @reach.end
+    and @reach.end <= min(@reach.end, at) + @lengths.longest
+    and (@reach.last_onset is not some(onset) or onset < min(at, @reach.end))
+    and @has_counted(@latest, at)
+    and @has_counted(@under, at)
+}
+
+spec fn Spans.has_counted(self, maybe: Call?, at: Int) -> Bool {
+  call = maybe else return true
+  onset = call.onset else return call.end <= at
+  onset < call.end <= at and @lengths.span_end(onset, call.end) <= @reach.end
+}
+
 // How far the last onset's span reaches so far, and how far any does.
 data Reach { last_onset: Size? = none, last_end: Int = 0, end: Int = 0 }
 
 pub fn Spans.new(sample_rate: SampleRate, settings: Settings, clips: ClipSettings) -> Spans {
   require 2 * Int(settings.band.high_hz) <= sample_rate
+
+  claim result.lengths == Lengths(sample_rate, settings, clips)
+  claim result.end() == 0 and every at: Size { result.is_before(at) }
 
   hop = frame_size_for(sample_rate) / 2
   bins = bins_of(settings.band, sample_rate)
@@ -52,6 +73,25 @@ pub fn Spans.new(sample_rate: SampleRate, settings: Settings, clips: ClipSetting
 
 // Takes the frame whose middle is at `at`.
 pub inline fn Spans.hear(edit self, at: Size, frame: Frame) -> Step {
+  require at + @lengths.hop <= Size.largest()
+  proved require @is_before(at)
+
+  spec next = at + old @lengths.hop
+  spec had_reached = (old self).end()
+
+  claim @lengths == old @lengths and @is_before(next)
+  claim result.is_onset == (frame.beginning is :onset)
+  claim @end()
+    == if result.is_onset {
+      max(result.spans_end, @lengths.span_end(at, next))
+    } else {
+      result.spans_end
+    }
+
+  // An earlier span only grows within a pause of its end.
+  claim had_reached <= result.spans_end <= min(had_reached, at) + @lengths.longest
+  claim result.spans_end == had_reached or at <= had_reached + @lengths.pause
+
   last_level = @wind.latest_levels[0]
   is_rising = is_louder(frame.level, last_level)
   loudness = Loudness {
@@ -88,6 +128,8 @@ pub inline fn Spans.hear(edit self, at: Size, frame: Frame) -> Step {
 
 // Takes a frame in which no call begins, and returns whether one sounds.
 inline fn Spans.follow(edit self, at: Size, loudness: Loudness) -> Bool {
+  require at + @lengths.hop <= Size.largest()
+
   var sounds = false
   if edit @latest is some(call) and call.sounding.is_heard_in(loudness, call.end < at) {
     call.sounding.hear(loudness, call.end < at, @sink_factor)
@@ -106,6 +148,8 @@ inline fn Spans.follow(edit self, at: Size, loudness: Loudness) -> Bool {
 
 // Keeps the latest call that goes on under one that begins. Any other is over.
 fn Spans.make_way(edit self, at: Size, is_far_louder: Bool) {
+  require at + @lengths.hop <= Size.largest()
+
   longest_pause = if is_far_louder { @lengths.trill_gap } else { 0 }
   if @under is some(call) and at - call.end > longest_pause { @under = none }
   if @latest is some(call) and at - call.end <= longest_pause { @under = call }
@@ -118,6 +162,8 @@ fn Spans.make_way(edit self, at: Size, is_far_louder: Bool) {
 
 // Makes a call last through a frame, and lengthens its span.
 inline fn Reach.prolong(edit self, edit call: Call, at: Size, lengths: Lengths) {
+  require at + lengths.hop <= Size.largest()
+
   call.end = at + lengths.hop
   onset = call.onset else return
   span_end = lengths.span_end(onset, call.end)

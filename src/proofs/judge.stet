@@ -86,6 +86,9 @@ proof fn has_heard_it_all(panel: Panel, number: Int, k: Int, recording: [i16]) {
   require recording.size < max(count * hop, overlap * hop) + 2 * hop
 
   claim panel.tallies[k].onsets == model.onsets_in(recording)
+  claim if panel.clip_settings.get(k) is some(clips) {
+    panel.collectors[k].has_heard(model, clips, model.readings_in(recording))
+  }
 
   all = model.readings_in(recording)
   prove count <= all.size <= max(count, overlap)
@@ -111,6 +114,10 @@ proof fn has_heard_it_all(panel: Panel, number: Int, k: Int, recording: [i16]) {
   }
 
   prove identical(all[..all.size], all)
+  if count < all.size and panel.clip_settings.get(k) is some(clips) {
+    starts_with_a_flux(panel.collectors[k], model, clips, all[..count], all)
+  }
+
   cases all.size - count
 }
 
@@ -138,4 +145,61 @@ proof fn one_more_frame(model: Model, readings: [Reading], frame: Int) {
     } else {
       before.onsets
     }
+}
+
+proof fn collects_a_frame(
+  model: Model,
+  clips: ClipSettings,
+  readings: [Reading],
+  number: Int,
+  frame: Frame,
+  before: Collector,
+  now: Collector,
+) {
+  require overlap <= number < readings.size, before.has_heard(model, clips, readings[..number])
+  require identical(now.clipping, after_hearing(before.clipping, frame))
+  require identical(frame.level, readings[number].level)
+  require (frame.beginning is not :nothing) == model.begins_call(readings, number)
+  require frame.beginning is :nothing
+    or (frame.beginning is :onset)
+      == (model.heard(readings[..number + 1]).onsets.last() == (number + 1) * model.hop())
+
+  claim now.has_heard(model, clips, readings[..number + 1])
+
+  one_more_frame(model, readings, number)
+  unfold model.begins_call(readings, number)
+  prove identical(
+    frame,
+    model.frame_of(model.heard(readings[..number]), readings[number], (number + 1) * model.hop()),
+  )
+  prove identical(readings[..number + 1][..number], readings[..number])
+  unfold before.has_heard(model, clips, readings[..number])
+  unfold now.has_heard(model, clips, readings[..number + 1])
+}
+
+// The frames that have no flux make no difference to a collector.
+proof fn starts_with_a_flux(
+  collector: Collector,
+  model: Model,
+  clips: ClipSettings,
+  before: [Reading],
+  now: [Reading],
+) {
+  require before.size <= overlap, now.size <= overlap, collector.has_heard(model, clips, before)
+
+  claim collector.has_heard(model, clips, now)
+}
+
+proof fn has_room_for_a_frame(
+  collector: Collector,
+  model: Model,
+  clips: ClipSettings,
+  readings: [Reading],
+) {
+  require collector.has_heard(model, clips, readings)
+  require readings.size >= overlap, (readings.size + 2) * model.hop() <= Size.largest()
+
+  claim collector.clipping.has_room()
+
+  unfold collector.has_heard(model, clips, readings)
 }

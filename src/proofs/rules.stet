@@ -169,3 +169,16 @@ proof fn holds_follow_sudden_frames(model: Model, readings: [Reading], count: In
     unfold model.next(before, reading, at)
   }
 }
+
+proof fn clips_count_the_onsets(model: Model, clips: ClipSettings, readings: [Reading]) {
+  require (readings.size + 1) * model.hop() <= Size.largest()
+  require every n, reading in readings { n >= 2 or reading.flux is none }
+  decreases readings.size
+
+  claim clipping_of(model, clips, readings).cutter.draft.onsets == model.heard(readings).onsets
+
+  reading = readings.last() else return
+  earlier = readings[..readings.size - 1]
+  clips_count_the_onsets(model, clips, earlier)
+  unfold model.next(model.heard(earlier), reading, readings.size * model.hop())
+}
