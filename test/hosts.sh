@@ -6,7 +6,9 @@ stet release --lib rust onsets.stet -o dist/onsets
 stet release --lib rust rescan.stet -o dist/rescan
 
 # Only a lent call is sure to reach the library without touching the heap on the way.
-grep -qx 'lending of Detector.feed' dist/onsets/stet_interface.txt
+for call in Detector.feed Clipper.feed Clipper.pending; do
+  grep -qx "lending of $call" dist/onsets/stet_interface.txt
+done
 
 cargo test --offline --quiet --release --manifest-path hosts/rust/Cargo.toml
 
@@ -18,3 +20,8 @@ test "$(echo "$live" | wc -l)" -eq 3
 
 hedge demo dist/demo.wav
 test "$(hedge rescan dist/demo.wav 3000-5000)" = "$live"
+
+clips=$(hedge demo | hedge listen --clips 48000 3000-5000)
+echo "$clips"
+test "$(echo "$clips" | wc -l)" -eq 3
+test "$(hedge rescan --clips dist/demo.wav 3000-5000)" = "$clips"

@@ -5,13 +5,15 @@ use std::f64::consts::{PI, TAU};
 use std::hash::{DefaultHasher, Hash, Hasher};
 use std::io::Write;
 use std::{env, error::Error, fs::File, time::Instant};
-use stet_onsets::{Band, Detector, Settings};
-use stet_rescan::{rescan, stet};
+use stet_onsets::{Band, Clip, ClipSettings, Clipper, Detector, Settings};
+use stet_rescan::{rescan, rescan_with_clips, stet};
 
 const USAGE: &str = "usage:
   load live HOURS [RATE LOW HIGH]  feeds a hedge's sound in blocks of 256 to 1024 samples
   load record FILE HOURS           saves up to 12 hours of the same sound as WAV
-  load rescan FILE [BANDS]         rescans a file in eight bands, or in the first few of them";
+  load rescan FILE [BANDS]         rescans a file in eight bands, or in the first few of them
+  load live-clips HOURS            is like live, with clips
+  load rescan-clips FILE           is like rescan, with clips";
 
 const BANDS: [(u32, u32); 8] = [
     (3_000, 5_000),
@@ -37,6 +39,8 @@ fn main() -> Result<(), Box<dyn Error>> {
         ["record", path, hours] => record(path, hours.parse()?),
         ["rescan", path] => desk(path, &BANDS),
         ["rescan", path, count] => desk(path, BANDS.get(..count.parse()?).ok_or(USAGE)?),
+        ["live-clips", hours] => live_clips(hours.parse()?),
+        ["rescan-clips", path] => desk_clips(path),
         _ => Err(USAGE.into()),
     }
 }
@@ -64,6 +68,29 @@ fn live(hours: usize, rate: usize, band: Band) -> Result<(), Box<dyn Error>> {
     Ok(())
 }
 
+fn live_clips(hours: usize) -> Result<(), Box<dyn Error>> {
+    let sound = hedge_sound(48_000);
+    let (mut random, mut total, mut kept) = (Random(2), 0, 0);
+    let start = Instant::now();
+    let settings = Settings::with_defaults(Band { low_hz: 3_000, high_hz: 5_000 });
+    let mut clipper = Clipper::new(48_000, &settings, &ClipSettings::with_defaults())?;
+    let mut onsets = vec![0; clipper.room_for(1024)?];
+    let mut clips = vec![Clip::with_defaults(0, 0); clipper.room_for_clips(1024)?];
+    for _ in 0..hours * 3_600 / LOOP_SECONDS {
+        let mut rest = &sound[..];
+        while !rest.is_empty() {
+            let (block, later) = rest.split_at(rest.len().min(random.between(256.0, 1025.0) as usize));
+            let count = clipper.feed(block, &mut onsets, &mut clips)?.clip_count;
+            kept += clips[..count].iter().map(|clip| clip.end - clip.start).sum::<usize>();
+            total += count;
+            rest = later;
+        }
+    }
+    eprintln!("{:.3?}", start.elapsed());
+    println!("{total} clips, with {kept} samples");
+    Ok(())
+}
+
 fn record(path: &str, hours: usize) -> Result<(), Box<dyn Error>> {
     let sound = demo::to_bytes(&hedge_sound(48_000));
     let repeats = hours * 3_600 / LOOP_SECONDS;
@@ -77,11 +104,15 @@ fn record(path: &str, hours: usize) -> Result<(), Box<dyn Error>> {
     Ok((0..repeats).try_for_each(|_| file.write_all(&sound))?)
 }
 
-fn desk(path: &str, bands: &[(u32, u32)]) -> Result<(), Box<dyn Error>> {
-    let settings: Vec<_> = bands
+fn settings_for(bands: &[(u32, u32)]) -> Vec<stet_rescan::Settings> {
+    bands
         .iter()
         .map(|&(low_hz, high_hz)| hedge::for_rescan(Settings::with_defaults(Band { low_hz, high_hz })))
-        .collect();
+        .collect()
+}
+
+fn desk(path: &str, bands: &[(u32, u32)]) -> Result<(), Box<dyn Error>> {
+    let settings = settings_for(bands);
     let start = Instant::now();
     let report = stet::block_on(rescan(path, 0, &settings))?;
     eprintln!("{:.3?}", start.elapsed());
@@ -89,6 +120,15 @@ fn desk(path: &str, bands: &[(u32, u32)]) -> Result<(), Box<dyn Error>> {
     let mut digest = DefaultHasher::new();
     report.onsets.hash(&mut digest);
     println!("{:?} onsets, digest {:016x}", report.onsets.iter().map(Vec::len).collect::<Vec<_>>(), digest.finish());
+    Ok(())
+}
+
+fn desk_clips(path: &str) -> Result<(), Box<dyn Error>> {
+    let (settings, lengths) = (settings_for(&BANDS), BANDS.map(|_| stet_rescan::ClipSettings::with_defaults()));
+    let start = Instant::now();
+    let found = stet::block_on(rescan_with_clips(path, 0, &settings, &lengths))?;
+    eprintln!("{:.3?}", start.elapsed());
+    println!("{:?} clips", found.clips.iter().map(Vec::len).collect::<Vec<_>>());
     Ok(())
 }
 
