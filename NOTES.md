@@ -41,7 +41,8 @@
 - A rescan fails if its file shrinks while it's read. Samples that are added meanwhile aren't scanned.
 
 ## Rules for clips
-- A call *sounds* for as long as the band's level stays over its *bar*, and over a quarter of its own recent level, which sinks by 60 dB a second. It sounds again from the top of a later note that's over its bar, and either over that quarter or over the wind's limit. It ends where it last sounded, once a trill gap and 70 ms pass with no such note.
+- A call *sounds* for as long as the band's level stays over its *bar*, and over a quarter of its own recent level, which sinks by 60 dB a second. It sounds again from the top of a later note that's over its bar, and is over that quarter, over the wind's limit or a steady tone. It ends where it last sounded, once a trill gap and 70 ms pass with no such note.
+- A *steady tone* is ten frames in a row whose flux is under a quarter of their level, and whose level falls by under a tenth.
 - A call's bar is twice the highest level of the trill gap before it, and at least the floor. Until the call has had five times that level, the wind's limit at its start will do, if that's lower.
 - When a call begins, an earlier one goes on under it if it's still sounding, or if it sounded within the trill gap and the new one is far louder. It then lasts at least as long as the new one. Otherwise it's over. Only the latest two calls are followed.
 - A frame stands for the hop after its middle, so a call ends on a multiple of 5 to 10 ms, and lasts at least that long.

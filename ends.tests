@@ -155,3 +155,15 @@ test "a whistle in a narrow band ends when it does" {
   band = Band { low_hz: 3_800, high_hz: u32(each(3_800, 3_900, 4_200)) }
   expect_spans(scene, [(1.0, 1.5)], bare, Settings { band, margin: 4.0 })
 }
+
+test "a whistle that drops to a far softer note lasts until that stops" {
+  var scene = quiet_hedge(each(rates), 4.0)
+  (loud_seconds, soft) = (each(0.03, 1.0), each(0.01, 0.05))
+  scene.add_swell(1.0, 2.0, time => if time < loud_seconds {
+    0.3 * min(time / 0.003, 1.0)
+  } else {
+    soft
+  })
+
+  expect_clips(clips_in(scene, bare), scene.rate, [(1.0, 3.0, 1, 0.3)])
+}

@@ -259,7 +259,7 @@ inline fn Detector.advance(edit self, samples: [i16]) -> Frame? {
   @adaptive.follow(reading.level, wind_limit, @calls.is_in_call(middle), most)
   prove identical(@adaptive.value, after.threshold)
   if is_onset { @reported = proof_only(@reported + [middle]) }
-  Frame { level: reading.level, beginning }
+  Frame { level: reading.level, flux, beginning }
 }
 
 // Starts to bring the next 256 samples into the cache, while the hop before them is transformed.

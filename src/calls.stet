@@ -39,7 +39,7 @@ pub fn min_gap_for(settings: Settings, sample_rate: SampleRate, hop: Hop) -> Siz
 pub type Beginning = nothing | dropped | onset
 
 // What the detector made of a frame that has a flux.
-pub data Frame { level: F64, beginning: Beginning }
+pub data Frame { level: F64, flux: F64, beginning: Beginning }
 
 pub type Calls {
   pub readonly min_gap: Size,

@@ -414,10 +414,10 @@ inline fn collect(at: Size, row: Row, bands: u8, tallies: [Tally], edit collecto
 inline fn frame_in(at: Size, row: Row, bands: u8, k: Size, tally: Tally) -> Frame {
   require k < bank_size
 
-  level = F64(row[k])
-  if (bands >> k) & 1 == 0 { return Frame { level, beginning: :nothing } }
+  (level, flux) = (F64(row[k]), F64(row[bank_size + k]))
+  if (bands >> k) & 1 == 0 { return Frame { level, flux, beginning: :nothing } }
 
-  Frame { level, beginning: if tally.onsets.last() == at { :onset } else { :dropped } }
+  Frame { level, flux, beginning: if tally.onsets.last() == at { :onset } else { :dropped } }
 }
 
 // As in Calls, a call that begins within the minimum gap is never reported.

@@ -5,7 +5,7 @@
 // tests check that.
 
 import ./backdrop { earlier_level_in, is_far_louder_in, is_rising_in, recent_peak_in }
-import ./calls { Frame }
+import ./calls { Beginning, Frame }
 import ./flux { Bins, Hop, Reading, bins_of, frame_size_for, readings_in }
 import ./hold { Hold, Sound }
 import ./threshold { Pace, larger, smaller, wind_limit_in, within }
@@ -92,9 +92,12 @@ pub spec fn Model.is_too_soon(self, heard: Heard, at: Int) -> Bool {
 
 // What the clips go by in one more frame.
 pub spec fn Model.frame_of(self, heard: Heard, reading: Reading, at: Int) -> Frame {
-  if not @begins(heard, reading, at) { return Frame { level: reading.level, beginning: :nothing } }
-
-  Frame { level: reading.level, beginning: if @is_too_soon(heard, at) { :dropped } else { :onset } }
+  begun: Beginning = if @is_too_soon(heard, at) { :dropped } else { :onset }
+  Frame {
+    level: reading.level,
+    flux: reading.flux else 0.0,
+    beginning: if @begins(heard, reading, at) { begun } else { :nothing },
+  }
 }
 
 pub spec fn Model.sound_of(self, heard: Heard, reading: Reading, flux: F64, at: Int) -> Sound {

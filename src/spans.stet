@@ -2,12 +2,12 @@
 // and a frame stands for the hop after its middle.
 
 import ./backdrop { Backdrop, lap_hops_for, rise_hops_for }
-import ./calls { Frame, is_louder, trill_gap_for }
+import ./calls { Frame, trill_gap_for }
 import ./clips { Lengths }
 import ./cutter { Step }
 import ./flux { bins_of, frame_size_for }
-import ./sounding { Loudness, Sounding, sink_factor_for }
-import ./threshold { Wind, larger }
+import ./sounding { Loudness, Notes, Sounding, sink_factor_for }
+import ./threshold { Wind }
 import ./tuning { ClipSettings, SampleRate, Settings }
 
 data Call {
@@ -25,7 +25,7 @@ pub type Spans {
   // A rescan keeps the detector's own in vectors, a batch ahead, so these are apart from those.
   wind: Wind<1>,
   backdrop: Backdrop<1>,
-  was_rising: Bool = false,
+  notes: Notes = Notes(),
   // The latest call that isn't over, and one that goes on under it.
   latest: Call? = none,
   under: Call? = none,
@@ -92,15 +92,7 @@ pub inline fn Spans.hear(edit self, at: Size, frame: Frame) -> Step {
   claim had_reached <= result.spans_end <= min(had_reached, at) + @lengths.longest
   claim result.spans_end == had_reached or at <= had_reached + @lengths.pause
 
-  last_level = @wind.latest_levels[0]
-  is_rising = is_louder(frame.level, last_level)
-  loudness = Loudness {
-    level: frame.level,
-    top: if @was_rising and not is_rising { larger(frame.level, last_level) } else { 0.0 },
-    wind_limit: @wind.hear([frame.level])[0],
-  }
-
-  @was_rising = is_rising
+  loudness = @notes.hear(frame, @wind.hear([frame.level])[0])
   is_far_louder = @backdrop.hear([frame.level]).is_far_louder[0]
 
   if @under is some(call) and at - call.end > @lengths.pause { @under = none }

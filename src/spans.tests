@@ -6,8 +6,8 @@ const rate = 1_600
 const settings = Settings { band: Band { low_hz: 200, high_hz: 800 }, trill_gap_ms: 20 }
 
 // Returns how many frames into a drawing its spans reach, with no lead-in. Each character is a
-// frame, after 20 of a faint wind. A digit is a level, and each is three times the one before. A !
-// makes the next frame an onset, and a ? makes it a call that's dropped.
+// frame, after 20 of a faint wind. A digit is a level, as rough as wind, and each is three times
+// the last. A ! makes the next frame an onset, and a ? makes it a call that's dropped.
 fn reach_in(drawing: Str, tail_ms: u32 = 0) -> Int {
   var spans = Spans(rate, settings, ClipSettings { lead_in_ms: 0, tail_ms })
   var frames = 0, beginning = Beginning.nothing
@@ -18,7 +18,7 @@ fn reach_in(drawing: Str, tail_ms: u32 = 0) -> Int {
     }
 
     level = 0.001 * F64(3).powi(mark.to_digit(10) else 0)
-    _ = spans.hear(8 * frames, Frame { level, beginning })
+    _ = spans.hear(8 * frames, Frame { level, flux: 0.5 * level, beginning })
     (frames, beginning) = (frames + 1, :nothing)
   }
 

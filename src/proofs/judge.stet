@@ -158,7 +158,7 @@ proof fn collects_a_frame(
 ) {
   require overlap <= number < readings.size, before.has_heard(model, clips, readings[..number])
   require identical(now.clipping, after_hearing(before.clipping, frame))
-  require identical(frame.level, readings[number].level)
+  require identical(readings[number], Reading { level: frame.level, flux: frame.flux })
   require (frame.beginning is not :nothing) == model.begins_call(readings, number)
   require frame.beginning is :nothing
     or (frame.beginning is :onset)
