@@ -2,7 +2,10 @@
 
 import math { tau }
 import random
-import ./listening { clips_in, detect, expect_clips, pick, quiet_hedge, rates, warbler }
+import sim
+import ./listening { clip_live, clips_in, detect, expect_clips, pick, quiet_hedge, rates, warbler }
+import ./src/odd
+import ./src/plain
 import ./src/scenes { Scene, Trill, gusts }
 import ./src/tuning { Band, ClipSettings, Settings }
 
@@ -166,4 +169,37 @@ test "a whistle that drops to a far softer note lasts until that stops" {
   })
 
   expect_clips(clips_in(scene, bare), scene.rate, [(1.0, 3.0, 1, 0.3)])
+}
+
+test "any sound and settings get exactly the plain clips" (length: u8) {
+  rate = sim.one_of([1_000, 3_000, 4_000, 22_050])
+  samples = odd.any_sound(rate * length / 250, rate / 15)
+  (settings, lengths) = (odd.any_settings(rate), odd.any_clip_settings())
+  (_, clips) = clip_live(samples, rate, settings, lengths, 1 + Sim.below(rate / 20))
+  expect clips == plain.clips(samples, rate, settings, lengths)
+}
+
+test "calls that overlap in every way get exactly the plain clips" {
+  set_time_limit(120s)
+
+  var rng = random.new(each(0..30)), scene = Scene(each(1_000, 3_000), 30.0), time = 0.5
+  scene.add_hiss(1, at => 0.001 + 0.01 * gusts(at, 7.0))
+  for chirp in 0..100 { scene.add_note(10.0 + 0.1 * F64(chirp), 0.03, 450.0, 0.01) }
+  while time < 27.0 {
+    length = 0.02 * F64(100).pow(rng.float())
+    scene.add_note(time, length, 250.0 + 100.0 * rng.float(), 0.005 * F64(150).pow(rng.float()))
+    time += length * rng.float() + rng.float().powi(2)
+  }
+
+  settings = Settings {
+    band: Band { low_hz: 150, high_hz: 500 },
+    min_gap_ms: u32(pick(edit rng, [0, 500, 2_000])),
+    trill_gap_ms: u32(pick(edit rng, [0, 200, 600])),
+  }
+
+  (lead_in_ms, tail_ms) = (u32(pick(edit rng, [0, 250, 1_000])), u32(pick(edit rng, [0, 100, 500])))
+  longest_ms = lead_in_ms + tail_ms + u32(pick(edit rng, [1, 100, 1_000, 9_000]))
+  lengths = ClipSettings { lead_in_ms, tail_ms, longest_ms }
+  expected = plain.clips(scene.samples(), scene.rate, settings, lengths)
+  expect not expected.is_empty() and clips_in(scene, lengths, settings) == expected
 }

@@ -3,7 +3,7 @@
 
 import math { tau }
 import ./clips { Clip }
-import ./tuning { Settings }
+import ./tuning { ClipSettings, Settings }
 
 // Returns one bin's magnitude, by the definition of the Fourier transform under a Hann window.
 pub fn magnitude(frame: [i16], bin: Int) -> F64 {
@@ -64,7 +64,18 @@ fn turn(step: Int, steps: Int) -> (F32, F32) {
 }
 
 // The onsets in a stream, and the threshold after each of its frames.
-pub data Heard { onsets: List<Size> = [], thresholds: List<F64> = [] }
+pub data Heard { onsets: List<Size> = [], thresholds: List<F64> = [], frames: List<Frame> = [] }
+
+// A frame that has a flux.
+pub data Frame {
+  at: Size,
+  level: F64,
+  flux: F64,
+  wind_limit: F64,
+  begins: Bool,
+  is_far_louder: Bool,
+  backdrop: F64,
+}
 
 // A sudden sound that may be a held call.
 data Held { frame: Int, leap: F64, earlier_threshold: F64, wind_threshold: F64 }
@@ -122,6 +133,16 @@ pub fn detect(samples: [i16], rate: Int, settings: Settings) -> Heard {
 
       if begins and not is_too_soon { heard.onsets.push(at) }
 
+      heard.frames.push(Frame {
+        at,
+        level,
+        flux,
+        wind_limit,
+        begins,
+        is_far_louder: 0.2 * level > (backdrop.max() else 0.0),
+        backdrop: backdrop.last_items(2 * lap_hops + levels.size % lap_hops).max() else 0.0,
+      })
+
       next = moved(threshold, settings.margin * min(level, wind_limit), seconds)
       if last_rise is some(rise) and at - rise <= trill_gap {
         next = min(next, max(threshold, 1.0 / 32_768.0) * F64(10).pow(20.0 * seconds / 20.0))
@@ -166,6 +187,84 @@ pub fn detect(samples: [i16], rate: Int, settings: Settings) -> Heard {
 fn moved(threshold: F64, target: F64, seconds: F64) -> F64 {
   time_constant = if target > threshold { 0.04 } else { 0.5 }
   threshold + (target - threshold) * (1.0 - (-seconds / time_constant).exp())
+}
+
+// A call that may still sound. `owner` is the index of the onset whose span it adds to.
+data Followed { owner: Int?, end: Int, backdrop: F64, bar: F64, recent: F64 = 0.0 }
+
+// The clips of a whole stream, by the rules in NOTES.md.
+pub fn clips(samples: [i16], rate: Int, settings: Settings, lengths: ClipSettings) -> List<Clip> {
+  Heard { onsets, frames, .. } = detect(samples, rate, settings)
+  hop = (frames.first()?.at else return []) / 3
+  (lead_in, tail) = (Int(lengths.lead_in_ms) * rate / 1000, Int(lengths.tail_ms) * rate / 1000)
+  (longest, gap_ms) = (Int(lengths.longest_ms) * rate / 1000, Int(settings.trill_gap_ms))
+  sink = F64(10).pow(-60.0 * (F64(hop) / F64(rate)) / 20.0)
+  var calls = List<Call>(), going = List<Followed>(), levels = List.filled(3, 0.0)
+  for n, frame in frames {
+    Frame { at, level, backdrop, .. } = frame
+    going.retain(call => 1000 * (at - call.end) <= (gap_ms + 70) * rate)
+
+    // The calls are in order, and the first `heard` of them sound in this frame.
+    var heard = 0, strength = level
+    if frame.begins {
+      reach = if frame.is_far_louder { (gap_ms * rate).ceil_div(1000) } else { 0 }
+      going = going.filter(call => at - call.end <= reach).last_items(1).list()
+      for edit call in going { call.recent = min(call.recent, backdrop) }
+
+      var owner: Int? = none
+      if onsets.has(at) {
+        calls.push(Call { onset: at, end: at })
+        owner = calls.size - 1
+      } else if calls.last() is some(last) {
+        end = if going.any(call => call.owner == calls.size - 1) { at + hop } else { last.end }
+        if at < min(end + tail, max(last.onset - lead_in, 0) + longest) { owner = calls.size - 1 }
+      }
+
+      bar = max(min(2.0 * backdrop, frame.wind_limit), settings.floor)
+      going.push(Followed { owner, end: at, backdrop, bar })
+      heard = going.size
+    } else {
+      (top, is_tone) = top_of(frames[..n + 1])
+      strength = max(level, top)
+      for i, edit call in going {
+        is_new_note = call.end < at and (is_tone or top > frame.wind_limit)
+        sound = if call.end < at { top } else { level }
+        if sound <= call.bar or (sound <= call.recent / 4.0 and not is_new_note) { continue }
+
+        heard = i + 1
+        if heard == going.size {
+          call.recent = if is_new_note { 0.0 } else { sink * call.recent }
+        }
+      }
+    }
+
+    for i, edit call in going[..heard] {
+      call.end = at + hop
+      if call.owner is some(owner) { calls[owner].end = call.end }
+      if i < going.size - 1 { continue }
+
+      call.recent = max(call.recent, strength)
+      if strength > 5.0 * call.backdrop { call.bar = max(call.bar, 2.0 * call.backdrop) }
+    }
+
+    levels.push(if heard > 0 { strength } else { 0.0 })
+  }
+
+  cut(calls, levels, hop, samples.size, lead_in, tail, longest)
+}
+
+// Returns the top of a note at the last frame, or 0, and whether that's a steady tone.
+fn top_of(frames: [Frame]) -> (F64, Bool) {
+  levels = [0.0, 0.0] + frames.last_items(11).map(frame => frame.level)
+  n = levels.size - 1
+  is_tone = frames.size >= 10 and every back in 0..10 {
+    frames[frames.size - 1 - back].flux < 0.25 * levels[n - back]
+      and levels[n - back] > 0.9 * levels[n - back - 1]
+  }
+
+  has_risen =
+    frames.size > 1 and levels[n - 1] >= 1.05 * levels[n - 2] and levels[n] < 1.05 * levels[n - 1]
+  (if is_tone or has_risen { max(levels[n], levels[n - 1]) } else { 0.0 }, is_tone)
 }
 
 // A call that has an onset. Both are positions in samples.
