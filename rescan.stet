@@ -288,8 +288,6 @@ export fn missed_onsets(onsets: [Size], kept: [Clip]) -> List<Size> fails BadKep
   }
 
   for index, clip in kept {
-    invariant are_in_order(kept[..index])
-
     if clip.end <= clip.start { fail :empty(index) }
     if index > 0 and clip.start < kept[index - 1].end { fail :out_of_order(index) }
   }

@@ -185,8 +185,11 @@ inline fn Clipper.advance(edit self, samples: [i16]) -> Frame? {
   frame = try @detector.advance(samples)
   prove @clipping.cutter.position() == @detector.delivered - @detector.latency()
   spec before = @clipping
+  spec readings = @detector.meter.readings()
+  prove identical(readings[..readings.size - 1], old @detector.meter.readings())
   @clipping.hear(frame)
   prove identical(@clipping, after_hearing(before, frame))
-  proof unfold clipping_of(@detector.model, @clip_settings, @detector.meter.readings())
+  proof unfold clipping_of(@detector.model, @clip_settings, readings)
+  prove identical(@clipping, clipping_of(@detector.model, @clip_settings, readings))
   frame
 }

@@ -167,14 +167,10 @@ proof fn collects_a_frame(
   claim now.has_heard(model, clips, readings[..number + 1])
 
   one_more_frame(model, readings, number)
-  unfold model.begins_call(readings, number)
   prove identical(
     frame,
     model.frame_of(model.heard(readings[..number]), readings[number], (number + 1) * model.hop()),
   )
-  prove identical(readings[..number + 1][..number], readings[..number])
-  unfold before.has_heard(model, clips, readings[..number])
-  unfold now.has_heard(model, clips, readings[..number + 1])
 }
 
 // The frames that have no flux make no difference to a collector.
@@ -200,6 +196,4 @@ proof fn has_room_for_a_frame(
   require readings.size >= overlap, (readings.size + 2) * model.hop() <= Size.largest()
 
   claim collector.clipping.has_room()
-
-  unfold collector.has_heard(model, clips, readings)
 }
