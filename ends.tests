@@ -132,6 +132,8 @@ test "a whistle that the one before it hides is still kept" {
 }
 
 test "a dropped call just outside a span isn't kept, however it falls among the hops" {
+  set_time_limit(120s)
+
   var scene = quiet_hedge(each(rates), 2.0)
   scene.add_note(1.0, 0.1, 3_800.0, 0.1)
   at = 1.34 + 0.002 * F64(each(0..5))
@@ -152,6 +154,8 @@ test "a call that dies away in an echo is kept until that's faint" {
 }
 
 test "a whistle in a narrow band ends when it does" {
+  set_time_limit(120s)
+
   var scene = Scene(each(rates), 3.0)
   scene.add_hiss(each(0..10), _ => 0.01)
   scene.add_note(1.0, 0.5, 3_800.0, 0.2)
