@@ -1,5 +1,11 @@
 # Notes
 
+## Open questions
+A shortest clip can't always be reached without breaking rule 11, so in these three cases that rule wins. Is each what you want?
+- **The next clip starts too soon.** Clips never overlap, so the short one ends just where the next starts, and stays short. With a shortest clip of 3 s, chirps at 1 and 3 s give 0.75 to 2.75 s and 2.75 to 5.75 s. The audio that the first lacks is on the card, in the second. Joining the two, or starting the second later, would give fewer short clips, but would change a clip's first sample or one that was long enough.
+- **The stream ends too soon.** The last clip ends with the stream, and stays short.
+- **The shortest clip is more than the longest.** Clips are lengthened only to the longest. Such settings could be refused instead.
+
 ## Rules that must always hold
 1. Onsets come in order, and none is at a sample that I haven't delivered yet.
 2. Two onsets are never closer than my minimum gap.
@@ -15,6 +21,8 @@
 12. The same samples and settings give the same clips, however they're cut into blocks, live or from a file.
 13. Getting clips from a block never allocates or frees memory.
 14. Each clip is given once, in order, and never changes. It comes no later than the block that takes the stream a lead-in, a trill gap and 100 ms past its end.
+15. A shortest clip of 0 lengthens nothing and delays nothing.
+16. A shortest clip changes no onset and no threshold, and every sample that's kept without it is still kept with it.
 
 ## Other rules
 - A frame is the smallest power of two of samples that lasts 10 ms. An onset is put at the middle of the frame that reveals it, so onsets fall on multiples of 5 to 10 ms.
@@ -48,4 +56,6 @@
 - A frame stands for the hop after its middle, so a call ends on a multiple of 5 to 10 ms, and lasts at least that long.
 - A call that a gap drops counts as more of the last onset's call if it begins before the end that that span has so far.
 - A clip's strength counts any call that sounds in it, even one that has no span or has outlasted its span.
+- A clip that's under the shortest clip, once spans have been joined and divided, keeps its first sample and is lengthened to exactly that. It stops sooner only at the next clip's start, the stream's end or the longest clip.
+- The added audio counts toward a clip's strength, but is in no span. So it joins no clips, and a dropped call that begins there adds nothing to the clip's length.
 - Kept clips may touch. Only their starts and ends matter, and the missed onsets keep the order that they were given in.
