@@ -100,3 +100,75 @@ test "the longest clip may be just a millisecond more than the lead-in and the t
   (onsets, _) = clip_live(scene.samples(), rate, warbler, usual, 1_024)
   expect clips.map(clip => (clip.start, clip.end - clip.start)) == [(onsets[0] - 12_000, 36_048)]
 }
+
+const three_seconds = ClipSettings { shortest_ms: 3_000 }
+
+fn sizes_of(clips: [Clip]) -> List<Int> { clips.map(clip => clip.end - clip.start) }
+
+test "a note and a trill are lengthened to the shortest clip, and a long whistle isn't" {
+  var scene = hedge_with([(1.0, 1.15, 0.1), (6.0, 9.0, 0.3)])
+  for note in 0..20 { scene.add_note(12.0 + 0.06 * F64(note), 0.03, 3_800.0, 0.05) }
+  (clips, before) = (clips_in(scene, three_seconds), clips_in(scene, usual))
+  expect_clips(clips, rate, [(0.75, 3.75, 1, 0.1), (5.75, 9.5, 1, 0.3), (11.75, 14.75, 1, 0.05)])
+  expect_clips(before, rate, [(0.75, 1.65, 1, 0.1), (5.75, 9.5, 1, 0.3), (11.75, 13.67, 1, 0.05)])
+  expect sizes_of([clips[0], clips[2]]) == [144_000, 144_000] and clips[1] == before[1]
+  expect clips.map(clip => clip.start) == before.map(clip => clip.start)
+}
+
+test "joined spans are measured together, and their clip comes once, after its new end" {
+  scene = hedge_with([(1.0, 1.15, 0.1), (1.8, 1.95, 0.1)])
+  expected = clips_in(scene, three_seconds)
+  expect_clips(expected, rate, [(0.75, 3.75, 2, 0.1)])
+  expect sizes_of(expected) == [144_000]
+
+  var clipper = Clipper(rate, warbler, three_seconds), given = List<Clip>()
+  var onsets = List.filled(clipper.room_for(480), Size(0))
+  var clips = List.filled(clipper.room_for_clips(480), Clip { start: 0, end: 0 })
+  for block in scene.samples().chunks(480) {
+    found = clipper.feed(block, edit onsets, edit clips)
+    given.extend(clips[..found.clip_count])
+    if clipper.samples_delivered() <= scene.index(3.5) { expect given == [] }
+    if clipper.samples_delivered() >= scene.index(4.35) { expect given == expected }
+  }
+}
+
+test "a short clip at the stream's start is lengthened from sample 0" {
+  clips = clips_in(hedge_with([(0.1, 0.25, 0.1)]), three_seconds)
+  expect_clips(clips, rate, [(0.0, 3.0, 1, 0.1)])
+  expect (clips[0].start, clips[0].end) == (0, 144_000)
+}
+
+test "the remainder of a divided stretch is lengthened" {
+  scene = hedge_with(List.filled_by(10, i => (1.0 + F64(i), 1.5 + F64(i), 0.1)))
+  clips = clips_in(scene, ClipSettings { ..three_seconds, longest_ms: 4_000 })
+  expect_clips(clips, rate, [(0.75, 4.75, 4, 0.1), (4.75, 8.75, 4, 0.1), (8.75, 11.75, 2, 0.1)])
+  expect sizes_of(clips) == [192_000, 192_000, 144_000]
+}
+
+test "a dropped call in the added audio adds to a clip's strength, but not to its length" {
+  scene = hedge_with([(1.0, 1.15, 0.1), (3.0, 5.0, 0.3)])
+  clips = clips_in(scene, three_seconds, Settings { ..warbler, min_gap_ms: 5_000 })
+  expect_clips(clips, rate, [(0.75, 3.75, 1, 0.3)])
+  expect sizes_of(clips) == [144_000]
+}
+
+test "the shortest clip is rounded down to whole samples" {
+  var scene = quiet_hedge(44_100)
+  scene.add_note(1.0, 0.15, 3_800.0, 0.1)
+  clips = clips_in(scene, ClipSettings { lead_in_ms: 0, tail_ms: 0, shortest_ms: 2_999 })
+  expect_clips(clips, 44_100, [(1.0, 4.0, 1, 0.1)])
+  expect sizes_of(clips) == [132_255]
+  expect [F64(clips[0].start) / 44_100.0] == detect(scene, warbler)
+}
+
+test "a short clip isn't lengthened into the next one, or past the stream's end" {
+  scene = hedge_with([(1.0, 1.15, 0.1), (3.0, 3.15, 0.3), (19.0, 19.15, 0.1)])
+  clips = clips_in(scene, three_seconds)
+  expect_clips(clips, rate, [(0.75, 2.75, 1, 0.1), (2.75, 5.75, 1, 0.3), (18.75, 20.0, 1, 0.1)])
+  expect clips[0].end == clips[1].start and clips[2].end == 960_000
+}
+
+test "a short clip isn't lengthened past the longest clip" {
+  lengths = ClipSettings { longest_ms: 2_000, shortest_ms: each(2_000, 2_001, 4_294_967_295) }
+  expect sizes_of(clips_in(hedge_with([(1.0, 1.15, 0.1)]), lengths)) == [96_000]
+}

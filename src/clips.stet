@@ -51,10 +51,11 @@ pub data Lengths {
   lead_in: Length,
   tail: Length,
   longest: Length,
+  shortest: Length,
   trill_gap: Length,
   // A call is over once it hasn't sounded for longer than this.
   pause: Length,
-} where lead_in + tail < longest, trill_gap <= pause
+} where lead_in + tail < longest, shortest <= longest, trill_gap <= pause
 
 pub fn Lengths.new(sample_rate: SampleRate, settings: Settings, clips: ClipSettings) -> Lengths {
   Lengths {
@@ -62,6 +63,8 @@ pub fn Lengths.new(sample_rate: SampleRate, settings: Settings, clips: ClipSetti
     lead_in: Int(clips.lead_in_ms) * sample_rate / 1000,
     tail: Int(clips.tail_ms) * sample_rate / 1000,
     longest: Int(clips.longest_ms) * sample_rate / 1000,
+    // No clip may be longer than the longest, even if the shortest is set higher.
+    shortest: Int(min(clips.shortest_ms, clips.longest_ms)) * sample_rate / 1000,
     trill_gap: samples_in(settings.trill_gap_ms, sample_rate),
     pause: (Int(settings.trill_gap_ms) + spare_pause_ms) * sample_rate / 1000,
   }

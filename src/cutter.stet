@@ -1,5 +1,5 @@
-// Joins spans into stretches and divides those into clips, a frame at a time. Positions are in
-// samples, and a frame stands for the hop after its middle.
+// Joins spans into stretches, divides those into clips and lengthens the short ones, a frame at a
+// time. Positions are in samples, and a frame stands for the hop after its middle.
 
 import ./clips { Clip, Lengths, are_clips_for, are_in_order }
 import ./flux { Hop }
@@ -25,10 +25,13 @@ pub type Cutter {
   pub readonly draft: Draft,
 }
   claim @levels.hop == @lengths.hop and @levels.reach() >= @lengths.wait() + @lengths.hop
-  claim @draft.longest == @lengths.longest and @draft.is_open()
+  claim @draft.longest == @lengths.longest and @draft.shortest == @lengths.shortest
+  claim @draft.is_open()
   // Everything that's certain to be kept is in the draft, and one span is all that can be left.
-  claim @draft.clip.end == min(@end, @position()) and @end <= @draft.clip.end + @lengths.longest
-  claim @draft.clip.start == @draft.clip.end or @position() <= @end + @lengths.wait()
+  claim @draft.clip.end >= min(@end, @position()) and @end <= @draft.clip.end + @lengths.longest
+  // A clip only gets past its spans where no later span can reach.
+  claim @draft.clip.end <= max(min(@end, @position()), @position() - @lengths.wait())
+  claim @draft.clip.start == @draft.clip.end or @position() <= @draft.clip.end + @lengths.wait()
   claim @draft.clip.onset_count <= @position()
 
 // `position` is the middle of the first frame.
@@ -40,7 +43,7 @@ pub fn Cutter.new(lengths: Lengths, position: Size) -> Cutter {
   Cutter {
     lengths,
     levels: Levels { hop, position, ring: List.filled(lengths.wait().ceil_div(hop) + 1, F32(0)) },
-    draft: Draft { longest: lengths.longest },
+    draft: Draft { longest: lengths.longest, shortest: lengths.shortest },
   }
 }
 
@@ -77,6 +80,7 @@ pub inline fn Cutter.hear(edit self, step: Step) {
     start = @lengths.span_start(at)
     if start > @end {
       @draft.extend_to(@end, @levels)
+      @draft.lengthen_toward(start, @levels)
       @draft.restart_at(start)
     }
 
@@ -86,7 +90,13 @@ pub inline fn Cutter.hear(edit self, step: Step) {
   }
 
   @draft.extend_to(min(@end, next), @levels)
-  if next > @end + @lengths.wait() { @draft.restart_at(@end) }
+
+  // Until the wait has passed, a sample may yet turn out to be in a span, such as the next lead-in.
+  settled = next - @lengths.wait()
+  if settled > @end {
+    @draft.lengthen_toward(settled, @levels)
+    if not @draft.is_short() { @draft.restart_at(@draft.clip.end) }
+  }
 }
 
 // Returns the draft as it would be if the stream ended before the next frame. Its finished clips
@@ -103,6 +113,7 @@ pub fn Cutter.ended_at(self, stream_size: Size) -> Draft {
   var rest = @draft
   rest.forget_finished()
   rest.extend_to(min(@end, stream_size), @levels)
+  rest.lengthen_toward(stream_size, @levels)
   rest.restart_at(rest.clip.end)
   rest
 }
@@ -110,6 +121,7 @@ pub fn Cutter.ended_at(self, stream_size: Size) -> Draft {
 // The clip that's being made, as far as it's certain, and those that have just been finished.
 pub type Draft {
   pub readonly longest: Size,
+  pub readonly shortest: Size,
   clip: Clip = Clip { start: 0, end: 0 },
   done: [Clip; most_per_frame] = [Clip { start: 0, end: 0 }; most_per_frame],
   count: Size = 0,
@@ -143,6 +155,9 @@ spec fn Draft.is_open(self) -> Bool {
   @clip.end - @clip.start < @longest and every onset in @onsets { onset < @clip.end }
 }
 
+// An empty draft isn't a clip, so there's nothing to lengthen.
+inline fn Draft.is_short(self) -> Bool { 0 < @clip.end - @clip.start < @shortest }
+
 inline fn Draft.forget_finished(edit self) { (@count, @earlier) = (0, @given) }
 
 // Counts an onset at the sample after the clip, which has to be kept next.
@@ -155,15 +170,16 @@ inline fn Draft.count_onset(edit self) {
 
 // Keeps the samples up to `end`, and finishes each clip that reaches the longest length.
 inline fn Draft.extend_to(edit self, end: Size, levels: Levels) {
-  proved require @clip.end <= end and @clip.end - @clip.start < @longest
-  proved require every onset in @onsets { onset <= @clip.end and onset < end }
-  proved require end == @clip.end or levels.position - @clip.end <= levels.reach()
+  proved require @clip.end - @clip.start < @longest
+  proved require every onset in @onsets { onset <= @clip.end and onset < max(@clip.end, end) }
+  proved require end <= @clip.end or levels.position - @clip.end <= levels.reach()
   proved require end - @clip.start < (most_per_frame + 1 - @count) * @longest
 
-  claim @follows(old self) and @is_open() and @clip.end == end
+  claim @follows(old self) and @is_open() and @clip.end == max(old @clip.end, end)
 
   while @clip.end < end {
-    invariant @follows(old self) and @clip.end <= end and @clip.end - @clip.start < @longest
+    invariant @follows(old self) and @clip.end - @clip.start < @longest
+    invariant @clip.end <= max(old @clip.end, end)
     decreases end - @clip.end
 
     to = min(end, @clip.start + @longest)
@@ -173,9 +189,15 @@ inline fn Draft.extend_to(edit self, end: Size, levels: Levels) {
   }
 }
 
+// Keeps what a short clip lacks, but nothing from `limit` on.
+inline fn Draft.lengthen_toward(edit self, limit: Size, levels: Levels) {
+  if @is_short() { @extend_to(min(@clip.start + @shortest, limit), levels) }
+}
+
 // Whether the draft has only grown longer since then.
 spec fn Draft.follows(self, before: Draft) -> Bool {
   @longest == before.longest
+    and @shortest == before.shortest
     and @onsets == before.onsets
     and identical(@earlier, before.earlier)
     and @clip.end >= before.clip.end

@@ -3,12 +3,18 @@ import ./plain
 
 // Returns the clips of a drawing with a character for each frame of 10 samples. A letter is an
 // onset, a # is more of its call, and a digit is the level of a call that has no span.
-fn clips_in(drawing: Str, lead_in: Size, tail: Size, longest: Size) -> List<Clip> {
+fn clips_in(
+  drawing: Str,
+  lead_in: Size,
+  tail: Size,
+  longest: Size,
+  shortest: Size = 0,
+) -> List<Clip> {
   require every i, mark in drawing.bytes {
     mark != '#' or (i > 0 and (drawing[i - 1] == '#' or drawing[i - 1].is_letter()))
   }
 
-  lengths = Lengths { hop: 10, lead_in, tail, longest, trill_gap: 30, pause: 30 }
+  lengths = Lengths { hop: 10, lead_in, tail, longest, shortest, trill_gap: 30, pause: 30 }
   var cutter = Cutter(lengths, 0), clips = List<Clip>(), onset = 0
   for mark in drawing.bytes {
     at = cutter.position()
@@ -51,12 +57,33 @@ test "a call with no span counts toward the strength of a clip that it sounds in
   expect clips_in("..97..a....", 30, 0, 100) == [clip(30, 70, 1, 7.0)]
 }
 
+test "a short clip is lengthened to exactly the shortest, and a long enough one isn't" {
+  expect clips_in(".a..............", 0, 5, 100, shortest: 73) == [clip(10, 83, 1)]
+  expect clips_in(".a###...........", 0, 5, 100, shortest: each(44, 45)) == [clip(10, 55, 1)]
+  expect clips_in(".a..............", 0, 5, 100, shortest: 100) == [clip(10, 110, 1)]
+}
+
+test "a divided stretch's remainder is lengthened, but only if it has one" {
+  expect clips_in(".a..b.............", 10, 25, 60, shortest: 50)
+    == [clip(0, 60, 2), clip(60, 110, 0, 0.0)]
+  expect clips_in(".a..b.............", 10, 25, 75, shortest: 50) == [clip(0, 75, 2)]
+}
+
+test "a short clip stops at the next one's start, and the next lead-in isn't in its strength" {
+  expect clips_in("..a...5.9.b...........", 20, 0, 200, shortest: 100)
+    == [clip(0, 80, 1, 5.0), clip(80, 180, 1, 9.0)]
+}
+
+test "a short clip stops at the stream's end" {
+  expect clips_in(".a.....7", 0, 0, 200, shortest: 100) == [clip(10, 80, 1, 7.0)]
+}
+
 test "any spans give exactly the plain clips, wherever the stream ends" (frame_count: u8) {
   hop = sim.one_of([8, 16])
   (lead_in, tail) = (sim.one_of([0, 8, Sim.below(60)]), sim.one_of([0, 8, Sim.below(60)]))
   longest = lead_in + tail + 1 + sim.one_of([0, 7, Sim.below(200)])
   pause = Sim.below(100)
-  lengths = Lengths { hop, lead_in, tail, longest, trill_gap: 0, pause }
+  lengths = Lengths { hop, lead_in, tail, longest, shortest: 0, trill_gap: 0, pause }
   var cutter = Cutter(lengths, 0), given = List<Clip>()
   var calls = List<plain.Call>(), levels = List<F64>()
   rarity = 1 + Sim.below(20)

@@ -39,6 +39,9 @@ pub data ClipSettings {
   tail_ms: u32 = 500,
   // No clip is longer than this, and no more is kept for one onset.
   longest_ms: u32 = 10_000,
+  // A shorter clip's end moves later until it's this long. It stops sooner at the next clip, at the
+  // stream's end or at `longest_ms`.
+  shortest_ms: u32 = 0,
 }
   where Int(longest_ms) > Int(lead_in_ms) + Int(tail_ms),
     "longest_ms has to be more than lead_in_ms and tail_ms together"

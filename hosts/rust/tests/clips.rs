@@ -28,8 +28,8 @@ fn rescan(
     fs::write(&path, demo::to_wav(samples)).unwrap();
     let (settings, lengths): (Vec<_>, Vec<_>) = bands
         .iter()
-        .map(|&(settings, ClipSettings { lead_in_ms, tail_ms, longest_ms })| {
-            (hedge::for_rescan(settings), stet_rescan::ClipSettings { lead_in_ms, tail_ms, longest_ms })
+        .map(|&(settings, ClipSettings { lead_in_ms, tail_ms, longest_ms, shortest_ms })| {
+            (hedge::for_rescan(settings), stet_rescan::ClipSettings { lead_in_ms, tail_ms, longest_ms, shortest_ms })
         })
         .unzip();
     stet_rescan::stet::block_on(rescan_with_clips(&path, 0, &settings, &lengths))
@@ -57,7 +57,7 @@ fn many_batches_and_bands_get_the_live_clips_each_with_its_own_settings() {
     let bands: Vec<_> = (0..11)
         .map(|n| {
             let usual = band(700 * n, 700 * n + 200 + 30 * n * n);
-            let lengths = ClipSettings { lead_in_ms: 7 * n, tail_ms: n * n, longest_ms: 1 + 8 * n * n };
+            let lengths = ClipSettings { lead_in_ms: 7 * n, tail_ms: n * n, longest_ms: 1 + 8 * n * n, shortest_ms: 0 };
             (Settings { min_gap_ms: 50 * n, trill_gap_ms: 10 * n, margin: 0.7, floor: 0.0, ..usual }, lengths)
         })
         .collect();
@@ -68,10 +68,23 @@ fn many_batches_and_bands_get_the_live_clips_each_with_its_own_settings() {
 }
 
 #[test]
+fn each_band_has_its_own_shortest_clip() {
+    let (samples, settings) = (demo::samples(), band(3_000, 5_000));
+    let bands =
+        [1_000, 2_000].map(|shortest_ms| (settings, ClipSettings { shortest_ms, ..ClipSettings::with_defaults() }));
+    let live = bands.map(|(settings, lengths)| record(&samples, settings, lengths));
+    let sizes = |clips: &[stet_rescan::Clip]| clips.iter().map(|clip| clip.end - clip.start).collect::<Vec<_>>();
+    assert_eq!(sizes(&live[0]), [48_000, 92_320, 48_000]);
+    assert_eq!(sizes(&live[1]), [96_000; 3]);
+    assert_eq!(rescan("shortest.wav", &samples, &bands).unwrap().clips, live);
+}
+
+#[test]
 fn the_longest_settings_work_too() {
     let samples = demo::samples();
     let settings = Settings { trill_gap_ms: u32::MAX, ..band(3_000, 5_000) };
-    let lengths = ClipSettings { lead_in_ms: u32::MAX / 2, tail_ms: u32::MAX / 2, longest_ms: u32::MAX };
+    let lengths =
+        ClipSettings { lead_in_ms: u32::MAX / 2, tail_ms: u32::MAX / 2, longest_ms: u32::MAX, shortest_ms: 0 };
     let found = rescan("longest.wav", &samples, &[(settings, lengths)]).unwrap();
     assert_eq!(found.clips[0].iter().map(|clip| (clip.start, clip.end)).collect::<Vec<_>>(), [(0, samples.len())]);
 }
@@ -80,7 +93,7 @@ fn the_longest_settings_work_too() {
 fn a_longest_clip_with_no_room_for_a_call_is_refused() {
     let settings = band(3_000, 5_000);
     let lengths = |longest_ms| ClipSettings { longest_ms, ..ClipSettings::with_defaults() };
-    for bad in [lengths(750), lengths(0), ClipSettings { lead_in_ms: u32::MAX, tail_ms: 1, longest_ms: 1 }] {
+    for bad in [lengths(750), lengths(0), ClipSettings { lead_in_ms: u32::MAX, tail_ms: 1, ..lengths(1) }] {
         assert!(matches!(Clipper::new(SAMPLE_RATE, &settings, &bad), Err(stet::Error::Call(_))));
         let error = rescan("refused.wav", &[], &[(settings, bad)]).unwrap_err();
         assert!(error.to_string().contains("longest_ms has to be more"), "{error}");
