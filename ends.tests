@@ -183,6 +183,21 @@ test "any sound and settings get exactly the plain clips" (length: u8) {
   expect clips == plain.clips(samples, rate, settings, lengths)
 }
 
+test "a shortest clip changes no onset, and loses no sample and no strength" (length: u8) {
+  rate = sim.one_of([1_000, 3_000, 4_000, 22_050])
+  samples = odd.any_sound(rate * length / 100, rate / 15)
+  settings = odd.any_settings(rate)
+  without = ClipSettings { ..odd.any_clip_settings(), shortest_ms: 0 }
+  lengths = ClipSettings { ..without, shortest_ms: u32(1 + Sim.below(1_000)) }
+  (onsets_before, clips_before) = clip_live(samples, rate, settings, without, 100)
+  (onsets, clips) = clip_live(samples, rate, settings, lengths, 100)
+  expect onsets == onsets_before and clips.size == clips_before.size
+  for i, before in clips_before {
+    expect clips[i].start == before.start and clips[i].end >= before.end
+    expect clips[i].onset_count == before.onset_count and clips[i].strength >= before.strength
+  }
+}
+
 test "calls that overlap in every way get exactly the plain clips" {
   set_time_limit(120s)
 
@@ -203,7 +218,8 @@ test "calls that overlap in every way get exactly the plain clips" {
 
   (lead_in_ms, tail_ms) = (u32(pick(edit rng, [0, 250, 1_000])), u32(pick(edit rng, [0, 100, 500])))
   longest_ms = lead_in_ms + tail_ms + u32(pick(edit rng, [1, 100, 1_000, 9_000]))
-  lengths = ClipSettings { lead_in_ms, tail_ms, longest_ms }
+  shortest_ms = each(0, u32(pick(edit rng, [300, 1_500, 3_000])))
+  lengths = ClipSettings { lead_in_ms, tail_ms, longest_ms, shortest_ms }
   expected = plain.clips(scene.samples(), scene.rate, settings, lengths)
   expect not expected.is_empty() and clips_in(scene, lengths, settings) == expected
 }

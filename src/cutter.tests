@@ -82,8 +82,8 @@ test "any spans give exactly the plain clips, wherever the stream ends" (frame_c
   hop = sim.one_of([8, 16])
   (lead_in, tail) = (sim.one_of([0, 8, Sim.below(60)]), sim.one_of([0, 8, Sim.below(60)]))
   longest = lead_in + tail + 1 + sim.one_of([0, 7, Sim.below(200)])
-  pause = Sim.below(100)
-  lengths = Lengths { hop, lead_in, tail, longest, shortest: 0, trill_gap: 0, pause }
+  (shortest, pause) = (sim.one_of([0, longest, Sim.below(longest)]), Sim.below(100))
+  lengths = Lengths { hop, lead_in, tail, longest, shortest, trill_gap: 0, pause }
   var cutter = Cutter(lengths, 0), given = List<Clip>()
   var calls = List<plain.Call>(), levels = List<F64>()
   rarity = 1 + Sim.below(20)
@@ -108,6 +108,6 @@ test "any spans give exactly the plain clips, wherever the stream ends" (frame_c
 
     size = at + hop + Sim.below(hop)
     expect given + rest_of(cutter, size)
-      == plain.cut(calls, levels, hop, size, lead_in, tail, longest)
+      == plain.cut(calls, levels, hop, size, lead_in, tail, longest, shortest)
   }
 }

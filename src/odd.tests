@@ -44,6 +44,7 @@ pub fn any_clip_settings() -> ClipSettings {
     lead_in_ms: u32(lead_in_ms),
     tail_ms: u32(tail_ms),
     longest_ms: u32(lead_in_ms + tail_ms + spare_ms),
+    shortest_ms: u32(sim.one_of([0, 0, 1, Sim.below(300), Sim.below(1_000), 4_294_967_295])),
   }
 }
 

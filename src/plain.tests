@@ -250,7 +250,8 @@ pub fn clips(samples: [i16], rate: Int, settings: Settings, lengths: ClipSetting
     levels.push(if heard > 0 { strength } else { 0.0 })
   }
 
-  cut(calls, levels, hop, samples.size, lead_in, tail, longest)
+  shortest = Int(lengths.shortest_ms) * rate / 1000
+  cut(calls, levels, hop, samples.size, lead_in, tail, longest, shortest)
 }
 
 // Returns the top of a note at the last frame, or 0, and whether that's a steady tone.
@@ -280,6 +281,7 @@ pub fn cut(
   lead_in: Int,
   tail: Int,
   longest: Int,
+  shortest: Int,
 ) -> List<Clip> {
   var stretches = List<(Int, Int)>()
   for call in calls {
@@ -292,14 +294,18 @@ pub fn cut(
     }
   }
 
-  var clips = List<Clip>()
+  var pieces = List<(Int, Int)>()
   for (first, last) in stretches {
-    for start in first..last by longest {
-      end = min(start + longest, last)
-      heard = levels[min(start / hop, levels.size - 1)..min(end.ceil_div(hop), levels.size)]
-      onset_count = calls.count(call => start <= call.onset < end)
-      clips.push(Clip { start, end, onset_count, strength: heard.max() else 0.0 })
-    }
+    for start in first..last by longest { pieces.push((start, min(start + longest, last))) }
+  }
+
+  var clips = List<Clip>()
+  for i, (start, piece_end) in pieces {
+    limit = min(pieces.get(i + 1)?.0 else size, start + longest)
+    end = if piece_end - start < shortest { min(start + shortest, limit) } else { piece_end }
+    heard = levels[min(start / hop, levels.size - 1)..min(end.ceil_div(hop), levels.size)]
+    onset_count = calls.count(call => start <= call.onset < end)
+    clips.push(Clip { start, end, onset_count, strength: heard.max() else 0.0 })
   }
 
   clips

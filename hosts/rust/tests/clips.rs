@@ -57,7 +57,12 @@ fn many_batches_and_bands_get_the_live_clips_each_with_its_own_settings() {
     let bands: Vec<_> = (0..11)
         .map(|n| {
             let usual = band(700 * n, 700 * n + 200 + 30 * n * n);
-            let lengths = ClipSettings { lead_in_ms: 7 * n, tail_ms: n * n, longest_ms: 1 + 8 * n * n, shortest_ms: 0 };
+            let lengths = ClipSettings {
+                lead_in_ms: 7 * n,
+                tail_ms: n * n,
+                longest_ms: 1 + 8 * n * n,
+                shortest_ms: 150 * (n % 4),
+            };
             (Settings { min_gap_ms: 50 * n, trill_gap_ms: 10 * n, margin: 0.7, floor: 0.0, ..usual }, lengths)
         })
         .collect();

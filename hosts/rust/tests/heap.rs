@@ -58,15 +58,18 @@ fn feeding_blocks_of_any_length_leaves_the_heap_alone() {
 fn getting_clips_leaves_the_heap_alone() {
     let samples = demo::samples();
     let settings = Settings::with_defaults(Band { low_hz: 3_000, high_hz: 5_000 });
-    let mut clipper = Clipper::new(demo::SAMPLE_RATE, &settings, &ClipSettings::with_defaults()).unwrap();
-    let mut onsets = vec![0; clipper.room_for(samples.len()).unwrap()];
-    let mut clips = vec![Clip::with_defaults(0, 0); clipper.room_for_clips(samples.len()).unwrap()];
-    let (mut given, mut pending) = (0, 0);
-    let while_feeding = heap_calls_on_a_new_thread(|| {
-        for size in [0, 1, 256, 1_000, samples.len(), 50_000] {
-            given += clipper.feed(&samples[..size], &mut onsets, &mut clips).unwrap().clip_count;
-            pending += clipper.pending(&mut clips).unwrap();
-        }
-    });
-    assert_eq!((while_feeding, given, pending), (0, 3, 1));
+    for shortest_ms in [0, 2_000] {
+        let lengths = ClipSettings { shortest_ms, ..ClipSettings::with_defaults() };
+        let mut clipper = Clipper::new(demo::SAMPLE_RATE, &settings, &lengths).unwrap();
+        let mut onsets = vec![0; clipper.room_for(samples.len()).unwrap()];
+        let mut clips = vec![Clip::with_defaults(0, 0); clipper.room_for_clips(samples.len()).unwrap()];
+        let (mut given, mut pending) = (0, 0);
+        let while_feeding = heap_calls_on_a_new_thread(|| {
+            for size in [0, 1, 256, 1_000, samples.len(), 50_000] {
+                given += clipper.feed(&samples[..size], &mut onsets, &mut clips).unwrap().clip_count;
+                pending += clipper.pending(&mut clips).unwrap();
+            }
+        });
+        assert_eq!((while_feeding, given, pending), (0, 3, 1));
+    }
 }
