@@ -172,6 +172,22 @@ inline fn Clipper.advance(edit self, samples: [i16]) -> Frame? {
   require samples.size <= @detector.meter.missing
   require @detector.delivered + samples.size <= Size.largest()
 
+  spec was_missing = old @detector.meter.missing
+
+  // These spare `feed` from looking inside, which makes its proof long and unsteady.
+  claim @detector.delivered == old @detector.delivered + samples.size
+  claim @detector.stream() == old @detector.stream() + samples and @latency() == old @latency()
+  claim @detector.meter.missing
+    == if samples.size == was_missing { @latency() } else { was_missing - samples.size }
+  claim result is none or (samples.size == was_missing and @detector.delivered >= @latency())
+  claim @detector.reported
+    == if result?.beginning == :onset {
+      old @detector.reported + [@detector.delivered - @latency()]
+    } else {
+      old @detector.reported
+    }
+
+  claim @samples_to_keep() == old @samples_to_keep()
   claim identical(
     @given(),
     (old self).given() + if result is none { [] } else { @clipping.cutter.draft.finished() },

@@ -58,13 +58,14 @@ pub data Lengths {
 } where lead_in + tail < longest, shortest <= longest, trill_gap <= pause
 
 pub fn Lengths.new(sample_rate: SampleRate, settings: Settings, clips: ClipSettings) -> Lengths {
+  longest = Int(clips.longest_ms) * sample_rate / 1000
   Lengths {
     hop: frame_size_for(sample_rate) / 2,
     lead_in: Int(clips.lead_in_ms) * sample_rate / 1000,
     tail: Int(clips.tail_ms) * sample_rate / 1000,
-    longest: Int(clips.longest_ms) * sample_rate / 1000,
+    longest,
     // No clip may be longer than the longest, even if the shortest is set higher.
-    shortest: Int(min(clips.shortest_ms, clips.longest_ms)) * sample_rate / 1000,
+    shortest: min(Int(clips.shortest_ms) * sample_rate / 1000, longest),
     trill_gap: samples_in(settings.trill_gap_ms, sample_rate),
     pause: (Int(settings.trill_gap_ms) + spare_pause_ms) * sample_rate / 1000,
   }

@@ -31,6 +31,7 @@ pub type Cutter {
   claim @draft.clip.end >= min(@end, @position()) and @end <= @draft.clip.end + @lengths.longest
   // A clip only gets past its spans where no later span can reach.
   claim @draft.clip.end <= max(min(@end, @position()), @position() - @lengths.wait())
+  claim @end >= 0 and if @end == 0 { @draft.clip.end == 0 }
   claim @draft.clip.start == @draft.clip.end or @position() <= @draft.clip.end + @lengths.wait()
   claim @draft.clip.onset_count <= @position()
 
