@@ -10,7 +10,7 @@ must not panic
 import ./src/backdrop { Backdrop, lap_hops_for, rise_hops_for }
 import ./src/calls { Calls, Frame, is_swelling, min_gap_for, trill_gap_for }
 import ./src/clipping { Clipping, after_hearing, clipping_of, clips_in }
-import ./src/clips { Clip, are_clips_for }
+import ./src/clips { Clip, are_clips_for, are_long_enough }
 import ./src/cutter { most_per_frame }
 import ./src/flux { FluxMeter, Reading, reading_at }
 import ./src/hold { Hold, HoldLimits, Sound, hold_frames_for, swell_multiple_for }

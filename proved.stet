@@ -6,7 +6,7 @@ part src/proofs/rules
 import ./onsets { Clipper, Detector }
 import ./src/backdrop { earlier_level_in, is_far_louder_in, is_rising_in }
 import ./src/clipping { clipping_of, clips_in }
-import ./src/clips { are_clips_for }
+import ./src/clips { are_clips_for, are_long_enough }
 import ./src/flux { Reading }
 import ./src/model { Heard, Model }
 import ./src/threshold { smaller, wind_limit_in, within }
@@ -43,6 +43,17 @@ pub proof fn every_onset_is_in_one_clip(model: Model, clips: ClipSettings, sampl
   )
 
   clips_count_the_onsets(model, clips, model.readings_in(samples))
+}
+
+// A clip is under the shortest clip only if it has run into the next clip or the stream's end, or
+// has the longest length.
+pub proof fn no_clip_is_needlessly_short(model: Model, clips: ClipSettings, samples: [i16]) {
+  require samples.size <= Size.largest()
+
+  shortest = clips.shortest_ms * model.sample_rate / 1000
+  longest = clips.longest_ms * model.sample_rate / 1000
+
+  claim are_long_enough(clips_in(model, clips, samples), min(shortest, longest), samples.size)
 }
 
 // After a loud frame, nothing more is reported for as long as notes keep

@@ -129,6 +129,7 @@ export fn Clipper.pending(self, edit clips: [Clip]) -> Size {
   claim terminates
 
   spec longest = @clip_settings.longest_ms * @detector.sample_rate / 1000
+  spec shortest = @clip_settings.shortest_ms * @detector.sample_rate / 1000
 
   claim result <= clips.size
   claim identical(
@@ -136,6 +137,7 @@ export fn Clipper.pending(self, edit clips: [Clip]) -> Size {
     clips_in(@detector.model, @clip_settings, @detector.stream()),
   )
   claim are_clips_for(@given() + clips[..result], @detector.reported, @samples_delivered(), longest)
+  claim are_long_enough(@given() + clips[..result], min(shortest, longest), @samples_delivered())
   claim every clip in clips[..result] { @is_in_time(clip, @samples_delivered()) }
 
   rest = @clipping.cutter.ended_at(@samples_delivered())

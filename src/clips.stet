@@ -38,6 +38,14 @@ pub spec fn are_clips_for(clips: [Clip], onsets: [Size], stream_size: Int, longe
     }
 }
 
+// Whether each clip has the shortest length, or else has run into the next one or into `end`.
+pub spec fn are_long_enough(clips: [Clip], shortest: Int, end: Int) -> Bool {
+  every i, clip in clips {
+    clip.end - clip.start >= shortest
+      or clip.end == if i + 1 < clips.size { clips[i + 1].start } else { end }
+  }
+}
+
 // A whistle hides the start of the next one for up to about this long after the trill gap, so a
 // call waits that much longer for another note. With a hop more, it has to stay under 100 ms.
 const spare_pause_ms = 70

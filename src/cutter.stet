@@ -1,7 +1,7 @@
 // Joins spans into stretches, divides those into clips and lengthens the short ones, a frame at a
 // time. Positions are in samples, and a frame stands for the hop after its middle.
 
-import ./clips { Clip, Lengths, are_clips_for, are_in_order }
+import ./clips { Clip, Lengths, are_clips_for, are_in_order, are_long_enough }
 import ./flux { Hop }
 import ./threshold { larger }
 
@@ -34,6 +34,7 @@ pub type Cutter {
   claim @end >= 0 and if @end == 0 { @draft.clip.end == 0 }
   claim @draft.clip.start == @draft.clip.end or @position() <= @draft.clip.end + @lengths.wait()
   claim @draft.clip.onset_count <= @position()
+  claim @draft.has_lengthened()
 
 // `position` is the middle of the first frame.
 pub fn Cutter.new(lengths: Lengths, position: Size) -> Cutter {
@@ -109,6 +110,7 @@ pub fn Cutter.ended_at(self, stream_size: Size) -> Draft {
   claim terminates
   claim identical(result.given, @draft.given + result.finished())
   claim are_clips_for(result.given, @draft.onsets, stream_size, @lengths.longest)
+  claim are_long_enough(result.given, @lengths.shortest, stream_size)
   claim result.has_finished_since(@position() - @lengths.wait())
 
   var rest = @draft
@@ -134,6 +136,7 @@ pub type Draft {
   claim @count <= most_per_frame and identical(@given, @earlier + @done[..@count])
   claim @longest > 0 and 0 <= @clip.end - @clip.start <= @longest
   claim are_in_order(@given)
+  claim @shortest <= @longest
   claim every clip in @given {
     clip.end <= @clip.start
       and clip.end - clip.start <= @longest
@@ -156,6 +159,12 @@ spec fn Draft.is_open(self) -> Bool {
   @clip.end - @clip.start < @longest and every onset in @onsets { onset < @clip.end }
 }
 
+// Whether each finished clip is long enough, or has run into the next. An empty draft isn't a clip,
+// so none can have run into that.
+spec fn Draft.has_lengthened(self) -> Bool {
+  are_long_enough(@given, @shortest, if @clip.start < @clip.end { @clip.start } else { -1 })
+}
+
 // An empty draft isn't a clip, so there's nothing to lengthen.
 inline fn Draft.is_short(self) -> Bool { 0 < @clip.end - @clip.start < @shortest }
 
@@ -176,11 +185,16 @@ inline fn Draft.extend_to(edit self, end: Size, levels: Levels) {
   proved require end <= @clip.end or levels.position - @clip.end <= levels.reach()
   proved require end - @clip.start < (most_per_frame + 1 - @count) * @longest
 
+  spec was_long_enough = old are_long_enough(@given, @shortest, @clip.start)
+
   claim @follows(old self) and @is_open() and @clip.end == max(old @clip.end, end)
+  claim if end <= old @clip.end { identical(self, old self) }
+  claim if end > old @clip.end and was_long_enough { @has_lengthened() }
 
   while @clip.end < end {
     invariant @follows(old self) and @clip.end - @clip.start < @longest
-    invariant @clip.end <= max(old @clip.end, end)
+    invariant identical(self, old self) or old @clip.end < @clip.end <= end
+    invariant if @clip.end > old @clip.end and was_long_enough { @has_lengthened() }
     decreases end - @clip.end
 
     to = min(end, @clip.start + @longest)
