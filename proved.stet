@@ -5,7 +5,7 @@ part src/proofs/rules
 
 import ./onsets { Clipper, Detector }
 import ./src/backdrop { earlier_level_in, is_far_louder_in, is_rising_in }
-import ./src/clipping { clipping_of, clips_in }
+import ./src/clipping { a_shortest_clip_only_adds, clipping_of, clips_in }
 import ./src/clips { are_clips_for, are_long_enough }
 import ./src/flux { Reading }
 import ./src/model { Heard, Model }
@@ -54,6 +54,21 @@ pub proof fn no_clip_is_needlessly_short(model: Model, clips: ClipSettings, samp
   longest = clips.longest_ms * model.sample_rate / 1000
 
   claim are_long_enough(clips_in(model, clips, samples), min(shortest, longest), samples.size)
+}
+
+// Every sample that's kept with no shortest clip is still kept with one.
+pub proof fn a_shortest_clip_loses_no_sample(model: Model, clips: ClipSettings, samples: [i16]) {
+  require samples.size <= Size.largest()
+
+  without = clips_in(model, ClipSettings { ..clips, shortest_ms: 0 }, samples)
+
+  claim every sample: Int {
+    if any clip in without { clip.has(sample) } {
+      any clip in clips_in(model, clips, samples) { clip.has(sample) }
+    }
+  }
+
+  a_shortest_clip_only_adds(model, clips, model.readings_in(samples))
 }
 
 // After a loud frame, nothing more is reported for as long as notes keep

@@ -1,8 +1,10 @@
 // Turns one band's frames into clips. The recorder and the desk both use it.
 
+part proofs/clipping
+
 import ./calls { Frame }
 import ./clips { Clip, Lengths, are_clips_for }
-import ./cutter { Cutter }
+import ./cutter { Cutter, Step }
 import ./flux { Reading }
 import ./model { Model }
 import ./spans { Spans }
@@ -27,6 +29,11 @@ pub fn Clipping.new(sample_rate: SampleRate, settings: Settings, clips: ClipSett
 
   spans = Spans(sample_rate, settings, clips)
   Clipping { cutter: Cutter(spans.lengths, first_middle * spans.lengths.hop), spans }
+}
+
+// Whether `other` has heard the same with no shortest clip, and keeps nothing that this doesn't.
+pub spec fn Clipping.adds_shortest_to(self, other: Clipping) -> Bool {
+  @spans.adds_shortest_to(other.spans) and @cutter.adds_shortest_to(other.cutter)
 }
 
 // Whether the end of another frame can be counted.

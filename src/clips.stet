@@ -79,6 +79,11 @@ pub fn Lengths.new(sample_rate: SampleRate, settings: Settings, clips: ClipSetti
   }
 }
 
+// Whether `other` is the same, but with no shortest clip.
+pub spec fn Lengths.adds_shortest_to(self, other: Lengths) -> Bool {
+  other == Lengths { ..self, shortest: 0 }
+}
+
 // How long after a clip's end another note, or another onset's lead-in, can still add to it.
 pub fn Lengths.wait(self) -> Size { max(@lead_in, @pause) }
 

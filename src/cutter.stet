@@ -35,6 +35,9 @@ pub type Cutter {
   claim @draft.clip.start == @draft.clip.end or @position() <= @draft.clip.end + @lengths.wait()
   claim @draft.clip.onset_count <= @position()
   claim @draft.has_lengthened()
+  claim if @lengths.shortest == 0 and @draft.clip.start < @draft.clip.end {
+    @draft.clip.end <= @end
+  }
 
 // `position` is the middle of the first frame.
 pub fn Cutter.new(lengths: Lengths, position: Size) -> Cutter {
@@ -74,6 +77,12 @@ pub inline fn Cutter.hear(edit self, step: Step) {
   claim identical(@draft.given, old @draft.given + @draft.finished())
   claim @draft.has_finished_since(middle - @lengths.wait())
 
+  // Only a shortest clip adds anything to the spans.
+  claim every sample: Int {
+    is_due = (old self).draft.keeps(sample) or (old self).is_spanned_by(step, sample)
+    if is_due { @draft.keeps(sample) } else { @lengths.shortest > 0 or not @draft.keeps(sample) }
+  }
+
   (at, next) = (@position(), @position() + @lengths.hop)
   @levels.push(step.level)
   @draft.forget_finished()
@@ -101,6 +110,25 @@ pub inline fn Cutter.hear(edit self, step: Step) {
   }
 }
 
+// Whether the next frame makes it certain that a sample is in a span. Samples that were certain
+// before it may be left out.
+pub spec fn Cutter.is_spanned_by(self, step: Step, sample: Int) -> Bool {
+  (at, next) = (@position(), @position() + @lengths.hop)
+  (from, start) = (min(@end, at), @lengths.span_start(at))
+  is_in_new_span = (if start > step.spans_end { start } else { from }) <= sample
+    and sample < min(max(step.spans_end, min(next + @lengths.tail, start + @lengths.longest)), next)
+  from <= sample < min(step.spans_end, next) or (step.is_onset and is_in_new_span)
+}
+
+// Whether `other` has the same spans but no shortest clip, and keeps nothing that this doesn't.
+pub spec fn Cutter.adds_shortest_to(self, other: Cutter) -> Bool {
+  @lengths.adds_shortest_to(other.lengths)
+    and (@end, @position()) == (other.end, other.position())
+    and every sample: Int {
+      if other.draft.keeps(sample) { @draft.keeps(sample) }
+    }
+}
+
 // Returns the draft as it would be if the stream ended before the next frame. Its finished clips
 // are those that were still to come.
 pub fn Cutter.ended_at(self, stream_size: Size) -> Draft {
@@ -111,6 +139,12 @@ pub fn Cutter.ended_at(self, stream_size: Size) -> Draft {
   claim identical(result.given, @draft.given + result.finished())
   claim are_clips_for(result.given, @draft.onsets, stream_size, @lengths.longest)
   claim are_long_enough(result.given, @lengths.shortest, stream_size)
+  claim every sample: Int {
+    is_due = @draft.keeps(sample) or min(@end, @position()) <= sample < min(@end, stream_size)
+    is_kept = any clip in result.given { clip.has(sample) }
+    if is_due { is_kept } else { @lengths.shortest > 0 or not is_kept }
+  }
+
   claim result.has_finished_since(@position() - @lengths.wait())
 
   var rest = @draft
@@ -148,6 +182,10 @@ pub type Draft {
   claim @clip.onset_count == @onsets.count(onset => onset >= @clip.start)
 
 pub fn Draft.finished(self) -> [Clip] { @done[..@count] }
+
+pub spec fn Draft.keeps(self, sample: Int) -> Bool {
+  @clip.has(sample) or any clip in @given { clip.has(sample) }
+}
 
 // Whether no clip that has just been finished ends before this.
 pub spec fn Draft.has_finished_since(self, position: Int) -> Bool {
@@ -190,11 +228,18 @@ inline fn Draft.extend_to(edit self, end: Size, levels: Levels) {
   claim @follows(old self) and @is_open() and @clip.end == max(old @clip.end, end)
   claim if end <= old @clip.end { identical(self, old self) }
   claim if end > old @clip.end and was_long_enough { @has_lengthened() }
+  claim every sample: Int {
+    @keeps(sample) == ((old self).keeps(sample) or old @clip.end <= sample < end)
+  }
 
   while @clip.end < end {
     invariant @follows(old self) and @clip.end - @clip.start < @longest
     invariant identical(self, old self) or old @clip.end < @clip.end <= end
     invariant if @clip.end > old @clip.end and was_long_enough { @has_lengthened() }
+    invariant every sample: Int {
+      @keeps(sample) == ((old self).keeps(sample) or old @clip.end <= sample < @clip.end)
+    }
+
     decreases end - @clip.end
 
     to = min(end, @clip.start + @longest)

@@ -44,6 +44,12 @@ pub spec fn Spans.is_before(self, at: Int) -> Bool {
     and @has_counted(@under, at)
 }
 
+// Whether `other` has heard the same, but has no shortest clip.
+pub spec fn Spans.adds_shortest_to(self, other: Spans) -> Bool {
+  @lengths.adds_shortest_to(other.lengths)
+    and identical(other, Spans { ..self, lengths: other.lengths })
+}
+
 spec fn Spans.has_counted(self, maybe: Call?, at: Int) -> Bool {
   call = maybe else return true
   onset = call.onset else return call.end <= at
