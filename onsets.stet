@@ -138,6 +138,7 @@ export simd fn Detector.feed(edit self, block: [i16], edit onsets: [Size]) -> Si
 
   var count = 0, at = 0
   while at < block.size {
+    // The count keeps up with the block, and the hop stays as it is.
     invariant @delivered == old @delivered + at and @latency() == old @latency()
 
     // The samples before `at` have been taken.

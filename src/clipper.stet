@@ -83,12 +83,16 @@ export simd fn Clipper.feed(
   var onset_count = 0, clip_count = 0, at = 0
   while at < block.size {
     invariant @detector.delivered == start + at and @latency() == old @latency()
+    invariant onset_count <= onsets.size and clip_count <= clips.size
+
+    // The samples before `at` have been taken.
     invariant @detector.stream() == old @detector.stream() + block[..at]
 
-    // All that the samples before `at` revealed has been written.
-    invariant onset_count <= onsets.size and clip_count <= clips.size
+    // All that they revealed has been written.
     invariant @detector.reported == old @detector.reported + onsets[..onset_count]
     invariant identical(@given(), (old self).given() + clips[..clip_count])
+
+    // None of it came late.
     invariant every onset in onsets[..onset_count] { onset > start - @latency() }
     invariant every clip in clips[..clip_count] {
       @is_in_time(clip, start) and clip.end <= start + at
