@@ -2,7 +2,7 @@
 
 ## Open questions
 A shortest clip can't always be reached without breaking rule 11, so in these three cases that rule wins. Is each what you want?
-- **The next clip starts too soon.** Clips never overlap, so the short one ends just where the next starts, and stays short. With a shortest clip of 3 s, chirps at 1 and 3 s give 0.75 to 2.75 s and 2.75 to 5.75 s. The audio that the first lacks is on the card, in the second. Joining the two, or starting the second later, would give fewer short clips, but would change a clip's first sample or one that was long enough.
+- **The next clip starts too soon.** Clips never overlap, so the short one ends just where the next starts, and stays short. With a shortest clip of 3 s, chirps at 1 and 3 s give 0.75 to 2.75 s and 2.75 to 5.75 s. The audio that the first lacks is on the card, in the second. Joining the two, or starting the second later, would give fewer short clips, but would move a clip's first sample, or change a clip that was long enough.
 - **The stream ends too soon.** The last clip ends with the stream, and stays short.
 - **The shortest clip is more than the longest.** Clips are lengthened only to the longest. Such settings could be refused instead.
 

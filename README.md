@@ -95,11 +95,14 @@ Each onset has a span, from the lead-in before it to the tail after its call's e
 |-|-|-|
 | `lead_in_ms` | 250 | This much is kept before an onset. |
 | `tail_ms` | 500 | This much is kept after a call's end. |
-| `longest_ms` | 10,000 | No clip is longer. It has to be more than the other two together. |
+| `longest_ms` | 10,000 | No clip is longer. It has to be more than the lead-in and the tail together. |
+| `shortest_ms` | 0 | A shorter clip keeps its start, and its end moves later until it's this long. It stops sooner at the next clip's start, the stream's end or `longest_ms`. |
+
+It's the finished clip that's measured against the shortest, so the remainder of a divided stretch is lengthened too. The added audio counts toward the clip's strength, but it's in no span, so it joins no clips and a dropped call there doesn't make the clip longer still. Since clips never overlap, **a clip can still be short**: with `shortest_ms: 3_000`, chirps at 1 and 3 s give 0.75 to 2.75 s and 2.75 to 5.75 s. What the first one lacks is then at the start of the second.
 
 A clip has its first sample `start`, and `end`, which is the first sample after it. Its `onset_count` can be 0 after a division. Its `strength` is the band's highest level while a call sounds in it, on the floor's scale, or 0 if none does.
 
-A clip comes no later than the block that takes the stream a lead-in, a trill gap and 100 ms past its end. It can begin up to `samples_to_keep()` before that block, which is about 10.3 s with the defaults. `pending` changes nothing, so you can ask at any time, but `feed` will still give those clips, and they may have grown by then. Either call refuses a buffer that's too short before anything changes.
+A clip comes no later than the block that takes the stream a lead-in, a trill gap and 100 ms past its end. It can begin up to `samples_to_keep()` before that block, which is about 10.3 s with the defaults. `pending` changes nothing, so you can ask at any time, but `feed` will still give those clips, and they may have grown by then. A lengthened one may also have given some of its added audio to the next clip. Either call refuses a buffer that's too short before anything changes.
 
 ## At the desk
 Add `stet_rescan = { path = "dist/rescan" }`. The future runs on any executor, or on `stet_rescan::stet::block_on`.
@@ -186,12 +189,15 @@ For every stream, however it's cut into blocks, and for all settings and sample 
 - An onset is never more than `latency()` samples before its block.
 - The cut of the blocks makes no difference to the onsets or the threshold. They're exactly those of the model in src/model.stet, which sees only the samples and the settings.
 
-A `Clipper` has the same onsets and threshold. Of the clips that it has given, with those that are pending:
+A `Clipper` has the same onsets and threshold, whatever its clip settings. Of the clips that it has given, with those that are pending:
 - Every onset is in exactly one, and each clip's `onset_count` is right.
 - They're in order, and none is empty, overlaps another, is longer than the longest clip or goes past the samples delivered so far.
 - None begins more than `samples_to_keep()` before the block that gives it, or comes later than the block that takes the stream a lead-in, a trill gap and 100 ms past its end.
+- None is under the shortest clip, unless it has the longest length, or ends just where the next one starts or the stream ends.
 - They depend only on the samples and the settings, and not on the cut of the blocks or on asking for the pending ones.
 - `feed` and `pending` never allocate or free memory, never panic, and always return, so the room that they ask for is enough.
+
+Every sample that's kept with a shortest clip of 0 is kept with any other.
 
 `missed_onsets` returns just the onsets that are in no kept clip, and fails just when a kept clip is empty, out of order or overlapping.
 
@@ -214,7 +220,7 @@ The proofs speak of flux and thresholds, and not of birds or wind. The model als
 - That a real call's flux gets over the threshold, that a trill's notes keep its call going, that wind doesn't, that a note's end isn't a call, and that the threshold keeps ahead of gusts. The tests use made-up sounds, including two hours of gusts and a hundred long trills, and the defaults haven't been tried on field recordings.
 - That a sudden note of ten times the amplitude has five times the level, that one of under three times doesn't, and that neither a gust nor the rest of one note's rise begins a call that way. That's tried over made-up crickets and winds.
 - That a held call is one onset and doesn't hide the next, and that gusts aren't taken for held calls. That's tried on a few hundred made-up calls, and on rough gusts in three bands.
-- Where a call ends, that a clip covers its spans and nothing else, and how strong it is. That's tried on a few hundred made-up calls, in gusts and over crickets, and compared to the last bit with a plain version in src/plain.tests.
+- Where a call ends, that a clip covers its spans and nothing else but what it needs to reach the shortest clip, and how strong it is. That's tried on a few hundred made-up calls, in gusts and over crickets, and compared to the last bit with a plain version in src/plain.tests.
 - That the spectrum and the flux agree with a plain Fourier transform.
 - That the onsets and thresholds are, to the last bit, those of the plain detector in src/plain.tests, which shares no code with the library. That's tried at every size of frame, from 1,000 to 1,000,000 samples a second.
 - That a WAV header is understood: its rate, its channels, and where its samples begin and end. That includes a file of over 4 GB.
