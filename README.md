@@ -187,33 +187,44 @@ For every stream, however it's cut into blocks, and for all settings and sample 
 - The threshold is always between its floor and its ceiling.
 - `feed` never allocates or frees memory, never panics, and always returns.
 - An onset is never more than `latency()` samples before its block.
-- The cut of the blocks makes no difference to the onsets or the threshold. They're exactly those of the model in src/model.stet, which sees only the samples and the settings.
+- The onsets and the threshold depend only on the samples and the settings. They're exactly those of the model in src/model.stet.
 
 A `Clipper` has the same onsets and threshold, whatever its clip settings. Of the clips that it has given, with those that are pending:
 - Every onset is in exactly one, and each clip's `onset_count` is right.
 - They're in order, and none is empty, overlaps another, is longer than the longest clip or goes past the samples delivered so far.
-- None begins more than `samples_to_keep()` before the block that gives it, or comes later than the block that takes the stream a lead-in, a trill gap and 100 ms past its end.
+- None begins more than `samples_to_keep()` before the block that gives it.
+- None comes later than the block that takes the stream a lead-in, a trill gap and 100 ms past its end.
 - None is under the shortest clip, unless it has the longest length, or ends just where the next one starts or the stream ends.
 - They depend only on the samples and the settings, and not on the cut of the blocks or on asking for the pending ones.
 - `feed` and `pending` never allocate or free memory, never panic, and always return, so the room that they ask for is enough.
 
-Every sample that's kept with a shortest clip of 0 is kept with any other.
+Every sample that's kept with a shortest clip of 0 is kept with any other. That the clips hold a whole call, with its lead-in and its tail, is only tested.
+
+The rules about memory hold for the `stet_onsets` crate. The same calls in `stet_rescan` may allocate.
 
 `missed_onsets` returns just the onsets that are in no kept clip, and fails just when a kept clip is empty, out of order or overlapping.
 
 If a rescan succeeds, on any number of cores:
-- Each band has exactly the onsets that a live detector would report for the chosen channel, with that band's settings. With clips, it has exactly the live clips too. This assumes that the file doesn't change while it's read.
-- Even if it does change, each band's onsets from `rescan` are in order, at least that band's minimum gap apart, and before the report's `sample_count`.
+- Each band has exactly the onsets that a live detector would report for the chosen channel, with that band's settings. With clips, it has exactly the live clips too. This assumes that the file doesn't change while it's read. Finding the samples from its header is only tested.
+- Even if the file does change, each band's onsets from `rescan` are in order, at least that band's minimum gap apart, and before the report's `sample_count`.
 
 Each band's threshold in a rescan stays between that band's own floor and ceiling. A rescan writes no file, and no file can make it panic. Whatever a WAV header says, the samples that are scanned are inside the file.
 
-These hold both live and in a rescan, and are stated in proved.stet. A *loud* frame is one that could begin a call: its flux is over the threshold, and its level is rising. A *note* is a frame whose flux is enough to keep a call going. A frame's *rise* is the 22 ms before it, to the nearest half frame. NOTES.md has the details.
-- A trill is one call. After a loud frame, nothing more is reported for as long as notes keep coming within the trill gap. The only exception is a loud frame whose level is over five times each one in the trill gap before its rise, and never while the note that began a call is still rising.
-- No faint sound hides a loud frame whose level is over five times each one in the second before it, or in two trill gaps if that's longer, leaving out its rise. It's reported, unless there was an onset within the minimum gap or the trill gap, or a note that has already begun a call is still rising.
-- A loud frame is reported, unless there was a note within the trill gap before it, or an onset within the minimum gap.
+The rules for what's reported are about *frames*, which are slices of 10 to 20 ms of the stream. NOTES.md has the details of these words:
+- A frame's *level* is how loud the band is in it.
+- A frame is *loud* if its flux is over the threshold and its level is at least 5% over the last frame's. While the threshold is at its ceiling, the flux alone decides.
+- A frame is *active* if its flux is enough to keep a call going. Outside a call, that means over the threshold, and during one it can take less.
+- A frame *leaps over* an earlier stretch if its level is over five times every level there. The stretch ends about 22 ms before the frame, to leave out a note's own rise.
+
+They hold both live and in a rescan, and are stated in proved.stet:
 - Nothing but a loud frame is reported.
+- A loud frame is reported, unless there was an active frame within the trill gap before it, or an onset within the minimum gap.
+- A trill is one call. What's proved is that after a loud frame, nothing more is reported while active frames keep coming within the trill gap. The only exception is a loud frame that leaps over the trill gap before it, once the note that began the call has stopped rising.
+- No faint sound hides a loud frame that leaps over the second before it, or over two trill gaps if that's longer. It's reported, unless there was an onset within either gap, or a note that has already begun a call is still rising.
 - Whatever the sound, onsets are more than the trill gap apart.
-- The threshold moves at the wind's pace, unless in the last 5 s and a trill gap a loud frame had over three times the level before its rise.
+- The rule for held calls leaves gradual gusts alone. It can only lower the threshold for 5 s and a trill gap after a loud frame that had over three times the level of 22 ms earlier.
+
+Which of a real call's frames are loud or active is only tested. So these rules don't stop a trill from being counted twice, or a call from being missed, when an earlier sound has raised the threshold. REVIEWS.md has cases of both, such as a whistle that leads into a trill.
 
 ## What's only tested
 The proofs speak of flux and thresholds, and not of birds or wind. The model also uses the code's own arithmetic for the FFT, for a bin's rise, for the wind's limit and for how far the threshold moves, so a slip there would be in both. That leaves these to tests:
