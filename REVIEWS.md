@@ -47,3 +47,53 @@ These follow the written rules, or are near enough that you may accept them.
 - **Should the soft buzz that ends a song be kept?** Take bug 1's whistle, and then 150 notes of 18 ms at 4,500 Hz and amplitude 0.045, one each 20 ms from 1.3 s. The song ends at 4.3 s, and its clip at 1.8 s. README.md gives this as a limit.
 - **Is a loud whistle just outside the band a call?** One from 1 to 3 s, at 2,500 Hz and amplitude 0.5, gives an onset at its start and another at its end, each with a clip of strength 0.005.
 - **Is an echoing trill that's counted twice acceptable?** It happened for 5 of 600, whose echoes halved every 50 to 90 ms. README.md's limits don't mention it.
+
+## 2027-01-08, a second review, at 1435bf2
+
+Five more bugs, numbered on from the first review's. In the worst two, a bird that repeats a whistle is lost for as long as it sings.
+
+### What was tried
+Both released crates, from a Rust caller and through `hedge`. All sounds were made up.
+- Series of whistles through a gust, streams that start during a call or with silence, dropouts, rain, wind that overloads the recorder, and trills of two minutes.
+- 24,000 random sounds with a known answer, many with other margins, gaps and bands than the defaults: glides, wavering notes, songs, trills in gusts, and calls after others or over a faint sound.
+- 500 rescans at once on one thread, rescans on 32 threads, 3,000 that were dropped, limits on memory, 1,000 bands, odd paths, and a file that was replaced during its rescan. Each that was awaited gave the right answer or an error, and none left a file open.
+- Three days live through one `Clipper`. It had the right number of onsets, every clip began where it should, and no block took over 1 ms.
+
+### Bugs, worst first
+Inputs are as in the first review, unless they say otherwise. Each was seen both live and from a file.
+
+**5. After one gust, a bird that repeats a whistle isn't heard again, though the air is calm.**
+- Input, of 120 s: 35 notes of 3 s at 3,800 Hz and amplitude 0.1, one each 3.4 s from 1 s, which fade in over 20 ms. From 4 to 10 s there's one gust, in which the hiss's RMS at t seconds is 0.001 + 0.05 sin²(π (t − 4) / 6).
+- Right answer: an onset at each of the 32 whistles from 11.2 s on. The gust may hide the one at 7.8 s, but a call of up to 3 s doesn't hide the next (rule 10), and a sudden call that stands clear of the wind is reported (rule 5). With no gust, all 35 are.
+- It gave: onsets at 1.003 and 4.4 s, and then **no onset and no clip for the last 112 s**, in ten of ten draws of the hiss.
+- This is common. With a gust of 0.1, it happened for a fade of 3 ms too, and for whistles of 1 s each 1.5 s. With one of 0.2, it happened for whistles of 0.5 s each 1.25 s, and in half of the draws for chirps of 150 ms each 0.6 s.
+
+**6. A stream that starts during a whistle loses the calls after it too.**
+- Input, of 91 s: 100 notes of 0.5 s at 3,800 Hz and amplitude 0.1, one each 0.9 s from 0 s.
+- Right answer: 99 onsets, from 0.9 s. NOTES.md leaves out only the call that's already sounding, and that one mustn't hide the next (rule 10). If the notes start at 0.05 s, all 100 are reported.
+- It gave: **no onset and no clip at all**.
+- One whistle is enough to hide another bird. After a note of amplitude 0.3 from 0 to 1 s, a note of 150 ms at 1.5 s, at 4,500 Hz and amplitude 0.2, gets no onset.
+- This is common where a recording is split into files. Three series of whistles were each cut at five places inside a whistle, and none of the 15 had an onset.
+
+**7. With a margin of 4, a faint steady tone hides a call ten times as loud.**
+- Input, of 20 s, with the margin of 4 that README.md suggests for gusts: a note from 1 s to the end, at 4,500 Hz and amplitude 0.01. Over it, a note of 150 ms at 15 s, at 3,600 Hz and amplitude 0.1, which fades in over 20 ms.
+- Right answer: onsets at 1 and 15 s, as with the default margin. Rule 8 makes no exception for the margin.
+- It gave: **no onset and no clip at 15 s**, in 20 of 20 draws.
+- This is at the rule's edge. An amplitude of 0.11 is heard, and so is a fade of 10 ms. With a margin of 5, even 0.12 is missed.
+
+**8. With a narrow band and a long trill gap, a call can be missed 10 s after the last.**
+- Input, of 200 s, with a band of 3,700 to 3,900 Hz, a trill gap of 3,000 ms and a steady hiss of RMS 0.01: 20 notes of 150 ms at 3,800 Hz and amplitude 0.02, one each 10 s from 1 s.
+- Right answer: 20 onsets, since both gaps have long passed (rule 10). With a trill gap of 1,500 ms or less, every note is reported.
+- It gave: in ten draws, **no onset for 2 of the 200 notes**. With a margin of 2 it missed 10, and with that margin and an amplitude of 0.015 it missed 49.
+- This is rare, and takes unusual settings.
+
+**9. A chirp in the first 30 ms of a stream gets a clip of 10 s.**
+- Input, of 20 s, with a steady hiss of RMS 0.02: a note of 150 ms at 0.025 s, at 3,800 Hz and amplitude 0.04.
+- Right answer: a clip from 0 to about 0.68 s. The note stops at once, and the wind never rises. The same note at 0.04 s gets 0 to 0.692 s.
+- It gave: **0 to 10 s**, in ten of ten draws. Nothing is lost but room on the card.
+
+### For the owner to decide
+- **Should gusts that overload the recorder cost clips?** Take ten minutes at 16,000 samples a second of the rumble in src/scenes.tests, with an RMS of 0.5 sin²(π t / 10), so that 1% of the samples are cut off at full scale. A band of 500 to 1,500 Hz gives 233 onsets and keeps 214 s, and with a margin of 4 it still keeps 141 s. That follows the rule for sudden noises, but goes against rule 6. A floor of 0.02 stopped it, which README.md doesn't suggest.
+- **Should rain be kept?** Three clicks a second at random, each a noise of RMS 0.01 to 0.1 that dies away in a few milliseconds, keep 105 s of 120. NOTES.md says that a knock is a call, but README.md doesn't warn that a wet day could fill the card.
+- **Should silence at a stream's start be skipped?** If a recorder's first 1,024 samples are 0, a steady hiss of RMS 0.005 after them gives an onset and a clip of 10 s.
+- **May a call that overloads the recorder count twice with both gaps at 0?** Seven of about 400 notes of twice full scale gave two to four onsets, against rule 9. None did with the default gaps.
