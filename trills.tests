@@ -1,6 +1,7 @@
 // Trills, and the calls around them. Each scene is heard live and from a file.
 
-import ./listening { clips_in, expect_calls, expect_clips }
+import random
+import ./listening { clips_in, expect_calls, expect_clips, pick, quiet_hedge, rates }
 import ./src/scenes { Scene }
 
 fn hedge(rate: Int, seed: Int) -> Scene {
@@ -16,4 +17,44 @@ test "a faint call is heard after a fast trill" {
   scene.add_note(at, 0.15, 4_500.0, amplitude)
   expect_calls(scene, [1.0, at])
   expect_clips(clips_in(scene), scene.rate, [(0.75, at + 0.65, 2, 0.3)])
+}
+
+// Adds notes at a steady pace and loudness, and returns when the last one stops.
+fn add_notes(
+  edit scene: Scene,
+  at: F64,
+  length: F64,
+  period: F64,
+  share: F64,
+  amplitude: F64,
+) -> F64 {
+  var time = at
+  while time < at + length {
+    scene.add_note(time, share * period, 4_000.0, amplitude)
+    time += period
+  }
+
+  time - (1.0 - share) * period
+}
+
+test "no trill hides a call that's heard after a whistle of its length and loudness" {
+  set_time_limit(120s)
+
+  // Half of them have about one note in each 22 ms, so that a note is compared with the last one.
+  var rng = random.new(each(0..150))
+  period = if rng.chance(0.5) {
+    0.016 + 0.008 * rng.float()
+  } else {
+    0.008 * F64(23).pow(rng.float())
+  }
+
+  (length, amplitude) = (0.3 + 2.5 * rng.float(), 0.02 * F64(30).pow(rng.float()))
+  var trill = quiet_hedge(pick(edit rng, rates), length + 1.2), whistle = copy trill
+  end = add_notes(edit trill, 0.5, length, period, 0.3 + 0.68 * rng.float(), amplitude)
+  whistle.add_note(0.5, end - 0.5, 4_000.0, amplitude)
+  var scenes = [whistle, trill]
+  for edit scene in scenes {
+    scene.add_note(end + 0.3, 0.15, 4_500.0, 0.005)
+    expect_calls(scene, [0.5, end + 0.3])
+  }
 }
