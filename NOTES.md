@@ -39,8 +39,8 @@ A shortest clip can't always be reached without breaking rule 11, so in these th
 - The wind's limit is 4 to 16 times the band's lowest level in the last 16 frames, and is higher in a narrower band. Any more of a level isn't taken for wind.
 - The threshold meets a rising wind in about 0.1 s, and takes a second or more to come down, except in a hold. During a call it rises by at most 20 dB a second.
 - A frame that could begin a call is *sudden* if its level is over three times the one 22 ms before it. It starts or renews a *hold*, for 5 s and a trill gap. In a hold, the threshold is at most the margin times the band's recent peak, which goes back between half a trill gap and a whole one, and a few hops more.
-- A hold brings the threshold no lower than it was before the call, for as long as the flux shows that wind going on. Otherwise that limit sinks at the usual pace. The hold is over once the recent peak asks for under 1.75 times the limit.
-- A noise that swells on past its sudden rise is a gust, and ends the hold. It may reach about 1.7 times that rise in a band of 2 kHz, and less in a narrower one. A steady tone may swell to any level.
+- A hold brings the threshold no lower than it was before the call, for as long as the flux shows that wind going on. Otherwise that limit sinks at the usual pace. The hold is over once the recent peak asks for under 1.75 times the limit, but lasts at least three frames.
+- A noise that swells on past its sudden rise is a gust, and ends the hold. It may reach about 1.7 times that rise in a band of 2 kHz, and less in a narrower one. A trill's later notes are measured by its greatest rise. A steady tone may swell to any level.
 - In a hold, the steady frames of a far louder note don't raise the threshold while the call that it cut into goes on, so a cricket isn't counted again after a whistle.
 - A noise that starts all at once in the band, such as a knock or a sudden blast of wind, is reported as a call.
 - Wind that takes the flux over the threshold is reported as calls, as can happen with a low ceiling or a margin near 1. If it does so without a pause, that's one endless call, and only a far louder note is reported.

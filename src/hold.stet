@@ -12,7 +12,8 @@ import ./tuning { SampleRate }
 // A loud frame starts a hold if it's over this many times the level a rise before.
 const sudden = 3.0
 
-// The rest of a sudden rise is as rough as wind, so it's given this long.
+// The rest of a sudden rise is as rough as wind, and isn't in the recent peak yet, so it's given
+// this long.
 const settling_frames = 3
 
 // A call is held for up to 3 s, and this leaves time for its echo.
@@ -65,7 +66,7 @@ pub data Sound {
 pub data Hold {
   // If this is 0, there's no hold, and the other fields mean nothing.
   frames_left: Size = 0,
-  // How far the level rose at the latest sudden frame, or in a greater leap since.
+  // The greatest leap of the level, among the notes that can still be heard.
   leap: F64 = 0.0,
   // The threshold when the hold began.
   earlier_threshold: F64 = 0.0,
@@ -97,23 +98,28 @@ pub inline fn Hold.hear(
   leaps = sound.level > sudden * sound.earlier_level
   is_sudden = sound.is_loud & leaps
 
+  // A fast trill's notes leap only a little over each other, so its first leap has to last.
+  peak = larger(sound.level, sound.recent_peak)
+  lasting_leap = if @frames_left > 0 { smaller(@leap, peak) } else { 0.0 }
+  @leap = if is_sudden { lasting_leap } else { @leap }
+
   // A second bird can leap over the first without being loud, and that's no swell.
-  rise = sound.level - sound.earlier_level
-  @leap = if is_sudden | (leaps & (rise > @leap)) { rise } else { @leap }
+  @leap = if leaps { larger(sound.level - sound.earlier_level, @leap) } else { @leap }
   frames_left = if is_sudden { limits.frames } else { @frames_left }
+  has_settled = limits.frames - frames_left >= settling_frames
 
   // Going by the earlier level too lets a call step up to another note.
   rough_level = smaller(sound.level, level_per_flux * sound.flux)
-  has_swelled = (limits.frames - frames_left >= settling_frames)
-    & (smaller(rough_level, sound.earlier_level) > limits.swell_multiple * @leap)
+  has_swelled =
+    has_settled & (smaller(rough_level, sound.earlier_level) > limits.swell_multiple * @leap)
   is_held = (frames_left > 0) & (not has_swelled)
 
   over_rough = limits.margin * rough_level
   is_own_flux = over_rough > far_rougher * @earlier_threshold
   wind_target = if is_own_flux { 0.0 } else { smaller(over_rough, @earlier_threshold) }
   @wind_threshold = larger(pace.step(@wind_threshold, wind_target, false), limits.floor)
-  over_peak = limits.margin * larger(sound.level, sound.recent_peak)
-  is_over = over_peak <= nearly_back * @wind_threshold
+  over_peak = limits.margin * peak
+  is_over = has_settled & (over_peak <= nearly_back * @wind_threshold)
   @frames_left = if is_held & (not is_over) { frames_left - 1 } else { 0 }
 
   // If a whistle raised the threshold over a faint trill, that would be counted again after it.

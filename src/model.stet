@@ -118,9 +118,10 @@ pub spec fn Model.held(self, before: Hold?, threshold: F64, sound: Sound) -> (Ho
 
   Sound { level, earlier_level, .. } = sound
   no_hold: (Hold?, F64) = (none, F64.infinity())
+  peak = larger(level, sound.recent_peak)
   renewed = Hold {
     frames_left: @hold_frames(),
-    leap: level - earlier_level,
+    leap: if before is some(earlier) { smaller(earlier.leap, peak) } else { 0.0 },
     earlier_threshold: before?.earlier_threshold else threshold,
     wind_threshold: before?.wind_threshold else threshold,
   }
@@ -142,8 +143,8 @@ pub spec fn Model.held(self, before: Hold?, threshold: F64, sound: Sound) -> (Ho
   }
 
   wind_threshold = larger(@pace().step(hold.wind_threshold, wind_target, false), floor)
-  over_peak = margin * larger(level, sound.recent_peak)
-  is_over = over_peak <= 1.75 * wind_threshold or hold.frames_left <= 1
+  over_peak = margin * peak
+  is_over = (has_settled and over_peak <= 1.75 * wind_threshold) or hold.frames_left <= 1
   most = larger(over_peak, wind_threshold)
   (
     if is_over {

@@ -113,6 +113,7 @@ pub fn detect(samples: [i16], rate: Int, settings: Settings) -> Heard {
       backdrop = levels[..max(levels.size - rise_hops, 0)].last_items(
         2 * lap_hops + (levels.size - 1) % lap_hops + 1
       )
+      recent_peak = backdrop.last_items(lap_hops + (levels.size - 1) % lap_hops + 1).max() else 0.0
       is_loud = flux > threshold and (not is_steady or threshold == settings.ceiling)
       var begins = is_loud
       if last_rise is some(rise) and at - rise <= trill_gap {
@@ -152,7 +153,7 @@ pub fn detect(samples: [i16], rate: Int, settings: Settings) -> Heard {
       if is_loud and level > 3.0 * earlier {
         held = Held {
           frame: n,
-          leap: level - earlier,
+          leap: min(held?.leap else 0.0, max(level, recent_peak)),
           earlier_threshold: held?.earlier_threshold else threshold,
           wind_threshold: held?.wind_threshold else threshold,
         }
@@ -169,11 +170,12 @@ pub fn detect(samples: [i16], rate: Int, settings: Settings) -> Heard {
         if target > 3.0 * call.earlier_threshold { target = 0.0 }
         target = min(target, call.earlier_threshold)
         wind_threshold = max(moved(call.wind_threshold, target, seconds), settings.floor)
-        recent = backdrop.last_items(lap_hops + (levels.size - 1) % lap_hops + 1)
-        over_peak = settings.margin * max(level, recent.max() else 0.0)
+        over_peak = settings.margin * max(level, recent_peak)
         next = min(next, max(over_peak, wind_threshold))
         if has_cut_in and rough < level { next = min(next, threshold) }
-        if over_peak > 1.75 * wind_threshold { held = Held { ..call, wind_threshold } }
+        if n - call.frame < 3 or over_peak > 1.75 * wind_threshold {
+          held = Held { ..call, wind_threshold }
+        }
       }
     }
 
