@@ -58,3 +58,23 @@ test "no trill hides a call that's heard after a whistle of its length and loudn
     expect_calls(scene, [0.5, end + 0.3])
   }
 }
+
+fn whistle_and_trill(rate: Int, seed: Int) -> Scene {
+  var scene = hedge(rate, seed)
+  scene.add_note(1.0, 0.3, 3_800.0, 0.3)
+  for note in 0..30 { scene.add_note(1.35 + 0.06 * F64(note), 0.03, 4_500.0, 0.03) }
+  scene
+}
+
+test "a whistle that leads into a trill is one call, and its clip holds the trill" {
+  scene = whistle_and_trill(each(48_000, 44_100, 16_000), each(1, 2))
+  expect_calls(scene, [1.0])
+  expect_clips(clips_in(scene), scene.rate, [(0.75, 3.62, 1, 0.3)])
+}
+
+test "a far louder note is heard over the trill that follows a whistle" {
+  var scene = whistle_and_trill(48_000, each(1..=3))
+  scene.add_note(2.3, 0.15, 3_500.0, 0.6)
+  expect_calls(scene, [1.0, 2.3])
+  expect_clips(clips_in(scene), scene.rate, [(0.75, 3.62, 2, 0.6)])
+}
