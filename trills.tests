@@ -78,3 +78,19 @@ test "a far louder note is heard over the trill that follows a whistle" {
   expect_calls(scene, [1.0, 2.3])
   expect_clips(clips_in(scene), scene.rate, [(0.75, 3.62, 2, 0.6)])
 }
+
+test "no trill is counted again partway through, whatever note leads into it" {
+  set_time_limit(120s)
+
+  var rng = random.new(each(0..150))
+  (length, amplitude) = (0.05 * F64(120).pow(rng.float()), 0.03 * F64(15).pow(rng.float()))
+  var scene = quiet_hedge(pick(edit rng, rates), length + 3.5)
+  scene.add_note(0.5, length, 3_500.0, amplitude, glide_hz: F64(pick(edit rng, [0, 0, 600])))
+
+  // The trill is anything from faint to as loud as that note.
+  (at, period) = (0.5 + length + 0.11 * rng.float(), 0.012 * F64(15).pow(rng.float()))
+  trill_amplitude = 0.006 * (amplitude / 0.006).pow(rng.float())
+  end = add_notes(edit scene, at, 2.0, period, 0.35 + 0.55 * rng.float(), trill_amplitude)
+  scene.add_note(end + 0.3, 0.15, 4_500.0, 0.01)
+  expect_calls(scene, [0.5, end + 0.3])
+}
