@@ -40,6 +40,7 @@ A shortest clip can't always be reached without breaking rule 11, so in these th
 - The threshold meets a rising wind in about 0.1 s, and takes a second or more to come down, except in a hold. During a call it rises by at most 20 dB a second.
 - A frame that could begin a call is *sudden* if its level is over three times the one 22 ms before it. It starts or renews a *hold*, for 5 s and a trill gap. In a hold, the threshold is at most the margin times the band's recent peak, which goes back between half a trill gap and a whole one, and a few hops more.
 - A hold brings the threshold no lower than it was before the call, for as long as the flux shows that wind going on. Otherwise that limit sinks at the usual pace. The hold is over once the recent peak asks for under 1.75 times the limit, but lasts at least three frames.
+- A held call has *just paused* while the recent peak is over the wind's limit and under the threshold. A note then takes its call up again, with the hold's limit as the call's lowest threshold. So a whistle and a trill that starts within half a trill gap of its end are one call. A trill that starts later may get an onset of its own, at its start.
 - A noise that swells on past its sudden rise is a gust, and ends the hold. It may reach about 1.7 times that rise in a band of 2 kHz, and less in a narrower one. A trill's later notes are measured by its greatest rise. A steady tone may swell to any level.
 - In a hold, the steady frames of a far louder note don't raise the threshold while the call that it cut into goes on, so a cricket isn't counted again after a whistle.
 - A noise that starts all at once in the band, such as a knock or a sudden blast of wind, is reported as a call.

@@ -223,27 +223,29 @@ inline fn Detector.advance(edit self, samples: [i16]) -> Frame? {
   }
 
   middle = @delivered - @meter.hop()
-  spec was_in_call = @model.is_in_call(before, middle)
-  prove @calls.is_in_call(middle) == was_in_call
+  was_in_call = @calls.is_in_call(middle)
+  prove was_in_call == @model.is_in_call(before, middle)
   last_level = @adaptive.wind.latest_levels[0]
   may_begin = is_swelling(reading.level, last_level, @adaptive.value, @adaptive.settings.ceiling)
   wind_limit = @adaptive.gauge_wind(reading.level)
   prove identical(@adaptive.wind.levels_in(0), before.levels + [reading.level])
   growth = @backdrop.hear([reading.level])
   prove identical(@backdrop.levels_in(0), before.levels + [reading.level])
-  beginning = @calls.hear(middle, flux, @adaptive.value, wind_limit, may_begin, growth)
+  has_just_paused = @hold.has_just_paused(growth.recent_peaks[0], wind_limit, @adaptive.value)
+  under_held = if has_just_paused { some(@hold.wind_threshold) } else { none }
+  beginning = @calls.hear(middle, flux, @adaptive.value, wind_limit, may_begin, growth, under_held)
   is_onset = beginning is :onset
   prove @calls.last_rise == after.last_rise and @calls.is_opening == after.is_opening
   prove after.onsets == if is_onset { @reported + [middle] } else { @reported }
   prove @calls.has_cut_in == after.has_cut_in
-  prove @calls.is_in_call(middle) == (was_in_call or @model.is_loud(before, reading))
+  prove @calls.is_in_call(middle) == (was_in_call or @model.is_rise(before, reading, flux, middle))
   sound = Sound {
     level: reading.level,
     flux,
     earlier_level: growth.earlier_levels[0],
     recent_peak: growth.recent_peaks[0],
     is_loud: flux > @adaptive.value and may_begin,
-    has_cut_in: @calls.has_cut_in and @calls.is_in_call(middle),
+    has_cut_in: @calls.has_cut_in and was_in_call,
   }
 
   prove identical(sound, @model.sound_of(before, reading, flux, middle))

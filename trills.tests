@@ -1,8 +1,9 @@
 // Trills, and the calls around them. Each scene is heard live and from a file.
 
 import random
-import ./listening { clips_in, expect_calls, expect_clips, pick, quiet_hedge, rates }
+import ./listening { clips_in, expect_calls, expect_clips, pick, quiet_hedge, rates, warbler }
 import ./src/scenes { Scene }
+import ./src/tuning { Settings }
 
 fn hedge(rate: Int, seed: Int) -> Scene {
   var scene = Scene(rate, 20.0)
@@ -91,6 +92,24 @@ test "no trill is counted again partway through, whatever note leads into it" {
   (at, period) = (0.5 + length + 0.11 * rng.float(), 0.012 * F64(15).pow(rng.float()))
   trill_amplitude = 0.006 * (amplitude / 0.006).pow(rng.float())
   end = add_notes(edit scene, at, 2.0, period, 0.35 + 0.55 * rng.float(), trill_amplitude)
-  scene.add_note(end + 0.3, 0.15, 4_500.0, 0.01)
-  expect_calls(scene, [0.5, end + 0.3])
+
+  // A sound of over 5 s may hide the next call.
+  next: List<F64> = if end <= 5.5 { [end + 0.3] } else { [] }
+  for time in next { scene.add_note(time, 0.15, 4_500.0, 0.01) }
+  expect_calls(scene, [0.5] + next)
+}
+
+test "a trill after a whistle isn't counted again if its notes keep step with the hops" {
+  var scene = quiet_hedge(25_600, 4.0)
+  scene.add_note(0.5, 0.5, 3_500.0, 0.1)
+  _ = add_notes(edit scene, 1.02 + 0.001 * F64(each(0..5)), 2.0, 0.025, each(0.4, 0.6, 0.8), 0.02)
+  expect_calls(scene, [0.5])
+}
+
+test "a call just over a trill gap after a chirp isn't taken for more of that one" {
+  var scene = quiet_hedge(each(rates), 1.5)
+  scene.add_note(0.5, 0.03, 3_800.0, 0.1)
+  at = 0.755 + 0.002 * F64(each(0..5))
+  scene.add_note(at, 0.1, 4_500.0, each(0.01, 0.1), attack: each(0.003, 0.02))
+  expect_calls(scene, [0.5, at], Settings { ..warbler, min_gap_ms: 0 })
 }

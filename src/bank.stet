@@ -287,12 +287,16 @@ pub simd fn Bank.hear(edit self, readings: [Row], edit beginnings: [u8]) {
         ) and has_bit(begun, j) == @models[j].begins_call(readings_in(@rows, j), first + frame)
       }
 
+      var hold = holds.get(k)
       was_in_call = frames_left[k] > 0
-      lowest[k] = if was_in_call { smaller(lowest[k], thresholds[k]) } else { thresholds[k] }
+      is_open =
+        was_in_call | hold.has_just_paused(growth.recent_peaks[k], wind_limits[k], thresholds[k])
+      lowest[k] = if was_in_call { lowest[k] } else { hold.wind_threshold }
+      lowest[k] = if is_open { smaller(lowest[k], thresholds[k]) } else { thresholds[k] }
       is_note = fluxes[k] > note_flux(thresholds[k], lowest[k], wind_limits[k])
       is_loud = (fluxes[k] > thresholds[k])
         & is_swelling(levels[k], last_levels[k], thresholds[k], @ceilings[k])
-      is_rise = if was_in_call { is_note } else { is_loud }
+      is_rise = if is_open { is_note } else { is_loud }
       begins = is_loud & ((not was_in_call) | (growth.is_far_louder[k] & (not are_opening[k])))
       begun |= if begins { u8(1) << k } else { 0 }
       are_opening[k] = begins | (are_opening[k] & growth.is_rising[k])
@@ -314,7 +318,6 @@ pub simd fn Bank.hear(edit self, readings: [Row], edit beginnings: [u8]) {
         floor: @floors[k],
       }
 
-      var hold = holds.get(k)
       most = hold.hear(sound, thresholds[k], limits, @pace)
       holds.set(k, hold)
       proof if k < @models.size {

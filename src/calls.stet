@@ -65,6 +65,8 @@ pub fn Calls.is_in_call(self, at: Size) -> Bool {
 
 // Takes the flux of the frame at `at`, and returns what begins there. A call that begins within the
 // minimum gap is never reported, since a later position wouldn't be its onset.
+//
+// If a held call has just paused, `under_held` is the threshold that the wind under it would give.
 pub fn Calls.hear(
   edit self,
   at: Size,
@@ -73,34 +75,33 @@ pub fn Calls.hear(
   wind_limit: F64,
   may_begin: Bool,
   growth: Growth<1>,
+  under_held: F64? = none,
 ) -> Beginning {
   spec is_after_trill = old (@last_rise is not some(rise) or at - rise > @trill_gap)
   spec is_after_gap = old (@last_onset is not some(onset) or at - onset >= @min_gap)
   spec is_loud = flux > threshold and may_begin
-  spec is_note = flux > note_flux(threshold, smaller(old @lowest_threshold, threshold), wind_limit)
+  spec open_call = if is_after_trill { under_held } else { some(old @lowest_threshold) }
+  spec lowest = if open_call is some(earlier) { smaller(earlier, threshold) } else { threshold }
+  spec is_note = flux > note_flux(threshold, lowest, wind_limit)
   spec is_new = is_loud and (is_after_trill or (growth.is_far_louder[0] and not old @is_opening))
 
   claim result == if not is_new { :nothing } else if is_after_gap { :onset } else { :dropped }
   claim @is_opening == (is_new or (old @is_opening and growth.is_rising[0]))
   claim @has_cut_in == if is_new { not is_after_trill } else { old @has_cut_in }
   claim @last_onset == if result is :onset { some(at) } else { old @last_onset }
-
-  claim identical(
-    @lowest_threshold,
-    if is_after_trill { threshold } else { smaller(old @lowest_threshold, threshold) },
-  )
+  claim identical(@lowest_threshold, lowest)
 
   // It takes less to keep a call going than to begin one.
   claim @last_rise
-    == if (if is_after_trill { is_loud } else { is_note }) { some(at) } else { old @last_rise }
+    == if (if open_call is none { is_loud } else { is_note }) { some(at) } else { old @last_rise }
 
   was_in_call = @is_in_call(at)
   begins = flux > threshold
     and may_begin
     and (not was_in_call or (growth.is_far_louder[0] and not @is_opening))
   @is_opening = begins or (@is_opening and growth.is_rising[0])
-  if was_in_call {
-    @lowest_threshold = smaller(@lowest_threshold, threshold)
+  if (if was_in_call { some(@lowest_threshold) } else { under_held }) is some(earlier) {
+    @lowest_threshold = smaller(earlier, threshold)
     if flux > note_flux(threshold, @lowest_threshold, wind_limit) { @last_rise = at }
   } else {
     @lowest_threshold = threshold

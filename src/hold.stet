@@ -79,6 +79,18 @@ pub spec fn Hold.if_any(self) -> Hold? {
   if @frames_left > 0 { self } else { none }
 }
 
+// Whether the held call has only just paused, so that a note now is more of it. A held note has no
+// flux to keep its call going, and the threshold that it raised would hide the notes after it.
+// Under a lower threshold those can begin a call, and mustn't be taken for more of this one.
+pub inline fn Hold.has_just_paused(
+  self,
+  recent_peak: F64,
+  wind_limit: F64,
+  threshold: F64,
+) -> Bool {
+  (@frames_left > 0) & (wind_limit < recent_peak) & (recent_peak < threshold)
+}
+
 // Takes a frame and the threshold that it met, and returns the most that the next one can be.
 pub inline fn Hold.hear(
   edit self,

@@ -61,12 +61,7 @@ pub spec fn Model.next(self, heard: Heard, reading: Reading, at: Int) -> Heard {
   }
 
   was_in_call = @is_in_call(heard, at)
-  is_rise = if was_in_call {
-    flux > @note_flux(heard, reading.level, at)
-  } else {
-    @is_loud(heard, reading)
-  }
-
+  is_rise = @is_rise(heard, reading, flux, at)
   begins = @begins(heard, reading, at)
   levels = heard.levels + [reading.level]
   target = margin * smaller(reading.level, wind_limit_in(levels, @bin_count()))
@@ -76,7 +71,7 @@ pub spec fn Model.next(self, heard: Heard, reading: Reading, at: Int) -> Heard {
     threshold: within(smaller(most, stepped), floor, ceiling),
     levels,
     last_rise: if is_rise { at } else { heard.last_rise },
-    lowest_threshold: @lowest_threshold(heard, at),
+    lowest_threshold: @lowest_threshold(heard, reading.level, at),
     is_opening: begins or (heard.is_opening and is_rising_in(levels, @rise_hops())),
     has_cut_in: if begins { was_in_call } else { heard.has_cut_in },
     hold,
@@ -173,18 +168,36 @@ pub spec fn Model.is_loud(self, heard: Heard, reading: Reading) -> Bool {
     and (is_louder or heard.threshold >= @settings.ceiling)
 }
 
+// Whether a frame begins a call or keeps one going.
+pub spec fn Model.is_rise(self, heard: Heard, reading: Reading, flux: F64, at: Int) -> Bool {
+  if @open_call(heard, reading.level, at) is none {
+    @is_loud(heard, reading)
+  } else {
+    flux > @note_flux(heard, reading.level, at)
+  }
+}
+
 // The flux that a frame with this level has to exceed to be a note, which keeps a call going.
 pub spec fn Model.note_flux(self, heard: Heard, level: F64, at: Int) -> F64 {
   wind_limit = wind_limit_in(heard.levels + [level], @bin_count())
-  smaller(larger(@lowest_threshold(heard, at), wind_limit) * 0.5, heard.threshold)
+  smaller(larger(@lowest_threshold(heard, level, at), wind_limit) * 0.5, heard.threshold)
 }
 
-pub spec fn Model.lowest_threshold(self, heard: Heard, at: Int) -> F64 {
-  if @is_in_call(heard, at) {
-    smaller(heard.lowest_threshold, heard.threshold)
-  } else {
-    heard.threshold
-  }
+pub spec fn Model.lowest_threshold(self, heard: Heard, level: F64, at: Int) -> F64 {
+  earlier = @open_call(heard, level, at) else return heard.threshold
+  smaller(earlier, heard.threshold)
+}
+
+// The lowest threshold so far of the call that a note here would be more of, if there's one. That's
+// a call that goes on, or a held call that has only just paused.
+pub spec fn Model.open_call(self, heard: Heard, level: F64, at: Int) -> F64? {
+  if @is_in_call(heard, at) { return heard.lowest_threshold }
+
+  hold = try heard.hold
+  levels = heard.levels + [level]
+  recent_peak = recent_peak_in(levels, @rise_hops(), @lap_hops())
+  has_just_paused = wind_limit_in(levels, @bin_count()) < recent_peak < heard.threshold
+  if has_just_paused { hold.wind_threshold } else { none }
 }
 
 pub spec fn Model.is_in_call(self, heard: Heard, at: Int) -> Bool {

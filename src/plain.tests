@@ -116,15 +116,22 @@ pub fn detect(samples: [i16], rate: Int, settings: Settings) -> Heard {
       recent_peak = backdrop.last_items(lap_hops + (levels.size - 1) % lap_hops + 1).max() else 0.0
       is_loud = flux > threshold and (not is_steady or threshold == settings.ceiling)
       var begins = is_loud
-      if last_rise is some(rise) and at - rise <= trill_gap {
+      if held is some(call) and n - call.frame >= 5 * rate / hop + trill_gap / hop { held = none }
+
+      was_in_call = last_rise is some(rise) and at - rise <= trill_gap
+      var takes_notes = was_in_call
+      if was_in_call {
         begins = begins and not is_opening and 0.2 * level > (backdrop.max() else 0.0)
-        if begins { has_cut_in = true }
-        lowest_threshold = min(lowest_threshold, threshold)
-        if flux > threshold or 2.0 * flux > max(lowest_threshold, wind_limit) { last_rise = at }
+      } else if held is some(call) and wind_limit < recent_peak < threshold {
+        (takes_notes, lowest_threshold) = (true, call.wind_threshold)
       } else {
-        has_cut_in = false
-        if begins { (last_rise, lowest_threshold) = (at, threshold) }
+        lowest_threshold = threshold
       }
+
+      lowest_threshold = min(lowest_threshold, threshold)
+      is_note = flux > threshold or 2.0 * flux > max(lowest_threshold, wind_limit)
+      if begins or (takes_notes and is_note) { last_rise = at }
+      if begins { has_cut_in = was_in_call }
 
       earlier = backdrop.last() else 0.0
       is_opening = begins or (is_opening and level > 2.0 * earlier)
@@ -149,7 +156,6 @@ pub fn detect(samples: [i16], rate: Int, settings: Settings) -> Heard {
         next = min(next, max(threshold, 1.0 / 32_768.0) * F64(10).pow(20.0 * seconds / 20.0))
       }
 
-      if held is some(call) and n - call.frame >= 5 * rate / hop + trill_gap / hop { held = none }
       if is_loud and level > 3.0 * earlier {
         held = Held {
           frame: n,
@@ -172,7 +178,7 @@ pub fn detect(samples: [i16], rate: Int, settings: Settings) -> Heard {
         wind_threshold = max(moved(call.wind_threshold, target, seconds), settings.floor)
         over_peak = settings.margin * max(level, recent_peak)
         next = min(next, max(over_peak, wind_threshold))
-        if has_cut_in and rough < level { next = min(next, threshold) }
+        if was_in_call and has_cut_in and rough < level { next = min(next, threshold) }
         if n - call.frame < 3 or over_peak > 1.75 * wind_threshold {
           held = Held { ..call, wind_threshold }
         }

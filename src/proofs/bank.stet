@@ -74,10 +74,13 @@ proof fn one_more_frame(
   settings = model.settings
   more_levels = levels + [readings[frame].level]
   wind_limit = wind_limit_in(more_levels, model.bin_count())
-  next_lowest = if left > 0 { smaller(lowest, threshold) } else { threshold }
+  recent_peak = recent_peak_in(more_levels, model.rise_hops(), model.lap_hops())
+  is_open = left > 0 or hold.has_just_paused(recent_peak, wind_limit, threshold)
+  earlier_lowest = if left > 0 { lowest } else { hold.wind_threshold }
+  next_lowest = if is_open { smaller(earlier_lowest, threshold) } else { threshold }
   is_loud = flux > threshold
     and is_swelling(readings[frame].level, levels.last() else 0.0, threshold, settings.ceiling)
-  is_rise = if left > 0 { flux > note_flux(threshold, next_lowest, wind_limit) } else { is_loud }
+  is_rise = if is_open { flux > note_flux(threshold, next_lowest, wind_limit) } else { is_loud }
   is_far_louder = is_far_louder_in(more_levels, model.rise_hops(), model.lap_hops())
   begins = is_loud and (left == 0 or (is_far_louder and not is_opening))
   target = settings.margin * smaller(readings[frame].level, wind_limit)
@@ -85,7 +88,7 @@ proof fn one_more_frame(
     level: readings[frame].level,
     flux,
     earlier_level: earlier_level_in(more_levels, model.rise_hops()),
-    recent_peak: recent_peak_in(more_levels, model.rise_hops(), model.lap_hops()),
+    recent_peak,
     is_loud,
     has_cut_in: left > 0 and (begins or has_cut_in),
   }

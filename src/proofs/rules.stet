@@ -21,7 +21,7 @@ proof fn one_more_frame(model: Model, readings: [Reading], frame: Int) {
   (before, now) = (after(model, readings, frame), after(model, readings, frame + 1))
   at = middle_of(model, frame)
   was_in_call = before.last_rise is some(rise) and model.is_within_trill(at - rise)
-  is_rise = if was_in_call {
+  is_rise = if model.open_call(before, readings[frame].level, at) is not none {
     is_note(model, readings, frame)
   } else {
     is_loud(model, readings, frame)
