@@ -1,8 +1,11 @@
 // The calls after one whose start wasn't heard. Each scene is heard live and from a file.
 
-import math { pi }
-import ./listening { clips_in, detect, warbler }
-import ./src/scenes { Scene }
+import math { pi, tau }
+import random
+import ./listening { clips_in, detect, pick, rates, warbler }
+import ./onsets { Detector }
+import ./src/scenes { Scene, gusts }
+import ./src/tuning { Band, Settings }
 
 // A hiss with one gust, from 4 to 10 s.
 fn hedge_with_gust(rate: Int, seconds: F64, strength: F64, seed: Int) -> Scene {
@@ -36,4 +39,116 @@ test "wind alone gives no onset and no clip" {
   var scene = hedge_with_gust(48_000, 20.0, gust, each(1..=3))
   if gust == 0.0 { scene.add_hiss(4, _ => 0.05) }
   expect detect(scene, warbler) == [] and clips_in(scene) == []
+}
+
+type Kind = whistle | echoing | gliding | wavering | warble | harsh | trill
+
+// `shape` is from 0 to 1, and picks the echo, the glide, the waver or the trill's pace.
+data Call { kind: Kind, length: F64, amplitude: F64, attack: F64, shape: F64 }
+
+fn any_call(edit rng: random.Rng, kinds: [Kind] = Kind.all) -> Call {
+  Call {
+    kind: kinds[rng.below(kinds.size)],
+    length: 0.2 * F64(15).pow(rng.float()),
+    amplitude: 0.03 * F64(10).pow(rng.float()),
+    attack: 0.002 + 0.018 * rng.float(),
+    shape: rng.float(),
+  }
+}
+
+// Returns when the call is over, with its echo.
+fn add_call(edit scene: Scene, at: F64, call: Call) -> F64 {
+  Call { length, amplitude, attack, shape, .. } = call
+  match call.kind {
+    :whistle => scene.add_note(at, length, 3_800.0, amplitude, attack: attack)
+    :echoing => {
+      half_life = 0.02 + 0.06 * shape
+      whole = length + half_life * (amplitude / 0.0002).log2()
+      scene.add_swell(at, whole, time => {
+        amplitude * min(time / attack, 1.0) * F64(0.5).pow(max(time - length, 0.0) / half_life)
+      })
+
+      return at + whole
+    }
+    :gliding => scene.add_note(at, length, 3_500.0, amplitude, 1_000.0 * shape, attack)
+    :wavering => scene.add_swell(at, length, time => {
+      amplitude * min(time / attack, 1.0) * (1.0 + 0.2 * (tau * (3.0 + 20.0 * shape) * time).sin())
+    })
+    :warble => scene.add_warble(at, length, amplitude)
+    :harsh => scene.add_hiss(scene.index(at), time => {
+      if 0.0 <= time - at < length { 2.0 * amplitude } else { 0.0 }
+    })
+    :trill => {
+      period = 0.015 * F64(12).pow(shape)
+      var time = at
+      while time < at + length {
+        scene.add_note(time, 0.6 * period, 4_000.0, amplitude)
+        time += period
+      }
+
+      return time - 0.4 * period
+    }
+  }
+
+  at + length
+}
+
+test "any call that a bird repeats through a gust is heard once the air is calm" {
+  set_time_limit(120s)
+
+  var rng = random.new(each(0..60))
+  gust = 0.03 * F64(10).pow(rng.float())
+  var scene = hedge_with_gust(pick(edit rng, [12_801, 16_000, 22_050]), 19.0, gust, rng.below(100))
+  (call, pause) = (any_call(edit rng), 0.35 + 0.4 * rng.float())
+  var times = List<F64>(), at = 3.0 + 2.0 * rng.float()
+  while at < 15.0 {
+    times.push(at)
+    at = add_call(edit scene, at, call) + pause
+  }
+
+  found = detect(scene, warbler)
+  expect found.filter(onset => onset > 10.9).all(onset => has_onset(times, onset))
+  expect times.filter(time => time > 11.0).all(time => has_onset(found, time))
+}
+
+fn threshold_at(scene: Scene, at: F64) -> F64 {
+  samples = scene.samples()[..scene.index(at)].list()
+  var detector = Detector(scene.rate, warbler)
+  var onsets = List.filled(detector.room_for(samples.size), Size(0))
+  _ = detector.feed(samples, edit onsets)
+  detector.threshold()
+}
+
+test "a whistle that outlasts a gust, reported or not, leaves no more than twice its threshold" {
+  set_time_limit(120s)
+
+  var rng = random.new(each(0..100))
+  var scene = Scene(pick(edit rng, rates), 7.5)
+  (gust, seconds) = (0.03 * F64(10).pow(rng.float()), 1.0 + 2.0 * rng.float())
+  scene.add_hiss(rng.below(100), time => {
+    0.001 + if 0.0 < 3.1 - time < seconds { gust * gusts(3.1 - time, seconds).sqrt() } else { 0.0 }
+  })
+
+  wind = copy scene
+  call = any_call(edit rng, [:whistle, :echoing])
+  next = add_call(edit scene, 3.1 - min(call.length, seconds) * rng.float(), call) + 0.3
+  expect threshold_at(scene, next) <= 2.0 * threshold_at(wind, next)
+}
+
+test "a hum in a choppy wind costs no clips" {
+  set_time_limit(120s)
+
+  var scene = Scene(16_000, 10.0)
+  period = each(0.3, 0.5, 0.8)
+  scene.add_wind(1, time => 0.001 + 0.06 * gusts(time + 0.5 * period, period))
+  scene.add_note(0.0, 10.0, 3_900.0, each(0.003, 0.01, 0.03, 0.1))
+  band = each(warbler.band, Band { low_hz: 3_600, high_hz: 4_200 })
+  expect detect(scene, Settings { band, margin: each(2.5, 4.0) }) == []
+}
+
+test "a stream that starts in a choppy wind costs no clips" {
+  var scene = Scene(16_000, 6.0)
+  (period, phase) = (each(0.4, 0.8), each(0.4, 0.5, 0.6))
+  scene.add_wind(each(1, 2), time => 0.001 + 0.06 * gusts(time + phase * period, period))
+  expect detect(scene, warbler) == []
 }
