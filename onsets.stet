@@ -17,6 +17,7 @@ import ./src/hold { Hold, HoldLimits, Sound, hold_frames_for, swell_multiple_for
 import ./src/model { Heard, Model, are_spaced }
 import ./src/threshold { Threshold, wind_limit_in }
 import ./src/tuning { Band, ClipSettings, SampleRate, Settings }
+import ./src/watch { Watch }
 
 // The band reaches above half the sample rate, where a recording holds nothing.
 pub data BandTooHigh { high_hz: u32, sample_rate: SampleRate }
@@ -42,6 +43,7 @@ pub type Detector {
   calls: Calls,
   hold: Hold = Hold {},
   hold_limits: HoldLimits,
+  watch: Watch = Watch {},
   delivered: Size = 0,
   // Says what it has to report. proved.stet has the rules that follow from that.
   pub readonly model: ProofOnly<Model>,
@@ -73,6 +75,7 @@ pub type Detector {
   claim @calls.last_rise == @heard().last_rise and @calls.is_opening == @heard().is_opening
   claim @calls.has_cut_in == @heard().has_cut_in
   claim @hold_limits.are_for(@model) and identical(@hold.if_any(), @heard().hold)
+  claim identical(@watch, @heard().watch)
   claim identical(@calls.lowest_threshold, @heard().lowest_threshold)
   claim @calls.min_gap == min_gap_for(@settings(), @sample_rate, @meter.hop())
   claim @calls.trill_gap == trill_gap_for(@settings(), @sample_rate, @meter.hop())
@@ -244,19 +247,28 @@ inline fn Detector.advance(edit self, samples: [i16]) -> Frame? {
     flux,
     earlier_level: growth.earlier_levels[0],
     recent_peak: growth.recent_peaks[0],
+    wind_limit,
     is_loud: flux > @adaptive.value and may_begin,
     has_cut_in: @calls.has_cut_in and was_in_call,
   }
 
   prove identical(sound, @model.sound_of(before, reading, flux, middle))
-  proof unfold @model.held(before.hold, before.threshold, sound)
-  most = if @hold.frames_left > 0 or sound.is_loud {
-    @hold.hear(sound, @adaptive.value, @hold_limits, @adaptive.pace)
+  proof unfold @model.watched(before.watch, before.threshold, sound)
+  (watch, is_found) =
+    @watch.after(sound, @adaptive.value, @adaptive.wind.lull_multiples[0], @adaptive.pace)
+  @watch = watch
+  prove identical((watch, is_found), @model.watched(before.watch, before.threshold, sound))
+  proof unfold @model.held(before.hold, before.threshold, sound, watch, is_found)
+  most = if @hold.frames_left > 0 or sound.is_loud or is_found {
+    @hold.hear(sound, watch, is_found, @adaptive.value, @hold_limits, @adaptive.pace)
   } else {
     F64.infinity()
   }
 
-  prove identical((@hold.if_any(), most), @model.held(before.hold, before.threshold, sound))
+  prove identical(
+    (@hold.if_any(), most),
+    @model.held(before.hold, before.threshold, sound, watch, is_found),
+  )
   prove identical(@adaptive.value, before.threshold)
   prove identical(wind_limit, wind_limit_in(before.levels + [reading.level], @model.bin_count()))
   @adaptive.follow(reading.level, wind_limit, @calls.is_in_call(middle), most)

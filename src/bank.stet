@@ -1,5 +1,5 @@
 // The thresholds and calls of eight bands, side by side in the lanes of a vector. Each lane follows
-// the rules of a Threshold, a Calls and a Hold, apart from the minimum gap.
+// the rules of a Threshold, a Calls, a Hold and a Watch, apart from the minimum gap.
 
 part proofs/bank
 
@@ -15,6 +15,7 @@ import ./rows { Row }
 import ./survey { bank_size }
 import ./threshold { Pace, Wind, larger, smaller, wind_limit_in, within }
 import ./tuning { SampleRate, Settings }
+import ./watch { Watch }
 
 type Each = [F64; bank_size]
 
@@ -35,6 +36,7 @@ pub type Bank {
   holds: Holds = Holds {},
   hold_frames: [Size; bank_size],
   swell_multiples: Each,
+  watches: Watches = Watches {},
   // One for each band that's in use.
   pub readonly models: ProofOnly<List<Model>>,
   // The readings of every frame so far.
@@ -66,6 +68,7 @@ pub type Bank {
       and @are_opening[k] == heard.is_opening
       and @have_cut_in[k] == heard.has_cut_in
       and identical(@holds.get(k).if_any(), heard.hold)
+      and identical(@watches.get(k), heard.watch)
       and counts_down(model, heard, @rows.size, @frames_left[k])
   }
   claim every k in 0..bank_size { @floors[k] <= @thresholds[k] <= @ceilings[k] }
@@ -81,6 +84,7 @@ data Holds {
   leaps: Each = [0.0; bank_size],
   earlier_thresholds: Each = [0.0; bank_size],
   wind_thresholds: Each = [0.0; bank_size],
+  have_begun: [Bool; bank_size] = [false; bank_size],
 }
 
 inline fn Holds.get(self, k: Size) -> Hold {
@@ -91,6 +95,7 @@ inline fn Holds.get(self, k: Size) -> Hold {
     leap: @leaps[k],
     earlier_threshold: @earlier_thresholds[k],
     wind_threshold: @wind_thresholds[k],
+    has_begun: @have_begun[k],
   }
 }
 
@@ -99,6 +104,33 @@ inline fn Holds.set(edit self, k: Size, hold: Hold) {
 
   (@frames_left[k], @leaps[k]) = (hold.frames_left, hold.leap)
   (@earlier_thresholds[k], @wind_thresholds[k]) = (hold.earlier_threshold, hold.wind_threshold)
+  @have_begun[k] = hold.has_begun
+}
+
+// The same for a Watch.
+data Watches {
+  loudest: Each = [0.0; bank_size],
+  earlier_thresholds: Each = [0.0; bank_size],
+  steady_frames: [Size; bank_size] = [0; bank_size],
+  quiet_frames: [Size; bank_size] = [0; bank_size],
+}
+
+inline fn Watches.get(self, k: Size) -> Watch {
+  require k < bank_size
+
+  Watch {
+    loudest: @loudest[k],
+    earlier_threshold: @earlier_thresholds[k],
+    steady_frames: @steady_frames[k],
+    quiet_frames: @quiet_frames[k],
+  }
+}
+
+inline fn Watches.set(edit self, k: Size, watch: Watch) {
+  require k < bank_size
+
+  (@loudest[k], @earlier_thresholds[k]) = (watch.loudest, watch.earlier_threshold)
+  (@steady_frames[k], @quiet_frames[k]) = (watch.steady_frames, watch.quiet_frames)
 }
 
 pub spec fn Bank.threshold(self, band: Int) -> F64 {
@@ -223,7 +255,7 @@ pub simd fn Bank.hear(edit self, readings: [Row], edit beginnings: [u8]) {
   }
 
   var thresholds = @thresholds, lowest = @lowest_thresholds, frames_left = @frames_left
-  var are_opening = @are_opening, have_cut_in = @have_cut_in, holds = @holds
+  var are_opening = @are_opening, have_cut_in = @have_cut_in, holds = @holds, watches = @watches
   for frame, reading in readings {
     invariant every k in 0..bank_size { @floors[k] <= thresholds[k] <= @ceilings[k] }
     invariant every k, model in @models {
@@ -238,6 +270,7 @@ pub simd fn Bank.hear(edit self, readings: [Row], edit beginnings: [u8]) {
         are_opening[k],
         have_cut_in[k],
         holds.get(k),
+        watches.get(k),
       )
     }
 
@@ -251,7 +284,8 @@ pub simd fn Bank.hear(edit self, readings: [Row], edit beginnings: [u8]) {
     }
 
     spec (were, were_lowest, had_left, earlier) = (thresholds, lowest, frames_left, @wind)
-    spec (were_opening, had_cut_in, were_held) = (are_opening, have_cut_in, holds)
+    spec (were_opening, had_cut_in, were_held, had_watched) =
+      (are_opening, have_cut_in, holds, watches)
     var levels = [0.0; bank_size], fluxes = [0.0; bank_size]
     for k in 0..bank_size {
       (levels[k], fluxes[k]) = (F64(reading[k]), F64(reading[bank_size + k]))
@@ -269,6 +303,7 @@ pub simd fn Bank.hear(edit self, readings: [Row], edit beginnings: [u8]) {
           and are_opening[j] == were_opening[j]
           and have_cut_in[j] == had_cut_in[j]
           and identical(holds.get(j), were_held.get(j))
+          and identical(watches.get(j), had_watched.get(j))
           and not has_bit(begun, j)
       }
 
@@ -284,6 +319,7 @@ pub simd fn Bank.hear(edit self, readings: [Row], edit beginnings: [u8]) {
           are_opening[j],
           have_cut_in[j],
           holds.get(j),
+          watches.get(j),
         ) and has_bit(begun, j) == @models[j].begins_call(readings_in(@rows, j), first + frame)
       }
 
@@ -307,6 +343,7 @@ pub simd fn Bank.hear(edit self, readings: [Row], edit beginnings: [u8]) {
         flux: fluxes[k],
         earlier_level: growth.earlier_levels[k],
         recent_peak: growth.recent_peaks[k],
+        wind_limit: wind_limits[k],
         is_loud,
         has_cut_in: have_cut_in[k] & was_in_call,
       }
@@ -318,7 +355,9 @@ pub simd fn Bank.hear(edit self, readings: [Row], edit beginnings: [u8]) {
         floor: @floors[k],
       }
 
-      most = hold.hear(sound, thresholds[k], limits, @pace)
+      (watch, is_found) = watches.get(k).after(sound, thresholds[k], @wind.lull_multiples[k], @pace)
+      watches.set(k, watch)
+      most = hold.hear(sound, watch, is_found, thresholds[k], limits, @pace)
       holds.set(k, hold)
       proof if k < @models.size {
         one_more_frame(
@@ -333,6 +372,7 @@ pub simd fn Bank.hear(edit self, readings: [Row], edit beginnings: [u8]) {
           were_opening[k],
           had_cut_in[k],
           were_held.get(k),
+          had_watched.get(k),
           hold,
           most,
         )
@@ -347,7 +387,7 @@ pub simd fn Bank.hear(edit self, readings: [Row], edit beginnings: [u8]) {
   }
 
   (@thresholds, @lowest_thresholds, @frames_left) = (thresholds, lowest, frames_left)
-  (@are_opening, @have_cut_in, @holds) = (are_opening, have_cut_in, holds)
+  (@are_opening, @have_cut_in, @holds, @watches) = (are_opening, have_cut_in, holds, watches)
 }
 
 pub spec fn has_bit(bits: u8, k: Int) -> Bool { 0 <= k < 8 and (bits >> k) & 1 != 0 }

@@ -2,12 +2,14 @@
 //
 // The threshold rises over a held note as it does over a gust, which keeps the note from being
 // reported twice. It mustn't come down as slowly, though. A call is told from a gust by its start:
-// it leaps to nearly its whole level at once, and a gust goes on swelling.
+// it leaps to nearly its whole level at once, and a gust goes on swelling. A Watch finds the calls
+// whose start wasn't heard.
 
 import ./flux { Hop }
 import ./model { Model }
 import ./threshold { Pace, larger, smaller }
 import ./tuning { SampleRate }
+import ./watch { Watch }
 
 // A loud frame starts a hold if it's over this many times the level a rise before.
 const sudden = 3.0
@@ -57,6 +59,7 @@ pub data Sound {
   // These two are from the backdrop.
   earlier_level: F64,
   recent_peak: F64,
+  wind_limit: F64,
   // The frame could begin a call.
   is_loud: Bool,
   // A call goes on, in which a far louder note has begun another.
@@ -73,6 +76,8 @@ pub data Hold {
   // The threshold that the wind under the call would give. It stays at the earlier one for as
   // long as that wind can be heard to go on, and otherwise sinks.
   wind_threshold: F64 = 0.0,
+  // Its call has begun. If not, a later note may still begin it, once the threshold has sunk.
+  has_begun: Bool = false,
 }
 
 pub spec fn Hold.if_any(self) -> Hold? {
@@ -88,36 +93,47 @@ pub inline fn Hold.has_just_paused(
   wind_limit: F64,
   threshold: F64,
 ) -> Bool {
-  (@frames_left > 0) & (wind_limit < recent_peak) & (recent_peak < threshold)
+  (@frames_left > 0) & @has_begun & (wind_limit < recent_peak) & (recent_peak < threshold)
 }
 
 // Takes a frame and the threshold that it met, and returns the most that the next one can be.
+// `watch` has taken the frame already, and `is_found` says whether it found a call.
 pub inline fn Hold.hear(
   edit self,
   sound: Sound,
+  watch: Watch,
+  is_found: Bool,
   threshold: F64,
   limits: HoldLimits,
   pace: Pace,
 ) -> F64 {
   claim every model: Model {
     if limits.are_for(model) and identical(pace, model.pace()) {
-      identical((@if_any(), result), model.held((old self).if_any(), threshold, sound))
+      identical(
+        (@if_any(), result),
+        model.held((old self).if_any(), threshold, sound, watch, is_found),
+      )
     }
   }
 
-  @earlier_threshold = if @frames_left > 0 { @earlier_threshold } else { threshold }
-  @wind_threshold = if @frames_left > 0 { @wind_threshold } else { threshold }
   leaps = sound.level > sudden * sound.earlier_level
-  is_sudden = sound.is_loud & leaps
+  (is_sudden, was_held) = (sound.is_loud & leaps, @frames_left > 0)
+  before_call = if is_sudden { threshold } else { watch.earlier_threshold }
+  @earlier_threshold = if was_held { @earlier_threshold } else { before_call }
+  @wind_threshold = if was_held { @wind_threshold } else { before_call }
+  @has_begun = is_sudden | (was_held & @has_begun)
 
   // A fast trill's notes leap only a little over each other, so its first leap has to last.
   peak = larger(sound.level, sound.recent_peak)
-  lasting_leap = if @frames_left > 0 { smaller(@leap, peak) } else { 0.0 }
-  @leap = if is_sudden { lasting_leap } else { @leap }
+  lasting_leap = if was_held { smaller(@leap, peak) } else { 0.0 }
+  @leap = if is_sudden { lasting_leap } else if is_found { watch.loudest } else { @leap }
 
   // A second bird can leap over the first without being loud, and that's no swell.
   @leap = if leaps { larger(sound.level - sound.earlier_level, @leap) } else { @leap }
-  frames_left = if is_sudden { limits.frames } else { @frames_left }
+
+  // A call that the watch finds is past its rise.
+  frames_given = if is_found { limits.frames - settling_frames } else { 0 }
+  frames_left = if is_sudden { limits.frames } else { max(@frames_left, frames_given) }
   has_settled = limits.frames - frames_left >= settling_frames
 
   // Going by the earlier level too lets a call step up to another note.
@@ -126,9 +142,17 @@ pub inline fn Hold.hear(
     has_settled & (smaller(rough_level, sound.earlier_level) > limits.swell_multiple * @leap)
   is_held = (frames_left > 0) & (not has_swelled)
 
-  over_rough = limits.margin * rough_level
-  is_own_flux = over_rough > far_rougher * @earlier_threshold
-  wind_target = if is_own_flux { 0.0 } else { smaller(over_rough, @earlier_threshold) }
+  is_own_flux = limits.margin * rough_level > far_rougher * @earlier_threshold
+  over_wind = limits.margin * smaller(rough_level, sound.wind_limit)
+
+  // A note's end has a flux too, which mustn't bring back a gust that has died.
+  highest = if sound.level < sound.earlier_level { @wind_threshold } else { F64.infinity() }
+  wind_target = if is_own_flux {
+    0.0
+  } else {
+    smaller(smaller(over_wind, @earlier_threshold), highest)
+  }
+
   @wind_threshold = larger(pace.step(@wind_threshold, wind_target, false), limits.floor)
   over_peak = limits.margin * peak
   is_over = has_settled & (over_peak <= nearly_back * @wind_threshold)

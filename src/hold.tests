@@ -8,11 +8,12 @@ fn Hold.hear_steady(edit self, level: F64, earlier_level: F64, is_loud: Bool = f
     flux: 0.5,
     earlier_level,
     recent_peak: earlier_level,
+    wind_limit: 100.0,
     is_loud,
     has_cut_in: false,
   }
 
-  @hear(sound, if is_loud { 2.0 } else { 50.0 }, limits, Pace(0.01))
+  @hear(sound, Watch {}, false, if is_loud { 2.0 } else { 50.0 }, limits, Pace(0.01))
 }
 
 test "only a loud frame of over three times the earlier level starts a hold" {
@@ -47,9 +48,10 @@ test "a noise that swells past its leap ends the hold, and a steady tone doesn't
     flux,
     earlier_level: 30.0,
     recent_peak: 30.0,
+    wind_limit: 100.0,
     is_loud: true,
     has_cut_in: false,
   }
 
-  expect hold.hear(sound, 2.0, limits, Pace(0.01)).is_finite() == goes_on
+  expect hold.hear(sound, Watch {}, false, 2.0, limits, Pace(0.01)).is_finite() == goes_on
 }

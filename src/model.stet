@@ -1,15 +1,16 @@
 // What the detector reports, as a function of the samples and the settings alone. It has no blocks,
 // batches or vectors, and it never runs. A Detector and a rescan are both proved to match it.
 //
-// It shares the arithmetic of the FFT, of the wind's limit and of `Pace.step` with them, and only
-// tests check that.
+// It shares the arithmetic of the FFT, of the wind's limit, of `Pace.step` and of `Watch.after`
+// with them, and only tests check that.
 
 import ./backdrop { earlier_level_in, is_far_louder_in, is_rising_in, recent_peak_in }
 import ./calls { Beginning, Frame }
 import ./flux { Bins, Hop, Reading, bins_of, frame_size_for, readings_in }
 import ./hold { Hold, Sound }
-import ./threshold { Pace, larger, smaller, wind_limit_in, within }
+import ./threshold { Pace, larger, lull_multiple, smaller, wind_limit_in, within }
 import ./tuning { SampleRate, Settings }
+import ./watch { Watch }
 
 pub data Model { sample_rate: SampleRate, settings: Settings }
   where 2 * settings.band.high_hz <= sample_rate
@@ -28,8 +29,9 @@ pub spec data Heard {
   is_opening: Bool = false,
   // The latest call began while another went on.
   has_cut_in: Bool = false,
-  // A sudden sound that may be a held call, and isn't over.
+  // A sound that may be a held call, and isn't over.
   hold: Hold? = none,
+  watch: Watch = Watch {},
   onsets: List<Int> = [],
 }
 
@@ -66,7 +68,9 @@ pub spec fn Model.next(self, heard: Heard, reading: Reading, at: Int) -> Heard {
   levels = heard.levels + [reading.level]
   target = margin * smaller(reading.level, wind_limit_in(levels, @bin_count()))
   stepped = @pace().step(heard.threshold, target, was_in_call or is_rise)
-  (hold, most) = @held(heard.hold, heard.threshold, @sound_of(heard, reading, flux, at))
+  sound = @sound_of(heard, reading, flux, at)
+  (watch, is_found) = @watched(heard.watch, heard.threshold, sound)
+  (hold, most) = @held(heard.hold, heard.threshold, sound, watch, is_found)
   Heard {
     threshold: within(smaller(most, stepped), floor, ceiling),
     levels,
@@ -75,6 +79,7 @@ pub spec fn Model.next(self, heard: Heard, reading: Reading, at: Int) -> Heard {
     is_opening: begins or (heard.is_opening and is_rising_in(levels, @rise_hops())),
     has_cut_in: if begins { was_in_call } else { heard.has_cut_in },
     hold,
+    watch,
     onsets: if begins and not @is_too_soon(heard, at) { heard.onsets + [at] } else { heard.onsets },
   }
 }
@@ -102,13 +107,28 @@ pub spec fn Model.sound_of(self, heard: Heard, reading: Reading, flux: F64, at: 
     flux,
     earlier_level: earlier_level_in(levels, @rise_hops()),
     recent_peak: recent_peak_in(levels, @rise_hops(), @lap_hops()),
+    wind_limit: wind_limit_in(levels, @bin_count()),
     is_loud: @is_loud(heard, reading),
     has_cut_in: @is_in_call(heard, at) and (heard.has_cut_in or @begins(heard, reading, at)),
   }
 }
 
+// Returns the watch that a frame leaves, and whether it has found a call.
+pub spec fn Model.watched(self, before: Watch, threshold: F64, sound: Sound) -> (Watch, Bool) {
+  opaque
+
+  before.after(sound, threshold, lull_multiple(@bin_count()), @pace())
+}
+
 // Returns the hold that a frame leaves, and the most that the next threshold can be.
-pub spec fn Model.held(self, before: Hold?, threshold: F64, sound: Sound) -> (Hold?, F64) {
+pub spec fn Model.held(
+  self,
+  before: Hold?,
+  threshold: F64,
+  sound: Sound,
+  watch: Watch,
+  is_found: Bool,
+) -> (Hold?, F64) {
   opaque
 
   Sound { level, earlier_level, .. } = sound
@@ -119,10 +139,27 @@ pub spec fn Model.held(self, before: Hold?, threshold: F64, sound: Sound) -> (Ho
     leap: if before is some(earlier) { smaller(earlier.leap, peak) } else { 0.0 },
     earlier_threshold: before?.earlier_threshold else threshold,
     wind_threshold: before?.wind_threshold else threshold,
+    has_begun: true,
+  }
+
+  found = Hold {
+    frames_left: max(before?.frames_left else 0, @hold_frames() - 3),
+    leap: watch.loudest,
+    earlier_threshold: before?.earlier_threshold else watch.earlier_threshold,
+    wind_threshold: before?.wind_threshold else watch.earlier_threshold,
+    has_begun: before?.has_begun else false,
   }
 
   leaps = level > 3.0 * earlier_level
-  hold = (if sound.is_loud and leaps { some(renewed) } else { before }) else return no_hold
+  latest = if sound.is_loud and leaps {
+    some(renewed)
+  } else if is_found {
+    some(found)
+  } else {
+    before
+  }
+
+  hold = latest else return no_hold
   rough_level = smaller(level, 3.0 * sound.flux)
   leap = if leaps { larger(level - earlier_level, hold.leap) } else { hold.leap }
   has_settled = @hold_frames() - hold.frames_left >= 3
@@ -134,7 +171,8 @@ pub spec fn Model.held(self, before: Hold?, threshold: F64, sound: Sound) -> (Ho
   wind_target = if margin * rough_level > 3.0 * hold.earlier_threshold {
     0.0
   } else {
-    smaller(margin * rough_level, hold.earlier_threshold)
+    wind = smaller(margin * smaller(rough_level, sound.wind_limit), hold.earlier_threshold)
+    smaller(wind, if level < earlier_level { hold.wind_threshold } else { F64.infinity() })
   }
 
   wind_threshold = larger(@pace().step(hold.wind_threshold, wind_target, false), floor)
@@ -197,7 +235,7 @@ pub spec fn Model.open_call(self, heard: Heard, level: F64, at: Int) -> F64? {
   levels = heard.levels + [level]
   recent_peak = recent_peak_in(levels, @rise_hops(), @lap_hops())
   has_just_paused = wind_limit_in(levels, @bin_count()) < recent_peak < heard.threshold
-  if has_just_paused { hold.wind_threshold } else { none }
+  if hold.has_begun and has_just_paused { hold.wind_threshold } else { none }
 }
 
 pub spec fn Model.is_in_call(self, heard: Heard, at: Int) -> Bool {
@@ -240,7 +278,7 @@ pub spec fn Model.lap_hops(self) -> Int {
 
 // A hold lasts for 5 s and a trill gap, each rounded down to whole hops.
 pub spec fn Model.hold_frames(self) -> Size {
-  claim result > 0
+  claim result > 3
 
   trill_gap = max((@settings.trill_gap_ms * @sample_rate).ceil_div(1000), @hop())
   5 * @sample_rate / @hop() + trill_gap / @hop()

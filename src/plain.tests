@@ -77,8 +77,8 @@ pub data Frame {
   backdrop: F64,
 }
 
-// A sudden sound that may be a held call.
-data Held { frame: Int, leap: F64, earlier_threshold: F64, wind_threshold: F64 }
+// A sound that may be a held call.
+data Held { frame: Int, leap: F64, earlier_threshold: F64, wind_threshold: F64, has_begun: Bool }
 
 // The whole detector, a frame at a time.
 pub fn detect(samples: [i16], rate: Int, settings: Settings) -> Heard {
@@ -96,6 +96,7 @@ pub fn detect(samples: [i16], rate: Int, settings: Settings) -> Heard {
   (rise_hops, lap_hops) = ((44 * rate / (1000 * hop) + 1) / 2, trill_gap / hop / 2 + 2)
   var heard = Heard {}, levels = List<F64>(), threshold = settings.floor, last_rise: Int? = none
   var lowest_threshold = 0.0, is_opening = false, has_cut_in = false, held: Held? = none
+  var loudest = 0.0, risen_threshold = 0.0, last_stop: Int? = none
   for n, spectrum in spectra {
     level = F64(math.dot(spectrum, spectrum).sqrt())
     var next = max(threshold, settings.margin * level)
@@ -105,7 +106,8 @@ pub fn detect(samples: [i16], rate: Int, settings: Settings) -> Heard {
       is_steady = levels.last() is some(last_level) and level < 1.05 * last_level
       levels.push(level)
       lull = levels.last_items(16).min() else level
-      wind_limit = (4.0 + 12.0 / F64(spectrum.size)) * lull
+      deepest_dip = 4.0 + 12.0 / F64(spectrum.size)
+      wind_limit = deepest_dip * lull
       at = (n + 1) * hop
 
       // The backdrop ends a rise ago, and goes back two laps and the part that's passed of this
@@ -122,7 +124,7 @@ pub fn detect(samples: [i16], rate: Int, settings: Settings) -> Heard {
       var takes_notes = was_in_call
       if was_in_call {
         begins = begins and not is_opening and 0.2 * level > (backdrop.max() else 0.0)
-      } else if held is some(call) and wind_limit < recent_peak < threshold {
+      } else if held is some(call) and call.has_begun and wind_limit < recent_peak < threshold {
         (takes_notes, lowest_threshold) = (true, call.wind_threshold)
       } else {
         lowest_threshold = threshold
@@ -156,12 +158,38 @@ pub fn detect(samples: [i16], rate: Int, settings: Settings) -> Heard {
         next = min(next, max(threshold, 1.0 / 32_768.0) * F64(10).pow(20.0 * seconds / 20.0))
       }
 
+      // A call with no sudden frame shows as a steady tone, or stops and stays quiet for 8 frames.
+      loudest = max(level, sunk(loudest, seconds))
+      is_new = level > 2.0 * earlier and level > 1.3 * recent_peak
+      risen_threshold = if is_new {
+        threshold
+      } else {
+        min(sunk(risen_threshold, seconds), threshold)
+      }
+
+      last_ten = heard.frames.last_items(10)
+      is_tone = last_ten.count(frame => frame.flux < 0.25 * frame.level) == 10
+      if last_stop is not some(stop) or n - stop >= 8 or loudest <= 1.25 * deepest_dip * level {
+        stops = earlier > 1.25 * deepest_dip * level and earlier > 0.6 * loudest
+        last_stop = if stops { n } else { none }
+      }
+
+      is_found = (is_tone and level > 0.75 * loudest) or last_stop == n - 7
       if is_loud and level > 3.0 * earlier {
         held = Held {
           frame: n,
           leap: min(held?.leap else 0.0, max(level, recent_peak)),
           earlier_threshold: held?.earlier_threshold else threshold,
           wind_threshold: held?.wind_threshold else threshold,
+          has_begun: true,
+        }
+      } else if is_found {
+        held = Held {
+          frame: max(held?.frame else n - 3, n - 3),
+          leap: loudest,
+          earlier_threshold: held?.earlier_threshold else risen_threshold,
+          wind_threshold: held?.wind_threshold else risen_threshold,
+          has_begun: held?.has_begun else false,
         }
       }
 
@@ -172,9 +200,9 @@ pub fn detect(samples: [i16], rate: Int, settings: Settings) -> Heard {
       (rough, swell_multiple) = (min(level, 3.0 * flux), 2.0 / (1.0 + 4.0 / F64(spectrum.size)))
       if held.take() is some(call)
           and (n - call.frame < 3 or min(rough, earlier) <= swell_multiple * call.leap) {
-        var target = settings.margin * rough
-        if target > 3.0 * call.earlier_threshold { target = 0.0 }
-        target = min(target, call.earlier_threshold)
+        var target = min(settings.margin * min(rough, wind_limit), call.earlier_threshold)
+        if settings.margin * rough > 3.0 * call.earlier_threshold { target = 0.0 }
+        if level < earlier { target = min(target, call.wind_threshold) }
         wind_threshold = max(moved(call.wind_threshold, target, seconds), settings.floor)
         over_peak = settings.margin * max(level, recent_peak)
         next = min(next, max(over_peak, wind_threshold))
@@ -191,6 +219,8 @@ pub fn detect(samples: [i16], rate: Int, settings: Settings) -> Heard {
 
   heard
 }
+
+fn sunk(value: F64, seconds: F64) -> F64 { max(moved(value, 0.0, seconds), 1.0 / 32_768.0) }
 
 fn moved(threshold: F64, target: F64, seconds: F64) -> F64 {
   time_constant = if target > threshold { 0.04 } else { 0.5 }

@@ -49,6 +49,11 @@ pub inline fn Pace.step(self, value: F64, target: F64, is_in_call: Bool) -> F64 
   }
 }
 
+// Lets a value fall for one hop. It stops short of 0, since the tiniest floats are slow.
+pub inline fn Pace.sink(self, value: F64) -> F64 {
+  larger(value - value * @fall_share, smallest_amplitude)
+}
+
 // The most of the last of a band's levels that can be wind.
 pub spec fn wind_limit_in(levels: [F64], bin_count: Size) -> F64 {
   opaque
@@ -70,11 +75,11 @@ pub proof fn a_lull_is_the_lowest_level(levels: [F64]) {
 }
 
 // The fewer bins a band has, the deeper its level dips by chance.
-fn lull_multiple(bin_count: Size) -> F64 { 4.0 + 12.0 / F64(bin_count) }
+pub fn lull_multiple(bin_count: Size) -> F64 { 4.0 + 12.0 / F64(bin_count) }
 
 // Tells the wind from the sounds that pause, in `n` bands side by side.
 pub type Wind<n> {
-  lull_multiples: [F64; n],
+  pub readonly lull_multiples: [F64; n],
   // Levels come in laps of `lull_hops`. Before `position` are this lap's. From there on, each is
   // the lowest that the last lap had from that position to its end.
   levels: [[F64; n]; lull_hops] = [[F64.infinity(); n]; lull_hops],

@@ -36,6 +36,7 @@ spec fn is_after(
   is_opening: Bool,
   has_cut_in: Bool,
   hold: Hold,
+  watch: Watch,
 ) -> Bool {
   opaque
 
@@ -49,6 +50,7 @@ spec fn is_after(
     and is_opening == heard.is_opening
     and has_cut_in == heard.has_cut_in
     and identical(hold.if_any(), heard.hold)
+    and identical(watch, heard.watch)
 }
 
 proof fn one_more_frame(
@@ -63,12 +65,13 @@ proof fn one_more_frame(
   is_opening: Bool,
   has_cut_in: Bool,
   hold: Hold,
+  watch: Watch,
   next_hold: Hold,
   most: F64,
 ) {
   require 2 <= frame < readings.size, identical(readings[frame].flux, some(flux))
   require is_after(
-    model, readings, frame, threshold, lowest, levels, left, is_opening, has_cut_in, hold,
+    model, readings, frame, threshold, lowest, levels, left, is_opening, has_cut_in, hold, watch,
   )
 
   settings = model.settings
@@ -89,11 +92,17 @@ proof fn one_more_frame(
     flux,
     earlier_level: earlier_level_in(more_levels, model.rise_hops()),
     recent_peak,
+    wind_limit,
     is_loud,
     has_cut_in: left > 0 and (begins or has_cut_in),
   }
 
-  require identical((next_hold.if_any(), most), model.held(hold.if_any(), threshold, sound))
+  watched = model.watched(watch, threshold, sound)
+
+  require identical(
+    (next_hold.if_any(), most),
+    model.held(hold.if_any(), threshold, sound, watched.0, watched.1),
+  )
 
   claim model.begins_call(readings, frame) == begins
   claim is_after(
@@ -111,12 +120,13 @@ proof fn one_more_frame(
     begins or (is_opening and is_rising_in(more_levels, model.rise_hops())),
     if begins { left > 0 } else { has_cut_in },
     next_hold,
+    watched.0,
   )
 
   heard = model.heard(readings[..frame])
   at = (frame + 1) * model.hop()
   unfold is_after(
-    model, readings, frame, threshold, lowest, levels, left, is_opening, has_cut_in, hold,
+    model, readings, frame, threshold, lowest, levels, left, is_opening, has_cut_in, hold, watch,
   )
   unfold model.begins_call(readings, frame)
   lasts_while_frames_are_left(model, heard, frame, left)

@@ -1,0 +1,74 @@
+// Watches for a call that has raised the threshold with no sudden frame, as one does that begins in
+// a gust. It needs a hold too, or it would hide the next call, and that one the call after it.
+//
+// Such a call is told from wind by being a steady tone, or by stopping all at once.
+
+import ./hold { Sound }
+import ./threshold { Pace, larger, smaller }
+
+// Wind's flux is about half of its level, and a tone's is under this share.
+const tone_flux_share = 0.25
+
+// In a narrow band wind can pass for a tone, or dip as if it had stopped, but seldom for this many
+// frames in a row.
+pub const tone_frames = 10
+pub const stop_frames = 8
+
+// A tone or a stop only counts if it has this share of the loudest level. Otherwise it's a gust
+// that holds the threshold up, over a hum or a faint bird.
+const tone_share = 0.75
+const stop_share = 0.6
+
+// A sound has stopped if it has fallen by this many times as far as wind dips.
+const past_lull = 1.25
+
+// A new sound is over these many times the level a rise before, and the recent peak. A trill's
+// later notes aren't.
+const over_earlier = 2.0
+const over_recent_peak = 1.3
+
+pub data Watch {
+  // The highest level lately, which sinks as the threshold does.
+  loudest: F64 = 0.0,
+  // The threshold when the latest new sound rose. It has sunk since, as if that were all the wind.
+  earlier_threshold: F64 = 0.0,
+  steady_frames: Size = 0,
+  // How long the band has been quiet since a sudden stop, or 0.
+  quiet_frames: Size = 0,
+}
+
+// Takes a frame and the threshold that it met, and returns the next watch and whether it has found
+// a call. `lull_multiple` says how far the band's wind dips.
+pub inline fn Watch.after(
+  self,
+  sound: Sound,
+  threshold: F64,
+  lull_multiple: F64,
+  pace: Pace,
+) -> (Watch, Bool) {
+  Sound { level, earlier_level, .. } = sound
+  loudest = larger(level, pace.sink(@loudest))
+  is_new = (level > over_earlier * earlier_level) & (level > over_recent_peak * sound.recent_peak)
+  sunk_threshold = smaller(pace.sink(@earlier_threshold), threshold)
+
+  is_steady = sound.flux < tone_flux_share * level
+  steady_frames = if is_steady { min(@steady_frames, tone_frames - 1) + 1 } else { 0 }
+  is_held_tone = (steady_frames == tone_frames) & (level > tone_share * loudest)
+
+  far_over = past_lull * lull_multiple * level
+  stops = (earlier_level > far_over) & (earlier_level > stop_share * loudest)
+  stays_quiet = (0 < @quiet_frames) & (@quiet_frames < stop_frames) & (loudest > far_over)
+  quiet_frames = if stays_quiet {
+    min(@quiet_frames, stop_frames - 1) + 1
+  } else if stops {
+    1
+  } else {
+    0
+  }
+
+  earlier_threshold = if is_new { threshold } else { sunk_threshold }
+  (
+    Watch { loudest, earlier_threshold, steady_frames, quiet_frames },
+    is_held_tone | (quiet_frames == stop_frames),
+  )
+}
