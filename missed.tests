@@ -2,7 +2,7 @@
 
 import math { pi, tau }
 import random
-import ./listening { clips_in, detect, pick, rates, warbler }
+import ./listening { clips_in, detect, expect_calls, expect_clips, pick, rates, warbler }
 import ./onsets { Detector }
 import ./src/scenes { Scene, gusts }
 import ./src/tuning { Band, Settings }
@@ -39,6 +39,29 @@ test "wind alone gives no onset and no clip" {
   var scene = hedge_with_gust(48_000, 20.0, gust, each(1..=3))
   if gust == 0.0 { scene.add_hiss(4, _ => 0.05) }
   expect detect(scene, warbler) == [] and clips_in(scene) == []
+}
+
+test "a stream that starts during a whistle loses only that one" {
+  var scene = hedge_with_gust(each(48_000, 44_100, 16_000), 20.0, 0.0, each(1, 2))
+  times = List.filled_by(20, i => 0.9 * F64(i))
+  for at in times { scene.add_note(at, 0.5, 3_800.0, 0.1) }
+  expect_calls(scene, times[1..])
+}
+
+test "a second bird is heard after a whistle that the stream starts in" {
+  var scene = hedge_with_gust(48_000, 20.0, 0.0, each(1..=3))
+  scene.add_note(0.0, 1.0, 3_800.0, 0.3)
+  scene.add_note(1.5, 0.15, 4_500.0, 0.2)
+  expect_calls(scene, [1.5])
+  expect_clips(clips_in(scene), scene.rate, [(1.25, 2.15, 1, 0.2)])
+}
+
+test "a faint bird is heard after the last of a whistle that the stream starts in" {
+  var scene = hedge_with_gust(48_000, 2.0, 0.0, 1)
+  length = each(0.01, 0.02, 0.04, 0.3)
+  scene.add_note(0.0, length, 3_800.0, 0.3)
+  scene.add_note(length + 0.3, 0.15, 4_500.0, 0.005)
+  expect_calls(scene, [length + 0.3])
 }
 
 type Kind = whistle | echoing | gliding | wavering | warble | harsh | trill
