@@ -134,6 +134,26 @@ test "any call that a bird repeats through a gust is heard once the air is calm"
   expect times.filter(time => time > 11.0).all(time => has_onset(found, time))
 }
 
+test "a call that a stream starts in hides no more than a reported one, wherever it's cut" {
+  set_time_limit(120s)
+
+  var rng = random.new(each(0..200))
+  var scene = hedge_with_gust(pick(edit rng, rates), 5.0, 0.0, rng.below(100))
+  call = any_call(edit rng)
+  next = add_call(edit scene, 0.1, call) + 0.3
+  scene.add_note(next, 0.15, 4_500.0, 0.006)
+  settings = Settings { ..warbler, min_gap_ms: 0 }
+  expect_calls(scene, [0.1, next], settings)
+
+  // The cut is at its start, in its last 70 ms, or anywhere.
+  into = [0.0, call.length - 0.07 * rng.float(), call.length * rng.float()][rng.below(3)]
+  found = detect(scene.starting_at(0.1 + into), settings)
+  expect has_onset(found, next - 0.1 - into)
+
+  // If that's between the notes of a trill, the next note begins a call.
+  expect found.size == 1 or (call.kind is :trill and found.size == 2 and found[0] < 0.09)
+}
+
 fn threshold_at(scene: Scene, at: F64) -> F64 {
   samples = scene.samples()[..scene.index(at)].list()
   var detector = Detector(scene.rate, warbler)

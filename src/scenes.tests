@@ -111,6 +111,11 @@ pub fn Scene.add_rumble(edit self, seed: Int, strength: fn(F64) -> F64) {
 // Returns a strength that swells from 0 to 1 and dies away again, once in each period.
 pub fn gusts(time: F64, period: F64) -> F64 { (pi * time / period).sin().powi(4) }
 
+// Returns the rest of the scene, as a file that starts at this time would have it.
+pub fn Scene.starting_at(self, time: F64) -> Scene {
+  Scene { rate: @rate, sound: @sound[@index(time)..].list() }
+}
+
 // Returns the highest amplitude between two times.
 pub fn Scene.peak(self, from: F64, to: F64) -> F64 {
   @sound[@index(from)..@index(to)].map(value => value.abs()).max() else 0.0
