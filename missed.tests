@@ -64,6 +64,14 @@ test "a faint bird is heard after the last of a whistle that the stream starts i
   expect_calls(scene, [length + 0.3])
 }
 
+test "a trill that a stream starts in isn't counted partway through" {
+  var scene = hedge_with_gust(each(rates), 3.0, 0.0, 1)
+  amplitude = each(0.02, 0.3)
+  for note in 0..30 { scene.add_note(0.06 * F64(note), 0.03, 4_000.0, amplitude) }
+  scene.add_note(2.1, 0.15, 4_500.0, 0.006)
+  expect_calls(scene, [2.1])
+}
+
 type Kind = whistle | echoing | gliding | wavering | warble | harsh | trill
 
 // `shape` is from 0 to 1, and picks the echo, the glide, the waver or the trill's pace.
@@ -150,7 +158,7 @@ test "a call that a stream starts in hides no more than a reported one, wherever
   found = detect(scene.starting_at(0.1 + into), settings)
   expect has_onset(found, next - 0.1 - into)
 
-  // If that's between the notes of a trill, the next note begins a call.
+  // If that's between the notes of a trill, or at the end of one, the next note begins a call.
   expect found.size == 1 or (call.kind is :trill and found.size == 2 and found[0] < 0.09)
 }
 

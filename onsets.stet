@@ -222,6 +222,7 @@ inline fn Detector.advance(edit self, samples: [i16]) -> Frame? {
   proof unfold @model.next(before, reading, @delivered - @model.hop())
   flux = reading.flux else {
     @adaptive.catch_up(reading.level)
+    @watch = @watch.caught_up(reading.level)
     return none
   }
 

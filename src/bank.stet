@@ -109,6 +109,9 @@ inline fn Holds.set(edit self, k: Size, hold: Hold) {
 
 // The same for a Watch.
 data Watches {
+  ages: [Size; bank_size] = [0; bank_size],
+  are_first_sounds: [Bool; bank_size] = [true; bank_size],
+  first_levels: Each = [0.0; bank_size],
   loudest: Each = [0.0; bank_size],
   earlier_thresholds: Each = [0.0; bank_size],
   steady_frames: [Size; bank_size] = [0; bank_size],
@@ -119,6 +122,9 @@ inline fn Watches.get(self, k: Size) -> Watch {
   require k < bank_size
 
   Watch {
+    age: @ages[k],
+    is_first_sound: @are_first_sounds[k],
+    first_level: @first_levels[k],
     loudest: @loudest[k],
     earlier_threshold: @earlier_thresholds[k],
     steady_frames: @steady_frames[k],
@@ -129,6 +135,8 @@ inline fn Watches.get(self, k: Size) -> Watch {
 inline fn Watches.set(edit self, k: Size, watch: Watch) {
   require k < bank_size
 
+  (@ages[k], @are_first_sounds[k]) = (watch.age, watch.is_first_sound)
+  @first_levels[k] = watch.first_level
   (@loudest[k], @earlier_thresholds[k]) = (watch.loudest, watch.earlier_threshold)
   (@steady_frames[k], @quiet_frames[k]) = (watch.steady_frames, watch.quiet_frames)
 }
@@ -225,13 +233,14 @@ pub fn Bank.catch_up(edit self, reading: Row) {
     catching_up(model, @rows, reading, k)
   }
 
-  var thresholds = @thresholds
+  var thresholds = @thresholds, watches = @watches
   for k in 0..bank_size {
     raised = larger(thresholds[k], @margins[k] * F64(reading[k]))
     thresholds[k] = within(raised, @floors[k], @ceilings[k])
+    watches.set(k, watches.get(k).caught_up(F64(reading[k])))
   }
 
-  @thresholds = thresholds
+  (@thresholds, @watches) = (thresholds, watches)
   @rows = proof_only(@rows + [reading])
 }
 

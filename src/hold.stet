@@ -76,7 +76,8 @@ pub data Hold {
   // The threshold that the wind under the call would give. It stays at the earlier one for as
   // long as that wind can be heard to go on, and otherwise sinks.
   wind_threshold: F64 = 0.0,
-  // Its call has begun. If not, a later note may still begin it, once the threshold has sunk.
+  // Its call has begun, even if that was before the stream. If a gust hid it instead, a later note
+  // may still begin it, once the threshold has sunk.
   has_begun: Bool = false,
 }
 
@@ -118,13 +119,20 @@ pub inline fn Hold.hear(
 
   leaps = sound.level > sudden * sound.earlier_level
   (is_sudden, was_held) = (sound.is_loud & leaps, @frames_left > 0)
-  before_call = if is_sudden { threshold } else { watch.earlier_threshold }
+
+  // The stream's first sound has set the threshold, even if its rise is still sudden.
+  before_call = if is_sudden & (not watch.is_first_sound) {
+    threshold
+  } else {
+    watch.earlier_threshold
+  }
+
   @earlier_threshold = if was_held { @earlier_threshold } else { before_call }
   @wind_threshold = if was_held { @wind_threshold } else { before_call }
-  @has_begun = is_sudden | (was_held & @has_begun)
+  @has_begun = is_sudden | (if was_held { @has_begun } else { watch.is_first_sound })
 
   // A fast trill's notes leap only a little over each other, so its first leap has to last.
-  peak = larger(sound.level, sound.recent_peak)
+  peak = larger(larger(sound.level, sound.recent_peak), watch.opening_peak())
   lasting_leap = if was_held { smaller(@leap, peak) } else { 0.0 }
   @leap = if is_sudden { lasting_leap } else if is_found { watch.loudest } else { @leap }
 

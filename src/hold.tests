@@ -13,7 +13,14 @@ fn Hold.hear_steady(edit self, level: F64, earlier_level: F64, is_loud: Bool = f
     has_cut_in: false,
   }
 
-  @hear(sound, Watch {}, false, if is_loud { 2.0 } else { 50.0 }, limits, Pace(0.01))
+  @hear(
+    sound,
+    Watch { is_first_sound: false },
+    false,
+    if is_loud { 2.0 } else { 50.0 },
+    limits,
+    Pace(0.01),
+  )
 }
 
 test "only a loud frame of over three times the earlier level starts a hold" {
@@ -53,5 +60,7 @@ test "a noise that swells past its leap ends the hold, and a steady tone doesn't
     has_cut_in: false,
   }
 
-  expect hold.hear(sound, Watch {}, false, 2.0, limits, Pace(0.01)).is_finite() == goes_on
+  expect hold.hear(sound, Watch { is_first_sound: false }, false, 2.0, limits, Pace(0.01))
+      .is_finite()
+    == goes_on
 }

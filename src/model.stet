@@ -60,6 +60,7 @@ pub spec fn Model.next(self, heard: Heard, reading: Reading, at: Int) -> Heard {
   flux = reading.flux else return Heard {
     ..heard,
     threshold: within(larger(heard.threshold, margin * reading.level), floor, ceiling),
+    watch: heard.watch.caught_up(reading.level),
   }
 
   was_in_call = @is_in_call(heard, at)
@@ -133,12 +134,13 @@ pub spec fn Model.held(
 
   Sound { level, earlier_level, .. } = sound
   no_hold: (Hold?, F64) = (none, F64.infinity())
-  peak = larger(level, sound.recent_peak)
+  peak = larger(larger(level, sound.recent_peak), watch.opening_peak())
+  before_call = if watch.is_first_sound { watch.earlier_threshold } else { threshold }
   renewed = Hold {
     frames_left: @hold_frames(),
     leap: if before is some(earlier) { smaller(earlier.leap, peak) } else { 0.0 },
-    earlier_threshold: before?.earlier_threshold else threshold,
-    wind_threshold: before?.wind_threshold else threshold,
+    earlier_threshold: before?.earlier_threshold else before_call,
+    wind_threshold: before?.wind_threshold else before_call,
     has_begun: true,
   }
 
@@ -147,7 +149,7 @@ pub spec fn Model.held(
     leap: watch.loudest,
     earlier_threshold: before?.earlier_threshold else watch.earlier_threshold,
     wind_threshold: before?.wind_threshold else watch.earlier_threshold,
-    has_begun: before?.has_begun else false,
+    has_begun: before?.has_begun else watch.is_first_sound,
   }
 
   leaps = level > 3.0 * earlier_level

@@ -96,10 +96,15 @@ pub fn detect(samples: [i16], rate: Int, settings: Settings) -> Heard {
   (rise_hops, lap_hops) = ((44 * rate / (1000 * hop) + 1) / 2, trill_gap / hop / 2 + 2)
   var heard = Heard {}, levels = List<F64>(), threshold = settings.floor, last_rise: Int? = none
   var lowest_threshold = 0.0, is_opening = false, has_cut_in = false, held: Held? = none
-  var loudest = 0.0, risen_threshold = 0.0, last_stop: Int? = none
+  var loudest = 0.0
+  var risen_threshold = 0.0
+  var last_stop: Int? = none
+  var is_first_sound = true
+  var first_level = 0.0
   for n, spectrum in spectra {
     level = F64(math.dot(spectrum, spectrum).sqrt())
     var next = max(threshold, settings.margin * level)
+    if n < 2 { loudest = max(level, loudest) }
     if n >= 2 {
       rises = List.filled_by(spectrum.size, i => max(spectrum[i] - spectra[n - 2][i], 0.0))
       flux = F64(math.dot(rises, rises).sqrt())
@@ -160,27 +165,37 @@ pub fn detect(samples: [i16], rate: Int, settings: Settings) -> Heard {
 
       // A call with no sudden frame shows as a steady tone, or stops and stays quiet for 8 frames.
       loudest = max(level, sunk(loudest, seconds))
-      is_new = level > 2.0 * earlier and level > 1.3 * recent_peak
+      is_new = n >= 10 and level > 2.0 * earlier and level > 1.3 * recent_peak
       risen_threshold = if is_new {
         threshold
       } else {
         min(sunk(risen_threshold, seconds), threshold)
       }
 
+      if n < 10 { first_level = loudest }
+      if is_new or not (0.5 * first_level <= loudest <= 2.0 * first_level) {
+        is_first_sound = false
+      }
+
       last_ten = heard.frames.last_items(10)
       is_tone = last_ten.count(frame => frame.flux < 0.25 * frame.level) == 10
+      before_stop = if n < 10 and earlier == 0.0 { loudest } else { earlier }
+      stops = before_stop > 1.25 * deepest_dip * level and before_stop > 0.6 * loudest
       if last_stop is not some(stop) or n - stop >= 8 or loudest <= 1.25 * deepest_dip * level {
-        stops = earlier > 1.25 * deepest_dip * level and earlier > 0.6 * loudest
         last_stop = if stops { n } else { none }
       }
 
-      is_found = (is_tone and level > 0.75 * loudest) or last_stop == n - 7
+      is_found = (is_tone and level > 0.75 * loudest)
+        or last_stop == n - 7
+        or (is_first_sound and (is_tone or stops))
+      peak = max(max(level, recent_peak), if n < 9 { loudest } else { 0.0 })
+      before_call = if is_first_sound { risen_threshold } else { threshold }
       if is_loud and level > 3.0 * earlier {
         held = Held {
           frame: n,
-          leap: min(held?.leap else 0.0, max(level, recent_peak)),
-          earlier_threshold: held?.earlier_threshold else threshold,
-          wind_threshold: held?.wind_threshold else threshold,
+          leap: min(held?.leap else 0.0, peak),
+          earlier_threshold: held?.earlier_threshold else before_call,
+          wind_threshold: held?.wind_threshold else before_call,
           has_begun: true,
         }
       } else if is_found {
@@ -189,7 +204,7 @@ pub fn detect(samples: [i16], rate: Int, settings: Settings) -> Heard {
           leap: loudest,
           earlier_threshold: held?.earlier_threshold else risen_threshold,
           wind_threshold: held?.wind_threshold else risen_threshold,
-          has_begun: held?.has_begun else false,
+          has_begun: held?.has_begun else is_first_sound,
         }
       }
 
@@ -204,7 +219,7 @@ pub fn detect(samples: [i16], rate: Int, settings: Settings) -> Heard {
         if settings.margin * rough > 3.0 * call.earlier_threshold { target = 0.0 }
         if level < earlier { target = min(target, call.wind_threshold) }
         wind_threshold = max(moved(call.wind_threshold, target, seconds), settings.floor)
-        over_peak = settings.margin * max(level, recent_peak)
+        over_peak = settings.margin * peak
         next = min(next, max(over_peak, wind_threshold))
         if was_in_call and has_cut_in and rough < level { next = min(next, threshold) }
         if n - call.frame < 3 or over_peak > 1.75 * wind_threshold {

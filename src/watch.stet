@@ -1,5 +1,6 @@
 // Watches for a call that has raised the threshold with no sudden frame, as one does that begins in
-// a gust. It needs a hold too, or it would hide the next call, and that one the call after it.
+// a gust or before the stream. It needs a hold too, or it would hide the next call, and that one
+// the call after it.
 //
 // Such a call is told from wind by being a steady tone, or by stopping all at once.
 
@@ -27,7 +28,20 @@ const past_lull = 1.25
 const over_earlier = 2.0
 const over_recent_peak = 1.3
 
+// The stream's first sound may still be rising, and has no recent peak, for this many frames.
+pub const opening_frames = 8
+
+// After that it's another sound, if it grows or sinks by this many times.
+const other_sound = 2.0
+
 pub data Watch {
+  // How many frames with a flux it has taken, up to `opening_frames`.
+  age: Size = 0,
+  // The sound that the stream starts in goes on. It takes less to pass for a call, since there may
+  // be little left of it, and a mistake is only made once.
+  is_first_sound: Bool = true,
+  // The loudest level at the end of the opening frames.
+  first_level: F64 = 0.0,
   // The highest level lately, which sinks as the threshold does.
   loudest: F64 = 0.0,
   // The threshold when the latest new sound rose. It has sunk since, as if that were all the wind.
@@ -35,6 +49,16 @@ pub data Watch {
   steady_frames: Size = 0,
   // How long the band has been quiet since a sudden stop, or 0.
   quiet_frames: Size = 0,
+}
+
+// A level that stands in for the recent peak, until the stream's first sound can have reached that.
+pub inline fn Watch.opening_peak(self) -> F64 {
+  if @age < opening_frames { @loudest } else { 0.0 }
+}
+
+// Takes one of the stream's first two frames, which have no flux.
+pub inline fn Watch.caught_up(self, level: F64) -> Watch {
+  Watch { ..self, loudest: larger(level, @loudest) }
 }
 
 // Takes a frame and the threshold that it met, and returns the next watch and whether it has found
@@ -48,15 +72,22 @@ pub inline fn Watch.after(
 ) -> (Watch, Bool) {
   Sound { level, earlier_level, .. } = sound
   loudest = larger(level, pace.sink(@loudest))
-  is_new = (level > over_earlier * earlier_level) & (level > over_recent_peak * sound.recent_peak)
+  is_opening = @age < opening_frames
+  is_new = (not is_opening)
+    & (level > over_earlier * earlier_level)
+    & (level > over_recent_peak * sound.recent_peak)
+  first_level = if is_opening { loudest } else { @first_level }
+  has_changed = (loudest > other_sound * first_level) | (first_level > other_sound * loudest)
+  is_first_sound = @is_first_sound & (not is_new) & (not has_changed)
   sunk_threshold = smaller(pace.sink(@earlier_threshold), threshold)
 
   is_steady = sound.flux < tone_flux_share * level
   steady_frames = if is_steady { min(@steady_frames, tone_frames - 1) + 1 } else { 0 }
-  is_held_tone = (steady_frames == tone_frames) & (level > tone_share * loudest)
+  is_held_tone = (steady_frames == tone_frames) & (is_first_sound | (level > tone_share * loudest))
 
   far_over = past_lull * lull_multiple * level
-  stops = (earlier_level > far_over) & (earlier_level > stop_share * loudest)
+  before_stop = if is_opening & (earlier_level == 0.0) { loudest } else { earlier_level }
+  stops = (before_stop > far_over) & (before_stop > stop_share * loudest)
   stays_quiet = (0 < @quiet_frames) & (@quiet_frames < stop_frames) & (loudest > far_over)
   quiet_frames = if stays_quiet {
     min(@quiet_frames, stop_frames - 1) + 1
@@ -67,8 +98,17 @@ pub inline fn Watch.after(
   }
 
   earlier_threshold = if is_new { threshold } else { sunk_threshold }
+  age = min(@age, opening_frames - 1) + 1
   (
-    Watch { loudest, earlier_threshold, steady_frames, quiet_frames },
-    is_held_tone | (quiet_frames == stop_frames),
+    Watch {
+      age,
+      is_first_sound,
+      first_level,
+      loudest,
+      earlier_threshold,
+      steady_frames,
+      quiet_frames,
+    },
+    is_held_tone | (quiet_frames == stop_frames) | (stops & is_first_sound),
   )
 }

@@ -1,8 +1,8 @@
 // Returns the frames at which a call is found, in a drawing with a character for each. A = is a
 // tone and a # is a noise, both at 1. A - is a tone and a + a noise at a half, and a dot is far
 // under.
-fn found_in(drawing: Str) -> List<Int> {
-  var watch = Watch {}, levels = [1.0, 1.0].list(), found = List<Int>()
+fn found_in(drawing: Str, is_first_sound: Bool = false) -> List<Int> {
+  var watch = Watch { is_first_sound }, levels = [1.0, 1.0].list(), found = List<Int>()
   for at, mark in drawing.bytes {
     level = match mark {
       '=' | '#' => 1.0
@@ -40,3 +40,8 @@ test "a sound that stops at once is found when it has been quiet for eight frame
 }
 
 test "a gust that dies away isn't" { expect found_in("###++............") == [] }
+
+test "the stream's first sound is found as soon as it stops, or is a tone however faint" {
+  expect found_in("###.###", is_first_sound: true) == [3]
+  expect found_in("###----------###", is_first_sound: true) == [12]
+}

@@ -151,6 +151,7 @@ spec fn catches_up(model: Model, rows: [Row], row: Row, k: Int) -> Bool {
   identical(model.heard(readings_in(rows + [row], k)), Heard {
     ..before,
     threshold: within(raised, model.settings.floor, model.settings.ceiling),
+    watch: before.watch.caught_up(F64(row[k])),
   })
 }
 
