@@ -95,6 +95,14 @@ test "no faint sound hides a sudden call that's ten times as loud" {
   expect_calls(scene, earlier + [at], settings)
 }
 
+test "a faint steady tone doesn't hide a call ten times as loud, with a margin of 4 or 5" {
+  var scene = Scene(48_000, 20.0)
+  scene.add_hiss(each(1..=3), _ => 0.001)
+  scene.add_note(1.0, 19.0, 4_500.0, 0.01)
+  scene.add_note(15.0, 0.15, 3_600.0, 0.1, attack: 0.02)
+  expect_calls(scene, [1.0, 15.0], Settings { ..warbler, margin: each(2.5, 4.0, 5.0) })
+}
+
 test "a call that's only twice as loud as a cricket is part of its trill" {
   var scene = hedge_with_cricket()
   add_calls(edit scene, [2.0, 8.0, 14.0], 0.02)
