@@ -103,6 +103,22 @@ test "a faint steady tone doesn't hide a call ten times as loud, with a margin o
   expect_calls(scene, [1.0, 15.0], Settings { ..warbler, margin: each(2.5, 4.0, 5.0) })
 }
 
+test "no faint tone hides a sudden call ten times as loud, with any margin up to 5" {
+  set_time_limit(120s)
+
+  var rng = random.new(each(0..150))
+  at = 2.0 + 5.0 * rng.float()
+  var scene = quiet_hedge(pick(edit rng, rates), at + 0.3)
+
+  // The tone may be sounding when the stream starts, and then it has no onset.
+  (start, amplitude) = (0.5 * F64(rng.below(2)), 0.004 * F64(15).pow(rng.float()))
+  scene.add_note(start, at + 0.25 - start, 3_200.0 + 1_600.0 * rng.float(), amplitude)
+  (hz, attack) = (3_200.0 + 1_600.0 * rng.float(), min(0.001 + 0.04 * rng.float(), 0.02))
+  scene.add_note(at, 0.15, hz, 10.0 * amplitude, attack: attack)
+  settings = Settings { ..warbler, margin: min(2.0 + 4.0 * rng.float(), 5.0) }
+  expect_calls(scene, if start > 0.0 { [start, at].list() } else { [at].list() }, settings)
+}
+
 test "a call that's only twice as loud as a cricket is part of its trill" {
   var scene = hedge_with_cricket()
   add_calls(edit scene, [2.0, 8.0, 14.0], 0.02)
