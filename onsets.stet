@@ -272,7 +272,8 @@ inline fn Detector.advance(edit self, samples: [i16]) -> Frame? {
   )
   prove identical(@adaptive.value, before.threshold)
   prove identical(wind_limit, wind_limit_in(before.levels + [reading.level], @model.bin_count()))
-  @adaptive.follow(reading.level, wind_limit, @calls.is_in_call(middle), most)
+  margin = watch.margin(@adaptive.settings.margin)
+  @adaptive.follow(margin, reading.level, wind_limit, @calls.is_in_call(middle), most)
   prove identical(@adaptive.value, after.threshold)
   if is_onset { @reported = proof_only(@reported + [middle]) }
   Frame { level: reading.level, flux, beginning }

@@ -115,6 +115,7 @@ data Watches {
   loudest: Each = [0.0; bank_size],
   earlier_thresholds: Each = [0.0; bank_size],
   steady_frames: [Size; bank_size] = [0; bank_size],
+  tone_margins_left: [Size; bank_size] = [0; bank_size],
   quiet_frames: [Size; bank_size] = [0; bank_size],
 }
 
@@ -128,6 +129,7 @@ inline fn Watches.get(self, k: Size) -> Watch {
     loudest: @loudest[k],
     earlier_threshold: @earlier_thresholds[k],
     steady_frames: @steady_frames[k],
+    tone_margin_left: @tone_margins_left[k],
     quiet_frames: @quiet_frames[k],
   }
 }
@@ -136,7 +138,7 @@ inline fn Watches.set(edit self, k: Size, watch: Watch) {
   require k < bank_size
 
   (@ages[k], @are_first_sounds[k]) = (watch.age, watch.is_first_sound)
-  @first_levels[k] = watch.first_level
+  (@first_levels[k], @tone_margins_left[k]) = (watch.first_level, watch.tone_margin_left)
   (@loudest[k], @earlier_thresholds[k]) = (watch.loudest, watch.earlier_threshold)
   (@steady_frames[k], @quiet_frames[k]) = (watch.steady_frames, watch.quiet_frames)
 }
@@ -387,7 +389,7 @@ pub simd fn Bank.hear(edit self, readings: [Row], edit beginnings: [u8]) {
         )
       }
 
-      target = @margins[k] * smaller(levels[k], wind_limits[k])
+      target = watch.margin(@margins[k]) * smaller(levels[k], wind_limits[k])
       next = smaller(most, @pace.step(thresholds[k], target, was_in_call | is_rise))
       thresholds[k] = within(next, @floors[k], @ceilings[k])
     }

@@ -1,7 +1,7 @@
 // What the detector reports, as a function of the samples and the settings alone. It has no blocks,
 // batches or vectors, and it never runs. A Detector and a rescan are both proved to match it.
 //
-// It shares the arithmetic of the FFT, of the wind's limit, of `Pace.step` and of `Watch.after`
+// It shares the arithmetic of the FFT, of the wind's limit, of `Pace.step` and of a Watch
 // with them, and only tests check that.
 
 import ./backdrop { earlier_level_in, is_far_louder_in, is_rising_in, recent_peak_in }
@@ -67,10 +67,10 @@ pub spec fn Model.next(self, heard: Heard, reading: Reading, at: Int) -> Heard {
   is_rise = @is_rise(heard, reading, flux, at)
   begins = @begins(heard, reading, at)
   levels = heard.levels + [reading.level]
-  target = margin * smaller(reading.level, wind_limit_in(levels, @bin_count()))
-  stepped = @pace().step(heard.threshold, target, was_in_call or is_rise)
   sound = @sound_of(heard, reading, flux, at)
   (watch, is_found) = @watched(heard.watch, heard.threshold, sound)
+  target = watch.margin(margin) * smaller(reading.level, sound.wind_limit)
+  stepped = @pace().step(heard.threshold, target, was_in_call or is_rise)
   (hold, most) = @held(heard.hold, heard.threshold, sound, watch, is_found)
   Heard {
     threshold: within(smaller(most, stepped), floor, ceiling),

@@ -98,7 +98,7 @@ pub fn detect(samples: [i16], rate: Int, settings: Settings) -> Heard {
   var lowest_threshold = 0.0, is_opening = false, has_cut_in = false, held: Held? = none
   var loudest = 0.0
   var risen_threshold = 0.0
-  var last_stop: Int? = none
+  var last_tone: Int? = none, last_stop: Int? = none
   var is_first_sound = true
   var first_level = 0.0
   for n, spectrum in spectra {
@@ -158,7 +158,12 @@ pub fn detect(samples: [i16], rate: Int, settings: Settings) -> Heard {
         backdrop: backdrop.last_items(2 * lap_hops + levels.size % lap_hops).max() else 0.0,
       })
 
-      next = moved(threshold, settings.margin * min(level, wind_limit), seconds)
+      last_ten = heard.frames.last_items(10)
+      is_tone = last_ten.count(frame => frame.flux < 0.25 * frame.level) == 10
+      if is_tone { last_tone = n }
+      has_had_tone = last_tone is some(tone) and n - tone < 5
+      margin = if has_had_tone { min(settings.margin, 2.5) } else { settings.margin }
+      next = moved(threshold, margin * min(level, wind_limit), seconds)
       if last_rise is some(rise) and at - rise <= trill_gap {
         next = min(next, max(threshold, 1.0 / 32_768.0) * F64(10).pow(20.0 * seconds / 20.0))
       }
@@ -177,8 +182,6 @@ pub fn detect(samples: [i16], rate: Int, settings: Settings) -> Heard {
         is_first_sound = false
       }
 
-      last_ten = heard.frames.last_items(10)
-      is_tone = last_ten.count(frame => frame.flux < 0.25 * frame.level) == 10
       before_stop = if n < 10 and earlier == 0.0 { loudest } else { earlier }
       stops = before_stop > 1.25 * deepest_dip * level and before_stop > 0.6 * loudest
       if last_stop is not some(stop) or n - stop >= 8 or loudest <= 1.25 * deepest_dip * level {

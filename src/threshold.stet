@@ -191,12 +191,13 @@ pub inline fn Threshold.gauge_wind(edit self, level: F64) -> F64 { @wind.hear([l
 // Moves one hop's worth toward the value that suits the wind in this level, or down to `most`.
 pub inline fn Threshold.follow(
   edit self,
+  margin: F64,
   level: F64,
   wind_limit: F64,
   is_in_call: Bool,
   most: F64,
 ) {
-  target = @settings.margin * smaller(level, wind_limit)
+  target = margin * smaller(level, wind_limit)
   next = smaller(most, @pace.step(@value, target, is_in_call))
   @value = within(next, @settings.floor, @settings.ceiling)
 }

@@ -5,7 +5,7 @@ const usual = Settings { band: Band { low_hz: 3_000, high_hz: 5_000 }, margin: 2
 // Follows a steady level for a number of hops of 10 ms.
 fn Threshold.hear(edit self, level: F64, hops: Int, is_in_call: Bool = false) {
   for _ in 0..hops {
-    @follow(level, @gauge_wind(level), is_in_call, F64.infinity())
+    @follow(@settings.margin, level, @gauge_wind(level), is_in_call, F64.infinity())
   }
 }
 

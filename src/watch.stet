@@ -23,6 +23,11 @@ const stop_share = 0.6
 // A sound has stopped if it has fallen by this many times as far as wind dips.
 const past_lull = 1.25
 
+// A tone has no gusts to guard against, and a higher margin would hide a call ten times as loud,
+// whose flux can be just half of its level. This lasts through that call's rise.
+const tone_margin = 2.5
+pub const tone_margin_frames = 5
+
 // A new sound is over these many times the level a rise before, and the recent peak. A trill's
 // later notes aren't.
 const over_earlier = 2.0
@@ -47,8 +52,14 @@ pub data Watch {
   // The threshold when the latest new sound rose. It has sunk since, as if that were all the wind.
   earlier_threshold: F64 = 0.0,
   steady_frames: Size = 0,
+  tone_margin_left: Size = 0,
   // How long the band has been quiet since a sudden stop, or 0.
   quiet_frames: Size = 0,
+}
+
+// The margin that the threshold follows the band's level with, given the setting.
+pub inline fn Watch.margin(self, margin: F64) -> F64 {
+  if @tone_margin_left > 0 { smaller(tone_margin, margin) } else { margin }
 }
 
 // A level that stands in for the recent peak, until the stream's first sound can have reached that.
@@ -83,7 +94,9 @@ pub inline fn Watch.after(
 
   is_steady = sound.flux < tone_flux_share * level
   steady_frames = if is_steady { min(@steady_frames, tone_frames - 1) + 1 } else { 0 }
-  is_held_tone = (steady_frames == tone_frames) & (is_first_sound | (level > tone_share * loudest))
+  is_tone = steady_frames == tone_frames
+  tone_margin_left = if is_tone { tone_margin_frames } else { max(@tone_margin_left - 1, 0) }
+  is_held_tone = is_tone & (is_first_sound | (level > tone_share * loudest))
 
   far_over = past_lull * lull_multiple * level
   before_stop = if is_opening & (earlier_level == 0.0) { loudest } else { earlier_level }
@@ -107,6 +120,7 @@ pub inline fn Watch.after(
       loudest,
       earlier_threshold,
       steady_frames,
+      tone_margin_left,
       quiet_frames,
     },
     is_held_tone | (quiet_frames == stop_frames) | (stops & is_first_sound),

@@ -86,7 +86,6 @@ proof fn one_more_frame(
   is_rise = if is_open { flux > note_flux(threshold, next_lowest, wind_limit) } else { is_loud }
   is_far_louder = is_far_louder_in(more_levels, model.rise_hops(), model.lap_hops())
   begins = is_loud and (left == 0 or (is_far_louder and not is_opening))
-  target = settings.margin * smaller(readings[frame].level, wind_limit)
   sound = Sound {
     level: readings[frame].level,
     flux,
@@ -98,6 +97,7 @@ proof fn one_more_frame(
   }
 
   watched = model.watched(watch, threshold, sound)
+  target = watched.0.margin(settings.margin) * smaller(readings[frame].level, wind_limit)
 
   require identical(
     (next_hold.if_any(), most),
