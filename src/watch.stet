@@ -82,47 +82,41 @@ pub inline fn Watch.after(
   pace: Pace,
 ) -> (Watch, Bool) {
   Sound { level, earlier_level, .. } = sound
-  loudest = larger(level, pace.sink(@loudest))
   is_opening = @age < opening_frames
   is_new = (not is_opening)
     & (level > over_earlier * earlier_level)
     & (level > over_recent_peak * sound.recent_peak)
-  first_level = if is_opening { loudest } else { @first_level }
-  has_changed = (loudest > other_sound * first_level) | (first_level > other_sound * loudest)
-  is_first_sound = @is_first_sound & (not is_new) & (not has_changed)
   sunk_threshold = smaller(pace.sink(@earlier_threshold), threshold)
+  loudest = larger(level, pace.sink(@loudest))
+  var next = Watch {
+    ..self,
+    loudest,
+    earlier_threshold: if is_new { threshold } else { sunk_threshold },
+  }
 
+  // Most frames are plain wind, and the rest would change nothing for those.
   is_steady = sound.flux < tone_flux_share * level
-  steady_frames = if is_steady { min(@steady_frames, tone_frames - 1) + 1 } else { 0 }
-  is_tone = steady_frames == tone_frames
-  tone_margin_left = if is_tone { tone_margin_frames } else { max(@tone_margin_left - 1, 0) }
-  is_held_tone = is_tone & (is_first_sound | (level > tone_share * loudest))
-
   far_over = past_lull * lull_multiple * level
+  is_counting = (@steady_frames | @tone_margin_left | @quiet_frames) != 0
+  if not (@is_first_sound | is_counting | is_steady | (earlier_level > far_over)) {
+    return (next, false)
+  }
+
+  next.age = min(@age, opening_frames - 1) + 1
+  next.first_level = if is_opening { loudest } else { @first_level }
+  has_changed =
+    (loudest > other_sound * next.first_level) | (next.first_level > other_sound * loudest)
+  next.is_first_sound = @is_first_sound & (not is_new) & (not has_changed)
+
+  next.steady_frames = if is_steady { min(@steady_frames, tone_frames - 1) + 1 } else { 0 }
+  is_tone = next.steady_frames == tone_frames
+  next.tone_margin_left = if is_tone { tone_margin_frames } else { max(@tone_margin_left - 1, 0) }
+  is_held_tone = is_tone & (next.is_first_sound | (level > tone_share * loudest))
+
   before_stop = if is_opening & (earlier_level == 0.0) { loudest } else { earlier_level }
   stops = (before_stop > far_over) & (before_stop > stop_share * loudest)
   stays_quiet = (0 < @quiet_frames) & (@quiet_frames < stop_frames) & (loudest > far_over)
-  quiet_frames = if stays_quiet {
-    min(@quiet_frames, stop_frames - 1) + 1
-  } else if stops {
-    1
-  } else {
-    0
-  }
-
-  earlier_threshold = if is_new { threshold } else { sunk_threshold }
-  age = min(@age, opening_frames - 1) + 1
-  (
-    Watch {
-      age,
-      is_first_sound,
-      first_level,
-      loudest,
-      earlier_threshold,
-      steady_frames,
-      tone_margin_left,
-      quiet_frames,
-    },
-    is_held_tone | (quiet_frames == stop_frames) | (stops & is_first_sound),
-  )
+  next.quiet_frames = if stays_quiet { min(@quiet_frames, stop_frames - 1) + 1 } else { Int(stops) }
+  has_stopped = (next.quiet_frames == stop_frames) | (stops & next.is_first_sound)
+  (next, is_held_tone | has_stopped)
 }
