@@ -15,7 +15,7 @@ import ./src/cutter { most_per_frame }
 import ./src/flux { FluxMeter, Reading, reading_at }
 import ./src/hold { Hold, HoldLimits, Sound, hold_frames_for, swell_multiple_for }
 import ./src/model { Heard, Model, are_spaced }
-import ./src/threshold { Threshold, wind_limit_in }
+import ./src/threshold { Threshold, smaller, wind_limit_in, within }
 import ./src/tuning { Band, ClipSettings, SampleRate, Settings }
 import ./src/watch { Watch }
 
@@ -273,6 +273,12 @@ inline fn Detector.advance(edit self, samples: [i16]) -> Frame? {
   prove identical(@adaptive.value, before.threshold)
   prove identical(wind_limit, wind_limit_in(before.levels + [reading.level], @model.bin_count()))
   margin = watch.margin(@adaptive.settings.margin)
+  spec target = margin * smaller(reading.level, wind_limit)
+  spec stepped = @adaptive.pace.step(before.threshold, target, @calls.is_in_call(middle))
+  prove identical(
+    after.threshold,
+    within(smaller(most, stepped), @settings().floor, @settings().ceiling),
+  )
   @adaptive.follow(margin, reading.level, wind_limit, @calls.is_in_call(middle), most)
   prove identical(@adaptive.value, after.threshold)
   if is_onset { @reported = proof_only(@reported + [middle]) }

@@ -9,8 +9,9 @@ import ./src/clipping { a_shortest_clip_only_adds, clipping_of, clips_in }
 import ./src/clips { are_clips_for, are_long_enough }
 import ./src/flux { Reading }
 import ./src/model { Heard, Model }
-import ./src/threshold { smaller, wind_limit_in, within }
+import ./src/threshold { lull_multiple, smaller, wind_limit_in, within }
 import ./src/tuning { ClipSettings }
+import ./src/watch { Watch }
 
 // How a stream is cut into blocks makes no difference.
 pub proof fn blocks_make_no_difference(a: Detector, b: Detector) {
@@ -146,14 +147,23 @@ pub proof fn no_sound_floods_the_card(model: Model, readings: [Reading]) {
   claim every i in 1..onsets.size { not model.is_within_trill(onsets[i] - onsets[i - 1]) }
 }
 
-// Unless there has been a sudden frame in the last 5 s and a trill gap, the threshold moves at the
-// wind's pace. So gusts that never leap get no help from what's done for held calls.
-pub proof fn only_a_sudden_call_hurries_the_threshold(model: Model, samples: [i16], frame: Int) {
+// Unless there has been a sudden frame, a tone or a sudden stop in the last 5 s and a trill gap,
+// the threshold moves at the wind's pace, with the margin that was set. So rough gusts that never
+// leap or stop at once get no help from what's done for held calls.
+pub proof fn only_a_call_hurries_the_threshold(model: Model, samples: [i16], frame: Int) {
   readings = model.readings_in(samples)
 
   require 2 <= frame < readings.size
   require every recent in 0..=frame {
     frame - recent >= model.hold_frames() or not is_sudden(model, readings, recent)
+  }
+
+  require every recent in 0..=frame {
+    frame - recent >= model.hold_frames() or not is_tone(readings, recent)
+  }
+
+  require every recent in 0..=frame {
+    frame - recent >= model.hold_frames() + 4 or not is_stop(model, readings, recent)
   }
 
   (before, level) = (model.heard(readings[..frame]), readings[frame].level)
@@ -166,7 +176,9 @@ pub proof fn only_a_sudden_call_hurries_the_threshold(model: Model, samples: [i1
     within(stepped, model.settings.floor, model.settings.ceiling),
   )
 
-  holds_follow_sudden_frames(model, readings, frame)
+  holds_follow_calls(model, readings, frame)
+  watch_keeps_count(model, readings, frame + 1)
+  watch_finds_calls(model, readings, frame)
   at = middle_of(model, frame)
   prove identical(after(model, readings, frame + 1), model.next(before, readings[frame], at))
   unfold model.next(before, readings[frame], at)
@@ -189,6 +201,30 @@ pub spec fn is_sudden(model: Model, readings: [Reading], frame: Int) -> Bool {
   levels = model.heard(readings[..frame]).levels + [readings[frame].level]
   is_loud(model, readings, frame)
     and readings[frame].level > 3.0 * earlier_level_in(levels, model.rise_hops())
+}
+
+// Whether a frame is the tenth in a row whose flux is under a quarter of its level.
+pub spec fn is_tone(readings: [Reading], frame: Int) -> Bool {
+  require frame < readings.size
+
+  frame >= 9 and every recent in frame - 9..=frame { is_steady(readings[recent]) }
+}
+
+pub spec fn is_steady(reading: Reading) -> Bool {
+  reading.flux is some(flux) and flux < 0.25 * reading.level
+}
+
+// Whether the level a rise before a frame was far over its own: by 5 times in a wide band, and 20
+// in the narrowest. A stream's first frames have no such level, and go by its loudest so far.
+pub spec fn is_stop(model: Model, readings: [Reading], frame: Int) -> Bool {
+  opaque
+
+  require 0 <= frame < readings.size
+
+  now = model.heard(readings[..frame + 1])
+  earlier = earlier_level_in(now.levels, model.rise_hops())
+  before_stop = if frame < 10 and earlier == 0.0 { now.watch.loudest } else { earlier }
+  before_stop > 1.25 * lull_multiple(model.bin_count()) * readings[frame].level
 }
 
 // Whether a frame is the start of a note that's far louder than the trill gap before it.

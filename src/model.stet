@@ -280,7 +280,7 @@ pub spec fn Model.lap_hops(self) -> Int {
 
 // A hold lasts for 5 s and a trill gap, each rounded down to whole hops.
 pub spec fn Model.hold_frames(self) -> Size {
-  claim result > 3
+  claim result >= 500
 
   trill_gap = max((@settings.trill_gap_ms * @sample_rate).ceil_div(1000), @hop())
   5 * @sample_rate / @hop() + trill_gap / @hop()

@@ -106,7 +106,7 @@ pub inline fn Watch.after(
   next.first_level = if is_opening { loudest } else { @first_level }
   has_changed =
     (loudest > other_sound * next.first_level) | (next.first_level > other_sound * loudest)
-  next.is_first_sound = @is_first_sound & (not is_new) & (not has_changed)
+  next.is_first_sound = is_opening | (@is_first_sound & (not is_new) & (not has_changed))
 
   next.steady_frames = if is_steady { min(@steady_frames, tone_frames - 1) + 1 } else { 0 }
   is_tone = next.steady_frames == tone_frames

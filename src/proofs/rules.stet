@@ -151,18 +151,121 @@ proof fn onsets_are_apart(model: Model, readings: [Reading], count: Int) {
   }
 }
 
-proof fn holds_follow_sudden_frames(model: Model, readings: [Reading], count: Int) {
-  require 0 <= count <= readings.size
-  require every frame, reading in readings { (reading.flux is none) == (frame < 2) }
+// The frames with no flux are just the first two.
+spec fn are_a_stream(readings: [Reading]) -> Bool {
+  every frame, reading in readings { (reading.flux is none) == (frame < 2) }
+}
+
+// What the watch makes of a frame that has a flux.
+spec fn watch_of(model: Model, readings: [Reading], frame: Int) -> (Watch, Bool) {
+  require 0 <= frame < readings.size
+
+  (before, reading) = (after(model, readings, frame), readings[frame])
+  sound = model.sound_of(before, reading, reading.flux else 0.0, middle_of(model, frame))
+  model.watched(before.watch, before.threshold, sound)
+}
+
+proof fn watches_a_frame(model: Model, readings: [Reading], frame: Int) {
+  require 2 <= frame < readings.size, are_a_stream(readings)
+
+  before = after(model, readings, frame).watch
+  now = after(model, readings, frame + 1).watch
+
+  require before.age == min(frame - 2, 8), before.age == 8 or before.is_first_sound
+  require before.steady_frames <= 10
+
+  claim now.age == min(frame - 1, 8) and (now.age == 8 or now.is_first_sound)
+  claim now.steady_frames
+    == if is_steady(readings[frame]) { min(before.steady_frames + 1, 10) } else { 0 }
+  claim now.tone_margin_left
+    == if now.steady_frames == 10 { 5 } else { max(before.tone_margin_left - 1, 0) }
+  claim now.quiet_frames == 0
+    or (0 < before.quiet_frames < 8 and now.quiet_frames == before.quiet_frames + 1)
+    or (now.quiet_frames == 1 and is_stop(model, readings, frame))
+  claim if watch_of(model, readings, frame).1 {
+    now.steady_frames == 10 or now.quiet_frames == 8 or is_stop(model, readings, frame)
+  }
+
+  (heard, reading, at) = (after(model, readings, frame), readings[frame], middle_of(model, frame))
+  prove identical(after(model, readings, frame + 1), model.next(heard, reading, at))
+  unfold model.next(heard, reading, at)
+  unfold model.watched(
+    before,
+    heard.threshold,
+    model.sound_of(heard, reading, reading.flux else 0.0, at),
+  )
+  unfold is_stop(model, readings, frame)
+}
+
+proof fn watch_keeps_count(model: Model, readings: [Reading], count: Int) {
+  require 0 <= count <= readings.size, are_a_stream(readings)
+  decreases count
+
+  watch = after(model, readings, count).watch
+
+  claim watch.age == min(max(count - 2, 0), 8) and (watch.age == 8 or watch.is_first_sound)
+  claim watch.steady_frames <= min(max(count - 2, 0), 10)
+  claim every frame in count - watch.steady_frames..count { is_steady(readings[frame]) }
+  claim watch.tone_margin_left == 0
+    or (count > 2 and any start in 0..count {
+      is_tone(readings, start) and count - start + watch.tone_margin_left <= 6
+    })
+
+  claim watch.quiet_frames == 0
+    or (watch.quiet_frames <= count - 2 and is_stop(model, readings, count - watch.quiet_frames))
+
+  if count == 0 { return }
+
+  watch_keeps_count(model, readings, count - 1)
+  if count > 2 {
+    watches_a_frame(model, readings, count - 1)
+    prove watch.steady_frames < 10 or is_tone(readings, count - 1)
+  } else {
+    (before, reading) = (after(model, readings, count - 1), readings[count - 1])
+    at = middle_of(model, count - 1)
+    prove identical(after(model, readings, count), model.next(before, reading, at))
+    unfold model.next(before, reading, at)
+  }
+}
+
+proof fn watch_finds_calls(model: Model, readings: [Reading], frame: Int) {
+  require 2 <= frame < readings.size, are_a_stream(readings)
+
+  claim if watch_of(model, readings, frame).1 {
+    is_tone(readings, frame)
+      or is_stop(model, readings, frame)
+      or (frame >= 7 and is_stop(model, readings, frame - 7))
+  }
+
+  watch_keeps_count(model, readings, frame)
+  watch_keeps_count(model, readings, frame + 1)
+  watches_a_frame(model, readings, frame)
+}
+
+// Whether a frame can have started a hold that lasts until this many frames after it.
+spec fn may_hold(model: Model, readings: [Reading], start: Int, frames: Int) -> Bool {
+  require 0 <= start < readings.size
+
+  if frames <= model.hold_frames()
+      and (is_sudden(model, readings, start) or is_tone(readings, start)) {
+    return true
+  }
+
+  frames <= model.hold_frames() + 4 and is_stop(model, readings, start)
+}
+
+proof fn holds_follow_calls(model: Model, readings: [Reading], count: Int) {
+  require 0 <= count <= readings.size, are_a_stream(readings)
 
   claim if after(model, readings, count).hold is some(hold) {
     count > 2 and hold.frames_left > 0 and any start in 0..count {
-      is_sudden(model, readings, start) and count - start + hold.frames_left <= model.hold_frames()
+      may_hold(model, readings, start, count - start + hold.frames_left)
     }
   }
 
   if count > 0 {
-    holds_follow_sudden_frames(model, readings, count - 1)
+    holds_follow_calls(model, readings, count - 1)
+    if count > 2 { watch_finds_calls(model, readings, count - 1) }
     (before, reading) = (after(model, readings, count - 1), readings[count - 1])
     at = middle_of(model, count - 1)
     prove identical(after(model, readings, count), model.next(before, reading, at))
