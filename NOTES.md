@@ -42,7 +42,7 @@ A shortest clip can't always be reached without breaking rule 11, so in these th
 - A call whose start wasn't heard starts or renews a hold too, once it has been a tone for ten frames in a row, or has stopped at once and stayed quiet for eight. A tone's flux is under a quarter of its level. A stop is a fall of 5 to 20 times in 22 ms, which is more in a narrower band.
 - That tone needs three quarters of the band's loudest level lately, and that stop three fifths. So a hum or a faint bird in the lulls of a gust starts no hold.
 - During a tone, and for four frames after it, the threshold follows the band with a margin of at most 2.5.
-- The sound that a stream starts in is a call as soon as it's a tone or stops at once, unless it has doubled or halved by then, or a new sound has risen. Its hold can go down to the floor. It isn't reported, and nor is the rest of its trill. If a stream starts between the notes of a trill, or in the last 20 ms of one, the next note is reported.
+- The sound that a stream starts in is a call as soon as it's a tone or stops at once, unless by then it has doubled or halved, a new sound has risen or 1,000 frames have passed. Its hold can go down to the floor. It isn't reported, and nor is the rest of its trill. If a stream starts between the notes of a trill, or in the last 20 ms of one, the next note is reported.
 - A hold brings the threshold no lower than it was before the call, for as long as the flux shows that wind going on, within the wind's limit. Otherwise that limit sinks at the usual pace. The hold is over once the recent peak asks for under 1.75 times the limit, but lasts at least three frames.
 - A held call has *just paused* while the recent peak is over the wind's limit and under the threshold. A note then takes its call up again, with the hold's limit as the call's lowest threshold. So a whistle and a trill that starts within half a trill gap of its end are one call. A trill that starts later may get an onset of its own, at its start. If a gust hid the whistle, the trill may be reported late instead.
 - A noise that swells on past its sudden rise is a gust, and ends the hold. It may reach about 1.7 times that rise in a band of 2 kHz, and less in a narrower one. A trill's later notes are measured by its greatest rise. A steady tone may swell to any level.

@@ -1,8 +1,8 @@
 // What the detector reports, as a function of the samples and the settings alone. It has no blocks,
 // batches or vectors, and it never runs. A Detector and a rescan are both proved to match it.
 //
-// It shares the arithmetic of the FFT, of the wind's limit, of `Pace.step` and of a Watch
-// with them, and only tests check that.
+// It shares the arithmetic of the FFT, of the wind's limit, of `Pace.step` and of a Watch with
+// them, and only tests check that.
 
 import ./backdrop { earlier_level_in, is_far_louder_in, is_rising_in, recent_peak_in }
 import ./calls { Beginning, Frame }

@@ -178,7 +178,7 @@ pub fn detect(samples: [i16], rate: Int, settings: Settings) -> Heard {
       }
 
       if n < 10 { first_level = loudest }
-      if is_new or not (0.5 * first_level <= loudest <= 2.0 * first_level) {
+      if is_new or n >= 1_002 or not (0.5 * first_level <= loudest <= 2.0 * first_level) {
         is_first_sound = false
       }
 

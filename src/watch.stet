@@ -12,8 +12,8 @@ const tone_flux_share = 0.25
 
 // In a narrow band wind can pass for a tone, or dip as if it had stopped, but seldom for this many
 // frames in a row.
-pub const tone_frames = 10
-pub const stop_frames = 8
+const tone_frames = 10
+const stop_frames = 8
 
 // A tone or a stop only counts if it has this share of the loudest level. Otherwise it's a gust
 // that holds the threshold up, over a hum or a faint bird.
@@ -26,7 +26,7 @@ const past_lull = 1.25
 // A tone has no gusts to guard against, and a higher margin would hide a call ten times as loud,
 // whose flux can be just half of its level. This lasts through that call's rise.
 const tone_margin = 2.5
-pub const tone_margin_frames = 5
+const tone_margin_frames = 5
 
 // A new sound is over these many times the level a rise before, and the recent peak. A trill's
 // later notes aren't.
@@ -34,13 +34,16 @@ const over_earlier = 2.0
 const over_recent_peak = 1.3
 
 // The stream's first sound may still be rising, and has no recent peak, for this many frames.
-pub const opening_frames = 8
+const opening_frames = 8
 
 // After that it's another sound, if it grows or sinks by this many times.
 const other_sound = 2.0
 
+// After 5 to 10 s it's just the wind, or a hum.
+const first_sound_frames = 1_000
+
 pub data Watch {
-  // How many frames with a flux it has taken, up to `opening_frames`.
+  // How many frames with a flux it has taken. It only keeps count while the first sound goes on.
   age: Size = 0,
   // The sound that the stream starts in goes on. It takes less to pass for a call, since there may
   // be little left of it, and a mistake is only made once.
@@ -51,7 +54,9 @@ pub data Watch {
   loudest: F64 = 0.0,
   // The threshold when the latest new sound rose. It has sunk since, as if that were all the wind.
   earlier_threshold: F64 = 0.0,
+  // How many frames in a row have had a tone's flux, up to `tone_frames`.
   steady_frames: Size = 0,
+  // For how many more frames the margin is a tone's.
   tone_margin_left: Size = 0,
   // How long the band has been quiet since a sudden stop, or 0.
   quiet_frames: Size = 0,
@@ -102,11 +107,12 @@ pub inline fn Watch.after(
     return (next, false)
   }
 
-  next.age = min(@age, opening_frames - 1) + 1
+  next.age = min(@age, first_sound_frames) + 1
   next.first_level = if is_opening { loudest } else { @first_level }
   has_changed =
     (loudest > other_sound * next.first_level) | (next.first_level > other_sound * loudest)
-  next.is_first_sound = is_opening | (@is_first_sound & (not is_new) & (not has_changed))
+  next.is_first_sound =
+    is_opening | (@is_first_sound & (not is_new) & (not has_changed) & (@age < first_sound_frames))
 
   next.steady_frames = if is_steady { min(@steady_frames, tone_frames - 1) + 1 } else { 0 }
   is_tone = next.steady_frames == tone_frames

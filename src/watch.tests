@@ -47,3 +47,8 @@ test "the stream's first sound is found as soon as it stops, or is a tone howeve
   expect found_in("###.###", is_first_sound: true) == [3]
   expect found_in("###----------###", is_first_sound: true) == [12]
 }
+
+test "a sound that has gone on for a thousand frames is no longer the first" {
+  expect found_in("#".repeat(999) + ".###", is_first_sound: true) == [999]
+  expect found_in("#".repeat(1_000) + ".###", is_first_sound: true) == []
+}

@@ -171,10 +171,10 @@ proof fn watches_a_frame(model: Model, readings: [Reading], frame: Int) {
   before = after(model, readings, frame).watch
   now = after(model, readings, frame + 1).watch
 
-  require before.age == min(frame - 2, 8), before.age == 8 or before.is_first_sound
+  require min(before.age, 8) == min(frame - 2, 8), before.age >= 8 or before.is_first_sound
   require before.steady_frames <= 10
 
-  claim now.age == min(frame - 1, 8) and (now.age == 8 or now.is_first_sound)
+  claim min(now.age, 8) == min(frame - 1, 8) and (now.age >= 8 or now.is_first_sound)
   claim now.steady_frames
     == if is_steady(readings[frame]) { min(before.steady_frames + 1, 10) } else { 0 }
   claim now.tone_margin_left
@@ -203,7 +203,7 @@ proof fn watch_keeps_count(model: Model, readings: [Reading], count: Int) {
 
   watch = after(model, readings, count).watch
 
-  claim watch.age == min(max(count - 2, 0), 8) and (watch.age == 8 or watch.is_first_sound)
+  claim min(watch.age, 8) == min(max(count - 2, 0), 8) and (watch.age >= 8 or watch.is_first_sound)
   claim watch.steady_frames <= min(max(count - 2, 0), 10)
   claim every frame in count - watch.steady_frames..count { is_steady(readings[frame]) }
   claim watch.tone_margin_left == 0
