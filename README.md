@@ -1,6 +1,6 @@
 # onsets
 
-Finds where bird calls begin in a field recorder's stream, for Rust programs. It measures how fast the spectrum rises in one band (the spectral flux), keeps its threshold above the wind, and counts a trill as one call. A sudden note that's far louder begins a new call, so a faint cricket doesn't hide a bird. A held whistle is one call, and doesn't hide the next. It can also say which clips to keep, each as long as its call.
+Finds where bird calls begin in a field recorder's stream, for Rust programs. It measures how fast the spectrum rises in one band (the spectral flux), keeps its threshold above the wind, and counts a trill as one call. A sudden note that's far louder begins a new call, so a faint cricket doesn't hide a bird. A held whistle is one call, with any trill that it leads into, and doesn't hide the next. It can also say which clips to keep, each as long as its call.
 
 It builds as two crates. `stet_onsets` is for the recorder, and `stet_rescan` is for the desk.
 
@@ -56,7 +56,7 @@ An onset can be up to `latency()` samples before the block that reveals it, so k
 | `band` | | The frequencies to listen to. Its top has to be from 150 Hz to half the sample rate. |
 | `min_gap_ms` | 500 | Two onsets are never closer than this. |
 | `trill_gap_ms` | 200 | Notes that start no further apart than this are one call, unless one is far louder. Onsets are always further apart than this. |
-| `margin` | 2.5 | The threshold is this many times the wind's level in the band. Lower it to hear fainter calls, but not until the wind itself is reported, since that hides calls. Raise it to about 4 if gusts get through, as they can in a band that's under 300 Hz wide or that takes in the wind's rumble. |
+| `margin` | 2.5 | The threshold is this many times the wind's level in the band. Lower it to hear fainter calls, but not until the wind itself is reported, since that hides calls. Raise it to about 4 if gusts get through, as they can in a band that's under 300 Hz wide or that takes in the wind's rumble. Over a steady tone, it's at most 2.5. |
 | `floor`, `ceiling` | 0.002, 1 | The threshold's limits, as amplitudes where 1 is a tone at full scale. A lower ceiling lets in calls beside a loud hum, but also any wind that's over it. |
 
 ### Saving clips
@@ -137,10 +137,17 @@ A rescan takes a 16-bit PCM file, in WAV or RF64, and goes through it once, read
 ## Limits
 - A call is never reported again just for lasting long.
 - Where a trill and a rising wind can't be told apart, the detector leans toward one call. So a call that isn't far louder than either can be hidden. Ten times the amplitude is far louder, and three times isn't.
-- A call that starts within 20 ms and is held for up to 3 s hides nothing from a trill gap and 100 ms after it's over. The next one then needs at most twice its usual amplitude. A sound that lasts over 5 s with its echo, or that swells slowly, can hide calls for a second or more after it.
-- So can a harsh call in a narrow band, and now and then in a wide one, since it's much like a gust. If a gust dies down during a call that wavers or glides, the next call may need as much as it did in the gust.
+- A call that starts within 20 ms and is held for up to 3 s hides nothing from a trill gap and 100 ms after it's over. The next one then needs at most twice its usual amplitude. That holds if it began in a gust or before the stream did, once the wind has dropped. A sound that lasts over 5 s with its echo, or that swells slowly, can hide calls for a second or more after it.
+- So can a harsh call in a narrow band, and now and then in a wide one, since it's much like a gust. If a gust dies down during a call that wavers or glides, or a fast trill, the next call may need as much as it did in the gust.
 - Two whistles that overlap can hide the next call.
-- Over a cricket, a whistle can hide the next call for up to one and a half trill gaps and 70 ms. One that isn't far louder than the cricket can make it count again, and so can a loud warble.
+- Over a cricket, a whistle can hide the next call for up to one and a half trill gaps and 70 ms.
+- A loud passing call can cut short the clip of a fast trill, or make a faint cricket count again.
+- A trill whose echoes overlap can count more than once.
+- A call that's sounding when the stream starts isn't kept. A chirp in the first 30 ms, or silence at the very start, can give a clip of the longest length. If only a call's echo is left, that can hide the next call.
+- A loud whistle just outside the band can give onsets at its start and its end.
+- A narrow band with a trill gap of seconds can miss faint calls.
+- With both gaps at 0, a call that overloads the recorder can count more than once.
+- A faint steady tone hides no call ten times as loud with a margin of up to 5, which is the highest that's tested. With a margin over about 3, a sound that warbles or is harsh can.
 - With a ceiling far under a whistle's amplitude, such as a fiftieth, the whistle's end can be an onset.
 - A note under 10 ms long counts as softer than it is.
 - Two notes that start under 30 ms apart can count as one sudden note.
@@ -149,6 +156,7 @@ A rescan takes a 16-bit PCM file, in WAV or RF64, and goes through it once, read
 - A chirper that's slower than the trill gap makes an onset of its own in each minimum gap, and so hides calls. Raise `floor` above it: for 3 chirps a second at 0.01, use 0.02.
 - Calls that swell over 100 ms or more aren't a target. They look like gusts, and are usually missed.
 - Very rough wind or a low margin gives false clips. A blast that starts as suddenly as a call counts as one.
+- Rain can fill the card. So can gusts that overload the recorder, in a low band, where a floor of 0.02 helps.
 - A cut-off tag after a file's samples can give a false onset at the end, with `has_wrong_length` set.
 - Samples are 16-bit PCM, and only x86-64 has been tried.
 
@@ -213,7 +221,7 @@ Each band's threshold in a rescan stays between that band's own floor and ceilin
 The rules for what's reported are about *frames*, which are slices of 10 to 20 ms of the stream. NOTES.md has the details of these words:
 - A frame's *level* is how loud the band is in it.
 - A frame is *loud* if its flux is over the threshold and its level is at least 5% over the last frame's. While the threshold is at its ceiling, the flux alone decides.
-- A frame is *active* if its flux is enough to keep a call going. Outside a call, that means over the threshold, and during one it can take less.
+- A frame is *active* if its flux is enough to keep a call going. That's at most the threshold, and can be far less during a call, or just after a held one.
 - A frame *leaps over* an earlier stretch if its level is over five times every level there. The stretch ends about 22 ms before the frame, to leave out a note's own rise.
 
 They hold both live and in a rescan, and are stated in proved.stet:
@@ -222,15 +230,19 @@ They hold both live and in a rescan, and are stated in proved.stet:
 - A trill is one call. What's proved is that after a loud frame, nothing more is reported while active frames keep coming within the trill gap. The only exception is a loud frame that leaps over the trill gap before it, once the note that began the call has stopped rising.
 - No faint sound hides a loud frame that leaps over the second before it, or over two trill gaps if that's longer. It's reported, unless there was an onset within either gap, or a note that has already begun a call is still rising.
 - Whatever the sound, onsets are more than the trill gap apart.
-- The rule for held calls leaves gradual gusts alone. It can only lower the threshold for 5 s and a trill gap after a loud frame that had over three times the level of 22 ms earlier.
+- The rules for held calls and tones can only lower the threshold for 5 s and a trill gap after one of these, and leave any other wind alone:
+  - A loud frame that had over three times the level of 22 ms earlier.
+  - Ten frames in a row whose flux was under a quarter of their level, as a tone's is.
+  - A frame whose level had fallen by over five times in 22 ms, or in a stream's first ten frames, from the loudest so far. That one counts for four frames longer.
 
-Which of a real call's frames are loud or active is only tested. So these rules don't stop a trill from being counted twice, or a call from being missed, when an earlier sound has raised the threshold. REVIEWS.md has cases of both, such as a whistle that leads into a trill.
+Which of a real call's frames are loud or active is only tested. So these rules don't stop a trill from being counted twice, or a call from being missed, when an earlier sound has raised the threshold. The limits above have cases of both.
 
 ## What's only tested
-The proofs speak of flux and thresholds, and not of birds or wind. The model also uses the code's own arithmetic for the FFT, for a bin's rise, for the wind's limit and for how far the threshold moves, so a slip there would be in both. That leaves these to tests:
+The proofs speak of flux and thresholds, and not of birds or wind. The model also uses the code's own arithmetic for the FFT, for a bin's rise, for the wind's limit, for how far the threshold moves and for finding a call whose start wasn't heard, so a slip there would be in both. That leaves these to tests:
 - That a real call's flux gets over the threshold, that a trill's notes keep its call going, that wind doesn't, that a note's end isn't a call, and that the threshold keeps ahead of gusts. The tests use made-up sounds, including two hours of gusts and a hundred long trills, and the defaults haven't been tried on field recordings.
 - That a sudden note of ten times the amplitude has five times the level, that one of under three times doesn't, and that neither a gust nor the rest of one note's rise begins a call that way. That's tried over made-up crickets and winds.
 - That a held call is one onset and doesn't hide the next, and that gusts aren't taken for held calls. That's tried on a few hundred made-up calls, and on rough gusts in three bands.
+- That a call which began in a gust or before the stream doesn't hide the next, that a trill hides no more than a whistle and isn't counted again after one, and that a faint tone hides no loud call with a margin of up to 5. Each is tried on 60 to 200 made-up sounds.
 - Where a call ends, that a clip covers its spans and nothing else but what it needs to reach the shortest clip, and how strong it is. That's tried on a few hundred made-up calls, in gusts and over crickets, and compared to the last bit with a plain version in src/plain.tests.
 - That the spectrum and the flux agree with a plain Fourier transform.
 - That the onsets and thresholds are, to the last bit, those of the plain detector in src/plain.tests, which shares no code with the library. That's tried at every size of frame, from 1,000 to 1,000,000 samples a second.

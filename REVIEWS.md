@@ -97,3 +97,6 @@ Inputs are as in the first review, unless they say otherwise. Each was seen both
 - **Should rain be kept?** Three clicks a second at random, each a noise of RMS 0.01 to 0.1 that dies away in a few milliseconds, keep 105 s of 120. NOTES.md says that a knock is a call, but README.md doesn't warn that a wet day could fill the card.
 - **Should silence at a stream's start be skipped?** If a recorder's first 1,024 samples are 0, a steady hiss of RMS 0.005 after them gives an onset and a clip of 10 s.
 - **May a call that overloads the recorder count twice with both gaps at 0?** Seven of about 400 notes of twice full scale gave two to four onsets, against rule 9. None did with the default gaps.
+
+## Since then
+Bugs 1, 2, 5, 6 and 7 are mended. The owner accepts the rest of both reviews, and README.md has what still happens under Limits.
