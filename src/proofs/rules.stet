@@ -128,10 +128,7 @@ proof fn rises_are_notes(model: Model, readings: [Reading], count: Int) {
     }
   }
 
-  if count > 0 {
-    rises_are_notes(model, readings, count - 1)
-    one_more_frame(model, readings, count - 1)
-  }
+  if count > 0 { rises_are_notes(model, readings, count - 1) }
 }
 
 proof fn onsets_are_apart(model: Model, readings: [Reading], count: Int) {
@@ -219,12 +216,10 @@ proof fn watch_keeps_count(model: Model, readings: [Reading], count: Int) {
   watch_keeps_count(model, readings, count - 1)
   if count > 2 {
     watches_a_frame(model, readings, count - 1)
-    prove watch.steady_frames < 10 or is_tone(readings, count - 1)
   } else {
     (before, reading) = (after(model, readings, count - 1), readings[count - 1])
     at = middle_of(model, count - 1)
     prove identical(after(model, readings, count), model.next(before, reading, at))
-    unfold model.next(before, reading, at)
   }
 }
 
@@ -238,7 +233,6 @@ proof fn watch_finds_calls(model: Model, readings: [Reading], frame: Int) {
   }
 
   watch_keeps_count(model, readings, frame)
-  watch_keeps_count(model, readings, frame + 1)
   watches_a_frame(model, readings, frame)
 }
 
