@@ -174,7 +174,7 @@ These are for 48 kHz, on four cores of a Xeon server, with the file in the syste
 | Load | With AVX-512 | With AVX2 | Memory |
 |-|-|-|-|
 | A day live, in blocks of 256 to 1,024 samples, on one core | 4.5 s | 6.3 s | 9 KB for the detector |
-| A rescan of six hours in eight bands | 0.53 s, or 1.6 s on one core | 0.95 s | 6 MB for the whole process |
+| A rescan of six hours in eight bands | 0.6 s, or 1.4 s on one core | about 1 s | 6 MB for the whole process |
 
 With clips, a day live takes about a quarter longer, and that rescan about twice as long. A clipper needs about 1 KB more, and 4 bytes for each half frame of the lead-in or the trill gap, whichever is longer.
 
