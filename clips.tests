@@ -33,7 +33,7 @@ test "close calls share a clip, unless there's no lead-in and no tail" {
 
   bare = clips_in(scene, ClipSettings { lead_in_ms: 0, tail_ms: 0 })
   expect_clips(bare, rate, [(1.0, 1.15, 1, 0.1), (1.8, 1.95, 1, 0.1), (3.0, 3.15, 1, 0.1)])
-  expect bare.map(clip => F64(clip.start) / F64(rate)) == detect(scene, warbler)
+  expect bare.map(clip => F64(clip.start) / F64(rate)) == detect(scene)
 }
 
 test "a long stretch is divided into clips of the longest length" {
@@ -158,7 +158,7 @@ test "the shortest clip is rounded down to whole samples" {
   clips = clips_in(scene, ClipSettings { lead_in_ms: 0, tail_ms: 0, shortest_ms: 2_999 })
   expect_clips(clips, 44_100, [(1.0, 4.0, 1, 0.1)])
   expect sizes_of(clips) == [132_255]
-  expect [F64(clips[0].start) / 44_100.0] == detect(scene, warbler)
+  expect [F64(clips[0].start) / 44_100.0] == detect(scene)
 }
 
 test "a short clip isn't lengthened into the next one, or past the stream's end" {

@@ -85,7 +85,7 @@ test "any loud call over a faint cricket ends when it does" {
   end = add_any_call(edit scene, edit rng, at, 0.1 * F64(5).pow(rng.float()))
 
   // The detector can count the cricket again after a warble, and that onset has a span too.
-  again = detect(scene, warbler).filter(onset => onset > end)
+  again = detect(scene).filter(onset => onset > end)
   expected =
     [(0.2, 3.7), (at, end)] + again.map(onset => (onset, min(onset + 3.5, time - period + 0.02)))
   expect_spans(scene, expected, ClipSettings { ..bare, longest_ms: 3_500 }, warbler)

@@ -174,7 +174,7 @@ test "two whistles that overlap hide nothing once both are over" {
   scene.add_note(2.0, length, 4_300.0, amplitude, attack: each(0.003, 0.02))
   next = max(3.0, 2.0 + length) + 0.3
   add_second_bird(edit scene, next, 0.01)
-  expect detect(scene, warbler).any(time => (time - next).abs() <= 0.02)
+  expect detect(scene).any(time => (time - next).abs() <= 0.02)
 }
 
 test "a whistle in a narrow band doesn't hide the next" {

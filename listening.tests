@@ -11,12 +11,20 @@ import ./src/tuning { Band, ClipSettings, Settings }
 
 pub const warbler = Settings { band: Band { low_hz: 3_000, high_hz: 5_000 } }
 
-// Returns the times of the onsets, and expects a rescan to find the same ones.
-pub fn detect(scene: Scene, settings: Settings) -> List<F64> {
-  samples = scene.samples()
-  var detector = Detector(scene.rate, settings)
+// How far an onset may be from its call's start, in seconds.
+const usual_tolerance = 0.02
+
+pub fn live_onsets(samples: [i16], rate: Int, settings: Settings) -> List<Size> {
+  var detector = Detector(rate, settings)
   var onsets = List.filled(detector.room_for(samples.size), Size(0))
   onsets.truncate(detector.feed(samples, edit onsets))
+  onsets
+}
+
+// Returns the times of the onsets, and expects a rescan to find the same ones.
+pub fn detect(scene: Scene, settings: Settings = warbler) -> List<F64> {
+  samples = scene.samples()
+  onsets = live_onsets(samples, scene.rate, settings)
   var disk = FakeDisk.new()
   disk.files["scene.wav"] = wav_file(u32(scene.rate), samples)
   with Fs, Disk, FileInfo, FileControl = take disk {
@@ -26,11 +34,16 @@ pub fn detect(scene: Scene, settings: Settings) -> List<F64> {
   onsets.map(onset => F64(onset) / F64(scene.rate))
 }
 
-// Expects an onset within 20 ms of each time, and no others.
-pub fn expect_calls(scene: Scene, times: [F64], settings: Settings = warbler) {
+// Expects an onset at each time, and no others.
+pub fn expect_calls(
+  scene: Scene,
+  times: [F64],
+  settings: Settings = warbler,
+  tolerance: F64 = usual_tolerance,
+) {
   found = detect(scene, settings)
   expect found.size == times.size
-  for i, time in times { expect (found[i] - time).abs() <= 0.02 }
+  for i, time in times { expect (found[i] - time).abs() <= tolerance }
 }
 
 const no_clip = Clip { start: 0, end: 0 }

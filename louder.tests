@@ -226,6 +226,6 @@ test "a slow chirper hides calls, until the floor is raised above it" {
   var scene = hedge_with_cricket(3)
   times = [2.0, 6.0, 10.0, 14.0]
   add_calls(edit scene, times)
-  expect detect(scene, warbler).all(found => times.all(at => (found - at).abs() > 0.02))
+  expect detect(scene).all(found => times.all(at => (found - at).abs() > 0.02))
   expect_calls(scene, times, Settings { ..warbler, floor: 0.02 })
 }

@@ -29,7 +29,7 @@ test "a bird that repeats a whistle is heard again after a gust" {
   for at in times { scene.add_note(at, length, 3_800.0, 0.1, attack: attack) }
 
   // The gust may hide those from 4.75 to 9.75 s.
-  found = detect(scene, warbler)
+  found = detect(scene)
   expect times.all(at => 4.5 < at < 10.0 or has_onset(found, at))
   expect found.all(onset => has_onset(times, onset))
 }
@@ -38,7 +38,7 @@ test "wind alone gives no onset and no clip" {
   gust = each(0.0, 0.05, 0.1, 0.2)
   var scene = hedge_with_gust(48_000, 20.0, gust, each(1..=3))
   if gust == 0.0 { scene.add_hiss(4, _ => 0.05) }
-  expect detect(scene, warbler) == [] and clips_in(scene) == []
+  expect detect(scene) == [] and clips_in(scene) == []
 }
 
 test "a stream that starts during a whistle loses only that one" {
@@ -137,7 +137,7 @@ test "any call that a bird repeats through a gust is heard once the air is calm"
     at = add_call(edit scene, at, call) + pause
   }
 
-  found = detect(scene, warbler)
+  found = detect(scene)
   expect found.filter(onset => onset > 10.9).all(onset => has_onset(times, onset))
   expect times.filter(time => time > 11.0).all(time => has_onset(found, time))
 }
@@ -201,5 +201,5 @@ test "a stream that starts in a choppy wind costs no clips" {
   var scene = Scene(16_000, 6.0)
   (period, phase) = (each(0.4, 0.8), each(0.4, 0.5, 0.6))
   scene.add_wind(each(1, 2), time => 0.001 + 0.06 * gusts(time + phase * period, period))
-  expect detect(scene, warbler) == []
+  expect detect(scene) == []
 }

@@ -1,11 +1,10 @@
 import math { pi }
 import random
 import sim
+import ./listening { detect, expect_calls, warbler }
 import ./src/odd
 import ./src/plain
 import ./src/scenes { Scene, Trill, gusts }
-
-const warbler = Settings { band: Band { low_hz: 3_000, high_hz: 5_000 } }
 
 fn Detector.onsets_in(edit self, block: [i16]) -> List<Size> {
   var onsets = List.filled(@room_for(block.size), Size(0))
@@ -13,48 +12,41 @@ fn Detector.onsets_in(edit self, block: [i16]) -> List<Size> {
   onsets
 }
 
-fn detect(scene: Scene, settings: Settings = warbler) -> List<Size> {
-  var detector = Detector(scene.rate, settings)
-  detector.onsets_in(scene.samples())
-}
-
-// Expects an onset within 15 ms of each time, and no others.
-fn expect_calls(scene: Scene, times: [F64], settings: Settings = warbler) {
-  found = detect(scene, settings).map(onset => F64(onset) / F64(scene.rate))
-  expect found.size == times.size
-  for i, time in times { expect (found[i] - time).abs() <= 0.015 }
+// Allows 15 ms, where the other scenes get 20.
+fn expect_calls_closely(scene: Scene, times: [F64], settings: Settings = warbler) {
+  expect_calls(scene, times, settings, tolerance: 0.015)
 }
 
 test "each call is found where it begins, at any common sample rate" {
   var scene = Scene(each(11_025, 16_000, 44_100, 48_000, 96_000, 192_000, 384_000), 1.0)
   for at in [0.1, 0.703] { scene.add_note(at, 0.08, 4_000.0, 0.1) }
-  expect_calls(scene, [0.1, 0.703])
+  expect_calls_closely(scene, [0.1, 0.703])
 }
 
 test "a call outside the band, or under the floor, isn't reported" {
   (hz, amplitude) = each((1_500.0, 0.3), (7_000.0, 0.3), (4_000.0, 0.0015))
   var scene = Scene(16_000, 0.5)
   scene.add_note(0.1, 0.08, hz, amplitude)
-  expect_calls(scene, [])
+  expect_calls_closely(scene, [])
 }
 
 test "one note is one onset, even with no gaps set" {
   var scene = Scene(16_000, 0.5)
   scene.add_note(0.1, 0.3, 4_000.0, 0.3)
-  expect_calls(scene, [0.1], Settings { ..warbler, min_gap_ms: 0, trill_gap_ms: 0 })
+  expect_calls_closely(scene, [0.1], Settings { ..warbler, min_gap_ms: 0, trill_gap_ms: 0 })
 }
 
 test "the end of a short note isn't an onset" {
   var scene = Scene(48_000, 0.5)
   scene.add_note(0.1, 0.05, 4_000.0, 0.3)
-  expect_calls(scene, [0.1], Settings { ..warbler, min_gap_ms: 0, trill_gap_ms: 0 })
+  expect_calls_closely(scene, [0.1], Settings { ..warbler, min_gap_ms: 0, trill_gap_ms: 0 })
 }
 
 test "the end of a trill's long last note isn't an onset" {
   var scene = Scene(48_000, 1.5)
   scene.add_trill(Trill { at: 0.1, notes: 10, period: 0.06, note_length: 0.03, amplitude: 0.3 })
   scene.add_note(0.7, 0.22, 4_000.0, 0.3)
-  expect_calls(scene, [0.1])
+  expect_calls_closely(scene, [0.1])
 }
 
 test "a note of any length is one onset, whatever the trill gap" {
@@ -64,7 +56,7 @@ test "a note of any length is one onset, whatever the trill gap" {
   scene.add_wind(1, _ => 0.001)
   scene.add_note(0.1, F64(each(2..110)) * 0.005, 4_000.0, each(0.05, 0.7))
   for trill_gap_ms in [0, 20, 50, 200, 500] {
-    expect_calls(scene, [0.1], Settings {
+    expect_calls_closely(scene, [0.1], Settings {
       ..warbler,
       min_gap_ms: 0,
       trill_gap_ms: u32(trill_gap_ms),
@@ -75,8 +67,8 @@ test "a note of any length is one onset, whatever the trill gap" {
 test "a call within the minimum gap of the last onset is left out" {
   var scene = Scene(16_000, 1.0)
   for at in [0.1, 0.45, 0.8] { scene.add_note(at, 0.05, 4_000.0, 0.1) }
-  expect_calls(scene, [0.1, 0.8])
-  expect_calls(scene, [0.1, 0.45, 0.8], Settings { ..warbler, min_gap_ms: 300 })
+  expect_calls_closely(scene, [0.1, 0.8])
+  expect_calls_closely(scene, [0.1, 0.45, 0.8], Settings { ..warbler, min_gap_ms: 300 })
 }
 
 test "a trill that outlasts the minimum gap is one call, and the next trill is another" {
@@ -87,7 +79,7 @@ test "a trill that outlasts the minimum gap is one call, and the next trill is a
   amplitude = each(0.05, 0.5)
   scene.add_trill(Trill { at: 0.3, notes, period, note_length, amplitude })
   scene.add_trill(Trill { at: 3.5, notes: 2, period, note_length, amplitude })
-  expect_calls(scene, [0.3, 3.5])
+  expect_calls_closely(scene, [0.3, 3.5])
 }
 
 test "a trill that swells out of the wind is one call" {
@@ -132,21 +124,21 @@ test "long trills of many kinds are each one call, whatever their pace, swell an
   }
 
   scene.add_wind(1, _ => 0.002)
-  expect_calls(scene, [0.3])
+  expect_calls_closely(scene, [0.3])
 }
 
 test "gusts that would flood a fixed threshold aren't reported" {
   var scene = Scene(16_000, 8.0)
   period = each(0.8, 2.0)
   scene.add_wind(each(1, 2), time => 0.002 + 0.06 * gusts(time, period))
-  expect_calls(scene, [])
+  expect_calls_closely(scene, [])
   expect detect(scene, Settings { ..warbler, floor: 0.004, ceiling: 0.004 }).size >= 4
 }
 
 test "a gale that makes the recorder clip isn't reported" {
   var scene = Scene(16_000, 8.0)
   scene.add_wind(1, time => 0.005 + gusts(time, 4.0))
-  expect_calls(scene, [], Settings { band: Band { low_hz: 300, high_hz: 1_500 } })
+  expect_calls_closely(scene, [], Settings { band: Band { low_hz: 300, high_hz: 1_500 } })
 }
 
 test "the default ceiling lets in no gust, however strong, in any band" {
@@ -166,27 +158,27 @@ test "a loud call is heard in a gust, and a faint one in the lull after it" {
   scene.add_wind(1, time => 0.001 + if time < 2.0 { 0.04 * gusts(time, 2.0) } else { 0.0 })
   scene.add_note(1.0, 0.08, 4_000.0, 0.3)
   scene.add_note(4.5, 0.08, 4_000.0, 0.01)
-  expect_calls(scene, [1.0, 4.5])
+  expect_calls_closely(scene, [1.0, 4.5])
 }
 
 test "a wind that's blowing when the stream begins isn't a call" {
   var scene = Scene(16_000, 0.5)
   scene.add_wind(each(0..5), _ => 0.05)
-  expect_calls(scene, [])
+  expect_calls_closely(scene, [])
 }
 
 test "a wind that sets in all at once costs one onset, and later calls are still heard" {
   var scene = Scene(16_000, 4.0)
   scene.add_wind(1, time => if time < 0.5 { 0.0 } else { 0.03 })
   scene.add_note(3.5, 0.08, 4_000.0, 0.3)
-  expect_calls(scene, [0.5, 3.5])
+  expect_calls_closely(scene, [0.5, 3.5])
 }
 
 test "a margin of 1 still hears loud calls in a steady wind" {
   var scene = Scene(16_000, 5.0)
   scene.add_wind(1, _ => 0.01)
   for at in [1.0, 2.0, 3.0, 4.0] { scene.add_note(at, 0.08, 4_000.0, 0.3) }
-  expect_calls(scene, [1.0, 2.0, 3.0, 4.0], Settings { ..warbler, margin: 1.0 })
+  expect_calls_closely(scene, [1.0, 2.0, 3.0, 4.0], Settings { ..warbler, margin: 1.0 })
 }
 
 test "a wind that's too weak to begin a call never hides a loud one" {
@@ -210,15 +202,15 @@ test "a wind that's too weak to begin a call never hides a loud one" {
   if not detect(scene, settings).is_empty() { return }
 
   for at in [1.0, 2.0, 3.0, 4.0] { scene.add_note(at, 0.05, F64(low_hz + width / 2), 0.5) }
-  expect_calls(scene, [1.0, 2.0, 3.0, 4.0], settings)
+  expect_calls_closely(scene, [1.0, 2.0, 3.0, 4.0], settings)
 }
 
 test "a call gets past a steady hum that would put the threshold over its ceiling" {
   var scene = Scene(16_000, 1.0)
   scene.add_note(0.0, 1.0, 3_300.0, 0.3)
   scene.add_note(0.6, 0.08, 4_500.0, 0.2)
-  expect_calls(scene, [])
-  expect_calls(scene, [0.6], Settings { ..warbler, ceiling: 0.1 })
+  expect_calls_closely(scene, [])
+  expect_calls_closely(scene, [0.6], Settings { ..warbler, ceiling: 0.1 })
 }
 
 test "a low ceiling lets in faint calls beside a loud hum, though its level wavers" {
@@ -226,7 +218,7 @@ test "a low ceiling lets in faint calls beside a loud hum, though its level wave
   scene.add_wind(each(0..20), _ => 0.005)
   scene.add_note(0.0, 2.0, 3_300.0, 0.8)
   for at in [0.3, 0.9, 1.5] { scene.add_note(at, 0.08, 4_500.0, 0.03) }
-  expect_calls(scene, [0.3, 0.9, 1.5], Settings { ..warbler, ceiling: 0.02 })
+  expect_calls_closely(scene, [0.3, 0.9, 1.5], Settings { ..warbler, ceiling: 0.02 })
 }
 
 test "a band may reach half the sample rate, and no further" {
@@ -343,14 +335,14 @@ test "gusts are ignored and a trill is one call, in other bands and at other rat
   band = Band { low_hz: u32(low_hz), high_hz: u32(low_hz + 2_000) }
   var scene = Scene(rate, 6.0)
   scene.add_wind(rate, time => 0.002 + 0.06 * gusts(time, 1.5))
-  expect_calls(scene, [], Settings { band })
+  expect_calls_closely(scene, [], Settings { band })
   expect detect(scene, Settings { band, floor: 0.002, ceiling: 0.002, trill_gap_ms: 0 }).size >= 4
 
   for note in 0..20 {
     scene.add_note(3.0 + 0.06 * F64(note), 0.03, F64(low_hz + 1_000), 0.3)
   }
 
-  expect_calls(scene, [3.0], Settings { band })
+  expect_calls_closely(scene, [3.0], Settings { band })
 }
 
 expect "{BandTooHigh { high_hz: 5_000, sample_rate: 8_000 }}"

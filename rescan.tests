@@ -1,7 +1,7 @@
 import random
 import sim
 import system { FakeDisk }
-import ./listening { clip_live }
+import ./listening { clip_live, live_onsets }
 import ./onsets { Detector }
 import ./src/odd
 import ./src/plain
@@ -23,17 +23,10 @@ fn two_birds() -> List<i16> {
   scene.samples()
 }
 
-fn live_onsets(samples: [i16], settings: Settings) -> List<Size> {
-  var detector = Detector(8_000, settings)
-  var onsets = List.filled(detector.room_for(samples.size), Size(0))
-  onsets.truncate(detector.feed(samples, edit onsets))
-  onsets
-}
-
 test "a rescan finds what a live detector finds in each band" {
   samples = two_birds()
   Fs.files["hedge.wav"] = wav_file(8_000, samples)
-  onsets = [low, high].map(settings => live_onsets(samples, settings))
+  onsets = [low, high].map(settings => live_onsets(samples, 8_000, settings))
   expect onsets.map(found => found.size) == [2, 3]
   expect rescan("hedge.wav", 0, [low, high])
     == Report { sample_rate: 8_000, sample_count: 80_000, has_wrong_length: false, onsets }
@@ -42,7 +35,7 @@ test "a rescan finds what a live detector finds in each band" {
 test "only the chosen channel is heard" {
   samples = two_birds()
   Fs.files["hedge.wav"] = wav_file(8_000, samples.flat_map(sample => [0, sample, 0]), channels: 3)
-  expect rescan("hedge.wav", 1, [low]).onsets == [live_onsets(samples, low)]
+  expect rescan("hedge.wav", 1, [low]).onsets == [live_onsets(samples, 8_000, low)]
   expect rescan("hedge.wav", each(0, 2), [low]).onsets == [[]]
 }
 
