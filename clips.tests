@@ -3,7 +3,7 @@
 import ./listening { clip_live, clips_in, detect, expect_clips, pending_in, quiet_hedge, warbler }
 import ./onsets { Clipper }
 import ./src/clips { Clip }
-import ./src/scenes { Scene }
+import ./src/scenes { Scene, evenly }
 import ./src/tuning { ClipSettings, Settings }
 
 const rate = 48_000
@@ -22,7 +22,7 @@ test "a note, a whistle and a trill each get a clip of their own length, even in
   scene.add_hiss(1, time => 0.001 + gust * time.sin().powi(2))
   scene.add_note(1.0, 0.15, 3_800.0, 0.1)
   scene.add_note(4.0, 3.0, 3_800.0, 0.3)
-  for note in 0..20 { scene.add_note(10.0 + 0.06 * F64(note), 0.03, 3_800.0, 0.05) }
+  scene.add_notes(evenly(20, 0.06, from: 10.0), 0.03, 3_800.0, 0.05)
   expected = [(0.75, 1.65, 1, 0.1), (3.75, 7.5, 1, 0.3), (9.75, 11.67, 1, 0.05)]
   expect_clips(clips_in(scene), rate, expected)
 }
@@ -37,7 +37,7 @@ test "close calls share a clip, unless there's no lead-in and no tail" {
 }
 
 test "a long stretch is divided into clips of the longest length" {
-  scene = hedge_with(List.filled_by(10, i => (1.0 + F64(i), 1.5 + F64(i), 0.1)))
+  scene = hedge_with(evenly(10, 1.0).map(at => (at, at + 0.5, 0.1)))
   clips = clips_in(scene, ClipSettings { longest_ms: 4_000 })
   expect_clips(clips, rate, [(0.75, 4.75, 4, 0.1), (4.75, 8.75, 4, 0.1), (8.75, 11.0, 2, 0.1)])
   for i in 0..2 {
@@ -68,7 +68,7 @@ test "a call that lasts too long is cut at the longest clip" {
 
 test "a loud call over a cricket ends when it does" {
   var scene = hedge_with([(15.0, 15.15, 0.3)])
-  for chirp in 0..19 * 8 { scene.add_note(1.0 + F64(chirp) / 8.0, 0.02, 4_700.0, 0.01) }
+  scene.add_cricket(evenly(19 * 8, 0.125))
   expect_clips(clips_in(scene), rate, [(0.75, 10.75, 1, 0.01), (14.75, 15.65, 1, 0.3)])
 }
 
@@ -107,7 +107,7 @@ fn sizes_of(clips: [Clip]) -> List<Int> { clips.map(clip => clip.end - clip.star
 
 test "a note and a trill are lengthened to the shortest clip, and a long whistle isn't" {
   var scene = hedge_with([(1.0, 1.15, 0.1), (6.0, 9.0, 0.3)])
-  for note in 0..20 { scene.add_note(12.0 + 0.06 * F64(note), 0.03, 3_800.0, 0.05) }
+  scene.add_notes(evenly(20, 0.06, from: 12.0), 0.03, 3_800.0, 0.05)
   (clips, before) = (clips_in(scene, three_seconds), clips_in(scene, usual))
   expect_clips(clips, rate, [(0.75, 3.75, 1, 0.1), (5.75, 9.5, 1, 0.3), (11.75, 14.75, 1, 0.05)])
   expect_clips(before, rate, [(0.75, 1.65, 1, 0.1), (5.75, 9.5, 1, 0.3), (11.75, 13.67, 1, 0.05)])
@@ -139,7 +139,7 @@ test "a short clip at the stream's start is lengthened from sample 0" {
 }
 
 test "the remainder of a divided stretch is lengthened" {
-  scene = hedge_with(List.filled_by(10, i => (1.0 + F64(i), 1.5 + F64(i), 0.1)))
+  scene = hedge_with(evenly(10, 1.0).map(at => (at, at + 0.5, 0.1)))
   clips = clips_in(scene, ClipSettings { ..three_seconds, longest_ms: 4_000 })
   expect_clips(clips, rate, [(0.75, 4.75, 4, 0.1), (4.75, 8.75, 4, 0.1), (8.75, 11.75, 2, 0.1)])
   expect sizes_of(clips) == [192_000, 192_000, 144_000]

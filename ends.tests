@@ -6,7 +6,7 @@ import sim
 import ./listening { clip_live, clips_in, detect, expect_clips, pick, quiet_hedge, rates, warbler }
 import ./src/odd
 import ./src/plain
-import ./src/scenes { Scene, Trill, gusts }
+import ./src/scenes { Scene, Trill, chirp_length, evenly, evenly_until, gusts }
 import ./src/tuning { Band, ClipSettings, Settings }
 
 const bare = ClipSettings { lead_in_ms: 0, tail_ms: 0 }
@@ -74,27 +74,22 @@ test "any loud call over a faint cricket ends when it does" {
 
   var rng = random.new(each(0..100))
   var scene = quiet_hedge(pick(edit rng, rates), 9.0)
-  period = 0.03 + 0.15 * rng.float()
-  var time = 0.2
-  while time < 8.9 {
-    scene.add_note(time, 0.02, 4_700.0, 0.01)
-    time += period
-  }
-
+  chirps = evenly_until(8.9, 0.03 + 0.15 * rng.float(), from: 0.2)
+  scene.add_cricket(chirps)
   at = 4.0 + rng.float()
   end = add_any_call(edit scene, edit rng, at, 0.1 * F64(5).pow(rng.float()))
 
   // The detector can count the cricket again after a warble, and that onset has a span too.
   again = detect(scene).filter(onset => onset > end)
-  expected =
-    [(0.2, 3.7), (at, end)] + again.map(onset => (onset, min(onset + 3.5, time - period + 0.02)))
+  cricket_end = chirps[chirps.size - 1] + chirp_length
+  expected = [(0.2, 3.7), (at, end)] + again.map(onset => (onset, min(onset + 3.5, cricket_end)))
   expect_spans(scene, expected, ClipSettings { ..bare, longest_ms: 3_500 }, warbler)
 }
 
 test "a cricket or a faint whistle has its whole span, though a loud call comes and goes" {
   var scene = quiet_hedge(each(rates), 6.0)
   if each(true, false) {
-    for chirp in 0..33 { scene.add_note(1.0 + F64(chirp) / 8.0, 0.02, 4_700.0, 0.01) }
+    scene.add_cricket(evenly(33, 0.125))
   } else {
     scene.add_note(1.0, 4.02, 4_700.0, 0.01)
   }
@@ -105,7 +100,7 @@ test "a cricket or a faint whistle has its whole span, though a loud call comes 
 
 test "a cricket that's too faint to be a call doesn't lengthen one" {
   var scene = quiet_hedge(seconds: 4.0)
-  for chirp in 0..30 { scene.add_note(0.1 + F64(chirp) / 8.0, 0.02, 4_700.0, 0.01) }
+  scene.add_cricket(evenly(30, 0.125, from: 0.1))
   scene.add_note(2.0, 0.15, 3_800.0, each(0.03, 0.3))
   expect_spans(scene, [(2.0, 2.15)], bare, Settings { ..warbler, floor: 0.015 })
 }
@@ -124,10 +119,7 @@ test "a trill lasts until its last note, though it grows far softer" {
 test "a whistle that the one before it hides is still kept" {
   var scene = quiet_hedge(each(rates), 6.0)
   pause = 0.02 * F64(each(1..=15))
-  for note in 0..5 {
-    scene.add_note(1.0 + (0.5 + pause) * F64(note), 0.5, 3_800.0, 0.1)
-  }
-
+  scene.add_notes(evenly(5, 0.5 + pause), 0.5, 3_800.0, 0.1)
   expect_spans(scene, [(0.75, 4.0 + 4.0 * pause)], ClipSettings {}, warbler)
 }
 
@@ -203,7 +195,7 @@ test "calls that overlap in every way get exactly the plain clips" {
 
   var rng = random.new(each(0..30)), scene = Scene(each(1_000, 3_000), 30.0), time = 0.5
   scene.add_hiss(1, at => 0.001 + 0.01 * gusts(at, 7.0))
-  for chirp in 0..100 { scene.add_note(10.0 + 0.1 * F64(chirp), 0.03, 450.0, 0.01) }
+  scene.add_notes(evenly(100, 0.1, from: 10.0), 0.03, 450.0, 0.01)
   while time < 27.0 {
     length = 0.02 * F64(100).pow(rng.float())
     scene.add_note(time, length, 250.0 + 100.0 * rng.float(), 0.005 * F64(150).pow(rng.float()))

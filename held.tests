@@ -2,17 +2,12 @@
 
 import math { tau }
 import random
-import ./listening { detect, expect_calls, pick, quiet_hedge, rates, warbler }
+import ./listening { detect, expect_calls, has_onset, pick, quiet_hedge, rates, warbler }
 import ./onsets { Detector }
-import ./src/scenes { Scene, gusts }
+import ./src/scenes { Scene, evenly, gusts }
 import ./src/tuning { Band, Settings }
 
 const no_gaps = Settings { ..warbler, min_gap_ms: 0, trill_gap_ms: 0 }
-
-// Returns `count` times, one each `period` from 1 s.
-fn evenly(count: Size, period: F64) -> List<F64> {
-  List.filled_by(count, i => 1.0 + period * F64(i))
-}
 
 fn add_whistles(
   edit scene: Scene,
@@ -21,9 +16,7 @@ fn add_whistles(
   amplitude: F64 = 0.1,
   glide_hz: F64 = 0.0,
 ) {
-  for at in times {
-    scene.add_note(at, length, 3_800.0, amplitude, glide_hz, attack: 0.02)
-  }
+  scene.add_notes(times, length, 3_800.0, amplitude, glide_hz, attack: 0.02)
 }
 
 fn add_second_bird(edit scene: Scene, at: F64, amplitude: F64) {
@@ -150,7 +143,7 @@ test "no held call hides one that has twice the amplitude that it would have nee
   // A slight waver has the same flux as a gust that goes on under the call, so it can pass for one.
   may_seem_gusty = gust > 0.0 and waver > 0.0
   add_second_bird(edit scene, next, 2.0 * if may_seem_gusty { needed_in_gust } else { needed })
-  expect detect(scene, settings).any(time => (time - next).abs() <= 0.025)
+  expect has_onset(detect(scene, settings), next, tolerance: 0.025)
 }
 
 test "a warbling or a harsh call doesn't hide the next" {
@@ -174,7 +167,7 @@ test "two whistles that overlap hide nothing once both are over" {
   scene.add_note(2.0, length, 4_300.0, amplitude, attack: each(0.003, 0.02))
   next = max(3.0, 2.0 + length) + 0.3
   add_second_bird(edit scene, next, 0.01)
-  expect detect(scene).any(time => (time - next).abs() <= 0.02)
+  expect has_onset(detect(scene), next)
 }
 
 test "a whistle in a narrow band doesn't hide the next" {
@@ -193,10 +186,7 @@ test "a whistle that lasts about as long as a hold, or longer, is one onset" {
 test "whistles over a cricket are each heard, and the cricket isn't counted again" {
   var scene = quiet_hedge(seconds: 12.0)
   chirps_per_second = each(8, 25)
-  for chirp in 0..11 * chirps_per_second {
-    scene.add_note(0.3 + F64(chirp) / F64(chirps_per_second), 0.02, 4_700.0, 0.01)
-  }
-
+  scene.add_cricket(evenly(11 * chirps_per_second, 1.0 / F64(chirps_per_second), from: 0.3))
   length = each(0.5, 1.5, 3.0)
   times = evenly(3, length + each(0.4, 0.75))
   add_whistles(edit scene, times, length, amplitude: each(0.1, 0.5))

@@ -34,6 +34,10 @@ pub fn detect(scene: Scene, settings: Settings = warbler) -> List<F64> {
   onsets.map(onset => F64(onset) / F64(scene.rate))
 }
 
+pub fn has_onset(found: [F64], at: F64, tolerance: F64 = usual_tolerance) -> Bool {
+  found.any(onset => (onset - at).abs() <= tolerance)
+}
+
 // Expects an onset at each time, and no others.
 pub fn expect_calls(
   scene: Scene,
@@ -116,9 +120,9 @@ pub fn expect_clips(clips: [Clip], rate: Int, expected: [(F64, F64, Int, F64)]) 
   }
 }
 
-pub fn quiet_hedge(rate: Int = 16_000, seconds: F64 = 20.0) -> Scene {
+pub fn quiet_hedge(rate: Int = 16_000, seconds: F64 = 20.0, seed: Int = 1) -> Scene {
   var scene = Scene(rate, seconds)
-  scene.add_hiss(1, _ => 0.001)
+  scene.add_hiss(seed, _ => 0.001)
   scene
 }
 

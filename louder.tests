@@ -1,8 +1,8 @@
 // A loud bird over a fainter sound that goes on and on. Each scene is heard live and from a file.
 
 import random
-import ./listening { detect, expect_calls, pick, quiet_hedge, rates, warbler }
-import ./src/scenes { Scene, gusts }
+import ./listening { detect, expect_calls, has_onset, pick, quiet_hedge, rates, warbler }
+import ./src/scenes { Scene, evenly, gusts }
 import ./src/tuning { Band, Settings }
 
 const no_min_gap = Settings { ..warbler, min_gap_ms: 0 }
@@ -10,15 +10,12 @@ const no_min_gap = Settings { ..warbler, min_gap_ms: 0 }
 // The cricket chirps from 0.5 s to 19.5 s.
 fn hedge_with_cricket(chirps_per_second: Int = 8) -> Scene {
   var scene = quiet_hedge()
-  for chirp in 0..19 * chirps_per_second {
-    scene.add_note(0.5 + F64(chirp) / F64(chirps_per_second), 0.02, 4_700.0, 0.01)
-  }
-
+  scene.add_cricket(evenly(19 * chirps_per_second, 1.0 / F64(chirps_per_second), from: 0.5))
   scene
 }
 
 fn add_calls(edit scene: Scene, times: [F64], amplitude: F64 = 0.3) {
-  for at in times { scene.add_note(at, 0.15, 3_600.0, amplitude) }
+  scene.add_notes(times, 0.15, 3_600.0, amplitude)
 }
 
 test "a faint cricket doesn't hide a loud bird" {
@@ -29,7 +26,7 @@ test "a faint cricket doesn't hide a loud bird" {
 
 test "a loud trill over a cricket is one call" {
   var scene = hedge_with_cricket()
-  for note in 0..20 { scene.add_note(2.0 + 0.06 * F64(note), 0.03, 4_000.0, 0.3) }
+  scene.add_notes(evenly(20, 0.06, from: 2.0), 0.03, 4_000.0, 0.3)
   add_calls(edit scene, [6.0])
   expect_calls(scene, [0.5, 2.0, 6.0], each(warbler, no_min_gap))
 }
@@ -52,8 +49,8 @@ test "a wind that rises during a call doesn't hide the calls after it" {
 
   var scene = Scene(16_000, 64.0)
   scene.add_rumble(each(1..=4), time => if time < 1.05 { 0.005 } else { 0.05 })
-  times = List.filled_by(21, call => 1.0 + 3.0 * F64(call))
-  for at in times { scene.add_note(at, 0.15, 700.0, 0.7) }
+  times = evenly(21, 3.0)
+  scene.add_notes(times, 0.15, 700.0, 0.7)
   expect_calls(scene, times, Settings {
     band: Band { low_hz: 100, high_hz: 1_500 },
     trill_gap_ms: 500,
@@ -96,8 +93,7 @@ test "no faint sound hides a sudden call that's ten times as loud" {
 }
 
 test "a faint steady tone doesn't hide a call ten times as loud, with a margin of 4 or 5" {
-  var scene = Scene(48_000, 20.0)
-  scene.add_hiss(each(1..=3), _ => 0.001)
+  var scene = quiet_hedge(48_000, seed: each(1..=3))
   scene.add_note(1.0, 19.0, 4_500.0, 0.01)
   scene.add_note(15.0, 0.15, 3_600.0, 0.1, attack: 0.02)
   expect_calls(scene, [1.0, 15.0], Settings { ..warbler, margin: each(2.5, 4.0, 5.0) })
@@ -119,8 +115,8 @@ test "no faint tone hides a sudden call ten times as loud, with any margin up to
 
   // A high margin can take the faintest tones' own start for part of the hiss.
   is_clear = start > 0.0 and amplitude > 0.002 * settings.margin
-  has_onset = is_clear or (start > 0.0 and detect(scene, settings).size > 1)
-  expect_calls(scene, if has_onset { [start, at].list() } else { [at].list() }, settings)
+  is_reported = is_clear or (start > 0.0 and detect(scene, settings).size > 1)
+  expect_calls(scene, if is_reported { [start, at].list() } else { [at].list() }, settings)
 }
 
 test "a call that's only twice as loud as a cricket is part of its trill" {
@@ -140,7 +136,7 @@ test "a trill that gains a decibel with each note is one call" {
 
 test "a slow trill is one call, if the trill gap is long enough" {
   var scene = quiet_hedge()
-  for note in 0..10 { scene.add_note(1.0 + 1.2 * F64(note), 0.03, 4_000.0, 0.3) }
+  scene.add_notes(evenly(10, 1.2), 0.03, 4_000.0, 0.3)
   expect_calls(scene, [1.0], Settings { ..warbler, trill_gap_ms: 1_500 })
 }
 
@@ -153,9 +149,7 @@ test "no note begins a call if it's under three times as loud as one in the tril
   var scene = quiet_hedge(pick(edit rng, rates), 0.5 + 6.0 * trill_gap)
 
   // A cricket keeps the call going between the notes, which come as close together as 30 ms.
-  for chirp in 0..6 * trill_gap_ms / 50 {
-    scene.add_note(0.2 + 0.05 * F64(chirp), 0.02, 4_700.0, 0.01)
-  }
+  scene.add_cricket(evenly(6 * trill_gap_ms / 50, 0.05, from: 0.2))
 
   var time = 0.25 + trill_gap * rng.float()
   for note in 1..=4 {
@@ -169,7 +163,7 @@ test "no note begins a call if it's under three times as loud as one in the tril
 
 test "two notes 30 ms apart aren't one far louder note, wherever they fall among the hops" {
   var scene = quiet_hedge(each(rates), 1.0)
-  for chirp in 0..14 { scene.add_note(0.2 + 0.05 * F64(chirp), 0.02, 4_700.0, 0.01) }
+  scene.add_cricket(evenly(14, 0.05, from: 0.2))
 
   at = 0.6 + 0.001 * F64(each(0..10))
   scene.add_note(at, 0.025, 3_600.0, 0.0295, attack: 0.01)
@@ -226,6 +220,7 @@ test "a slow chirper hides calls, until the floor is raised above it" {
   var scene = hedge_with_cricket(3)
   times = [2.0, 6.0, 10.0, 14.0]
   add_calls(edit scene, times)
-  expect detect(scene).all(found => times.all(at => (found - at).abs() > 0.02))
+  found = detect(scene)
+  expect not times.any(at => has_onset(found, at))
   expect_calls(scene, times, Settings { ..warbler, floor: 0.02 })
 }

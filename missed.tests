@@ -2,9 +2,11 @@
 
 import math { pi, tau }
 import random
-import ./listening { clips_in, detect, expect_calls, expect_clips, pick, rates, warbler }
+import ./listening {
+  clips_in, detect, expect_calls, expect_clips, has_onset, pick, quiet_hedge, rates, warbler,
+}
 import ./onsets { Detector }
-import ./src/scenes { Scene, gusts }
+import ./src/scenes { Scene, evenly, gusts }
 import ./src/tuning { Band, Settings }
 
 // A hiss with one gust, from 4 to 10 s.
@@ -17,16 +19,14 @@ fn hedge_with_gust(rate: Int, seconds: F64, strength: F64, seed: Int) -> Scene {
   scene
 }
 
-fn has_onset(found: [F64], at: F64) -> Bool { found.any(onset => (onset - at).abs() <= 0.02) }
-
 test "a bird that repeats a whistle is heard again after a gust" {
   set_time_limit(120s)
 
   (gust, count, length, period, attack) =
     each((0.05, 11, 3.0, 3.4, 0.02), (0.1, 11, 3.0, 3.4, 0.003), (0.2, 30, 0.5, 1.25, 0.02))
   var scene = hedge_with_gust(48_000, 40.0, gust, each(1, 2))
-  times = List.filled_by(count, i => 1.0 + period * F64(i))
-  for at in times { scene.add_note(at, length, 3_800.0, 0.1, attack: attack) }
+  times = evenly(count, period)
+  scene.add_notes(times, length, 3_800.0, 0.1, attack: attack)
 
   // The gust may hide those from 4.75 to 9.75 s.
   found = detect(scene)
@@ -42,14 +42,14 @@ test "wind alone gives no onset and no clip" {
 }
 
 test "a stream that starts during a whistle loses only that one" {
-  var scene = hedge_with_gust(each(48_000, 44_100, 16_000), 20.0, 0.0, each(1, 2))
-  times = List.filled_by(20, i => 0.9 * F64(i))
-  for at in times { scene.add_note(at, 0.5, 3_800.0, 0.1) }
+  var scene = quiet_hedge(each(48_000, 44_100, 16_000), seed: each(1, 2))
+  times = evenly(20, 0.9, from: 0.0)
+  scene.add_notes(times, 0.5, 3_800.0, 0.1)
   expect_calls(scene, times[1..])
 }
 
 test "a second bird is heard after a whistle that the stream starts in" {
-  var scene = hedge_with_gust(48_000, 20.0, 0.0, each(1..=3))
+  var scene = quiet_hedge(48_000, seed: each(1..=3))
   scene.add_note(0.0, 1.0, 3_800.0, 0.3)
   scene.add_note(1.5, 0.15, 4_500.0, 0.2)
   expect_calls(scene, [1.5])
@@ -57,7 +57,7 @@ test "a second bird is heard after a whistle that the stream starts in" {
 }
 
 test "a faint bird is heard after the last of a whistle that the stream starts in" {
-  var scene = hedge_with_gust(48_000, 2.0, 0.0, 1)
+  var scene = quiet_hedge(48_000, 2.0)
   length = each(0.01, 0.02, 0.04, 0.3)
   scene.add_note(0.0, length, 3_800.0, 0.3)
   scene.add_note(length + 0.3, 0.15, 4_500.0, 0.005)
@@ -65,9 +65,9 @@ test "a faint bird is heard after the last of a whistle that the stream starts i
 }
 
 test "a trill that a stream starts in isn't counted partway through" {
-  var scene = hedge_with_gust(each(rates), 3.0, 0.0, 1)
+  var scene = quiet_hedge(each(rates), 3.0)
   amplitude = each(0.02, 0.3)
-  for note in 0..30 { scene.add_note(0.06 * F64(note), 0.03, 4_000.0, amplitude) }
+  scene.add_notes(evenly(30, 0.06, from: 0.0), 0.03, 4_000.0, amplitude)
   scene.add_note(2.1, 0.15, 4_500.0, 0.006)
   expect_calls(scene, [2.1])
 }
@@ -109,16 +109,7 @@ fn add_call(edit scene: Scene, at: F64, call: Call) -> F64 {
     :harsh => scene.add_hiss(scene.index(at), time => {
       if 0.0 <= time - at < length { 2.0 * amplitude } else { 0.0 }
     })
-    :trill => {
-      period = 0.015 * F64(12).pow(shape)
-      var time = at
-      while time < at + length {
-        scene.add_note(time, 0.6 * period, 4_000.0, amplitude)
-        time += period
-      }
-
-      return time - 0.4 * period
-    }
+    :trill => return scene.add_even_trill(at, length, 0.015 * F64(12).pow(shape), 0.6, amplitude)
   }
 
   at + length
@@ -146,7 +137,7 @@ test "a call that a stream starts in hides no more than a reported one, wherever
   set_time_limit(120s)
 
   var rng = random.new(each(0..200))
-  var scene = hedge_with_gust(pick(edit rng, rates), 5.0, 0.0, rng.below(100))
+  var scene = quiet_hedge(pick(edit rng, rates), 5.0, seed: rng.below(100))
   call = any_call(edit rng)
   next = add_call(edit scene, 0.1, call) + 0.3
   scene.add_note(next, 0.15, 4_500.0, 0.006)

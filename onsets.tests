@@ -1,10 +1,10 @@
 import math { pi }
 import random
 import sim
-import ./listening { detect, expect_calls, warbler }
+import ./listening { detect, expect_calls, quiet_hedge, warbler }
 import ./src/odd
 import ./src/plain
-import ./src/scenes { Scene, Trill, gusts }
+import ./src/scenes { Scene, Trill, evenly, gusts }
 
 fn Detector.onsets_in(edit self, block: [i16]) -> List<Size> {
   var onsets = List.filled(@room_for(block.size), Size(0))
@@ -19,7 +19,7 @@ fn expect_calls_closely(scene: Scene, times: [F64], settings: Settings = warbler
 
 test "each call is found where it begins, at any common sample rate" {
   var scene = Scene(each(11_025, 16_000, 44_100, 48_000, 96_000, 192_000, 384_000), 1.0)
-  for at in [0.1, 0.703] { scene.add_note(at, 0.08, 4_000.0, 0.1) }
+  scene.add_notes([0.1, 0.703], 0.08, 4_000.0, 0.1)
   expect_calls_closely(scene, [0.1, 0.703])
 }
 
@@ -66,7 +66,7 @@ test "a note of any length is one onset, whatever the trill gap" {
 
 test "a call within the minimum gap of the last onset is left out" {
   var scene = Scene(16_000, 1.0)
-  for at in [0.1, 0.45, 0.8] { scene.add_note(at, 0.05, 4_000.0, 0.1) }
+  scene.add_notes([0.1, 0.45, 0.8], 0.05, 4_000.0, 0.1)
   expect_calls_closely(scene, [0.1, 0.8])
   expect_calls_closely(scene, [0.1, 0.45, 0.8], Settings { ..warbler, min_gap_ms: 300 })
 }
@@ -177,7 +177,7 @@ test "a wind that sets in all at once costs one onset, and later calls are still
 test "a margin of 1 still hears loud calls in a steady wind" {
   var scene = Scene(16_000, 5.0)
   scene.add_wind(1, _ => 0.01)
-  for at in [1.0, 2.0, 3.0, 4.0] { scene.add_note(at, 0.08, 4_000.0, 0.3) }
+  scene.add_notes([1.0, 2.0, 3.0, 4.0], 0.08, 4_000.0, 0.3)
   expect_calls_closely(scene, [1.0, 2.0, 3.0, 4.0], Settings { ..warbler, margin: 1.0 })
 }
 
@@ -201,7 +201,7 @@ test "a wind that's too weak to begin a call never hides a loud one" {
 
   if not detect(scene, settings).is_empty() { return }
 
-  for at in [1.0, 2.0, 3.0, 4.0] { scene.add_note(at, 0.05, F64(low_hz + width / 2), 0.5) }
+  scene.add_notes([1.0, 2.0, 3.0, 4.0], 0.05, F64(low_hz + width / 2), 0.5)
   expect_calls_closely(scene, [1.0, 2.0, 3.0, 4.0], settings)
 }
 
@@ -217,7 +217,7 @@ test "a low ceiling lets in faint calls beside a loud hum, though its level wave
   var scene = Scene(16_000, 2.0)
   scene.add_wind(each(0..20), _ => 0.005)
   scene.add_note(0.0, 2.0, 3_300.0, 0.8)
-  for at in [0.3, 0.9, 1.5] { scene.add_note(at, 0.08, 4_500.0, 0.03) }
+  scene.add_notes([0.3, 0.9, 1.5], 0.08, 4_500.0, 0.03)
   expect_calls_closely(scene, [0.3, 0.9, 1.5], Settings { ..warbler, ceiling: 0.02 })
 }
 
@@ -228,7 +228,7 @@ test "a band may reach half the sample rate, and no further" {
 
 test "the onsets don't depend on how the stream is cut" (sizes: List<u8>, scale: u8) {
   var scene = Scene(4_000, 1.0)
-  for at in [0.1, 0.4, 0.7] { scene.add_note(at, 0.05, 1_000.0, 0.1) }
+  scene.add_notes([0.1, 0.4, 0.7], 0.05, 1_000.0, 0.1)
   samples = scene.samples()
   settings = Settings { band: Band { low_hz: 800, high_hz: 1_200 }, min_gap_ms: 100 }
   var whole = Detector(4_000, settings), cut = Detector(4_000, settings)
@@ -282,8 +282,7 @@ test "a sound that keeps leaping gets exactly the plain detector's answers, over
   set_time_limit(120s)
 
   rate = each(1_000, 3_000, 6_000)
-  var rng = random.new(each(0..5)), scene = Scene(rate, 10.0)
-  scene.add_hiss(1, _ => 0.001)
+  var rng = random.new(each(0..5)), scene = quiet_hedge(rate, 10.0)
   for note in 0..330 {
     amplitude = 0.005 * F64(150).pow(rng.float().powi(6))
     scene.add_note(0.03 * F64(note), 0.02, 400.0, amplitude)
@@ -300,7 +299,7 @@ test "held calls of all lengths get exactly the plain detector's answers" {
 
   var rng = random.new(each(0..10)), scene = Scene(each(1_000, 3_000), 30.0), time = 0.5
   scene.add_hiss(1, at => 0.001 + 0.01 * gusts(at, 7.0))
-  for chirp in 0..100 { scene.add_note(10.0 + 0.1 * F64(chirp), 0.03, 450.0, 0.03) }
+  scene.add_notes(evenly(100, 0.1, from: 10.0), 0.03, 450.0, 0.03)
   while time < 22.0 {
     length = 0.05 * F64(140).pow(rng.float())
     scene.add_note(time, length, 250.0, 0.03 * F64(25).pow(rng.float()))
@@ -338,10 +337,7 @@ test "gusts are ignored and a trill is one call, in other bands and at other rat
   expect_calls_closely(scene, [], Settings { band })
   expect detect(scene, Settings { band, floor: 0.002, ceiling: 0.002, trill_gap_ms: 0 }).size >= 4
 
-  for note in 0..20 {
-    scene.add_note(3.0 + 0.06 * F64(note), 0.03, F64(low_hz + 1_000), 0.3)
-  }
-
+  scene.add_notes(evenly(20, 0.06, from: 3.0), 0.03, F64(low_hz + 1_000), 0.3)
   expect_calls_closely(scene, [3.0], Settings { band })
 }
 

@@ -18,8 +18,8 @@ with Fs, Disk, FileInfo, FileControl = FakeDisk.new()
 fn two_birds() -> List<i16> {
   var scene = Scene(8_000, 10.0)
   scene.add_wind(1, _ => 0.002)
-  for at in [1.0, 8.19] { scene.add_note(at, 0.1, 1_500.0, 0.1) }
-  for at in [3.0, 5.0, 9.5] { scene.add_note(at, 0.1, 3_500.0, 0.1) }
+  scene.add_notes([1.0, 8.19], 0.1, 1_500.0, 0.1)
+  scene.add_notes([3.0, 5.0, 9.5], 0.1, 3_500.0, 0.1)
   scene.samples()
 }
 

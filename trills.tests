@@ -2,40 +2,16 @@
 
 import random
 import ./listening { clips_in, expect_calls, expect_clips, pick, quiet_hedge, rates, warbler }
-import ./src/scenes { Scene }
+import ./src/scenes { Scene, evenly }
 import ./src/tuning { Settings }
 
-fn hedge(rate: Int, seed: Int) -> Scene {
-  var scene = Scene(rate, 20.0)
-  scene.add_hiss(seed, _ => 0.001)
-  scene
-}
-
 test "a faint call is heard after a fast trill" {
-  var scene = hedge(48_000, each(1..=3))
-  for note in 0..105 { scene.add_note(1.0 + 0.019 * F64(note), 0.013, 4_000.0, 0.3) }
+  var scene = quiet_hedge(48_000, seed: each(1..=3))
+  scene.add_notes(evenly(105, 0.019), 0.013, 4_000.0, 0.3)
   (at, amplitude) = each((3.35, 0.008), (3.55, 0.006))
   scene.add_note(at, 0.15, 4_500.0, amplitude)
   expect_calls(scene, [1.0, at])
   expect_clips(clips_in(scene), scene.rate, [(0.75, at + 0.65, 2, 0.3)])
-}
-
-// Adds notes at a steady pace and loudness, and returns when the last one stops.
-fn add_notes(
-  edit scene: Scene,
-  at: F64,
-  length: F64,
-  period: F64,
-  share: F64,
-  amplitude: F64,
-) -> F64 {
-  var time = at
-  while time < at + length {
-    scene.add_note(time, share * period, 4_000.0, amplitude)
-    time += period
-  }
-
-  time - (1.0 - share) * period
 }
 
 test "no trill hides a call that's heard after a whistle of its length and loudness" {
@@ -51,7 +27,7 @@ test "no trill hides a call that's heard after a whistle of its length and loudn
 
   (length, amplitude) = (0.3 + 2.5 * rng.float(), 0.02 * F64(30).pow(rng.float()))
   var trill = quiet_hedge(pick(edit rng, rates), length + 1.2), whistle = copy trill
-  end = add_notes(edit trill, 0.5, length, period, 0.3 + 0.68 * rng.float(), amplitude)
+  end = trill.add_even_trill(0.5, length, period, 0.3 + 0.68 * rng.float(), amplitude)
   whistle.add_note(0.5, end - 0.5, 4_000.0, amplitude)
   var scenes = [whistle, trill]
   for edit scene in scenes {
@@ -61,9 +37,9 @@ test "no trill hides a call that's heard after a whistle of its length and loudn
 }
 
 fn whistle_and_trill(rate: Int, seed: Int) -> Scene {
-  var scene = hedge(rate, seed)
+  var scene = quiet_hedge(rate, seed: seed)
   scene.add_note(1.0, 0.3, 3_800.0, 0.3)
-  for note in 0..30 { scene.add_note(1.35 + 0.06 * F64(note), 0.03, 4_500.0, 0.03) }
+  scene.add_notes(evenly(30, 0.06, from: 1.35), 0.03, 4_500.0, 0.03)
   scene
 }
 
@@ -91,7 +67,7 @@ test "no trill is counted again partway through, whatever note leads into it" {
   // The trill is anything from faint to as loud as that note.
   (at, period) = (0.5 + length + 0.11 * rng.float(), 0.012 * F64(15).pow(rng.float()))
   trill_amplitude = 0.006 * (amplitude / 0.006).pow(rng.float())
-  end = add_notes(edit scene, at, 2.0, period, 0.35 + 0.55 * rng.float(), trill_amplitude)
+  end = scene.add_even_trill(at, 2.0, period, 0.35 + 0.55 * rng.float(), trill_amplitude)
 
   // A sound of over 5 s may hide the next call.
   next: List<F64> = if end <= 5.5 { [end + 0.3] } else { [] }
@@ -102,7 +78,7 @@ test "no trill is counted again partway through, whatever note leads into it" {
 test "a trill after a whistle isn't counted again if its notes keep step with the hops" {
   var scene = quiet_hedge(25_600, 4.0)
   scene.add_note(0.5, 0.5, 3_500.0, 0.1)
-  _ = add_notes(edit scene, 1.02 + 0.001 * F64(each(0..5)), 2.0, 0.025, each(0.4, 0.6, 0.8), 0.02)
+  _ = scene.add_even_trill(1.02 + 0.001 * F64(each(0..5)), 2.0, 0.025, each(0.4, 0.6, 0.8), 0.02)
   expect_calls(scene, [0.5])
 }
 

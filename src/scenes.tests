@@ -32,6 +32,24 @@ pub fn Scene.add_note(
   }
 }
 
+// Adds the same whistle at each time.
+pub fn Scene.add_notes(
+  edit self,
+  times: [F64],
+  length: F64,
+  hz: F64,
+  amplitude: F64,
+  glide_hz: F64 = 0.0,
+  attack: F64 = 0.003,
+) {
+  for at in times { @add_note(at, length, hz, amplitude, glide_hz, attack) }
+}
+
+pub const chirp_length = 0.02
+
+// Adds a faint cricket, which chirps at each time.
+pub fn Scene.add_cricket(edit self, times: [F64]) { @add_notes(times, chirp_length, 4_700.0, 0.01) }
+
 // Adds a whistle that has `amplitude` at each time since its start, and fades out over 3 ms.
 pub fn Scene.add_swell(
   edit self,
@@ -67,6 +85,21 @@ pub fn Scene.add_trill(edit self, trill: Trill) {
 }
 
 pub data Trill { at: F64, notes: Int, period: F64, note_length: F64, amplitude: F64 }
+
+// Adds notes at a steady pace and loudness, and returns when the last one stops. Each lasts for
+// `share` of the period.
+pub fn Scene.add_even_trill(
+  edit self,
+  at: F64,
+  length: F64,
+  period: F64,
+  share: F64,
+  amplitude: F64,
+) -> F64 {
+  times = evenly_until(at + length, period, from: at)
+  @add_notes(times, share * period, 4_000.0, amplitude)
+  times[times.size - 1] + share * period
+}
 
 // Repeats all the sound so far, a little later and softer.
 pub fn Scene.add_echo(edit self, delay: F64, share: F64) {
@@ -106,6 +139,16 @@ pub fn Scene.add_rumble(edit self, seed: Int, strength: fn(F64) -> F64) {
 
   rms = (math.dot(rumble, rumble) / F64(rumble.size)).sqrt()
   for i, value in rumble { @sound[i] += strength(F64(i) / F64(@rate)) * value / rms }
+}
+
+// Returns `count` times, one each `period`.
+pub fn evenly(count: Size, period: F64, from: F64 = 1.0) -> List<F64> {
+  List.filled_by(count, i => from + period * F64(i))
+}
+
+// Returns all such times that are before `end`.
+pub fn evenly_until(end: F64, period: F64, from: F64) -> List<F64> {
+  evenly(rounded(((end - from) / period).ceil()), period, from)
 }
 
 // Returns a strength that swells from 0 to 1 and dies away again, once in each period.
