@@ -1,45 +1,18 @@
 // Where a call ends. With no lead-in and no tail, a clip is just its call.
 
-import math { tau }
 import random
 import sim
 import ./listening { clip_live, clips_in, detect, expect_clips, pick, quiet_hedge, rates, warbler }
 import ./src/odd
 import ./src/plain
-import ./src/scenes { Scene, Trill, chirp_length, evenly, evenly_until, gusts }
+import ./src/repertoire { Kind, add_call, any_call }
+import ./src/scenes { Scene, chirp_length, evenly, evenly_until, gusts }
 import ./src/tuning { Band, ClipSettings, Settings }
 
 const bare = ClipSettings { lead_in_ms: 0, tail_ms: 0 }
 
-// Adds a note, a held whistle, a warble or a trill of up to 3 s, and returns when it stops.
-fn add_any_call(edit scene: Scene, edit rng: random.Rng, at: F64, amplitude: F64) -> F64 {
-  length = 0.03 * F64(100).pow(rng.float())
-  match rng.below(4) {
-    0 => scene.add_note(
-      at,
-      length,
-      3_600.0,
-      amplitude,
-      600.0 * rng.float(),
-      0.02 * rng.float() + 0.001,
-    )
-    1 => {
-      (depth, waver_hz) = (0.5 * rng.float(), 3.0 + 20.0 * rng.float())
-      scene.add_swell(at, length, time => {
-        amplitude * min(time / 0.003, 1.0) * (1.0 + depth * (tau * waver_hz * time).sin())
-      })
-    }
-    2 => scene.add_warble(at, length, amplitude)
-    else => {
-      period = 0.03 + 0.16 * rng.float()
-      (notes, note_length) = (2 + rng.below(14), period * (0.35 + 0.55 * rng.float()))
-      scene.add_trill(Trill { at, notes, period, note_length, amplitude })
-      return at + F64(notes - 1) * period + note_length
-    }
-  }
-
-  at + length
-}
+// These stop at once.
+const clear_kinds: List<Kind> = [:gliding, :pulsing, :warble, :uneven_trill]
 
 fn expect_spans(scene: Scene, expected: [(F64, F64)], lengths: ClipSettings, settings: Settings) {
   rate = F64(scene.rate)
@@ -59,7 +32,8 @@ test "a clear call ends within 50 ms of its sound, though a gust rises or falls 
   (gust, period, phase) = (0.004 * F64(rng.below(2)), 2.0 + 6.0 * rng.float(), 8.0 * rng.float())
   scene.add_hiss(rng.below(1_000), time => 0.001 + gust * gusts(time + phase, period))
   at = 1.0 + 0.01 * rng.float()
-  end = add_any_call(edit scene, edit rng, at, 0.05 * F64(10).pow(rng.float()))
+  call = any_call(edit rng, clear_kinds, shortest: 0.03, softest: 0.05, loudest: 0.5)
+  end = add_call(edit scene, at, call)
   settings = Settings {
     ..warbler,
     trill_gap_ms: u32(pick(edit rng, [200, 200, 500])),
@@ -77,7 +51,8 @@ test "any loud call over a faint cricket ends when it does" {
   chirps = evenly_until(8.9, 0.03 + 0.15 * rng.float(), from: 0.2)
   scene.add_cricket(chirps)
   at = 4.0 + rng.float()
-  end = add_any_call(edit scene, edit rng, at, 0.1 * F64(5).pow(rng.float()))
+  call = any_call(edit rng, clear_kinds, shortest: 0.03, softest: 0.1, loudest: 0.5)
+  end = add_call(edit scene, at, call)
 
   // The detector can count the cricket again after a warble, and that onset has a span too.
   again = detect(scene).filter(onset => onset > end)

@@ -147,12 +147,12 @@ test "no held call hides one that has twice the amplitude that it would have nee
 }
 
 test "a warbling or a harsh call doesn't hide the next" {
-  var scene = Scene(each(16_000, 48_000), 6.0)
+  (rate, is_harsh) = (each(16_000, 48_000), each(true, false))
+  var scene = if is_harsh { Scene(rate, 6.0) } else { quiet_hedge(rate, 6.0) }
   times = evenly(3, 1.4)
-  if each(true, false) {
+  if is_harsh {
     scene.add_hiss(1, time => if times.any(at => 0.0 <= time - at < 1.0) { 0.1 } else { 0.001 })
   } else {
-    scene.add_hiss(1, _ => 0.001)
     for at in times { scene.add_warble(at, 1.0, 0.1) }
   }
 

@@ -1,11 +1,12 @@
 // The calls after one whose start wasn't heard. Each scene is heard live and from a file.
 
-import math { pi, tau }
+import math { pi }
 import random
 import ./listening {
   clips_in, detect, expect_calls, expect_clips, has_onset, pick, quiet_hedge, rates, warbler,
 }
 import ./onsets { Detector }
+import ./src/repertoire { Kind, add_call, any_call }
 import ./src/scenes { Scene, evenly, gusts }
 import ./src/tuning { Band, Settings }
 
@@ -72,48 +73,7 @@ test "a trill that a stream starts in isn't counted partway through" {
   expect_calls(scene, [2.1])
 }
 
-type Kind = whistle | echoing | gliding | wavering | warble | harsh | trill
-
-// `shape` is from 0 to 1, and picks the echo, the glide, the waver or the trill's pace.
-data Call { kind: Kind, length: F64, amplitude: F64, attack: F64, shape: F64 }
-
-fn any_call(edit rng: random.Rng, kinds: [Kind] = Kind.all) -> Call {
-  Call {
-    kind: kinds[rng.below(kinds.size)],
-    length: 0.2 * F64(15).pow(rng.float()),
-    amplitude: 0.03 * F64(10).pow(rng.float()),
-    attack: 0.002 + 0.018 * rng.float(),
-    shape: rng.float(),
-  }
-}
-
-// Returns when the call is over, with its echo.
-fn add_call(edit scene: Scene, at: F64, call: Call) -> F64 {
-  Call { length, amplitude, attack, shape, .. } = call
-  match call.kind {
-    :whistle => scene.add_note(at, length, 3_800.0, amplitude, attack: attack)
-    :echoing => {
-      half_life = 0.02 + 0.06 * shape
-      whole = length + half_life * (amplitude / 0.0002).log2()
-      scene.add_swell(at, whole, time => {
-        amplitude * min(time / attack, 1.0) * F64(0.5).pow(max(time - length, 0.0) / half_life)
-      })
-
-      return at + whole
-    }
-    :gliding => scene.add_note(at, length, 3_500.0, amplitude, 1_000.0 * shape, attack)
-    :wavering => scene.add_swell(at, length, time => {
-      amplitude * min(time / attack, 1.0) * (1.0 + 0.2 * (tau * (3.0 + 20.0 * shape) * time).sin())
-    })
-    :warble => scene.add_warble(at, length, amplitude)
-    :harsh => scene.add_hiss(scene.index(at), time => {
-      if 0.0 <= time - at < length { 2.0 * amplitude } else { 0.0 }
-    })
-    :trill => return scene.add_even_trill(at, length, 0.015 * F64(12).pow(shape), 0.6, amplitude)
-  }
-
-  at + length
-}
+const kinds: List<Kind> = [:whistle, :echoing, :gliding, :wavering, :warble, :harsh, :even_trill]
 
 test "any call that a bird repeats through a gust is heard once the air is calm" {
   set_time_limit(120s)
@@ -121,7 +81,7 @@ test "any call that a bird repeats through a gust is heard once the air is calm"
   var rng = random.new(each(0..60))
   gust = 0.03 * F64(10).pow(rng.float())
   var scene = hedge_with_gust(pick(edit rng, [12_801, 16_000, 22_050]), 19.0, gust, rng.below(100))
-  (call, pause) = (any_call(edit rng), 0.35 + 0.4 * rng.float())
+  (call, pause) = (any_call(edit rng, kinds), 0.35 + 0.4 * rng.float())
   var times = List<F64>(), at = 3.0 + 2.0 * rng.float()
   while at < 15.0 {
     times.push(at)
@@ -138,7 +98,7 @@ test "a call that a stream starts in hides no more than a reported one, wherever
 
   var rng = random.new(each(0..200))
   var scene = quiet_hedge(pick(edit rng, rates), 5.0, seed: rng.below(100))
-  call = any_call(edit rng)
+  call = any_call(edit rng, kinds)
   next = add_call(edit scene, 0.1, call) + 0.3
   scene.add_note(next, 0.15, 4_500.0, 0.006)
   settings = Settings { ..warbler, min_gap_ms: 0 }
@@ -150,7 +110,7 @@ test "a call that a stream starts in hides no more than a reported one, wherever
   expect has_onset(found, next - 0.1 - into)
 
   // If that's between the notes of a trill, or at the end of one, the next note begins a call.
-  expect found.size == 1 or (call.kind is :trill and found.size == 2 and found[0] < 0.09)
+  expect found.size == 1 or (call.kind is :even_trill and found.size == 2 and found[0] < 0.09)
 }
 
 fn threshold_at(scene: Scene, at: F64) -> F64 {
