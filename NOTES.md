@@ -1,5 +1,8 @@
 # Notes
 
+## Open questions
+- **May the end of a deeply wavering call hide the next, if the stream starts in it?** Say that a stream starts in the last 60 ms of a whistle whose amplitude is 0.05 (1 + 0.5 cos 20πt) at t seconds. A note of amplitude 0.02 at 0.5 s then gets no onset, since the whistle is too short for a tone and stops from under three fifths of its loudest. That goes against rule 8. Mending it would change answers, so for now README.md gives it as a limit.
+
 ## Rules that must always hold
 Rules 5 to 8 have the exceptions that README.md gives under Limits, and no others.
 

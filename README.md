@@ -143,7 +143,7 @@ A rescan takes a 16-bit PCM file, in WAV or RF64, and goes through it once, read
 - Over a cricket, a whistle can hide the next call for up to one and a half trill gaps and 70 ms.
 - A loud passing call can cut short the clip of a fast trill, or make a faint cricket count again.
 - A trill whose echoes overlap can count more than once.
-- A call that's sounding when the stream starts isn't kept. A chirp in the first 30 ms, or silence at the very start, can give a clip of the longest length. If only a call's echo is left, that can hide the next call.
+- A call that's sounding when the stream starts isn't kept. A chirp in the first 30 ms, or silence at the very start, can give a clip of the longest length. If only a call's echo is left, that can hide the next call. So can the last 70 ms or so of a call whose loudness wavers deeply.
 - A loud whistle just outside the band can give onsets at its start and its end.
 - A narrow band with a trill gap of seconds can miss faint calls.
 - With both gaps at 0, a call that overloads the recorder can count more than once.

@@ -1,6 +1,6 @@
 // The calls after one whose start wasn't heard. Each scene is heard live and from a file.
 
-import math { pi }
+import math { pi, tau }
 import random
 import ./listening {
   clips_in, detect, expect_calls, expect_clips, has_onset, pick, quiet_hedge, rates, warbler,
@@ -63,6 +63,16 @@ test "a faint bird is heard after the last of a whistle that the stream starts i
   scene.add_note(0.0, length, 3_800.0, 0.3)
   scene.add_note(length + 0.3, 0.15, 4_500.0, 0.005)
   expect_calls(scene, [length + 0.3])
+}
+
+// This pins a miss, which NOTES.md asks about. The deeper waver stops from under three fifths of
+// its loudest, so the watch doesn't find it.
+test "the last 60 ms of a deeply wavering call hide the next, if the stream starts in them" {
+  (depth, is_heard) = each((0.3, true), (0.5, false))
+  var scene = quiet_hedge(48_000, 1.0)
+  scene.add_swell(0.0, 0.06, time => 0.05 * (1.0 + depth * (tau * 10.0 * time).cos()))
+  scene.add_note(0.5, 0.15, 4_500.0, 0.02)
+  expect has_onset(detect(scene), 0.5) == is_heard
 }
 
 test "a trill that a stream starts in isn't counted partway through" {
