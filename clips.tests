@@ -1,6 +1,8 @@
 // Which clips are kept around clear calls.
 
-import ./listening { clip_live, clips_in, detect, expect_clips, pending_in, quiet_hedge, warbler }
+import ./listening {
+  clip_live, clips_in, detect, expect_calls, expect_clips, pending_in, quiet_hedge, warbler,
+}
 import ./onsets { Clipper }
 import ./src/clips { Clip }
 import ./src/scenes { Scene, evenly }
@@ -25,6 +27,13 @@ test "a note, a whistle and a trill each get a clip of their own length, even in
   scene.add_notes(evenly(20, 0.06, from: 10.0), 0.03, 3_800.0, 0.05)
   expected = [(0.75, 1.65, 1, 0.1), (3.75, 7.5, 1, 0.3), (9.75, 11.67, 1, 0.05)]
   expect_clips(clips_in(scene), rate, expected)
+}
+
+test "a constant offset changes no onset and no clip" {
+  var scene = hedge_with([(1.0, 1.15, 0.1)], seconds: 10.0)
+  scene.add_offset(0.25)
+  expect_calls(scene, [1.0])
+  expect_clips(clips_in(scene), rate, [(0.75, 1.65, 1, 0.1)])
 }
 
 test "close calls share a clip, unless there's no lead-in and no tail" {

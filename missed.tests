@@ -83,6 +83,14 @@ test "a trill that a stream starts in isn't counted partway through" {
   expect_calls(scene, [2.1])
 }
 
+test "a stream that starts in a song loses its trill too, and no more" {
+  var scene = quiet_hedge(48_000, 10.0)
+  scene.add_song(0.0)
+  scene.add_note(3.0, 0.15, 4_500.0, 0.01)
+  expect_calls(scene, [3.0])
+  expect_clips(clips_in(scene), scene.rate, [(2.75, 3.65, 1, 0.01)])
+}
+
 const kinds: List<Kind> = [:whistle, :echoing, :gliding, :wavering, :warble, :harsh, :even_trill]
 
 test "any call that a bird repeats through a gust is heard once the air is calm" {

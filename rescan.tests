@@ -1,7 +1,7 @@
 import random
 import sim
 import system { FakeDisk }
-import ./listening { clip_live, live_onsets }
+import ./listening { clip_live, expect_clips, has_onset, live_onsets, quiet_hedge, warbler }
 import ./onsets { Detector }
 import ./src/odd
 import ./src/plain
@@ -23,6 +23,10 @@ fn two_birds() -> List<i16> {
   scene.samples()
 }
 
+fn expect_one_onset(onsets: [Size], rate: Int, at: F64) {
+  expect onsets.size == 1 and has_onset([F64(onsets[0]) / F64(rate)], at)
+}
+
 test "a rescan finds what a live detector finds in each band" {
   samples = two_birds()
   Fs.files["hedge.wav"] = wav_file(8_000, samples)
@@ -30,6 +34,28 @@ test "a rescan finds what a live detector finds in each band" {
   expect onsets.map(found => found.size) == [2, 3]
   expect rescan("hedge.wav", 0, [low, high])
     == Report { sample_rate: 8_000, sample_count: 80_000, has_wrong_length: false, onsets }
+}
+
+test "each of ten bands has its own margin, and its live onsets and clips" {
+  var scene = quiet_hedge(48_000, 10.0)
+  scene.add_note(0.0, 10.0, 4_500.0, 0.01)
+  scene.add_note(7.0, 0.15, 3_600.0, 0.1, attack: 0.02)
+  samples = scene.samples()
+  Fs.files["hedge.wav"] = wav_file(48_000, samples)
+
+  var bands = List.filled_by(9, i => Settings { ..warbler, margin: [2.5, 4.0, 5.0][i % 3] })
+  bands.push(Settings { band: Band { low_hz: 8_000, high_hz: 10_000 } })
+  ClipReport { report, clips } =
+    rescan_with_clips("hedge.wav", 0, bands, List.filled(10, ClipSettings {}))
+  for i in 0..9 {
+    expect_one_onset(report.onsets[i], 48_000, 7.0)
+    expect_clips(clips[i], 48_000, [(6.75, 7.65, 1, 0.1)])
+  }
+
+  expect report.onsets[9] == [] and clips[9] == []
+  for i, band in bands {
+    expect clip_live(samples, 48_000, band, ClipSettings {}, 1_024) == (report.onsets[i], clips[i])
+  }
 }
 
 test "only the chosen channel is heard" {
@@ -44,6 +70,23 @@ test "a recording that was cut off is scanned as far as it goes, and says so" {
   report = rescan("hedge.wav", 0, [high])
   expect report.has_wrong_length and report.sample_count == 32_000
   expect report.onsets[0].size == 1
+}
+
+test "a stereo file that's cut off in a call and in a sample keeps that call up to the cut" {
+  var scene = quiet_hedge(48_000, 10.0)
+  scene.add_note(1.0, 3.0, 3_800.0, 0.1)
+  pairs = scene.samples().flat_map(sample => [0, sample])
+  Fs.files["cut.wav"] = wav_file(48_000, pairs, channels: 2)[..44 + 4 * 96_000 + 3]
+  report = rescan("cut.wav", 1, [warbler])
+  expect report.sample_count == 96_000 and report.has_wrong_length
+  expect_one_onset(report.onsets[0], 48_000, 1.0)
+
+  found = rescan_with_clips("cut.wav", 1, [warbler], [ClipSettings {}])
+  expect_clips(found.clips[0], 48_000, [(0.75, 2.0, 1, 0.1)])
+  expect found.report == report and found.clips[0][0].end == 96_000
+
+  silent = rescan_with_clips("cut.wav", 0, [warbler], [ClipSettings {}])
+  expect silent.report.onsets == [[]] and silent.clips == [[]]
 }
 
 test "a second recording that was added to the file is scanned too, with a warning" {
@@ -170,6 +213,11 @@ test "the missed onsets are those in no kept clip" {
   expect missed_onsets(onsets, clips_at([(100, 200), (200, 250), (300, 400)])) == [99, 250, 400]
   expect missed_onsets(onsets, []) == onsets
   expect missed_onsets([], clips_at([(100, 200)])) == []
+}
+
+test "the missed onsets keep their order and their repeats" {
+  kept = clips_at([(100, 200), (300, 400)])
+  expect missed_onsets([400, 99, 150, 250, 99], kept) == [400, 99, 250, 99]
 }
 
 test "kept clips that are empty, out of order or overlapping are refused" {

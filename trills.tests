@@ -3,7 +3,7 @@
 import random
 import ./listening { clips_in, expect_calls, expect_clips, pick, quiet_hedge, rates, warbler }
 import ./src/scenes { Scene, evenly }
-import ./src/tuning { Settings }
+import ./src/tuning { ClipSettings, Settings }
 
 test "a faint call is heard after a fast trill" {
   var scene = quiet_hedge(48_000, seed: each(1..=3))
@@ -38,8 +38,7 @@ test "no trill hides a call that's heard after a whistle of its length and loudn
 
 fn whistle_and_trill(rate: Int, seed: Int) -> Scene {
   var scene = quiet_hedge(rate, seed: seed)
-  scene.add_note(1.0, 0.3, 3_800.0, 0.3)
-  scene.add_notes(evenly(30, 0.06, from: 1.35), 0.03, 4_500.0, 0.03)
+  scene.add_song(1.0)
   scene
 }
 
@@ -47,6 +46,15 @@ test "a whistle that leads into a trill is one call, and its clip holds the tril
   scene = whistle_and_trill(each(48_000, 44_100, 16_000), each(1, 2))
   expect_calls(scene, [1.0])
   expect_clips(clips_in(scene), scene.rate, [(0.75, 3.62, 1, 0.3)])
+}
+
+test "a whistle and its trill are lengthened as one clip" {
+  var scene = quiet_hedge(48_000, 10.0)
+  scene.add_song(1.0)
+  expect_calls(scene, [1.0])
+  clips = clips_in(scene, ClipSettings { shortest_ms: 5_000 })
+  expect_clips(clips, scene.rate, [(0.75, 5.75, 1, 0.3)])
+  expect clips[0].end - clips[0].start == 240_000
 }
 
 test "a far louder note is heard over the trill that follows a whistle" {

@@ -101,6 +101,17 @@ pub fn Scene.add_even_trill(
   times[times.size - 1] + share * period
 }
 
+// Adds a loud whistle of 0.3 s, and then a faint trill that ends 2.12 s after `at`.
+pub fn Scene.add_song(edit self, at: F64) {
+  @add_note(at, 0.3, 3_800.0, 0.3)
+  @add_notes(evenly(30, 0.06, from: at + 0.35), 0.03, 4_500.0, 0.03)
+}
+
+// Adds a constant to every sample, as some microphones do.
+pub fn Scene.add_offset(edit self, offset: F64) {
+  for edit value in @sound { value += offset }
+}
+
 // Repeats all the sound so far, a little later and softer.
 pub fn Scene.add_echo(edit self, delay: F64, share: F64) {
   lag = @index(delay)
