@@ -2,7 +2,9 @@
 
 import random
 import sim
-import ./listening { clip_live, clips_in, detect, expect_clips, pick, quiet_hedge, rates, warbler }
+import ./listening {
+  clip_live, detect, expect_clips, pick, quiet_hedge, rates, scene_clips, warbler,
+}
 import ./src/odd
 import ./src/plain
 import ./src/repertoire { Kind, add_call, any_call }
@@ -16,8 +18,8 @@ const clear_kinds: List<Kind> = [:gliding, :pulsing, :warble, :uneven_trill]
 
 fn expect_spans(scene: Scene, expected: [(F64, F64)], lengths: ClipSettings, settings: Settings) {
   rate = F64(scene.rate)
-  found =
-    clips_in(scene, lengths, settings).map(clip => (F64(clip.start) / rate, F64(clip.end) / rate))
+  found = scene_clips(scene, lengths, settings)
+    .map(clip => (F64(clip.start) / rate, F64(clip.end) / rate))
   expect found.size == expected.size
   for i, (start, end) in expected {
     expect (found[i].0 - start).abs() <= 0.05 and (found[i].1 - end).abs() <= 0.05
@@ -70,7 +72,7 @@ test "a cricket or a faint whistle has its whole span, though a loud call comes 
   }
 
   scene.add_note(2.06, each(0.15, 1.0), 3_800.0, 0.3, attack: each(0.003, 0.02))
-  expect_clips(clips_in(scene, bare), scene.rate, [(1.0, 5.02, 2, 0.3)])
+  expect_clips(scene_clips(scene, bare), scene.rate, [(1.0, 5.02, 2, 0.3)])
 }
 
 test "a cricket that's too faint to be a call doesn't lengthen one" {
@@ -88,7 +90,7 @@ test "a trill lasts until its last note, though it grows far softer" {
     scene.add_note(1.0 + 0.06 * F64(note), 0.03, 4_000.0, loudest / F64(30).pow(softening))
   }
 
-  expect_clips(clips_in(scene, bare), scene.rate, [(1.0, 2.77, 1, loudest)])
+  expect_clips(scene_clips(scene, bare), scene.rate, [(1.0, 2.77, 1, loudest)])
 }
 
 test "a whistle that the one before it hides is still kept" {
@@ -105,7 +107,7 @@ test "a dropped call just outside a span isn't kept, however it falls among the 
   scene.add_note(1.0, 0.1, 3_800.0, 0.1)
   at = 1.34 + 0.002 * F64(each(0..5))
   scene.add_note(at, 0.3, 3_800.0, each(0.01, 0.1, 0.9), attack: each(0.003, 0.02))
-  expect_clips(clips_in(scene, bare), scene.rate, [(1.0, 1.1, 1, 0.1)])
+  expect_clips(scene_clips(scene, bare), scene.rate, [(1.0, 1.1, 1, 0.1)])
 }
 
 test "a call that dies away in an echo is kept until that's faint" {
@@ -115,7 +117,7 @@ test "a call that dies away in an echo is kept until that's faint" {
     0.1 * min(time / 0.003, 1.0) * F64(0.5).pow(max(time - 0.5, 0.0) / half_life)
   })
 
-  [clip] = clips_in(scene, bare)[..] else panic("not one clip")
+  [clip] = scene_clips(scene, bare)[..] else panic("not one clip")
   halvings = (F64(clip.end) / F64(scene.rate) - 1.5) / half_life
   expect 2.0 <= halvings <= 7.0
 }
@@ -139,7 +141,7 @@ test "a whistle that drops to a far softer note lasts until that stops" {
     soft
   })
 
-  expect_clips(clips_in(scene, bare), scene.rate, [(1.0, 3.0, 1, 0.3)])
+  expect_clips(scene_clips(scene, bare), scene.rate, [(1.0, 3.0, 1, 0.3)])
 }
 
 test "any sound and settings get exactly the plain clips" (length: u8) {
@@ -188,5 +190,5 @@ test "calls that overlap in every way get exactly the plain clips" {
   shortest_ms = each(0, u32(pick(edit rng, [300, 1_500, 3_000])))
   lengths = ClipSettings { lead_in_ms, tail_ms, longest_ms, shortest_ms }
   expected = plain.clips(scene.samples(), scene.rate, settings, lengths)
-  expect not expected.is_empty() and clips_in(scene, lengths, settings) == expected
+  expect not expected.is_empty() and scene_clips(scene, lengths, settings) == expected
 }

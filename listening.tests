@@ -87,7 +87,7 @@ pub fn clip_live(
 }
 
 // Returns a scene's clips, and expects the same ones however it's heard.
-pub fn clips_in(
+pub fn scene_clips(
   scene: Scene,
   lengths: ClipSettings = ClipSettings {},
   settings: Settings = warbler,

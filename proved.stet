@@ -105,7 +105,7 @@ pub proof fn a_clear_call_is_reported(model: Model, readings: [Reading], frame: 
   rises_are_notes(model, readings, frame)
   onsets_are_apart(model, readings, frame)
   onsets_stay(model, readings, frame, readings.size)
-  one_more_frame(model, readings, frame)
+  judges_a_frame(model, readings, frame)
   onsets_stay(model, readings, frame + 1, readings.size)
 }
 
@@ -127,7 +127,7 @@ pub proof fn no_faint_sound_hides_a_call(model: Model, readings: [Reading], fram
   backdrop_is_bounded(model, readings, frame)
   opens_while_rising(model, readings, frame)
   onsets_stay(model, readings, frame, readings.size)
-  one_more_frame(model, readings, frame)
+  judges_a_frame(model, readings, frame)
   onsets_stay(model, readings, frame + 1, readings.size)
 }
 

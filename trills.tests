@@ -1,7 +1,7 @@
 // Trills, and the calls around them. Each scene is heard live and from a file.
 
 import random
-import ./listening { clips_in, expect_calls, expect_clips, pick, quiet_hedge, rates, warbler }
+import ./listening { expect_calls, expect_clips, pick, quiet_hedge, rates, scene_clips, warbler }
 import ./src/scenes { Scene, evenly }
 import ./src/tuning { ClipSettings, Settings }
 
@@ -11,7 +11,7 @@ test "a faint call is heard after a fast trill" {
   (at, amplitude) = each((3.35, 0.008), (3.55, 0.006))
   scene.add_note(at, 0.15, 4_500.0, amplitude)
   expect_calls(scene, [1.0, at])
-  expect_clips(clips_in(scene), scene.rate, [(0.75, at + 0.65, 2, 0.3)])
+  expect_clips(scene_clips(scene), scene.rate, [(0.75, at + 0.65, 2, 0.3)])
 }
 
 test "no trill hides a call that's heard after a whistle of its length and loudness" {
@@ -45,14 +45,14 @@ fn whistle_and_trill(rate: Int, seed: Int) -> Scene {
 test "a whistle that leads into a trill is one call, and its clip holds the trill" {
   scene = whistle_and_trill(each(48_000, 44_100, 16_000), each(1, 2))
   expect_calls(scene, [1.0])
-  expect_clips(clips_in(scene), scene.rate, [(0.75, 3.62, 1, 0.3)])
+  expect_clips(scene_clips(scene), scene.rate, [(0.75, 3.62, 1, 0.3)])
 }
 
 test "a whistle and its trill are lengthened as one clip" {
   var scene = quiet_hedge(48_000, 10.0)
   scene.add_song(1.0)
   expect_calls(scene, [1.0])
-  clips = clips_in(scene, ClipSettings { shortest_ms: 5_000 })
+  clips = scene_clips(scene, ClipSettings { shortest_ms: 5_000 })
   expect_clips(clips, scene.rate, [(0.75, 5.75, 1, 0.3)])
   expect clips[0].end - clips[0].start == 240_000
 }
@@ -61,7 +61,7 @@ test "a far louder note is heard over the trill that follows a whistle" {
   var scene = whistle_and_trill(48_000, each(1..=3))
   scene.add_note(2.3, 0.15, 3_500.0, 0.6)
   expect_calls(scene, [1.0, 2.3])
-  expect_clips(clips_in(scene), scene.rate, [(0.75, 3.62, 2, 0.6)])
+  expect_clips(scene_clips(scene), scene.rate, [(0.75, 3.62, 2, 0.6)])
 }
 
 test "no trill is counted again partway through, whatever note leads into it" {

@@ -48,7 +48,7 @@ pub type Bank {
     model.settings.floor <= @threshold(k) <= model.settings.ceiling
   }
   claim every k, model in @models {
-    identical(@threshold(k), model.heard(readings_in(@rows, k)).threshold)
+    identical(@threshold(k), model.heard(band_readings(@rows, k)).threshold)
   }
   // What keeps that true.
   claim every k, model in @models {
@@ -61,7 +61,7 @@ pub type Bank {
       and identical(@swell_multiples[k], model.swell_multiple())
   }
   claim every k, model in @models {
-    heard = model.heard(readings_in(@rows, k))
+    heard = model.heard(band_readings(@rows, k))
     identical(@wind.levels_in(k), heard.levels)
       and identical(@backdrop.levels_in(k), heard.levels)
       and identical(@lowest_thresholds[k], heard.lowest_threshold)
@@ -150,18 +150,20 @@ pub spec fn Bank.threshold(self, band: Int) -> F64 {
 }
 
 // One band's readings, from the rows of a stream's first frames.
-pub spec fn readings_in(rows: [Row], band: Int) -> [Reading] {
+pub spec fn band_readings(rows: [Row], band: Int) -> [Reading] {
   opaque
 
   require 0 <= band < bank_size
 
   claim result.size == rows.size
-  claim every frame, reading in result { identical(reading, reading_in(rows[frame], frame, band)) }
+  claim every frame, reading in result {
+    identical(reading, band_reading(rows[frame], frame, band))
+  }
 
-  range_list(0, rows.size).map(frame => reading_in(rows[frame], frame, band))
+  range_list(0, rows.size).map(frame => band_reading(rows[frame], frame, band))
 }
 
-pub spec fn reading_in(row: Row, frame: Int, band: Int) -> Reading {
+pub spec fn band_reading(row: Row, frame: Int, band: Int) -> Reading {
   require 0 <= band < bank_size
 
   Reading { level: F64(row[band]), flux: if frame < 2 { none } else { F64(row[bank_size + band]) } }
@@ -256,13 +258,13 @@ pub simd fn Bank.hear(edit self, readings: [Row], edit beginnings: [u8]) {
   claim identical(@rows, old @rows + readings)
   claim every frame, begun in beginnings {
     every k, model in @models {
-      has_bit(begun, k) == model.begins_call(readings_in(@rows, k), first + frame)
+      has_bit(begun, k) == model.begins_call(band_readings(@rows, k), first + frame)
     }
   }
 
   @rows = proof_only(@rows + readings)
   prove every k in 0..bank_size {
-    identical(readings_in(@rows, k)[..first], readings_in(old @rows, k))
+    identical(band_readings(@rows, k)[..first], band_readings(old @rows, k))
   }
 
   var thresholds = @thresholds, lowest = @lowest_thresholds, frames_left = @frames_left
@@ -272,7 +274,7 @@ pub simd fn Bank.hear(edit self, readings: [Row], edit beginnings: [u8]) {
     invariant every k, model in @models {
       is_after(
         model,
-        readings_in(@rows, k),
+        band_readings(@rows, k),
         first + frame,
         thresholds[k],
         lowest[k],
@@ -290,7 +292,7 @@ pub simd fn Bank.hear(edit self, readings: [Row], edit beginnings: [u8]) {
     // The frames so far have their bits.
     invariant every done in 0..frame {
       every k, model in @models {
-        has_bit(beginnings[done], k) == model.begins_call(readings_in(@rows, k), first + done)
+        has_bit(beginnings[done], k) == model.begins_call(band_readings(@rows, k), first + done)
       }
     }
 
@@ -321,7 +323,7 @@ pub simd fn Bank.hear(edit self, readings: [Row], edit beginnings: [u8]) {
       invariant every j in 0..min(k, @models.size) {
         is_after(
           @models[j],
-          readings_in(@rows, j),
+          band_readings(@rows, j),
           first + frame + 1,
           thresholds[j],
           lowest[j],
@@ -331,7 +333,7 @@ pub simd fn Bank.hear(edit self, readings: [Row], edit beginnings: [u8]) {
           have_cut_in[j],
           holds.get(j),
           watches.get(j),
-        ) and has_bit(begun, j) == @models[j].begins_call(readings_in(@rows, j), first + frame)
+        ) and has_bit(begun, j) == @models[j].begins_call(band_readings(@rows, j), first + frame)
       }
 
       var hold = holds.get(k)
@@ -371,9 +373,9 @@ pub simd fn Bank.hear(edit self, readings: [Row], edit beginnings: [u8]) {
       most = hold.hear(sound, watch, is_found, thresholds[k], limits, @pace)
       holds.set(k, hold)
       proof if k < @models.size {
-        one_more_frame(
+        tracks_a_frame(
           @models[k],
-          readings_in(@rows, k),
+          band_readings(@rows, k),
           first + frame,
           fluxes[k],
           were[k],

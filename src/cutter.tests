@@ -3,7 +3,7 @@ import ./plain
 
 // Returns the clips of a drawing with a character for each frame of 10 samples. A letter is an
 // onset, a # is more of its call, and a digit is the level of a call that has no span.
-fn clips_in(
+fn drawn_clips(
   drawing: Str,
   lead_in: Size,
   tail: Size,
@@ -37,45 +37,45 @@ fn clip(start: Size, end: Size, onset_count: Size, strength: F64 = 1.0) -> Clip 
 }
 
 test "spans that touch are joined, and those a sample apart aren't" {
-  expect clips_in("...a#....b.......", 20, 20, 1_000) == [clip(10, 120, 2)]
-  expect clips_in("...a#....b.......", 20, 19, 1_000) == [clip(10, 69, 1), clip(70, 119, 1)]
+  expect drawn_clips("...a#....b.......", 20, 20, 1_000) == [clip(10, 120, 2)]
+  expect drawn_clips("...a#....b.......", 20, 19, 1_000) == [clip(10, 69, 1), clip(70, 119, 1)]
 }
 
 test "a span is kept inside the stream, and only then cut to the longest length" {
-  expect clips_in(".a#########...b", 25, 20, 60) == [clip(0, 60, 1), clip(115, 150, 1)]
+  expect drawn_clips(".a#########...b", 25, 20, 60) == [clip(0, 60, 1), clip(115, 150, 1)]
 }
 
 test "a long stretch is divided from its start, and its remainder may have no call" {
-  expect clips_in(".a..b........", 10, 25, 60) == [clip(0, 60, 2), clip(60, 75, 0, 0.0)]
+  expect drawn_clips(".a..b........", 10, 25, 60) == [clip(0, 60, 2), clip(60, 75, 0, 0.0)]
 }
 
 test "an onset at a division is in the later clip" {
-  expect clips_in(".a..b........", 10, 20, 40) == [clip(0, 40, 1), clip(40, 70, 1)]
+  expect drawn_clips(".a..b........", 10, 20, 40) == [clip(0, 40, 1), clip(40, 70, 1)]
 }
 
 test "a call with no span counts toward the strength of a clip that it sounds in" {
-  expect clips_in("..97..a....", 30, 0, 100) == [clip(30, 70, 1, 7.0)]
+  expect drawn_clips("..97..a....", 30, 0, 100) == [clip(30, 70, 1, 7.0)]
 }
 
 test "a short clip is lengthened to exactly the shortest, and a long enough one isn't" {
-  expect clips_in(".a..............", 0, 5, 100, shortest: 73) == [clip(10, 83, 1)]
-  expect clips_in(".a###...........", 0, 5, 100, shortest: each(44, 45)) == [clip(10, 55, 1)]
-  expect clips_in(".a..............", 0, 5, 100, shortest: 100) == [clip(10, 110, 1)]
+  expect drawn_clips(".a..............", 0, 5, 100, shortest: 73) == [clip(10, 83, 1)]
+  expect drawn_clips(".a###...........", 0, 5, 100, shortest: each(44, 45)) == [clip(10, 55, 1)]
+  expect drawn_clips(".a..............", 0, 5, 100, shortest: 100) == [clip(10, 110, 1)]
 }
 
 test "a divided stretch's remainder is lengthened, but only if it has one" {
-  expect clips_in(".a..b.............", 10, 25, 60, shortest: 50)
+  expect drawn_clips(".a..b.............", 10, 25, 60, shortest: 50)
     == [clip(0, 60, 2), clip(60, 110, 0, 0.0)]
-  expect clips_in(".a..b.............", 10, 25, 75, shortest: 50) == [clip(0, 75, 2)]
+  expect drawn_clips(".a..b.............", 10, 25, 75, shortest: 50) == [clip(0, 75, 2)]
 }
 
 test "a short clip stops at the next one's start, and the next lead-in isn't in its strength" {
-  expect clips_in("..a...5.9.b...........", 20, 0, 200, shortest: 100)
+  expect drawn_clips("..a...5.9.b...........", 20, 0, 200, shortest: 100)
     == [clip(0, 80, 1, 5.0), clip(80, 180, 1, 9.0)]
 }
 
 test "a short clip stops at the stream's end" {
-  expect clips_in(".a.....7", 0, 0, 200, shortest: 100) == [clip(10, 80, 1, 7.0)]
+  expect drawn_clips(".a.....7", 0, 0, 200, shortest: 100) == [clip(10, 80, 1, 7.0)]
 }
 
 test "any spans give exactly the plain clips, wherever the stream ends" (frame_count: u8) {

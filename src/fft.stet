@@ -146,10 +146,10 @@ inline fn zipped_points(a: Points, b: Points, run: Size) -> (Points, Points) {
   (Points { real: real.0, imaginary: imaginary.0 }, Points { real: real.1, imaginary: imaginary.1 })
 }
 
-// In a square, the stage that combines rows which are `span` apart has the turns in
-// `span..2 * span`.
+// In a square, the stage that combines rows which are `distance` apart has the turns in
+// `distance..2 * distance`.
 const square_turns = [origin] + [1, 2, 4, 8].flat_map(
-  span => List.filled_by(span, i => turns_by(32 * span, k => lanes * i + k))
+  distance => List.filled_by(distance, i => turns_by(32 * distance, k => lanes * i + k))
 )
 
 const sixteenths = turns_by(16, k => k)

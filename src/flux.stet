@@ -22,7 +22,7 @@ pub data Reading {
 }
 
 // A stream's readings: one for each whole frame. The middle of frame n is n + 1 hops in.
-pub spec fn readings_in(samples: [i16], hop: Hop, bins: Bins) -> [Reading] {
+pub spec fn stream_readings(samples: [i16], hop: Hop, bins: Bins) -> [Reading] {
   opaque
 
   claim result.size == max(samples.size / hop - 1, 0)
@@ -96,7 +96,7 @@ pub type FluxMeter {
       band_at(@stream, @hop_start() - 2 * @hop(), @hop(), @bins),
     )
 
-pub spec fn FluxMeter.readings(self) -> [Reading] { readings_in(@stream, @hop(), @bins) }
+pub spec fn FluxMeter.readings(self) -> [Reading] { stream_readings(@stream, @hop(), @bins) }
 
 pub data Bins { first: Size, last: Size } where first <= last
 

@@ -2,7 +2,7 @@
 
 part proofs/judge
 
-import ./bank { Bank, has_bit, readings_in }
+import ./bank { Bank, band_readings, has_bit }
 import ./batch { Batch, overlap }
 import ./calls { Frame, min_gap_for }
 import ./clipping { Collector, after_hearing, clipping_of, clips_in }
@@ -46,11 +46,11 @@ type Panel {
   claim @tallies.size == @bank.models.size
   claim every k, model in @bank.models {
     @tallies[k].min_gap == min_gap_for(model.settings, model.sample_rate, model.hop())
-      and @tallies[k].onsets == model.heard(readings_in(@bank.rows, k)).onsets
+      and @tallies[k].onsets == model.heard(band_readings(@bank.rows, k)).onsets
   }
   claim @collectors.size == @clip_settings.size <= @tallies.size
   claim every k, clips in @clip_settings {
-    @collectors[k].has_heard(@bank.models[k], clips, readings_in(@bank.rows, k))
+    @collectors[k].has_heard(@bank.models[k], clips, band_readings(@bank.rows, k))
   }
 
 // The onsets that are reported in one band.
@@ -282,25 +282,25 @@ fn Panel.catch_up(edit self, row: Row) {
 
   @bank.catch_up(row)
   prove every k, model in @bank.models {
-    @tallies[k].onsets == model.heard(readings_in(@bank.rows, k)).onsets
+    @tallies[k].onsets == model.heard(band_readings(@bank.rows, k)).onsets
   } by {
     prove identical(
-      readings_in(@bank.rows, k)[..old @bank.rows.size],
-      readings_in(old @bank.rows, k),
+      band_readings(@bank.rows, k)[..old @bank.rows.size],
+      band_readings(old @bank.rows, k),
     )
-    one_more_frame(model, readings_in(@bank.rows, k), old @bank.rows.size)
-    unfold model.begins_call(readings_in(@bank.rows, k), old @bank.rows.size)
+    tallies_a_frame(model, band_readings(@bank.rows, k), old @bank.rows.size)
+    unfold model.begins_call(band_readings(@bank.rows, k), old @bank.rows.size)
   }
 
   prove every k, clips in @clip_settings {
-    @collectors[k].has_heard(@bank.models[k], clips, readings_in(@bank.rows, k))
+    @collectors[k].has_heard(@bank.models[k], clips, band_readings(@bank.rows, k))
   } by {
     starts_with_a_flux(
       @collectors[k],
       @bank.models[k],
       clips,
-      readings_in(old @bank.rows, k),
-      readings_in(@bank.rows, k),
+      band_readings(old @bank.rows, k),
+      band_readings(@bank.rows, k),
     )
   }
 }
@@ -324,18 +324,22 @@ fn Panel.hear_frames(
   var beginnings = [u8(0); most_frames]
   @bank.hear(rows, edit beginnings[..rows.size])
   prove every k in 0..bank_size {
-    identical(readings_in(@bank.rows, k)[..first], readings_in(old @bank.rows, k))
+    identical(band_readings(@bank.rows, k)[..first], band_readings(old @bank.rows, k))
   }
 
   for frame in 0..rows.size {
     invariant are_alike(@tallies, old @tallies)
     invariant every k, model in @bank.models {
-      @tallies[k].onsets == model.heard(readings_in(@bank.rows, k)[..first + frame]).onsets
+      @tallies[k].onsets == model.heard(band_readings(@bank.rows, k)[..first + frame]).onsets
     }
 
     invariant @collectors.size == old @collectors.size
     invariant every k, clips in @clip_settings {
-      @collectors[k].has_heard(@bank.models[k], clips, readings_in(@bank.rows, k)[..first + frame])
+      @collectors[k].has_heard(
+        @bank.models[k],
+        clips,
+        band_readings(@bank.rows, k)[..first + frame],
+      )
     }
 
     // An onset is placed at the middle of its frame.
@@ -343,9 +347,9 @@ fn Panel.hear_frames(
     if beginnings[frame] != 0 { report(at, beginnings[frame], edit @tallies) }
 
     prove every k, model in @bank.models {
-      @tallies[k].onsets == model.heard(readings_in(@bank.rows, k)[..first + frame + 1]).onsets
+      @tallies[k].onsets == model.heard(band_readings(@bank.rows, k)[..first + frame + 1]).onsets
     } by {
-      one_more_frame(model, readings_in(@bank.rows, k), first + frame)
+      tallies_a_frame(model, band_readings(@bank.rows, k), first + frame)
     }
 
     spec collected = @collectors
@@ -355,7 +359,7 @@ fn Panel.hear_frames(
         collector,
         @bank.models[k],
         @clip_settings[k],
-        readings_in(@bank.rows, k)[..first + frame],
+        band_readings(@bank.rows, k)[..first + frame],
       )
     }
 
@@ -364,13 +368,13 @@ fn Panel.hear_frames(
       @collectors[k].has_heard(
         @bank.models[k],
         clips,
-        readings_in(@bank.rows, k)[..first + frame + 1],
+        band_readings(@bank.rows, k)[..first + frame + 1],
       )
     } by {
       collects_a_frame(
         @bank.models[k],
         clips,
-        readings_in(@bank.rows, k),
+        band_readings(@bank.rows, k),
         first + frame,
         frame_in(at, rows[frame], beginnings[frame], k, @tallies[k]),
         collected[k],

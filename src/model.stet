@@ -6,7 +6,7 @@
 
 import ./backdrop { earlier_level_in, is_far_louder_in, is_rising_in, recent_peak_in }
 import ./calls { Beginning, Frame }
-import ./flux { Bins, Hop, Reading, bins_of, frame_size_for, readings_in }
+import ./flux { Bins, Hop, Reading, bins_of, frame_size_for, stream_readings }
 import ./hold { Hold, Sound }
 import ./threshold { Pace, larger, lull_multiple, smaller, wind_limit_in, within }
 import ./tuning { SampleRate, Settings }
@@ -38,7 +38,7 @@ pub spec data Heard {
 pub spec fn Model.onsets_in(self, samples: [i16]) -> [Int] { @heard(@readings_in(samples)).onsets }
 
 pub spec fn Model.readings_in(self, samples: [i16]) -> [Reading] {
-  readings_in(samples, @hop(), @bins())
+  stream_readings(samples, @hop(), @bins())
 }
 
 pub spec fn Model.heard(self, readings: [Reading]) -> Heard {

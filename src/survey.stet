@@ -23,11 +23,15 @@ pub const most_frames = 4 * lanes
 pub type Readings = [Row; most_frames]
 
 // Each band's `start` counts from the first magnitude that the analyzer writes.
-type Span { start: Size, count: Size }
+type BinRange { start: Size, count: Size }
 
-pub type Survey { analyzer: Analyzer, bands: List<Span>, pub readonly bins: ProofOnly<List<Bins>> }
+pub type Survey {
+  analyzer: Analyzer,
+  bands: List<BinRange>,
+  pub readonly bins: ProofOnly<List<Bins>>,
+}
   claim every band in @bands { band.start + band.count <= @analyzer.magnitude_count() }
-  claim @bins.size == @bands.size and every i, band in @bands { @is_span_of(band, @bins[i]) }
+  claim @bins.size == @bands.size and every i, band in @bands { @is_range_of(band, @bins[i]) }
 
 // The 16-bit little-endian samples that some bytes hold.
 pub spec fn decoded(bytes: [u8]) -> [i16] {
@@ -92,7 +96,7 @@ pub fn Survey.new(frame_size: FrameSize, bands: [Bins]) -> Survey {
   first = bands.map(bins => bins.first).min() else 0
   analyzer = Analyzer(frame_size, first, bands.map(bins => bins.last).max() else 0)
   Survey {
-    bands: bands.map(bins => Span {
+    bands: bands.map(bins => BinRange {
       start: bins.first - first + analyzer.lead,
       count: bins.last - bins.first + 1,
     }),
@@ -317,7 +321,7 @@ inline fn Column.next(self, now: Row) -> Column {
   Column { magnitudes: now, squared_rises: row_of(k => squared_rise(now[k], before[k])) }
 }
 
-simd fn read_bank(columns: [Column], bands: [Span], edit readings: [Row]) {
+simd fn read_bank(columns: [Column], bands: [BinRange], edit readings: [Row]) {
   require bands.size <= bank_size, readings.size == lanes
   proved require every band in bands { band.start + band.count <= columns.size }
 

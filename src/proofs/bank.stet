@@ -53,7 +53,7 @@ spec fn is_after(
     and identical(watch, heard.watch)
 }
 
-proof fn one_more_frame(
+proof fn tracks_a_frame(
   model: Model,
   readings: [Reading],
   frame: Int,
@@ -146,9 +146,9 @@ proof fn lasts_while_frames_are_left(model: Model, heard: Heard, count: Int, lef
 spec fn catches_up(model: Model, rows: [Row], row: Row, k: Int) -> Bool {
   require 0 <= k < bank_size
 
-  before = model.heard(readings_in(rows, k))
+  before = model.heard(band_readings(rows, k))
   raised = larger(before.threshold, model.settings.margin * F64(row[k]))
-  identical(model.heard(readings_in(rows + [row], k)), Heard {
+  identical(model.heard(band_readings(rows + [row], k)), Heard {
     ..before,
     threshold: within(raised, model.settings.floor, model.settings.ceiling),
     watch: before.watch.caught_up(F64(row[k])),
@@ -160,11 +160,11 @@ proof fn catching_up(model: Model, rows: [Row], row: Row, k: Int) {
 
   claim catches_up(model, rows, row, k)
 
-  prove identical(readings_in(rows + [row], k)[..rows.size], readings_in(rows, k))
+  prove identical(band_readings(rows + [row], k)[..rows.size], band_readings(rows, k))
 
   unfold model.next(
-    model.heard(readings_in(rows, k)),
-    reading_in(row, rows.size, k),
+    model.heard(band_readings(rows, k)),
+    band_reading(row, rows.size, k),
     (rows.size + 1) * model.hop(),
   )
 }

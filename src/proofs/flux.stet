@@ -29,7 +29,7 @@ proof fn hops_count(size: Int, more: Int, hop: Int) {
 }
 
 proof fn readings_stay(stream: [i16], more: [i16], hop: Hop, bins: Bins) {
-  claim readings_in(stream, hop, bins).is_prefix_of(readings_in(stream + more, hop, bins))
+  claim stream_readings(stream, hop, bins).is_prefix_of(stream_readings(stream + more, hop, bins))
 
   prove every n in 0..stream.size / hop - 1 {
     identical(

@@ -93,7 +93,7 @@ proof fn has_heard_it_all(panel: Panel, number: Int, k: Int, recording: [i16]) {
   all = model.readings_in(recording)
   prove count <= all.size <= max(count, overlap)
   prove every frame in 0..count {
-    identical(readings_in(panel.bank.rows, k)[frame], all[frame])
+    identical(band_readings(panel.bank.rows, k)[frame], all[frame])
   } by {
     unfold has_reading(
       panel.bank.rows[frame],
@@ -105,11 +105,11 @@ proof fn has_heard_it_all(panel: Panel, number: Int, k: Int, recording: [i16]) {
     )
   }
 
-  prove identical(readings_in(panel.bank.rows, k), all[..count])
+  prove identical(band_readings(panel.bank.rows, k), all[..count])
   prove every frame in count..all.size {
     model.heard(all[..frame + 1]).onsets == model.heard(all[..frame]).onsets
   } by {
-    one_more_frame(model, all, frame)
+    tallies_a_frame(model, all, frame)
     unfold model.begins_call(all, frame)
   }
 
@@ -132,7 +132,7 @@ spec fn with_call(onsets: [Int], at: Int, min_gap: Int) -> [Int] {
   if onsets.last() is some(last) and at - last < max(min_gap, 1) { onsets } else { onsets + [at] }
 }
 
-proof fn one_more_frame(model: Model, readings: [Reading], frame: Int) {
+proof fn tallies_a_frame(model: Model, readings: [Reading], frame: Int) {
   require 0 <= frame < readings.size
 
   before = model.heard(readings[..frame])
@@ -166,7 +166,7 @@ proof fn collects_a_frame(
 
   claim now.has_heard(model, clips, readings[..number + 1])
 
-  one_more_frame(model, readings, number)
+  tallies_a_frame(model, readings, number)
   prove identical(
     frame,
     model.frame_of(model.heard(readings[..number]), readings[number], (number + 1) * model.hop()),

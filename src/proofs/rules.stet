@@ -15,7 +15,7 @@ spec fn tops_its_backdrop(model: Model, readings: [Reading], frame: Int) -> Bool
   is_far_louder_in(levels, model.rise_hops(), model.lap_hops())
 }
 
-proof fn one_more_frame(model: Model, readings: [Reading], frame: Int) {
+proof fn judges_a_frame(model: Model, readings: [Reading], frame: Int) {
   require 0 <= frame < readings.size
 
   (before, now) = (after(model, readings, frame), after(model, readings, frame + 1))
@@ -76,7 +76,7 @@ proof fn opens_while_rising(model: Model, readings: [Reading], count: Int) {
 
   if count > 0 {
     opens_while_rising(model, readings, count - 1)
-    one_more_frame(model, readings, count - 1)
+    judges_a_frame(model, readings, count - 1)
   }
 }
 
@@ -113,7 +113,7 @@ proof fn trill_goes_on(model: Model, readings: [Reading], first: Int, last: Int)
     if is_note(model, readings, note) { middle_of(model, note) <= rise }
   }
 
-  one_more_frame(model, readings, last)
+  judges_a_frame(model, readings, last)
   backdrop_is_bounded(model, readings, last)
   opens_while_rising(model, readings, last)
   if last > first { trill_goes_on(model, readings, first, last - 1) }
@@ -144,7 +144,7 @@ proof fn onsets_are_apart(model: Model, readings: [Reading], count: Int) {
 
   if count > 0 {
     onsets_are_apart(model, readings, count - 1)
-    one_more_frame(model, readings, count - 1)
+    judges_a_frame(model, readings, count - 1)
   }
 }
 

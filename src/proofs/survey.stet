@@ -2,10 +2,10 @@
 
 part of survey
 
-spec fn Survey.is_span_of(self, span: Span, bins: Bins) -> Bool {
-  span.start - @analyzer.lead == bins.first - @analyzer.first_bin()
-    and span.count == bins.last - bins.first + 1
-    and @analyzer.lead <= span.start <= @analyzer.lead + @analyzer.bin_count - span.count
+spec fn Survey.is_range_of(self, range: BinRange, bins: Bins) -> Bool {
+  range.start - @analyzer.lead == bins.first - @analyzer.first_bin()
+    and range.count == bins.last - bins.first + 1
+    and @analyzer.lead <= range.start <= @analyzer.lead + @analyzer.bin_count - range.count
 }
 
 // What the analyzer measures at a place in its output.
@@ -81,8 +81,8 @@ proof fn sums_are_readings(
     survey.has_rises(columns, sound, first, count)
   require 0 <= band < survey.bins.size, 0 <= k < min(lanes, count - first), first >= 0
 
-  span = survey.bands[band]
-  own = columns[span.start..span.start + span.count]
+  range = survey.bands[band]
+  own = columns[range.start..range.start + range.count]
   (hop, bins) = (survey.hop(), survey.bins[band])
   middle = (first + k + 1) * hop
 
@@ -92,9 +92,9 @@ proof fn sums_are_readings(
 
   now = band_at(sound, middle, hop, bins)
   before = band_at(sound, middle - 2 * hop, hop, bins)
-  prove every i in 0..span.count {
-    identical(now[i], survey.magnitude_at(sound, first + k, span.start + i))
-      and identical(before[i], survey.magnitude_at(sound, first + k - 2, span.start + i))
+  prove every i in 0..range.count {
+    identical(now[i], survey.magnitude_at(sound, first + k, range.start + i))
+      and identical(before[i], survey.magnitude_at(sound, first + k - 2, range.start + i))
   }
 
   prove identical(terms_of(own, k), now.map(bin => bin * bin))

@@ -3,7 +3,7 @@
 import math { pi, tau }
 import random
 import ./listening {
-  clips_in, detect, expect_calls, expect_clips, has_onset, pick, quiet_hedge, rates, warbler,
+  detect, expect_calls, expect_clips, has_onset, pick, quiet_hedge, rates, scene_clips, warbler,
 }
 import ./onsets { Detector }
 import ./src/repertoire { Kind, add_call, any_call }
@@ -39,7 +39,7 @@ test "wind alone gives no onset and no clip" {
   gust = each(0.0, 0.05, 0.1, 0.2)
   var scene = hedge_with_gust(48_000, 20.0, gust, each(1..=3))
   if gust == 0.0 { scene.add_hiss(4, _ => 0.05) }
-  expect detect(scene) == [] and clips_in(scene) == []
+  expect detect(scene) == [] and scene_clips(scene) == []
 }
 
 test "a stream that starts during a whistle loses only that one" {
@@ -54,7 +54,7 @@ test "a second bird is heard after a whistle that the stream starts in" {
   scene.add_note(0.0, 1.0, 3_800.0, 0.3)
   scene.add_note(1.5, 0.15, 4_500.0, 0.2)
   expect_calls(scene, [1.5])
-  expect_clips(clips_in(scene), scene.rate, [(1.25, 2.15, 1, 0.2)])
+  expect_clips(scene_clips(scene), scene.rate, [(1.25, 2.15, 1, 0.2)])
 }
 
 test "a faint bird is heard after the last of a whistle that the stream starts in" {
@@ -88,7 +88,7 @@ test "a stream that starts in a song loses its trill too, and no more" {
   scene.add_song(0.0)
   scene.add_note(3.0, 0.15, 4_500.0, 0.01)
   expect_calls(scene, [3.0])
-  expect_clips(clips_in(scene), scene.rate, [(2.75, 3.65, 1, 0.01)])
+  expect_clips(scene_clips(scene), scene.rate, [(2.75, 3.65, 1, 0.01)])
 }
 
 const kinds: List<Kind> = [:whistle, :echoing, :gliding, :wavering, :warble, :harsh, :even_trill]
