@@ -72,7 +72,8 @@ pub type Detector {
   claim identical(@adaptive.wind.levels_in(0), @heard().levels)
   claim @backdrop.rise_hops == @model.rise_hops() and @backdrop.lap_hops[0] == @model.lap_hops()
   claim identical(@backdrop.levels_in(0), @heard().levels)
-  claim @calls.last_rise == @heard().last_rise and @calls.is_opening == @heard().is_opening
+  claim @calls.last_rise == @heard().last_rise
+    and @calls.is_in_first_rise == @heard().is_in_first_rise
   claim @calls.has_cut_in == @heard().has_cut_in
   claim @hold_limits.are_for(@model) and identical(@hold.if_any(), @heard().hold)
   claim identical(@watch, @heard().watch)
@@ -239,7 +240,7 @@ inline fn Detector.advance(edit self, samples: [i16]) -> Frame? {
   under_held = if has_just_paused { some(@hold.wind_threshold) } else { none }
   beginning = @calls.hear(middle, flux, @adaptive.value, wind_limit, may_begin, growth, under_held)
   is_onset = beginning is :onset
-  prove @calls.last_rise == after.last_rise and @calls.is_opening == after.is_opening
+  prove @calls.last_rise == after.last_rise and @calls.is_in_first_rise == after.is_in_first_rise
   prove after.onsets == if is_onset { @reported + [middle] } else { @reported }
   prove @calls.has_cut_in == after.has_cut_in
   prove @calls.is_in_call(middle) == (was_in_call or @model.is_rise(before, reading, flux, middle))

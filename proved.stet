@@ -125,7 +125,7 @@ pub proof fn no_faint_sound_hides_a_call(model: Model, readings: [Reading], fram
   claim onsets.has(at)
 
   backdrop_is_bounded(model, readings, frame)
-  opens_while_rising(model, readings, frame)
+  first_rise_lasts(model, readings, frame)
   onsets_stay(model, readings, frame, readings.size)
   judges_a_frame(model, readings, frame)
   onsets_stay(model, readings, frame + 1, readings.size)

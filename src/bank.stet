@@ -31,7 +31,7 @@ pub type Bank {
   call_lengths: [Size; bank_size],
   frames_left: [Size; bank_size] = [0; bank_size],
   lowest_thresholds: Each = [0.0; bank_size],
-  are_opening: [Bool; bank_size] = [false; bank_size],
+  are_in_first_rise: [Bool; bank_size] = [false; bank_size],
   have_cut_in: [Bool; bank_size] = [false; bank_size],
   holds: Holds = Holds {},
   hold_frames: [Size; bank_size],
@@ -65,7 +65,7 @@ pub type Bank {
     identical(@wind.levels_in(k), heard.levels)
       and identical(@backdrop.levels_in(k), heard.levels)
       and identical(@lowest_thresholds[k], heard.lowest_threshold)
-      and @are_opening[k] == heard.is_opening
+      and @are_in_first_rise[k] == heard.is_in_first_rise
       and @have_cut_in[k] == heard.has_cut_in
       and identical(@holds.get(k).if_any(), heard.hold)
       and identical(@watches.get(k), heard.watch)
@@ -268,7 +268,10 @@ pub simd fn Bank.hear(edit self, readings: [Row], edit beginnings: [u8]) {
   }
 
   var thresholds = @thresholds, lowest = @lowest_thresholds, frames_left = @frames_left
-  var are_opening = @are_opening, have_cut_in = @have_cut_in, holds = @holds, watches = @watches
+  var are_in_first_rise = @are_in_first_rise
+  var have_cut_in = @have_cut_in
+  var holds = @holds
+  var watches = @watches
   for frame, reading in readings {
     invariant every k in 0..bank_size { @floors[k] <= thresholds[k] <= @ceilings[k] }
     invariant every k, model in @models {
@@ -280,7 +283,7 @@ pub simd fn Bank.hear(edit self, readings: [Row], edit beginnings: [u8]) {
         lowest[k],
         @wind.levels_in(k),
         frames_left[k],
-        are_opening[k],
+        are_in_first_rise[k],
         have_cut_in[k],
         holds.get(k),
         watches.get(k),
@@ -297,8 +300,8 @@ pub simd fn Bank.hear(edit self, readings: [Row], edit beginnings: [u8]) {
     }
 
     spec (were, were_lowest, had_left, earlier) = (thresholds, lowest, frames_left, @wind)
-    spec (were_opening, had_cut_in, were_held, had_watched) =
-      (are_opening, have_cut_in, holds, watches)
+    spec (were_in_first_rise, had_cut_in, were_held, had_watched) =
+      (are_in_first_rise, have_cut_in, holds, watches)
     var levels = [0.0; bank_size], fluxes = [0.0; bank_size]
     for k in 0..bank_size {
       (levels[k], fluxes[k]) = (F64(reading[k]), F64(reading[bank_size + k]))
@@ -313,7 +316,7 @@ pub simd fn Bank.hear(edit self, readings: [Row], edit beginnings: [u8]) {
         identical(thresholds[j], were[j])
           and identical(lowest[j], were_lowest[j])
           and frames_left[j] == had_left[j]
-          and are_opening[j] == were_opening[j]
+          and are_in_first_rise[j] == were_in_first_rise[j]
           and have_cut_in[j] == had_cut_in[j]
           and identical(holds.get(j), were_held.get(j))
           and identical(watches.get(j), had_watched.get(j))
@@ -329,7 +332,7 @@ pub simd fn Bank.hear(edit self, readings: [Row], edit beginnings: [u8]) {
           lowest[j],
           @wind.levels_in(j),
           frames_left[j],
-          are_opening[j],
+          are_in_first_rise[j],
           have_cut_in[j],
           holds.get(j),
           watches.get(j),
@@ -346,9 +349,10 @@ pub simd fn Bank.hear(edit self, readings: [Row], edit beginnings: [u8]) {
       is_loud = (fluxes[k] > thresholds[k])
         & is_swelling(levels[k], last_levels[k], thresholds[k], @ceilings[k])
       is_rise = if is_open { is_note } else { is_loud }
-      begins = is_loud & ((not was_in_call) | (growth.is_far_louder[k] & (not are_opening[k])))
+      begins =
+        is_loud & ((not was_in_call) | (growth.is_far_louder[k] & (not are_in_first_rise[k])))
       begun |= if begins { u8(1) << k } else { 0 }
-      are_opening[k] = begins | (are_opening[k] & growth.is_rising[k])
+      are_in_first_rise[k] = begins | (are_in_first_rise[k] & growth.is_rising[k])
       frames_left[k] = if is_rise { @call_lengths[k] } else { max(frames_left[k] - 1, 0) }
       have_cut_in[k] = if begins { was_in_call } else { have_cut_in[k] }
       sound = Sound {
@@ -382,7 +386,7 @@ pub simd fn Bank.hear(edit self, readings: [Row], edit beginnings: [u8]) {
           were_lowest[k],
           earlier.levels_in(k),
           had_left[k],
-          were_opening[k],
+          were_in_first_rise[k],
           had_cut_in[k],
           were_held.get(k),
           had_watched.get(k),
@@ -400,7 +404,8 @@ pub simd fn Bank.hear(edit self, readings: [Row], edit beginnings: [u8]) {
   }
 
   (@thresholds, @lowest_thresholds, @frames_left) = (thresholds, lowest, frames_left)
-  (@are_opening, @have_cut_in, @holds, @watches) = (are_opening, have_cut_in, holds, watches)
+  (@are_in_first_rise, @have_cut_in, @holds, @watches) =
+    (are_in_first_rise, have_cut_in, holds, watches)
 }
 
 pub spec fn has_bit(bits: u8, k: Int) -> Bool { 0 <= k < 8 and (bits >> k) & 1 != 0 }

@@ -51,7 +51,7 @@ pub type Calls {
   // A far louder note doesn't reset it, or the faint trill under that could be counted again.
   pub readonly lowest_threshold: F64 = 0.0,
   // The note that began the latest call is still rising, so it mustn't begin another.
-  pub readonly is_opening: Bool = false,
+  pub readonly is_in_first_rise: Bool = false,
   // The latest call began while another went on.
   pub readonly has_cut_in: Bool = false,
 }
@@ -83,10 +83,11 @@ pub fn Calls.hear(
   spec open_call = if is_after_trill { under_held } else { some(old @lowest_threshold) }
   spec lowest = if open_call is some(earlier) { smaller(earlier, threshold) } else { threshold }
   spec is_note = flux > note_flux(threshold, lowest, wind_limit)
-  spec is_new = is_loud and (is_after_trill or (growth.is_far_louder[0] and not old @is_opening))
+  spec is_new =
+    is_loud and (is_after_trill or (growth.is_far_louder[0] and not old @is_in_first_rise))
 
   claim result == if not is_new { :nothing } else if is_after_gap { :onset } else { :dropped }
-  claim @is_opening == (is_new or (old @is_opening and growth.is_rising[0]))
+  claim @is_in_first_rise == (is_new or (old @is_in_first_rise and growth.is_rising[0]))
   claim @has_cut_in == if is_new { not is_after_trill } else { old @has_cut_in }
   claim @last_onset == if result is :onset { some(at) } else { old @last_onset }
   claim identical(@lowest_threshold, lowest)
@@ -98,8 +99,8 @@ pub fn Calls.hear(
   was_in_call = @is_in_call(at)
   begins = flux > threshold
     and may_begin
-    and (not was_in_call or (growth.is_far_louder[0] and not @is_opening))
-  @is_opening = begins or (@is_opening and growth.is_rising[0])
+    and (not was_in_call or (growth.is_far_louder[0] and not @is_in_first_rise))
+  @is_in_first_rise = begins or (@is_in_first_rise and growth.is_rising[0])
   if (if was_in_call { some(@lowest_threshold) } else { under_held }) is some(earlier) {
     @lowest_threshold = smaller(earlier, threshold)
     if flux > note_flux(threshold, @lowest_threshold, wind_limit) { @last_rise = at }

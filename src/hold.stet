@@ -132,7 +132,7 @@ pub inline fn Hold.hear(
   @has_begun = is_sudden | (if was_held { @has_begun } else { watch.is_first_sound })
 
   // A fast trill's notes leap only a little over each other, so its first leap has to last.
-  peak = larger(larger(sound.level, sound.recent_peak), watch.opening_peak())
+  peak = larger(larger(sound.level, sound.recent_peak), watch.warm_up_peak())
   lasting_leap = if was_held { smaller(@leap, peak) } else { 0.0 }
   @leap = if is_sudden { lasting_leap } else if is_found { watch.loudest } else { @leap }
 

@@ -26,7 +26,7 @@ pub spec data Heard {
   // A far louder note doesn't reset it.
   lowest_threshold: F64 = 0.0,
   // The note that began the latest call is still rising.
-  is_opening: Bool = false,
+  is_in_first_rise: Bool = false,
   // The latest call began while another went on.
   has_cut_in: Bool = false,
   // A sound that may be a held call, and isn't over.
@@ -77,7 +77,7 @@ pub spec fn Model.next(self, heard: Heard, reading: Reading, at: Int) -> Heard {
     levels,
     last_rise: if is_rise { at } else { heard.last_rise },
     lowest_threshold: @lowest_threshold(heard, reading.level, at),
-    is_opening: begins or (heard.is_opening and is_rising_in(levels, @rise_hops())),
+    is_in_first_rise: begins or (heard.is_in_first_rise and is_rising_in(levels, @rise_hops())),
     has_cut_in: if begins { was_in_call } else { heard.has_cut_in },
     hold,
     watch,
@@ -134,7 +134,7 @@ pub spec fn Model.held(
 
   Sound { level, earlier_level, .. } = sound
   no_hold: (Hold?, F64) = (none, F64.infinity())
-  peak = larger(larger(level, sound.recent_peak), watch.opening_peak())
+  peak = larger(larger(level, sound.recent_peak), watch.warm_up_peak())
   before_call = if watch.is_first_sound { watch.earlier_threshold } else { threshold }
   renewed = Hold {
     frames_left: @hold_frames(),
@@ -196,7 +196,7 @@ pub spec fn Model.held(
 pub spec fn Model.begins(self, heard: Heard, reading: Reading, at: Int) -> Bool {
   is_far_louder = is_far_louder_in(heard.levels + [reading.level], @rise_hops(), @lap_hops())
   @is_loud(heard, reading)
-    and (not @is_in_call(heard, at) or (is_far_louder and not heard.is_opening))
+    and (not @is_in_call(heard, at) or (is_far_louder and not heard.is_in_first_rise))
 }
 
 // Whether a frame could begin a call. It has to be 5% louder than the last, unless the threshold is

@@ -95,7 +95,7 @@ pub fn detect(samples: [i16], rate: Int, settings: Settings) -> Heard {
   trill_gap = max((Int(settings.trill_gap_ms) * rate).ceil_div(1000), hop)
   (rise_hops, lap_hops) = ((44 * rate / (1000 * hop) + 1) / 2, trill_gap / hop / 2 + 2)
   var heard = Heard {}, levels = List<F64>(), threshold = settings.floor, last_rise: Int? = none
-  var lowest_threshold = 0.0, is_opening = false, has_cut_in = false, held: Held? = none
+  var lowest_threshold = 0.0, is_in_first_rise = false, has_cut_in = false, held: Held? = none
   var loudest = 0.0
   var risen_threshold = 0.0
   var last_tone: Int? = none, last_stop: Int? = none
@@ -128,7 +128,7 @@ pub fn detect(samples: [i16], rate: Int, settings: Settings) -> Heard {
       was_in_call = last_rise is some(rise) and at - rise <= trill_gap
       var takes_notes = was_in_call
       if was_in_call {
-        begins = begins and not is_opening and 0.2 * level > (backdrop.max() else 0.0)
+        begins = begins and not is_in_first_rise and 0.2 * level > (backdrop.max() else 0.0)
       } else if held is some(call) and call.has_begun and wind_limit < recent_peak < threshold {
         (takes_notes, lowest_threshold) = (true, call.wind_threshold)
       } else {
@@ -141,7 +141,7 @@ pub fn detect(samples: [i16], rate: Int, settings: Settings) -> Heard {
       if begins { has_cut_in = was_in_call }
 
       earlier = backdrop.last() else 0.0
-      is_opening = begins or (is_opening and level > 2.0 * earlier)
+      is_in_first_rise = begins or (is_in_first_rise and level > 2.0 * earlier)
       is_too_soon = heard.onsets.any(onset => {
         1000 * (at - onset) < Int(settings.min_gap_ms) * rate or at - onset <= trill_gap
       })
@@ -280,10 +280,10 @@ pub fn clips(samples: [i16], rate: Int, settings: Settings, lengths: ClipSetting
       going.push(Followed { owner, end: at, backdrop, bar })
       heard = going.size
     } else {
-      (top, is_tone) = top_of(frames[..n + 1])
+      (top, is_sustained_tone) = top_of(frames[..n + 1])
       strength = max(level, top)
       for i, edit call in going {
-        is_new_note = call.end < at and (is_tone or top > frame.wind_limit)
+        is_new_note = call.end < at and (is_sustained_tone or top > frame.wind_limit)
         sound = if call.end < at { top } else { level }
         if sound <= call.bar or (sound <= call.recent / 4.0 and not is_new_note) { continue }
 
@@ -310,18 +310,21 @@ pub fn clips(samples: [i16], rate: Int, settings: Settings, lengths: ClipSetting
   cut(calls, levels, hop, samples.size, lead_in, tail, longest, shortest)
 }
 
-// Returns the top of a note at the last frame, or 0, and whether that's a steady tone.
+// Returns the top of a note at the last frame, or 0, and whether that's a sustained tone.
 fn top_of(frames: [Frame]) -> (F64, Bool) {
   levels = [0.0, 0.0] + frames.last_items(11).map(frame => frame.level)
   n = levels.size - 1
-  is_tone = frames.size >= 10 and every back in 0..10 {
+  is_sustained_tone = frames.size >= 10 and every back in 0..10 {
     frames[frames.size - 1 - back].flux < 0.25 * levels[n - back]
       and levels[n - back] > 0.9 * levels[n - back - 1]
   }
 
   has_risen =
     frames.size > 1 and levels[n - 1] >= 1.05 * levels[n - 2] and levels[n] < 1.05 * levels[n - 1]
-  (if is_tone or has_risen { max(levels[n], levels[n - 1]) } else { 0.0 }, is_tone)
+  (
+    if is_sustained_tone or has_risen { max(levels[n], levels[n - 1]) } else { 0.0 },
+    is_sustained_tone,
+  )
 }
 
 // A call that has an onset. Both are positions in samples.

@@ -4,6 +4,7 @@
 import ./backdrop { far_louder }
 import ./calls { Frame, is_louder }
 import ./threshold { larger, smaller }
+import ./tones { is_sustained, tone_frames }
 
 // A call has to stay over this many times what was there before it, such as wind or a cricket.
 const over_backdrop = 2.0
@@ -15,13 +16,6 @@ const stopped_share = 0.25
 // The recent level sinks this fast, so that a call which fades more slowly is followed down.
 const sink_decibels_per_second = 60.0
 
-// Wind's flux is about half of its level. A tone's is under this share, and its level hardly falls.
-const tone_flux_share = 0.25
-const tone_level_share = 0.9
-
-// In a narrow band wind can pass for a tone, but seldom for this many frames in a row.
-const tone_frames = 10
-
 // Returns what a call's recent level is multiplied by in one hop.
 pub fn sink_factor_for(hop_seconds: F64) -> F64 {
   F64(10).pow(-sink_decibels_per_second * hop_seconds / 20.0)
@@ -30,25 +24,26 @@ pub fn sink_factor_for(hop_seconds: F64) -> F64 {
 // What a call needs to know of a frame.
 pub data Loudness {
   level: F64,
-  // The level of a note that has just stopped rising, or of a steady tone, or else 0.
+  // The level of a note that has just stopped rising, or of a sustained tone, or else 0.
   top: F64,
   wind_limit: F64,
-  is_tone: Bool,
+  is_sustained_tone: Bool,
 }
 
 // Finds the tops of notes in a band's levels.
-pub type Notes { last_level: F64 = 0.0, was_rising: Bool = false, steady_frames: Size = 0 }
+pub type Notes { last_level: F64 = 0.0, was_rising: Bool = false, sustained_frames: Size = 0 }
 
 pub fn Notes.new() -> Notes { Notes {} }
 
 pub inline fn Notes.hear(edit self, frame: Frame, wind_limit: F64) -> Loudness {
   Frame { level, flux, .. } = frame
-  is_steady = flux < tone_flux_share * level and level > tone_level_share * @last_level
-  @steady_frames = if is_steady { min(@steady_frames + 1, tone_frames) } else { 0 }
-  (is_rising, is_tone) = (is_louder(level, @last_level), @steady_frames == tone_frames)
-  top = if is_tone or (@was_rising and not is_rising) { larger(level, @last_level) } else { 0.0 }
+  goes_on = is_sustained(level, flux, @last_level)
+  @sustained_frames = if goes_on { min(@sustained_frames + 1, tone_frames) } else { 0 }
+  (is_rising, is_sustained_tone) = (is_louder(level, @last_level), @sustained_frames == tone_frames)
+  is_top = is_sustained_tone or (@was_rising and not is_rising)
+  top = if is_top { larger(level, @last_level) } else { 0.0 }
   (@last_level, @was_rising) = (level, is_rising)
-  Loudness { level, top, wind_limit, is_tone }
+  Loudness { level, top, wind_limit, is_sustained_tone }
 }
 
 pub inline fn Loudness.highest(self) -> F64 { larger(@top, @level) }
@@ -85,7 +80,7 @@ pub inline fn Sounding.hear(edit self, frame: Loudness, has_paused: Bool, sink_f
 
 // It stands out as wind doesn't, so it counts however much softer it is than the last.
 inline fn is_new_note(frame: Loudness, has_paused: Bool) -> Bool {
-  has_paused and (frame.is_tone or frame.top > frame.wind_limit)
+  has_paused and (frame.is_sustained_tone or frame.top > frame.wind_limit)
 }
 
 // Forgets the rise of a louder call, given the backdrop of that one.

@@ -6,13 +6,9 @@
 
 import ./hold { Sound }
 import ./threshold { Pace, larger, smaller }
+import ./tones { has_tone_flux, tone_frames }
 
-// Wind's flux is about half of its level, and a tone's is under this share.
-const tone_flux_share = 0.25
-
-// In a narrow band wind can pass for a tone, or dip as if it had stopped, but seldom for this many
-// frames in a row.
-const tone_frames = 10
+// In a narrow band wind can dip as if it had stopped, but seldom for this many frames in a row.
 const stop_frames = 8
 
 // A tone or a stop only counts if it has this share of the loudest level. Otherwise it's a gust
@@ -34,7 +30,7 @@ const over_earlier = 2.0
 const over_recent_peak = 1.3
 
 // The stream's first sound may still be rising, and has no recent peak, for this many frames.
-const opening_frames = 8
+const warm_up_frames = 8
 
 // After that it's another sound, if it grows or sinks by this many times.
 const other_sound = 2.0
@@ -48,7 +44,7 @@ pub data Watch {
   // The sound that the stream starts in goes on. It takes less to pass for a call, since there may
   // be little left of it, and a mistake is only made once.
   is_first_sound: Bool = true,
-  // The loudest level at the end of the opening frames.
+  // The loudest level at the end of the warm-up.
   first_level: F64 = 0.0,
   // The highest level lately, which sinks as the threshold does.
   loudest: F64 = 0.0,
@@ -68,8 +64,8 @@ pub inline fn Watch.margin(self, margin: F64) -> F64 {
 }
 
 // A level that stands in for the recent peak, until the stream's first sound can have reached that.
-pub inline fn Watch.opening_peak(self) -> F64 {
-  if @age < opening_frames { @loudest } else { 0.0 }
+pub inline fn Watch.warm_up_peak(self) -> F64 {
+  if @age < warm_up_frames { @loudest } else { 0.0 }
 }
 
 // Takes one of the stream's first two frames, which have no flux.
@@ -87,8 +83,8 @@ pub inline fn Watch.after(
   pace: Pace,
 ) -> (Watch, Bool) {
   Sound { level, earlier_level, .. } = sound
-  is_opening = @age < opening_frames
-  is_new = (not is_opening)
+  is_warming_up = @age < warm_up_frames
+  is_new = (not is_warming_up)
     & (level > over_earlier * earlier_level)
     & (level > over_recent_peak * sound.recent_peak)
   sunk_threshold = smaller(pace.sink(@earlier_threshold), threshold)
@@ -100,7 +96,7 @@ pub inline fn Watch.after(
   }
 
   // Most frames are plain wind, and the rest would change nothing for those.
-  is_steady = sound.flux < tone_flux_share * level
+  is_steady = has_tone_flux(level, sound.flux)
   far_over = past_lull * lull_multiple * level
   is_counting = (@steady_frames | @tone_margin_left | @quiet_frames) != 0
   if not (@is_first_sound | is_counting | is_steady | (earlier_level > far_over)) {
@@ -108,18 +104,18 @@ pub inline fn Watch.after(
   }
 
   next.age = min(@age, first_sound_frames) + 1
-  next.first_level = if is_opening { loudest } else { @first_level }
+  next.first_level = if is_warming_up { loudest } else { @first_level }
   has_changed =
     (loudest > other_sound * next.first_level) | (next.first_level > other_sound * loudest)
-  next.is_first_sound =
-    is_opening | (@is_first_sound & (not is_new) & (not has_changed) & (@age < first_sound_frames))
+  next.is_first_sound = is_warming_up
+    | (@is_first_sound & (not is_new) & (not has_changed) & (@age < first_sound_frames))
 
   next.steady_frames = if is_steady { min(@steady_frames, tone_frames - 1) + 1 } else { 0 }
   is_tone = next.steady_frames == tone_frames
   next.tone_margin_left = if is_tone { tone_margin_frames } else { max(@tone_margin_left - 1, 0) }
   is_held_tone = is_tone & (next.is_first_sound | (level > tone_share * loudest))
 
-  before_stop = if is_opening & (earlier_level == 0.0) { loudest } else { earlier_level }
+  before_stop = if is_warming_up & (earlier_level == 0.0) { loudest } else { earlier_level }
   stops = (before_stop > far_over) & (before_stop > stop_share * loudest)
   stays_quiet = (0 < @quiet_frames) & (@quiet_frames < stop_frames) & (loudest > far_over)
   next.quiet_frames = if stays_quiet { min(@quiet_frames, stop_frames - 1) + 1 } else { Int(stops) }

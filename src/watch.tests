@@ -2,7 +2,7 @@
 // tone and a # is a noise, both at 1. A - is a tone and a + a noise at a half, and a dot is far
 // under.
 fn found_in(drawing: Str, is_first_sound: Bool = false) -> List<Int> {
-  var watch = Watch { age: if is_first_sound { 0 } else { opening_frames }, is_first_sound }
+  var watch = Watch { age: if is_first_sound { 0 } else { warm_up_frames }, is_first_sound }
   var levels = [1.0, 1.0].list()
   var found = List<Int>()
   for at, mark in drawing.bytes {

@@ -33,7 +33,7 @@ spec fn is_after(
   lowest: F64,
   levels: [F64],
   left: Int,
-  is_opening: Bool,
+  is_in_first_rise: Bool,
   has_cut_in: Bool,
   hold: Hold,
   watch: Watch,
@@ -47,7 +47,7 @@ spec fn is_after(
     and identical(lowest, heard.lowest_threshold)
     and identical(levels, heard.levels)
     and counts_down(model, heard, count, left)
-    and is_opening == heard.is_opening
+    and is_in_first_rise == heard.is_in_first_rise
     and has_cut_in == heard.has_cut_in
     and identical(hold.if_any(), heard.hold)
     and identical(watch, heard.watch)
@@ -62,7 +62,7 @@ proof fn tracks_a_frame(
   lowest: F64,
   levels: [F64],
   left: Int,
-  is_opening: Bool,
+  is_in_first_rise: Bool,
   has_cut_in: Bool,
   hold: Hold,
   watch: Watch,
@@ -71,7 +71,8 @@ proof fn tracks_a_frame(
 ) {
   require 2 <= frame < readings.size, identical(readings[frame].flux, some(flux))
   require is_after(
-    model, readings, frame, threshold, lowest, levels, left, is_opening, has_cut_in, hold, watch,
+    model, readings, frame, threshold, lowest, levels, left, is_in_first_rise, has_cut_in, hold,
+    watch,
   )
 
   settings = model.settings
@@ -85,7 +86,7 @@ proof fn tracks_a_frame(
     and is_swelling(readings[frame].level, levels.last() else 0.0, threshold, settings.ceiling)
   is_rise = if is_open { flux > note_flux(threshold, next_lowest, wind_limit) } else { is_loud }
   is_far_louder = is_far_louder_in(more_levels, model.rise_hops(), model.lap_hops())
-  begins = is_loud and (left == 0 or (is_far_louder and not is_opening))
+  begins = is_loud and (left == 0 or (is_far_louder and not is_in_first_rise))
   sound = Sound {
     level: readings[frame].level,
     flux,
@@ -117,7 +118,7 @@ proof fn tracks_a_frame(
     next_lowest,
     more_levels,
     if is_rise { call_length(model) } else { max(left - 1, 0) },
-    begins or (is_opening and is_rising_in(more_levels, model.rise_hops())),
+    begins or (is_in_first_rise and is_rising_in(more_levels, model.rise_hops())),
     if begins { left > 0 } else { has_cut_in },
     next_hold,
     watched.0,
@@ -126,7 +127,8 @@ proof fn tracks_a_frame(
   heard = model.heard(readings[..frame])
   at = (frame + 1) * model.hop()
   unfold is_after(
-    model, readings, frame, threshold, lowest, levels, left, is_opening, has_cut_in, hold, watch,
+    model, readings, frame, threshold, lowest, levels, left, is_in_first_rise, has_cut_in, hold,
+    watch,
   )
   unfold model.begins_call(readings, frame)
   lasts_while_frames_are_left(model, heard, frame, left)

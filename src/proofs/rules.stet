@@ -28,14 +28,16 @@ proof fn judges_a_frame(model: Model, readings: [Reading], frame: Int) {
   }
 
   begins = is_loud(model, readings, frame)
-    and (not was_in_call or (tops_its_backdrop(model, readings, frame) and not before.is_opening))
+    and (not was_in_call
+      or (tops_its_backdrop(model, readings, frame) and not before.is_in_first_rise))
   is_too_soon = before.onsets.last() is some(onset)
     and (model.is_within_min_gap(at - onset) or model.is_within_trill(at - onset))
 
   claim now.last_rise == if is_rise { some(at) } else { before.last_rise }
   claim now.onsets == if begins and not is_too_soon { before.onsets + [at] } else { before.onsets }
   claim model.begins_call(readings, frame) == begins
-  claim now.is_opening == (begins or (before.is_opening and keeps_rising(model, readings, frame)))
+  claim now.is_in_first_rise
+    == (begins or (before.is_in_first_rise and keeps_rising(model, readings, frame)))
   claim if is_loud(model, readings, frame) { is_note(model, readings, frame) }
 
   prove identical(now, model.next(before, readings[frame], at))
@@ -69,13 +71,13 @@ proof fn backdrop_is_bounded(model: Model, readings: [Reading], frame: Int) {
   unfold is_far_louder_in(levels + [readings[frame].level], model.rise_hops(), lap_hops)
 }
 
-proof fn opens_while_rising(model: Model, readings: [Reading], count: Int) {
+proof fn first_rise_lasts(model: Model, readings: [Reading], count: Int) {
   require 0 <= count <= readings.size
 
-  claim after(model, readings, count).is_opening == is_in_first_rise(model, readings, count)
+  claim after(model, readings, count).is_in_first_rise == is_in_first_rise(model, readings, count)
 
   if count > 0 {
-    opens_while_rising(model, readings, count - 1)
+    first_rise_lasts(model, readings, count - 1)
     judges_a_frame(model, readings, count - 1)
   }
 }
@@ -115,7 +117,7 @@ proof fn trill_goes_on(model: Model, readings: [Reading], first: Int, last: Int)
 
   judges_a_frame(model, readings, last)
   backdrop_is_bounded(model, readings, last)
-  opens_while_rising(model, readings, last)
+  first_rise_lasts(model, readings, last)
   if last > first { trill_goes_on(model, readings, first, last - 1) }
 }
 
