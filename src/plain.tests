@@ -1,5 +1,6 @@
 // Slow, obvious versions of the library's sums, for tests to compare it with. `magnitudes` and
 // `detect` round just as the library has to, so their answers are compared to the last bit.
+// Nothing here may use the library's code or its constants, or one slip would be in both.
 
 import math { tau }
 import ./clips { Clip }
@@ -66,184 +67,342 @@ fn turn(step: Int, steps: Int) -> (F32, F32) {
 // The onsets in a stream, and the threshold after each of its frames.
 pub data Heard { onsets: List<Size> = [], thresholds: List<F64> = [], frames: List<Frame> = [] }
 
-// A frame that has a flux.
-pub data Frame {
-  at: Size,
-  level: F64,
-  flux: F64,
-  wind_limit: F64,
-  begins: Bool,
-  is_far_louder: Bool,
-  backdrop: F64,
-}
-
-// A sound that may be a held call.
-data Held { frame: Int, leap: F64, earlier_threshold: F64, wind_threshold: F64, has_begun: Bool }
-
-// The whole detector, a frame at a time.
+// The whole detector, a frame at a time. Each step below has a section of NOTES.md.
 pub fn detect(samples: [i16], rate: Int, settings: Settings) -> Heard {
-  var hop = 8
-  while 200 * hop < rate { hop *= 2 }
+  setup = Setup(rate, settings)
+  spectra = setup.spectra_of(samples)
+  var heard = Heard {}, threshold = settings.floor
+  var call = LatestCall {}, watch = Lookout {}, hold: Held? = none
 
-  first = max((4 * Int(settings.band.low_hz) * hop + rate) / (2 * rate), 2)
-  last = (4 * Int(settings.band.high_hz) * hop + rate) / (2 * rate)
-  spectra = List.filled_by(max(samples.size / hop - 1, 0), n => {
-    magnitudes(samples[n * hop..(n + 2) * hop])[first..last + 1].list()
-  })
+  // The first two frames have no flux, and are taken for wind.
+  for spectrum in spectra.first_items(2) {
+    level = level_of(spectrum)
+    watch.loudest = max(level, watch.loudest)
+    threshold = max(threshold, settings.margin * level).clamp(settings.floor, settings.ceiling)
+    heard.thresholds.push(threshold)
+  }
 
-  seconds = F64(hop) / F64(rate)
-  trill_gap = max((Int(settings.trill_gap_ms) * rate).ceil_div(1000), hop)
-  (rise_hops, lap_hops) = ((44 * rate / (1000 * hop) + 1) / 2, trill_gap / hop / 2 + 2)
-  var heard = Heard {}, levels = List<F64>(), threshold = settings.floor, last_rise: Int? = none
-  var lowest_threshold = 0.0, is_in_first_rise = false, has_cut_in = false, held: Held? = none
-  var loudest = 0.0
-  var risen_threshold = 0.0
-  var last_tone: Int? = none, last_stop: Int? = none
-  var is_first_sound = true
-  var first_level = 0.0
-  for n, spectrum in spectra {
-    level = F64(math.dot(spectrum, spectrum).sqrt())
-    var next = max(threshold, settings.margin * level)
-    if n < 2 { loudest = max(level, loudest) }
-    if n >= 2 {
-      rises = List.filled_by(spectrum.size, i => max(spectrum[i] - spectra[n - 2][i], 0.0))
-      flux = F64(math.dot(rises, rises).sqrt())
-      is_steady = levels.last() is some(last_level) and level < 1.05 * last_level
-      levels.push(level)
-      lull = levels.last_items(16).min() else level
-      deepest_dip = 4.0 + 12.0 / F64(spectrum.size)
-      wind_limit = deepest_dip * lull
-      at = (n + 1) * hop
+  for number in 2..spectra.size {
+    frame = measure(setup, spectra, number, heard.frames, threshold)
+    hold = unless_run_out(setup, frame, hold)
+    begins = call.follow(setup, frame, hold)
+    if begins and not is_dropped(setup, frame, heard.onsets) { heard.onsets.push(frame.at) }
 
-      // The backdrop ends a rise ago, and goes back two laps and the part that's passed of this
-      // one.
-      backdrop = levels[..max(levels.size - rise_hops, 0)].last_items(
-        2 * lap_hops + (levels.size - 1) % lap_hops + 1
-      )
-      recent_peak = backdrop.last_items(lap_hops + (levels.size - 1) % lap_hops + 1).max() else 0.0
-      is_loud = flux > threshold and (not is_steady or threshold == settings.ceiling)
-      var begins = is_loud
-      if held is some(call) and n - call.frame >= 5 * rate / hop + trill_gap / hop { held = none }
+    watch.look_at(setup, frame)
+    hold = hold_for(setup, frame, hold, watch)
+    threshold = next_threshold(setup, frame, call, watch, hold)
+    hold = unless_over(setup, frame, hold, watch)
 
-      was_in_call = last_rise is some(rise) and at - rise <= trill_gap
-      var takes_notes = was_in_call
-      if was_in_call {
-        begins = begins and not is_in_first_rise and 0.2 * level > (backdrop.max() else 0.0)
-      } else if held is some(call) and call.has_begun and wind_limit < recent_peak < threshold {
-        (takes_notes, lowest_threshold) = (true, call.wind_threshold)
-      } else {
-        lowest_threshold = threshold
-      }
-
-      lowest_threshold = min(lowest_threshold, threshold)
-      is_note = flux > threshold or 2.0 * flux > max(lowest_threshold, wind_limit)
-      if begins or (takes_notes and is_note) { last_rise = at }
-      if begins { has_cut_in = was_in_call }
-
-      earlier = backdrop.last() else 0.0
-      is_in_first_rise = begins or (is_in_first_rise and level > 2.0 * earlier)
-      is_too_soon = heard.onsets.any(onset => {
-        1000 * (at - onset) < Int(settings.min_gap_ms) * rate or at - onset <= trill_gap
-      })
-
-      if begins and not is_too_soon { heard.onsets.push(at) }
-
-      heard.frames.push(Frame {
-        at,
-        level,
-        flux,
-        wind_limit,
-        begins,
-        is_far_louder: 0.2 * level > (backdrop.max() else 0.0),
-        backdrop: backdrop.last_items(2 * lap_hops + levels.size % lap_hops).max() else 0.0,
-      })
-
-      last_ten = heard.frames.last_items(10)
-      is_tone = last_ten.count(frame => frame.flux < 0.25 * frame.level) == 10
-      if is_tone { last_tone = n }
-      has_had_tone = last_tone is some(tone) and n - tone < 5
-      margin = if has_had_tone { min(settings.margin, 2.5) } else { settings.margin }
-      next = moved(threshold, margin * min(level, wind_limit), seconds)
-      if last_rise is some(rise) and at - rise <= trill_gap {
-        next = min(next, max(threshold, 1.0 / 32_768.0) * F64(10).pow(20.0 * seconds / 20.0))
-      }
-
-      // A call with no sudden frame shows as a steady tone, or stops and stays quiet for 8 frames.
-      loudest = max(level, sunk(loudest, seconds))
-      is_new = n >= 10 and level > 2.0 * earlier and level > 1.3 * recent_peak
-      risen_threshold = if is_new {
-        threshold
-      } else {
-        min(sunk(risen_threshold, seconds), threshold)
-      }
-
-      if n < 10 { first_level = loudest }
-      if is_new or n >= 1_002 or not (0.5 * first_level <= loudest <= 2.0 * first_level) {
-        is_first_sound = false
-      }
-
-      before_stop = if n < 10 and earlier == 0.0 { loudest } else { earlier }
-      stops = before_stop > 1.25 * deepest_dip * level and before_stop > 0.6 * loudest
-      if last_stop is not some(stop) or n - stop >= 8 or loudest <= 1.25 * deepest_dip * level {
-        last_stop = if stops { n } else { none }
-      }
-
-      is_found = (is_tone and level > 0.75 * loudest)
-        or last_stop == n - 7
-        or (is_first_sound and (is_tone or stops))
-      peak = max(max(level, recent_peak), if n < 9 { loudest } else { 0.0 })
-      before_call = if is_first_sound { risen_threshold } else { threshold }
-      if is_loud and level > 3.0 * earlier {
-        held = Held {
-          frame: n,
-          leap: min(held?.leap else 0.0, peak),
-          earlier_threshold: held?.earlier_threshold else before_call,
-          wind_threshold: held?.wind_threshold else before_call,
-          has_begun: true,
-        }
-      } else if is_found {
-        held = Held {
-          frame: max(held?.frame else n - 3, n - 3),
-          leap: loudest,
-          earlier_threshold: held?.earlier_threshold else risen_threshold,
-          wind_threshold: held?.wind_threshold else risen_threshold,
-          has_begun: held?.has_begun else is_first_sound,
-        }
-      }
-
-      if level > 3.0 * earlier {
-        held = held.map(call => Held { ..call, leap: max(call.leap, level - earlier) })
-      }
-
-      (rough, swell_multiple) = (min(level, 3.0 * flux), 2.0 / (1.0 + 4.0 / F64(spectrum.size)))
-      if held.take() is some(call)
-          and (n - call.frame < 3 or min(rough, earlier) <= swell_multiple * call.leap) {
-        var target = min(settings.margin * min(rough, wind_limit), call.earlier_threshold)
-        if settings.margin * rough > 3.0 * call.earlier_threshold { target = 0.0 }
-        if level < earlier { target = min(target, call.wind_threshold) }
-        wind_threshold = max(moved(call.wind_threshold, target, seconds), settings.floor)
-        over_peak = settings.margin * peak
-        next = min(next, max(over_peak, wind_threshold))
-        if was_in_call and has_cut_in and rough < level { next = min(next, threshold) }
-        if n - call.frame < 3 or over_peak > 1.75 * wind_threshold {
-          held = Held { ..call, wind_threshold }
-        }
-      }
-    }
-
-    threshold = next.clamp(settings.floor, settings.ceiling)
+    heard.frames.push(Frame { ..frame, begins })
     heard.thresholds.push(threshold)
   }
 
   heard
 }
 
-fn sunk(value: F64, seconds: F64) -> F64 { max(moved(value, 0.0, seconds), 1.0 / 32_768.0) }
-
-fn moved(threshold: F64, target: F64, seconds: F64) -> F64 {
-  time_constant = if target > threshold { 0.04 } else { 0.5 }
-  threshold + (target - threshold) * (1.0 - (-seconds / time_constant).exp())
+// `hop` and `trill_gap` are in samples.
+data Setup {
+  rate: Int,
+  settings: Settings,
+  hop: Int,
+  trill_gap: Int,
+  first_bin: Int,
+  bin_count: Int,
 }
+
+fn Setup.new(rate: Int, settings: Settings) -> Setup {
+  var hop = 8
+  while 200 * hop < rate { hop *= 2 }
+
+  trill_gap = max((Int(settings.trill_gap_ms) * rate).ceil_div(1000), hop)
+  first_bin = max((4 * Int(settings.band.low_hz) * hop + rate) / (2 * rate), 2)
+  last_bin = (4 * Int(settings.band.high_hz) * hop + rate) / (2 * rate)
+  Setup { rate, settings, hop, trill_gap, first_bin, bin_count: last_bin - first_bin + 1 }
+}
+
+// Returns the band's magnitudes in each whole frame.
+fn Setup.spectra_of(self, samples: [i16]) -> List<List<F32>> {
+  List.filled_by(max(samples.size / @hop - 1, 0), n => {
+    magnitudes(samples[n * @hop..(n + 2) * @hop])[@first_bin..][..@bin_count].list()
+  })
+}
+
+// By how many times the wind's level can dip in this band.
+fn Setup.deepest_dip(self) -> F64 { 4.0 + 12.0 / F64(@bin_count) }
+
+// Measuring a frame
+
+// A frame that has a flux.
+pub data Frame {
+  number: Int,
+  at: Size,
+  level: F64,
+  flux: F64,
+  // The threshold that it met.
+  threshold: F64,
+  wind_limit: F64,
+  // The level 22 ms before it.
+  earlier: F64,
+  recent_peak: F64,
+  // The highest level in the trill gap before it, as a clip measures that.
+  backdrop: F64,
+  is_loud: Bool,
+  is_far_louder: Bool,
+  is_tone: Bool,
+  begins: Bool = false,
+}
+
+fn measure(
+  setup: Setup,
+  spectra: [List<F32>],
+  number: Int,
+  before: [Frame],
+  threshold: F64,
+) -> Frame {
+  Setup { rate, hop, trill_gap, .. } = setup
+  (now, then) = (spectra[number], spectra[number - 2])
+  level = level_of(now)
+  flux = level_of(List.filled_by(now.size, i => max(now[i] - then[i], 0.0)))
+  lull = min(level, before.last_items(15).map(frame => frame.level).min() else level)
+  is_louder = level >= 1.05 * (before.last()?.level else 0.0)
+
+  // The backdrop ends a rise ago, and goes back two laps and the part that's passed of this one.
+  (rise_hops, lap_hops) = ((44 * rate / (1000 * hop) + 1) / 2, trill_gap / hop / 2 + 2)
+  past = before[..max(before.size + 1 - rise_hops, 0)]
+  this_lap = before.size % lap_hops + 1
+  Frame {
+    number,
+    at: (number + 1) * hop,
+    level,
+    flux,
+    threshold,
+    wind_limit: setup.deepest_dip() * lull,
+    earlier: past.last()?.level else 0.0,
+    recent_peak: peak_of(past.last_items(lap_hops + this_lap)),
+    backdrop: peak_of(past.last_items(2 * lap_hops + this_lap % lap_hops)),
+    is_loud: flux > threshold and (is_louder or threshold == setup.settings.ceiling),
+    is_far_louder: 0.2 * level > peak_of(past.last_items(2 * lap_hops + this_lap)),
+    is_tone: flux < 0.25 * level
+      and before.last_items(9).count(frame => frame.flux < 0.25 * frame.level) == 9,
+  }
+}
+
+fn level_of(spectrum: [F32]) -> F64 { F64(math.dot(spectrum, spectrum).sqrt()) }
+
+fn peak_of(frames: [Frame]) -> F64 { frames.map(frame => frame.level).max() else 0.0 }
+
+// Following the call
+
+data LatestCall {
+  // The position of the latest frame that began it or kept it going.
+  last_note: Int? = none,
+  lowest_threshold: F64 = 0.0,
+  is_in_first_rise: Bool = false,
+  // It began as a far louder note, while another call went on.
+  has_cut_in: Bool = false,
+  // It was going on when the latest frame came.
+  was_going_on: Bool = false,
+}
+
+fn LatestCall.goes_on(self, setup: Setup, frame: Frame) -> Bool {
+  @last_note is some(note) and frame.at - note <= setup.trill_gap
+}
+
+// Returns whether the frame begins a call.
+fn LatestCall.follow(edit self, setup: Setup, frame: Frame, hold: Held?) -> Bool {
+  Frame { flux, threshold, wind_limit, .. } = frame
+  @was_going_on = @goes_on(setup, frame)
+  lowest_so_far = if @was_going_on {
+    some(@lowest_threshold)
+  } else if hold is some(held) and held.has_just_paused(frame) {
+    some(held.wind_threshold)
+  } else {
+    none
+  }
+
+  @lowest_threshold = min(lowest_so_far else threshold, threshold)
+  is_note = flux > threshold or 2.0 * flux > max(@lowest_threshold, wind_limit)
+  if lowest_so_far is not none and is_note { @last_note = frame.at }
+
+  begins = frame.is_loud and (not @was_going_on or (frame.is_far_louder and not @is_in_first_rise))
+  if begins { (@last_note, @has_cut_in) = (frame.at, @was_going_on) }
+  @is_in_first_rise = begins or (@is_in_first_rise and frame.level > 2.0 * frame.earlier)
+  begins
+}
+
+fn Held.has_just_paused(self, frame: Frame) -> Bool {
+  @has_begun and frame.wind_limit < frame.recent_peak < frame.threshold
+}
+
+fn is_dropped(setup: Setup, frame: Frame, onsets: [Size]) -> Bool {
+  onsets.any(onset => {
+    1000 * (frame.at - onset) < Int(setup.settings.min_gap_ms) * setup.rate
+      or frame.at - onset <= setup.trill_gap
+  })
+}
+
+// Watching for a call whose start wasn't heard
+
+data Lookout {
+  loudest: F64 = 0.0,
+  // The threshold when the latest new sound rose, which has sunk since.
+  risen_threshold: F64 = 0.0,
+  is_first_sound: Bool = true,
+  first_level: F64 = 0.0,
+  // These are the numbers of frames.
+  last_tone: Int? = none,
+  last_stop: Int? = none,
+}
+
+fn Lookout.look_at(edit self, setup: Setup, frame: Frame) {
+  Frame { number, level, threshold, .. } = frame
+  @loudest = max(level, setup.sunk(@loudest))
+  is_new = number >= 10 and level > 2.0 * frame.earlier and level > 1.3 * frame.recent_peak
+  @risen_threshold = if is_new { threshold } else { min(setup.sunk(@risen_threshold), threshold) }
+
+  if number < 10 { @first_level = @loudest }
+  if is_new or number >= 1_002 or not (0.5 * @first_level <= @loudest <= 2.0 * @first_level) {
+    @is_first_sound = false
+  }
+
+  if frame.is_tone { @last_tone = number }
+
+  stays_quiet =
+    @last_stop is some(stop) and number - stop < 8 and is_far_under(setup, level, @loudest)
+  if not stays_quiet {
+    @last_stop = if @is_stop(setup, frame) { number } else { none }
+  }
+}
+
+fn Lookout.is_stop(self, setup: Setup, frame: Frame) -> Bool {
+  before = if frame.number < 10 and frame.earlier == 0.0 { @loudest } else { frame.earlier }
+  is_far_under(setup, frame.level, before) and before > 0.6 * @loudest
+}
+
+fn is_far_under(setup: Setup, level: F64, other: F64) -> Bool {
+  other > 1.25 * setup.deepest_dip() * level
+}
+
+fn Lookout.has_found_call(self, setup: Setup, frame: Frame) -> Bool {
+  (frame.is_tone and frame.level > 0.75 * @loudest)
+    or @last_stop == frame.number - 7
+    or (@is_first_sound and (frame.is_tone or @is_stop(setup, frame)))
+}
+
+// Holding a call
+
+// `start` is the number of the frame that its 5 s count from.
+data Held { start: Int, leap: F64, earlier_threshold: F64, wind_threshold: F64, has_begun: Bool }
+
+fn Held.has_settled(self, frame: Frame) -> Bool { frame.number - @start >= 3 }
+
+// Returns the hold that limits the threshold after this frame, if there's one.
+fn hold_for(setup: Setup, frame: Frame, hold: Held?, watch: Lookout) -> Held? {
+  var held = try started_or_renewed(setup, frame, hold, watch)
+  if frame.leaps() { held.leap = max(held.leap, frame.level - frame.earlier) }
+
+  most_swell = 2.0 / (1.0 + 4.0 / F64(setup.bin_count)) * held.leap
+  is_gust = held.has_settled(frame) and min(frame.rough_level(), frame.earlier) > most_swell
+  if is_gust {
+    none
+  } else {
+    Held { ..held, wind_threshold: held.wind_under(setup, frame) }
+  }
+}
+
+fn started_or_renewed(setup: Setup, frame: Frame, hold: Held?, watch: Lookout) -> Held? {
+  if frame.is_loud and frame.leaps() {
+    before_call = if watch.is_first_sound { watch.risen_threshold } else { frame.threshold }
+    return Held {
+      start: frame.number,
+      leap: min(hold?.leap else 0.0, held_peak(frame, watch)),
+      earlier_threshold: hold?.earlier_threshold else before_call,
+      wind_threshold: hold?.wind_threshold else before_call,
+      has_begun: true,
+    }
+  }
+
+  if not watch.has_found_call(setup, frame) { return hold }
+
+  Held {
+    start: max(hold?.start else frame.number - 3, frame.number - 3),
+    leap: watch.loudest,
+    earlier_threshold: hold?.earlier_threshold else watch.risen_threshold,
+    wind_threshold: hold?.wind_threshold else watch.risen_threshold,
+    has_begun: hold?.has_begun else watch.is_first_sound,
+  }
+}
+
+// Returns the threshold that the wind under the call would give after this frame.
+fn Held.wind_under(self, setup: Setup, frame: Frame) -> F64 {
+  Settings { margin, floor, .. } = setup.settings
+  var target = min(margin * min(frame.rough_level(), frame.wind_limit), @earlier_threshold)
+  if margin * frame.rough_level() > 3.0 * @earlier_threshold { target = 0.0 }
+  if frame.level < frame.earlier { target = min(target, @wind_threshold) }
+  max(setup.moved(@wind_threshold, target), floor)
+}
+
+fn unless_over(setup: Setup, frame: Frame, hold: Held?, watch: Lookout) -> Held? {
+  held = try hold
+  is_back = setup.settings.margin * held_peak(frame, watch) <= 1.75 * held.wind_threshold
+  if held.has_settled(frame) and is_back { none } else { held }
+}
+
+fn unless_run_out(setup: Setup, frame: Frame, hold: Held?) -> Held? {
+  held = try hold
+  frames = 5 * setup.rate / setup.hop + setup.trill_gap / setup.hop
+  if frame.number - held.start >= frames { none } else { held }
+}
+
+// A stream's first frames have no recent peak yet, and go by the loudest level so far.
+fn held_peak(frame: Frame, watch: Lookout) -> F64 {
+  max(max(frame.level, frame.recent_peak), if frame.number < 9 { watch.loudest } else { 0.0 })
+}
+
+fn Frame.leaps(self) -> Bool { @level > 3.0 * @earlier }
+
+// The most of its level that can be noise.
+fn Frame.rough_level(self) -> F64 { min(@level, 3.0 * @flux) }
+
+// Moving the threshold
+
+fn next_threshold(
+  setup: Setup,
+  frame: Frame,
+  call: LatestCall,
+  watch: Lookout,
+  hold: Held?,
+) -> F64 {
+  Settings { margin, floor, ceiling, .. } = setup.settings
+  has_had_tone = watch.last_tone is some(tone) and frame.number - tone < 5
+  margin_now = if has_had_tone { min(margin, 2.5) } else { margin }
+  var next = setup.moved(frame.threshold, margin_now * min(frame.level, frame.wind_limit))
+  if call.goes_on(setup, frame) { next = min(next, setup.crept(frame.threshold)) }
+
+  if hold is some(held) {
+    next = min(next, max(margin * held_peak(frame, watch), held.wind_threshold))
+    is_steady = frame.rough_level() < frame.level
+    if call.was_going_on and call.has_cut_in and is_steady { next = min(next, frame.threshold) }
+  }
+
+  next.clamp(floor, ceiling)
+}
+
+// These three each move a value by one hop's worth.
+fn Setup.moved(self, value: F64, target: F64) -> F64 {
+  time_constant = if target > value { 0.04 } else { 0.5 }
+  value + (target - value) * (1.0 - (-@hop_seconds() / time_constant).exp())
+}
+
+fn Setup.sunk(self, value: F64) -> F64 { max(@moved(value, 0.0), 1.0 / 32_768.0) }
+
+fn Setup.crept(self, value: F64) -> F64 {
+  max(value, 1.0 / 32_768.0) * F64(10).pow(20.0 * @hop_seconds() / 20.0)
+}
+
+fn Setup.hop_seconds(self) -> F64 { F64(@hop) / F64(@rate) }
+
+// Clips
 
 // A call that may still sound. `owner` is the index of the onset whose span it adds to.
 data Followed { owner: Int?, end: Int, backdrop: F64, bar: F64, recent: F64 = 0.0 }
