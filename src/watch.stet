@@ -2,7 +2,12 @@
 // a gust or before the stream. It needs a hold too, or it would hide the next call, and that one
 // the call after it.
 //
-// Such a call is told from wind by being a steady tone, or by stopping all at once.
+// Such a call is told from wind by being a tone, or by stopping all at once, and it takes less of
+// either for the sound that the stream starts in. Since the watch knows when there's a tone, it
+// also gives the lower margin that the threshold follows one with.
+//
+// A rescan runs this for eight bands in one vector, which can't branch. So conditions are joined
+// by `&` and `|`, which work out both sides, and not by `and` and `or`, which may skip one.
 
 import ./hold { Sound }
 import ./threshold { Pace, larger, smaller }
@@ -29,7 +34,7 @@ const tone_margin_frames = 5
 const over_earlier = 2.0
 const over_recent_peak = 1.3
 
-// The stream's first sound may still be rising, and has no recent peak, for this many frames.
+// The warm-up is this long. In it, the stream's first sound may still rise, and has no recent peak.
 const warm_up_frames = 8
 
 // After that it's another sound, if it grows or sinks by this many times.
@@ -39,7 +44,8 @@ const other_sound = 2.0
 const first_sound_frames = 1_000
 
 pub data Watch {
-  // How many frames with a flux it has taken. It only keeps count while the first sound goes on.
+  // How many frames with a flux it has taken, for as long as the first sound goes on. After that it
+  // leaves out frames of plain wind, and only shows that the warm-up is over.
   age: Size = 0,
   // The sound that the stream starts in goes on. It takes less to pass for a call, since there may
   // be little left of it, and a mistake is only made once.
@@ -65,7 +71,7 @@ pub inline fn Watch.margin(self, margin: F64) -> F64 {
 
 // A level that stands in for the recent peak, until the stream's first sound can have reached that.
 pub inline fn Watch.warm_up_peak(self) -> F64 {
-  if @age < warm_up_frames { @loudest } else { 0.0 }
+  if @is_warming_up() { @loudest } else { 0.0 }
 }
 
 // Takes one of the stream's first two frames, which have no flux.
@@ -82,43 +88,76 @@ pub inline fn Watch.after(
   lull_multiple: F64,
   pace: Pace,
 ) -> (Watch, Bool) {
-  Sound { level, earlier_level, .. } = sound
-  is_warming_up = @age < warm_up_frames
-  is_new = (not is_warming_up)
-    & (level > over_earlier * earlier_level)
-    & (level > over_recent_peak * sound.recent_peak)
-  sunk_threshold = smaller(pace.sink(@earlier_threshold), threshold)
-  loudest = larger(level, pace.sink(@loudest))
-  var next = Watch {
-    ..self,
-    loudest,
-    earlier_threshold: if is_new { threshold } else { sunk_threshold },
-  }
+  var next = self
+  is_new_sound = @is_new_sound(sound)
+  next.follow_level(sound.level, threshold, is_new_sound, pace)
 
-  // Most frames are plain wind, and the rest would change nothing for those.
-  is_steady = has_tone_flux(level, sound.flux)
-  far_over = past_lull * lull_multiple * level
+  // This is for speed. Most frames are plain wind, and the other steps would find nothing in those.
+  far_over = past_lull * lull_multiple * sound.level
+  if not @may_find_call(sound, far_over) { return (next, false) }
+
+  next.follow_first_sound(is_new_sound)
+  has_tone = next.follow_tone(sound)
+  next.follow_tone_margin()
+  has_stopped = next.follow_stop(sound, far_over, @is_warming_up())
+  (next, has_tone | has_stopped)
+}
+
+inline fn Watch.is_warming_up(self) -> Bool { @age < warm_up_frames }
+
+inline fn Watch.is_tone(self) -> Bool { @steady_frames == tone_frames }
+
+inline fn Watch.is_new_sound(self, sound: Sound) -> Bool {
+  (not @is_warming_up())
+    & (sound.level > over_earlier * sound.earlier_level)
+    & (sound.level > over_recent_peak * sound.recent_peak)
+}
+
+// A sound that was above `far_over` has stopped by this frame.
+inline fn Watch.may_find_call(self, sound: Sound, far_over: F64) -> Bool {
   is_counting = (@steady_frames | @tone_margin_left | @quiet_frames) != 0
-  if not (@is_first_sound | is_counting | is_steady | (earlier_level > far_over)) {
-    return (next, false)
-  }
+  is_steady = has_tone_flux(sound.level, sound.flux)
+  @is_first_sound | is_counting | is_steady | (sound.earlier_level > far_over)
+}
 
-  next.age = min(@age, first_sound_frames) + 1
-  next.first_level = if is_warming_up { loudest } else { @first_level }
-  has_changed =
-    (loudest > other_sound * next.first_level) | (next.first_level > other_sound * loudest)
-  next.is_first_sound = is_warming_up
-    | (@is_first_sound & (not is_new) & (not has_changed) & (@age < first_sound_frames))
+// Keeps the loudest level, and the threshold that a hold would go back to.
+inline fn Watch.follow_level(
+  edit self,
+  level: F64,
+  threshold: F64,
+  is_new_sound: Bool,
+  pace: Pace,
+) {
+  sunk_threshold = smaller(pace.sink(@earlier_threshold), threshold)
+  @earlier_threshold = if is_new_sound { threshold } else { sunk_threshold }
+  @loudest = larger(level, pace.sink(@loudest))
+}
 
-  next.steady_frames = if is_steady { min(@steady_frames, tone_frames - 1) + 1 } else { 0 }
-  is_tone = next.steady_frames == tone_frames
-  next.tone_margin_left = if is_tone { tone_margin_frames } else { max(@tone_margin_left - 1, 0) }
-  is_held_tone = is_tone & (next.is_first_sound | (level > tone_share * loudest))
+inline fn Watch.follow_first_sound(edit self, is_new_sound: Bool) {
+  @first_level = if @is_warming_up() { @loudest } else { @first_level }
+  has_changed = (@loudest > other_sound * @first_level) | (@first_level > other_sound * @loudest)
+  goes_on = @is_first_sound & (not is_new_sound) & (not has_changed) & (@age < first_sound_frames)
+  @is_first_sound = @is_warming_up() | goes_on
+  @age = min(@age, first_sound_frames) + 1
+}
 
-  before_stop = if is_warming_up & (earlier_level == 0.0) { loudest } else { earlier_level }
-  stops = (before_stop > far_over) & (before_stop > stop_share * loudest)
-  stays_quiet = (0 < @quiet_frames) & (@quiet_frames < stop_frames) & (loudest > far_over)
-  next.quiet_frames = if stays_quiet { min(@quiet_frames, stop_frames - 1) + 1 } else { Int(stops) }
-  has_stopped = (next.quiet_frames == stop_frames) | (stops & next.is_first_sound)
-  (next, is_held_tone | has_stopped)
+// Returns whether there's a tone that counts as a call.
+inline fn Watch.follow_tone(edit self, sound: Sound) -> Bool {
+  is_steady = has_tone_flux(sound.level, sound.flux)
+  @steady_frames = if is_steady { min(@steady_frames, tone_frames - 1) + 1 } else { 0 }
+  @is_tone() & (@is_first_sound | (sound.level > tone_share * @loudest))
+}
+
+inline fn Watch.follow_tone_margin(edit self) {
+  @tone_margin_left = if @is_tone() { tone_margin_frames } else { max(@tone_margin_left - 1, 0) }
+}
+
+// Returns whether there has been a sudden stop that counts as a call's end.
+inline fn Watch.follow_stop(edit self, sound: Sound, far_over: F64, is_warming_up: Bool) -> Bool {
+  has_no_earlier_level = is_warming_up & (sound.earlier_level == 0.0)
+  before_stop = if has_no_earlier_level { @loudest } else { sound.earlier_level }
+  stops = (before_stop > far_over) & (before_stop > stop_share * @loudest)
+  stays_quiet = (0 < @quiet_frames) & (@quiet_frames < stop_frames) & (@loudest > far_over)
+  @quiet_frames = if stays_quiet { min(@quiet_frames, stop_frames - 1) + 1 } else { Int(stops) }
+  (@quiet_frames == stop_frames) | (stops & @is_first_sound)
 }
