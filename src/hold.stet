@@ -4,6 +4,10 @@
 // reported twice. It mustn't come down as slowly, though. A call is told from a gust by its start:
 // it leaps to nearly its whole level at once, and a gust goes on swelling. A Watch finds the calls
 // whose start wasn't heard.
+//
+// A rescan runs this for eight bands in one vector, which can't branch. So every step is taken even
+// with no hold, an `if` only picks a value, and conditions are joined by `&` and `|`, which work
+// out both sides, and not by `and` and `or`, which may skip one.
 
 import ./flux { Hop }
 import ./model { Model }
@@ -66,6 +70,13 @@ pub data Sound {
   has_cut_in: Bool,
 }
 
+inline fn Sound.leaps(self) -> Bool { @level > sudden * @earlier_level }
+
+inline fn Sound.is_sudden(self) -> Bool { @is_loud & @leaps() }
+
+// The most of its level that can be a noise, such as wind.
+inline fn Sound.rough_level(self) -> F64 { smaller(@level, level_per_flux * @flux) }
+
 pub data Hold {
   // If this is 0, there's no hold, and the other fields mean nothing.
   frames_left: Size = 0,
@@ -117,58 +128,81 @@ pub inline fn Hold.hear(
     }
   }
 
-  leaps = sound.level > sudden * sound.earlier_level
-  (is_sudden, was_held) = (sound.is_loud & leaps, @frames_left > 0)
-
-  // The stream's first sound has set the threshold, even if its rise is still sudden.
-  before_call = if is_sudden & (not watch.is_first_sound) {
-    threshold
-  } else {
-    watch.earlier_threshold
-  }
-
-  @earlier_threshold = if was_held { @earlier_threshold } else { before_call }
-  @wind_threshold = if was_held { @wind_threshold } else { before_call }
-  @has_begun = is_sudden | (if was_held { @has_begun } else { watch.is_first_sound })
-
-  // A fast trill's notes leap only a little over each other, so its first leap has to last.
   peak = larger(larger(sound.level, sound.recent_peak), watch.warm_up_peak())
-  lasting_leap = if was_held { smaller(@leap, peak) } else { 0.0 }
-  @leap = if is_sudden { lasting_leap } else if is_found { watch.loudest } else { @leap }
+  @reset_if_idle(sound, watch, threshold)
+  @follow_leap(sound, watch, is_found, peak)
+  @start_or_renew(sound, is_found, limits)
+  @follow_wind(sound, limits, pace)
+
+  is_held = (@frames_left > 0) & (not @is_gust(sound, limits))
+  @frames_left = if is_held & (not @is_over(peak, limits)) { @frames_left - 1 } else { 0 }
+  if is_held { @highest_threshold(sound, threshold, peak, limits) } else { F64.infinity() }
+}
+
+// If there's no hold, sets up the one that this frame would start.
+inline fn Hold.reset_if_idle(edit self, sound: Sound, watch: Watch, threshold: F64) {
+  // The stream's first sound has set the threshold, even if its rise is still sudden.
+  is_start_heard = sound.is_sudden() & (not watch.is_first_sound)
+  before_call = if is_start_heard { threshold } else { watch.earlier_threshold }
+  is_idle = @frames_left == 0
+  @earlier_threshold = if is_idle { before_call } else { @earlier_threshold }
+  @wind_threshold = if is_idle { before_call } else { @wind_threshold }
+  @has_begun = if is_idle { watch.is_first_sound } else { @has_begun }
+}
+
+inline fn Hold.follow_leap(edit self, sound: Sound, watch: Watch, is_found: Bool, peak: F64) {
+  // A fast trill's notes leap only a little over each other, so its first leap has to last.
+  lasting = if @frames_left > 0 { smaller(@leap, peak) } else { 0.0 }
+  so_far = if sound.is_sudden() { lasting } else if is_found { watch.loudest } else { @leap }
 
   // A second bird can leap over the first without being loud, and that's no swell.
-  @leap = if leaps { larger(sound.level - sound.earlier_level, @leap) } else { @leap }
+  @leap = if sound.leaps() { larger(sound.level - sound.earlier_level, so_far) } else { so_far }
+}
 
+inline fn Hold.start_or_renew(edit self, sound: Sound, is_found: Bool, limits: HoldLimits) {
   // A call that the watch finds is past its rise.
   frames_given = if is_found { limits.frames - settling_frames } else { 0 }
-  frames_left = if is_sudden { limits.frames } else { max(@frames_left, frames_given) }
-  has_settled = limits.frames - frames_left >= settling_frames
+  @frames_left = if sound.is_sudden() { limits.frames } else { max(@frames_left, frames_given) }
+  @has_begun = sound.is_sudden() | @has_begun
+}
 
-  // Going by the earlier level too lets a call step up to another note.
-  rough_level = smaller(sound.level, level_per_flux * sound.flux)
-  has_swelled =
-    has_settled & (smaller(rough_level, sound.earlier_level) > limits.swell_multiple * @leap)
-  is_held = (frames_left > 0) & (not has_swelled)
-
-  is_own_flux = limits.margin * rough_level > far_rougher * @earlier_threshold
-  over_wind = limits.margin * smaller(rough_level, sound.wind_limit)
+// Moves the wind's threshold toward what the flux shows of the wind under the call.
+inline fn Hold.follow_wind(edit self, sound: Sound, limits: HoldLimits, pace: Pace) {
+  is_own_flux = limits.margin * sound.rough_level() > far_rougher * @earlier_threshold
+  over_wind = limits.margin * smaller(sound.rough_level(), sound.wind_limit)
 
   // A note's end has a flux too, which mustn't bring back a gust that has died.
   highest = if sound.level < sound.earlier_level { @wind_threshold } else { F64.infinity() }
-  wind_target = if is_own_flux {
-    0.0
-  } else {
-    smaller(smaller(over_wind, @earlier_threshold), highest)
-  }
+  target = if is_own_flux { 0.0 } else { smaller(smaller(over_wind, @earlier_threshold), highest) }
+  @wind_threshold = larger(pace.step(@wind_threshold, target, false), limits.floor)
+}
 
-  @wind_threshold = larger(pace.step(@wind_threshold, wind_target, false), limits.floor)
-  over_peak = limits.margin * peak
-  is_over = has_settled & (over_peak <= nearly_back * @wind_threshold)
-  @frames_left = if is_held & (not is_over) { frames_left - 1 } else { 0 }
+inline fn Hold.has_settled(self, limits: HoldLimits) -> Bool {
+  limits.frames - @frames_left >= settling_frames
+}
+
+// Whether a noise has swelled on past its leap, which ends the hold at once. Going by the earlier
+// level too lets a call step up to another note.
+inline fn Hold.is_gust(self, sound: Sound, limits: HoldLimits) -> Bool {
+  swell = smaller(sound.rough_level(), sound.earlier_level)
+  @has_settled(limits) & (swell > limits.swell_multiple * @leap)
+}
+
+// Whether the threshold is nearly back at the wind's, which makes this the hold's last frame.
+inline fn Hold.is_over(self, peak: F64, limits: HoldLimits) -> Bool {
+  @has_settled(limits) & (limits.margin * peak <= nearly_back * @wind_threshold)
+}
+
+inline fn Hold.highest_threshold(
+  self,
+  sound: Sound,
+  threshold: F64,
+  peak: F64,
+  limits: HoldLimits,
+) -> F64 {
+  most = larger(limits.margin * peak, @wind_threshold)
 
   // If a whistle raised the threshold over a faint trill, that would be counted again after it.
-  most = larger(over_peak, @wind_threshold)
-  stands_still = sound.has_cut_in & (rough_level < sound.level)
-  most_held = if stands_still { smaller(most, threshold) } else { most }
-  if is_held { most_held } else { F64.infinity() }
+  stands_still = sound.has_cut_in & (sound.rough_level() < sound.level)
+  if stands_still { smaller(most, threshold) } else { most }
 }
