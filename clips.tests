@@ -1,11 +1,9 @@
 // Which clips are kept around clear calls.
 
-import ./listening {
-  clip_live, detect, expect_calls, expect_clips, pending_in, quiet_hedge, scene_clips, warbler,
-}
+import ./listening { clip_live, detect, expect_calls, expect_clips, pending_in, scene_clips }
 import ./onsets { Clipper }
 import ./src/clips { Clip }
-import ./src/scenes { Scene, evenly }
+import ./src/scenes { Scene, evenly, quiet_hedge, warbler }
 import ./src/tuning { ClipSettings, Settings }
 
 const rate = 48_000

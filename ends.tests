@@ -2,13 +2,11 @@
 
 import random
 import sim
-import ./listening {
-  clip_live, detect, expect_clips, pick, quiet_hedge, rates, scene_clips, warbler,
-}
+import ./listening { clip_live, detect, expect_clips, pick, rates, scene_clips }
 import ./src/odd
 import ./src/plain
 import ./src/repertoire { Kind, add_call, any_call }
-import ./src/scenes { Scene, chirp_length, evenly, evenly_until, gusts }
+import ./src/scenes { Scene, chirp_length, evenly, evenly_until, gusts, quiet_hedge, warbler }
 import ./src/tuning { Band, ClipSettings, Settings }
 
 const bare = ClipSettings { lead_in_ms: 0, tail_ms: 0 }

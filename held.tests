@@ -2,9 +2,9 @@
 
 import math { tau }
 import random
-import ./listening { detect, expect_calls, has_onset, pick, quiet_hedge, rates, warbler }
+import ./listening { detect, expect_calls, has_onset, pick, rates }
 import ./onsets { Detector }
-import ./src/scenes { Scene, evenly, gusts }
+import ./src/scenes { Scene, evenly, gusts, quiet_hedge, warbler }
 import ./src/tuning { Band, Settings }
 
 const no_gaps = Settings { ..warbler, min_gap_ms: 0, trill_gap_ms: 0 }

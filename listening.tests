@@ -6,10 +6,8 @@ import ./onsets { Clipper, Detector }
 import ./rescan { rescan, rescan_with_clips }
 import ./src/clips { Clip }
 import ./src/recordings { wav_file }
-import ./src/scenes { Scene }
-import ./src/tuning { Band, ClipSettings, Settings }
-
-pub const warbler = Settings { band: Band { low_hz: 3_000, high_hz: 5_000 } }
+import ./src/scenes { Scene, warbler }
+import ./src/tuning { ClipSettings, Settings }
 
 // How far an onset may be from its call's start, in seconds.
 const usual_tolerance = 0.02
@@ -118,12 +116,6 @@ pub fn expect_clips(clips: [Clip], rate: Int, expected: [(F64, F64, Int, F64)]) 
     expect clips[i].onset_count == onset_count
     expect (clips[i].strength - strength).abs() <= 0.15 * strength
   }
-}
-
-pub fn quiet_hedge(rate: Int = 16_000, seconds: F64 = 20.0, seed: Int = 1) -> Scene {
-  var scene = Scene(rate, seconds)
-  scene.add_hiss(seed, _ => 0.001)
-  scene
 }
 
 // These have hops of 10, 8, 5.8, 5, 5.8 and 5.3 ms.

@@ -1,8 +1,8 @@
 // A loud bird over a fainter sound that goes on and on. Each scene is heard live and from a file.
 
 import random
-import ./listening { detect, expect_calls, has_onset, pick, quiet_hedge, rates, warbler }
-import ./src/scenes { Scene, evenly, gusts }
+import ./listening { detect, expect_calls, has_onset, pick, rates }
+import ./src/scenes { Scene, evenly, gusts, quiet_hedge, warbler }
 import ./src/tuning { Band, Settings }
 
 const no_min_gap = Settings { ..warbler, min_gap_ms: 0 }

@@ -1,12 +1,12 @@
 import random
 import sim
 import system { FakeDisk }
-import ./listening { clip_live, expect_clips, has_onset, live_onsets, quiet_hedge, warbler }
+import ./listening { clip_live, expect_clips, has_onset, live_onsets }
 import ./onsets { Detector }
 import ./src/odd
 import ./src/plain
 import ./src/recordings { wav_file }
-import ./src/scenes { Scene }
+import ./src/scenes { Scene, quiet_hedge, warbler }
 import ./src/tuning { Band }
 
 const low = Settings { band: Band { low_hz: 1_000, high_hz: 2_000 } }

@@ -1,8 +1,8 @@
 // Trills, and the calls around them. Each scene is heard live and from a file.
 
 import random
-import ./listening { expect_calls, expect_clips, pick, quiet_hedge, rates, scene_clips, warbler }
-import ./src/scenes { Scene, evenly }
+import ./listening { expect_calls, expect_clips, pick, rates, scene_clips }
+import ./src/scenes { Scene, evenly, quiet_hedge, warbler }
 import ./src/tuning { ClipSettings, Settings }
 
 test "a faint call is heard after a fast trill" {

@@ -2,12 +2,10 @@
 
 import math { pi, tau }
 import random
-import ./listening {
-  detect, expect_calls, expect_clips, has_onset, pick, quiet_hedge, rates, scene_clips, warbler,
-}
+import ./listening { detect, expect_calls, expect_clips, has_onset, pick, rates, scene_clips }
 import ./onsets { Detector }
 import ./src/repertoire { Kind, add_call, any_call }
-import ./src/scenes { Scene, evenly, gusts }
+import ./src/scenes { Scene, evenly, gusts, quiet_hedge, warbler }
 import ./src/tuning { Band, Settings }
 
 // A hiss with one gust, from 4 to 10 s.

@@ -2,12 +2,23 @@
 
 import math { pi, tau }
 import random
+import ./tuning { Band, Settings }
+
+// Most scenes are heard with these.
+pub const warbler = Settings { band: Band { low_hz: 3_000, high_hz: 5_000 } }
 
 pub type Scene { pub readonly rate: Int, sound: List<F64> }
 
 // Begins with silence.
 pub fn Scene.new(rate: Int, seconds: F64) -> Scene {
   Scene { rate, sound: List.filled(rounded(seconds * F64(rate)), 0.0) }
+}
+
+// Begins with a faint, steady hiss.
+pub fn quiet_hedge(rate: Int = 16_000, seconds: F64 = 20.0, seed: Int = 1) -> Scene {
+  var scene = Scene(rate, seconds)
+  scene.add_hiss(seed, _ => 0.001)
+  scene
 }
 
 // Returns the index of the sample at a time.
