@@ -78,9 +78,9 @@ pub data Growth<n> {
   // It's still well over the latest of them.
   is_rising: [Bool; n],
   // The level a rise ago.
-  earlier_levels: [F64; n] = [0.0; n],
+  earlier_levels: [F64; n],
   // The highest level in the later part of the backdrop, which is at least half a trill gap long.
-  recent_peaks: [F64; n] = [0.0; n],
+  recent_peaks: [F64; n],
 }
 
 // A trill gap can last for days, so the backdrop is kept as just the peaks of three laps: two whole

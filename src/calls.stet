@@ -1,8 +1,9 @@
 // Groups the frames whose flux is high into calls, and decides which calls are reported.
 // Positions and gaps are in samples.
 
-import ./backdrop { Growth }
 import ./flux { Hop }
+import ./gauge { Measure }
+import ./hold { Hold }
 import ./threshold { larger, smaller }
 import ./tuning { SampleRate, Settings, samples_in }
 
@@ -41,75 +42,84 @@ pub type Beginning = nothing | dropped | onset
 // What the detector made of a frame that has a flux.
 pub data Frame { level: F64, flux: F64, beginning: Beginning }
 
-pub type Calls {
-  pub readonly min_gap: Size,
-  pub readonly trill_gap: Size,
-  // The latest frame that began a call or kept it going.
-  pub readonly last_rise: Size? = none,
-  pub readonly last_onset: Size? = none,
+pub data Calls {
+  // How many frames of the trill gap are left. The call is over unless a note comes in those.
+  trill_gap_left: Size = 0,
   // The lowest that the threshold has been during the call, or outside a call the latest.
   // A far louder note doesn't reset it, or the faint trill under that could be counted again.
-  pub readonly lowest_threshold: F64 = 0.0,
+  lowest_threshold: F64 = 0.0,
   // The note that began the latest call is still rising, so it mustn't begin another.
-  pub readonly is_in_first_rise: Bool = false,
+  is_in_first_rise: Bool = false,
   // The latest call began while another went on.
-  pub readonly has_cut_in: Bool = false,
-}
-  claim every method { @min_gap == old @min_gap and @trill_gap == old @trill_gap }
-
-pub fn Calls.new(min_gap: Size, trill_gap: Size) -> Calls { Calls { min_gap, trill_gap } }
-
-pub fn Calls.is_in_call(self, at: Size) -> Bool {
-  @last_rise is some(rise) and at - rise <= @trill_gap
+  has_cut_in: Bool = false,
 }
 
-// Takes the flux of the frame at `at`, and returns what begins there. A call that begins within the
-// minimum gap is never reported, since a later position wouldn't be its onset.
-//
-// If a held call has just paused, `under_held` is the threshold that the wind under it would give.
-pub fn Calls.hear(
+pub inline fn Calls.is_in_call(self) -> Bool { @trill_gap_left > 0 }
+
+// Takes a frame and the threshold that it met, and returns whether a call begins there. Like a
+// Hold, it uses `&` and `|` so that a rescan can run it in a vector.
+pub inline fn Calls.hear(
   edit self,
-  at: Size,
-  flux: F64,
+  measure: Measure,
+  is_loud: Bool,
   threshold: F64,
-  wind_limit: F64,
-  may_begin: Bool,
-  growth: Growth<1>,
-  under_held: F64? = none,
-) -> Beginning {
-  spec is_after_trill = old (@last_rise is not some(rise) or at - rise > @trill_gap)
-  spec is_after_gap = old (@last_onset is not some(onset) or at - onset >= @min_gap)
-  spec is_loud = flux > threshold and may_begin
+  hold: Hold,
+  trill_frames: Size,
+) -> Bool {
+  spec is_after_trill = old @trill_gap_left == 0
+  spec has_paused = hold.has_just_paused(measure.recent_peak, measure.wind_limit, threshold)
+  spec under_held = if has_paused { some(hold.wind_threshold) } else { none }
   spec open_call = if is_after_trill { under_held } else { some(old @lowest_threshold) }
   spec lowest = if open_call is some(earlier) { smaller(earlier, threshold) } else { threshold }
-  spec is_note = flux > note_flux(threshold, lowest, wind_limit)
-  spec is_new =
-    is_loud and (is_after_trill or (growth.is_far_louder[0] and not old @is_in_first_rise))
+  spec keeps_going = measure.flux > note_flux(threshold, lowest, measure.wind_limit)
 
-  claim result == if not is_new { :nothing } else if is_after_gap { :onset } else { :dropped }
-  claim @is_in_first_rise == (is_new or (old @is_in_first_rise and growth.is_rising[0]))
-  claim @has_cut_in == if is_new { not is_after_trill } else { old @has_cut_in }
-  claim @last_onset == if result is :onset { some(at) } else { old @last_onset }
+  claim result
+    == (is_loud and (is_after_trill or (measure.is_far_louder and not old @is_in_first_rise)))
+  claim @is_in_first_rise == (result or (old @is_in_first_rise and measure.is_rising))
+  claim @has_cut_in == if result { not is_after_trill } else { old @has_cut_in }
   claim identical(@lowest_threshold, lowest)
 
   // It takes less to keep a call going than to begin one.
-  claim @last_rise
-    == if (if open_call is none { is_loud } else { is_note }) { some(at) } else { old @last_rise }
+  claim @trill_gap_left
+    == if (if open_call is none { is_loud } else { keeps_going }) {
+      trill_frames
+    } else {
+      max(old @trill_gap_left - 1, 0)
+    }
 
-  was_in_call = @is_in_call(at)
-  begins = flux > threshold
-    and may_begin
-    and (not was_in_call or (growth.is_far_louder[0] and not @is_in_first_rise))
-  @is_in_first_rise = begins or (@is_in_first_rise and growth.is_rising[0])
-  if (if was_in_call { some(@lowest_threshold) } else { under_held }) is some(earlier) {
-    @lowest_threshold = smaller(earlier, threshold)
-    if flux > note_flux(threshold, @lowest_threshold, wind_limit) { @last_rise = at }
+  Measure { flux, recent_peak, wind_limit, .. } = measure
+  was_in_call = @is_in_call()
+  takes_notes = was_in_call | hold.has_just_paused(recent_peak, wind_limit, threshold)
+  lowest_so_far = if was_in_call { @lowest_threshold } else { hold.wind_threshold }
+  @lowest_threshold = if takes_notes { smaller(lowest_so_far, threshold) } else { threshold }
+  is_rise = if takes_notes {
+    flux > note_flux(threshold, @lowest_threshold, wind_limit)
   } else {
-    @lowest_threshold = threshold
+    is_loud
   }
 
-  if not begins { return :nothing }
-  (@last_rise, @has_cut_in) = (at, was_in_call)
+  @trill_gap_left = if is_rise { trill_frames } else { max(@trill_gap_left - 1, 0) }
+
+  begins = is_loud & ((not was_in_call) | (measure.is_far_louder & (not @is_in_first_rise)))
+  @is_in_first_rise = begins | (@is_in_first_rise & measure.is_rising)
+  @has_cut_in = if begins { was_in_call } else { @has_cut_in }
+  begins
+}
+
+// Keeps a live detector's onsets the minimum gap apart.
+pub type Spacing { pub readonly min_gap: Size, pub readonly last_onset: Size? = none }
+  claim every method { @min_gap == old @min_gap }
+
+pub fn Spacing.new(min_gap: Size) -> Spacing { Spacing { min_gap } }
+
+// Takes a call that begins at `at`. One that's within the minimum gap is never reported, since a
+// later position wouldn't be its onset.
+pub fn Spacing.admit(edit self, at: Size) -> Beginning {
+  spec is_after_gap = old (@last_onset is not some(onset) or at - onset >= @min_gap)
+
+  claim result == if is_after_gap { :onset } else { :dropped }
+  claim @last_onset == if result is :onset { some(at) } else { old @last_onset }
+
   if @last_onset is some(onset) and at - onset < @min_gap { return :dropped }
   @last_onset = at
   :onset

@@ -1,7 +1,21 @@
+import ./tracker { BandSetup, Tracker }
+import ./tuning { Band }
+
+const silence = Measure {
+  level: 0.0,
+  flux: 0.0,
+  last_level: 0.0,
+  wind_limit: 0.0,
+  is_far_louder: false,
+  is_rising: false,
+  earlier_level: 0.0,
+  recent_peak: 0.0,
+}
+
 // Returns the onsets in a drawing with a character for each frame. A # is over the threshold, a +
 // is just under it, and a dot is far under it. A ^ is a # that's rising, and a ! is far louder too.
 fn onsets_in(drawing: Str, min_gap: Size, trill_gap: Size) -> List<Int> {
-  var calls = Calls(min_gap, trill_gap), onsets = List<Int>()
+  var calls = Calls {}, spacing = Spacing(min_gap), onsets = List<Int>()
   for at, mark in drawing.bytes {
     flux = match mark {
       '#' | '^' | '!' => 1.1
@@ -9,8 +23,16 @@ fn onsets_in(drawing: Str, min_gap: Size, trill_gap: Size) -> List<Int> {
       else => 0.4
     }
 
-    growth = Growth { is_far_louder: [mark == '!'], is_rising: [mark is '^' | '!'] }
-    if calls.hear(at, flux, 1.0, 1.0, true, growth) is :onset { onsets.push(at) }
+    measure = Measure {
+      ..silence,
+      flux,
+      wind_limit: 1.0,
+      is_far_louder: mark == '!',
+      is_rising: mark is '^' | '!',
+    }
+
+    begins = calls.hear(measure, flux > 1.0, 1.0, Hold {}, trill_gap)
+    if begins and spacing.admit(at) is :onset { onsets.push(at) }
   }
 
   onsets
@@ -49,7 +71,8 @@ test "a far louder note within the minimum gap isn't reported late, and doesn't 
 }
 
 test "a flux of zero isn't a call, even at a threshold of zero" {
-  var calls = Calls(0, 0)
-  growth = Growth { is_far_louder: [true], is_rising: [true] }
-  expect calls.hear(0, 0.0, 0.0, 0.0, true, growth) == :nothing
+  setup = BandSetup(16_000, Settings { band: Band { low_hz: 3_000, high_hz: 5_000 }, floor: 0.0 })
+  measure = Measure { ..silence, is_far_louder: true, is_rising: true }
+  (_, begins) = Tracker { threshold: 0.0 }.after(measure, setup)
+  expect not begins
 }

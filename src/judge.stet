@@ -424,7 +424,7 @@ inline fn frame_in(at: Size, row: Row, bands: u8, k: Size, tally: Tally) -> Fram
   Frame { level, flux, beginning: if tally.onsets.last() == at { :onset } else { :dropped } }
 }
 
-// As in Calls, a call that begins within the minimum gap is never reported.
+// As in a Spacing, a call that begins within the minimum gap is never reported.
 fn Tally.add(edit self, at: Size) {
   proved require at < @recording_size
 

@@ -1,8 +1,7 @@
-// The flux that a call has to exceed, which follows the wind's level in the band.
+// The threshold is the flux that a call has to exceed. This has the wind's level in the band, which
+// it follows, and the pace that it moves at.
 
 part proofs/threshold
-
-import ./tuning { Settings }
 
 // The threshold rises quickly enough to stay ahead of a gust, and falls slowly enough to bridge the
 // lulls in one. These are the time constants.
@@ -79,7 +78,7 @@ pub fn lull_multiple(bin_count: Size) -> F64 { 4.0 + 12.0 / F64(bin_count) }
 
 // Tells the wind from the sounds that pause, in `n` bands side by side.
 pub type Wind<n> {
-  pub readonly lull_multiples: [F64; n],
+  lull_multiples: [F64; n],
   // Levels come in laps of `lull_hops`. Before `position` are this lap's. From there on, each is
   // the lowest that the last lap had from that position to its end.
   levels: [[F64; n]; lull_hops] = [[F64.infinity(); n]; lull_hops],
@@ -155,51 +154,6 @@ pub inline fn Wind.hear<n>(edit self, levels: [F64; n]) -> [F64; n] {
   prove every k in 0..n { identical(lowest[k], lull_in(@levels_in(k))) }
   for k in 0..n { lowest[k] = @lull_multiples[k] * lowest[k] }
   lowest
-}
-
-pub type Threshold {
-  pub readonly settings: Settings,
-  pub readonly value: F64,
-  pub readonly pace: Pace,
-  pub readonly wind: Wind<1>,
-}
-  claim @settings.floor <= @value <= @settings.ceiling
-  claim every method { identical(@settings, old @settings) }
-
-// Begins at the floor.
-pub fn Threshold.new(settings: Settings, hop_seconds: F64, bin_count: Size) -> Threshold {
-  claim identical(result.settings, settings) and identical(result.value, settings.floor)
-  claim identical(result.pace, Pace(hop_seconds))
-  claim result.wind.bin_counts[0] == bin_count and result.wind.levels_in(0).is_empty()
-
-  Threshold {
-    settings,
-    value: settings.floor,
-    pace: Pace(hop_seconds),
-    wind: Wind.new([bin_count]),
-  }
-}
-
-// Rises at once to suit a wind that was already blowing when the stream began.
-pub fn Threshold.catch_up(edit self, level: F64) {
-  @value = within(larger(@value, @settings.margin * level), @settings.floor, @settings.ceiling)
-}
-
-// Takes the next level, and returns the most of it that can be wind.
-pub inline fn Threshold.gauge_wind(edit self, level: F64) -> F64 { @wind.hear([level])[0] }
-
-// Moves one hop's worth toward the value that suits the wind in this level, or down to `most`.
-pub inline fn Threshold.follow(
-  edit self,
-  margin: F64,
-  level: F64,
-  wind_limit: F64,
-  is_in_call: Bool,
-  most: F64,
-) {
-  target = margin * smaller(level, wind_limit)
-  next = smaller(most, @pace.step(@value, target, is_in_call))
-  @value = within(next, @settings.floor, @settings.ceiling)
 }
 
 // Unlike `clamp`, this stays within the limits even for a NaN.
