@@ -2,7 +2,6 @@ import random
 import sim
 import system { FakeDisk }
 import ./listening { clip_live, expect_clips, has_onset, live_onsets }
-import ./onsets { Detector }
 import ./src/odd
 import ./src/plain
 import ./src/recordings { wav_file }

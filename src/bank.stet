@@ -1,11 +1,11 @@
 // Finds where calls begin in eight bands, side by side in the lanes of a vector. Each lane takes
 // the steps that a Detector does, apart from the minimum gap.
 
-part bank_lanes
+part bank_lanes, proofs/bank
 
 import ./calls { Calls }
 import ./flux { Reading }
-import ./gauge { Gauge, Measures }
+import ./gauge { Gauge, Measures, measure_of }
 import ./hold { Hold }
 import ./model { Model }
 import ./rows { Row }
@@ -41,11 +41,6 @@ pub type Bank {
   claim every method {
     identical(@setups, old @setups) and identical(@models, old @models)
   }
-
-// Whether a lane's levels and tracker are as they should be after these readings.
-spec fn is_after(model: Model, readings: [Reading], levels: [F64], tracker: Tracker) -> Bool {
-  identical(levels, model.heard(readings).levels) and tracker.has_heard(model, readings)
-}
 
 pub spec fn Bank.threshold(self, band: Int) -> F64 {
   require 0 <= band < bank_size
@@ -151,19 +146,8 @@ pub simd fn Bank.hear(edit self, readings: [Row], edit beginnings: [u8]) {
   // A local copy can stay in registers.
   var trackers = @trackers
   for frame, reading in readings {
-    invariant every k in 0..bank_size {
-      @setups.floors[k] <= trackers.thresholds[k] <= @setups.ceilings[k]
-    }
-
-    invariant every k, model in @models {
-      @gauge.is_for(k, model)
-        and is_after(
-          model,
-          band_readings(@rows, k)[..first + frame],
-          @gauge.levels_in(k),
-          trackers.get(k),
-        )
-    }
+    invariant trackers.are_within(@setups)
+    invariant are_after(@models, @rows, first + frame, @gauge, trackers)
 
     // The frames so far have their bits.
     invariant every done in 0..frame {
@@ -174,21 +158,7 @@ pub simd fn Bank.hear(edit self, readings: [Row], edit beginnings: [u8]) {
 
     (levels, fluxes) = levels_and_fluxes(reading)
     measures = @gauge.measure(levels, fluxes)
-    prove every k, model in @models {
-      (tracker, begins) = trackers.get(k).after(measures.get(k), @setups.get(k))
-      is_after(model, band_readings(@rows, k)[..first + frame + 1], @gauge.levels_in(k), tracker)
-        and begins == model.begins_call(band_readings(@rows, k), first + frame)
-    } by {
-      tracks_a_frame(
-        model,
-        band_readings(@rows, k),
-        first + frame,
-        trackers.get(k),
-        measures.get(k),
-        @setups.get(k),
-      )
-    }
-
+    proof tracks_a_row(@models, @rows, first + frame, trackers, measures, @setups)
     beginnings[frame] = trackers.hear(measures, @setups)
   }
 

@@ -7,7 +7,7 @@ part proofs/batch
 
 import io
 import ./channel { Reader }
-import ./flux { Bins, Hop, band_at, hop_at, reading_at }
+import ./flux { Bins, Hop }
 import ./rows { Row, lanes, zeros }
 import ./survey { Readings, Survey, bank_size, decoded, has_reading, most_frames }
 

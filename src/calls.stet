@@ -13,7 +13,7 @@ import ./tuning { SampleRate, Settings, samples_in }
 // A long trill raises the threshold itself, so this goes by the lowest one that the call has had.
 // The wind's limit keeps out wind that has risen since then, or that's close under a low threshold.
 // Unlike the threshold, it follows a softer trill at once.
-pub inline fn note_flux(threshold: F64, lowest_threshold: F64, wind_limit: F64) -> F64 {
+inline fn note_flux(threshold: F64, lowest_threshold: F64, wind_limit: F64) -> F64 {
   smaller(larger(lowest_threshold, wind_limit) * 0.5, threshold)
 }
 
@@ -57,7 +57,7 @@ pub data Calls {
 pub inline fn Calls.is_in_call(self) -> Bool { @trill_gap_left > 0 }
 
 // Takes a frame and the threshold that it met, and returns whether a call begins there. Like a
-// Hold, it uses `&` and `|` so that a rescan can run it in a vector.
+// Hold, it uses `&` and `|` for a rescan's speed.
 pub inline fn Calls.hear(
   edit self,
   measure: Measure,

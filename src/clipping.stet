@@ -3,7 +3,7 @@
 part proofs/clipping
 
 import ./calls { Frame }
-import ./clips { Clip, Lengths, are_clips_for }
+import ./clips { Clip, Lengths }
 import ./cutter { Cutter, Step }
 import ./flux { Reading }
 import ./model { Model }

@@ -9,7 +9,7 @@
 part proofs/fft
 
 import math { tau }
-import ./rows { Lane, Row, dealt, difference, flipped, lanes, product, row_of, sum, zeros, zipped }
+import ./rows { Lane, Row, dealt, difference, flipped, lanes, product, sum, zeros, zipped }
 
 // Sixteen complex numbers.
 pub data Points { real: Row, imaginary: Row }

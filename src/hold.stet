@@ -5,9 +5,9 @@
 // it leaps to nearly its whole level at once, and a gust goes on swelling. A Watch finds the calls
 // whose start wasn't heard.
 //
-// A rescan runs this for eight bands in one vector, which can't branch. So every step is taken even
-// with no hold, an `if` only picks a value, and conditions are joined by `&` and `|`, which work
-// out both sides, and not by `and` and `or`, which may skip one.
+// A rescan runs this for eight bands in one vector, whose lanes can't branch apart. So an `if` here
+// only picks a value, and conditions are joined by `&` and `|`, which work out both sides. `and`
+// and `or` give the same answers, but a rescan is a little slower with them.
 
 import ./flux { Hop }
 import ./model { Model }

@@ -5,7 +5,7 @@ part proofs/judge
 import ./bank { Bank, band_readings, has_bit }
 import ./batch { Batch, overlap }
 import ./calls { Frame, min_gap_for }
-import ./clipping { Collector, after_hearing, clipping_of, clips_in }
+import ./clipping { Collector, after_hearing, clips_in }
 import ./clips { Clip }
 import ./flux { Bins, Reading, frame_size_for }
 import ./model { Model, are_spaced }

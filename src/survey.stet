@@ -7,7 +7,7 @@
 part proofs/survey
 
 import ./fft { Points, origin }
-import ./flux { Bins, Hop, Reading, band_at, flux_of, hop_at, level_of, reading_at, squared_rise }
+import ./flux { Bins, Hop, band_at, hop_at, reading_at, squared_rise }
 import ./rows { Row, lanes, product, row_of, sum, transposed, zeros }
 import ./spectrum { Analyzer, FrameSize, magnitude }
 import ./sums { added, folded, ordered_sum, quarter, running }

@@ -6,8 +6,9 @@
 // either for the sound that the stream starts in. Since the watch knows when there's a tone, it
 // also gives the lower margin that the threshold follows one with.
 //
-// A rescan runs this for eight bands in one vector, which can't branch. So conditions are joined
-// by `&` and `|`, which work out both sides, and not by `and` and `or`, which may skip one.
+// A rescan runs this for eight bands in one vector, whose lanes can't branch apart. So conditions
+// are joined by `&` and `|`, which work out both sides. `and` and `or` give the same answers, but a
+// rescan is a little slower with them.
 
 import ./hold { Sound }
 import ./threshold { Pace, larger, smaller }
