@@ -40,7 +40,7 @@ README.md says what a *level* and a *loud* frame are.
 - A call that begins within the minimum gap or the trill gap of the last onset is dropped, and not reported late. Being dropped doesn't restart the gap.
 
 ### Watching for a call whose start wasn't heard
-- Such a call is *found* once it's a tone, or has stopped at once and stayed quiet for eight frames. A *tone* is ten frames in a row whose flux is under a quarter of their level. A *stop* is a fall of 5 to 20 times in 22 ms, which is more in a narrower band.
+- Such a call is *found* once it's a tone, or has stopped at once and stayed quiet for eight frames. A *tone* is ten frames in a row whose flux is under a quarter of their level. A *stop* is a fall of 5 to 20 times in 22 ms, which is more in a narrower band. A stream's first ten frames may fall from its loudest level so far instead.
 - That tone needs three quarters of the band's loudest level lately, and that stop three fifths. So a hum or a faint bird in the lulls of a gust starts no hold.
 - The sound that a stream starts in is found as soon as it's a tone or stops at once, unless by then it has doubled or halved, a new sound has risen or 1,000 frames have passed. Its hold can go down to the floor. It isn't reported, and nor is the rest of its trill. If a stream starts between the notes of a trill, or in the last 20 ms of one, the next note is reported.
 

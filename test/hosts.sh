@@ -25,3 +25,11 @@ clips=$(hedge demo | hedge listen --clips 48000 3000-5000)
 echo "$clips"
 test "$(echo "$clips" | wc -l)" -eq 3
 test "$(hedge rescan --clips dist/demo.wav 3000-5000)" = "$clips"
+
+# README.md shows these two examples whole, with every line that they print.
+sed -n '/^```rust$/,/^```$/p' README.md | grep -v '^```' > dist/shown.rs
+cat hosts/rust/examples/recorder.rs hosts/rust/examples/desk.rs | diff - dist/shown.rs
+for example in recorder desk; do
+  printed=$(cargo run --offline --quiet --release --manifest-path hosts/rust/Cargo.toml --example $example)
+  echo "$printed" | while read -r line; do grep -xF "    $line" README.md; done
+done
