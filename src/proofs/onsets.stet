@@ -23,7 +23,4 @@ proof fn reports_a_frame(
     == if begins and not is_too_soon { before.onsets + [at] } else { before.onsets }
 
   prove identical(readings[..earlier.size], earlier)
-  unfold model.begins_call(readings, earlier.size)
-  prove identical(model.heard(readings), model.next(before, reading, at))
-  unfold model.next(before, reading, at)
 }

@@ -117,7 +117,6 @@ proof fn holds_a_call(
   )
 
   unfold setup.is_for(model)
-  unfold model.held(tracker.hold.if_any(), tracker.threshold, sound, tracker.watch, is_found)
 }
 
 fn hold_after(before: Tracker, sound: Sound, is_found: Bool, setup: BandSetup) -> (Hold, F64) {
